@@ -1,0 +1,87 @@
+// The pairs of features that can collide. Only this module can make one, and it makes none whose
+// features share a vertex, so no other code can test or report such a pair.
+
+// The indexes of a triangle's three vertices.
+pub type Triangle = [Int; 3]
+
+// An edge, by the indexes of its two vertices.
+pub type Edge { pub readonly low: Int, pub readonly high: Int }
+  claim @low < @high
+
+// `face` is the triangle's position in the mesh's list, and `corners` is the triangle itself.
+pub type VertexFace {
+  pub readonly vertex: Int,
+  pub readonly face: Int,
+  pub readonly corners: Triangle,
+}
+  claim @vertex != @corners[0] and @vertex != @corners[1] and @vertex != @corners[2]
+
+// The edges are in order, so that there's only one way to write each pair.
+pub type EdgeEdge { pub readonly first: Edge, pub readonly second: Edge }
+  claim @first.low < @second.low
+  claim @first.high != @second.low and @first.high != @second.high
+
+pub type Pair = vertex_face(VertexFace) | edge_edge(EdgeEdge)
+
+pub Edge is Equal
+pub VertexFace is Equal
+pub EdgeEdge is Equal
+
+pub Pair is Shown {
+  fn text(self) -> Text {
+    match self {
+      :vertex_face(pair) => "vertex {pair.vertex} and face {pair.face}"
+      :edge_edge(EdgeEdge { first, second }) =>
+        "edges {first.low}-{first.high} and {second.low}-{second.high}"
+    }
+  }
+}
+
+// Returns none if both ends are the same vertex.
+pub fn edge_between(a: Int, b: Int) -> Edge? {
+  claim (result is none) == (a == b)
+  claim if result is some(edge) { edge.low == min(a, b) and edge.high == max(a, b) }
+
+  if a == b { none } else { Edge { low: min(a, b), high: max(a, b) } }
+}
+
+// Returns none if the vertex is one of the face's own.
+pub fn vertex_face(vertex: Int, face: Int, corners: Triangle) -> Pair? {
+  claim (result is none) == corners.has(vertex)
+
+  if vertex == corners[0] or vertex == corners[1] or vertex == corners[2] { return none }
+  Pair.vertex_face(VertexFace { vertex, face, corners })
+}
+
+// Returns none if the edges share a vertex.
+pub fn edge_edge(a: Edge, b: Edge) -> Pair? {
+  claim (result is none) == [a.low, a.high].any(vertex => [b.low, b.high].has(vertex))
+
+  if a.low == b.low or a.low == b.high or a.high == b.low or a.high == b.high { return none }
+  (first, second) = if a.low < b.low { (a, b) } else { (b, a) }
+  Pair.edge_edge(EdgeEdge { first, second })
+}
+
+// The vertex and then the face's corners, or the ends of the first edge and then of the second.
+pub fn Pair.vertices(self) -> [Int; 4] {
+  match self {
+    :vertex_face(VertexFace { vertex, corners, .. }) => [vertex, corners[0], corners[1], corners[2]]
+    :edge_edge(EdgeEdge { first, second }) => [first.low, first.high, second.low, second.high]
+  }
+}
+
+// Returns each pair once: vertex-face pairs by vertex and face, and then edge-edge pairs.
+pub fn in_order(take pairs: List<Pair>) -> List<Pair> {
+  var ordered = pairs
+  ordered.sort_by(rank)
+  ordered.dedup()
+  ordered
+}
+
+fn rank(pair: Pair) -> (Int, Int, Int, Int, Int, Int) {
+  match pair {
+    :vertex_face(VertexFace { vertex, face, corners }) =>
+      (0, vertex, face, corners[0], corners[1], corners[2])
+    :edge_edge(EdgeEdge { first, second }) => (1, first.low, first.high, second.low, second.high, 0)
+  }
+}
