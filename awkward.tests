@@ -3,6 +3,7 @@
 
 import random { Rng }
 import vectors { Vec3, vec3 }
+import ./pairs { Pair, edge_between, edge_edge, vertex_face }
 
 pub fn point(edit rng: Rng) -> Vec3<F64> {
   vec3(rng.float() - 0.5, rng.float() - 0.5, rng.float() - 0.5) * 0.25
@@ -35,4 +36,31 @@ pub fn features(edit rng: Rng, is_vertex_face: Bool) -> [Vec3<F64>; 4] {
 
   from = near - other * share(edit rng)
   [origin, origin + side, from, from + other]
+}
+
+// The pair that `features` gives the positions of.
+pub fn pair(is_vertex_face: Bool) -> Pair {
+  if is_vertex_face {
+    return vertex_face(0, 0, [1, 2, 3]) else panic("they share no vertex")
+  }
+
+  [first, second] = [edge_between(0, 1), edge_between(2, 3)].filter_map(edge => edge) else {
+    panic("each has two ends")
+  }
+
+  edge_edge(first, second) else panic("they share no vertex")
+}
+
+pub data Moving { start: List<Vec3<F64>>, end: List<Vec3<F64>> }
+
+// Features that are awkward at the start, at the end or on the way.
+pub fn moving_features(edit rng: Rng, is_vertex_face: Bool) -> Moving {
+  points = features(edit rng, is_vertex_face)
+  time = [0.0, 1.0, rng.float()][rng.below(3)]
+  (drift, speed) = (point(edit rng) * size(edit rng), size(edit rng))
+  velocities = List.filled_by(4, _ => drift + point(edit rng) * speed)
+  Moving {
+    start: List.filled_by(4, k => points[k] - velocities[k] * time),
+    end: List.filled_by(4, k => points[k] + velocities[k] * (1.0 - time)),
+  }
 }

@@ -3,6 +3,7 @@
 
 import big { Integer }
 import vectors { Vec3 }
+import ./pairs { Pair }
 
 // Floats are multiplied by 2^position_bits, and times by 2^time_bits, to make whole numbers of
 // them.
@@ -110,4 +111,13 @@ pub fn edge_to_edge(a: Exact3, b: Exact3, c: Exact3, d: Exact3) -> Squared {
     point_to_segment(c, a, b),
     point_to_segment(d, a, b),
   ])
+}
+
+// How far apart a pair of features is at `time`.
+pub fn distance(pair: Pair, start: [Vec3<F64>], end: [Vec3<F64>], time: F64) -> Squared {
+  at = pair.vertices().map(vertex => position(start[vertex], end[vertex], time))
+  match pair {
+    :vertex_face(_) => vertex_to_face(at[0], at[1], at[2], at[3])
+    :edge_edge(_) => edge_to_edge(at[0], at[1], at[2], at[3])
+  }
 }
