@@ -1,0 +1,88 @@
+// Halves time to find the first contact among many suspects. All of them go through the step
+// together, earliest slice first, so no work is spent refining a contact that an earlier one makes
+// moot, and wherever the budget runs out, everything before that point has been cleared.
+
+import ./budget { Budget }
+import ./motion { Verdict }
+
+// Time is counted in whole ticks. With this many in a step, each tick's fraction is an exact float.
+pub const ticks_per_step = 1 << 52
+
+pub type Tick = Int where 0 <= it <= ticks_per_step
+
+// A slice of the step, which includes both of its ends.
+pub data Span { from: Tick, to: Tick } where from < to
+
+pub const whole_step = Span { from: 0, to: ticks_per_step }
+
+// Every suspect is clear until `at`. `blamed` has those that meet in the slice that begins there,
+// or if the budget ran out, those that were still to be judged in it.
+pub data Stop<T: Plain> { at: Tick, is_out_of_budget: Bool, blamed: List<T> }
+
+type Finding = clear | contact | out_of_budget
+
+pub fn fraction_at(tick: Tick) -> F64 { F64(tick) / F64(ticks_per_step) }
+
+fn Span.middle(self) -> Tick { @from + (@to - @from) / 2 }
+fn Span.first_half(self) -> Span { Span { from: @from, to: @middle() } }
+fn Span.second_half(self) -> Span { Span { from: @middle(), to: @to } }
+
+// Returns none if every suspect is clear for the whole span. A contact is placed to within
+// `resolution` ticks. Each call of `judge` costs one unit of the budget.
+pub fn first_stop<T: Plain>(
+  suspects: [T],
+  span: Span,
+  resolution: Tick,
+  edit budget: Budget,
+  judge: pure fn(T, Span) -> Verdict,
+) -> Stop<T>? {
+  decreases span.to - span.from
+
+  if suspects.is_empty() { return none }
+  if span.to - span.from <= max(resolution, 1) { return settle(suspects, span, edit budget, judge) }
+  if not budget.spend(suspects.size) {
+    return Stop { at: span.from, is_out_of_budget: true, blamed: copy suspects }
+  }
+
+  remaining = suspects.filter(suspect => judge(suspect, span) != :apart)
+  first_stop(remaining, span.first_half(), resolution, edit budget, judge)
+    else first_stop(remaining, span.second_half(), resolution, edit budget, judge)
+}
+
+// The span is as short as the caller asked for, so all that's left is to say who meets in it.
+fn settle<T: Plain>(
+  suspects: [T],
+  span: Span,
+  edit budget: Budget,
+  judge: pure fn(T, Span) -> Verdict,
+) -> Stop<T>? {
+  var blamed = List<T>()
+  for suspect in suspects {
+    match examine(suspect, span, edit budget, judge) {
+      :clear => {}
+      :contact => blamed.push(suspect)
+      :out_of_budget => return Stop { at: span.from, is_out_of_budget: true, blamed: copy suspects }
+    }
+  }
+
+  if blamed.is_empty() { none } else { Stop { at: span.from, is_out_of_budget: false, blamed } }
+}
+
+// Keeps halving below the resolution, so that a near miss isn't blamed for a contact. In one tick,
+// a pair moves by less than the rounding margin, so a tick that can't be cleared is a contact.
+fn examine<T: Plain>(
+  suspect: T,
+  span: Span,
+  edit budget: Budget,
+  judge: pure fn(T, Span) -> Verdict,
+) -> Finding {
+  decreases span.to - span.from
+
+  if not budget.spend(1) { return :out_of_budget }
+  verdict = judge(suspect, span)
+  if verdict == :apart { return :clear }
+  if verdict == :meets or span.to - span.from == 1 { return :contact }
+
+  early = examine(suspect, span.first_half(), edit budget, judge)
+  if early == :clear { examine(suspect, span.second_half(), edit budget, judge) } else { early }
+}

@@ -1,0 +1,69 @@
+type Instant = Int where 0 <= it <= 64
+type Blur = Int where 0 <= it <= 8
+
+// A stand-in for a pair, in a step of 64 ticks. It's in contact for an instant at `at`, or else
+// just misses then, which takes a slice of at most `blur` ticks to see.
+data Event { at: Instant, is_contact: Bool, blur: Blur }
+
+const short_step = Span { from: 0, to: 64 }
+
+fn judge_event(event: Event, span: Span) -> Verdict {
+  if event.at < span.from or event.at > span.to { return :apart }
+  if not event.is_contact {
+    return if span.to - span.from <= max(event.blur, 1) { :apart } else { :unsure }
+  }
+
+  if event.at == span.from or event.at == span.to { :meets } else { :unsure }
+}
+
+fn stop_for(events: [Event], resolution: Tick, units: Size) -> Stop<Event>? {
+  var budget = Budget(units)
+  first_stop(events, short_step, resolution, edit budget, judge_event)
+}
+
+test "it stops in the first slice with a contact, and blames just those in it" (
+  events: List<Event>,
+) {
+  width = each(1, 4, 64)
+  var expected: Stop<Event>? = none
+  for from in 0..64 by width {
+    blamed = events.filter(event => event.is_contact and from <= event.at <= from + width)
+    if not blamed.is_empty() {
+      expected = Stop { at: from, is_out_of_budget: false, blamed }
+      break
+    }
+  }
+
+  expect stop_for(events, width, 1_000_000) == expected
+}
+
+test "less budget gives the same answer, or an earlier one that says so" (
+  events: List<Event>,
+  units: u8,
+) {
+  full = stop_for(events, 4, 1_000_000)
+  short = stop_for(events, 4, units)
+  if short == full { return }
+  stop = short else panic("it called the step clear without finishing")
+  expect stop.is_out_of_budget and not stop.blamed.is_empty()
+  expect stop.at <= (full?.at else 64)
+}
+
+test "each judgment costs one unit" {
+  var budget = Budget(100)
+  event = Event { at: 40, is_contact: true, blur: 0 }
+
+  // It judges 0-64, 0-32, 32-64, 32-48 and 32-40.
+  expect first_stop([event], short_step, 8, edit budget, judge_event)?.at == 32
+  expect budget.left == 95
+  expect stop_for([event], 8, 5)?.is_out_of_budget == false
+  expect stop_for([event], 8, 4) == Stop { at: 32, is_out_of_budget: true, blamed: [event] }
+}
+
+test "a tick that can't be cleared counts as a contact" {
+  var budget = Budget(100)
+  expect first_stop([7], whole_step, 0, edit budget, (_, _) => :unsure)
+    == Stop { at: 0, is_out_of_budget: false, blamed: [7] }
+}
+
+expect fraction_at(ticks_per_step) == 1.0 and fraction_at(ticks_per_step - 1) < 1.0
