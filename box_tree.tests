@@ -1,0 +1,39 @@
+import random
+import vectors { vec3 }
+import ./awkward
+import ./boxes { around_vertex }
+
+fn overlaps_by_tree(boxes: [SweptBox]) -> List<(Int, Int)> {
+  var found = List<(Int, Int)>()
+  BoxTree(boxes).each_overlap((a, b) => found.push((min(a, b), max(a, b))))
+  found.sorted()
+}
+
+fn overlaps_by_loop(boxes: [SweptBox]) -> List<(Int, Int)> {
+  var found = List<(Int, Int)>()
+  for a in 0..boxes.size {
+    for b in a + 1..boxes.size {
+      if boxes[a].may_overlap(boxes[b]) { found.push((a, b)) }
+    }
+  }
+
+  found
+}
+
+test "the tree finds the same overlaps as a plain loop, once each" (seed: u64, count: u8) {
+  var rng = random.new(seed)
+  speed = awkward.size(edit rng)
+  boxes = List.filled_by(count, _ => {
+    start = awkward.point(edit rng)
+    around_vertex(start, start + awkward.point(edit rng) * speed, rng.float() * 0.1)
+  })
+
+  expect overlaps_by_tree(boxes) == overlaps_by_loop(boxes)
+}
+
+test "boxes may be identical, or have walls at infinity" {
+  (x, gap) = each((1.0, 0.0), (F64.max_value(), F64.max_value()))
+  boxes = List.filled(20, around_vertex(vec3(x, -x, 0.0), vec3(-x, x, 0.0), gap))
+  expect overlaps_by_tree(boxes) == overlaps_by_loop(boxes)
+  expect overlaps_by_tree(boxes).size == 190
+}

@@ -1,0 +1,50 @@
+// Boxes that sweep along with the features inside them.
+
+import ./hull { Point, lower }
+import ./motion { margin }
+
+// A box at the start of the step (x, y and z) and at its end (x, y and z again), with walls that
+// move steadily in between. One fixed box around the whole path would overlap everything that a
+// falling sheet's own path crosses, but these only overlap things that are there at the time.
+pub data SweptBox { low: [F64; 6], high: [F64; 6] }
+
+// Pads the vertex by half of the gap, so that features within the gap have boxes that overlap, and
+// by enough more to cover rounding. A wall may overflow to infinity, which only makes the box
+// larger.
+pub fn around_vertex(start: Point, end: Point, gap: F64) -> SweptBox {
+  size = max(start.abs().max(end.abs()).max_abs_component(), F64.smallest_normal())
+  padding = gap * (0.5 + margin) + size * margin
+  center = [start.x, start.y, start.z, end.x, end.y, end.z]
+  var box = SweptBox { low: center, high: center }
+  for k in 0..6 {
+    box.low[k] -= padding
+    box.high[k] += padding
+  }
+
+  box
+}
+
+pub inline fn SweptBox.join(self, other: SweptBox) -> SweptBox {
+  var box = self
+  for k in 0..6 {
+    box.low[k] = lower(@low[k], other.low[k])
+    box.high[k] = if @high[k] > other.high[k] { @high[k] } else { other.high[k] }
+  }
+
+  box
+}
+
+// False only if the boxes are apart for the whole step.
+pub inline fn SweptBox.may_overlap(self, other: SweptBox) -> Bool {
+  not (@stays_below(other) | other.stays_below(self))
+}
+
+// A wall that's short of another at both ends of the step is short of it throughout.
+inline fn SweptBox.stays_below(self, other: SweptBox) -> Bool {
+  var is_below = false
+  for axis in 0..3 {
+    is_below |= (@high[axis] < other.low[axis]) & (@high[axis + 3] < other.low[axis + 3])
+  }
+
+  is_below
+}
