@@ -1,0 +1,64 @@
+// Small random meshes, and a plain listing of their pairs.
+
+import random { Rng }
+import vectors { Vec3, vec3 }
+import ./awkward
+import ./pairs { Edge, Pair, Triangle, edge_between, edge_edge, vertex_face }
+
+pub data Scene { triangles: List<Triangle>, start: List<Vec3<F64>>, end: List<Vec3<F64>>, gap: F64 }
+
+// Triangles may repeat each other or a corner, and vertices may be unused. Some scenes are on a
+// coarse grid, where features often line up exactly and contacts often tie.
+pub fn random_scene(edit rng: Rng, vertex_count: Int, triangle_count: Int) -> Scene {
+  triangles: List<Triangle> = List.filled_by(triangle_count, _ => [
+    rng.below(vertex_count),
+    rng.below(vertex_count),
+    rng.below(vertex_count),
+  ])
+  if rng.chance(0.4) {
+    start = List.filled_by(vertex_count, _ => grid_point(edit rng, 4))
+    return Scene {
+      triangles,
+      start,
+      end: start.map(p => p + grid_point(edit rng, 2)),
+      gap: F64(rng.below(3)) / 8.0,
+    }
+  }
+
+  start = List.filled_by(vertex_count, _ => awkward.point(edit rng))
+  speed = rng.float()
+  end = start.map(p => p + awkward.point(edit rng) * speed)
+  Scene { triangles, start, end, gap: awkward.size(edit rng) * 0.01 }
+}
+
+fn grid_point(edit rng: Rng, reach: Int) -> Vec3<F64> {
+  vec3(
+    F64(rng.between(-reach, reach)),
+    F64(rng.between(-reach, reach)),
+    F64(rng.between(-reach, reach)),
+  )
+}
+
+// Every vertex with every face and every edge with every other, unless they share a vertex.
+pub fn Scene.all_pairs(self) -> List<Pair> {
+  var found = List<Pair>(), edges = List<Edge>()
+  for vertex in 0..@start.size {
+    for face, corners in @triangles {
+      if vertex_face(vertex, face, corners) is some(pair) { found.push(pair) }
+    }
+
+    for other in 0..vertex {
+      if @triangles.any(corners => corners.has(vertex) and corners.has(other)) {
+        edges.push(edge_between(vertex, other) else panic("they differ"))
+      }
+    }
+  }
+
+  for i, edge in edges {
+    for earlier in edges[..i] {
+      if edge_edge(edge, earlier) is some(pair) { found.push(pair) }
+    }
+  }
+
+  found
+}
