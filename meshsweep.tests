@@ -1,0 +1,137 @@
+import vectors { vec3 }
+
+const floor: List<Point> = [vec3(-4.0, -4.0, 0.0), vec3(4.0, -4.0, 0.0), vec3(0.0, 4.0, 0.0)]
+
+fn names(found: [Pair]) -> List<Text> { found.map(pair => pair.text()) }
+
+// Moves vertex 3, which is in no triangle, while face 0 lies still.
+fn over_floor(from: Point, to: Point, gap: F64, options: Options = Options {}) -> Step {
+  Mesh([[0, 1, 2]], 4).safe_step(floor + [from], floor + [to], gap, options)
+}
+
+fn drop(from: F64, to: F64, gap: F64, options: Options = Options {}) -> Step {
+  over_floor(vec3(0.0, 0.0, from), vec3(0.0, 0.0, to), gap, options)
+}
+
+fn Step.stops_just_before(self, time: F64) -> Bool {
+  @outcome == :contact and time - 1e-6 <= @fraction < time
+}
+
+test "a vertex stops a gap short of a face, from either side" {
+  side = each(1.0, -1.0)
+  step = drop(side, -side, 0.2)
+  expect step.stops_just_before(0.4)
+  expect names(step.limits) == ["vertex 3 and face 0"] and step.too_close.is_empty()
+}
+
+test "crossing edges stop a gap apart" {
+  fixed: List<Point> = [vec3(-1.0, 0.0, 0.0), vec3(1.0, 0.0, 0.0), vec3(0.0, 0.0, -9.0)]
+  blade = [vec3(0.0, -1.0, 1.0), vec3(0.0, 1.0, 1.0), vec3(0.0, 0.0, 9.0)]
+  lowered = blade.map(p => p - vec3(0.0, 0.0, 3.0))
+  step = Mesh([[0, 1, 2], [3, 4, 5]], 6).safe_step(fixed + blade, fixed + lowered, 0.1)
+  expect step.stops_just_before(0.3) and names(step.limits) == ["edges 0-1 and 3-4"]
+}
+
+test "a step with nothing in its way is clear" {
+  step = drop(1.0, 0.3, 0.2)
+  expect step.fraction == 1.0 and step.outcome == :clear and step.limits.is_empty()
+  expect Mesh([], 0).safe_step([], [], 0.0).outcome == :clear
+}
+
+test "a contact at the very end of the step isn't clear" {
+  expect drop(1.0, 0.0, 0.0).stops_just_before(1.0)
+}
+
+test "a fast vertex doesn't tunnel, even with no gap" {
+  expect drop(1e6, -2e6, 0.0).stops_just_before(1.0 / 3.0)
+}
+
+test "a vertex is stopped if it comes at a face in the face's own plane" {
+  expect over_floor(vec3(0.0, -7.0, 0.0), vec3(0.0, 3.0, 0.0), 0.0).stops_just_before(0.3)
+}
+
+test "the gap is a true distance, even around a corner" {
+  // The path passes 0.5 from the corner at (0, 4, 0).
+  (from, to) = (vec3(-1.0, 4.3, 0.4), vec3(2.0, 4.3, 0.4))
+  expect over_floor(from, to, 0.5 - 1e-11).outcome == :clear
+  expect over_floor(from, to, 0.5 + 1e-11).outcome == :contact
+}
+
+test "a triangle with no area still blocks what it covers" {
+  line: List<Point> = [vec3(-1.0, 0.0, 0.0), vec3(1.0, 0.0, 0.0), vec3(2.0, 0.0, 0.0)]
+  mesh = Mesh([each([0, 1, 2], [0, 1, 1])], 4)
+  step = mesh.safe_step(line + [vec3(0.0, 0.0, 1.0)], line + [vec3(0.0, 0.0, -2.0)], 0.0)
+  expect step.stops_just_before(1.0 / 3.0) and names(step.limits) == ["vertex 3 and face 0"]
+}
+
+test "neighbors are never too close to each other" {
+  step = Mesh([[0, 1, 2], [2, 1, 0]], 3).safe_step(floor, floor.map(p => -p), 100.0)
+  expect step.outcome == :clear and step.too_close.is_empty()
+}
+
+test "a pair that began too close is reported, and may part or slide" {
+  step = over_floor(vec3(0.0, 0.0, 0.1), each(vec3(0.0, 0.0, 5.0), vec3(1.0, -1.0, 0.1)), 0.2)
+  expect step.outcome == :clear and names(step.too_close) == ["vertex 3 and face 0"]
+}
+
+test "a pair that began too close may not close in, and one that's touching stops everything" {
+  (from, to) = each((0.1, 0.09), (0.1, -1.0), (0.0, 1.0))
+  step = drop(from, to, 0.2)
+  expect step.fraction == 0.0 and step.outcome == :contact
+  expect names(step.limits) == ["vertex 3 and face 0"] and step.too_close == step.limits
+}
+
+test "after a contact, a vertex can leave or slide but not push on" {
+  gap = each(0.0, 0.2)
+  landed = 1.0 - 3.0 * drop(1.0, -2.0, gap).fraction
+  expect drop(landed, -2.0, gap).fraction <= 1e-6 and drop(landed, -2.0, gap).too_close.is_empty()
+  expect drop(landed, 1.0, gap).outcome == :clear
+  expect over_floor(vec3(0.0, 0.0, landed), vec3(0.0, 9.0, landed), gap).outcome == :clear
+}
+
+test "the tolerance says how far short the fraction may be" {
+  tolerance = each(1.0, 0.1, 1e-10, 0.0)
+  step = drop(1.0, -2.0, 0.0, Options { tolerance })
+  expect step.outcome == :contact and 0.0 < 1.0 / 3.0 - step.fraction <= tolerance + 1e-13
+}
+
+test "a short budget errs early and says so, and more of it gets further" {
+  full = drop(1.0, -2.0, 0.0)
+  var reached = 0.0
+  for budget in 0..full.work {
+    step = drop(1.0, -2.0, 0.0, Options { budget })
+    expect step.outcome == :out_of_budget and step.work <= budget
+    expect reached <= step.fraction <= full.fraction
+    reached = step.fraction
+  }
+
+  expect reached == full.fraction
+  expect drop(1.0, -2.0, 0.0, Options { budget: full.work }) == full
+}
+
+test "the answer doesn't depend on the units" {
+  unit = each(1e-310, 1e-200, 1e-9, 1e9, 1e200, 4e307)
+  start = (floor + [vec3(0.0, 0.0, 4.0)]).map(p => p * unit)
+  step = Mesh([[0, 1, 2]], 4).safe_step(start, start[..3] + [-start[3]], 0.8 * unit)
+  expect step.stops_just_before(0.4)
+}
+
+test "a triangle has to name vertices that exist" {
+  expect Mesh([[0, 1, 2], [0, each(-1, 3), 2]], 3) fails :no_such_vertex(1)
+}
+
+test "there has to be a finite start and end for each vertex" {
+  mesh = Mesh([[0, 1, 2]], 3)
+  expect mesh.safe_step(floor[..2], floor, 0.0) fails :wrong_count(3, 2)
+  expect mesh.safe_step(floor, floor + floor, 0.0) fails :wrong_count(3, 6)
+
+  bad = floor[..2] + [vec3(0.0, each(F64.nan(), F64.infinity()), 0.0)]
+  expect mesh.safe_step(bad, floor, 0.0) fails :not_finite(2)
+  expect mesh.safe_step(floor, bad, 0.0) fails :not_finite(2)
+}
+
+test "the gap and the tolerance have to make sense" {
+  bad = each(-1e-9, F64.nan(), F64.infinity())
+  expect drop(1.0, 0.0, bad) fails :bad_gap
+  expect drop(1.0, 0.0, 0.1, Options { tolerance: bad }) fails :bad_tolerance
+}
