@@ -1,0 +1,165 @@
+// Tries the package's promises on generated meshes, as a user would call it, and judges the answers
+// by exact arithmetic.
+
+import meshsweep { Mesh, Options, Pair, Point, Step, Triangle }
+import random { Rng }
+import vectors { vec3 }
+import ../awkward
+import ../exact
+import ../scenes { Scene, random_scene }
+
+fn step_of(scene: Scene, options: Options = Options {}) -> Step {
+  Mesh(scene.triangles, scene.start.size).safe_step(scene.start, scene.end, scene.gap, options)
+}
+
+fn distance_at(scene: Scene, pair: Pair, time: F64) -> exact.Squared {
+  exact.distance(pair, scene.start, scene.end, time)
+}
+
+// The rounding that README.md allows for.
+fn rounding(scene: Scene) -> F64 {
+  1e-13 * ((scene.start + scene.end).map(point => point.max_abs_component()).max() else 0.0)
+}
+
+fn whole_point(edit rng: Rng, reach: Int) -> Point {
+  vec3(
+    F64(rng.between(-reach, reach)),
+    F64(rng.between(-reach, reach)),
+    F64(rng.between(-reach, reach)),
+  )
+}
+
+// Two features that are certainly within the gap at `before / (before + after)` of the step. It's
+// built from whole numbers, so nothing is rounded, and small ones give every kind of degenerate
+// case.
+fn planted(edit rng: Rng, before: Int, after: Int) -> Scene {
+  reach = [1, 2, 1000, 1_000_000_000][rng.below(4)]
+  hit = whole_point(edit rng, [0, 1_000_000_000_000][rng.below(2)])
+  (u, v) = (whole_point(edit rng, reach), whole_point(edit rng, reach))
+  (j, k) = (F64(rng.below(3)), F64(rng.below(3)))
+  size = F64(rng.below(2))
+  offset = vec3(2.0, -3.0, 6.0) * size
+  is_vertex_face = rng.chance(0.5)
+  at_contact = if is_vertex_face {
+    [hit + offset, hit + u, hit + v, hit - u * j - v * k]
+  } else {
+    [hit + offset + u, hit + offset - u * j, hit + v, hit - v * k]
+  }
+
+  velocities = List.filled_by(4, _ => whole_point(edit rng, reach))
+  Scene {
+    triangles: if is_vertex_face { [[1, 2, 3]] } else { [[0, 1, 1], [2, 3, 3]] },
+    start: List.filled_by(4, i => at_contact[i] - velocities[i] * F64(before)),
+    end: List.filled_by(4, i => at_contact[i] + velocities[i] * F64(after)),
+    gap: 7.0 * size,
+  }
+}
+
+test "it stops before a planted collision, whatever the budget" (seed: u64, budget: u8) {
+  var rng = random.new(seed)
+  for _ in 0..20 {
+    (before, after) = (rng.between(1, 9), rng.between(0, 9))
+    scene = planted(edit rng, before, after)
+    for options in [Options {}, Options { tolerance: 0.0 }, Options { budget: Int(budget) }] {
+      step = step_of(scene, options)
+
+      // A pair that began within the gap may stay there.
+      if scene.gap > 0.0 and not step.too_close.is_empty() { continue }
+      expect step.outcome != :clear and step.fraction < F64(before) / F64(before + after)
+    }
+  }
+}
+
+test "features never touch, even if they began within the gap" (seed: u64) {
+  var rng = random.new(seed)
+  for _ in 0..20 {
+    (before, after) = (rng.between(1, 9), rng.between(0, 9))
+    scene = planted(edit rng, before, after)
+    if scene.gap == 0.0 {
+      expect step_of(Scene { ..scene, gap: 1e12 }).fraction < F64(before) / F64(before + after)
+    }
+  }
+}
+
+// Rules 1 and 6, at the start, at the safe fraction, at a time between, and where the caller lands.
+fn expect_safe(scene: Scene, step: Step, edit rng: Rng) {
+  between = (step.fraction * rng.float()).ldexp(52).floor().ldexp(-52)
+  landed = List.filled_by(scene.start.size, i => scene.start[i].mix(scene.end[i], step.fraction))
+  for pair in scene.all_pairs() {
+    began = distance_at(scene, pair, 0.0)
+    var least = scene.gap
+    if step.too_close.has(pair) {
+      expect not began.is_more_than(scene.gap + rounding(scene))
+      least = max(began.root() - rounding(scene), 0.0)
+    } else if step.outcome != :out_of_budget or step.fraction > 0.0 {
+      expect began.is_more_than(scene.gap)
+    }
+
+    if step.fraction > 0.0 {
+      expect distance_at(scene, pair, between).is_more_than(least)
+      expect distance_at(scene, pair, step.fraction).is_more_than(least)
+      expect exact.distance(pair, landed, landed, 0.0).is_more_than(least)
+    }
+  }
+}
+
+// Rule 2. With no tolerance, the contact is at the fraction itself.
+fn expect_tight(scene: Scene, step: Step, finest: Step) {
+  expect step.outcome == finest.outcome and step.fraction <= finest.fraction <= step.fraction + 1e-6
+  expect (step.outcome == :contact) == not step.limits.is_empty()
+  expect finest.limits.all(pair => step.limits.has(pair))
+  for pair in finest.limits {
+    floor = min(scene.gap, distance_at(scene, pair, 0.0).root())
+    expect not distance_at(scene, pair, finest.fraction).is_more_than(floor + rounding(scene))
+  }
+}
+
+test "a random mesh is safe up to the fraction, and has a contact right after it" (seed: u64) {
+  var rng = random.new(seed)
+  scene = random_scene(edit rng, rng.between(4, 7), rng.between(1, 4))
+  step = step_of(scene)
+  finest = step_of(scene, Options { tolerance: 0.0 })
+  expect_safe(scene, finest, edit rng)
+  expect_tight(scene, step, finest)
+  expect step.too_close == finest.too_close
+}
+
+test "slivers, parallel edges and near misses are safe too" (seed: u64) {
+  var rng = random.new(seed)
+  is_vertex_face = rng.chance(0.5)
+  awkward.Moving { start, end } = awkward.moving_features(edit rng, is_vertex_face)
+  triangles: List<Triangle> = if is_vertex_face { [[1, 2, 3]] } else { [[0, 1, 1], [2, 3, 3]] }
+  scene = Scene { triangles, start, end, gap: awkward.size(edit rng) * 0.01 }
+  step = step_of(scene)
+  finest = step_of(scene, Options { tolerance: 0.0 })
+  expect_safe(scene, finest, edit rng)
+  expect_tight(scene, step, finest)
+}
+
+test "a short budget is kept to, and the answer is early and says so" (seed: u64) {
+  var rng = random.new(seed)
+  scene = random_scene(edit rng, rng.between(4, 12), rng.between(1, 10))
+  full = step_of(scene)
+  if full.work == 0 { return }
+
+  budget = rng.below(full.work)
+  step = step_of(scene, Options { budget })
+  expect step.outcome == :out_of_budget and step.work <= budget
+  expect step.fraction <= full.fraction and step.fraction < 1.0
+  expect step.fraction == 0.0 or step.too_close == full.too_close
+  expect step_of(scene, Options { budget: full.work }) == full
+}
+
+test "only pairs that share no vertex are reported, and each only once" (seed: u64) {
+  var rng = random.new(seed)
+  scene = Scene { ..random_scene(edit rng, rng.between(4, 12), rng.between(1, 12)), gap: 100.0 }
+  step = step_of(scene)
+  expect step.too_close.map(pair => pair.text()).sorted()
+    == scene.all_pairs().map(pair => pair.text()).sorted()
+  expect Set.of(step.limits.map(pair => pair.text())).size == step.limits.size
+  for pair in step.too_close + step.limits {
+    vertices = pair.vertices()
+    split = if pair is :vertex_face(_) { 1 } else { 2 }
+    expect not vertices[..split].any(vertex => vertices[split..].has(vertex))
+  }
+}
