@@ -8,12 +8,15 @@
 // best direction it's the distance itself. So a poor choice of direction, as rounding might make
 // for a sliver, can only make features seem closer than they are.
 
-import vectors { Vec3 }
+import vectors { Vec3, vec3 }
 
 pub type Point = Vec3<F64>
 
-// The corners in order around the shape. A triangle repeats its last one.
-pub type Hull = [Point; 4]
+// The corners in order around the shape, of which a triangle repeats its last. They're stored by
+// axis, so that one vector instruction works on all four.
+pub data Hull { x: [F64; 4], y: [F64; 4], z: [F64; 4] }
+
+pub Hull is vector
 
 // No point of the hull is lower along `direction` than `distance`. The direction is a unit vector,
 // or zero if the features touch.
@@ -23,58 +26,74 @@ pub data Separation { direction: Point, distance: F64 }
 // before they get here, so such a vector is only rounding noise.
 const least_length_squared = 1e-200
 
+pub inline fn Hull.new(a: Point, b: Point, c: Point, d: Point) -> Hull {
+  Hull { x: [a.x, b.x, c.x, d.x], y: [a.y, b.y, c.y, d.y], z: [a.z, b.z, c.z, d.z] }
+}
+
+pub inline fn Hull.corner(self, k: Int) -> Point { vec3(@x[k], @y[k], @z[k]) }
+
 // The point of the hull that's nearest the origin is in its face or on one of its sides. This tries
 // the direction to each and keeps the best, since deciding which region the origin is in isn't
 // reliable when the features almost touch.
-pub fn separation(hull: Hull) -> Separation {
-  var best = Separation { direction: Vec3.zero(), distance: 0.0 }
-  best.consider(hull, toward_plane(hull))
+pub simd fn separation(hull: Hull) -> Separation {
+  next = Hull(hull.corner(1), hull.corner(2), hull.corner(3), hull.corner(0))
+  var x = [0.0; 4], y = [0.0; 4], z = [0.0; 4], distances = [0.0; 4]
   for side in 0..4 {
-    best.consider(hull, toward_segment(hull[side], hull[(side + 1) % 4]))
+    direction = unit(toward_segment(hull.corner(side), next.corner(side)))
+    (x[side], y[side], z[side]) = (direction.x, direction.y, direction.z)
+    distances[side] = height(hull, direction)
+  }
+
+  var best = Separation { direction: Vec3.zero(), distance: 0.0 }
+  normal = plane_direction(hull)
+  best.consider(normal, height(hull, normal))
+  for side in 0..4 {
+    best.consider(vec3(x[side], y[side], z[side]), distances[side])
   }
 
   best
 }
 
 // A lower bound on the hull's distance from the origin, if `direction` is no longer than 1.
-pub fn height(hull: Hull, direction: Point) -> F64 {
+pub inline fn height(hull: Hull, direction: Point) -> F64 {
   lower(
-    lower(hull[0].dot(direction), hull[1].dot(direction)),
-    lower(hull[2].dot(direction), hull[3].dot(direction)),
+    lower(hull.corner(0).dot(direction), hull.corner(1).dot(direction)),
+    lower(hull.corner(2).dot(direction), hull.corner(3).dot(direction)),
   )
 }
 
 // Unlike `min`, this spends no time on NaNs, which can't get here.
-pub fn lower(a: F64, b: F64) -> F64 {
+pub inline fn lower(a: F64, b: F64) -> F64 {
   if a < b { a } else { b }
 }
 
-inline fn Separation.consider(edit self, hull: Hull, toward: Point) {
-  length_squared = toward.length_squared()
-  if length_squared < least_length_squared { return }
-
-  direction = toward * (1.0 / length_squared.sqrt())
-  distance = height(hull, direction)
+inline fn Separation.consider(edit self, direction: Point, distance: F64) {
   if distance > @distance { self = Separation { direction, distance } }
 }
 
-fn toward_plane(hull: Hull) -> Point {
-  side = hull[1] - hull[0]
-  other = hull[3] - hull[0]
+// Returns zero for a vector that's too short to have a direction.
+inline fn unit(toward: Point) -> Point {
+  length_squared = toward.length_squared()
+  toward * (if length_squared < least_length_squared { 0.0 } else { 1.0 / length_squared.sqrt() })
+}
+
+inline fn plane_direction(hull: Hull) -> Point {
+  side = hull.corner(1) - hull.corner(0)
+  other = hull.corner(3) - hull.corner(0)
 
   // The cross product of nearly parallel sides is mostly rounding error, and needn't be at right
   // angles to either. So first take from one side the part of it that runs along the other.
   normal = side.cross(other * side.length_squared() - side * side.dot(other))
-  if normal.dot(hull[0]) < 0.0 { -normal } else { normal }
+  unit(if normal.dot(hull.corner(0)) < 0.0 { -normal } else { normal })
 }
 
-fn toward_segment(a: Point, b: Point) -> Point {
+inline fn toward_segment(a: Point, b: Point) -> Point {
   side = b - a
-  if a.dot(side) >= 0.0 { return a }
-  if b.dot(side) <= 0.0 { return b }
+  nearer_end = if a.length_squared() < b.length_squared() { a } else { b }
+  is_beside = (a.dot(side) < 0.0) & (b.dot(side) > 0.0)
 
   // The nearest point itself, a + side * t, would have a noisy direction when it's near the origin.
   // This stays at right angles to the side however near it is.
-  nearer_end = if a.length_squared() < b.length_squared() { a } else { b }
-  side.cross(nearer_end.cross(side))
+  across = side.cross(nearer_end.cross(side))
+  if is_beside { across } else { nearer_end }
 }

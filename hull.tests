@@ -1,12 +1,11 @@
 import random
-import vectors { vec3 }
 import ./awkward
 import ./exact
 
 fn seen_from(x: F64, y: F64, z: F64) -> Separation {
   p = vec3(x, y, z)
   corner = p - vec3(0.0, 8.0, 0.0)
-  separation([p, p - vec3(8.0, 0.0, 0.0), corner, corner])
+  separation(Hull(p, p - vec3(8.0, 0.0, 0.0), corner, corner))
 }
 
 test "it finds the distance to a face, a side or a corner" {
@@ -18,7 +17,7 @@ test "it finds the distance to a face, a side or a corner" {
 
 test "features that touch are 0 apart" {
   expect seen_from(1.0, 1.0, 0.0).distance == 0.0
-  expect separation([vec3(0.0, 0.0, 0.0); 4]).distance == 0.0
+  expect separation(Hull { x: [0.0; 4], y: [0.0; 4], z: [0.0; 4] }).distance == 0.0
 }
 
 test "the distance is within rounding of the exact one, however awkward the shape" (seed: u64) {
@@ -29,9 +28,9 @@ test "the distance is within rounding of the exact one, however awkward the shap
     [a, b, c, d] = points
     [p, q, r, s] = points.map(point => exact.position(point, point, 0.0)) else panic("four points")
     (found, truth) = if is_vertex_face {
-      (separation([a - b, a - c, a - d, a - d]), exact.vertex_to_face(p, q, r, s))
+      (separation(Hull(a - b, a - c, a - d, a - d)), exact.vertex_to_face(p, q, r, s))
     } else {
-      (separation([a - c, a - d, b - d, b - c]), exact.edge_to_edge(p, q, r, s))
+      (separation(Hull(a - c, a - d, b - d, b - c)), exact.edge_to_edge(p, q, r, s))
     }
 
     expect (found.distance - truth.root()).abs() <= 1e-15

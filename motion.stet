@@ -38,11 +38,11 @@ pub fn Motion.new(pair: Pair, start: [Point], end: [Point]) -> Motion {
   Motion { start: hull_of(pair, from, scale), end: hull_of(pair, to, scale), scale }
 }
 
-fn hull_of(pair: Pair, points: [Point; 4], scale: F64) -> Hull {
+inline fn hull_of(pair: Pair, points: [Point; 4], scale: F64) -> Hull {
   (a, b, c, d) = (points[0] * scale, points[1] * scale, points[2] * scale, points[3] * scale)
   match pair {
-    :vertex_face(_) => [a - b, a - c, a - d, a - d]
-    :edge_edge(_) => [a - c, a - d, b - d, b - c]
+    :vertex_face(_) => Hull(a - b, a - c, a - d, a - d)
+    :edge_edge(_) => Hull(a - c, a - d, b - d, b - c)
   }
 }
 
@@ -74,14 +74,13 @@ pub fn Motion.judge(self, floor: F64, from: F64, to: F64) -> Verdict {
   // middle one. A blend of two unit vectors is no longer than 1, so it still gives a lower bound.
   var middle = F64.infinity()
   for k in 0..4 {
-    middle = lower(middle, 0.5 * (after[k].dot(first.direction) + before[k].dot(last.direction)))
+    middle = lower(
+      middle,
+      0.5 * (after.corner(k).dot(first.direction) + before.corner(k).dot(last.direction)),
+    )
   }
 
   if middle > floor { :apart } else { :unsure }
 }
 
-fn Motion.hull_at(self, time: F64) -> Hull {
-  var hull = @start
-  for k in 0..4 { hull[k] = @start[k] * (1.0 - time) + @end[k] * time }
-  hull
-}
+inline fn Motion.hull_at(self, time: F64) -> Hull { @start * (1.0 - time) + @end * time }
