@@ -105,12 +105,9 @@ pub fn Mesh.safe_step(
   units = options.budget else @default_budget()
   var budget = Budget(units), suspects = List<Suspect>(), too_close = List<Pair>()
   is_listed = shortlist.each_pair(@patches, start, end, gap, edit budget, pair => {
-    moving = Motion(pair, start, end)
-    clearance = moving.clearance(gap)
+    clearance = Motion(pair, start, end).clearance(gap)
     if clearance.is_too_close { too_close.push(pair) }
-    if moving.judge(clearance.floor, 0.0, 1.0) != :apart {
-      suspects.push(Suspect { pair, floor: clearance.floor })
-    }
+    if not clearance.is_plainly_clear { suspects.push(Suspect { pair, floor: clearance.floor }) }
   })
 
   resolution = (options.tolerance * F64(ticks_per_step)).floor().to_int(0, ticks_per_step)

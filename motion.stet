@@ -23,8 +23,9 @@ pub type Verdict =
 // to 1, so that nothing overflows and one margin suits a mesh of any size.
 pub type Motion { start: Hull, end: Hull, scale: F64 }
 
-// `floor` is the scaled distance that a pair has to stay above.
-pub data Clearance { floor: F64, is_too_close: Bool }
+// `floor` is the scaled distance that a pair has to stay above. It `is_plainly_clear` if the
+// direction that parts it at the start keeps it above that to the end, as it does for most pairs.
+pub data Clearance { floor: F64, is_too_close: Bool, is_plainly_clear: Bool }
 
 // The positions have to be finite.
 pub fn Motion.new(pair: Pair, start: [Point], end: [Point]) -> Motion {
@@ -49,17 +50,20 @@ inline fn hull_of(pair: Pair, points: [Point; 4], scale: F64) -> Hull {
 // A pair's floor is the gap, or the distance that it began at if that's less, but it's never
 // contact. It's a margin below where the pair began, so that rounding can't stop one that holds its
 // distance.
-pub fn Motion.clearance(self, gap: F64) -> Clearance {
+pub simd fn Motion.clearance(self, gap: F64) -> Clearance {
   gap_floor = gap * @scale + margin
-  start_floor = separation(@start).distance - margin
+  first = separation(@start)
+  start_floor = first.distance - margin
+  floor = max(min(gap_floor, start_floor), margin)
   Clearance {
-    floor: max(min(gap_floor, start_floor), margin),
+    floor,
     is_too_close: start_floor <= gap_floor,
+    is_plainly_clear: lower(first.distance, height(@end, first.direction)) > floor,
   }
 }
 
 // Judges the slice between two times, which are multiples of 2^-52 from 0 to 1.
-pub fn Motion.judge(self, floor: F64, from: F64, to: F64) -> Verdict {
+pub simd fn Motion.judge(self, floor: F64, from: F64, to: F64) -> Verdict {
   (before, after) = (@hull_at(from), @hull_at(to))
   first = separation(before)
   if first.distance <= floor { return :meets }
