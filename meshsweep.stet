@@ -10,7 +10,7 @@ import ./budget { Budget }
 import ./motion { Motion }
 import ./pairs { in_order }
 import ./patches { Patch, patches_of }
-import ./search { first_stop, fraction_at, ticks_per_step, whole_step }
+import ./search { Tick, first_stop, fraction_at, ticks_per_step, whole_step }
 import ./shortlist
 
 pub type Point = Vec3<F64>
@@ -43,7 +43,8 @@ pub data Step {
   // Moving every vertex this share of its way, from 0 to 1, is safe whatever the outcome.
   fraction: F64,
   outcome: Outcome,
-  // The pairs that meet. If the budget ran out, it's those that were being looked into.
+  // The pairs that meet. If the budget ran out, it's those that were still in doubt, and it is
+  // empty if it ran out before all the pairs were shortlisted.
   limits: List<Pair>,
   // The pairs that began at the gap or within it. They only limit the step if they touch or close
   // in. If the budget ran out at a fraction of 0, there may be others.
@@ -73,6 +74,8 @@ pub Problem is Shown {
 
 // A shortlisted pair that one bound couldn't clear for the whole step.
 type Suspect { pair: Pair, floor: F64 }
+
+type Ending { at: Tick, outcome: Outcome, limits: List<Pair> }
 
 pub fn Mesh.new(triangles: [Triangle], vertex_count: Size) -> Mesh fails Problem {
   for index, corners in triangles {
@@ -110,32 +113,45 @@ pub fn Mesh.safe_step(
     if not clearance.is_plainly_clear { suspects.push(Suspect { pair, floor: clearance.floor }) }
   })
 
-  resolution = (options.tolerance * F64(ticks_per_step)).floor().to_int(0, ticks_per_step)
-    else panic("the tolerance was checked")
-  stop = if is_listed {
-    first_stop(suspects, whole_step, resolution, edit budget, (suspect, span) => {
-      Motion(suspect.pair, start, end)
-        .judge(suspect.floor, fraction_at(span.from), fraction_at(span.to))
-    })
+  // A pair that wasn't reached might meet at any time.
+  ending = if is_listed {
+    search_step(suspects, start, end, options.tolerance, edit budget)
   } else {
-    search.Stop { at: 0, is_out_of_budget: true, blamed: suspects }
+    Ending { at: 0, outcome: :out_of_budget, limits: [] }
   }
 
-  var step = Step {
-    fraction: 1.0,
-    outcome: :clear,
-    limits: [],
+  Step {
+    fraction: fraction_at(ending.at),
+    outcome: ending.outcome,
+    limits: in_order(ending.limits),
     too_close: in_order(too_close),
     work: units - budget.left,
   }
+}
 
-  if stop is some(found) {
-    step.fraction = fraction_at(found.at)
-    step.outcome = if found.is_out_of_budget { :out_of_budget } else { :contact }
-    step.limits = in_order(found.blamed.map(suspect => suspect.pair))
+fn search_step(
+  suspects: [Suspect],
+  start: [Point],
+  end: [Point],
+  tolerance: F64,
+  edit budget: Budget,
+) -> Ending {
+  resolution = (tolerance * F64(ticks_per_step)).floor().to_int(0, ticks_per_step)
+    else panic("the tolerance was checked")
+
+  // The search keeps a list for each level, so it's given indexes, which are smaller than suspects.
+  indexes = List.filled_by(suspects.size, index => index)
+  found = first_stop(indexes, whole_step, resolution, edit budget, (index, span) => {
+    Suspect { pair, floor } = suspects[index]
+    Motion(pair, start, end).judge(floor, fraction_at(span.from), fraction_at(span.to))
+  })
+
+  stop = found else return Ending { at: ticks_per_step, outcome: :clear, limits: [] }
+  Ending {
+    at: stop.at,
+    outcome: if stop.is_out_of_budget { :out_of_budget } else { :contact },
+    limits: stop.blamed.map(index => suspects[index].pair),
   }
-
-  step
 }
 
 fn Mesh.check_positions(self, positions: [Point]) fails Problem {

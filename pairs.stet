@@ -73,7 +73,7 @@ pub fn Pair.vertices(self) -> [Int; 4] {
 // Returns each pair once: vertex-face pairs by vertex and face, and then edge-edge pairs.
 pub fn in_order(take pairs: List<Pair>) -> List<Pair> {
   var ordered = pairs
-  ordered.sort_by(rank)
+  ordered.sort_with((a, b) => rank(a) < rank(b))
   ordered.dedup()
   ordered
 }
