@@ -72,6 +72,13 @@ pub fn Pair.vertices(self) -> [Int; 4] {
 
 // Returns each pair once: vertex-face pairs by vertex and face, and then edge-edge pairs.
 pub fn in_order(take pairs: List<Pair>) -> List<Pair> {
+  claim every i in 0..result.size {
+    every j in 0..i { result[i] != result[j] }
+  }
+
+  claim every pair in old pairs { result.has(pair) }
+  claim every pair in result { (old pairs).has(pair) }
+
   var ordered = pairs
   ordered.sort_with((a, b) => rank(a) < rank(b))
   ordered.dedup()

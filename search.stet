@@ -36,6 +36,19 @@ pub fn first_stop<T: Plain>(
   edit budget: Budget,
   judge: pure fn(T, Span) -> Verdict,
 ) -> Stop<T>? {
+  claim budget.left <= old budget.left
+  claim if result is some(stop) {
+    span.from <= stop.at < span.to and not stop.blamed.is_empty()
+  }
+
+  claim every suspect in suspects {
+    every tick in span.from..(result?.at else span.to) {
+      any slice: Span {
+        slice.from <= tick < slice.to and judge(suspect, slice) == :apart
+      }
+    }
+  }
+
   decreases span.to - span.from
 
   if suspects.is_empty() { return none }
@@ -56,6 +69,18 @@ fn settle<T: Plain>(
   edit budget: Budget,
   judge: pure fn(T, Span) -> Verdict,
 ) -> Stop<T>? {
+  claim budget.left <= old budget.left
+  claim if result is some(stop) { stop.at == span.from and not stop.blamed.is_empty() }
+  claim if result is none {
+    every suspect in suspects {
+      every tick in span.from..span.to {
+        any slice: Span {
+          slice.from <= tick < slice.to and judge(suspect, slice) == :apart
+        }
+      }
+    }
+  }
+
   var blamed = List<T>()
   for suspect in suspects {
     match examine(suspect, span, edit budget, judge) {
@@ -76,6 +101,16 @@ fn examine<T: Plain>(
   edit budget: Budget,
   judge: pure fn(T, Span) -> Verdict,
 ) -> Finding {
+  claim budget.left <= old budget.left
+  claim if result == :clear {
+    every tick in span.from..span.to {
+      any slice: Span {
+        slice.from <= tick < slice.to and judge(suspect, slice) == :apart
+      }
+    }
+  }
+
+  claim if result == :out_of_budget { budget.left == 0 }
   decreases span.to - span.from
 
   if not budget.spend(1) { return :out_of_budget }
