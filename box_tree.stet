@@ -6,8 +6,8 @@ import ./boxes { SweptBox }
 const leaf_size = 4
 
 // A node covers the boxes at `from..to` in the tree's order. Unless it's a leaf, its first child is
-// the next node, and its second is at `second_child`.
-type Node { box: SweptBox, from: Size, to: Size, second_child: Size }
+// the next node, and its second comes after the `nodes_in_first` nodes of the first one's subtree.
+type Node { box: SweptBox, from: Size, to: Size, nodes_in_first: Size }
 
 // `indexes` has the position that each box had in the caller's list.
 pub type BoxTree { nodes: List<Node>, boxes: List<SweptBox>, indexes: List<Size> }
@@ -39,7 +39,13 @@ fn BoxTree.add_subtree(edit self, edit entries: [Entry], boxes: [SweptBox]) {
 
   at = @nodes.size
   from = @boxes.size
-  @nodes.push(Node { box: boxes[entries[0].index], from, to: from + entries.size, second_child: 0 })
+  @nodes.push(Node {
+    box: boxes[entries[0].index],
+    from,
+    to: from + entries.size,
+    nodes_in_first: 0,
+  })
+
   if entries.size <= leaf_size {
     for entry in entries {
       @boxes.push(boxes[entry.index])
@@ -56,7 +62,7 @@ fn BoxTree.add_subtree(edit self, edit entries: [Entry], boxes: [SweptBox]) {
   @add_subtree(edit entries[..half], boxes)
   second_child = @nodes.size
   @add_subtree(edit entries[half..], boxes)
-  @nodes[at].second_child = second_child
+  @nodes[at].nodes_in_first = second_child - (at + 1)
   @nodes[at].box = @nodes[at + 1].box.join(@nodes[second_child].box)
 }
 
@@ -82,12 +88,15 @@ pub fn BoxTree.each_overlap<E>(self, visit: fn(Size, Size) fails E) fails E {
     if node.is_leaf() {
       for i in node.from..node.to { @overlaps_of(i, i + 1, node.to, visit) }
     } else {
-      @overlaps_between(at + 1, node.second_child, visit)
+      @overlaps_between(at + 1, at + 1 + node.nodes_in_first, visit)
     }
   }
 }
 
+// allow(deep-input): each call halves one of two nodes, so the depth is at most twice the tree's.
 fn BoxTree.overlaps_between<E>(self, a: Size, b: Size, visit: fn(Size, Size) fails E) fails E {
+  decreases max(2 * @nodes.size - a - b, 0)
+
   first = @nodes[a]
   second = @nodes[b]
   if not first.box.may_overlap(second.box) { return }
@@ -97,10 +106,10 @@ fn BoxTree.overlaps_between<E>(self, a: Size, b: Size, visit: fn(Size, Size) fai
     }
   } else if first.size() >= second.size() {
     @overlaps_between(a + 1, b, visit)
-    @overlaps_between(first.second_child, b, visit)
+    @overlaps_between(a + 1 + first.nodes_in_first, b, visit)
   } else {
     @overlaps_between(a, b + 1, visit)
-    @overlaps_between(a, second.second_child, visit)
+    @overlaps_between(a, b + 1 + second.nodes_in_first, visit)
   }
 }
 

@@ -8,7 +8,7 @@ pub module
 import vectors { Vec3 }
 import ./budget { Budget }
 import ./motion { Motion }
-import ./pairs { in_order }
+import ./pairs { has_no_repeats, in_order }
 import ./patches { Patch, patches_of }
 import ./search { Tick, first_stop, fraction_at, ticks_per_step, whole_step }
 import ./shortlist
@@ -78,6 +78,12 @@ type Suspect { pair: Pair, floor: F64 }
 type Ending { at: Tick, outcome: Outcome, limits: List<Pair> }
 
 pub fn Mesh.new(triangles: [Triangle], vertex_count: Size) -> Mesh fails Problem {
+  claim succeeds == every corners in triangles {
+    every vertex in corners { 0 <= vertex < vertex_count }
+  }
+
+  claim if succeeds { result.vertex_count == vertex_count }
+
   for index, corners in triangles {
     if corners.any(vertex => not 0 <= vertex < vertex_count) { fail :no_such_vertex(index) }
   }
@@ -100,6 +106,24 @@ pub fn Mesh.safe_step(
   gap: F64,
   options: Options = Options {},
 ) -> Step fails Problem {
+  claim succeeds
+    == (start.size == @vertex_count
+      and end.size == @vertex_count
+      and start.all(point => point.is_finite())
+      and end.all(point => point.is_finite())
+      and gap.is_finite()
+      and gap >= 0.0
+      and 0.0 <= options.tolerance <= 1.0)
+
+  claim if succeeds { 0.0 <= result.fraction <= 1.0 }
+  claim if succeeds { (result.fraction == 1.0) == (result.outcome == :clear) }
+  claim if succeeds and result.outcome == :clear { result.limits.is_empty() }
+  claim if succeeds and result.outcome == :contact { not result.limits.is_empty() }
+  claim if succeeds and options.budget is some(units) { result.work <= units }
+  claim if succeeds {
+    has_no_repeats(result.limits) and has_no_repeats(result.too_close)
+  }
+
   @check_positions(start)
   @check_positions(end)
   if not (gap.is_finite() and gap >= 0.0) { fail :bad_gap }

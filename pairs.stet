@@ -72,10 +72,7 @@ pub fn Pair.vertices(self) -> [Int; 4] {
 
 // Returns each pair once: vertex-face pairs by vertex and face, and then edge-edge pairs.
 pub fn in_order(take pairs: List<Pair>) -> List<Pair> {
-  claim every i in 0..result.size {
-    every j in 0..i { result[i] != result[j] }
-  }
-
+  claim has_no_repeats(result)
   claim every pair in old pairs { result.has(pair) }
   claim every pair in result { (old pairs).has(pair) }
 
@@ -90,5 +87,11 @@ fn rank(pair: Pair) -> (Int, Int, Int, Int, Int, Int) {
     :vertex_face(VertexFace { vertex, face, corners }) =>
       (0, vertex, face, corners[0], corners[1], corners[2])
     :edge_edge(EdgeEdge { first, second }) => (1, first.low, first.high, second.low, second.high, 0)
+  }
+}
+
+pub spec fn has_no_repeats(pairs: [Pair]) -> Bool {
+  every i in 0..pairs.size {
+    every j in 0..i { pairs[i] != pairs[j] }
   }
 }
