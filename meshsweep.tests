@@ -135,3 +135,14 @@ test "the gap and the tolerance have to make sense" {
   expect drop(1.0, 0.0, bad) fails :bad_gap
   expect drop(1.0, 0.0, 0.1, Options { tolerance: bad }) fails :bad_tolerance
 }
+
+test "a vertex that hovers over a shearing face is clear, but takes work to clear" {
+  start = floor + [vec3(0.0, 0.0, 1e-8)]
+  end = start.map(p => vec3(p.x, p.y, p.z + p.y))
+  mesh = Mesh([[0, 1, 2]], 4)
+  expect mesh.safe_step(start, end, 0.0).outcome == :clear
+
+  hurried = mesh.safe_step(start, end, 0.0, Options { budget: 1000 })
+  expect hurried.outcome == :out_of_budget and 0.0 < hurried.fraction < 1.0
+  expect names(hurried.limits) == ["vertex 3 and face 0"]
+}

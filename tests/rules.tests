@@ -163,3 +163,20 @@ test "only pairs that share no vertex are reported, and each only once" (seed: u
     expect not vertices[..split].any(vertex => vertices[split..].has(vertex))
   }
 }
+
+test "a strip that's crumpled by one safe step after another never gets too close" {
+  (seed, gap) = (each(0..4), each(0.0, 0.05))
+  var rng = random.new(seed), contacts = 0
+  var positions = List.filled_by(12, i => vec3(F64(i / 2), F64(i % 2), 0.0))
+  triangles: List<Triangle> = List.filled_by(10, i => [i, i + 1, i + 2])
+  mesh = Mesh(triangles, positions.size)
+  for _ in 0..200 {
+    targets = positions.map(point => point * 0.9 + awkward.point(edit rng) * 4.0)
+    step = mesh.safe_step(positions, targets, gap)
+    expect step.too_close.is_empty() and step.outcome != :out_of_budget
+    contacts += Int(step.outcome == :contact and step.fraction > 0.0)
+    for i, target in targets { positions[i] = positions[i].mix(target, step.fraction) }
+  }
+
+  expect contacts >= 10
+}
