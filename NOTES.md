@@ -11,7 +11,7 @@
 
 ## Rules that must always hold
 1. If I move by the safe fraction, no pair comes within the gap on the way, rounding included. A pair
-   that began within it gets no closer, and never touches.
+   that began within it gets no closer, beyond rounding, and never touches.
 2. I'm not stopped for nothing: each pair that's blamed for a contact really has one, within the
    tolerance after the safe fraction.
 3. A call never does more work than my budget. If that runs out, the answer is still safe, and says so.

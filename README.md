@@ -1,2 +1,84 @@
 # meshsweep
-Finds how much of a step a deforming triangle mesh can take before it collides with itself.
+Finds how much of a step a deforming triangle mesh can take before it collides with itself. Give it
+triangles, a start and an end for each vertex, and a minimum gap. It checks vertices against faces
+and edges against edges, with every vertex moving in a straight line at a steady speed.
+
+Add it to your project with `stet add PATH/TO/THIS/FOLDER local/meshsweep`, and then:
+
+```stet
+import local/meshsweep { Mesh, Point }
+import vectors { vec3 }
+
+fn main() {
+  // A triangle lies still, while vertex 3 falls through it.
+  floor: List<Point> = [vec3(-1.0, -1.0, 0.0), vec3(1.0, -1.0, 0.0), vec3(0.0, 1.0, 0.0)]
+  start = floor + [vec3(0.0, 0.0, 1.0)]
+  end = floor + [vec3(0.0, 0.0, -1.0)]
+
+  mesh = Mesh([[0, 1, 2]], start.size)  // Make this once, and use it for every step.
+  step = mesh.safe_step(start, end, 0.2)
+  Console.print("{step.outcome} at {step.fraction.to_fixed(3)}")  // contact at 0.400
+  for pair in step.limits { Console.print("{pair}") }  // vertex 3 and face 0
+
+  moved = List.filled_by(start.size, i => start[i].mix(end[i], step.fraction))
+  Console.print("it stops at height {moved[3].z.to_fixed(3)}")  // it stops at height 0.200
+}
+```
+
+demo/main.stet drops a cloth onto a tent, one safe step after another. To check several objects
+against each other, put them in one mesh.
+
+## The answer
+| Field | What it says |
+|-|-|
+| `fraction` | How much of the step is safe, from 0 to 1. It's safe whatever the outcome. |
+| `outcome` | `:clear` if all of it is, `:contact` if features meet just after the fraction, or `:out_of_budget` if more might be safe. |
+| `limits` | The pairs that meet. If the budget ran out, the pairs that were still in doubt, or no pairs if it ran out while shortlisting. |
+| `too_close` | The pairs that began at the gap or within it. If the budget ran out at a fraction of 0, there may be others. |
+| `work` | How much of the budget was used. |
+
+A pair is `:vertex_face(VertexFace)` or `:edge_edge(EdgeEdge)`, and `pair.vertices()` gives its four
+indexes. A missing vertex, a list of the wrong length, a position that isn't finite, or a gap or
+tolerance that's out of range fails with a `Problem`.
+
+A fourth argument, such as `Options { tolerance: 1e-9, budget: 50_000 }`, sets these:
+- `tolerance` is how far short of a contact the fraction may be, as a share of the step. It's 1e-6
+  unless you set it. It doesn't widen the gap, so a near miss is still a miss.
+- `budget` is the most tests to make, of two triangles whose boxes overlap or of one pair over one
+  slice of time. The default is a million, and a thousand more for each triangle or unused vertex.
+  Building and walking the tree of boxes isn't counted.
+
+## What to know
+- **A pair that began too close may hold its distance or part.** It stops the step if it would close
+  in. So keep the gap below the spacing of the mesh's own features, or it won't be able to shrink.
+- **A pair that began touching stops the step at 0,** since nothing says which side it belongs on.
+  Use a gap above 0 if you'll step again from where you stop.
+- **Start with a mesh that doesn't cross itself.** An edge that's already through a face isn't seen.
+- **Rounding errs early.** A pair may count as meeting when it's outside the gap by up to 1e-13 of its
+  largest coordinate. One that began too close may close in by that much, but never touches.
+
+## How it works
+A tree of boxes that sweep along with the triangles shortlists the pairs. Then time is halved,
+earliest slice first, for all of them together. A pair drops out of a slice when a plane, fixed or
+turning, keeps its features more than the gap apart for the whole slice.
+
+It uses one core. On a small cloud machine, two close sheets with 90,000 triangles in all take about
+0.4 s if they don't meet, 0.7 s if they meet at one place, and 2 s if they meet everywhere at once. A
+million triangles take about 11 times as long. test/large.stet runs these.
+
+## What's proved, and what's tested
+These are proved:
+- No pair can be made from features that share a vertex, so none is tested or reported.
+- Neither list in the answer has a pair twice.
+- The search skips no time. For each pair that it's given, all the time before it stops is covered by
+  slices in which the distance bound called that pair apart, even if the budget ran out.
+- The fraction is from 0 to 1, and is 1 exactly when the outcome is `:clear`. A clear step has no
+  limits, and a contact has some.
+- Input is refused exactly when it's bad in one of the ways above.
+
+**That the fraction is never later than a real collision is only tested,** since the distance bounds,
+their rounding margin, the shortlist and the code that joins them to the search aren't proved. The
+tests plant collisions at known times, judge random and degenerate meshes by exact arithmetic, and
+compare the shortlist with a list of all pairs. It's also only tested that a blamed pair really meets,
+that `too_close` is right, and that the work is counted and stops at the budget. Some indexes and sums
+are checked at run time.
