@@ -9,7 +9,7 @@ import vectors { Vec3 }
 import ./budget { Budget }
 import ./motion { Motion }
 import ./pairs { has_no_repeats, in_order }
-import ./patches { Patch, patches_of }
+import ./patches { Patch, patches_of, shares_out }
 import ./search { Tick, first_stop, fraction_at, ticks_per_step, whole_step }
 import ./shortlist
 
@@ -24,8 +24,10 @@ pub type Edge = pairs.Edge
 pub type Mesh {
   pub readonly vertex_count: Size,
   pub readonly triangle_count: Size,
+  pub readonly triangles: ProofOnly<List<Triangle>>,
   patches: List<Patch>,
 }
+  claim shares_out(@patches, @triangles, @vertex_count)
 
 pub data Options {
   // How far short of a contact the fraction may be, as a share of the step.
@@ -82,7 +84,9 @@ pub fn Mesh.new(triangles: [Triangle], vertex_count: Size) -> Mesh fails Problem
     every vertex in corners { 0 <= vertex < vertex_count }
   }
 
-  claim if succeeds { result.vertex_count == vertex_count }
+  claim if succeeds {
+    result.vertex_count == vertex_count and result.triangles == triangles
+  }
 
   for index, corners in triangles {
     if corners.any(vertex => not 0 <= vertex < vertex_count) { fail :no_such_vertex(index) }
@@ -91,6 +95,7 @@ pub fn Mesh.new(triangles: [Triangle], vertex_count: Size) -> Mesh fails Problem
   Mesh {
     vertex_count,
     triangle_count: triangles.size,
+    triangles: proof_only(triangles),
     patches: patches_of(triangles, vertex_count),
   }
 }

@@ -90,6 +90,11 @@ fn rank(pair: Pair) -> (Int, Int, Int, Int, Int, Int) {
   }
 }
 
+// Any two different corners of a triangle are the ends of one of its sides.
+pub spec fn has_edge(triangles: [Triangle], edge: Edge) -> Bool {
+  any corners in triangles { corners.has(edge.low) and corners.has(edge.high) }
+}
+
 pub spec fn has_no_repeats(pairs: [Pair]) -> Bool {
   every i in 0..pairs.size {
     every j in 0..i { pairs[i] != pairs[j] }

@@ -1,7 +1,7 @@
 // Shares out a mesh's features among its triangles. Each vertex and edge belongs to the first
 // triangle that uses it, so visiting each two triangles once visits each two features once.
 
-import ./pairs { Edge, Triangle, edge_between }
+import ./pairs { Edge, Triangle, edge_between, has_edge }
 
 // A triangle and the features that it owns. A vertex that no triangle uses gets a patch to itself,
 // with no face. Side k runs from corner k to the next.
@@ -9,10 +9,26 @@ pub data Patch { corners: Triangle, has_face: Bool, owns_corner: [Bool; 3], owns
 
 // Patch i is triangle i, and the loose vertices come after them.
 pub fn patches_of(triangles: [Triangle], vertex_count: Size) -> List<Patch> {
+  claim shares_out(result, triangles, vertex_count)
+
   var patches = List<Patch>()
   var is_owned = List.filled(vertex_count, false)
   var edges = Set<(Int, Int)>()
-  for corners in triangles {
+  for face, corners in triangles {
+    invariant patches.size == face and is_owned.size == vertex_count
+    invariant every i, patch in patches { is_patch_of(patch, i, triangles, vertex_count) }
+    invariant every vertex in 0..vertex_count {
+      if is_owned[vertex] { has_owner(patches, vertex) }
+    }
+
+    invariant every edge: Edge {
+      if edges.has((edge.low, edge.high)) { has_edge_owner(patches, edge) }
+    }
+
+    invariant every edge: Edge {
+      if has_edge(triangles[..face], edge) { edges.has((edge.low, edge.high)) }
+    }
+
     var patch = Patch { corners, has_face: true, owns_corner: [false; 3], owns_side: [false; 3] }
     for k in 0..3 {
       patch.owns_corner[k] = not replace(edit is_owned[corners[k]], true)
@@ -23,6 +39,16 @@ pub fn patches_of(triangles: [Triangle], vertex_count: Size) -> List<Patch> {
   }
 
   for vertex in 0..vertex_count {
+    invariant patches.size >= triangles.size
+    invariant every i, patch in patches { is_patch_of(patch, i, triangles, vertex_count) }
+    invariant every other in 0..vertex_count {
+      if other < vertex or is_owned[other] { has_owner(patches, other) }
+    }
+
+    invariant every edge: Edge {
+      if has_edge(triangles, edge) { has_edge_owner(patches, edge) }
+    }
+
     if not is_owned[vertex] { patches.push(loose(vertex)) }
   }
 
@@ -48,4 +74,39 @@ pub fn Patch.edge(self, k: Int) -> Edge? {
 // Returns corner k, if this patch owns it.
 pub fn Patch.vertex(self, k: Int) -> Int? {
   if @owns_corner[k] { @corners[k] } else { none }
+}
+
+// The patches have all of the mesh's faces, vertices and edges, and nothing else.
+pub spec fn shares_out(patches: [Patch], triangles: [Triangle], vertex_count: Int) -> Bool {
+  patches.size >= triangles.size
+    and (every i, patch in patches { is_patch_of(patch, i, triangles, vertex_count) })
+    and (every vertex in 0..vertex_count { has_owner(patches, vertex) })
+    and (every edge: Edge {
+      if has_edge(triangles, edge) { has_edge_owner(patches, edge) }
+    })
+}
+
+pub spec fn is_patch_of(patch: Patch, i: Int, triangles: [Triangle], vertex_count: Int) -> Bool {
+  (every k in 0..3 { 0 <= patch.corners[k] < vertex_count })
+    and if 0 <= i < triangles.size {
+      patch.has_face and patch.corners == triangles[i]
+    } else {
+      not patch.has_face and patch.owns_side == [false; 3]
+    }
+}
+
+pub spec fn Patch.owns(self, vertex: Int) -> Bool {
+  @vertex(0) == vertex or @vertex(1) == vertex or @vertex(2) == vertex
+}
+
+pub spec fn Patch.owns_edge(self, edge: Edge) -> Bool {
+  @edge(0) == edge or @edge(1) == edge or @edge(2) == edge
+}
+
+pub spec fn has_owner(patches: [Patch], vertex: Int) -> Bool {
+  any patch in patches { patch.owns(vertex) }
+}
+
+pub spec fn has_edge_owner(patches: [Patch], edge: Edge) -> Bool {
+  any patch in patches { patch.owns_edge(edge) }
 }
