@@ -12,10 +12,15 @@ type Node { box: SweptBox, from: Size, to: Size, nodes_in_first: Size }
 // `indexes` has the position that each box had in the caller's list.
 pub type BoxTree { nodes: List<Node>, boxes: List<SweptBox>, indexes: List<Size> }
 
+// A search of the tree for overlaps. `pending` has pairs of nodes that are still to be compared,
+// where a node may be paired with itself. `found` has overlaps that are still to be returned.
+pub type Walk { tree: BoxTree, pending: List<(Size, Size)>, found: List<(Size, Size)> }
+
 type Entry { center: [F64; 6], index: Size }
 
 fn Node.size(self) -> Int { @to - @from }
 fn Node.is_leaf(self) -> Bool { @size() <= leaf_size }
+fn Node.children(self, at: Size) -> (Size, Size) { (at + 1, at + 1 + @nodes_in_first) }
 
 pub fn BoxTree.new(boxes: [SweptBox]) -> BoxTree {
   var entries =
@@ -82,40 +87,53 @@ fn widest_axis(entries: [Entry]) -> Int {
   widest
 }
 
-// Calls `visit` once for each two boxes that may overlap, and stops if it fails.
-pub fn BoxTree.each_overlap<E>(self, visit: fn(Size, Size) fails E) fails E {
-  for at, node in @nodes {
-    if node.is_leaf() {
-      for i in node.from..node.to { @overlaps_of(i, i + 1, node.to, visit) }
-    } else {
-      @overlaps_between(at + 1, at + 1 + node.nodes_in_first, visit)
-    }
-  }
+pub fn BoxTree.walk(take self) -> Walk {
+  Walk { pending: if @nodes.is_empty() { [] } else { [(0, 0)] }, found: [], tree: self }
 }
 
-// allow(deep-input): each call halves one of two nodes, so the depth is at most twice the tree's.
-fn BoxTree.overlaps_between<E>(self, a: Size, b: Size, visit: fn(Size, Size) fails E) fails E {
-  decreases max(2 * @nodes.size - a - b, 0)
+// Returns each two boxes that may overlap once, by their positions in the caller's list.
+pub fn Walk.next(edit self) -> (Size, Size)? {
+  while @found.is_empty() {
+    (a, b) = try @pending.pop()
+    @tree.open(a, b, edit @pending, edit @found)
+  }
 
+  (i, j) = try @found.pop()
+  (@tree.indexes[i], @tree.indexes[j])
+}
+
+// Compares the boxes under two nodes if both are leaves, and otherwise splits the larger node.
+inline fn BoxTree.open(
+  self,
+  a: Size,
+  b: Size,
+  edit pending: List<(Size, Size)>,
+  edit found: List<(Size, Size)>,
+) {
   first = @nodes[a]
   second = @nodes[b]
   if not first.box.may_overlap(second.box) { return }
   if first.is_leaf() and second.is_leaf() {
-    for i in first.from..first.to {
-      if @boxes[i].may_overlap(second.box) { @overlaps_of(i, second.from, second.to, visit) }
-    }
+    @compare_leaves(first, second, edit found)
+  } else if a == b {
+    (left, right) = first.children(a)
+    pending.extend([(right, right), (left, left), (left, right)])
   } else if first.size() >= second.size() {
-    @overlaps_between(a + 1, b, visit)
-    @overlaps_between(a + 1 + first.nodes_in_first, b, visit)
+    (left, right) = first.children(a)
+    pending.push((right, b))
+    pending.push((left, b))
   } else {
-    @overlaps_between(a, b + 1, visit)
-    @overlaps_between(a, b + 1 + second.nodes_in_first, visit)
+    (left, right) = second.children(b)
+    pending.push((a, right))
+    pending.push((a, left))
   }
 }
 
-fn BoxTree.overlaps_of<E>(self, i: Size, from: Size, to: Size, visit: fn(Size, Size) fails E)
-    fails E {
-  for j in from..to {
-    if @boxes[i].may_overlap(@boxes[j]) { visit(@indexes[i], @indexes[j]) }
+fn BoxTree.compare_leaves(self, first: Node, second: Node, edit found: List<(Size, Size)>) {
+  for i in first.from..first.to {
+    if not @boxes[i].may_overlap(second.box) { continue }
+    for j in max(second.from, i + 1)..second.to {
+      if @boxes[i].may_overlap(@boxes[j]) { found.push((i, j)) }
+    }
   }
 }

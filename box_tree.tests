@@ -4,8 +4,8 @@ import ./awkward
 import ./boxes { around_vertex }
 
 fn overlaps_by_tree(boxes: [SweptBox]) -> List<(Int, Int)> {
-  var found = List<(Int, Int)>()
-  BoxTree(boxes).each_overlap((a, b) => found.push((min(a, b), max(a, b))))
+  var found = List<(Int, Int)>(), walk = BoxTree(boxes).walk()
+  while walk.next() is some((a, b)) { found.push((min(a, b), max(a, b))) }
   found.sorted()
 }
 

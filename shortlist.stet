@@ -31,14 +31,15 @@ pub fn each_pair(
   })
 
   swept = Swept { patches, vertex_boxes, patch_boxes }
-  BoxTree(patch_boxes).each_overlap((a, b) => {
-    pay(edit budget)
+  var walk = BoxTree(patch_boxes).walk()
+  while walk.next() is some((a, b)) {
+    if not budget.spend(1) { return false }
     swept.pairs_between(a, b, pair => {
       pay(edit budget)
       visit(pair)
-    })
-  }) catch Spent {
-    return false
+    }) catch Spent {
+      return false
+    }
   }
 
   true
