@@ -10,11 +10,27 @@ const leaf_size = 4
 type Node { box: SweptBox, from: Size, to: Size, nodes_in_first: Size }
 
 // `indexes` has the position that each box had in the caller's list.
-pub type BoxTree { nodes: List<Node>, boxes: List<SweptBox>, indexes: List<Size> }
+type BoxTree { nodes: List<Node>, boxes: List<SweptBox>, indexes: List<Size> }
 
 // A search of the tree for overlaps. `pending` has pairs of nodes that are still to be compared,
 // where a node may be paired with itself. `found` has overlaps that are still to be returned.
-pub type Walk { tree: BoxTree, pending: List<(Size, Size)>, found: List<(Size, Size)> }
+pub type Walk {
+  tree: BoxTree,
+  pending: List<(Size, Size)>,
+  found: List<(Size, Size)>,
+  pub readonly given: ProofOnly<List<SweptBox>>,
+  pub readonly returned: ProofOnly<List<(Size, Size)>>,
+}
+  claim @tree.is_tree_of(@given)
+  // No overlap is lost on the way.
+  claim every j in 0..@tree.boxes.size {
+    every i in 0..j {
+      if @tree.boxes[i].may_overlap(@tree.boxes[j]) {
+        @returned.has((@tree.indexes[i], @tree.indexes[j]))
+          or @tree.is_ahead(i, j, @pending, @found)
+      }
+    }
+  }
 
 type Entry { center: [F64; 6], index: Size }
 
@@ -22,13 +38,41 @@ fn Node.size(self) -> Int { @to - @from }
 fn Node.is_leaf(self) -> Bool { @size() <= leaf_size }
 fn Node.children(self, at: Size) -> (Size, Size) { (at + 1, at + 1 + @nodes_in_first) }
 
-pub fn BoxTree.new(boxes: [SweptBox]) -> BoxTree {
+fn BoxTree.new(boxes: [SweptBox]) -> BoxTree {
+  proved require every box in boxes { box.has_no_nan() }
+  claim result.is_tree_of(boxes)
+
   var entries =
     List.filled_by(boxes.size, index => Entry { center: center_of(boxes[index]), index })
   var tree = BoxTree { nodes: [], boxes: [], indexes: [] }
   tree.boxes.reserve(boxes.size)
   if not entries.is_empty() { tree.add_subtree(edit entries, boxes) }
+
+  // `select_nth` claims to lose no item, but the prover can't use that for a list of records.
+  if not has_every_index(tree.indexes, boxes.size) { panic("a box was left out of the tree") }
   tree
+}
+
+fn has_every_index(indexes: [Size], count: Size) -> Bool {
+  claim if result {
+    every index in 0..count {
+      any i in 0..indexes.size { indexes[i] == index }
+    }
+  }
+
+  var is_present = List.filled(count, false)
+  for done, index in indexes {
+    invariant is_present.size == count
+    invariant every other in 0..count {
+      if is_present[other] {
+        any i in 0..done { indexes[i] == other }
+      }
+    }
+
+    is_present[index] = true
+  }
+
+  not is_present.has(false)
 }
 
 fn center_of(box: SweptBox) -> [F64; 6] {
@@ -40,6 +84,16 @@ fn center_of(box: SweptBox) -> [F64; 6] {
 // Splitting at the median keeps the tree shallow however the boxes are spread.
 fn BoxTree.add_subtree(edit self, edit entries: [Entry], boxes: [SweptBox]) {
   require not entries.is_empty()
+  proved require every box in boxes { box.has_no_nan() }
+  proved require @has_boxes_of(boxes)
+
+  spec root = old @nodes.size
+  claim @has_boxes_of(boxes)
+  claim @nodes.size > root and @boxes.size == old @boxes.size + entries.size
+  claim every i in 0..root { identical(@nodes[i], (old @nodes)[i]) }
+  claim every i in 0..old @boxes.size { @indexes[i] == (old @indexes)[i] }
+  claim @nodes[root].from == old @boxes.size and @nodes[root].to == @boxes.size
+  claim every i in root..@nodes.size { @is_sound_at(i) }
   decreases entries.size
 
   at = @nodes.size
@@ -52,7 +106,14 @@ fn BoxTree.add_subtree(edit self, edit entries: [Entry], boxes: [SweptBox]) {
   })
 
   if entries.size <= leaf_size {
-    for entry in entries {
+    for done, entry in entries {
+      invariant @has_boxes_of(boxes) and @boxes.size == from + done and @nodes.size == at + 1
+      invariant every i in 0..at { identical(@nodes[i], (old @nodes)[i]) }
+      invariant every i in 0..from { @indexes[i] == (old @indexes)[i] }
+      invariant @nodes[at].from == from and @nodes[at].to == from + entries.size
+      invariant @nodes[at].box.has_no_nan()
+      invariant every i in from..from + done { @nodes[at].box.encloses(@boxes[i]) }
+
       @boxes.push(boxes[entry.index])
       @indexes.push(entry.index)
       @nodes[at].box = @nodes[at].box.join(boxes[entry.index])
@@ -65,10 +126,22 @@ fn BoxTree.add_subtree(edit self, edit entries: [Entry], boxes: [SweptBox]) {
   half = entries.size / 2
   sorted.select_nth(edit entries, half, (a, b) => a.center[axis] < b.center[axis])
   @add_subtree(edit entries[..half], boxes)
+  spec with_first = self
   second_child = @nodes.size
   @add_subtree(edit entries[half..], boxes)
+  spec with_both = self
   @nodes[at].nodes_in_first = second_child - (at + 1)
   @nodes[at].box = @nodes[at + 1].box.join(@nodes[second_child].box)
+  prove every i in at + 1..second_child { @is_sound_at(i) } by { stays_sound(with_first, self, i) }
+  prove every i in second_child..@nodes.size { @is_sound_at(i) } by {
+    stays_sound(with_both, self, i)
+  }
+
+  prove @is_sound_at(at + 1) and @is_sound_at(second_child)
+  prove @nodes[at + 1].box.encloses(@boxes[from])
+    and @nodes[second_child].box.encloses(@boxes[from + half])
+  prove @nodes[at + 1].box.has_no_nan() and @nodes[second_child].box.has_no_nan()
+  prove @is_sound_at(at)
 }
 
 fn widest_axis(entries: [Entry]) -> Int {
@@ -87,19 +160,51 @@ fn widest_axis(entries: [Entry]) -> Int {
   widest
 }
 
-pub fn BoxTree.walk(take self) -> Walk {
-  Walk { pending: if @nodes.is_empty() { [] } else { [(0, 0)] }, found: [], tree: self }
+pub fn Walk.new(boxes: [SweptBox]) -> Walk {
+  proved require every box in boxes { box.has_no_nan() }
+  claim identical(result.given, boxes) and result.returned.is_empty()
+
+  Walk {
+    tree: BoxTree(boxes),
+    pending: if boxes.is_empty() { [] } else { [(0, 0)] },
+    found: [],
+    given: proof_only(boxes),
+    returned: proof_only([]),
+  }
 }
 
 // Returns each two boxes that may overlap once, by their positions in the caller's list.
 pub fn Walk.next(edit self) -> (Size, Size)? {
+  claim identical(@given, old @given)
+  claim @returned == if result is some(both) { old @returned + [both] } else { old @returned }
+
+  // It only ends once it has returned every overlap.
+  claim if result is none {
+    every a, first in @given {
+      every b, second in @given {
+        if a != b and first.may_overlap(second) { @returned.has((a, b)) or @returned.has((b, a)) }
+      }
+    }
+  }
+
   while @found.is_empty() {
+    invariant every j in 0..@tree.boxes.size {
+      every i in 0..j {
+        if @tree.boxes[i].may_overlap(@tree.boxes[j]) {
+          @returned.has((@tree.indexes[i], @tree.indexes[j]))
+            or @tree.is_ahead(i, j, @pending, @found)
+        }
+      }
+    }
+
     (a, b) = try @pending.pop()
     @tree.open(a, b, edit @pending, edit @found)
   }
 
   (i, j) = try @found.pop()
-  (@tree.indexes[i], @tree.indexes[j])
+  both = (@tree.indexes[i], @tree.indexes[j])
+  @returned = proof_only(@returned + [both])
+  both
 }
 
 // Compares the boxes under two nodes if both are leaves, and otherwise splits the larger node.
@@ -110,6 +215,16 @@ inline fn BoxTree.open(
   edit pending: List<(Size, Size)>,
   edit found: List<(Size, Size)>,
 ) {
+  proved require every at in 0..@nodes.size { @is_sound_at(at) }
+  claim every j in 0..@boxes.size {
+    every i in 0..j {
+      if @boxes[i].may_overlap(@boxes[j])
+          and (@is_under(i, a) and @is_under(j, b) or @is_ahead(i, j, old pending, old found)) {
+        @is_ahead(i, j, pending, found)
+      }
+    }
+  }
+
   first = @nodes[a]
   second = @nodes[b]
   if not first.box.may_overlap(second.box) { return }
@@ -130,10 +245,72 @@ inline fn BoxTree.open(
 }
 
 fn BoxTree.compare_leaves(self, first: Node, second: Node, edit found: List<(Size, Size)>) {
+  claim every both in old found { found.has(both) }
+  claim every i in first.from..min(first.to, @boxes.size) {
+    every j in second.from..min(second.to, @boxes.size) {
+      if i < j and @boxes[i].may_overlap(@boxes[j]) and second.box.encloses(@boxes[j]) {
+        found.has((i, j))
+      }
+    }
+  }
+
   for i in first.from..first.to {
     if not @boxes[i].may_overlap(second.box) { continue }
     for j in max(second.from, i + 1)..second.to {
       if @boxes[i].may_overlap(@boxes[j]) { found.push((i, j)) }
     }
   }
+}
+
+// The tree has all of the given boxes, under its root.
+spec fn BoxTree.is_tree_of(self, given: [SweptBox]) -> Bool {
+  @has_boxes_of(given)
+    and (every index in 0..given.size {
+      any i in 0..@indexes.size { @indexes[i] == index }
+    })
+    and (every i in 0..@boxes.size { @is_under(i, 0) })
+    and (every at in 0..@nodes.size { @is_sound_at(at) })
+}
+
+spec fn BoxTree.has_boxes_of(self, given: [SweptBox]) -> Bool {
+  @indexes.size == @boxes.size
+    and every i, index in @indexes { index < given.size and identical(@boxes[i], given[index]) }
+}
+
+// The node's box encloses all of those under it, and its children share those between them.
+spec fn BoxTree.is_sound_at(self, at: Int) -> Bool {
+  node = @nodes.get(at) else return false
+  (left, right) = (at + 1, at + 1 + node.nodes_in_first)
+  node.from < node.to <= @boxes.size
+    and (every i in node.from..node.to { node.box.encloses(@boxes[i]) })
+    and (node.is_leaf()
+      or (left < right < @nodes.size
+        and @nodes[left].from == node.from
+        and @nodes[left].to == @nodes[right].from
+        and @nodes[right].to == node.to))
+}
+
+spec fn BoxTree.is_under(self, i: Int, at: Int) -> Bool {
+  0 <= at < @nodes.size and @nodes[at].from <= i < @nodes[at].to
+}
+
+// A walk will still come to these two boxes.
+spec fn BoxTree.is_ahead(
+  self,
+  i: Int,
+  j: Int,
+  pending: [(Size, Size)],
+  found: [(Size, Size)],
+) -> Bool {
+  (any both in found { both.0 == i and both.1 == j })
+    or any nodes in pending { @is_under(i, nodes.0) and @is_under(j, nodes.1) }
+}
+
+// A node stays sound if more is added to the tree, or if an earlier node changes.
+proof fn stays_sound(before: BoxTree, after: BoxTree, at: Int) {
+  require before.is_sound_at(at)
+  require before.nodes.size <= after.nodes.size, before.boxes.size <= after.boxes.size
+  require every i in at..before.nodes.size { identical(after.nodes[i], before.nodes[i]) }
+  require every i in 0..before.boxes.size { identical(after.boxes[i], before.boxes[i]) }
+  claim after.is_sound_at(at)
 }

@@ -4,7 +4,7 @@ import ./awkward
 import ./boxes { around_vertex }
 
 fn overlaps_by_tree(boxes: [SweptBox]) -> List<(Int, Int)> {
-  var found = List<(Int, Int)>(), walk = BoxTree(boxes).walk()
+  var found = List<(Int, Int)>(), walk = Walk(boxes)
   while walk.next() is some((a, b)) { found.push((min(a, b), max(a, b))) }
   found.sorted()
 }
@@ -37,3 +37,5 @@ test "boxes may be identical, or have walls at infinity" {
   expect overlaps_by_tree(boxes) == overlaps_by_loop(boxes)
   expect overlaps_by_tree(boxes).size == 190
 }
+
+expect has_every_index([2, 0, 1], 3) and not has_every_index([2, 0, 2], 3)

@@ -12,6 +12,10 @@ pub data SweptBox { low: [F64; 6], high: [F64; 6] }
 // by enough more to cover rounding. A wall may overflow to infinity, which only makes the box
 // larger.
 pub fn around_vertex(start: Point, end: Point, gap: F64) -> SweptBox {
+  claim if start.is_finite() and end.is_finite() and gap.is_finite() and gap >= 0.0 {
+    result.has_no_nan()
+  }
+
   size = max(start.abs().max(end.abs()).max_abs_component(), F64.smallest_normal())
   padding = gap * (0.5 + margin) + size * margin
   center = [start.x, start.y, start.z, end.x, end.y, end.z]
@@ -25,6 +29,10 @@ pub fn around_vertex(start: Point, end: Point, gap: F64) -> SweptBox {
 }
 
 pub inline fn SweptBox.join(self, other: SweptBox) -> SweptBox {
+  claim if @has_no_nan() and other.has_no_nan() {
+    result.has_no_nan() and result.encloses(self) and result.encloses(other)
+  }
+
   var box = self
   for k in 0..6 {
     box.low[k] = lower(@low[k], other.low[k])
@@ -47,4 +55,12 @@ inline fn SweptBox.stays_below(self, other: SweptBox) -> Bool {
   }
 
   is_below
+}
+
+pub spec fn SweptBox.has_no_nan(self) -> Bool {
+  every k in 0..6 { not @low[k].is_nan() and not @high[k].is_nan() }
+}
+
+pub spec fn SweptBox.encloses(self, inner: SweptBox) -> Bool {
+  every k in 0..6 { @low[k] <= inner.low[k] and inner.high[k] <= @high[k] }
 }

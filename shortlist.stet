@@ -1,6 +1,6 @@
 // Lists the pairs of features whose swept boxes overlap.
 
-import ./box_tree { BoxTree }
+import ./box_tree { Walk }
 import ./boxes { SweptBox, around_vertex }
 import ./budget { Budget }
 import ./hull { Point }
@@ -23,6 +23,9 @@ pub fn each_pair(
   edit budget: Budget,
   visit: fn(Pair),
 ) -> Bool {
+  proved require start.all(point => point.is_finite()) and end.all(point => point.is_finite())
+  proved require gap.is_finite() and gap >= 0.0
+
   vertex_boxes =
     List.filled_by(start.size, vertex => around_vertex(start[vertex], end[vertex], gap))
   patch_boxes = patches.map(patch => {
@@ -30,8 +33,10 @@ pub fn each_pair(
     vertex_boxes[a].join(vertex_boxes[b]).join(vertex_boxes[c])
   })
 
+  prove every box in vertex_boxes { box.has_no_nan() }
+  prove every box in patch_boxes { box.has_no_nan() }
   swept = Swept { patches, vertex_boxes, patch_boxes }
-  var walk = BoxTree(patch_boxes).walk()
+  var walk = Walk(patch_boxes)
   while walk.next() is some((a, b)) {
     if not budget.spend(1) { return false }
     swept.pairs_between(a, b, pair => {
