@@ -11,7 +11,7 @@ import ./motion { Motion }
 import ./pairs { has_no_repeats, in_order }
 import ./patches { Patch, patches_of, shares_out }
 import ./search { Tick, first_stop, fraction_at, ticks_per_step, whole_step }
-import ./shortlist
+import ./shortlist { Shortlist, Suspect }
 
 pub type Point = Vec3<F64>
 pub type Triangle = pairs.Triangle
@@ -74,9 +74,6 @@ pub Problem is Shown {
   }
 }
 
-// A shortlisted pair that one bound couldn't clear for the whole step.
-type Suspect { pair: Pair, floor: F64 }
-
 type Ending { at: Tick, outcome: Outcome, limits: List<Pair> }
 
 pub fn Mesh.new(triangles: [Triangle], vertex_count: Size) -> Mesh fails Problem {
@@ -135,16 +132,12 @@ pub fn Mesh.safe_step(
   if not 0.0 <= options.tolerance <= 1.0 { fail :bad_tolerance }
 
   units = options.budget else @default_budget()
-  var budget = Budget(units), suspects = List<Suspect>(), too_close = List<Pair>()
-  is_listed = shortlist.each_pair(@patches, start, end, gap, edit budget, pair => {
-    clearance = Motion(pair, start, end).clearance(gap)
-    if clearance.is_too_close { too_close.push(pair) }
-    if not clearance.is_plainly_clear { suspects.push(Suspect { pair, floor: clearance.floor }) }
-  })
+  var budget = Budget(units)
+  listed = Shortlist(@patches, start, end, gap, edit budget)
 
   // A pair that wasn't reached might meet at any time.
-  ending = if is_listed {
-    search_step(suspects, start, end, options.tolerance, edit budget)
+  ending = if listed.is_complete {
+    search_step(listed.suspects, start, end, options.tolerance, edit budget)
   } else {
     Ending { at: 0, outcome: :out_of_budget, limits: [] }
   }
@@ -153,7 +146,7 @@ pub fn Mesh.safe_step(
     fraction: fraction_at(ending.at),
     outcome: ending.outcome,
     limits: in_order(ending.limits),
-    too_close: in_order(too_close),
+    too_close: in_order(listed.too_close),
     work: units - budget.left,
   }
 }

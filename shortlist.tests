@@ -1,17 +1,16 @@
 import random
 import vectors { vec3 }
+import ./motion { Clearance }
 import ./patches { patches_of }
 import ./scenes { Scene, random_scene }
 
-fn listed(scene: Scene, units: Size) -> List<Pair>? {
-  var found = List<Pair>(), budget = Budget(units)
+fn shortlist_of(scene: Scene, units: Size) -> Shortlist {
+  var budget = Budget(units)
   patches = patches_of(scene.triangles, scene.start.size)
-  if each_pair(patches, scene.start, scene.end, scene.gap, edit budget, pair => found.push(pair)) {
-    found
-  } else {
-    none
-  }
+  Shortlist(patches, scene.start, scene.end, scene.gap, edit budget)
 }
+
+fn names(found: [Pair]) -> List<Text> { found.map(pair => pair.text()).sorted() }
 
 fn boxes_overlap(scene: Scene, pair: Pair) -> Bool {
   boxes = pair.vertices().map(v => around_vertex(scene.start[v], scene.end[v], scene.gap))
@@ -21,17 +20,38 @@ fn boxes_overlap(scene: Scene, pair: Pair) -> Bool {
   }
 }
 
+fn clearance_in(scene: Scene, pair: Pair) -> Clearance {
+  Motion(pair, scene.start, scene.end).clearance(scene.gap)
+}
+
 test "it lists just the pairs whose boxes overlap, once each" (seed: u64) {
   var rng = random.new(seed)
   scene = random_scene(edit rng, rng.between(1, 20), rng.below(20))
-  found = listed(scene, 1_000_000) else panic("the budget is ample")
+  patches = patches_of(scene.triangles, scene.start.size)
+  swept = Swept(patches, scene.start, scene.end, scene.gap)
+  var walk = Walk(swept.patch_boxes), pairs = List<Pair>(), found = List<Pair>(), overlaps = 0
+  while walk.next() is some((a, b)) {
+    swept.pairs_between(a, b, edit pairs)
+    found.extend(pairs)
+    overlaps += 1
+  }
+
   expected = scene.all_pairs().filter(pair => boxes_overlap(scene, pair))
-  expect found.map(pair => pair.text()).sorted() == expected.map(pair => pair.text()).sorted()
+  expect names(found) == names(expected)
+
+  // Each of those is measured once, for one unit.
+  units = overlaps + expected.size
+  listed = shortlist_of(scene, units)
+  expect listed.is_complete and (units == 0 or not shortlist_of(scene, units - 1).is_complete)
+  expect names(listed.too_close)
+    == names(expected.filter(pair => clearance_in(scene, pair).is_too_close))
+  expect names(listed.suspects.map(suspect => suspect.pair))
+    == names(expected.filter(pair => not clearance_in(scene, pair).is_plainly_clear))
 }
 
 test "overlapping triangles cost work even if they have no pairs" {
   start = [vec3(0.0, 0.0, 0.0), vec3(1.0, 0.0, 0.0), vec3(0.0, 1.0, 0.0)]
   scene = Scene { triangles: List.filled(10, [0, 1, 2]), start, end: start, gap: 0.0 }
-  expect listed(scene, 45)?.size == 0
-  expect listed(scene, 44) is none
+  expect shortlist_of(scene, 45) == Shortlist { suspects: [], too_close: [], is_complete: true }
+  expect not shortlist_of(scene, 44).is_complete
 }
