@@ -33,6 +33,11 @@ pub inline fn SweptBox.join(self, other: SweptBox) -> SweptBox {
     result.has_no_nan() and result.encloses(self) and result.encloses(other)
   }
 
+  claim every k in 0..6 {
+    (identical(result.low[k], @low[k]) or identical(result.low[k], other.low[k]))
+      and (identical(result.high[k], @high[k]) or identical(result.high[k], other.high[k]))
+  }
+
   var box = self
   for k in 0..6 {
     box.low[k] = lower(@low[k], other.low[k])
@@ -63,4 +68,22 @@ pub spec fn SweptBox.has_no_nan(self) -> Bool {
 
 pub spec fn SweptBox.encloses(self, inner: SweptBox) -> Bool {
   every k in 0..6 { @low[k] <= inner.low[k] and inner.high[k] <= @high[k] }
+}
+
+pub proof fn outer_boxes_overlap(a: SweptBox, b: SweptBox, outer_a: SweptBox, outer_b: SweptBox) {
+  require a.may_overlap(b), outer_a.encloses(a), outer_b.encloses(b)
+  claim outer_a.may_overlap(outer_b) and outer_b.may_overlap(outer_a)
+}
+
+// The box of a triangle encloses those of its corners, and so those of its sides.
+pub proof fn joined_three(a: SweptBox, b: SweptBox, c: SweptBox) {
+  require a.has_no_nan(), b.has_no_nan(), c.has_no_nan()
+
+  spec all = a.join(b).join(c)
+  claim all.has_no_nan() and all.encloses(a) and all.encloses(b) and all.encloses(c)
+}
+
+pub proof fn encloses_join(outer: SweptBox, a: SweptBox, b: SweptBox) {
+  require outer.encloses(a), outer.encloses(b)
+  claim outer.encloses(a.join(b))
 }

@@ -133,7 +133,7 @@ pub fn Mesh.safe_step(
 
   units = options.budget else @default_budget()
   var budget = Budget(units)
-  listed = Shortlist(@patches, start, end, gap, edit budget)
+  listed = Shortlist(@patches, start, end, gap, edit budget, @triangles)
 
   // A pair that wasn't reached might meet at any time.
   ending = if listed.is_complete {

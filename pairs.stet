@@ -90,6 +90,24 @@ fn rank(pair: Pair) -> (Int, Int, Int, Int, Int, Int) {
   }
 }
 
+// Both features are this mesh's, and a face's corners are those of the triangle that it names.
+pub spec fn Pair.is_in(self, triangles: [Triangle], vertex_count: Int) -> Bool {
+  @is_within(vertex_count) and match self {
+    :vertex_face(VertexFace { face, corners, .. }) =>
+      0 <= face < triangles.size and triangles[face] == corners
+    :edge_edge(EdgeEdge { first, second }) =>
+      has_edge(triangles, first) and has_edge(triangles, second)
+  }
+}
+
+pub spec fn Pair.is_within(self, vertex_count: Int) -> Bool {
+  [a, b, c, d] = @vertices()
+  0 <= a < vertex_count
+    and 0 <= b < vertex_count
+    and 0 <= c < vertex_count
+    and 0 <= d < vertex_count
+}
+
 // Any two different corners of a triangle are the ends of one of its sides.
 pub spec fn has_edge(triangles: [Triangle], edge: Edge) -> Bool {
   any corners in triangles { corners.has(edge.low) and corners.has(edge.high) }

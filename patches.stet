@@ -3,6 +3,9 @@
 
 import ./pairs { Edge, Triangle, edge_between, has_edge }
 
+// One of a triangle's corners or sides.
+pub type Third = Int where 0 <= it < 3
+
 // A triangle and the features that it owns. A vertex that no triangle uses gets a patch to itself,
 // with no face. Side k runs from corner k to the next.
 pub data Patch { corners: Triangle, has_face: Bool, owns_corner: [Bool; 3], owns_side: [Bool; 3] }
@@ -64,15 +67,15 @@ fn loose(vertex: Int) -> Patch {
   }
 }
 
-fn side(corners: Triangle, k: Int) -> Edge? { edge_between(corners[k], corners[(k + 1) % 3]) }
+fn side(corners: Triangle, k: Third) -> Edge? { edge_between(corners[k], corners[(k + 1) % 3]) }
 
 // Returns side k, if this patch owns it.
-pub fn Patch.edge(self, k: Int) -> Edge? {
+pub fn Patch.edge(self, k: Third) -> Edge? {
   if @owns_side[k] { side(@corners, k) } else { none }
 }
 
 // Returns corner k, if this patch owns it.
-pub fn Patch.vertex(self, k: Int) -> Int? {
+pub fn Patch.vertex(self, k: Third) -> Int? {
   if @owns_corner[k] { @corners[k] } else { none }
 }
 

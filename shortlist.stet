@@ -1,12 +1,14 @@
 // Lists the pairs of features whose swept boxes overlap, and that one bound can't clear.
 
+part proofs/shortlist
+
 import ./box_tree { Walk }
-import ./boxes { SweptBox, around_vertex }
+import ./boxes { SweptBox, around_vertex, encloses_join, joined_three, outer_boxes_overlap }
 import ./budget { Budget }
 import ./hull { Point }
-import ./motion { Motion }
-import ./pairs { Edge, Pair, edge_edge, vertex_face }
-import ./patches { Patch }
+import ./motion { Clearance, Motion }
+import ./pairs { Edge, EdgeEdge, Pair, Triangle, VertexFace, edge_edge, vertex_face }
+import ./patches { Patch, has_edge_owner, has_owner, is_patch_of, shares_out }
 
 // A pair that one bound couldn't clear for the whole step.
 pub data Suspect { pair: Pair, floor: F64 }
@@ -16,6 +18,9 @@ pub data Shortlist { suspects: List<Suspect>, too_close: List<Pair>, is_complete
 
 // The boxes of a mesh's vertices, and of its patches.
 type Swept { patches: [Patch], vertex_boxes: List<SweptBox>, patch_boxes: List<SweptBox> }
+  claim every box in @vertex_boxes { box.has_no_nan() }
+  claim @patch_boxes.size == @patches.size
+  claim every i, patch in @patches { is_box_of(@patch_boxes[i], patch.corners, @vertex_boxes) }
 
 // Measures each pair that may come within the gap, once. Each pair costs a unit. So do each two
 // patches that overlap, since those around one vertex may be very many and yield no pairs.
@@ -25,21 +30,62 @@ pub fn Shortlist.new(
   end: [Point],
   gap: F64,
   edit budget: Budget,
+  triangles: ProofOnly<List<Triangle>>,
 ) -> Shortlist {
-  proved require start.all(point => point.is_finite()) and end.all(point => point.is_finite())
-  proved require gap.is_finite() and gap >= 0.0
+  proved require shares_out(patches, triangles, start.size) and makes_sense(start, end, gap)
+  claim result.is_true_of(triangles, start, end, gap)
+  claim if result.is_complete {
+    every pair: Pair {
+      if pair.is_in(triangles, start.size) and has_overlapping_boxes(pair, start, end, gap) {
+        result.accounts_for(pair, start, end, gap)
+      }
+    }
+  }
 
   swept = Swept(patches, start, end, gap)
   var listed = Shortlist { suspects: [], too_close: [], is_complete: false }
   var walk = Walk(swept.patch_boxes), pairs = List<Pair>()
   while walk.next() is some((a, b)) {
+    invariant identical(walk.given, swept.patch_boxes) and not listed.is_complete
+    invariant listed.is_true_of(triangles, start, end, gap)
+    invariant every both in walk.returned {
+      every pair: Pair {
+        if swept.yields(pair, both.0, both.1) { listed.accounts_for(pair, start, end, gap) }
+      }
+    }
+
     if not budget.spend(1) { return listed }
 
     swept.pairs_between(a, b, edit pairs)
-    for pair in pairs {
+    prove every pair in pairs { pair.is_in(triangles, start.size) } by {
+      yields_only_the_mesh(swept, triangles, pair, a, b)
+    }
+
+    spec before = listed
+    for done, pair in pairs {
+      invariant listed.is_true_of(triangles, start, end, gap) and not listed.is_complete
+      invariant every other: Pair {
+        if before.accounts_for(other, start, end, gap) {
+          listed.accounts_for(other, start, end, gap)
+        }
+      }
+
+      invariant every i in 0..done { listed.accounts_for(pairs[i], start, end, gap) }
+
       if not budget.spend(1) { return listed }
       listed.measure(pair, start, end, gap)
     }
+  }
+
+  prove every pair: Pair {
+    if pair.is_in(triangles, start.size) and has_overlapping_boxes(pair, start, end, gap) {
+      listed.accounts_for(pair, start, end, gap)
+    }
+  } by {
+    prove swept.may_overlap(pair)
+    (a, b) = swept.owners_of(pair, triangles)
+    patches_overlap(swept, pair, a, b)
+    prove swept.yields(pair, a, b) and swept.yields(pair, b, a)
   }
 
   listed.is_complete = true
@@ -47,14 +93,30 @@ pub fn Shortlist.new(
 }
 
 fn Shortlist.measure(edit self, pair: Pair, start: [Point], end: [Point], gap: F64) {
+  proved require pair.is_within(start.size) and pair.is_within(end.size)
+  claim @accounts_for(pair, start, end, gap) and @is_complete == old @is_complete
+  claim every other: Pair {
+    if (old self).accounts_for(other, start, end, gap) { @accounts_for(other, start, end, gap) }
+  }
+
+  claim every triangles: List<Triangle> {
+    if (old self).is_true_of(triangles, start, end, gap) and pair.is_in(triangles, start.size) {
+      @is_true_of(triangles, start, end, gap)
+    }
+  }
+
   clearance = Motion(pair, start, end).clearance(gap)
   if clearance.is_too_close { @too_close.push(pair) }
   if not clearance.is_plainly_clear { @suspects.push(Suspect { pair, floor: clearance.floor }) }
 }
 
 fn Swept.new(patches: [Patch], start: [Point], end: [Point], gap: F64) -> Swept {
-  proved require start.all(point => point.is_finite()) and end.all(point => point.is_finite())
-  proved require gap.is_finite() and gap >= 0.0
+  proved require makes_sense(start, end, gap)
+  claim result.patches == patches and result.vertex_boxes.size == start.size
+  claim every vertex, box in result.vertex_boxes {
+    identical(box, around_vertex(start[vertex], end[vertex], gap))
+  }
+
   claim every box in result.patch_boxes { box.has_no_nan() }
 
   vertex_boxes =
@@ -69,15 +131,31 @@ fn Swept.new(patches: [Patch], start: [Point], end: [Point], gap: F64) -> Swept 
 
 // Replaces `pairs` with those that have a feature from each patch, and whose boxes overlap.
 fn Swept.pairs_between(self, a: Size, b: Size, edit pairs: List<Pair>) {
+  claim every pair: Pair { pairs.has(pair) == @yields(pair, a, b) }
+
   pairs.clear()
   @add_vertices_against_face(a, b, edit pairs)
   @add_vertices_against_face(b, a, edit pairs)
+  spec faces = pairs
   for k in 0..3 {
+    invariant every pair: Pair {
+      pairs.has(pair)
+        == (faces.has(pair) or any j in 0..k {
+          @patches[a].edge(j) is some(edge) and @pairs_edge(pair, edge, b)
+        })
+    }
+
     if @patches[a].edge(k) is some(edge) { @add_edge_against_sides(edge, b, edit pairs) }
   }
 }
 
 fn Swept.add_vertices_against_face(self, owner: Size, face: Size, edit pairs: List<Pair>) {
+  claim every pair: Pair {
+    pairs.has(pair)
+      == ((old pairs).has(pair)
+        or (pair is :vertex_face(_) and @spans(pair, owner, face) and @may_overlap(pair)))
+  }
+
   if not @patches[face].has_face { return }
   for k in 0..3 {
     vertex = @patches[owner].vertex(k) else continue
@@ -87,9 +165,34 @@ fn Swept.add_vertices_against_face(self, owner: Size, face: Size, edit pairs: Li
 }
 
 fn Swept.add_edge_against_sides(self, edge: Edge, owner: Size, edit pairs: List<Pair>) {
+  claim every pair: Pair {
+    pairs.has(pair) == ((old pairs).has(pair) or @pairs_edge(pair, edge, owner))
+  }
+
   box = @edge_box(edge)
-  if not box.may_overlap(@patch_boxes[owner]) { return }
+  if not box.may_overlap(@patch_boxes[owner]) {
+    prove every side: Edge {
+      if @patches[owner].owns_edge(side) { not box.may_overlap(@edge_box(side)) }
+    } by {
+      encloses_side(self, owner, side)
+      if box.may_overlap(@edge_box(side)) {
+        outer_boxes_overlap(box, @edge_box(side), box, @patch_boxes[owner])
+      }
+    }
+
+    return
+  }
+
   for k in 0..3 {
+    invariant every pair: Pair {
+      pairs.has(pair)
+        == ((old pairs).has(pair) or any j in 0..k {
+          @patches[owner].edge(j) is some(side)
+            and edge_edge(edge, side) == pair
+            and box.may_overlap(@edge_box(side))
+        })
+    }
+
     side = @patches[owner].edge(k) else continue
     pair = edge_edge(edge, side) else continue
     if box.may_overlap(@edge_box(side)) { pairs.push(pair) }
@@ -98,4 +201,73 @@ fn Swept.add_edge_against_sides(self, edge: Edge, owner: Size, edit pairs: List<
 
 fn Swept.edge_box(self, edge: Edge) -> SweptBox {
   @vertex_boxes[edge.low].join(@vertex_boxes[edge.high])
+}
+
+pub spec fn makes_sense(start: [Point], end: [Point], gap: F64) -> Bool {
+  start.size == end.size
+    and start.all(point => point.is_finite())
+    and end.all(point => point.is_finite())
+    and gap.is_finite()
+    and gap >= 0.0
+}
+
+pub spec fn has_overlapping_boxes(pair: Pair, start: [Point], end: [Point], gap: F64) -> Bool {
+  if not (pair.is_within(start.size) and pair.is_within(end.size)) { return false }
+  [a, b, c, d] = pair.vertices()
+  features_overlap(
+    pair,
+    around_vertex(start[a], end[a], gap),
+    around_vertex(start[b], end[b], gap),
+    around_vertex(start[c], end[c], gap),
+    around_vertex(start[d], end[d], gap),
+  )
+}
+
+spec fn features_overlap(pair: Pair, a: SweptBox, b: SweptBox, c: SweptBox, d: SweptBox) -> Bool {
+  match pair {
+    :vertex_face(_) => a.may_overlap(b.join(c).join(d))
+    :edge_edge(_) => a.join(b).may_overlap(c.join(d))
+  }
+}
+
+pub spec fn clearance_of(pair: Pair, start: [Point], end: [Point], gap: F64) -> Clearance? {
+  opaque
+  if pair.is_within(start.size) and pair.is_within(end.size) {
+    Motion(pair, start, end).clearance(gap)
+  } else {
+    none
+  }
+}
+
+// It has only this mesh's pairs, and what it says of each is what was measured.
+pub spec fn Shortlist.is_true_of(
+  self,
+  triangles: [Triangle],
+  start: [Point],
+  end: [Point],
+  gap: F64,
+) -> Bool {
+  (every pair in @too_close {
+    pair.is_in(triangles, start.size)
+      and clearance_of(pair, start, end, gap) is some(clearance)
+      and clearance.is_too_close
+  })
+    and every suspect in @suspects {
+      suspect.pair.is_in(triangles, start.size)
+        and clearance_of(suspect.pair, start, end, gap) is some(clearance)
+        and identical(suspect.floor, clearance.floor)
+    }
+}
+
+// The pair is in each list that it belongs in.
+pub spec fn Shortlist.accounts_for(
+  self,
+  pair: Pair,
+  start: [Point],
+  end: [Point],
+  gap: F64,
+) -> Bool {
+  clearance_of(pair, start, end, gap) is some(clearance)
+    and (not clearance.is_too_close or @too_close.has(pair))
+    and (clearance.is_plainly_clear or any suspect in @suspects { suspect.pair == pair })
 }

@@ -7,7 +7,7 @@ import ./scenes { Scene, random_scene }
 fn shortlist_of(scene: Scene, units: Size) -> Shortlist {
   var budget = Budget(units)
   patches = patches_of(scene.triangles, scene.start.size)
-  Shortlist(patches, scene.start, scene.end, scene.gap, edit budget)
+  Shortlist(patches, scene.start, scene.end, scene.gap, edit budget, proof_only(scene.triangles))
 }
 
 fn names(found: [Pair]) -> List<Text> { found.map(pair => pair.text()).sorted() }
