@@ -7,11 +7,11 @@ pub module
 
 import vectors { Vec3 }
 import ./budget { Budget }
-import ./motion { Motion }
+import ./motion { Motion, Verdict }
 import ./pairs { has_no_repeats, in_order }
 import ./patches { Patch, patches_of, shares_out }
-import ./search { Tick, first_stop, fraction_at, ticks_per_step, whole_step }
-import ./shortlist { Shortlist, Suspect }
+import ./search { Span, Tick, first_stop, fraction_at, is_contact, ticks_per_step, whole_step }
+import ./shortlist { Shortlist, Suspect, clearance_of, has_overlapping_boxes }
 
 pub type Point = Vec3<F64>
 pub type Triangle = pairs.Triangle
@@ -126,6 +126,44 @@ pub fn Mesh.safe_step(
     has_no_repeats(result.limits) and has_no_repeats(result.too_close)
   }
 
+  // Each pair that's reported is this mesh's, so a face's corners are those of its triangle.
+  claim if succeeds {
+    every pair in result.limits + result.too_close { pair.is_in(@triangles, @vertex_count) }
+  }
+
+  // Every pair of the mesh has been cleared up to the fraction, whatever the outcome.
+  claim if succeeds {
+    any at: Tick {
+      result.fraction == fraction_at(at) and every pair: Pair {
+        if pair.is_in(@triangles, @vertex_count) { is_cleared(pair, start, end, gap, at) }
+      }
+    }
+  }
+
+  // Each pair that's blamed for a contact was judged to have one, within the tolerance.
+  claim if succeeds and result.outcome == :contact {
+    any at: Tick {
+      result.fraction == fraction_at(at) and every pair in result.limits {
+        has_contact(pair, start, end, gap, at, at + max(resolution_for(options.tolerance), 1))
+      }
+    }
+  }
+
+  // The pairs that are called too close are just those that measure so.
+  claim if succeeds {
+    every pair in result.too_close { clearance_of(pair, start, end, gap)?.is_too_close == true }
+  }
+
+  claim if succeeds and (result.outcome != :out_of_budget or result.fraction > 0.0) {
+    every pair: Pair {
+      if pair.is_in(@triangles, @vertex_count)
+          and has_overlapping_boxes(pair, start, end, gap)
+          and clearance_of(pair, start, end, gap)?.is_too_close == true {
+        result.too_close.has(pair)
+      }
+    }
+  }
+
   @check_positions(start)
   @check_positions(end)
   if not (gap.is_finite() and gap >= 0.0) { fail :bad_gap }
@@ -137,7 +175,7 @@ pub fn Mesh.safe_step(
 
   // A pair that wasn't reached might meet at any time.
   ending = if listed.is_complete {
-    search_step(listed.suspects, start, end, options.tolerance, edit budget)
+    search_step(listed.suspects, start, end, resolution_for(options.tolerance), edit budget)
   } else {
     Ending { at: 0, outcome: :out_of_budget, limits: [] }
   }
@@ -155,17 +193,39 @@ fn search_step(
   suspects: [Suspect],
   start: [Point],
   end: [Point],
-  tolerance: F64,
+  resolution: Tick,
   edit budget: Budget,
 ) -> Ending {
-  resolution = (tolerance * F64(ticks_per_step)).floor().to_int(0, ticks_per_step)
-    else panic("the tolerance was checked")
+  proved require every suspect in suspects {
+    suspect.pair.is_within(start.size) and suspect.pair.is_within(end.size)
+  }
+
+  claim (result.at == ticks_per_step) == (result.outcome == :clear)
+  claim result.limits.is_empty() == (result.outcome == :clear)
+  claim every pair in result.limits {
+    any suspect in suspects {
+      suspect.pair == pair
+        and (result.outcome != :contact
+          or meets_between(
+            pair,
+            start,
+            end,
+            suspect.floor,
+            result.at,
+            result.at + max(resolution, 1),
+          ))
+    }
+  }
+
+  claim every suspect in suspects {
+    is_apart_until(suspect.pair, start, end, suspect.floor, result.at)
+  }
 
   // The search keeps a list for each level, so it's given indexes, which are smaller than suspects.
   indexes = List.filled_by(suspects.size, index => index)
   found = first_stop(indexes, whole_step, resolution, edit budget, (index, span) => {
     Suspect { pair, floor } = suspects[index]
-    Motion(pair, start, end).judge(floor, fraction_at(span.from), fraction_at(span.to))
+    verdict_on(pair, start, end, floor, span)
   })
 
   stop = found else return Ending { at: ticks_per_step, outcome: :clear, limits: [] }
@@ -176,9 +236,64 @@ fn search_step(
   }
 }
 
+fn verdict_on(pair: Pair, start: [Point], end: [Point], floor: F64, slice: Span) -> Verdict {
+  Motion(pair, start, end).judge(floor, fraction_at(slice.from), fraction_at(slice.to))
+}
+
+fn resolution_for(tolerance: F64) -> Tick {
+  require 0.0 <= tolerance <= 1.0
+  claim F64(result) <= tolerance * F64(ticks_per_step)
+
+  (tolerance * F64(ticks_per_step)).floor().to_int(0, ticks_per_step)
+    else panic("the tolerance was checked")
+}
+
 fn Mesh.check_positions(self, positions: [Point]) fails Problem {
   if positions.size != @vertex_count { fail :wrong_count(@vertex_count, positions.size) }
   if positions.find_where(point => not point.is_finite()) is some(vertex) {
     fail :not_finite(vertex)
+  }
+}
+
+// One of the three bounds keeps the pair apart, at every tick before `until`.
+spec fn is_cleared(pair: Pair, start: [Point], end: [Point], gap: F64, until: Int) -> Bool {
+  clearance = clearance_of(pair, start, end, gap) else return false
+  not has_overlapping_boxes(pair, start, end, gap)
+    or clearance.is_plainly_clear
+    or is_apart_until(pair, start, end, clearance.floor, until)
+}
+
+spec fn is_apart_until(pair: Pair, start: [Point], end: [Point], floor: F64, until: Int) -> Bool {
+  every tick in 0..until {
+    any slice: Span {
+      slice.from <= tick < slice.to and verdict_on(pair, start, end, floor, slice) == :apart
+    }
+  }
+}
+
+spec fn has_contact(
+  pair: Pair,
+  start: [Point],
+  end: [Point],
+  gap: F64,
+  from: Int,
+  to: Int,
+) -> Bool {
+  clearance_of(pair, start, end, gap) is some(clearance)
+    and meets_between(pair, start, end, clearance.floor, from, to)
+}
+
+spec fn meets_between(
+  pair: Pair,
+  start: [Point],
+  end: [Point],
+  floor: F64,
+  from: Int,
+  to: Int,
+) -> Bool {
+  any slice: Span {
+    from <= slice.from
+      and slice.to <= to
+      and is_contact(verdict_on(pair, start, end, floor, slice), slice)
   }
 }

@@ -29,7 +29,7 @@ fn Span.second_half(self) -> Span { Span { from: @middle(), to: @to } }
 
 // Returns none if every suspect is clear for the whole span. A contact is placed to within
 // `resolution` ticks. Each call of `judge` costs one unit of the budget.
-pub fn first_stop<T: Plain>(
+pub fn first_stop<T: Plain + Equal>(
   suspects: [T],
   span: Span,
   resolution: Tick,
@@ -49,6 +49,20 @@ pub fn first_stop<T: Plain>(
     }
   }
 
+  claim if result is some(stop) {
+    every suspect in stop.blamed { suspects.has(suspect) }
+  }
+
+  claim if result is some(stop) and not stop.is_out_of_budget {
+    every suspect in stop.blamed {
+      any slice: Span {
+        stop.at <= slice.from
+          and slice.to <= stop.at + max(resolution, 1)
+          and is_contact(judge(suspect, slice), slice)
+      }
+    }
+  }
+
   decreases span.to - span.from
 
   if suspects.is_empty() { return none }
@@ -63,7 +77,7 @@ pub fn first_stop<T: Plain>(
 }
 
 // The span is as short as the caller asked for, so all that's left is to say who meets in it.
-fn settle<T: Plain>(
+fn settle<T: Plain + Equal>(
   suspects: [T],
   span: Span,
   edit budget: Budget,
@@ -77,6 +91,18 @@ fn settle<T: Plain>(
         any slice: Span {
           slice.from <= tick < slice.to and judge(suspect, slice) == :apart
         }
+      }
+    }
+  }
+
+  claim if result is some(stop) {
+    every suspect in stop.blamed { suspects.has(suspect) }
+  }
+
+  claim if result is some(stop) and not stop.is_out_of_budget {
+    every suspect in stop.blamed {
+      any slice: Span {
+        span.from <= slice.from and slice.to <= span.to and is_contact(judge(suspect, slice), slice)
       }
     }
   }
@@ -110,6 +136,12 @@ fn examine<T: Plain>(
     }
   }
 
+  claim if result == :contact {
+    any slice: Span {
+      span.from <= slice.from and slice.to <= span.to and is_contact(judge(suspect, slice), slice)
+    }
+  }
+
   claim if result == :out_of_budget { budget.left == 0 }
   decreases span.to - span.from
 
@@ -120,4 +152,9 @@ fn examine<T: Plain>(
 
   early = examine(suspect, span.first_half(), edit budget, judge)
   if early == :clear { examine(suspect, span.second_half(), edit budget, judge) } else { early }
+}
+
+// The pair is at its floor at one end of the slice, or else it's one tick that can't be cleared.
+pub spec fn is_contact(verdict: Verdict, slice: Span) -> Bool {
+  verdict == :meets or (verdict == :unsure and slice.to - slice.from == 1)
 }
