@@ -121,7 +121,18 @@ pub fn Mesh.safe_step(
   claim if succeeds { (result.fraction == 1.0) == (result.outcome == :clear) }
   claim if succeeds and result.outcome == :clear { result.limits.is_empty() }
   claim if succeeds and result.outcome == :contact { not result.limits.is_empty() }
-  claim if succeeds and options.budget is some(units) { result.work <= units }
+  claim if succeeds { result.work <= (options.budget else @default_budget()) }
+
+  // The work is the number of tests that were made. A proof can't follow the search's closure, so
+  // it counts the calls of that, and the tests count the judgments themselves.
+  claim if succeeds {
+    result.work == shortlist.tests_made() + search.ask.calls.size
+  }
+
+  tested claim if succeeds {
+    result.work == shortlist.tests_made() + Motion.judge.calls.size
+  }
+
   claim if succeeds {
     has_no_repeats(result.limits) and has_no_repeats(result.too_close)
   }
@@ -201,6 +212,7 @@ fn search_step(
   }
 
   claim (result.at == ticks_per_step) == (result.outcome == :clear)
+  claim search.ask.calls.size == old budget.left - budget.left
   claim result.limits.is_empty() == (result.outcome == :clear)
   claim every pair in result.limits {
     any suspect in suspects {

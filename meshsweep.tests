@@ -146,3 +146,8 @@ test "a vertex that hovers over a shearing face is clear, but takes work to clea
   expect hurried.outcome == :out_of_budget and 0.0 < hurried.fraction < 1.0
   expect names(hurried.limits) == ["vertex 3 and face 0"]
 }
+
+test "the default budget is a million, and a thousand for each triangle or unused vertex" {
+  expect Mesh([], 0).default_budget() == 1_000_000
+  expect Mesh([[0, 1, 2], [2, 1, 3]], 7).default_budget() == 1_005_000
+}

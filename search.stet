@@ -36,7 +36,7 @@ pub fn first_stop<T: Plain + Equal>(
   edit budget: Budget,
   judge: pure fn(T, Span) -> Verdict,
 ) -> Stop<T>? {
-  claim budget.left <= old budget.left
+  claim ask.calls.size == old budget.left - budget.left
   claim if result is some(stop) {
     span.from <= stop.at < span.to and not stop.blamed.is_empty()
   }
@@ -71,7 +71,7 @@ pub fn first_stop<T: Plain + Equal>(
     return Stop { at: span.from, is_out_of_budget: true, blamed: copy suspects }
   }
 
-  remaining = suspects.filter(suspect => judge(suspect, span) != :apart)
+  remaining = suspects.filter(suspect => ask(judge, suspect, span) != :apart)
   first_stop(remaining, span.first_half(), resolution, edit budget, judge)
     else first_stop(remaining, span.second_half(), resolution, edit budget, judge)
 }
@@ -83,7 +83,7 @@ fn settle<T: Plain + Equal>(
   edit budget: Budget,
   judge: pure fn(T, Span) -> Verdict,
 ) -> Stop<T>? {
-  claim budget.left <= old budget.left
+  claim ask.calls.size == old budget.left - budget.left
   claim if result is some(stop) { stop.at == span.from and not stop.blamed.is_empty() }
   claim if result is none {
     every suspect in suspects {
@@ -127,7 +127,7 @@ fn examine<T: Plain>(
   edit budget: Budget,
   judge: pure fn(T, Span) -> Verdict,
 ) -> Finding {
-  claim budget.left <= old budget.left
+  claim ask.calls.size == old budget.left - budget.left
   claim if result == :clear {
     every tick in span.from..span.to {
       any slice: Span {
@@ -146,12 +146,17 @@ fn examine<T: Plain>(
   decreases span.to - span.from
 
   if not budget.spend(1) { return :out_of_budget }
-  verdict = judge(suspect, span)
+  verdict = ask(judge, suspect, span)
   if verdict == :apart { return :clear }
   if verdict == :meets or span.to - span.from == 1 { return :contact }
 
   early = examine(suspect, span.first_half(), edit budget, judge)
   if early == :clear { examine(suspect, span.second_half(), edit budget, judge) } else { early }
+}
+
+// Every call of `judge` goes through here, so that claims can count them.
+inline fn ask<T: Plain>(judge: pure fn(T, Span) -> Verdict, suspect: T, span: Span) -> Verdict {
+  judge(suspect, span)
 }
 
 // The pair is at its floor at one end of the slice, or else it's one tick that can't be cleared.

@@ -33,6 +33,7 @@ pub fn Shortlist.new(
   triangles: ProofOnly<List<Triangle>>,
 ) -> Shortlist {
   proved require shares_out(patches, triangles, start.size) and makes_sense(start, end, gap)
+  claim tests_made() == old budget.left - budget.left
   claim result.is_true_of(triangles, start, end, gap)
   claim if result.is_complete {
     every pair: Pair {
@@ -46,6 +47,7 @@ pub fn Shortlist.new(
   var listed = Shortlist { suspects: [], too_close: [], is_complete: false }
   var walk = Walk(swept.patch_boxes), pairs = List<Pair>()
   while walk.next() is some((a, b)) {
+    invariant tests_made() == old budget.left - budget.left
     invariant identical(walk.given, swept.patch_boxes) and not listed.is_complete
     invariant listed.is_true_of(triangles, start, end, gap)
     invariant every both in walk.returned {
@@ -63,6 +65,7 @@ pub fn Shortlist.new(
 
     spec before = listed
     for done, pair in pairs {
+      invariant tests_made() == old budget.left - budget.left
       invariant listed.is_true_of(triangles, start, end, gap) and not listed.is_complete
       invariant every other: Pair {
         if before.accounts_for(other, start, end, gap) {
@@ -82,10 +85,10 @@ pub fn Shortlist.new(
       listed.accounts_for(pair, start, end, gap)
     }
   } by {
-    prove swept.may_overlap(pair)
+    has_the_same_boxes(swept, pair, start, end, gap)
     (a, b) = swept.owners_of(pair, triangles)
     patches_overlap(swept, pair, a, b)
-    prove swept.yields(pair, a, b) and swept.yields(pair, b, a)
+    prove any both in walk.returned { swept.yields(pair, both.0, both.1) }
   }
 
   listed.is_complete = true
@@ -94,6 +97,7 @@ pub fn Shortlist.new(
 
 fn Shortlist.measure(edit self, pair: Pair, start: [Point], end: [Point], gap: F64) {
   proved require pair.is_within(start.size) and pair.is_within(end.size)
+  claim Motion.clearance.calls.size == 1
   claim @accounts_for(pair, start, end, gap) and @is_complete == old @is_complete
   claim every other: Pair {
     if (old self).accounts_for(other, start, end, gap) { @accounts_for(other, start, end, gap) }
@@ -203,6 +207,9 @@ fn Swept.edge_box(self, edge: Edge) -> SweptBox {
   @vertex_boxes[edge.low].join(@vertex_boxes[edge.high])
 }
 
+// How many pairs of patches and of features have been tested so far.
+pub spec fn tests_made() -> Int { Swept.pairs_between.calls.size + Motion.clearance.calls.size }
+
 pub spec fn makes_sense(start: [Point], end: [Point], gap: F64) -> Bool {
   start.size == end.size
     and start.all(point => point.is_finite())
@@ -212,6 +219,7 @@ pub spec fn makes_sense(start: [Point], end: [Point], gap: F64) -> Bool {
 }
 
 pub spec fn has_overlapping_boxes(pair: Pair, start: [Point], end: [Point], gap: F64) -> Bool {
+  opaque
   if not (pair.is_within(start.size) and pair.is_within(end.size)) { return false }
   [a, b, c, d] = pair.vertices()
   features_overlap(

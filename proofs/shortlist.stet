@@ -116,3 +116,12 @@ proof fn yields_only_the_mesh(swept: Swept, triangles: [Triangle], pair: Pair, a
   require shares_out(swept.patches, triangles, swept.vertex_boxes.size), swept.yields(pair, a, b)
   claim pair.is_in(triangles, swept.vertex_boxes.size)
 }
+
+proof fn has_the_same_boxes(swept: Swept, pair: Pair, start: [Point], end: [Point], gap: F64) {
+  require swept.vertex_boxes.size == start.size, start.size == end.size
+  require every vertex, box in swept.vertex_boxes {
+    identical(box, around_vertex(start[vertex], end[vertex], gap))
+  }
+
+  claim swept.may_overlap(pair) == has_overlapping_boxes(pair, start, end, gap)
+}
