@@ -1,7 +1,15 @@
 // Boxes that sweep along with the features inside them.
 
-import ./hull { Point, lower }
+part proofs/boxes
+
+import vectors { vec3 }
+import ./hull { Point, is_at_most_unit, lower }
 import ./motion { margin }
+import ./pairs { Pair }
+import ./parting {
+  Plane, Track, is_in_range, is_parted, parted_by, split, tracks_of, is_within, offset,
+  offset_is_within, size_is_a_limit, spare,
+}
 
 // A box at the start of the step (x, y and z) and at its end (x, y and z again), with walls that
 // move steadily in between. One fixed box around the whole path would overlap everything that a
@@ -16,8 +24,15 @@ pub fn around_vertex(start: Point, end: Point, gap: F64) -> SweptBox {
     result.has_no_nan()
   }
 
-  size = max(start.abs().max(end.abs()).max_abs_component(), F64.smallest_normal())
-  padding = gap * (0.5 + margin) + size * margin
+  spec pad = padding_for(start, end, gap)
+  claim every axis in 0..3 {
+    identical(result.low[axis], start.component(axis) - pad)
+      and identical(result.high[axis], start.component(axis) + pad)
+      and identical(result.low[axis + 3], end.component(axis) - pad)
+      and identical(result.high[axis + 3], end.component(axis) + pad)
+  }
+
+  padding = padding_for(start, end, gap)
   center = [start.x, start.y, start.z, end.x, end.y, end.z]
   var box = SweptBox { low: center, high: center }
   for k in 0..6 {
@@ -26,6 +41,11 @@ pub fn around_vertex(start: Point, end: Point, gap: F64) -> SweptBox {
   }
 
   box
+}
+
+inline fn padding_for(start: Point, end: Point, gap: F64) -> F64 {
+  size = max(start.abs().max(end.abs()).max_abs_component(), F64.smallest_normal())
+  gap * (0.5 + margin) + size * margin
 }
 
 pub inline fn SweptBox.join(self, other: SweptBox) -> SweptBox {

@@ -36,6 +36,10 @@ pub inline fn Hull.corner(self, k: Int) -> Point { vec3(@x[k], @y[k], @z[k]) }
 // the direction to each and keeps the best, since deciding which region the origin is in isn't
 // reliable when the features almost touch.
 pub simd fn separation(hull: Hull) -> Separation {
+  claim is_at_most_unit(result.direction)
+  claim result.distance == 0.0
+    or (result.distance > 0.0 and result.distance == height(hull, result.direction))
+
   next = Hull(hull.corner(1), hull.corner(2), hull.corner(3), hull.corner(0))
   var x = [0.0; 4], y = [0.0; 4], z = [0.0; 4], distances = [0.0; 4]
   for side in 0..4 {
@@ -51,7 +55,14 @@ pub simd fn separation(hull: Hull) -> Separation {
     best.consider(vec3(x[side], y[side], z[side]), distances[side])
   }
 
+  // `unit` works with numbers too small for the prover, so its answer is checked.
+  if not is_at_most_unit(best.direction) { panic("a direction is longer than 1") }
   best
+}
+
+// Rounding in `unit` and here adds at most 12 parts in 2^53 to the square of a length.
+pub inline fn is_at_most_unit(direction: Point) -> Bool {
+  direction.length_squared() <= 1.0 + 1.5e-15
 }
 
 // A lower bound on the hull's distance from the origin, if `direction` is no longer than 1.

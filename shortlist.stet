@@ -3,11 +3,14 @@
 part proofs/shortlist
 
 import ./box_tree { Walk }
-import ./boxes { SweptBox, around_vertex, encloses_join, joined_three, outer_boxes_overlap }
+import ./boxes {
+  SweptBox, around_vertex, boxes_part, encloses_join, joined_three, outer_boxes_overlap,
+}
 import ./budget { Budget }
 import ./hull { Point }
 import ./motion { Clearance, Motion }
 import ./pairs { Edge, EdgeEdge, Pair, Triangle, VertexFace, edge_edge, vertex_face }
+import ./parting { is_in_range, is_parted }
 import ./patches { Patch, has_edge_owner, has_owner, is_patch_of, shares_out }
 
 // A pair that one bound couldn't clear for the whole step.

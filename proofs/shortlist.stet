@@ -125,3 +125,23 @@ proof fn has_the_same_boxes(swept: Swept, pair: Pair, start: [Point], end: [Poin
 
   claim swept.may_overlap(pair) == has_overlapping_boxes(pair, start, end, gap)
 }
+
+// A pair that the shortlist leaves out stays more than the gap apart for the whole step.
+pub proof fn left_out_is_parted(pair: Pair, start: [Point], end: [Point], gap: F64, distance: F64) {
+  require makes_sense(start, end, gap),
+    is_in_range(pair, start, end),
+    0.0 <= distance <= gap <= 1e20
+  require not has_overlapping_boxes(pair, start, end, gap)
+  claim is_parted(pair, start, end, distance, 0.0, 1.0)
+
+  [i, j, k, l] = pair.vertices()
+  (a, b) = (around_vertex(start[i], end[i], gap), around_vertex(start[j], end[j], gap))
+  (c, d) = (around_vertex(start[k], end[k], gap), around_vertex(start[l], end[l], gap))
+  prove not features_overlap(pair, a, b, c, d)
+  if pair is :vertex_face(_) {
+    joined_three(b, c, d)
+    boxes_part(pair, start, end, gap, distance, a, b.join(c).join(d))
+  } else {
+    boxes_part(pair, start, end, gap, distance, a.join(b), c.join(d))
+  }
+}
