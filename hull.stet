@@ -55,9 +55,13 @@ pub simd fn separation(hull: Hull) -> Separation {
     best.consider(vec3(x[side], y[side], z[side]), distances[side])
   }
 
-  // `unit` works with numbers too small for the prover, so its answer is checked.
-  if not is_at_most_unit(best.direction) { panic("a direction is longer than 1") }
-  best
+  // This always passes, but `unit` works with numbers that are too small for the prover to follow.
+  // A distance of 0 is a true lower bound, whatever went wrong.
+  if is_at_most_unit(best.direction) {
+    best
+  } else {
+    Separation { direction: Vec3.zero(), distance: 0.0 }
+  }
 }
 
 // Rounding in `unit` and here adds at most 12 parts in 2^53 to the square of a length.

@@ -276,7 +276,7 @@ spec fn is_cleared(pair: Pair, start: [Point], end: [Point], gap: F64, until: In
 }
 
 spec fn is_apart_until(pair: Pair, start: [Point], end: [Point], floor: F64, until: Int) -> Bool {
-  every tick in 0..until {
+  pair.is_within(start.size) and pair.is_within(end.size) and every tick in 0..until {
     any slice: Span {
       slice.from <= tick < slice.to and verdict_on(pair, start, end, floor, slice) == :apart
     }
@@ -303,7 +303,7 @@ spec fn meets_between(
   from: Int,
   to: Int,
 ) -> Bool {
-  any slice: Span {
+  pair.is_within(start.size) and pair.is_within(end.size) and any slice: Span {
     from <= slice.from
       and slice.to <= to
       and is_contact(verdict_on(pair, start, end, floor, slice), slice)

@@ -61,9 +61,9 @@ test "each verdict agrees with exact arithmetic, with most of the margin to spar
 
     // Floors just above and below the closest sample are the ones that a bad bound would get wrong.
     closest = distances.min() else panic("there are samples")
-    expect motion.judge(closest + margin / 4.0, from, from + width) != :apart
+    expect motion.judge(closest + margin / 5.0, from, from + width) != :apart
     if closest > margin {
-      expect motion.judge(closest - margin / 4.0, from, from + width) != :meets
+      expect motion.judge(closest - margin / 5.0, from, from + width) != :meets
     }
   }
 }
