@@ -5,13 +5,18 @@
 
 pub module
 
+part proofs/meshsweep
+
 import vectors { Vec3 }
 import ./budget { Budget }
-import ./motion { Motion, Verdict }
+import ./motion { Motion, Verdict, apart_is_parted, clear_is_parted }
 import ./pairs { has_no_repeats, in_order }
+import ./parting { is_in_range, is_parted }
 import ./patches { Patch, patches_of, shares_out }
 import ./search { Span, Tick, first_stop, fraction_at, is_contact, ticks_per_step, whole_step }
-import ./shortlist { Shortlist, Suspect, clearance_of, has_overlapping_boxes }
+import ./shortlist {
+  Shortlist, Suspect, clearance_of, has_overlapping_boxes, left_out_is_parted, makes_sense,
+}
 
 pub type Point = Vec3<F64>
 pub type Triangle = pairs.Triangle
@@ -151,6 +156,28 @@ pub fn Mesh.safe_step(
     }
   }
 
+  // So until then no pair comes within the gap, or touches if it's reported as too close.
+  claim if succeeds and gap <= 1e20 {
+    any at: Tick {
+      result.fraction == fraction_at(at) and every pair: Pair {
+        if pair.is_in(@triangles, @vertex_count) and is_in_range(pair, start, end) {
+          is_parted_until(pair, start, end, if result.too_close.has(pair) { 0.0 } else { gap }, at)
+        }
+      }
+    }
+  }
+
+  // A pair that isn't reported as too close began outside the gap.
+  claim if succeeds
+      and gap <= 1e20
+      and (result.outcome != :out_of_budget or result.fraction > 0.0) {
+    every pair: Pair {
+      if pair.is_in(@triangles, @vertex_count) and is_in_range(pair, start, end) {
+        result.too_close.has(pair) or begins_parted(pair, start, end, gap)
+      }
+    }
+  }
+
   // Each pair that's blamed for a contact was judged to have one, within the tolerance.
   claim if succeeds and result.outcome == :contact {
     any at: Tick {
@@ -189,6 +216,23 @@ pub fn Mesh.safe_step(
     search_step(listed.suspects, start, end, resolution_for(options.tolerance), edit budget)
   } else {
     Ending { at: 0, outcome: :out_of_budget, limits: [] }
+  }
+
+  prove every pair: Pair {
+    if listed.is_complete
+        and gap <= 1e20
+        and pair.is_in(@triangles, @vertex_count)
+        and is_in_range(pair, start, end) {
+      is_parted_until(
+        pair,
+        start,
+        end,
+        if listed.too_close.has(pair) { 0.0 } else { gap },
+        ending.at,
+      ) and (listed.too_close.has(pair) or begins_parted(pair, start, end, gap))
+    }
+  } by {
+    cleared_is_parted(pair, start, end, gap, listed.too_close.has(pair), ending.at)
   }
 
   Step {
@@ -265,6 +309,26 @@ fn Mesh.check_positions(self, positions: [Point]) fails Problem {
   if positions.find_where(point => not point.is_finite()) is some(vertex) {
     fail :not_finite(vertex)
   }
+}
+
+// Each tick before `until` is in a slice throughout which the features are over `distance` apart.
+spec fn is_parted_until(
+  pair: Pair,
+  start: [Point],
+  end: [Point],
+  distance: F64,
+  until: Int,
+) -> Bool {
+  every tick in 0..until {
+    any slice: Span {
+      slice.from <= tick < slice.to
+        and is_parted(pair, start, end, distance, fraction_at(slice.from), fraction_at(slice.to))
+    }
+  }
+}
+
+spec fn begins_parted(pair: Pair, start: [Point], end: [Point], gap: F64) -> Bool {
+  is_parted(pair, start, end, gap, 0.0, 0.0) or is_parted(pair, start, end, gap, 0.0, 1.0)
 }
 
 // One of the three bounds keeps the pair apart, at every tick before `until`.
