@@ -3,12 +3,12 @@
 part proofs/boxes
 
 import vectors { vec3 }
-import ./hull { Point, is_at_most_unit, lower }
+import ./hull { Point, lower }
 import ./motion { margin }
 import ./pairs { Pair }
 import ./parting {
-  Plane, Track, is_in_range, is_parted, parted_by, split, tracks_of, is_within, offset,
-  offset_is_within, size_is_a_limit, spare,
+  Plane, Track, is_direction, is_in_range, is_parted, parted_by, split, tracks_of, is_within,
+  offset, offset_is_within, size_is_a_limit, spare,
 }
 
 // A box at the start of the step (x, y and z) and at its end (x, y and z again), with walls that

@@ -64,6 +64,11 @@ pub fn edge_edge(a: Edge, b: Edge) -> Pair? {
 
 // The vertex and then the face's corners, or the ends of the first edge and then of the second.
 pub fn Pair.vertices(self) -> [Int; 4] {
+  claim if self is :vertex_face(pair) { result[0] == pair.vertex and result[1..] == pair.corners }
+  claim if self is :edge_edge(pair) {
+    result == [pair.first.low, pair.first.high, pair.second.low, pair.second.high]
+  }
+
   match self {
     :vertex_face(VertexFace { vertex, corners, .. }) => [vertex, corners[0], corners[1], corners[2]]
     :edge_edge(EdgeEdge { first, second }) => [first.low, first.high, second.low, second.high]

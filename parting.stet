@@ -5,7 +5,7 @@
 // of time. Each such height is then quadratic in time, so it never dips below the least of its
 // three Bernstein coefficients, which `Plane.parts` tests.
 
-import ./hull { Point, is_at_most_unit }
+import ./hull { Point }
 import ./pairs { Pair }
 
 // Room that a height has to spare, as a share of the two vertices' largest coordinate. With
@@ -43,7 +43,7 @@ pub spec fn Plane.parts_pair(
   distance: F64,
 ) -> Bool {
   tracks = tracks_of(pair, start, end) else return false
-  is_at_most_unit(@first) and is_at_most_unit(@last) and every i in 0..split(pair) {
+  is_direction(@first) and is_direction(@last) and every i in 0..split(pair) {
     every j in split(pair)..4 { @parts(tracks[i], tracks[j], distance) }
   }
 }
@@ -55,6 +55,11 @@ pub spec fn Plane.parts(self, above: Track, below: Track, distance: F64) -> Bool
   before.dot(@first) > least
     and after.dot(@last) > least
     and 0.5 * (after.dot(@first) + before.dot(@last)) > least
+}
+
+// A longer vector would make heights seem greater than they are.
+pub spec fn is_direction(vector: Point) -> Bool {
+  vector.x * vector.x + vector.y * vector.y + vector.z * vector.z <= 1.0 + 1.5e-15
 }
 
 // The prover only follows rounding over a limited range. So no coordinate may be above 1e20, and

@@ -23,6 +23,12 @@ type Finding = clear | contact | out_of_budget
 
 pub fn fraction_at(tick: Tick) -> F64 { F64(tick) / F64(ticks_per_step) }
 
+// So slices that cover the ticks before some tick cover all the time before its fraction.
+pub proof fn fractions_are_in_order(early: Tick, late: Tick) {
+  claim fraction_at(0) == 0.0 and fraction_at(ticks_per_step) == 1.0
+  claim if early <= late { fraction_at(early) <= fraction_at(late) }
+}
+
 fn Span.middle(self) -> Tick { @from + (@to - @from) / 2 }
 fn Span.first_half(self) -> Span { Span { from: @from, to: @middle() } }
 fn Span.second_half(self) -> Span { Span { from: @middle(), to: @to } }

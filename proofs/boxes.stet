@@ -47,7 +47,7 @@ pub proof fn boxes_part(
     }
   }
 
-  prove is_at_most_unit(plane.first) by { cases axis, is_above }
+  prove is_direction(plane.first) by { cases axis, is_above }
   parted_by(plane, pair, start, end, distance)
 }
 
