@@ -96,5 +96,6 @@ fn main() {
     panic("each vertex that's over or under the other sheet meets one face")
   }
 
-  _ = check("tangled", tangle(20 * side), :out_of_budget, 0.0)
+  tangled = check("tangled", tangle(20 * side), :out_of_budget, 0.0)
+  if tangled.work != 1_000_000 + 1000 * 20 * side { panic("it uses just the default budget") }
 }

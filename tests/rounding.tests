@@ -62,6 +62,21 @@ test "a pair that's farther out than README.md allows for is left alone" {
   }
 }
 
+test "a pair that began too close can't close in by more than README.md allows for" {
+  face: List<Point> = [vec3(-1.0, -1.0, 0.0), vec3(1.0, -1.0, 0.0), vec3(0.0, 1.0, 0.0)]
+  height = each(0.25, 1e-9, 1e-12)
+  start = [vec3(0.0, 0.0, height)] + face
+  end = [vec3(0.0, 0.0, height - most_allowance)] + face
+  step = Mesh([[1, 2, 3]], 4).safe_step(start, end, 0.5)
+  expect step.outcome == :contact and step.too_close == step.limits
+}
+
+test "a gap that's too small to halve still counts" {
+  least = (1.0).ldexp(-1074)
+  points = [vec3(0.0, 0.0, 0.0), vec3(least, 0.0, 0.0)]
+  expect Mesh([[1, 1, 1]], 2).safe_step(points, points, least).too_close.size == 1
+}
+
 test "a small pair that flies far away is stopped before its vertex lands on its face" {
   start = [vec3(4.0, 4.0, 4.0), vec3(1.0, 5.0, -3.0), vec3(-3.0, 3.0, -2.0), vec3(-5.0, -2.0, 3.0)]
   end = [

@@ -16,10 +16,12 @@ fn distance_at(scene: Scene, pair: Pair, time: F64) -> exact.Squared {
   exact.distance(pair, scene.start, scene.end, time)
 }
 
-// The rounding that README.md allows for.
-fn rounding(scene: Scene) -> F64 {
-  1e-13 * ((scene.start + scene.end).map(point => point.max_abs_component()).max() else 0.0)
+fn largest_coordinate(scene: Scene) -> F64 {
+  (scene.start + scene.end).map(point => point.max_abs_component()).max() else 0.0
 }
+
+// The rounding that README.md allows for.
+fn rounding(scene: Scene) -> F64 { 1e-13 * largest_coordinate(scene) }
 
 fn whole_point(edit rng: Rng, reach: Int) -> Point {
   vec3(
@@ -81,6 +83,37 @@ test "features never touch, even if they began within the gap" (seed: u64) {
   }
 }
 
+// The proofs stop at coordinates of 1e-20 and 1e20. Scaling whole numbers by a power of two rounds
+// nothing, all the way from the least float to the greatest.
+test "it stops before a planted collision at sizes that the proofs don't cover" (seed: u64) {
+  var rng = random.new(seed)
+  for _ in 0..20 {
+    (before, after) = (rng.between(1, 9), rng.between(0, 9))
+    scene = planted(edit rng, before, after)
+    (_, bits) = max(largest_coordinate(scene), 7.0).frexp()
+    powers = [-1074, rng.between(-1074, -110), rng.between(70, 1024 - bits), 1024 - bits]
+    for power in powers {
+      step = step_of(scaled(scene, power))
+      if scene.gap > 0.0 and not step.too_close.is_empty() { continue }
+      expect step.outcome != :clear and step.fraction < F64(before) / F64(before + after)
+    }
+
+    if scene.gap == 0.0 {
+      expect step_of(Scene { ..scene, gap: F64.max_value() }).fraction
+        < F64(before) / F64(before + after)
+    }
+  }
+}
+
+fn scaled(scene: Scene, power: Int) -> Scene {
+  Scene {
+    triangles: scene.triangles,
+    start: scene.start.map(point => point.map(x => x.ldexp(power))),
+    end: scene.end.map(point => point.map(x => x.ldexp(power))),
+    gap: scene.gap.ldexp(power),
+  }
+}
+
 // Rules 1 and 6, at the start, at the safe fraction, at a time between, and where the caller lands.
 fn expect_safe(scene: Scene, step: Step, edit rng: Rng) {
   between = (step.fraction * rng.float()).ldexp(52).floor().ldexp(-52)
@@ -122,6 +155,34 @@ test "a random mesh is safe up to the fraction, and has a contact right after it
   expect_safe(scene, finest, edit rng)
   expect_tight(scene, step, finest)
   expect step.too_close == finest.too_close
+}
+
+// The pair with nothing else around it. Its vertices are renumbered from 0.
+fn alone(scene: Scene, pair: Pair) -> Scene {
+  Scene {
+    triangles: if pair is :vertex_face(_) { [[1, 2, 3]] } else { [[0, 1, 1], [2, 3, 3]] },
+    start: pair.vertices().map(vertex => scene.start[vertex]),
+    end: pair.vertices().map(vertex => scene.end[vertex]),
+    gap: scene.gap,
+  }
+}
+
+test "with a coarse tolerance, each blamed pair still has a contact within it" (seed: u64) {
+  var rng = random.new(seed)
+  scene = random_scene(edit rng, rng.between(4, 9), rng.between(1, 6))
+  tolerance = [1.0, 0.3, 0.01][rng.below(3)]
+  step = step_of(scene, Options { tolerance })
+  for pair in step.limits {
+    // Two edges alone still have their ends checked against each other, so this may be early, but
+    // only when the edges themselves are that close.
+    time = step_of(alone(scene, pair), Options { tolerance: 0.0 }).fraction
+    floor = min(scene.gap, distance_at(scene, pair, 0.0).root())
+    expect time <= step.fraction + tolerance
+    expect not distance_at(scene, pair, time).is_more_than(scene.gap + rounding(scene))
+    if pair is :vertex_face(_) {
+      expect not distance_at(scene, pair, time).is_more_than(floor + rounding(scene))
+    }
+  }
 }
 
 test "slivers, parallel edges and near misses are safe too" (seed: u64) {
