@@ -113,9 +113,4 @@ pub proof fn offset_is_within(above: Track, below: Track, time: F64, limit: F64)
 pub proof fn parted_by(plane: Plane, pair: Pair, start: [Point], end: [Point], distance: F64) {
   require plane.parts_pair(pair, start, end, distance)
   claim is_parted(pair, start, end, distance, plane.from, plane.to)
-
-  unfold is_parted(pair, start, end, distance, plane.from, plane.to)
-  prove Plane { from: plane.from, to: plane.to, first: plane.first, last: plane.last }.parts_pair(
-    pair, start, end, distance,
-  )
 }

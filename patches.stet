@@ -42,16 +42,6 @@ pub fn patches_of(triangles: [Triangle], vertex_count: Size) -> List<Patch> {
   }
 
   for vertex in 0..vertex_count {
-    invariant patches.size >= triangles.size
-    invariant every i, patch in patches { is_patch_of(patch, i, triangles, vertex_count) }
-    invariant every other in 0..vertex_count {
-      if other < vertex or is_owned[other] { has_owner(patches, other) }
-    }
-
-    invariant every edge: Edge {
-      if has_edge(triangles, edge) { has_edge_owner(patches, edge) }
-    }
-
     if not is_owned[vertex] { patches.push(loose(vertex)) }
   }
 

@@ -47,7 +47,6 @@ pub proof fn boxes_part(
     }
   }
 
-  prove is_direction(plane.first) by { cases axis, is_above }
   parted_by(plane, pair, start, end, distance)
 }
 
@@ -77,7 +76,7 @@ proof fn wall_parts(p: Track, q: Track, gap: F64, distance: F64, axis: Int) {
   (p_pad, q_pad) = (padding_for(p.start, p.end, gap), padding_for(q.start, q.end, gap))
   padding_covers(p, gap)
   padding_covers(q, gap)
-  prove are_ample(p_pad, q_pad, gap, reach) by { cases p.size() >= q.size() }
+  prove are_ample(p_pad, q_pad, gap, reach)
   (p0, p1, q0, q1) =
     (p.start.component(axis), p.end.component(axis), q.start.component(axis), q.end.component(axis))
   walls_apart(p0, q0, p_pad, q_pad, gap, distance, reach)
@@ -123,8 +122,6 @@ proof fn walls_apart(p: F64, q: F64, p_pad: F64, q_pad: F64, gap: F64, distance:
   require 1e-20 <= reach <= 1e20, p.abs() <= reach, q.abs() <= reach, 0.0 <= distance <= gap <= 1e20
   require are_ample(p_pad, q_pad, gap, reach), q + q_pad < p - p_pad
   claim p - q > distance + 1.8e-14 * reach
-
-  cases is_ample(p_pad, gap, reach)
 }
 
 proof fn heights_along_wall(p: Track, q: Track, distance: F64, reach: F64, axis: Int, sign: F64) {
@@ -147,7 +144,6 @@ proof fn heights_along_wall(p: Track, q: Track, distance: F64, reach: F64, axis:
   height_at_an_end(p, q, 0.0, distance, reach, axis, sign)
   height_at_an_end(p, q, 1.0, distance, reach, axis, sign)
   mean_is_clear(offset(p, q, 0.0).dot(direction), offset(p, q, 1.0).dot(direction), distance, reach)
-  unfold wall(axis, sign).parts(p, q, distance)
 }
 
 spec fn is_clear(height: F64, distance: F64, reach: F64) -> Bool {

@@ -149,18 +149,7 @@ proof fn range_of_tracks(pair: Pair, tracks: [Track; 4], limit: F64) {
   claim every k in 0..4 { tracks[k].is_within(1e20) }
   claim if tracks[0].is_within(limit) and tracks[3].is_within(limit) { limit >= 1e-20 }
 
-  prove every k in 0..4 { tracks[k].is_within(1e20) } by {
-    prove 1e-20
-      <= max(
-        tracks[if k < split(pair) { k } else { 0 }].size(),
-        tracks[if k < split(pair) { 3 } else { k }].size(),
-      )
-      <= 1e20
-    size_is_a_limit(tracks[k], 1e20)
-  }
-
-  size_is_a_limit(tracks[0], limit)
-  size_is_a_limit(tracks[3], limit)
+  prove every k in 0..4 { tracks[k].is_within(1e20) } by { size_is_a_limit(tracks[k], 1e20) }
 }
 
 proof fn floor_allows(motion: Motion, gap: F64, distance: F64) {
@@ -322,9 +311,11 @@ proof fn height_is_near(corner: Point, between: Point, direction: Point, largest
 
   height_is_in_range(corner, direction)
   real_height_is_in_range(between, direction, largest)
+
+  // A height has a term for each axis.
   term_error(between.x, corner.x, direction.x, largest)
-  term_error(between.y, corner.y, direction.y, largest)
-  term_error(between.z, corner.z, direction.z, largest)
+  term_error(between.y, corner.y, direction.y, largest)  // The same, for y.
+  term_error(between.z, corner.z, direction.z, largest)  // The same, for z.
   sum_error(between.times(direction), corner.times(direction), direction, largest)
 }
 
@@ -339,9 +330,7 @@ proof fn term_error(offset_part: F64, corner_part: F64, weight: F64, largest: F6
   require 1e-20 <= largest <= 1e20,
     is_near(offset_part, corner_part, largest),
     weight.abs() <= 1.001
-  claim is_term_near(offset_part * weight, corner_part * weight, weight, largest) by {
-    cases weight >= 0.0
-  }
+  claim is_term_near(offset_part * weight, corner_part * weight, weight, largest)
 }
 
 proof fn sum_error(real: Point, scaled: Point, direction: Point, largest: F64) {
@@ -355,9 +344,7 @@ proof fn sum_error(real: Point, scaled: Point, direction: Point, largest: F64) {
 
 proof fn real_height_is_in_range(between: Point, direction: Point, largest: F64) {
   require 1e-20 <= largest <= 1e20, is_within(between, 2.001 * largest), is_short(direction)
-  claim between.dot(direction).abs() <= 3.5 * largest by {
-    cases direction.x >= 0.0, direction.y >= 0.0, direction.z >= 0.0
-  }
+  claim between.dot(direction).abs() <= 3.5 * largest
 }
 
 proof fn height_is_in_range(corner: Point, direction: Point) {
@@ -433,8 +420,14 @@ proof fn corner_parts(
   height_is_near(before, early, last, largest)
   height_is_near(after, late, first, largest)
   height_is_near(after, late, last, largest)
+
+  // The first coefficient.
   height_clears(early.dot(first), before.dot(first), largest, reach, distance)
+
+  // The last one.
   height_clears(late.dot(last), after.dot(last), largest, reach, distance)
+
+  // The middle one.
   mean_clears(
     late.dot(first),
     early.dot(last),
@@ -444,7 +437,6 @@ proof fn corner_parts(
     reach,
     distance,
   )
-  unfold plane.parts(p, q, distance)
 }
 
 proof fn each_corner_is_above(before: Hull, after: Hull, floor: F64, first: Point, last: Point) {
@@ -504,7 +496,6 @@ proof fn above_is_parted(
       } by {
         k = if pair is :vertex_face(_) { j - 1 } else if i == 0 { j - 2 } else { 5 - j }
         prove identical(ends_of(pair, tracks, k), (tracks[i], tracks[j]))
-        size_is_a_limit(tracks[i], largest)
         size_is_a_limit(tracks[j], largest)
         corner_parts(
           plane,
@@ -518,7 +509,5 @@ proof fn above_is_parted(
         )
       }
     }
-
-    parted_by(plane, pair, start, end, distance)
   }
 }

@@ -68,6 +68,7 @@ proof fn patches_overlap(swept: Swept, pair: Pair, a: Int, b: Int) {
   require swept.spans(pair, a, b), swept.may_overlap(pair)
   claim a != b and swept.patch_boxes[a].may_overlap(swept.patch_boxes[b])
 
+  // Each feature's box is inside its patch's, and boxes around two that overlap do so too.
   if pair is :vertex_face(VertexFace { vertex, .. }) {
     encloses_corners(swept, a)
     encloses_corners(swept, b)
@@ -79,6 +80,7 @@ proof fn patches_overlap(swept: Swept, pair: Pair, a: Int, b: Int) {
     )
   }
 
+  // The same goes for two edges.
   if pair is :edge_edge(EdgeEdge { first, second }) {
     encloses_side(swept, a, first)
     encloses_side(swept, b, second)
@@ -108,7 +110,10 @@ proof fn encloses_side(swept: Swept, at: Int, side: Edge) {
     and side.high < swept.vertex_boxes.size
     and swept.patch_boxes[at].encloses(swept.edge_box(side))
 
+  // The patch's box encloses those of the side's two ends.
   encloses_corners(swept, at)
+
+  // So it encloses the least box around both.
   encloses_join(swept.patch_boxes[at], swept.vertex_boxes[side.low], swept.vertex_boxes[side.high])
 }
 
@@ -139,7 +144,6 @@ pub proof fn left_out_is_parted(pair: Pair, start: [Point], end: [Point], gap: F
   (c, d) = (around_vertex(start[k], end[k], gap), around_vertex(start[l], end[l], gap))
   prove not features_overlap(pair, a, b, c, d)
   if pair is :vertex_face(_) {
-    joined_three(b, c, d)
     boxes_part(pair, start, end, gap, distance, a, b.join(c).join(d))
   } else {
     boxes_part(pair, start, end, gap, distance, a.join(b), c.join(d))
