@@ -55,7 +55,8 @@ A fourth argument, such as `Options { tolerance: 1e-9, budget: 50_000 }`, sets t
   Use a gap above 0 if you'll step again from where you stop.
 - **Start with a mesh that doesn't cross itself.** An edge that's already through a face isn't seen.
 - **Rounding errs early.** A pair may count as meeting when it's outside the gap by up to 1e-13 of its
-  largest coordinate. One that began too close may close in by that much, but never touches.
+  largest coordinate (or of 3e-308, if that's more). One that began too close may close in by that
+  much, but never touches.
 
 ## How it works
 A tree of boxes that sweep along with the triangles shortlists the pairs. Then time is halved,
@@ -67,18 +68,41 @@ It uses one core. On a small cloud machine, two close sheets with 90,000 triangl
 million triangles take about 11 times as long. test/large.stet runs these.
 
 ## What's proved, and what's tested
-These are proved:
-- No pair can be made from features that share a vertex, so none is tested or reported.
+### Proved
+- **The fraction is never later than a real collision,** whatever the outcome. Up to the fraction, a
+  plane keeps each pair of your mesh more than the gap apart, or if the pair is in `too_close`, keeps
+  it from touching. That covers the shortlist, the search, the distance bounds and their rounding.
+- A pair that isn't in `too_close` began outside the gap, unless the budget ran out at a fraction of 0.
+- Each pair that's reported is your mesh's own, and its `corners` are those of the triangle that
+  `face` names. No pair can be made from features that share a vertex, so none is tested or reported.
 - Neither list in the answer has a pair twice.
-- The search skips no time. For each pair that it's given, all the time before it stops is covered by
-  slices in which the distance bound called that pair apart, even if the budget ran out.
+- `work` is the number of tests that were made, and is within your budget or the default one.
 - The fraction is from 0 to 1, and is 1 exactly when the outcome is `:clear`. A clear step has no
   limits, and a contact has some.
 - Input is refused exactly when it's bad in one of the ways above.
 
-**That the fraction is never later than a real collision is only tested,** since the distance bounds,
-their rounding margin, the shortlist and the code that joins them to the search aren't proved. The
-tests plant collisions at known times, judge random and degenerate meshes by exact arithmetic, and
-compare the shortlist with a list of all pairs. It's also only tested that a blamed pair really meets,
-that `too_close` is right, and that the work is counted and stops at the budget. Some indexes and sums
-are checked at run time.
+### Where the proofs stop
+- The first two cover a gap and coordinates of up to 1e20. They leave out a pair if both of its
+  features have a vertex whose coordinates are all below 1e-20, at the start and at the end. At any
+  size it's proved that every pair was cleared by its boxes or by the distance bounds. That those
+  are right at the other sizes is only tested.
+- What's proved of the plane is three inequalities for each slice of time, in floats, with room to
+  spare. That they keep features apart at every instant, and that the room covers their own rounding
+  and yours, is a short argument by hand in parting.stet.
+- It's proved that the distance bounds called each pair in `too_close` too close, and that they
+  couldn't clear each pair that's blamed for a contact, within the tolerance. That those pairs really
+  are that close is only tested.
+- The proof counts the search's tests as calls of one helper. That none goes around it is only tested.
+  Nothing limits the time that the tree of boxes takes.
+- The proofs are about calls that return. That building the tree lost no box is checked on every
+  call, and so are some indexes and sums.
+
+### Only tested
+- You aren't stopped for nothing: a blamed pair really meets, a near miss is a miss, rounding costs no
+  more than 1e-13, and `:out_of_budget` only comes when the budget was too small.
+- A pair that began too close gets no closer, beyond rounding.
+- `limits` has every pair that meets first.
+
+The tests plant collisions at known times and at every size of float, judge random and degenerate
+meshes by exact arithmetic, put pairs just inside and outside the allowance for rounding, and compare
+the shortlist with a list of all pairs.
