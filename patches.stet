@@ -42,6 +42,16 @@ pub fn patches_of(triangles: [Triangle], vertex_count: Size) -> List<Patch> {
   }
 
   for vertex in 0..vertex_count {
+    // A project that imports this has no saved proofs, and needs these to find one.
+    invariant patches.size >= triangles.size
+      and (every i, patch in patches { is_patch_of(patch, i, triangles, vertex_count) })
+      and (every other in 0..vertex_count {
+        if other < vertex or is_owned[other] { has_owner(patches, other) }
+      })
+      and (every edge: Edge {
+        if has_edge(triangles, edge) { has_edge_owner(patches, edge) }
+      })
+
     if not is_owned[vertex] { patches.push(loose(vertex)) }
   }
 
