@@ -62,6 +62,7 @@ fn has_every_index(indexes: [Size], count: Size) -> Bool {
 
   var is_present = List.filled(count, false)
   for done, index in indexes {
+    invariant is_present.size == count
     invariant every other in 0..count {
       if is_present[other] {
         any i in 0..done { indexes[i] == other }
@@ -107,6 +108,10 @@ fn BoxTree.add_subtree(edit self, edit entries: [Entry], boxes: [SweptBox]) {
   if entries.size <= leaf_size {
     for done, entry in entries {
       invariant @has_boxes_of(boxes) and @boxes.size == from + done and @nodes.size == at + 1
+      invariant every i in 0..at { identical(@nodes[i], (old @nodes)[i]) }
+      invariant every i in 0..from { @indexes[i] == (old @indexes)[i] }
+      invariant @nodes[at].from == from and @nodes[at].to == from + entries.size
+      invariant @nodes[at].box.has_no_nan()
       invariant every i in from..from + done { @nodes[at].box.encloses(@boxes[i]) }
 
       @boxes.push(boxes[entry.index])
@@ -121,13 +126,24 @@ fn BoxTree.add_subtree(edit self, edit entries: [Entry], boxes: [SweptBox]) {
   half = entries.size / 2
   sorted.select_nth(edit entries, half, (a, b) => a.center[axis] < b.center[axis])
   @add_subtree(edit entries[..half], boxes)
+  spec with_first = self
   second_child = @nodes.size
   @add_subtree(edit entries[half..], boxes)
+  spec with_both = self
   @nodes[at].nodes_in_first = second_child - (at + 1)
   @nodes[at].box = @nodes[at + 1].box.join(@nodes[second_child].box)
 
+  // Both subtrees are still sound, and this node's box encloses theirs.
+  prove every i in at + 1..second_child { @is_sound_at(i) } by { stays_sound(with_first, self, i) }
+  prove every i in second_child..@nodes.size { @is_sound_at(i) } by {
+    stays_sound(with_both, self, i)
+  }
+
+  prove @is_sound_at(at + 1) and @is_sound_at(second_child)
   prove @nodes[at + 1].box.encloses(@boxes[from])
     and @nodes[second_child].box.encloses(@boxes[from + half])
+  prove @nodes[at + 1].box.has_no_nan() and @nodes[second_child].box.has_no_nan()
+  prove @is_sound_at(at)
 }
 
 fn widest_axis(entries: [Entry]) -> Int {
@@ -290,4 +306,13 @@ spec fn BoxTree.is_ahead(
 ) -> Bool {
   (any both in found { both.0 == i and both.1 == j })
     or any nodes in pending { @is_under(i, nodes.0) and @is_under(j, nodes.1) }
+}
+
+// A node stays sound if more is added to the tree, or if an earlier node changes.
+proof fn stays_sound(before: BoxTree, after: BoxTree, at: Int) {
+  require before.is_sound_at(at)
+  require before.nodes.size <= after.nodes.size, before.boxes.size <= after.boxes.size
+  require every i in at..before.nodes.size { identical(after.nodes[i], before.nodes[i]) }
+  require every i in 0..before.boxes.size { identical(after.boxes[i], before.boxes[i]) }
+  claim after.is_sound_at(at)
 }
