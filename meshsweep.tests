@@ -161,3 +161,9 @@ test "a budget that runs out while shortlisting blames no pair" {
   expect step.outcome == :out_of_budget and step.fraction == 0.0
   expect step.limits.is_empty() and step.too_close.size == 1
 }
+
+test "unused vertices that are parked at one place don't stop the mesh" {
+  points = floor + List.filled(3000, vec3(0.0, 0.0, 9.0))
+  step = Mesh([[0, 1, 2]], points.size).safe_step(points, points, 0.01)
+  expect step.outcome == :clear
+}
