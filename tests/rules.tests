@@ -211,6 +211,39 @@ test "a short budget is kept to, and the answer is early and says so" (seed: u64
   expect step_of(scene, Options { budget: full.work }) == full
 }
 
+// Adds unused vertices, which are in one place, fly out from one, or cross each other's paths.
+fn with_cloud(scene: Scene, edit rng: Rng, center: Point, count: Int) -> Scene {
+  (early, late) = (awkward.size(edit rng), awkward.size(edit rng))
+  Scene {
+    ..scene,
+    start: scene.start + List.filled_by(count, _ => center + awkward.point(edit rng) * early),
+    end: scene.end + List.filled_by(count, _ => center + awkward.point(edit rng) * late),
+  }
+}
+
+test "unused vertices that come near no face change nothing, and many cost the same as one" (
+  seed: u64,
+  more: u8,
+) {
+  var rng = random.new(seed)
+  scene = random_scene(edit rng, rng.between(4, 9), rng.between(0, 6))
+  far = vec3(0.0, 0.0, 50.0)
+  with_one = step_of(with_cloud(scene, edit rng, far, 1))
+  expect with_one == Step { ..step_of(scene), work: with_one.work }
+  expect step_of(with_cloud(scene, edit rng, far, 1 + Int(more))) == with_one
+}
+
+test "the work grows with the unused vertices, and not with their square" (seed: u64) {
+  var rng = random.new(seed)
+  floor = [vec3(-1.0, -1.0, 0.0), vec3(1.0, -1.0, 0.0), vec3(0.0, 1.0, 0.0)]
+  scene = Scene { triangles: [[0, 1, 2]], start: floor, end: floor, gap: 0.01 }
+  count = rng.between(1, 400)
+  step = step_of(with_cloud(scene, edit rng, awkward.point(edit rng) * 0.5, count))
+
+  // Halving down to the default tolerance takes 20 levels, with at most two slices on each.
+  expect step.outcome != :out_of_budget and step.work <= 45 * count
+}
+
 test "only pairs that share no vertex are reported, and each only once" (seed: u64) {
   var rng = random.new(seed)
   scene = Scene { ..random_scene(edit rng, rng.between(4, 12), rng.between(1, 12)), gap: 100.0 }
