@@ -21,7 +21,8 @@
 7. Input that makes no sense, such as a NaN or a missing vertex, is refused and never called safe.
 
 ## Other rules
-- A vertex that no triangle uses is still checked against the faces.
+- A vertex that no triangle uses is still checked against the faces. It's never checked against
+  another such vertex, and no work is spent on the two.
 - A triangle may name a vertex twice, or have no area. It's then the segment or point that it covers.
 - A triangle that's listed twice is two faces, each reported by its own index. Its edges count once.
 - Features are neighbors by index. Two vertices at one position, as along an unwelded seam, are touching.

@@ -1,4 +1,7 @@
 // Finds which of many swept boxes may overlap, without comparing each with every other.
+//
+// The first boxes in the caller's list are solid, and the rest are loose. Two loose boxes can't
+// collide, so those have a subtree of their own, which is never compared with itself.
 
 import sorted
 import ./boxes { SweptBox }
@@ -9,8 +12,9 @@ const leaf_size = 4
 // the next node, and its second comes after the `nodes_in_first` nodes of the first one's subtree.
 type Node { box: SweptBox, from: Size, to: Size, nodes_in_first: Size }
 
-// `indexes` has the position that each box had in the caller's list.
-type BoxTree { nodes: List<Node>, boxes: List<SweptBox>, indexes: List<Size> }
+// `indexes` has the position that each box had in the caller's list. The solid boxes come first,
+// under node 0, and the loose ones are under `loose_root`.
+type BoxTree { nodes: List<Node>, boxes: List<SweptBox>, indexes: List<Size>, loose_root: Size }
 
 // A search of the tree for overlaps. `pending` has pairs of nodes that are still to be compared,
 // where a node may be paired with itself. `found` has overlaps that are still to be returned.
@@ -18,13 +22,14 @@ pub type Walk {
   tree: BoxTree,
   pending: List<(Size, Size)>,
   found: List<(Size, Size)>,
+  pub readonly solid_count: Size,
   pub readonly given: ProofOnly<List<SweptBox>>,
   pub readonly returned: ProofOnly<List<(Size, Size)>>,
 }
-  claim @tree.is_tree_of(@given)
-  // No overlap is lost on the way.
+  claim @tree.is_tree_of(@given, @solid_count)
+  // No overlap with a solid box is lost on the way.
   claim every j in 0..@tree.boxes.size {
-    every i in 0..j {
+    every i in 0..min(j, @solid_count) {
       if @tree.boxes[i].may_overlap(@tree.boxes[j]) {
         @returned.has((@tree.indexes[i], @tree.indexes[j]))
           or @tree.is_ahead(i, j, @pending, @found)
@@ -38,18 +43,25 @@ fn Node.size(self) -> Int { @to - @from }
 fn Node.is_leaf(self) -> Bool { @size() <= leaf_size }
 fn Node.children(self, at: Size) -> (Size, Size) { (at + 1, at + 1 + @nodes_in_first) }
 
-fn BoxTree.new(boxes: [SweptBox]) -> BoxTree {
+fn BoxTree.new(boxes: [SweptBox], solid_count: Size) -> BoxTree {
   proved require every box in boxes { box.has_no_nan() }
-  claim result.is_tree_of(boxes)
+  proved require solid_count <= boxes.size
+  claim result.is_tree_of(boxes, solid_count)
 
   var entries =
     List.filled_by(boxes.size, index => Entry { center: center_of(boxes[index]), index })
-  var tree = BoxTree { nodes: [], boxes: [], indexes: [] }
+  var tree = BoxTree { nodes: [], boxes: [], indexes: [], loose_root: 0 }
   tree.boxes.reserve(boxes.size)
-  if not entries.is_empty() { tree.add_subtree(edit entries, boxes) }
+  if solid_count > 0 { tree.add_subtree(edit entries[..solid_count], boxes) }
+  tree.loose_root = tree.nodes.size
+  if solid_count < boxes.size { tree.add_subtree(edit entries[solid_count..], boxes) }
 
   // `select_nth` claims to lose no item, but the prover can't use that for a list of records.
-  if not has_every_index(tree.indexes, boxes.size) { panic("a box was left out of the tree") }
+  if not (has_every_index(tree.indexes[..solid_count], solid_count)
+      and has_every_index(tree.indexes, boxes.size)) {
+    panic("a box was left out of the tree")
+  }
+
   tree
 }
 
@@ -162,36 +174,39 @@ fn widest_axis(entries: [Entry]) -> Int {
   widest
 }
 
-pub fn Walk.new(boxes: [SweptBox]) -> Walk {
+pub fn Walk.new(boxes: [SweptBox], solid_count: Size) -> Walk {
   proved require every box in boxes { box.has_no_nan() }
-  claim identical(result.given, boxes) and result.returned.is_empty()
+  proved require solid_count <= boxes.size
+  claim identical(result.given, boxes) and result.solid_count == solid_count
+  claim result.returned.is_empty()
 
-  Walk {
-    tree: BoxTree(boxes),
-    pending: if boxes.is_empty() { [] } else { [(0, 0)] },
-    found: [],
-    given: proof_only(boxes),
-    returned: proof_only([]),
-  }
+  tree = BoxTree(boxes, solid_count)
+  var pending = List<(Size, Size)>()
+  if 0 < solid_count < boxes.size { pending.push((0, tree.loose_root)) }
+  if 0 < solid_count { pending.push((0, 0)) }
+  Walk { tree, pending, found: [], solid_count, given: proof_only(boxes), returned: proof_only([]) }
 }
 
-// Returns each two boxes that may overlap once, by their positions in the caller's list.
+// Returns each two boxes that may overlap once, by their positions in the caller's list, unless
+// both are loose.
 pub fn Walk.next(edit self) -> (Size, Size)? {
-  claim identical(@given, old @given)
+  claim identical(@given, old @given) and @solid_count == old @solid_count
   claim @returned == if result is some(both) { old @returned + [both] } else { old @returned }
 
   // It only ends once it has returned every overlap.
   claim if result is none {
     every a, first in @given {
       every b, second in @given {
-        if a != b and first.may_overlap(second) { @returned.has((a, b)) or @returned.has((b, a)) }
+        if a != b and min(a, b) < @solid_count and first.may_overlap(second) {
+          @returned.has((a, b)) or @returned.has((b, a))
+        }
       }
     }
   }
 
   while @found.is_empty() {
     invariant every j in 0..@tree.boxes.size {
-      every i in 0..j {
+      every i in 0..min(j, @solid_count) {
         if @tree.boxes[i].may_overlap(@tree.boxes[j]) {
           @returned.has((@tree.indexes[i], @tree.indexes[j]))
             or @tree.is_ahead(i, j, @pending, @found)
@@ -264,13 +279,17 @@ fn BoxTree.compare_leaves(self, first: Node, second: Node, edit found: List<(Siz
   }
 }
 
-// The tree has all of the given boxes, under its root.
-spec fn BoxTree.is_tree_of(self, given: [SweptBox]) -> Bool {
+// The tree has all of the given boxes, each under the root for its kind.
+spec fn BoxTree.is_tree_of(self, given: [SweptBox], solid_count: Int) -> Bool {
   @has_boxes_of(given)
     and (every index in 0..given.size {
-      any i in 0..@indexes.size { @indexes[i] == index }
+      any i in 0..@indexes.size {
+        @indexes[i] == index and (index >= solid_count or i < solid_count)
+      }
     })
-    and (every i in 0..@boxes.size { @is_under(i, 0) })
+    and (every i in 0..@boxes.size {
+      @is_under(i, if i < solid_count { 0 } else { @loose_root })
+    })
     and (every at in 0..@nodes.size { @is_sound_at(at) })
 }
 

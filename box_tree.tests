@@ -3,15 +3,15 @@ import vectors { vec3 }
 import ./awkward
 import ./boxes { around_vertex }
 
-fn overlaps_by_tree(boxes: [SweptBox]) -> List<(Int, Int)> {
-  var found = List<(Int, Int)>(), walk = Walk(boxes)
+fn overlaps_by_tree(boxes: [SweptBox], solid_count: Size) -> List<(Int, Int)> {
+  var found = List<(Int, Int)>(), walk = Walk(boxes, solid_count)
   while walk.next() is some((a, b)) { found.push((min(a, b), max(a, b))) }
   found.sorted()
 }
 
-fn overlaps_by_loop(boxes: [SweptBox]) -> List<(Int, Int)> {
+fn overlaps_by_loop(boxes: [SweptBox], solid_count: Size) -> List<(Int, Int)> {
   var found = List<(Int, Int)>()
-  for a in 0..boxes.size {
+  for a in 0..solid_count {
     for b in a + 1..boxes.size {
       if boxes[a].may_overlap(boxes[b]) { found.push((a, b)) }
     }
@@ -28,14 +28,16 @@ test "the tree finds the same overlaps as a plain loop, once each" (seed: u64, c
     around_vertex(start, start + awkward.point(edit rng) * speed, rng.float() * 0.1)
   })
 
-  expect overlaps_by_tree(boxes) == overlaps_by_loop(boxes)
+  for solid_count in [boxes.size, rng.below(boxes.size + 1), 0] {
+    expect overlaps_by_tree(boxes, solid_count) == overlaps_by_loop(boxes, solid_count)
+  }
 }
 
 test "boxes may be identical, or have walls at infinity" {
   (x, gap) = each((1.0, 0.0), (F64.max_value(), F64.max_value()))
   boxes = List.filled(20, around_vertex(vec3(x, -x, 0.0), vec3(-x, x, 0.0), gap))
-  expect overlaps_by_tree(boxes) == overlaps_by_loop(boxes)
-  expect overlaps_by_tree(boxes).size == 190
+  expect overlaps_by_tree(boxes, 20) == overlaps_by_loop(boxes, 20)
+  expect overlaps_by_tree(boxes, 20).size == 190
 }
 
 expect has_every_index([2, 0, 1], 3) and not has_every_index([2, 0, 2], 3)

@@ -32,7 +32,7 @@ pub type Mesh {
   pub readonly triangles: ProofOnly<List<Triangle>>,
   patches: List<Patch>,
 }
-  claim shares_out(@patches, @triangles, @vertex_count)
+  claim shares_out(@patches, @triangles, @vertex_count) and @triangle_count == @triangles.size
 
 pub data Options {
   // How far short of a contact the fraction may be, as a share of the step.
@@ -209,7 +209,7 @@ pub fn Mesh.safe_step(
 
   units = options.budget else @default_budget()
   var budget = Budget(units)
-  listed = Shortlist(@patches, start, end, gap, edit budget, @triangles)
+  listed = Shortlist(@patches, @triangle_count, start, end, gap, edit budget, @triangles)
 
   // A pair that wasn't reached might meet at any time.
   ending = if listed.is_complete {

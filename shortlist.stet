@@ -26,9 +26,11 @@ type Swept { patches: [Patch], vertex_boxes: List<SweptBox>, patch_boxes: List<S
   claim every i, patch in @patches { is_box_of(@patch_boxes[i], patch.corners, @vertex_boxes) }
 
 // Measures each pair that may come within the gap, once. Each pair costs a unit. So do each two
-// patches that overlap, since those around one vertex may be very many and yield no pairs.
+// patches that overlap, since those around one vertex may be very many and yield no pairs. Two
+// loose vertices never have a pair, so only the `face_count` patches with a face are solid.
 pub fn Shortlist.new(
   patches: [Patch],
+  face_count: Size,
   start: [Point],
   end: [Point],
   gap: F64,
@@ -36,6 +38,7 @@ pub fn Shortlist.new(
   triangles: ProofOnly<List<Triangle>>,
 ) -> Shortlist {
   proved require shares_out(patches, triangles, start.size) and makes_sense(start, end, gap)
+  proved require face_count == triangles.size
   claim tests_made() == old budget.left - budget.left
   claim result.is_true_of(triangles, start, end, gap)
   claim if result.is_complete {
@@ -48,10 +51,11 @@ pub fn Shortlist.new(
 
   swept = Swept(patches, start, end, gap)
   var listed = Shortlist { suspects: [], too_close: [], is_complete: false }
-  var walk = Walk(swept.patch_boxes), pairs = List<Pair>()
+  var walk = Walk(swept.patch_boxes, face_count), pairs = List<Pair>()
   while walk.next() is some((a, b)) {
     invariant tests_made() == old budget.left - budget.left
-    invariant identical(walk.given, swept.patch_boxes) and not listed.is_complete
+    invariant identical(walk.given, swept.patch_boxes) and walk.solid_count == face_count
+    invariant not listed.is_complete
     invariant listed.is_true_of(triangles, start, end, gap)
     invariant every both in walk.returned {
       every pair: Pair {

@@ -7,7 +7,15 @@ import ./scenes { Scene, random_scene }
 fn shortlist_of(scene: Scene, units: Size) -> Shortlist {
   var budget = Budget(units)
   patches = patches_of(scene.triangles, scene.start.size)
-  Shortlist(patches, scene.start, scene.end, scene.gap, edit budget, proof_only(scene.triangles))
+  Shortlist(
+    patches,
+    scene.triangles.size,
+    scene.start,
+    scene.end,
+    scene.gap,
+    edit budget,
+    proof_only(scene.triangles),
+  )
 }
 
 fn names(found: [Pair]) -> List<Text> { found.map(pair => pair.text()).sorted() }
@@ -29,7 +37,10 @@ test "it lists just the pairs whose boxes overlap, once each" (seed: u64) {
   scene = random_scene(edit rng, rng.between(1, 20), rng.below(20))
   patches = patches_of(scene.triangles, scene.start.size)
   swept = Swept(patches, scene.start, scene.end, scene.gap)
-  var walk = Walk(swept.patch_boxes), pairs = List<Pair>(), found = List<Pair>(), overlaps = 0
+  var walk = Walk(swept.patch_boxes, scene.triangles.size)
+  var pairs = List<Pair>()
+  var found = List<Pair>()
+  var overlaps = 0
   while walk.next() is some((a, b)) {
     swept.pairs_between(a, b, edit pairs)
     found.extend(pairs)
