@@ -39,6 +39,18 @@ fn grid_point(edit rng: Rng, reach: Int) -> Vec3<F64> {
   )
 }
 
+// A thin stack of triangles that lie still. None touch, and their sides don't line up.
+pub fn loose_stack(count: Int) -> Scene {
+  var rng = random.new(1), points = List<Vec3<F64>>()
+  for layer in 0..count {
+    corner = vec3(rng.float(), rng.float(), F64(layer) * 1e-6)
+    points.extend([corner, corner + vec3(3.0, 0.0, 0.0), corner + vec3(0.0, 3.0, 0.0)])
+  }
+
+  triangles: List<Triangle> = List.filled_by(count, i => [3 * i, 3 * i + 1, 3 * i + 2])
+  Scene { triangles, start: points, end: points, gap: 0.0 }
+}
+
 // Every vertex with every face and every edge with every other, unless they share a vertex.
 pub fn Scene.all_pairs(self) -> List<Pair> {
   var found = List<Pair>(), edges = List<Edge>()

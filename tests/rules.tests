@@ -6,7 +6,7 @@ import random { Rng }
 import vectors { vec3 }
 import ../awkward
 import ../exact
-import ../scenes { Scene, random_scene }
+import ../scenes { Scene, loose_stack, random_scene }
 
 fn step_of(scene: Scene, options: Options = Options {}) -> Step {
   Mesh(scene.triangles, scene.start.size).safe_step(scene.start, scene.end, scene.gap, options)
@@ -209,6 +209,11 @@ test "a short budget is kept to, and the answer is early and says so" (seed: u64
   expect step.fraction <= full.fraction and step.fraction < 1.0
   expect step.fraction == 0.0 or step.too_close == full.too_close
   expect step_of(scene, Options { budget: full.work }) == full
+}
+
+test "a short budget ends the hunt for overlapping boxes, even if there are none to find" {
+  step = step_of(loose_stack(1000), Options { budget: 10 })
+  expect step.outcome == :out_of_budget and step.fraction == 0.0 and step.work == 10
 }
 
 // Adds unused vertices, which are in one place, fly out from one, or cross each other's paths.
