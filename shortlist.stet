@@ -214,8 +214,10 @@ fn Swept.edge_box(self, edge: Edge) -> SweptBox {
   @vertex_boxes[edge.low].join(@vertex_boxes[edge.high])
 }
 
-// How many pairs of patches and of features have been tested so far.
-pub spec fn tests_made() -> Int { Swept.pairs_between.calls.size + Motion.clearance.calls.size }
+// How many pairs of the tree's nodes, of patches and of features have been tested so far.
+pub spec fn tests_made() -> Int {
+  box_tree.BoxTree.open.calls.size + Swept.pairs_between.calls.size + Motion.clearance.calls.size
+}
 
 pub spec fn makes_sense(start: [Point], end: [Point], gap: F64) -> Bool {
   start.size == end.size
