@@ -44,9 +44,10 @@ tolerance that's out of range fails with a `Problem`.
 A fourth argument, such as `Options { tolerance: 1e-9, budget: 50_000 }`, sets these:
 - `tolerance` is how far short of a contact the fraction may be, as a share of the step. It's 1e-6
   unless you set it. It doesn't widen the gap, so a near miss is still a miss.
-- `budget` is the most tests to make, of two triangles whose boxes overlap or of one pair over one
-  slice of time. The default is a million, and a thousand more for each triangle or unused vertex.
-  Building and walking the tree of boxes isn't counted.
+- `budget` is the most tests to make: of two nodes in the tree of boxes, of two triangles whose boxes
+  overlap (or a triangle and an unused vertex), or of one pair over one slice of time. The default is
+  a million, and a thousand more for each triangle or unused vertex. Building the tree isn't
+  counted, and takes about as long as sorting the triangles a few times.
 
 ## What to know
 - **A pair that began too close may hold its distance or part.** It stops the step if it would close
@@ -93,7 +94,6 @@ million triangles take about 11 times as long. test/large.stet runs these.
   couldn't clear each pair that's blamed for a contact, within the tolerance. That those pairs really
   are that close is only tested.
 - The proof counts the search's tests as calls of one helper. That none goes around it is only tested.
-  Nothing limits the time that the tree of boxes takes.
 - The proofs are about calls that return. That building the tree lost no box is checked on every
   call, and so are some indexes and sums.
 

@@ -187,14 +187,9 @@ pub fn Walk.new(boxes: [SweptBox], solid_count: Size) -> Walk {
   Walk { tree, pending, found: [], solid_count, given: proof_only(boxes), returned: proof_only([]) }
 }
 
-// Returns each two boxes that may overlap once, by their positions in the caller's list, unless
-// both are loose.
-pub fn Walk.next(edit self) -> (Size, Size)? {
-  claim identical(@given, old @given) and @solid_count == old @solid_count
-  claim @returned == if result is some(both) { old @returned + [both] } else { old @returned }
-
-  // It only ends once it has returned every overlap.
-  claim if result is none {
+// It's only done once it has returned every overlap.
+pub fn Walk.is_done(self) -> Bool {
+  claim if result {
     every a, first in @given {
       every b, second in @given {
         if a != b and min(a, b) < @solid_count and first.may_overlap(second) {
@@ -204,24 +199,27 @@ pub fn Walk.next(edit self) -> (Size, Size)? {
     }
   }
 
-  while @found.is_empty() {
-    invariant every j in 0..@tree.boxes.size {
-      every i in 0..min(j, @solid_count) {
-        if @tree.boxes[i].may_overlap(@tree.boxes[j]) {
-          @returned.has((@tree.indexes[i], @tree.indexes[j]))
-            or @tree.is_ahead(i, j, @pending, @found)
-        }
-      }
-    }
+  @found.is_empty() and @pending.is_empty()
+}
 
-    (a, b) = try @pending.pop()
-    @tree.open(a, b, edit @pending, edit @found)
+// Either returns two boxes that may overlap, by their positions in the caller's list, or compares
+// two nodes and returns none. That's all, so the caller can put a limit on the whole walk. No two
+// boxes are returned twice, or if both are loose.
+pub fn Walk.advance(edit self) -> (Size, Size)? {
+  require not @is_done()
+  claim identical(@given, old @given) and @solid_count == old @solid_count
+  claim @returned == if result is some(both) { old @returned + [both] } else { old @returned }
+  claim BoxTree.open.calls.size == if result is none { 1 } else { 0 }
+
+  if @found.pop() is some((i, j)) {
+    both = (@tree.indexes[i], @tree.indexes[j])
+    @returned = proof_only(@returned + [both])
+    return both
   }
 
-  (i, j) = try @found.pop()
-  both = (@tree.indexes[i], @tree.indexes[j])
-  @returned = proof_only(@returned + [both])
-  both
+  (a, b) = @pending.pop() else panic("the walk isn't done")
+  @tree.open(a, b, edit @pending, edit @found)
+  none
 }
 
 // Compares the boxes under two nodes if both are leaves, and otherwise splits the larger node.

@@ -5,7 +5,10 @@ import ./boxes { around_vertex }
 
 fn overlaps_by_tree(boxes: [SweptBox], solid_count: Size) -> List<(Int, Int)> {
   var found = List<(Int, Int)>(), walk = Walk(boxes, solid_count)
-  while walk.next() is some((a, b)) { found.push((min(a, b), max(a, b))) }
+  while not walk.is_done() {
+    if walk.advance() is some((a, b)) { found.push((min(a, b), max(a, b))) }
+  }
+
   found.sorted()
 }
 

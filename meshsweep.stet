@@ -37,7 +37,8 @@ pub type Mesh {
 pub data Options {
   // How far short of a contact the fraction may be, as a share of the step.
   tolerance: F64 = 1e-6,
-  // The most work to do, in tests of one pair. If it's none, the mesh's `default_budget` is used.
+  // The most work to do, in tests of two boxes or of one pair. If it's none, the mesh's
+  // `default_budget` is used.
   budget: Size? = none,
 }
 

@@ -155,9 +155,10 @@ test "the default budget is a million, and a thousand for each triangle or unuse
 expect Options {}.tolerance == 1e-6
 
 test "a budget that runs out while shortlisting blames no pair" {
-  // It's enough to measure one of the two vertices, which are both too close.
+  // It's enough for the tree's two comparisons, and to measure one of the two vertices, which are
+  // both too close.
   start = floor + [vec3(-1.0, 0.0, 0.1), vec3(1.0, 0.0, 0.1)]
-  step = Mesh([[0, 1, 2]], 5).safe_step(start, start, 0.2, Options { budget: 2 })
+  step = Mesh([[0, 1, 2]], 5).safe_step(start, start, 0.2, Options { budget: 4 })
   expect step.outcome == :out_of_budget and step.fraction == 0.0
   expect step.limits.is_empty() and step.too_close.size == 1
 }

@@ -26,8 +26,9 @@ type Swept { patches: [Patch], vertex_boxes: List<SweptBox>, patch_boxes: List<S
   claim every i, patch in @patches { is_box_of(@patch_boxes[i], patch.corners, @vertex_boxes) }
 
 // Measures each pair that may come within the gap, once. Each pair costs a unit. So do each two
-// patches that overlap, since those around one vertex may be very many and yield no pairs. Two
-// loose vertices never have a pair, so only the `face_count` patches with a face are solid.
+// patches that overlap, and each two nodes that the tree compares, since either may be very many
+// and yield no pairs. Two loose vertices never have a pair, so only the `face_count` patches with a
+// face are solid.
 pub fn Shortlist.new(
   patches: [Patch],
   face_count: Size,
@@ -52,7 +53,7 @@ pub fn Shortlist.new(
   swept = Swept(patches, start, end, gap)
   var listed = Shortlist { suspects: [], too_close: [], is_complete: false }
   var walk = Walk(swept.patch_boxes, face_count), pairs = List<Pair>()
-  while walk.next() is some((a, b)) {
+  while not walk.is_done() {
     invariant tests_made() == old budget.left - budget.left
     invariant identical(walk.given, swept.patch_boxes) and walk.solid_count == face_count
     invariant not listed.is_complete
@@ -64,6 +65,7 @@ pub fn Shortlist.new(
     }
 
     if not budget.spend(1) { return listed }
+    (a, b) = walk.advance() else continue
 
     swept.pairs_between(a, b, edit pairs)
     prove every pair in pairs { pair.is_in(triangles, start.size) } by {

@@ -40,18 +40,19 @@ test "it lists just the pairs whose boxes overlap, once each" (seed: u64) {
   var walk = Walk(swept.patch_boxes, scene.triangles.size)
   var pairs = List<Pair>()
   var found = List<Pair>()
-  var overlaps = 0
-  while walk.next() is some((a, b)) {
+  var advances = 0
+  while not walk.is_done() {
+    advances += 1
+    (a, b) = walk.advance() else continue
     swept.pairs_between(a, b, edit pairs)
     found.extend(pairs)
-    overlaps += 1
   }
 
   expected = scene.all_pairs().filter(pair => boxes_overlap(scene, pair))
   expect names(found) == names(expected)
 
   // Each of those is measured once, for one unit.
-  units = overlaps + expected.size
+  units = advances + expected.size
   listed = shortlist_of(scene, units)
   expect listed.is_complete and (units == 0 or not shortlist_of(scene, units - 1).is_complete)
   expect names(listed.too_close)
@@ -63,6 +64,8 @@ test "it lists just the pairs whose boxes overlap, once each" (seed: u64) {
 test "overlapping triangles cost work even if they have no pairs" {
   start = [vec3(0.0, 0.0, 0.0), vec3(1.0, 0.0, 0.0), vec3(0.0, 1.0, 0.0)]
   scene = Scene { triangles: List.filled(10, [0, 1, 2]), start, end: start, gap: 0.0 }
-  expect shortlist_of(scene, 45) == Shortlist { suspects: [], too_close: [], is_complete: true }
-  expect not shortlist_of(scene, 44).is_complete
+
+  // That's 45 pairs of triangles, which the tree takes 16 comparisons to find.
+  expect shortlist_of(scene, 61) == Shortlist { suspects: [], too_close: [], is_complete: true }
+  expect not shortlist_of(scene, 60).is_complete
 }

@@ -226,7 +226,7 @@ fn with_cloud(scene: Scene, edit rng: Rng, center: Point, count: Int) -> Scene {
   }
 }
 
-test "unused vertices that come near no face change nothing, and many cost the same as one" (
+test "unused vertices that come near no face change nothing, and cost next to nothing" (
   seed: u64,
   more: u8,
 ) {
@@ -235,7 +235,18 @@ test "unused vertices that come near no face change nothing, and many cost the s
   far = vec3(0.0, 0.0, 50.0)
   with_one = step_of(with_cloud(scene, edit rng, far, 1))
   expect with_one == Step { ..step_of(scene), work: with_one.work }
-  expect step_of(with_cloud(scene, edit rng, far, 1 + Int(more))) == with_one
+
+  crowded = with_cloud(scene, edit rng, far, 1 + Int(more))
+  with_many = step_of(crowded)
+  expect with_many == Step { ..with_one, work: with_many.work }
+
+  // The tree has to tell the scene's own unused vertices from the cloud's. It has at most three
+  // nodes of faces to compare with each node of theirs.
+  if Set.of(scene.triangles.flat_map(corners => copy corners[..])).size == scene.start.size {
+    expect with_many.work == with_one.work
+  } else {
+    expect with_many.work <= with_one.work + 3 * crowded.start.size
+  }
 }
 
 test "the work grows with the unused vertices, and not with their square" (seed: u64) {
