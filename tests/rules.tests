@@ -216,6 +216,11 @@ test "a short budget ends the hunt for overlapping boxes, even if there are none
   expect step.outcome == :out_of_budget and step.fraction == 0.0 and step.work == 10
 }
 
+test "a stack of triangles whose sides don't line up is cleared in a few tests for each" {
+  step = step_of(loose_stack(4000))
+  expect step.outcome == :clear and step.work <= 10 * 4000
+}
+
 // Adds unused vertices, which are in one place, fly out from one, or cross each other's paths.
 fn with_cloud(scene: Scene, edit rng: Rng, center: Point, count: Int) -> Scene {
   (early, late) = (awkward.size(edit rng), awkward.size(edit rng))
