@@ -1,4 +1,4 @@
-import random
+import random { Rng }
 import vectors { vec3 }
 import ./awkward
 import ./boxes { around_vertex }
@@ -34,6 +34,36 @@ test "the tree finds the same overlaps as a plain loop, once each" (seed: u64, c
   for solid_count in [boxes.size, rng.below(boxes.size + 1), 0] {
     expect overlaps_by_tree(boxes, solid_count) == overlaps_by_loop(boxes, solid_count)
   }
+}
+
+// Along one axis the boxes stay in a row, with room between them. Along each of the others they're
+// any size, and are scattered any distance, at the start and again at the end.
+fn in_a_row(edit rng: Rng, count: Int) -> List<SweptBox> {
+  var boxes = List.filled(count, SweptBox { low: [0.0; 6], high: [0.0; 6] })
+  row_axis = rng.below(3)
+  for k in 0..6 {
+    (width, scatter) = (awkward.size(edit rng), awkward.size(edit rng))
+    spacing = (1.0).ldexp(-rng.below(30))
+    for place, edit box in boxes {
+      box.low[k] = if k % 3 == row_axis { F64(place) * spacing } else { rng.float() * scatter }
+      box.high[k] = box.low[k] + if k % 3 == row_axis { 0.5 * spacing } else { width }
+    }
+  }
+
+  rng.shuffle(edit boxes)
+  boxes
+}
+
+test "boxes that one axis parts take a few comparisons each, whatever the others do" (seed: u64) {
+  var rng = random.new(seed)
+  count = 2000
+  var walk = Walk(in_a_row(edit rng, count), count), comparisons = 0
+  while not walk.is_done() {
+    expect walk.advance() is none
+    comparisons += 1
+  }
+
+  expect comparisons <= 20 * count
 }
 
 test "boxes may be identical, or have walls at infinity" {
