@@ -7,6 +7,7 @@ import sorted
 import ./boxes { SweptBox }
 
 const leaf_size = 4
+const sample_size = 8
 
 // A node covers the boxes at `from..to` in the tree's order. Unless it's a leaf, its first child is
 // the next node, and its second comes after the `nodes_in_first` nodes of the first one's subtree.
@@ -134,7 +135,7 @@ fn BoxTree.add_subtree(edit self, edit entries: [Entry], boxes: [SweptBox]) {
     return
   }
 
-  axis = widest_axis(entries)
+  axis = axis_to_split(entries, boxes)
   half = entries.size / 2
   sorted.select_nth(edit entries, half, (a, b) => a.center[axis] < b.center[axis])
   @add_subtree(edit entries[..half], boxes)
@@ -158,7 +159,10 @@ fn BoxTree.add_subtree(edit self, edit entries: [Entry], boxes: [SweptBox]) {
   prove @is_sound_at(at)
 }
 
-fn widest_axis(entries: [Entry]) -> Int {
+// Takes the axis that parts the most boxes, and of those that tie, the one along which the centers
+// are most spread. Spread alone would split a thin stack along its sheets, and leave each half
+// overlapping all of the other.
+fn axis_to_split(entries: [Entry], boxes: [SweptBox]) -> Int {
   claim 0 <= result < 6
 
   var bounds = SweptBox { low: [F64.infinity(); 6], high: [-F64.infinity(); 6] }
@@ -166,12 +170,27 @@ fn widest_axis(entries: [Entry]) -> Int {
     bounds = bounds.join(SweptBox { low: entry.center, high: entry.center })
   }
 
-  var widest = 0
+  parted = parted_in_sample(entries, boxes)
+  var best = 0
   for k in 1..6 {
-    if bounds.high[k] - bounds.low[k] > bounds.high[widest] - bounds.low[widest] { widest = k }
+    if (parted[k % 3], bounds.width(k)) > (parted[best % 3], bounds.width(best)) { best = k }
   }
 
-  widest
+  best
+}
+
+// How many pairs of a few of the boxes stay apart along x, along y and along z.
+fn parted_in_sample(entries: [Entry], boxes: [SweptBox]) -> [Int; 3] {
+  stride = entries.size.ceil_div(sample_size)
+  var parted = [0; 3]
+  for j in 0..entries.size by stride {
+    for i in 0..j by stride {
+      (a, b) = (boxes[entries[i].index], boxes[entries[j].index])
+      for axis in 0..3 { parted[axis] += Int(a.is_apart_along(b, axis)) }
+    }
+  }
+
+  parted
 }
 
 pub fn Walk.new(boxes: [SweptBox], solid_count: Size) -> Walk {

@@ -72,14 +72,21 @@ pub inline fn SweptBox.may_overlap(self, other: SweptBox) -> Bool {
   not (@stays_below(other) | other.stays_below(self))
 }
 
-// A wall that's short of another at both ends of the step is short of it throughout.
+pub inline fn SweptBox.is_apart_along(self, other: SweptBox, axis: Int) -> Bool {
+  @stays_below_along(other, axis) | other.stays_below_along(self, axis)
+}
+
+pub inline fn SweptBox.width(self, k: Int) -> F64 { @high[k] - @low[k] }
+
 inline fn SweptBox.stays_below(self, other: SweptBox) -> Bool {
   var is_below = false
-  for axis in 0..3 {
-    is_below |= (@high[axis] < other.low[axis]) & (@high[axis + 3] < other.low[axis + 3])
-  }
-
+  for axis in 0..3 { is_below |= @stays_below_along(other, axis) }
   is_below
+}
+
+// A wall that's short of another at both ends of the step is short of it throughout.
+inline fn SweptBox.stays_below_along(self, other: SweptBox, axis: Int) -> Bool {
+  (@high[axis] < other.low[axis]) & (@high[axis + 3] < other.low[axis + 3])
 }
 
 pub spec fn SweptBox.has_no_nan(self) -> Bool {

@@ -50,6 +50,18 @@ fn flying(side: Int) -> Scene {
   scene
 }
 
+// Square sheets in a thin pile, each of which slides its own way.
+fn pile(count: Int) -> Scene {
+  var rng = random.new(1), scene = Scene {}
+  for layer in 0..count {
+    from = vec3(rng.float() * 1e4, rng.float() * 1e4, 2.0 * gap * F64(layer))
+    to = vec3(rng.float() * 1e4, rng.float() * 1e4, from.z)
+    scene.add_sheet(1, (x, y) => (from + vec3(x, y, 0.0) * 2e4, to + vec3(x, y, 0.0) * 2e4))
+  }
+
+  scene
+}
+
 // Triangles that all overlap, with far more pairs than the budget allows.
 fn tangle(count: Int) -> Scene {
   var rng = random.new(1), scene = Scene {}
@@ -87,6 +99,9 @@ fn main() {
 
   _ = check("flying", flying(side), :clear, 1.0)
   _ = check("sliding", over_floor(side, 1.0, (_, _) => (gap + 1e-9, gap + 1e-9)), :clear, 1.0)
+
+  piled = check("piled", pile(2 * side * side), :clear, 1.0)
+  if piled.work > 10 * 4 * side * side { panic("each triangle takes only a few tests") }
 
   poked = over_floor(side, 0.0, (x, y) => (1.0, if x == 5.0 and y == 7.0 { -2.0 } else { -1.0 }))
   if check("poking", poked, :contact, 0.33).limits.size != 1 { panic("one vertex lands first") }
