@@ -129,6 +129,12 @@ pub fn Mesh.safe_step(
   claim if succeeds and result.outcome == :contact { not result.limits.is_empty() }
   claim if succeeds { result.work <= (options.budget else @default_budget()) }
 
+  // It doesn't give up for nothing. It only leaves what won't pay for one more slice of time, which
+  // costs no more than the shortlist did.
+  claim if succeeds and result.outcome == :out_of_budget {
+    (options.budget else @default_budget()) - result.work <= result.work
+  }
+
   // The work is the number of tests that were made. A proof can't follow the search's closure, so
   // it counts the calls of that, and the tests count the judgments themselves.
   claim if succeeds {
@@ -258,6 +264,7 @@ fn search_step(
 
   claim (result.at == ticks_per_step) == (result.outcome == :clear)
   claim search.ask.calls.size == old budget.left - budget.left
+  claim if result.outcome == :out_of_budget { budget.left < suspects.size }
   claim result.limits.is_empty() == (result.outcome == :clear)
   claim every pair in result.limits {
     any suspect in suspects {

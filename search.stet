@@ -43,6 +43,7 @@ pub fn first_stop<T: Plain + Equal>(
   judge: pure fn(T, Span) -> Verdict,
 ) -> Stop<T>? {
   claim ask.calls.size == old budget.left - budget.left
+  claim if result is some(stop) and stop.is_out_of_budget { budget.left < suspects.size }
   claim if result is some(stop) {
     span.from <= stop.at < span.to and not stop.blamed.is_empty()
   }
@@ -90,6 +91,7 @@ fn settle<T: Plain + Equal>(
   judge: pure fn(T, Span) -> Verdict,
 ) -> Stop<T>? {
   claim ask.calls.size == old budget.left - budget.left
+  claim if result is some(stop) and stop.is_out_of_budget { budget.left == 0 }
   claim if result is some(stop) { stop.at == span.from and not stop.blamed.is_empty() }
   claim if result is none {
     every suspect in suspects {

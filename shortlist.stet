@@ -41,6 +41,8 @@ pub fn Shortlist.new(
   proved require shares_out(patches, triangles, start.size) and makes_sense(start, end, gap)
   proved require face_count == triangles.size
   claim tests_made() == old budget.left - budget.left
+  claim result.is_complete or budget.left == 0
+  claim result.suspects.size <= old budget.left - budget.left
   claim result.is_true_of(triangles, start, end, gap)
   claim if result.is_complete {
     every pair: Pair {
@@ -106,7 +108,7 @@ pub fn Shortlist.new(
 
 fn Shortlist.measure(edit self, pair: Pair, start: [Point], end: [Point], gap: F64) {
   proved require pair.is_within(start.size) and pair.is_within(end.size)
-  claim Motion.clearance.calls.size == 1
+  claim Motion.clearance.calls.size == 1 and @suspects.size <= old @suspects.size + 1
   claim @accounts_for(pair, start, end, gap) and @is_complete == old @is_complete
   claim every other: Pair {
     if (old self).accounts_for(other, start, end, gap) { @accounts_for(other, start, end, gap) }
