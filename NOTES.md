@@ -5,9 +5,23 @@
   from the ones that limit it. Stopping at 0 would freeze the mesh for good, and ignoring them would
   let them pass through each other. So they may hold their distance or part, and they stop the step
   as soon as they'd be closer than they began. A pair that begins in actual contact stops it at 0.
+  Such a pair may also part beyond the gap and come back inside it, in one step.
+- **Should something that rests within the gap be able to slide?** The rule above is for each pair,
+  so a vertex at or within the gap is stopped by the next face of a flat floor. And a mesh with a
+  too-close pair of its own can't turn, since straight paths shrink it a little on the way. The other
+  way is to hold a feature only to the least distance that it began at from anything.
+- **May rounding wear the gap away over many steps?** A too-close pair may close in by the allowance
+  for rounding on every call. At coordinates of 1e6, pushing on a contact 35,000 times takes a gap of
+  0.001 down to 4e-8, though they never touch. With no allowance, such a pair couldn't slide.
 - **Is a pair exactly one gap apart too close?** Here it is, so that with a gap of 0, touching counts.
 - **Should a mesh that begins with an edge through a face be reported?** The spec names only
-  vertex-face and edge-edge pairs, and such a mesh can have all of those far apart. It isn't reported.
+  vertex-face and edge-edge pairs, and such a mesh can have all of those far apart. It isn't reported,
+  and the step can be `:clear`. Reporting it would need a third kind of pair.
+- **Does "each pair is reported at most once" mean once in each list?** Here it does, so a too-close
+  pair that closes in is in both `too_close` and `limits`. Otherwise one list would be incomplete.
+- **Should the default budget cover any mesh that lies still?** It doesn't cover over 2,000 or so
+  triangles around one vertex, as in a fine cone or an index list that's padded with `[0, 0, 0]`. That
+  gives `:out_of_budget` at 0 on every step, until the caller sets a larger budget.
 
 ## Rules that must always hold
 1. If I move by the safe fraction, no pair comes within the gap on the way, rounding included. A pair

@@ -51,13 +51,16 @@ A fourth argument, such as `Options { tolerance: 1e-9, budget: 50_000 }`, sets t
 
 ## What to know
 - **A pair that began too close may hold its distance or part.** It stops the step if it would close
-  in. So keep the gap below the spacing of the mesh's own features, or it won't be able to shrink.
+  in. So keep the gap below the spacing of the mesh's own features, or it won't be able to shrink or
+  turn. And start things outside the gap, or they won't be able to slide from one face to the next.
 - **A pair that began touching stops the step at 0,** since nothing says which side it belongs on.
   Use a gap above 0 if you'll step again from where you stop.
 - **Start with a mesh that doesn't cross itself.** An edge that's already through a face isn't seen.
 - **Rounding errs early.** A pair may count as meeting when it's outside the gap by up to 1e-13 of its
   largest coordinate (or of 3e-308, if that's more). One that began too close may close in by that
-  much, but never touches.
+  much on each call, but never touches.
+- **If the budget runs out at a fraction of 0, the same call will never get further.** Ask for a
+  shorter step, or set a larger budget. Thousands of triangles around one vertex need a larger one.
 
 ## How it works
 A tree of boxes that sweep along with the triangles shortlists the pairs. Then time is halved,
@@ -78,6 +81,7 @@ million triangles take about 11 times as long. test/large.stet runs these.
   `face` names. No pair can be made from features that share a vertex, so none is tested or reported.
 - Neither list in the answer has a pair twice.
 - `work` is the number of tests that were made, and is within your budget or the default one.
+  `:out_of_budget` only comes once at least half of that is used.
 - The fraction is from 0 to 1, and is 1 exactly when the outcome is `:clear`. A clear step has no
   limits, and a contact has some.
 - Input is refused exactly when it's bad in one of the ways above.
@@ -95,13 +99,14 @@ million triangles take about 11 times as long. test/large.stet runs these.
   are that close is only tested.
 - The proof counts the search's tests as calls of one helper. That none goes around it is only tested.
 - The proofs are about calls that return. That building the tree lost no box is checked on every
-  call, and so are some indexes and sums.
+  call, and so are some indexes and sums, and that the plane's direction isn't too long.
 
 ### Only tested
 - You aren't stopped for nothing: a blamed pair really meets, a near miss is a miss, rounding costs no
   more than 1e-13, and `:out_of_budget` only comes when the budget was too small.
 - A pair that began too close gets no closer, beyond rounding.
 - `limits` has every pair that meets first.
+- Unused vertices spend none of the budget on each other, and a thin stack of sheets spends little.
 
 The tests plant collisions at known times and at every size of float, judge random and degenerate
 meshes by exact arithmetic, put pairs just inside and outside the allowance for rounding, and compare
