@@ -1,42 +1,43 @@
 # Notes
 
 ## Open questions about the spec
-- **What should a pair that's already too close do to the step?** The spec lists such pairs apart
-  from the ones that limit it. Stopping at 0 would freeze the mesh for good, and ignoring them would
-  let them pass through each other. So they may hold their distance or part, and they stop the step
-  as soon as they'd be closer than they began. A pair that begins in actual contact stops it at 0.
-  Such a pair may also part beyond the gap and come back inside it, in one step.
-- **Should something that rests within the gap be able to slide?** The rule above is for each pair,
-  so a vertex at or within the gap is stopped by the next face of a flat floor. And a mesh with a
-  too-close pair of its own can't turn, since straight paths shrink it a little on the way. The other
-  way is to hold a feature only to the least distance that it began at from anything.
-- **May rounding wear the gap away over many steps?** A too-close pair may close in by the allowance
-  for rounding on every call. At coordinates of 1e6, pushing on a contact 35,000 times takes a gap of
-  0.001 down to 4e-8, though they never touch. With no allowance, such a pair couldn't slide.
-- **Is a pair exactly one gap apart too close?** Here it is, so that with a gap of 0, touching counts.
-- **Should a mesh that begins with an edge through a face be reported?** The spec names only
-  vertex-face and edge-edge pairs, and such a mesh can have all of those far apart. It isn't reported,
-  and the step can be `:clear`. Reporting it would need a third kind of pair.
-- **Does "each pair is reported at most once" mean once in each list?** Here it does, so a too-close
-  pair that closes in is in both `too_close` and `limits`. Otherwise one list would be incomplete.
-- **Should the default budget cover any mesh that lies still?** It doesn't cover over 2,000 or so
-  triangles around one vertex, as in a fine cone or an index list that's padded with `[0, 0, 0]`. That
-  gives `:out_of_budget` at 0 on every step, until the caller sets a larger budget.
+None.
 
 ## Rules that must always hold
 1. If I move by the safe fraction, no pair comes within the gap on the way, rounding included. A pair
    that began within it gets no closer, beyond rounding, and never touches.
 2. I'm not stopped for nothing: each pair that's blamed for a contact really has one, within the
    tolerance after the safe fraction.
-3. A call never does more work than my budget. If that runs out, the answer is still safe, and says so.
+3. A call never does more work than my budget. If that runs out, a step is still safe and says so, and
+   a check for crossings never looks like one that found the mesh clean.
 4. Features that share a vertex are never tested against each other, or reported.
 5. No list in the answer has a pair twice.
 6. Every pair that began too close is reported, unless the budget ran out at a fraction of 0.
 7. Input that makes no sense, such as a NaN or a missing vertex, is refused and never called safe.
+8. A check that finishes lists every crossing, once. No check lists anything else, beyond rounding.
+9. A mesh that doesn't cross itself still doesn't after I move it by a safe fraction.
 
 ## Other rules
-- A vertex that no triangle uses is still checked against the faces. It's never checked against
-  another such vertex, and no work is spent on the two.
+- A crossing is an edge and a face that share no vertex and have a point in common. Touching counts,
+  and so does overlap in one plane. There's no gap.
+- A check may list an edge and a face that are apart by up to 1e-13 of their largest coordinate, and
+  never lists any that are farther apart.
+- Crossings are ordered by the edge's lower vertex, then its higher one, then the face. A check that
+  ran out lists those that it had found, in that order too.
+- A check has a step's default budget, and refuses positions as a step does. On a large mesh that
+  doesn't cross itself, it takes about as long as a step, or less.
+- A step doesn't look for crossings, so it can be `:clear` for a mesh that has some.
+- A pair that began too close may hold its distance or part, even out of the gap and back. It stops
+  the step if it would be closer than it began, and stops it at 0 if it began touching.
+- Exactly one gap apart is too close.
+- The rule on being too close is for each pair. A pair that began outside the gap never comes within
+  it, even where that stops something from sliding or turning.
+- Rounding may wear a too-close pair's distance down over many calls, though it never touches.
+- "At most once" means once in each list, so a too-close pair that closes in is in both.
+- The default budget needn't cover thousands of triangles around one vertex, so long as the answer
+  says that it ran out.
+- A vertex that no triangle uses is still checked against the faces in a step. It's never checked
+  against another such vertex, and no work is spent on the two. It has no edge, so it's in no crossing.
 - A triangle may name a vertex twice, or have no area. It's then the segment or point that it covers.
 - A triangle that's listed twice is two faces, each reported by its own index. Its edges count once.
 - Features are neighbors by index. Two vertices at one position, as along an unwelded seam, are touching.
