@@ -1,5 +1,5 @@
-// The pairs of features that can collide. Only this module can make one, and it makes none whose
-// features share a vertex, so no other code can test or report such a pair.
+// The pairs of features that can collide or cross. Only this module can make one, and it makes none
+// whose features share a vertex, so no other code can test or report such a pair.
 
 // The indexes of a triangle's three vertices.
 pub type Triangle = [Int; 3]
@@ -23,9 +23,18 @@ pub type EdgeEdge { pub readonly first: Edge, pub readonly second: Edge }
 
 pub type Pair = vertex_face(VertexFace) | edge_edge(EdgeEdge)
 
+// An edge and a face, which may cross. A step never tests these, so they aren't a kind of `Pair`.
+pub type EdgeFace {
+  pub readonly edge: Edge,
+  pub readonly face: Int,
+  pub readonly corners: Triangle,
+}
+  claim not @corners.has(@edge.low) and not @corners.has(@edge.high)
+
 pub Edge is Equal
 pub VertexFace is Equal
 pub EdgeEdge is Equal
+pub EdgeFace is Equal
 
 pub Pair is Shown {
   fn text(self) -> Text {
@@ -35,6 +44,10 @@ pub Pair is Shown {
         "edges {first.low}-{first.high} and {second.low}-{second.high}"
     }
   }
+}
+
+pub EdgeFace is Shown {
+  fn text(self) -> Text { "edge {@edge.low}-{@edge.high} and face {@face}" }
 }
 
 // Returns none if both ends are the same vertex.
@@ -62,6 +75,14 @@ pub fn edge_edge(a: Edge, b: Edge) -> Pair? {
   Pair.edge_edge(EdgeEdge { first, second })
 }
 
+// Returns none if either end of the edge is one of the face's own vertices.
+pub fn edge_face(edge: Edge, face: Int, corners: Triangle) -> EdgeFace? {
+  claim (result is none) == (corners.has(edge.low) or corners.has(edge.high))
+
+  if corners.has(edge.low) or corners.has(edge.high) { return none }
+  EdgeFace { edge, face, corners }
+}
+
 // The vertex and then the face's corners, or the ends of the first edge and then of the second.
 pub fn Pair.vertices(self) -> [Int; 4] {
   claim if self is :vertex_face(pair) { result[0] == pair.vertex and result[1..] == pair.corners }
@@ -73,6 +94,11 @@ pub fn Pair.vertices(self) -> [Int; 4] {
     :vertex_face(VertexFace { vertex, corners, .. }) => [vertex, corners[0], corners[1], corners[2]]
     :edge_edge(EdgeEdge { first, second }) => [first.low, first.high, second.low, second.high]
   }
+}
+
+// The edge's ends, and then the face's corners.
+pub fn EdgeFace.vertices(self) -> [Int; 5] {
+  [@edge.low, @edge.high, @corners[0], @corners[1], @corners[2]]
 }
 
 // Returns each pair once: vertex-face pairs by vertex and face, and then edge-edge pairs.
@@ -94,6 +120,16 @@ fn rank(pair: Pair) -> (Int, Int, Int, Int, Int, Int) {
     :edge_edge(EdgeEdge { first, second }) => (1, first.low, first.high, second.low, second.high, 0)
   }
 }
+
+// Returns each pair once, by the edge's lower vertex, then its higher one, and then the face.
+pub fn in_edge_order(take pairs: List<EdgeFace>) -> List<EdgeFace> {
+  var ordered = pairs
+  ordered.sort_with((a, b) => a.rank() < b.rank())
+  ordered.dedup()
+  ordered
+}
+
+fn EdgeFace.rank(self) -> (Int, Int, Int) { (@edge.low, @edge.high, @face) }
 
 // Both features are this mesh's, and a face's corners are those of the triangle that it names.
 pub spec fn Pair.is_in(self, triangles: [Triangle], vertex_count: Int) -> Bool {
