@@ -38,6 +38,18 @@ pub fn features(edit rng: Rng, is_vertex_face: Bool) -> [Vec3<F64>; 4] {
   [origin, origin + side, from, from + other]
 }
 
+// An edge's ends and then a face's corners. The edge passes near a point of the face, and often
+// lies almost in its plane or along one of its sides.
+pub fn edge_and_face(edit rng: Rng) -> [Vec3<F64>; 5] {
+  [near, a, b, c] = features(edit rng, true)
+  along = (b - a) * size(edit rng) + (c - a) * size(edit rng) + point(edit rng) * size(edit rng)
+  from = near - along * share(edit rng)
+  var points = [from, from + along, a, b, c]
+  rng.shuffle(edit points[..2])
+  rng.shuffle(edit points[2..])
+  points
+}
+
 // The pair that `features` gives the positions of.
 pub fn pair(is_vertex_face: Bool) -> Pair {
   if is_vertex_face {

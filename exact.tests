@@ -113,6 +113,24 @@ pub fn edge_to_edge(a: Exact3, b: Exact3, c: Exact3, d: Exact3) -> Squared {
   ])
 }
 
+// Unless the edge goes through the inside of the face, one of them is nearest at its boundary.
+pub fn edge_to_face(points: [Vec3<F64>; 5]) -> Squared {
+  [p, q, a, b, c] = points.map(point => position(point, point, 0.0)) else panic("five points")
+  normal = b.minus(a).cross(c.minus(a))
+  along = q.minus(p)
+  goes_through = p.minus(a).dot(normal).sign() * q.minus(a).dot(normal).sign() < 0
+    and (side_of(p, a, b, along) + side_of(p, b, c, along) + side_of(p, c, a, along)).abs() == 3
+
+  if goes_through { return point_to_point(p, p) }
+  least([
+    vertex_to_face(p, a, b, c),
+    vertex_to_face(q, a, b, c),
+    edge_to_edge(p, q, a, b),
+    edge_to_edge(p, q, b, c),
+    edge_to_edge(p, q, c, a),
+  ])
+}
+
 // How far apart a pair of features is at `time`.
 pub fn distance(pair: Pair, start: [Vec3<F64>], end: [Vec3<F64>], time: F64) -> Squared {
   at = pair.vertices().map(vertex => position(start[vertex], end[vertex], time))

@@ -87,12 +87,12 @@ inline fn Separation.consider(edit self, direction: Point, distance: F64) {
 }
 
 // Returns zero for a vector that's too short to have a direction.
-inline fn unit(toward: Point) -> Point {
+pub inline fn unit(toward: Point) -> Point {
   length_squared = toward.length_squared()
   toward * (if length_squared < least_length_squared { 0.0 } else { 1.0 / length_squared.sqrt() })
 }
 
-inline fn plane_direction(hull: Hull) -> Point {
+pub inline fn plane_direction(hull: Hull) -> Point {
   side = hull.corner(1) - hull.corner(0)
   other = hull.corner(3) - hull.corner(0)
 
@@ -102,7 +102,7 @@ inline fn plane_direction(hull: Hull) -> Point {
   unit(if normal.dot(hull.corner(0)) < 0.0 { -normal } else { normal })
 }
 
-inline fn toward_segment(a: Point, b: Point) -> Point {
+pub inline fn toward_segment(a: Point, b: Point) -> Point {
   side = b - a
   nearer_end = if a.length_squared() < b.length_squared() { a } else { b }
   is_beside = (a.dot(side) < 0.0) & (b.dot(side) > 0.0)
