@@ -1,7 +1,8 @@
 // Finds how much of a step a deforming triangle mesh can take before it collides with itself.
 //
 // Each vertex moves in a straight line, at a steady speed, from its start to its end. Vertices are
-// checked against faces and edges against edges, unless they share a vertex.
+// checked against faces and edges against edges, unless they share a vertex. A separate check finds
+// where a mesh already crosses itself.
 
 pub module
 
@@ -9,8 +10,9 @@ part proofs/meshsweep
 
 import vectors { Vec3 }
 import ./budget { Budget }
+import ./crossings { find_crossings }
 import ./motion { Motion, Verdict, apart_is_parted, clear_is_parted }
-import ./pairs { has_no_repeats, in_order }
+import ./pairs { has_no_repeats, in_edge_order, in_order }
 import ./parting { is_in_range, is_parted }
 import ./patches { Patch, patches_of, shares_out }
 import ./search { Span, Tick, first_stop, fraction_at, is_contact, ticks_per_step, whole_step }
@@ -23,6 +25,7 @@ pub type Triangle = pairs.Triangle
 pub type Pair = pairs.Pair
 pub type VertexFace = pairs.VertexFace
 pub type EdgeEdge = pairs.EdgeEdge
+pub type EdgeFace = pairs.EdgeFace
 pub type Edge = pairs.Edge
 
 // How the vertices are joined. Make it once, and use it for every step.
@@ -57,6 +60,19 @@ pub data Step {
   // The pairs that began at the gap or within it. They only limit the step if they touch or close
   // in. If the budget ran out at a fraction of 0, there may be others.
   too_close: List<Pair>,
+  // How much of the budget was used.
+  work: Size,
+}
+
+pub type CheckOutcome =
+  | clean          // The check finished, and there are no crossings.
+  | crossed        // The check finished, and lists every crossing.
+  | out_of_budget  // It didn't finish, so there may be crossings that it doesn't list.
+
+pub data Check {
+  outcome: CheckOutcome,
+  // In order of the edge's lower vertex, then its higher one, and then the face.
+  crossings: List<EdgeFace>,
   // How much of the budget was used.
   work: Size,
 }
@@ -248,6 +264,28 @@ pub fn Mesh.safe_step(
     limits: in_order(ending.limits),
     too_close: in_order(listed.too_close),
     work: units - budget.left,
+  }
+}
+
+// Lists each edge and face that share no vertex but have a point in common, which a step doesn't
+// look for. Those that are apart by up to 1e-13 of their largest coordinate may be listed too. If
+// `budget` is none, the mesh's `default_budget` is used.
+pub fn Mesh.check_crossings(self, positions: [Point], budget: Size? = none) -> Check fails Problem {
+  @check_positions(positions)
+
+  units = budget else @default_budget()
+  var allowed = Budget(units)
+  found = find_crossings(@patches[..@triangle_count], positions, edit allowed)
+  Check {
+    outcome: if not found.is_complete {
+      :out_of_budget
+    } else if found.crossings.is_empty() {
+      :clean
+    } else {
+      :crossed
+    },
+    crossings: in_edge_order(found.crossings),
+    work: units - allowed.left,
   }
 }
 

@@ -20,7 +20,11 @@ pub data Suspect { pair: Pair, floor: F64 }
 pub data Shortlist { suspects: List<Suspect>, too_close: List<Pair>, is_complete: Bool }
 
 // The boxes of a mesh's vertices, and of its patches.
-type Swept { patches: [Patch], vertex_boxes: List<SweptBox>, patch_boxes: List<SweptBox> }
+pub type Swept {
+  pub readonly patches: [Patch],
+  pub readonly vertex_boxes: List<SweptBox>,
+  pub readonly patch_boxes: List<SweptBox>,
+}
   claim every box in @vertex_boxes { box.has_no_nan() }
   claim @patch_boxes.size == @patches.size
   claim every i, patch in @patches { is_box_of(@patch_boxes[i], patch.corners, @vertex_boxes) }
@@ -125,7 +129,7 @@ fn Shortlist.measure(edit self, pair: Pair, start: [Point], end: [Point], gap: F
   if not clearance.is_plainly_clear { @suspects.push(Suspect { pair, floor: clearance.floor }) }
 }
 
-fn Swept.new(patches: [Patch], start: [Point], end: [Point], gap: F64) -> Swept {
+pub fn Swept.new(patches: [Patch], start: [Point], end: [Point], gap: F64) -> Swept {
   proved require makes_sense(start, end, gap)
   claim result.patches == patches and result.vertex_boxes.size == start.size
   claim every vertex, box in result.vertex_boxes {
@@ -214,7 +218,7 @@ fn Swept.add_edge_against_sides(self, edge: Edge, owner: Size, edit pairs: List<
   }
 }
 
-fn Swept.edge_box(self, edge: Edge) -> SweptBox {
+pub fn Swept.edge_box(self, edge: Edge) -> SweptBox {
   @vertex_boxes[edge.low].join(@vertex_boxes[edge.high])
 }
 
