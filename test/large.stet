@@ -1,7 +1,7 @@
 // Runs large meshes whose answers are known, and prints how long each took. An argument sets the
 // number of squares along a sheet's side.
 
-import meshsweep { Mesh, Outcome, Point, Step, Triangle }
+import meshsweep { CheckOutcome, Mesh, Outcome, Point, Step, Triangle }
 import random
 import vectors { vec3 }
 
@@ -74,6 +74,35 @@ fn tangle(count: Int) -> Scene {
   scene
 }
 
+// Two unit sheets that lie still. The first is flat, and the second has the given height at each x.
+fn unit_sheets(side: Int, height: fn(F64) -> F64) -> Scene {
+  var scene = Scene {}
+  for share in [0.0, 1.0] {
+    scene.add_sheet(side, (x, y) => {
+      point = vec3(x / F64(side), y / F64(side), share * height(x / F64(side)))
+      (point, point)
+    })
+  }
+
+  scene
+}
+
+// Looks for crossings at the scene's start, and times that beside a step in which nothing moves.
+fn count_crossings(name: Str, scene: Scene, outcome: CheckOutcome) -> Int {
+  mesh = Mesh(scene.triangles, scene.start.size)
+  began = Clock.monotonic()
+  found = mesh.check_crossings(scene.start)
+  checked = Clock.monotonic()
+  step = mesh.safe_step(scene.start, scene.start, 0.0)
+  Console.print(
+    "{name}: {scene.triangles.size} triangles, {found.outcome}, {found.crossings.size} crossings, {found.work} work, {(checked - began).ms()} ms (a step: {step.work} work, {(Clock.monotonic() - checked).ms()} ms)"
+  )
+  if found.outcome != outcome { panic("expected {outcome}") }
+  if outcome == :clean and found.work > 2 * step.work { panic("it takes about a step's work") }
+
+  found.crossings.size
+}
+
 fn check(name: Str, scene: Scene, outcome: Outcome, time: F64) -> Step {
   began = Clock.monotonic()
   mesh = Mesh(scene.triangles, scene.start.size)
@@ -113,4 +142,16 @@ fn main() {
 
   tangled = check("tangled", tangle(20 * side), :out_of_budget, 0.0)
   if tangled.work != 1_000_000 + 1000 * 20 * side { panic("it uses just the default budget") }
+
+  _ = count_crossings("flat sheets", unit_sheets(max(side, 220), _ => 0.003), :clean)
+  _ = count_crossings("rippled sheets", flying(side), :clean)
+  _ = count_crossings("pile", pile(2 * side * side), :clean)
+  _ = count_crossings("tangle", tangle(20 * side), :out_of_budget)
+
+  // The sheets meet along a line through one column of squares. Each of the 2 * side + 1 edges that
+  // span that column meets its twin in the other sheet, and so the one or two faces that have it.
+  slanted = unit_sheets(side, x => x - 5.5 / F64(side))
+  if count_crossings("crossed sheets", slanted, :crossed) != 2 * 4 * side {
+    panic("each edge that spans the line crosses the faces of its twin")
+  }
 }
