@@ -1,7 +1,11 @@
-// Tries the check for crossings as a user would call it.
+// Tries the check for crossings as a user would call it, and judges it by exact arithmetic.
 
 import meshsweep { Check, Mesh, Point, Triangle }
+import random
 import vectors { vec3 }
+import ../awkward
+import ../exact
+import ../scenes { loose_stack, random_scene }
 
 const floor: List<Point> = [vec3(-1.0, -1.0, 0.0), vec3(1.0, -1.0, 0.0), vec3(0.0, 1.0, 0.0)]
 const two_faces: List<Triangle> = [[0, 1, 2], [3, 4, 5]]
@@ -79,4 +83,82 @@ test "unused vertices are in no crossing, and cost nothing" {
   on_floor = List.filled(3000, vec3(0.0, 0.0, 0.0))
   expect check_of(two_faces, spike(-0.5) + on_floor) == check_of(two_faces, spike(-0.5))
   expect check_of([], each(on_floor, [])) == Check { outcome: :clean, crossings: [], work: 0 }
+}
+
+// Every edge and face that share no vertex and are no farther apart than a share of their largest
+// coordinate, in the order that a check lists them.
+fn within(share: F64, triangles: [Triangle], points: [Point]) -> List<Text> {
+  var found = List<Text>()
+  for low in 0..points.size {
+    for high in low + 1..points.size {
+      if not triangles.any(corners => corners.has(low) and corners.has(high)) { continue }
+      for face, corners in triangles {
+        if corners.has(low) or corners.has(high) { continue }
+        [a, b, c] = corners
+        five = [points[low], points[high], points[a], points[b], points[c]]
+        largest = five.map(point => point.max_abs_component()).max() else panic("there are five")
+        if not exact.edge_to_face(five).is_more_than(share * largest) {
+          found.push("edge {low}-{high} and face {face}")
+        }
+      }
+    }
+  }
+
+  found
+}
+
+// Rule 8.
+fn expect_right(triangles: [Triangle], points: [Point]) {
+  found = listed(triangles, points)
+  expect within(0.0, triangles, points).all(pair => found.has(pair))
+  expect found == within(1e-13, triangles, points).filter(pair => found.has(pair))
+}
+
+test "a random mesh's crossings are all listed, once each and in order, with no others" (
+  seed: u64,
+) {
+  var rng = random.new(seed)
+  scene = random_scene(edit rng, rng.between(3, 10), rng.between(1, 7))
+  expect_right(scene.triangles, scene.start)
+}
+
+test "so are those of slivers, and of triangles that all but touch" (seed: u64) {
+  var rng = random.new(seed)
+  for _ in 0..5 {
+    expect_right([[0, 1, 1], [2, 3, 4]], awkward.edge_and_face(edit rng))
+  }
+}
+
+test "an edge that's farther from a face than README.md allows for isn't listed" {
+  // It's tilted, so that the boxes overlap.
+  offset = each(0.0, 1e6)
+  lift = 1.5e-13 * (offset + 1.0)
+  points = spike(lift).map(point => vec3(point.x + offset, point.y, point.z + point.y))
+  expect listed(two_faces, points).is_empty()
+}
+
+test "a short budget is kept to, and the check lists what it found and says so" (seed: u64) {
+  var rng = random.new(seed)
+  scene = random_scene(edit rng, rng.between(4, 12), rng.between(1, 8))
+  full = check_of(scene.triangles, scene.start)
+  var count = 0
+  for budget in 0..full.work {
+    check = check_of(scene.triangles, scene.start, budget)
+    expect check.outcome == :out_of_budget and check.work == budget
+    expect check.crossings == full.crossings.filter(pair => check.crossings.has(pair))
+
+    // A unit of work finds at most one more, and none is lost.
+    expect count <= check.crossings.size <= count + 1
+    count = check.crossings.size
+  }
+
+  expect count >= full.crossings.size - 1
+  expect check_of(scene.triangles, scene.start, full.work) == full
+}
+
+test "a clean mesh isn't called clean if the budget runs out" {
+  stack = loose_stack(1000)
+  expect check_of(stack.triangles, stack.start).outcome == :clean
+  expect check_of(stack.triangles, stack.start, 10)
+    == Check { outcome: :out_of_budget, crossings: [], work: 10 }
 }
