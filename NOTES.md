@@ -1,7 +1,11 @@
 # Notes
 
 ## Open questions about the spec
-None.
+- **Should a step guard a triangle that names one vertex three times?** With faces `[0, 1, 2]` and
+  `[2, 2, 2]`, vertex 2 can land on edge 0-1 in a `:clear` step, since rule 4 keeps it from being
+  tested against its own triangle. That edge and face 1 then cross, which breaks rule 9. Stopping it
+  would change a step's answers and need a third kind of pair, and not listing it would break rule 8.
+  So the step allows it and the check lists it. It takes a triangle that's squashed to a line.
 
 ## Rules that must always hold
 1. If I move by the safe fraction, no pair comes within the gap on the way, rounding included. A pair
@@ -15,7 +19,8 @@ None.
 6. Every pair that began too close is reported, unless the budget ran out at a fraction of 0.
 7. Input that makes no sense, such as a NaN or a missing vertex, is refused and never called safe.
 8. A check that finishes lists every crossing, once. No check lists anything else, beyond rounding.
-9. A mesh that doesn't cross itself still doesn't after I move it by a safe fraction.
+9. A mesh that doesn't cross itself still doesn't after I move it by a safe fraction. The one
+   exception is in the question above.
 
 ## Other rules
 - A crossing is an edge and a face that share no vertex and have a point in common. Touching counts,

@@ -1,11 +1,11 @@
 // Tries the check for crossings as a user would call it, and judges it by exact arithmetic.
 
-import meshsweep { Check, Mesh, Point, Triangle }
+import meshsweep { Check, EdgeFace, Mesh, Options, Point, Triangle }
 import random
 import vectors { vec3 }
 import ../awkward
 import ../exact
-import ../scenes { loose_stack, random_scene }
+import ../scenes { Scene, loose_stack, random_scene }
 
 const floor: List<Point> = [vec3(-1.0, -1.0, 0.0), vec3(1.0, -1.0, 0.0), vec3(0.0, 1.0, 0.0)]
 const two_faces: List<Triangle> = [[0, 1, 2], [3, 4, 5]]
@@ -161,4 +161,63 @@ test "a clean mesh isn't called clean if the budget runs out" {
   expect check_of(stack.triangles, stack.start).outcome == :clean
   expect check_of(stack.triangles, stack.start, 10)
     == Check { outcome: :out_of_budget, crossings: [], work: 10 }
+}
+
+// Rule 9. It pushes toward the same place several times, so that features end up as close as steps
+// will ever let them. The check still mustn't list them.
+fn expect_stays_clean(scene: Scene) {
+  mesh = Mesh(scene.triangles, scene.start.size)
+  var points = scene.start
+  if mesh.check_crossings(points).outcome != :clean { return }
+
+  for _ in 0..3 {
+    step = mesh.safe_step(points, scene.end, scene.gap, Options { tolerance: 0.0 })
+    points = List.filled_by(points.size, i => points[i].mix(scene.end[i], step.fraction))
+    check = mesh.check_crossings(points)
+    expect check.outcome != :out_of_budget
+    expect check.crossings.all(pair => is_hidden_from_steps(pair, scene.triangles))
+  }
+}
+
+// The open question in NOTES.md: the face is one vertex, which the edge's own triangles all have.
+fn is_hidden_from_steps(pair: EdgeFace, triangles: [Triangle]) -> Bool {
+  vertex = pair.corners[0]
+  pair.corners == [vertex; 3]
+    and triangles.all(
+      corners => corners.has(vertex)
+        or not (corners.has(pair.edge.low) and corners.has(pair.edge.high))
+    )
+}
+
+test "a step doesn't stop a triangle's corner landing on its far edge, even if it's a face too" {
+  triangles: List<Triangle> = [[0, 1, 2], [2, 2, 2]]
+  flattened = floor[..2] + [vec3(0.0, -1.0, 0.0)]
+  expect listed(triangles, floor).is_empty()
+  expect Mesh(triangles, 3).safe_step(floor, flattened, 0.01).outcome == :clear
+  expect listed(triangles, flattened) == ["edge 0-1 and face 1"]
+}
+
+test "a random mesh that's clean is still clean after safe steps" (seed: u64) {
+  var rng = random.new(seed)
+  for _ in 0..20 {
+    expect_stays_clean(random_scene(edit rng, rng.between(3, 8), rng.between(2, 4)))
+  }
+}
+
+test "so are an edge and a face that are pushed together, even if one vertex is far off" (
+  seed: u64,
+) {
+  var rng = random.new(seed)
+  for _ in 0..20 {
+    var end = awkward.edge_and_face(edit rng)
+    (stray, other) = [(0, 1), (1, 0), (2, 3), (3, 4), (4, 2)][rng.below(5)]
+    end[stray] = end[other].mix(end[stray], (1.0).ldexp(rng.below(40)))
+    start = end.map(point => point + awkward.point(edit rng) * awkward.size(edit rng))
+    expect_stays_clean(Scene {
+      triangles: [[0, 1, 1], [2, 3, 4]],
+      start,
+      end: copy end[..],
+      gap: 0.0,
+    })
+  }
 }
