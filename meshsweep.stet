@@ -12,7 +12,7 @@ import vectors { Vec3 }
 import ./budget { Budget }
 import ./crossings { find_crossings }
 import ./motion { Motion, Verdict, apart_is_parted, clear_is_parted }
-import ./pairs { has_no_repeats, in_edge_order, in_order }
+import ./pairs { has_no_repeats, in_edge_order, in_order, is_in_edge_order }
 import ./parting { is_in_range, is_parted }
 import ./patches { Patch, patches_of, shares_out }
 import ./search { Span, Tick, first_stop, fraction_at, is_contact, ticks_per_step, whole_step }
@@ -271,11 +271,26 @@ pub fn Mesh.safe_step(
 // look for. Those that are apart by up to 1e-13 of their largest coordinate may be listed too. If
 // `budget` is none, the mesh's `default_budget` is used.
 pub fn Mesh.check_crossings(self, positions: [Point], budget: Size? = none) -> Check fails Problem {
+  claim succeeds == (positions.size == @vertex_count and positions.all(point => point.is_finite()))
+  claim if succeeds and result.outcome == :clean { result.crossings.is_empty() }
+  claim if succeeds and result.outcome == :crossed { not result.crossings.is_empty() }
+  claim if succeeds { is_in_edge_order(result.crossings) }
+  claim if succeeds {
+    every pair in result.crossings { pair.is_in(@triangles) }
+  }
+
+  // The work is the number of tests that were made, and it only gives up once all of it is used.
+  claim if succeeds { result.work == crossings.tests_made() }
+  claim if succeeds { result.work <= (budget else @default_budget()) }
+  claim if succeeds and result.outcome == :out_of_budget {
+    result.work == (budget else @default_budget())
+  }
+
   @check_positions(positions)
 
   units = budget else @default_budget()
   var allowed = Budget(units)
-  found = find_crossings(@patches[..@triangle_count], positions, edit allowed)
+  found = find_crossings(@patches[..@triangle_count], positions, edit allowed, @triangles)
   Check {
     outcome: if not found.is_complete {
       :out_of_budget

@@ -123,6 +123,12 @@ fn rank(pair: Pair) -> (Int, Int, Int, Int, Int, Int) {
 
 // Returns each pair once, by the edge's lower vertex, then its higher one, and then the face.
 pub fn in_edge_order(take pairs: List<EdgeFace>) -> List<EdgeFace> {
+  claim every pair in old pairs { result.has(pair) }
+  claim every pair in result { (old pairs).has(pair) }
+  claim if every a in old pairs, b in old pairs { a.face != b.face or a.corners == b.corners } {
+    is_in_edge_order(result)
+  }
+
   var ordered = pairs
   ordered.sort_with((a, b) => a.rank() < b.rank())
   ordered.dedup()
@@ -149,6 +155,10 @@ pub spec fn Pair.is_within(self, vertex_count: Int) -> Bool {
     and 0 <= d < vertex_count
 }
 
+pub spec fn EdgeFace.is_in(self, triangles: [Triangle]) -> Bool {
+  has_edge(triangles, @edge) and 0 <= @face < triangles.size and triangles[@face] == @corners
+}
+
 // Any two different corners of a triangle are the ends of one of its sides.
 pub spec fn has_edge(triangles: [Triangle], edge: Edge) -> Bool {
   any corners in triangles { corners.has(edge.low) and corners.has(edge.high) }
@@ -157,5 +167,13 @@ pub spec fn has_edge(triangles: [Triangle], edge: Edge) -> Bool {
 pub spec fn has_no_repeats(pairs: [Pair]) -> Bool {
   every i in 0..pairs.size {
     every j in 0..i { pairs[i] != pairs[j] }
+  }
+}
+
+// They're in order of edge and then face, and no edge is there twice with one face.
+pub spec fn is_in_edge_order(pairs: [EdgeFace]) -> Bool {
+  every i in 1..pairs.size {
+    (a, b) = (pairs[i - 1], pairs[i])
+    (a.edge.low, a.edge.high, a.face) < (b.edge.low, b.edge.high, b.face)
   }
 }
