@@ -1,12 +1,16 @@
 // Finds the edges that cross faces, in a mesh that lies still.
 
+part proofs/crossings
+
 import ./box_tree { Walk }
+import ./boxes { SweptBox, around_vertex, joined_three, outer_boxes_overlap }
 import ./budget { Budget }
 import ./hull { Point }
 import ./pairs { Edge, EdgeFace, Triangle, edge_face, has_edge }
+import ./parting { is_disjoint, is_parted_along }
 import ./patches { Patch, has_edge_owner }
 import ./prism { may_cross }
-import ./shortlist { Swept }
+import ./shortlist { Swept, encloses_corners, encloses_side }
 
 // It's complete unless the budget ran out.
 pub data Found { crossings: List<EdgeFace>, is_complete: Bool }
@@ -23,24 +27,56 @@ pub fn find_crossings(
   claim tests_made() == old budget.left - budget.left
   claim result.is_complete or budget.left == 0
   claim every pair in result.crossings { pair.is_in(triangles) }
+  claim if result.is_complete {
+    every pair: EdgeFace {
+      if pair.is_in(triangles) { result.crossings.has(pair) or is_disjoint(pair, positions) }
+    }
+  }
 
   swept = Swept(patches, positions, positions, 0.0)
   var crossings = List<EdgeFace>()
   var walk = Walk(swept.patch_boxes, patches.size), pairs = List<EdgeFace>()
   while not walk.is_done() {
     invariant tests_made() == old budget.left - budget.left
+    invariant identical(walk.given, swept.patch_boxes) and walk.solid_count == patches.size
     invariant every pair in crossings { pair.is_in(triangles) }
+    invariant every both in walk.returned {
+      every pair: EdgeFace {
+        if yields(swept, pair, both.0, both.1) or yields(swept, pair, both.1, both.0) {
+          crossings.has(pair) or is_disjoint(pair, positions)
+        }
+      }
+    }
 
     if not budget.spend(1) { return Found { crossings, is_complete: false } }
     (a, b) = walk.advance() else continue
 
     pairs_between(swept, a, b, edit pairs)
-    for pair in pairs {
+    spec before = crossings
+    for done, pair in pairs {
       invariant tests_made() == old budget.left - budget.left
       invariant every other in crossings { other.is_in(triangles) }
+      invariant every other in before { crossings.has(other) }
+      invariant every i in 0..done { crossings.has(pairs[i]) or is_disjoint(pairs[i], positions) }
 
       if not budget.spend(1) { return Found { crossings, is_complete: false } }
-      if may_cross(points_of(pair, positions)) { crossings.push(pair) }
+      if is_crossing(pair, positions) { crossings.push(pair) }
+    }
+  }
+
+  // Any other pair has boxes that don't overlap.
+  prove every pair: EdgeFace {
+    if pair.is_in(triangles) { crossings.has(pair) or is_disjoint(pair, positions) }
+  } by {
+    owner = patches.find_where(patch => patch.owns_edge(pair.edge)) else 0
+    prove patches[owner].owns_edge(pair.edge)
+    if yields(swept, pair, owner, pair.face) {
+      owners_overlap(swept, pair, owner)
+      prove any both in walk.returned {
+        yields(swept, pair, both.0, both.1) or yields(swept, pair, both.1, both.0)
+      }
+    } else {
+      left_out_is_disjoint(swept, pair, owner, positions)
     }
   }
 
@@ -71,9 +107,12 @@ fn add_edges_against_face(swept: Swept, owner: Size, face: Size, edit pairs: Lis
   }
 }
 
-fn points_of(pair: EdgeFace, positions: [Point]) -> [Point; 5] {
+fn is_crossing(pair: EdgeFace, positions: [Point]) -> Bool {
+  proved require positions.all(point => point.is_finite())
+  claim result or is_disjoint(pair, positions)
+
   [a, b, c, d, e] = pair.vertices()
-  [positions[a], positions[b], positions[c], positions[d], positions[e]]
+  may_cross([positions[a], positions[b], positions[c], positions[d], positions[e]])
 }
 
 // How many pairs of the tree's nodes, of patches and of features have been tested so far.

@@ -13,7 +13,7 @@ import ./budget { Budget }
 import ./crossings { find_crossings }
 import ./motion { Motion, Verdict, apart_is_parted, clear_is_parted }
 import ./pairs { has_no_repeats, in_edge_order, in_order, is_in_edge_order }
-import ./parting { is_in_range, is_parted }
+import ./parting { is_disjoint, is_in_range, is_parted }
 import ./patches { Patch, patches_of, shares_out }
 import ./search { Span, Tick, first_stop, fraction_at, is_contact, ticks_per_step, whole_step }
 import ./shortlist {
@@ -277,6 +277,13 @@ pub fn Mesh.check_crossings(self, positions: [Point], budget: Size? = none) -> C
   claim if succeeds { is_in_edge_order(result.crossings) }
   claim if succeeds {
     every pair in result.crossings { pair.is_in(@triangles) }
+  }
+
+  // If it finishes, whatever it leaves out has no point in common.
+  claim if succeeds and result.outcome != :out_of_budget {
+    every pair: EdgeFace {
+      if pair.is_in(@triangles) { result.crossings.has(pair) or is_disjoint(pair, positions) }
+    }
   }
 
   // The work is the number of tests that were made, and it only gives up once all of it is used.

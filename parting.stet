@@ -6,7 +6,7 @@
 // three Bernstein coefficients, which `Plane.parts` tests.
 
 import ./hull { Point }
-import ./pairs { Pair }
+import ./pairs { EdgeFace, Pair }
 
 // Room that a height has to spare, as a share of the two vertices' largest coordinate. With
 // u = 2^-53, it's 90u. The floats in this file are out by at most 21u from blending positions, 14u
@@ -56,6 +56,48 @@ pub spec fn Plane.parts(self, above: Track, below: Track, distance: F64) -> Bool
     and after.dot(@last) > least
     and 0.5 * (after.dot(@first) + before.dot(@last)) > least
 }
+
+// The edge and the face have no point in common. Nothing moves, so this holds at any size.
+pub spec fn is_disjoint(pair: EdgeFace, positions: [Point]) -> Bool {
+  opaque
+  if not pair.vertices().all(vertex => 0 <= vertex < positions.size) { return false }
+  [a, b, c, d, e] = pair.vertices()
+  points = [positions[a], positions[b], positions[c], positions[d], positions[e]]
+  (any axis in 0..3 { is_parted_along(points, axis) })
+    or any direction: Point { is_parted_facing(points, direction) }
+}
+
+// The first two points are both below the other three, or both above. Nothing here is rounded.
+pub spec fn is_parted_along(points: [Point; 5], axis: Int) -> Bool {
+  0 <= axis < 3
+    and ((every i in 0..2, j in 2..5 { points[i].component(axis) < points[j].component(axis) })
+      or every i in 0..2, j in 2..5 { points[i].component(axis) > points[j].component(axis) })
+}
+
+// The first two points are above the other three, along any direction. They're scaled to about 1 at
+// most, so that nothing overflows. A height is then out by at most 18u from scaling, subtracting
+// and the dot product, which `spare` covers, and by far less than the smallest normal from
+// underflow.
+pub spec fn is_parted_facing(points: [Point; 5], direction: Point) -> Bool {
+  opaque
+  is_direction(direction) and every i in 0..2, j in 2..5 {
+    is_over(points[i], points[j], 1.0 / largest_of(points), direction)
+  }
+}
+
+pub spec fn is_over(above: Point, below: Point, scale: F64, direction: Point) -> Bool {
+  opaque
+  (p, q) = (above * scale, below * scale)
+  (p - q).dot(direction) > spare * max(size_of(p), size_of(q)) + F64.smallest_normal()
+}
+
+pub spec fn largest_of(points: [Point; 5]) -> F64 {
+  [a, b, c, d, e] = points
+  of_edge = max(max(F64.smallest_normal(), size_of(a)), size_of(b))
+  max(max(max(of_edge, size_of(c)), size_of(d)), size_of(e))
+}
+
+spec fn size_of(point: Point) -> F64 { point.max_abs_component() }
 
 // A longer vector would make heights seem greater than they are.
 pub spec fn is_direction(vector: Point) -> Bool {

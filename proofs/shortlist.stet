@@ -93,7 +93,7 @@ proof fn patches_overlap(swept: Swept, pair: Pair, a: Int, b: Int) {
   }
 }
 
-proof fn encloses_corners(swept: Swept, at: Int) {
+pub proof fn encloses_corners(swept: Swept, at: Int) {
   require 0 <= at < swept.patches.size
   claim swept.patch_boxes[at].has_no_nan()
   claim every vertex in swept.patches[at].corners {
@@ -104,7 +104,7 @@ proof fn encloses_corners(swept: Swept, at: Int) {
   joined_three(swept.vertex_boxes[a], swept.vertex_boxes[b], swept.vertex_boxes[c])
 }
 
-proof fn encloses_side(swept: Swept, at: Int, side: Edge) {
+pub proof fn encloses_side(swept: Swept, at: Int, side: Edge) {
   require 0 <= at < swept.patches.size, swept.patches[at].owns_edge(side)
   claim 0 <= side.low
     and side.high < swept.vertex_boxes.size
