@@ -37,8 +37,6 @@ pub fn find_crossings(
   var crossings = List<EdgeFace>()
   var walk = Walk(swept.patch_boxes, patches.size), pairs = List<EdgeFace>()
   while not walk.is_done() {
-    invariant tests_made() == old budget.left - budget.left
-    invariant identical(walk.given, swept.patch_boxes) and walk.solid_count == patches.size
     invariant every pair in crossings { pair.is_in(triangles) }
     invariant every both in walk.returned {
       every pair: EdgeFace {

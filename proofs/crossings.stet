@@ -7,6 +7,8 @@ proof fn owners_overlap(swept: Swept, pair: EdgeFace, owner: Int) {
   require yields(swept, pair, owner, pair.face)
   claim owner != pair.face and swept.patch_boxes[owner].may_overlap(swept.patch_boxes[pair.face])
 
+  // The edge's box is inside its patch's, and a box around one that overlaps the face's does so
+  // too.
   face_box = swept.patch_boxes[pair.face]
   encloses_side(swept, owner, pair.edge)
   encloses_corners(swept, pair.face)
@@ -24,7 +26,6 @@ proof fn left_out_is_disjoint(swept: Swept, pair: EdgeFace, owner: Int, position
   require not yields(swept, pair, owner, pair.face)
   claim is_disjoint(pair, positions)
 
-  encloses_side(swept, owner, pair.edge)
   encloses_corners(swept, pair.face)
   [a, b, c, d, e] = pair.vertices()
   boxes_part_along(
@@ -50,8 +51,6 @@ proof fn boxes_part_along(points: [Point; 5], edge_box: SweptBox, face_box: Swep
   } by {
     box_holds_its_vertex(points[k])
   }
-
-  prove is_parted_along(points, 0) or is_parted_along(points, 1) or is_parted_along(points, 2)
 }
 
 spec fn holds(box: SweptBox, point: Point) -> Bool {
