@@ -3,7 +3,7 @@
 part proofs/crossings
 
 import ./box_tree { Walk }
-import ./boxes { SweptBox, around_vertex, joined_three, outer_boxes_overlap }
+import ./boxes { SweptBox, around_vertex, outer_boxes_overlap }
 import ./budget { Budget }
 import ./hull { Point }
 import ./pairs { Edge, EdgeFace, Triangle, edge_face, has_edge }
@@ -106,7 +106,6 @@ fn add_edges_against_face(swept: Swept, owner: Size, face: Size, edit pairs: Lis
 }
 
 fn is_crossing(pair: EdgeFace, positions: [Point]) -> Bool {
-  proved require positions.all(point => point.is_finite())
   claim result or is_disjoint(pair, positions)
 
   [a, b, c, d, e] = pair.vertices()
