@@ -1,28 +1,48 @@
 # Notes
 
 ## Open questions about the spec
-- **Should a step guard a triangle that names one vertex three times?** With faces `[0, 1, 2]` and
-  `[2, 2, 2]`, vertex 2 can land on edge 0-1 in a `:clear` step, since rule 4 keeps it from being
-  tested against its own triangle. That edge and face 1 then cross, which breaks rule 9. Stopping it
-  would change a step's answers and need a third kind of pair, and not listing it would break rule 8.
-  So the step allows it and the check lists it. It takes a triangle that's squashed to a line.
+- **How near in time is "the same instant"?** In an advance, pairs that meet at the same instant are
+  all contacts, but a meeting that a stop prevents isn't one. Rounding blurs the line between those,
+  so I let the tolerance draw it, as it does for a step's `limits`: a pair that was about to meet,
+  within the tolerance after one of its vertices stops, may be a contact too. So a coarse tolerance
+  can stop more vertices, and a tolerance that's finer than rounding can split a tie.
 
 ## Rules that must always hold
 1. If I move by the safe fraction, no pair comes within the gap on the way, rounding included. A pair
    that began within it gets no closer, beyond rounding, and never touches.
 2. I'm not stopped for nothing: each pair that's blamed for a contact really has one, within the
    tolerance after the safe fraction.
-3. A call never does more work than my budget. If that runs out, a step is still safe and says so, and
-   a check for crossings never looks like one that found the mesh clean.
+3. A call never does more work than my budget. If that runs out, a step or an advance is still safe and
+   says so, and a check for crossings never looks like one that found the mesh clean.
 4. Features that share a vertex are never tested against each other, or reported.
 5. No list in the answer has a pair twice.
 6. Every pair that began too close is reported, unless the budget ran out at a fraction of 0.
 7. Input that makes no sense, such as a NaN or a missing vertex, is refused and never called safe.
 8. A check that finishes lists every crossing, once. No check lists anything else, beyond rounding.
-9. A mesh that doesn't cross itself still doesn't after I move it by a safe fraction. The one
-   exception is in the question above.
+9. A mesh that doesn't cross itself still doesn't after I move it by a safe fraction, or to the
+   positions that an advance returns. The one exception is the limit on `[2, 2, 2]`, below.
+10. If each vertex moves until its fraction in an advance and then stays, rule 1 holds at every
+    instant, whatever the outcome. What's too close or touching, and the allowance for rounding, go by
+    how the pair began the call, however many stops there are.
+11. In an advance, no vertex stops for nothing. Unless the budget ran out, it's in a listed contact at
+    its fraction, and that pair would really have met within the tolerance.
 
 ## Other rules
+- It's a known limit that neither a step nor an advance guards a triangle that names one vertex three
+  times against that vertex's own triangles. With faces `[0, 1, 2]` and `[2, 2, 2]`, vertex 2 can land
+  on edge 0-1, since rule 4 keeps it from being tested against face 0. A check lists that crossing.
+- An advance takes and refuses what a step does. When a pair would stop a step, its four vertices stop
+  for the rest of the call, and the others carry on and can meet them.
+- A vertex's fraction is the time of its first contact, even if it wasn't moving, or else 1. Its
+  position is exactly the end at 1, and exactly the start at 0 or if it wasn't moving.
+- If an advance runs out of budget, every vertex that has had no contact gets one safe fraction, even
+  if it wasn't moving. All earlier contacts are listed, and some at that very time may be missing.
+- Contacts are ordered by time, and then as a step orders pairs. One that a stop causes at once has
+  the same time as that stop.
+- A contact's points, weights, distance and normal are measured at the returned positions. It has no
+  normal if it began touching, which as in a step includes being within rounding of that.
+- An advance's time grows with the mesh and with the contacts, and not with their product. When nothing
+  meets, it takes about as long as a step.
 - A crossing is an edge and a face that share no vertex and have a point in common. Touching counts,
   and so does overlap in one plane. There's no gap.
 - A check may list an edge and a face that are apart by up to 1e-13 of their largest coordinate, and
