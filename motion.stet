@@ -76,7 +76,7 @@ inline fn largest_coordinate(from: [Point; 4], to: [Point; 4]) -> F64 {
   max(extent.max_abs_component(), F64.smallest_normal())
 }
 
-inline fn hull_of(pair: Pair, points: [Point; 4], scale: F64) -> Hull {
+pub inline fn hull_of(pair: Pair, points: [Point; 4], scale: F64) -> Hull {
   (a, b, c, d) = (points[0] * scale, points[1] * scale, points[2] * scale, points[3] * scale)
   match pair {
     :vertex_face(_) => Hull(a - b, a - c, a - d, a - d)
