@@ -1,7 +1,7 @@
 // Measures how a pair touches: the nearest point on each feature, and the direction between them.
 
 import ./hull { Point, separation, unit }
-import ./motion { hull_of }
+import ./motion { hull_of, points_of }
 import ./pairs { Pair }
 
 pub data Contact {
@@ -23,8 +23,7 @@ type Place { along: F64, across: F64 }
 
 // The positions have to be finite.
 pub fn Contact.new(pair: Pair, time: F64, positions: [Point], began_touching: Bool) -> Contact {
-  [a, b, c, d] = pair.vertices()
-  corners = [positions[a], positions[b], positions[c], positions[d]]
+  corners = points_of(pair, positions)
 
   // As in a `Motion`, scaling keeps squares from overflowing or vanishing.
   var largest = F64.smallest_normal()

@@ -58,6 +58,31 @@ pub fn Motion.new(pair: Pair, start: [Point], end: [Point]) -> Motion {
   }
 }
 
+// A pair that set off from `start` toward `end`, but is now on the lines from `from` to `to`, which
+// are parts of those. It keeps the scale that it set off with, so its floor and its allowance for
+// rounding stay as they were.
+pub fn Motion.resumed(
+  pair: Pair,
+  start: [Point],
+  end: [Point],
+  from: [Point],
+  to: [Point],
+) -> Motion {
+  largest = largest_coordinate(points_of(pair, start), points_of(pair, end))
+  scale = 1.0 / largest
+  Motion {
+    start: hull_of(pair, points_of(pair, from), scale),
+    end: hull_of(pair, points_of(pair, to), scale),
+    scale,
+    largest: proof_only(largest),
+  }
+}
+
+pub inline fn points_of(pair: Pair, positions: [Point]) -> [Point; 4] {
+  [a, b, c, d] = pair.vertices()
+  [positions[a], positions[b], positions[c], positions[d]]
+}
+
 inline fn largest_coordinate(from: [Point; 4], to: [Point; 4]) -> F64 {
   claim if every k in 0..4 { is_within(from[k], 1e20) and is_within(to[k], 1e20) } {
     result <= 1e20 and every k in 0..4 { is_within(from[k], result) and is_within(to[k], result) }

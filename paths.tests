@@ -1,0 +1,35 @@
+import vectors { vec3 }
+import ./awkward
+
+const half = ticks_per_step / 2
+const face: List<Point> = [vec3(-1.0, -1.0, 0.0), vec3(1.0, -1.0, 0.0), vec3(0.0, 1.0, 0.0)]
+
+test "a vertex stays where it was first stopped" {
+  (start, end) = ([vec3(0.1, 0.0, 4.0)] + face, [vec3(0.1, 2.0, 0.0)] + face)
+  var paths = Paths(start, end)
+  expect paths.is_moving(0) and paths.stop(0, half, 1) and not paths.stop(0, half + 9, 2)
+  expect paths.to[0] == vec3(0.1, 1.0, 2.0) and not paths.is_moving(0)
+  expect paths.stops[0] == half and paths.round_of([0, 1]) == 1
+}
+
+test "stopping a vertex that lies still gives it a time, and changes nothing else" {
+  var paths = Paths(face, face)
+  expect not paths.stop(1, half, 1)
+  expect paths.stops[1] == half and paths.to == face and paths.round_of([0, 1, 2]) == 0
+}
+
+test "a vertex can be stopped on a way that's longer than the largest float" {
+  far = vec3(F64.max_value(), 0.0, 1.0)
+  (start, end) = ([far], [-far])
+  var paths = Paths(start, end)
+  expect paths.stop(0, half / 2, 1) and (paths.to[0] - far * 0.5).over(far).x.abs() <= 1e-15
+}
+
+test "a pair keeps its floor when a stop makes its coordinates smaller" {
+  (start, end) = ([vec3(0.0, 0.0, 0.25)] + face, [vec3(0.0, 0.0, -1e6)] + face)
+  var paths = Paths(start, end)
+  floor = paths.motion_of(awkward.pair(true)).clearance(0.125).floor
+  expect paths.stop(0, 0, 1)
+  expect paths.motion_of(awkward.pair(true)).clearance(0.125).floor == floor
+  expect paths.motion_of(awkward.pair(true)).judge(floor, 0.0, 1.0) == :apart
+}
