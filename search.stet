@@ -21,6 +21,9 @@ pub data Stop<T: Plain> { at: Tick, is_out_of_budget: Bool, blamed: List<T> }
 
 type Finding = clear | contact | out_of_budget
 
+// How far one suspect got: it's clear until a later tick, or else it didn't get past its first.
+pub type Progress = cleared(Tick) | contact | out_of_budget
+
 pub fn fraction_at(tick: Tick) -> F64 { F64(tick) / F64(ticks_per_step) }
 
 // So slices that cover the ticks before some tick cover all the time before its fraction.
@@ -32,6 +35,21 @@ pub proof fn fractions_are_in_order(early: Tick, late: Tick) {
 fn Span.middle(self) -> Tick { @from + (@to - @from) / 2 }
 fn Span.first_half(self) -> Span { Span { from: @from, to: @middle() } }
 fn Span.second_half(self) -> Span { Span { from: @middle(), to: @to } }
+
+// Ends at the tick inside the span that's a multiple of the greatest power of two. So wherever
+// suspects set off from, they come to the same slices as halving the whole step does.
+fn Span.first_part(self) -> Span {
+  last = @to - 1
+  size = 1 << ((@from ^ last).bit_width() - 1)
+  Span { from: @from, to: last - last % size }
+}
+
+// The longest slice that halving the whole step would begin at this tick.
+pub fn slice_from(tick: Tick) -> Span {
+  require 0 < tick < ticks_per_step
+
+  Span { from: tick, to: tick + (1 << u64(tick).trailing_zeros()) }
+}
 
 // Returns none if every suspect is clear for the whole span. A contact is placed to within
 // `resolution` ticks. Each call of `judge` costs one unit of the budget.
@@ -81,6 +99,29 @@ pub fn first_stop<T: Plain + Equal>(
   remaining = suspects.filter(suspect => ask(judge, suspect, span) != :apart)
   first_stop(remaining, span.first_half(), resolution, edit budget, judge)
     else first_stop(remaining, span.second_half(), resolution, edit budget, judge)
+}
+
+// Takes one suspect through the longest first part of the span that it can clear. A contact is
+// within `grain` ticks of the span's start. Each call of `judge` costs one unit of the budget.
+pub fn first_slice<T: Plain>(
+  suspect: T,
+  span: Span,
+  grain: Tick,
+  edit budget: Budget,
+  judge: pure fn(T, Span) -> Verdict,
+) -> Progress {
+  var slice = span
+  while slice.to - slice.from > max(grain, 1) {
+    if not budget.spend(1) { return :out_of_budget }
+    if ask(judge, suspect, slice) == :apart { return :cleared(slice.to) }
+    slice = slice.first_part()
+  }
+
+  match examine(suspect, slice, edit budget, judge) {
+    :clear => :cleared(slice.to)
+    :contact => :contact
+    :out_of_budget => :out_of_budget
+  }
 }
 
 // The span is as short as the caller asked for, so all that's left is to say who meets in it.

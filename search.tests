@@ -66,4 +66,35 @@ test "a tick that can't be cleared counts as a contact" {
     == Stop { at: 0, is_out_of_budget: false, blamed: [7] }
 }
 
+test "one suspect, from any tick, is cleared up to the slice that it meets in" (
+  event: Event,
+  from: Instant,
+) {
+  grain = each(1, 4, 32)
+  if from == 64 { return }
+
+  var budget = Budget(1000), span = Span { from, to: 64 }, stop: Int? = none
+  while stop is none and span.from < 64 {
+    match first_slice(event, span, grain, edit budget, judge_event) {
+      :cleared(until) => span = slice_from(until)
+      :contact => stop = span.from
+      :out_of_budget => panic("the budget is ample")
+    }
+  }
+
+  // The slice that it sets off in may be cut short, or joined to the next if they fit in a grain.
+  expect (stop is not none) == (event.is_contact and from <= event.at)
+  if stop is some(at) {
+    expect at <= event.at <= at + grain and (at == from or (at % grain == 0 and at < event.at))
+  }
+}
+
+test "each judgment of one suspect costs one unit" {
+  // It judges 5-64, 5-32 and 5-16.
+  (event, span) = (Event { at: 20, is_contact: true, blur: 0 }, Span { from: 5, to: 64 })
+  var enough = Budget(3), short = Budget(2)
+  expect first_slice(event, span, 1, edit enough, judge_event) == :cleared(16) and enough.left == 0
+  expect first_slice(event, span, 1, edit short, judge_event) == :out_of_budget
+}
+
 expect fraction_at(ticks_per_step) == 1.0 and fraction_at(ticks_per_step - 1) < 1.0
