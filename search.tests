@@ -82,7 +82,7 @@ test "one suspect, from any tick, is cleared up to the slice that it meets in" (
     }
   }
 
-  // The slice that it sets off in may be cut short, or joined to the next if they fit in a grain.
+  // Only the slice that it sets off in may be cut short.
   expect (stop is not none) == (event.is_contact and from <= event.at)
   if stop is some(at) {
     expect at <= event.at <= at + grain and (at == from or (at % grain == 0 and at < event.at))
