@@ -11,11 +11,16 @@ const sample_size = 8
 
 // A node covers the boxes at `from..to` in the tree's order. Unless it's a leaf, its first child is
 // the next node, and its second comes after the `nodes_in_first` nodes of the first one's subtree.
-type Node { box: SweptBox, from: Size, to: Size, nodes_in_first: Size }
+pub data Node { box: SweptBox, from: Size, to: Size, nodes_in_first: Size }
 
 // `indexes` has the position that each box had in the caller's list. The solid boxes come first,
 // under node 0, and the loose ones are under `loose_root`.
-type BoxTree { nodes: List<Node>, boxes: List<SweptBox>, indexes: List<Size>, loose_root: Size }
+pub type BoxTree {
+  pub readonly nodes: List<Node>,
+  pub readonly boxes: List<SweptBox>,
+  pub readonly indexes: List<Size>,
+  pub readonly loose_root: Size,
+}
 
 // A search of the tree for overlaps. `pending` has pairs of nodes that are still to be compared,
 // where a node may be paired with itself. `found` has overlaps that are still to be returned.
@@ -41,10 +46,10 @@ pub type Walk {
 type Entry { center: [F64; 6], index: Size }
 
 fn Node.size(self) -> Int { @to - @from }
-fn Node.is_leaf(self) -> Bool { @size() <= leaf_size }
-fn Node.children(self, at: Size) -> (Size, Size) { (at + 1, at + 1 + @nodes_in_first) }
+pub fn Node.is_leaf(self) -> Bool { @size() <= leaf_size }
+pub fn Node.children(self, at: Size) -> (Size, Size) { (at + 1, at + 1 + @nodes_in_first) }
 
-fn BoxTree.new(boxes: [SweptBox], solid_count: Size) -> BoxTree {
+pub fn BoxTree.new(boxes: [SweptBox], solid_count: Size) -> BoxTree {
   proved require every box in boxes { box.has_no_nan() }
   proved require solid_count <= boxes.size
   claim result.is_tree_of(boxes, solid_count)
