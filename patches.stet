@@ -1,7 +1,7 @@
 // Shares out a mesh's features among its triangles. Each vertex and edge belongs to the first
 // triangle that uses it, so visiting each two triangles once visits each two features once.
 
-import ./pairs { Edge, Triangle, edge_between, has_edge }
+import ./pairs { Edge, Pair, Triangle, edge_between, edge_edge, has_edge, vertex_face }
 
 // One of a triangle's corners or sides.
 pub type Third = Int where 0 <= it < 3
@@ -77,6 +77,26 @@ pub fn Patch.edge(self, k: Third) -> Edge? {
 // Returns corner k, if this patch owns it.
 pub fn Patch.vertex(self, k: Third) -> Int? {
   if @owns_corner[k] { @corners[k] } else { none }
+}
+
+// Replaces `pairs` with all those that have a feature from each of two patches.
+pub fn list_pairs(patches: [Patch], a: Size, b: Size, edit pairs: List<Pair>) {
+  pairs.clear()
+  for (owner, face) in [(a, b), (b, a)] {
+    if not patches[face].has_face { continue }
+    for k in 0..3 {
+      vertex = patches[owner].vertex(k) else continue
+      if vertex_face(vertex, face, patches[face].corners) is some(pair) { pairs.push(pair) }
+    }
+  }
+
+  for j in 0..3 {
+    edge = patches[a].edge(j) else continue
+    for k in 0..3 {
+      other = patches[b].edge(k) else continue
+      if edge_edge(edge, other) is some(pair) { pairs.push(pair) }
+    }
+  }
 }
 
 // The patches have all of the mesh's faces, vertices and edges, and nothing else.

@@ -1,0 +1,72 @@
+import random
+import vectors { vec3 }
+import ./patches { patches_of }
+import ./scenes { Scene, random_scene }
+import ./search { fraction_at, ticks_per_step }
+
+fn lookout_for(scene: Scene, patches: [patches.Patch], grain: Tick) -> Lookout {
+  Lookout(LateTree(patches, scene.triangles.size, scene.start, scene.end, scene.gap), grain)
+}
+
+// Takes all the looks that are due by a tick.
+fn Lookout.look_until(edit self, until: Tick, paths: Paths) -> List<Pair> {
+  var budget = Budget(1_000_000), found = List<Pair>()
+  while @next_due() is some(at) and at <= until {
+    found.extend(@look(paths, edit budget) else panic("the budget is ample"))
+  }
+
+  found
+}
+
+// Whether the features are within the gap along every axis, at one tick.
+fn is_near(pair: Pair, paths: Paths, gap: F64, at: Tick) -> Bool {
+  split = if pair is :vertex_face(_) { 1 } else { 2 }
+  points = pair.vertices().map(v => paths.from[v].mix(paths.to[v], fraction_at(at)))
+  [0, 1, 2].all(axis => {
+    offsets = points[..split].flat_map(p => points[split..].map(q => (p - q).component(axis)))
+    offsets.any(offset => offset <= gap) and offsets.any(offset => offset >= -gap)
+  })
+}
+
+test "each pair that a stop changed is found again before it comes near" (seed: u64) {
+  var rng = random.new(seed)
+  scene = random_scene(edit rng, rng.between(4, 16), rng.between(1, 12))
+  (patches, all_pairs) = (patches_of(scene.triangles, scene.start.size), scene.all_pairs())
+  var paths = Paths(scene.start, scene.end), lookout = lookout_for(scene, patches, 1 << 40)
+  var found = Set<(Text, Round)>(), at = 0
+  for round in 1..10 {
+    vertex = rng.below(scene.start.size)
+    if paths.stop(vertex, at, round) { lookout.note([vertex], at, round, paths) }
+
+    at += rng.below(ticks_per_step - at) >> rng.below(5)
+    for pair in lookout.look_until(at, paths) {
+      latest = paths.round_of(pair.vertices())
+      expect latest > 0 and all_pairs.has(pair)
+      found.add((pair.text(), latest))
+    }
+
+    for pair in all_pairs {
+      latest = paths.round_of(pair.vertices())
+      if latest > 0
+          and pair.vertices().any(v => paths.is_moving(v))
+          and is_near(pair, paths, scene.gap, at) {
+        expect found.has((pair.text(), latest))
+      }
+    }
+  }
+}
+
+test "a triangle that's stopped is only paired with what follows it as that arrives" {
+  face = [vec3(-1.0, -1.0, 0.0), vec3(1.0, -1.0, 0.0), vec3(0.0, 1.0, 0.0)]
+  start = face[..] + List.filled_by(1000, i => vec3(0.0, 0.0, F64(i + 1)))
+  end = start.map(point => point - vec3(0.0, 0.0, 2048.0))
+  scene = Scene { triangles: [[0, 1, 2]], start, end, gap: 0.5 }
+  patches = patches_of(scene.triangles, start.size)
+  var paths = Paths(start, end), lookout = lookout_for(scene, patches, 1)
+  lookout.note([0, 1, 2].filter(vertex => paths.stop(vertex, 0, 1)), 0, 1, paths)
+
+  // Ten have arrived, and a leaf of the tree holds up to four.
+  count = lookout.look_until(10 * (ticks_per_step / 2048), paths).size
+  expect 10 <= count < 14
+  expect count + lookout.look_until(ticks_per_step, paths).size == 1000
+}
