@@ -1,7 +1,6 @@
 import big { Integer }
 import random
 import vectors { vec3 }
-import ./awkward
 import ./boxes { around_vertex }
 
 const quarter = ticks_per_step / 4

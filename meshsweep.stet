@@ -1,8 +1,9 @@
 // Finds how much of a step a deforming triangle mesh can take before it collides with itself.
 //
 // Each vertex moves in a straight line, at a steady speed, from its start to its end. Vertices are
-// checked against faces and edges against edges, unless they share a vertex. A separate check finds
-// where a mesh already crosses itself.
+// checked against faces and edges against edges, unless they share a vertex. A step stops the whole
+// mesh at its first contact, and an advance stops only what meets. A separate check finds where a
+// mesh already crosses itself.
 
 pub module
 
@@ -10,15 +11,19 @@ part proofs/meshsweep
 
 import vectors { Vec3 }
 import ./budget { Budget }
+import ./contact
 import ./crossings { find_crossings }
+import ./late_tree { LateTree }
 import ./motion { Motion, Verdict, apart_is_parted, clear_is_parted }
 import ./pairs { has_no_repeats, in_edge_order, in_order, is_in_edge_order }
 import ./parting { is_disjoint, is_in_range, is_parted }
 import ./patches { Patch, patches_of, shares_out }
+import ./paths { Paths }
 import ./search { Span, Tick, first_stop, fraction_at, is_contact, ticks_per_step, whole_step }
 import ./shortlist {
   Shortlist, Suspect, clearance_of, has_overlapping_boxes, left_out_is_parted, makes_sense,
 }
+import ./stops { Meeting, Stops, in_time_order }
 
 pub type Point = Vec3<F64>
 pub type Triangle = pairs.Triangle
@@ -27,6 +32,7 @@ pub type VertexFace = pairs.VertexFace
 pub type EdgeEdge = pairs.EdgeEdge
 pub type EdgeFace = pairs.EdgeFace
 pub type Edge = pairs.Edge
+pub type Contact = contact.Contact
 
 // How the vertices are joined. Make it once, and use it for every step.
 pub type Mesh {
@@ -59,6 +65,22 @@ pub data Step {
   limits: List<Pair>,
   // The pairs that began at the gap or within it. They only limit the step if they touch or close
   // in. If the budget ran out at a fraction of 0, there may be others.
+  too_close: List<Pair>,
+  // How much of the budget was used.
+  work: Size,
+}
+
+pub data Advance {
+  // For each vertex, the time of its first contact, or else 1. If the budget ran out, all that had
+  // none get one time that's safe.
+  fractions: List<F64>,
+  // Where each vertex is at its fraction. A straight blend to here isn't the path that was checked.
+  positions: List<Point>,
+  // It's `:contact` if there were any, unless the budget ran out.
+  outcome: Outcome,
+  // In order of time, and then as a step orders pairs.
+  contacts: List<Contact>,
+  // The same as a step's.
   too_close: List<Pair>,
   // How much of the budget was used.
   work: Size,
@@ -225,10 +247,7 @@ pub fn Mesh.safe_step(
     }
   }
 
-  @check_positions(start)
-  @check_positions(end)
-  if not (gap.is_finite() and gap >= 0.0) { fail :bad_gap }
-  if not 0.0 <= options.tolerance <= 1.0 { fail :bad_tolerance }
+  @check_step(start, end, gap, options)
 
   units = options.budget else @default_budget()
   var budget = Budget(units)
@@ -265,6 +284,61 @@ pub fn Mesh.safe_step(
     too_close: in_order(listed.too_close),
     work: units - budget.left,
   }
+}
+
+// Moves the vertices from `start` toward `end` as a step does. But when a pair meets, only its four
+// vertices stop, and the others carry on.
+pub fn Mesh.advance(
+  self,
+  start: [Point],
+  end: [Point],
+  gap: F64,
+  options: Options = Options {},
+) -> Advance fails Problem {
+  @check_step(start, end, gap, options)
+
+  // Until the first contact, it's a step.
+  units = options.budget else @default_budget()
+  resolution = resolution_for(options.tolerance)
+  var budget = Budget(units)
+  listed = Shortlist(@patches, @triangle_count, start, end, gap, edit budget, @triangles)
+  first = if listed.is_complete {
+    search_step(listed.suspects, start, end, resolution, edit budget)
+  } else {
+    Ending { at: 0, outcome: :out_of_budget, limits: [] }
+  }
+
+  too_close = in_order(listed.too_close)
+  var paths = Paths(start, end), met = List<Meeting>()
+  var ran_out_at: Tick? = if first.outcome == :out_of_budget { first.at } else { none }
+  if first.outcome == :contact {
+    tree = LateTree(@patches, @triangle_count, start, end, gap)
+    var stops = Stops(paths, tree, gap, too_close, resolution)
+    ran_out_at = stops.run(listed.suspects, first.at, edit budget)
+    (paths, met) = (stops.paths, stops.contacts)
+  }
+
+  if ran_out_at is some(at) { paths.stop_the_rest(at) }
+  Advance {
+    fractions: paths.stops.map(fraction_at),
+    positions: paths.to,
+    outcome: if ran_out_at is not none {
+      :out_of_budget
+    } else if met.is_empty() {
+      :clear
+    } else {
+      :contact
+    },
+    contacts: in_time_order(met).map(meeting => contact_of(meeting, paths)),
+    too_close,
+    work: units - budget.left,
+  }
+}
+
+fn contact_of(meeting: Meeting, paths: Paths) -> Contact {
+  Meeting { pair, at } = meeting
+  began_touching = at == 0 and Motion(pair, paths.start, paths.end).begins_touching()
+  contact.Contact(pair, fraction_at(at), paths.to, began_touching)
 }
 
 // Lists each edge and face that share no vertex but have a point in common, which a step doesn't
@@ -370,6 +444,13 @@ fn resolution_for(tolerance: F64) -> Tick {
 
   (tolerance * F64(ticks_per_step)).floor().to_int(0, ticks_per_step)
     else panic("the tolerance was checked")
+}
+
+fn Mesh.check_step(self, start: [Point], end: [Point], gap: F64, options: Options) fails Problem {
+  @check_positions(start)
+  @check_positions(end)
+  if not (gap.is_finite() and gap >= 0.0) { fail :bad_gap }
+  if not 0.0 <= options.tolerance <= 1.0 { fail :bad_tolerance }
 }
 
 fn Mesh.check_positions(self, positions: [Point]) fails Problem {

@@ -122,7 +122,7 @@ pub simd fn Motion.clearance(self, gap: F64) -> Clearance {
     is_above(@start, @start, result.floor)
   }
 
-  gap_floor = gap * @scale + margin
+  gap_floor = @gap_floor(gap)
   first = separation(@start)
   start_floor = first.distance - margin
   floor = max(min(gap_floor, start_floor), margin)
@@ -132,6 +132,12 @@ pub simd fn Motion.clearance(self, gap: F64) -> Clearance {
     is_plainly_clear: lower(first.distance, height(@end, first.direction)) > floor,
   }
 }
+
+// The floor of a pair that began outside the gap.
+pub inline fn Motion.gap_floor(self, gap: F64) -> F64 { gap * @scale + margin }
+
+// It's at the least floor already, so it stops a step at 0.
+pub fn Motion.begins_touching(self) -> Bool { separation(@start).distance <= margin }
 
 // Judges the slice between two times, which are multiples of 2^-52 from 0 to 1.
 pub simd fn Motion.judge(self, floor: F64, from: F64, to: F64) -> Verdict {

@@ -113,7 +113,12 @@ pub fn in_order(take pairs: List<Pair>) -> List<Pair> {
   ordered
 }
 
-fn rank(pair: Pair) -> (Int, Int, Int, Int, Int, Int) {
+// Whether a list that `in_order` returned has the pair.
+pub fn is_among(ordered: [Pair], pair: Pair) -> Bool {
+  ordered.get(ordered.partition_point(other => rank(other) < rank(pair))) == pair
+}
+
+pub fn rank(pair: Pair) -> (Int, Int, Int, Int, Int, Int) {
   match pair {
     :vertex_face(VertexFace { vertex, face, corners }) =>
       (0, vertex, face, corners[0], corners[1], corners[2])

@@ -49,6 +49,11 @@ pub fn Paths.stop(edit self, vertex: Int, at: Tick, round: Round) -> Bool {
   true
 }
 
+// Nothing is worked out after this, so it needs no round.
+pub fn Paths.stop_the_rest(edit self, at: Tick) {
+  for vertex in 0..@stops.size { _ = @stop(vertex, at, 0) }
+}
+
 pub fn Paths.is_moving(self, vertex: Int) -> Bool { @from[vertex] != @to[vertex] }
 
 // The latest round that changed how any of these vertices move.

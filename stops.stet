@@ -1,0 +1,177 @@
+// Carries a step on from its first contact, stopping only the vertices that meet.
+//
+// Each pair that's in doubt waits in a queue, by the time that it has been cleared until, and the
+// earliest is always taken further. So wherever the budget runs out, all before that is safe. When
+// a vertex stops, its pairs in the queue no longer apply, and the lookout finds them afresh.
+
+import ./budget { Budget }
+import ./late_tree { LateTree }
+import ./lookout { Lookout }
+import ./motion { Motion }
+import ./pairs { Pair, is_among, rank }
+import ./paths { Paths, Round }
+import ./search { Span, Tick, first_slice, fraction_at, slice_from, ticks_per_step }
+import ./shortlist { Suspect }
+
+// Two grains of this many ticks move a pair by less than is left of its allowance for rounding.
+const least_grain = 16
+
+pub data Meeting { pair: Pair, at: Tick }
+
+// A suspect that's clear until its span, for so long as `round` is the latest to have changed it.
+type Pursuit { suspect: Suspect, round: Round, span: Span }
+
+// `meetings` have been found, but haven't stopped their vertices yet. `ties` has those that are a
+// grain later than another, under each of their moving vertices. `contacts` may have a pair twice.
+pub type Stops {
+  pub readonly paths: Paths,
+  pub readonly contacts: List<Meeting>,
+  gap: F64,
+  too_close: [Pair],
+  grain: Tick,
+  round: Round,
+  lookout: Lookout,
+  pursuits: Heap<Pursuit>,
+  meetings: Heap<Meeting>,
+  ties: Map<Int, List<Pair>>,
+}
+
+fn is_behind(a: Pursuit, b: Pursuit) -> Bool { a.span.from < b.span.from }
+fn is_earlier(a: Meeting, b: Meeting) -> Bool { a.at < b.at }
+
+// `too_close` has to be in order. A contact is placed to within `resolution` ticks.
+pub fn Stops.new(
+  take paths: Paths,
+  take tree: LateTree,
+  gap: F64,
+  too_close: [Pair],
+  resolution: Tick,
+) -> Stops {
+  // Rounding may put pairs that meet at one instant in neighboring slices, so two have to fit.
+  grain = 1 << (max(resolution / 2, least_grain).bit_width() - 1)
+  Stops {
+    paths,
+    contacts: [],
+    gap,
+    too_close,
+    grain,
+    round: 0,
+    lookout: Lookout(tree, grain),
+    pursuits: Heap(),
+    meetings: Heap(),
+    ties: Map(),
+  }
+}
+
+// Goes from a tick that all of a step's suspects are clear until, to the end of the step. If the
+// budget runs out first, it returns a tick that's safe.
+pub fn Stops.run(edit self, suspects: [Suspect], from: Tick, edit budget: Budget) -> Tick? {
+  require from < ticks_per_step
+
+  for suspect in suspects {
+    pursuit = Pursuit { suspect, round: 0, span: Span { from, to: ticks_per_step } }
+    if not @pursue(pursuit, edit budget) { return from }
+  }
+
+  loop {
+    look_at = @lookout.next_due() else ticks_per_step
+    now = min(look_at, @pursuits.peek()?.span.from else ticks_per_step)
+    meet_at = @meetings.peek()?.at else ticks_per_step
+    if now > meet_at + @grain or (now == ticks_per_step and meet_at < now) {
+      @stop_all(meet_at)
+    } else if now == ticks_per_step {
+      return none
+    } else {
+      is_paid = if now == look_at { @look(now, edit budget) } else { @pursue_next(edit budget) }
+      if not is_paid { return min(now, meet_at) }
+    }
+  }
+}
+
+// This and the two that follow return false if the budget ran out.
+fn Stops.look(edit self, now: Tick, edit budget: Budget) -> Bool {
+  pairs = @lookout.look(@paths, edit budget) else return false
+  for pair in pairs {
+    pursuit = Pursuit {
+      suspect: Suspect { pair, floor: @floor_of(pair) },
+      round: @paths.round_of(pair.vertices()),
+      span: Span { from: now, to: ticks_per_step },
+    }
+
+    if not @pursue(pursuit, edit budget) { return false }
+  }
+
+  true
+}
+
+fn Stops.pursue_next(edit self, edit budget: Budget) -> Bool {
+  pursuit = @pursuits.pop(is_behind) else panic("a pair is in doubt")
+  @paths.round_of(pursuit.suspect.pair.vertices()) != pursuit.round or @pursue(pursuit, edit budget)
+}
+
+fn Stops.pursue(edit self, pursuit: Pursuit, edit budget: Budget) -> Bool {
+  Suspect { pair, floor } = pursuit.suspect
+  motion = @paths.motion_of(pair)
+  progress = first_slice(floor, pursuit.span, @grain, edit budget, (least, slice) => {
+    motion.judge(least, fraction_at(slice.from), fraction_at(slice.to))
+  })
+
+  match progress {
+    :cleared(until) => if until < ticks_per_step {
+      @pursuits.push(Pursuit { ..pursuit, span: slice_from(until) }, is_behind)
+    }
+    :contact => @add_meeting(Meeting { pair, at: pursuit.span.from })
+    :out_of_budget => return false
+  }
+
+  true
+}
+
+// It's the floor that the pair began the call with. Only one that's reported as too close may have
+// less than the gap.
+fn Stops.floor_of(self, pair: Pair) -> F64 {
+  motion = Motion(pair, @paths.start, @paths.end)
+  if is_among(@too_close, pair) { motion.clearance(@gap).floor } else { motion.gap_floor(@gap) }
+}
+
+fn Stops.add_meeting(edit self, meeting: Meeting) {
+  if @meetings.peek() is some(first) and first.at < meeting.at {
+    for vertex in meeting.pair.vertices() {
+      if @paths.is_moving(vertex) { @ties.get_or_insert(vertex, []).push(meeting.pair) }
+    }
+  }
+
+  @meetings.push(meeting, is_earlier)
+}
+
+// Stops the pairs that meet at a tick, as one round. One that meets a grain later may really be
+// tied with them, so if this would stop one of its vertices, it's a contact now.
+fn Stops.stop_all(edit self, at: Tick) {
+  var pairs = List<Pair>(), stopped = List<Int>()
+  while @meetings.peek()?.at == at {
+    pairs.push((@meetings.pop(is_earlier) else panic("it has one")).pair)
+  }
+
+  @round += 1
+  while pairs.pop() is some(pair) {
+    // A tie is still among the meetings after it has been stopped.
+    if pair.vertices().all(vertex => @paths.stops[vertex] < at) { continue }
+
+    @contacts.push(Meeting { pair, at })
+    for vertex in pair.vertices() {
+      if not @paths.stop(vertex, at, @round) { continue }
+      stopped.push(vertex)
+      if @ties.swap_remove(vertex) is some(tied) { pairs.extend(tied) }
+    }
+  }
+
+  if not stopped.is_empty() { @lookout.note(stopped, at, @round, @paths) }
+}
+
+// Returns each meeting once, by time and then as a step orders pairs.
+pub fn in_time_order(take meetings: List<Meeting>) -> List<Meeting> {
+  var ordered = meetings
+  ordered.sort_with((a, b) => (a.at, rank(a.pair)) < (b.at, rank(b.pair)))
+  ordered.dedup()
+  ordered
+}

@@ -1,0 +1,154 @@
+// Tries an advance on scenes whose answers are known, as a user would call it.
+
+import meshsweep { Advance, Contact, Mesh, Options, Point, Triangle }
+import vectors { vec3 }
+
+const gap = 0.1
+const floor: List<Point> = [vec3(-1.0, -1.0, 0.0), vec3(1.0, -1.0, 0.0), vec3(0.0, 1.0, 0.0)]
+const up = vec3(0.0, 0.0, 1.0)
+
+// The floor is face 0 and lies still. The positions are those of the vertices from 3 on.
+fn over_floor(
+  faces: List<Triangle>,
+  start: List<Point>,
+  end: List<Point>,
+  options: Options = Options {},
+) -> Advance {
+  Mesh([[0, 1, 2]] + faces, 3 + start.size).advance(floor + start, floor + end, gap, options)
+}
+
+fn fallen(points: [Point]) -> List<Point> { points.map(point => point - up * 2.0) }
+fn names(advance: Advance) -> List<Text> { advance.contacts.map(contact => contact.pair.text()) }
+fn times(advance: Advance) -> List<F64> { advance.contacts.map(contact => contact.time) }
+fn is_at(a: Point, b: Point) -> Bool { (a - b).max_abs_component() <= 1e-5 }
+
+fn are_near(found: [F64], truth: [F64]) -> Bool {
+  found.size == truth.size and every k in 0..found.size { (found[k] - truth[k]).abs() <= 1e-5 }
+}
+
+// No time is late, and 0 and 1 are exact.
+fn are_on_time(found: [F64], truth: [F64]) -> Bool {
+  are_near(found, truth) and every k in 0..found.size {
+    0.0 <= found[k] <= truth[k] and (found[k] == 1.0) == (truth[k] == 1.0)
+  }
+}
+
+fn is_lifted(contact: Contact, distance: F64) -> Bool {
+  are_near([contact.distance], [distance]) and contact.normal is some(normal) and is_at(normal, up)
+}
+
+const rain: List<Point> = [vec3(0.0, 0.0, 1.0), vec3(0.0, -0.5, 0.5), vec3(5.0, 0.0, 1.0)]
+
+test "each vertex falls until its own contact" {
+  advance = over_floor([], rain, fallen(rain))
+  expect advance.outcome == :contact and advance.too_close.is_empty()
+  expect are_on_time(advance.fractions, [0.2, 0.2, 0.2, 0.45, 0.2, 1.0])
+  expect advance.positions[..3] == floor and advance.positions[5] == vec3(5.0, 0.0, -1.0)
+  expect are_near([advance.positions[3].z, advance.positions[4].z], [0.1, 0.1])
+
+  expect names(advance) == ["vertex 4 and face 0", "vertex 3 and face 0"]
+  expect are_on_time(times(advance), [0.2, 0.45])
+  (first, second) = (advance.contacts[0], advance.contacts[1])
+  expect is_at(first.points[0], vec3(0.0, -0.5, 0.1))
+    and is_at(first.points[1], vec3(0.0, -0.5, 0.0))
+  expect are_near(first.weights, [1.0, 0.375, 0.375, 0.25])
+  expect are_near(second.weights, [1.0, 0.25, 0.25, 0.5])
+  expect is_lifted(first, 0.1) and is_lifted(second, 0.1)
+
+  step = Mesh([[0, 1, 2]], 6).safe_step(floor + rain, floor + fallen(rain), gap)
+  expect are_on_time([step.fraction], [0.2])
+}
+
+test "what has stopped can be met, and no longer meets what it would have" {
+  falling: List<Point> = [vec3(-0.2, -0.2, 0.5), vec3(0.2, -0.2, 0.5), vec3(0.0, 0.2, 0.5), up]
+  advance = over_floor([[3, 4, 5]], falling + [up * -0.5], fallen(falling) + [up * -0.6])
+  expect names(advance)
+    == ["vertex 3 and face 0", "vertex 4 and face 0", "vertex 5 and face 0", "vertex 6 and face 1"]
+  expect are_on_time(times(advance), [0.2, 0.2, 0.2, 0.4])
+  expect is_at(advance.positions[6], up * 0.2)
+  expect advance.fractions[7] == 1.0 and advance.positions[7] == up * -0.6
+}
+
+test "the normal of two edges points from the second toward the first" {
+  start = [vec3(-1.0, 0.0, 0.0), vec3(3.0, 0.0, 0.0), vec3(0.0, -1.0, 1.0), vec3(0.0, 1.0, 1.0)]
+  end = [start[0] + up, start[1] + up, start[2] - up, start[3] - up]
+  advance = Mesh([[0, 1, 1], [2, 3, 3]], 4).advance(start, end, gap)
+  expect names(advance) == ["edges 0-1 and 2-3"] and are_on_time(times(advance), [0.45])
+
+  contact = advance.contacts[0]
+  expect is_at(contact.points[0], up * 0.45) and is_at(contact.points[1], up * 0.55)
+  expect are_near(contact.weights, [0.75, 0.25, 0.5, 0.5])
+  expect contact.normal is some(normal) and is_at(normal, -up)
+}
+
+test "a pair that began too close may part but not close in, and one that touched has no normal" {
+  start: List<Point> = [up * 0.05, vec3(0.0, -0.5, 0.05), vec3(0.2, -0.5, 0.0), vec3(0.0, 0.5, 1.0)]
+  end: List<Point> = [up, vec3(0.0, -0.5, -1.0), vec3(0.2, -0.5, 1.0), vec3(0.0, 0.5, -1.0)]
+  advance = over_floor([], start, end)
+  expect are_on_time(advance.fractions[3..], [1.0, 0.0, 0.0, 0.45])
+  expect advance.positions[3..6] == [end[0], start[1], start[2]]
+  expect advance.too_close.map(pair => pair.text())
+    == ["vertex 3 and face 0", "vertex 4 and face 0", "vertex 5 and face 0"]
+  expect names(advance) == ["vertex 4 and face 0", "vertex 5 and face 0", "vertex 6 and face 0"]
+  expect is_lifted(advance.contacts[0], 0.05) and advance.contacts[1].normal is none
+}
+
+test "pushing on a contact doesn't wear the gap down, or stop a slide to the next face" {
+  mesh = Mesh([[0, 1, 2], [0, 2, 3]], 5)
+  square = [vec3(0.0, 0.0, 0.0), vec3(1.0, 0.0, 0.0), vec3(1.0, 1.0, 0.0), vec3(0.0, 1.0, 0.0)]
+  landed =
+    mesh.advance(square[..] + [vec3(0.75, 0.25, 1.0)], square[..] + [vec3(0.75, 0.25, -1.0)], gap)
+  expect are_on_time([landed.fractions[4]], [0.45])
+
+  var points = landed.positions
+  for _ in 0..1000 {
+    points = mesh.advance(points, square[..] + [points[4] - up * 0.01], gap).positions
+    expect points[4].z > 0.1
+  }
+
+  expect mesh.advance(points, square[..] + [vec3(0.25, 0.75, points[4].z)], gap).outcome == :clear
+}
+
+test "with nothing in the way, everything gets exactly to its end" {
+  advance = over_floor([], [up], [vec3(0.1, 0.3, 0.7)])
+  expect advance.outcome == :clear and advance.contacts.is_empty()
+  expect advance.fractions == [1.0; 4] and advance.positions == floor + [vec3(0.1, 0.3, 0.7)]
+  expect Mesh([], 0).advance([], [], 0.0).outcome == :clear
+}
+
+test "with no budget nothing moves, and with any it's safe, and more of it gets further" {
+  expect over_floor([], rain, fallen(rain), Options { budget: 0 }) == Advance {
+    fractions: List.filled(6, 0.0),
+    positions: floor + rain,
+    outcome: :out_of_budget,
+    contacts: [],
+    too_close: [],
+    work: 0,
+  }
+
+  full = over_floor([], rain, fallen(rain))
+  var reached = 0.0
+  for budget in 0..full.work {
+    advance = over_floor([], rain, fallen(rain), Options { budget })
+    expect advance.outcome == :out_of_budget and advance.work <= budget
+    expect advance.positions[3].z > 0.1 and advance.positions[4].z > 0.1
+    expect reached <= advance.fractions[5] < 1.0
+    reached = advance.fractions[5]
+  }
+
+  expect reached == full.fractions[3]
+  expect over_floor([], rain, fallen(rain), Options { budget: full.work }) == full
+}
+
+test "it refuses what a step refuses, whatever the budget" {
+  (mesh, options) = (Mesh([[0, 1, 2]], 6), Options { budget: each(0, 1000) })
+  (start, end) = (floor + rain, floor + fallen(rain))
+  expect mesh.advance(start[..5], end, gap, options) fails :wrong_count(6, 5)
+  expect mesh.advance(start, end + floor, gap, options) fails :wrong_count(6, 9)
+  expect mesh.advance(start, end, -gap, options) fails :bad_gap
+  expect mesh.advance(start, end, gap, Options { ..options, tolerance: 2.0 }) fails :bad_tolerance
+
+  bad = end[..5] + [vec3(0.0, each(F64.nan(), F64.infinity()), 0.0)]
+  expect mesh.advance(start, bad, gap, options) fails :not_finite(5)
+  expect mesh.advance(bad, end, gap, options) fails :not_finite(5)
+}
