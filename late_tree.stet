@@ -2,6 +2,7 @@
 // it, and a stop changes only the boxes above the vertex's own patches.
 
 import ./box_tree { BoxTree }
+import ./boxes { SweptBox }
 import ./hull { Point }
 import ./late_boxes { LateBox }
 import ./patches { Patch }
@@ -12,16 +13,20 @@ import ./shortlist { Swept, makes_sense }
 // What's known of a patch, or of all those under a node. `round` is the latest that changed any.
 pub data Extent { bounds: LateBox, round: Round, is_moving: Bool }
 
-// `places` has each patch's extent, in the tree's order, and `places_of` has the places of the
-// patches around each vertex.
+// Its parts are the nodes of `shape`, and then the patches in that tree's order, which are the
+// children of its leaves. `parts_of` has the parts that are the patches around each vertex.
 pub type LateTree {
   pub readonly patches: [Patch],
-  pub readonly shape: BoxTree,
-  pub readonly nodes: List<Extent>,
-  pub readonly places: List<Extent>,
+  pub readonly parts: List<Extent>,
+  shape: BoxTree,
   vertices: List<LateBox>,
-  places_of: List<List<Size>>,
+  parts_of: List<List<Size>>,
 }
+
+// The parts `first`, `first + stride` and so on.
+pub data Children { first: Size, stride: Size, count: Size }
+
+pub fn Children.at(self, k: Int) -> Size { @first + k * @stride }
 
 // The tree as it is before any stop. The first `face_count` patches are those with a face.
 pub fn LateTree.new(
@@ -35,25 +40,36 @@ pub fn LateTree.new(
 
   swept = Swept(patches, start, end, gap)
   shape = BoxTree(swept.patch_boxes, face_count)
-  var places = List<Extent>(), places_of = List.filled(start.size, List<Size>())
+  moves = shape.indexes.map(i => patches[i].corners.any(vertex => start[vertex] != end[vertex]))
+  var parts = shape.nodes.map(node => Extent(node.box, moves[node.from..node.to].has(true)))
+  var parts_of = List.filled(start.size, List<Size>())
   for place, index in shape.indexes {
-    corners = patches[index].corners
-    for vertex in corners { places_of[vertex].push(place) }
-    places.push(Extent {
-      bounds: LateBox { box: shape.boxes[place], since: 0 },
-      round: 0,
-      is_moving: corners.any(vertex => start[vertex] != end[vertex]),
-    })
+    for vertex in patches[index].corners { parts_of[vertex].push(parts.size) }
+    parts.push(Extent(shape.boxes[place], moves[place]))
   }
 
-  nodes = shape.nodes.map(node => Extent {
-    bounds: LateBox { box: node.box, since: 0 },
-    round: 0,
-    is_moving: places[node.from..node.to].any(place => place.is_moving),
-  })
-
   vertices = swept.vertex_boxes.map(box => LateBox { box, since: 0 })
-  LateTree { patches, shape, nodes, places, vertices, places_of }
+  LateTree { patches, parts, shape, vertices, parts_of }
+}
+
+// Part 0 is over all the patches with a face, and this one is over the loose vertices.
+pub fn LateTree.loose_root(self) -> Size? {
+  if @shape.loose_root < @shape.nodes.size { @shape.loose_root } else { none }
+}
+
+// Returns the patch's index, unless the part is a node.
+pub fn LateTree.patch_at(self, part: Size) -> Size? {
+  if part < @shape.nodes.size { none } else { @shape.indexes[part - @shape.nodes.size] }
+}
+
+pub fn LateTree.children(self, part: Size) -> Children {
+  node = @shape.nodes[part]
+  if node.is_leaf() {
+    return Children { first: @shape.nodes.size + node.from, stride: 1, count: node.to - node.from }
+  }
+
+  (left, right) = node.children(part)
+  Children { first: left, stride: right - left, count: 2 }
 }
 
 // Takes in that these vertices, which were moving, have just been stopped. From now on the tree
@@ -62,45 +78,50 @@ pub fn LateTree.refit(edit self, stopped: [Int], at: Tick, paths: Paths) {
   var changed = List<Size>()
   for vertex in stopped {
     @vertices[vertex] = @vertices[vertex].stopped_at(at)
-    changed.extend(@places_of[vertex])
+    changed.extend(@parts_of[vertex])
   }
 
   changed.sort()
   changed.dedup()
-  for place in changed {
-    corners = @patches[@shape.indexes[place]].corners
-    [a, b, c] = corners
+  var solid_count = 0
+  for part in changed {
+    patch = @patches[@patch_at(part) else panic("it's a patch")]
+    [a, b, c] = patch.corners
     box = @vertices[a].from(at).join(@vertices[b].from(at)).join(@vertices[c].from(at))
-    @places[place] = Extent {
+    @parts[part] = Extent {
       bounds: LateBox { box, since: at },
-      round: paths.round_of(corners),
-      is_moving: corners.any(vertex => paths.is_moving(vertex)),
+      round: paths.round_of(patch.corners),
+      is_moving: patch.corners.any(vertex => paths.is_moving(vertex)),
     }
+
+    solid_count += Int(patch.has_face)
   }
 
-  solid_count = changed.partition_point(place => @patches[@shape.indexes[place]].has_face)
   @refit_under(0, changed[..solid_count], at)
   @refit_under(@shape.loose_root, changed[solid_count..], at)
 }
 
-// `changed` has the places under this node that have changed, in order.
+// `changed` has the parts that are this node's changed patches, in order.
 fn LateTree.refit_under(edit self, index: Size, changed: [Size], at: Tick) {
   decreases @shape.nodes.size - index
 
   if changed.is_empty() { return }
   node = @shape.nodes[index]
-  if node.is_leaf() {
-    var extent = @places[node.from]
-    for place in node.from..node.to { extent = extent.join(@places[place], at) }
-    @nodes[index] = extent
-    return
+  if not node.is_leaf() {
+    (left, right) = node.children(index)
+    count = changed.partition_point(part => part < @shape.nodes.size + @shape.nodes[right].from)
+    @refit_under(left, changed[..count], at)
+    @refit_under(right, changed[count..], at)
   }
 
-  (left, right) = node.children(index)
-  count = changed.partition_point(place => place < @shape.nodes[right].from)
-  @refit_under(left, changed[..count], at)
-  @refit_under(right, changed[count..], at)
-  @nodes[index] = @nodes[left].join(@nodes[right], at)
+  children = @children(index)
+  var extent = @parts[children.first]
+  for k in 1..children.count { extent = extent.join(@parts[children.at(k)], at) }
+  @parts[index] = extent
+}
+
+fn Extent.new(box: SweptBox, is_moving: Bool) -> Extent {
+  Extent { bounds: LateBox { box, since: 0 }, round: 0, is_moving }
 }
 
 fn Extent.join(self, other: Extent, at: Tick) -> Extent {

@@ -20,7 +20,7 @@ test "after any stops, each node knows just what's under it, and holds that" (se
     tree.refit(stopped, at, paths)
     for index, node in tree.shape.nodes {
       vertices = tree.shape.indexes[node.from..node.to].flat_map(i => copy patches[i].corners[..])
-      extent = tree.nodes[index]
+      extent = tree.parts[index]
       expect extent.round == paths.round_of(vertices)
       expect extent.is_moving == vertices.any(vertex => paths.is_moving(vertex))
 

@@ -65,8 +65,6 @@ test "a triangle that's stopped is only paired with what follows it as that arri
   var paths = Paths(start, end), lookout = lookout_for(scene, patches, 1)
   lookout.note([0, 1, 2].filter(vertex => paths.stop(vertex, 0, 1)), 0, 1, paths)
 
-  // Ten have arrived, and a leaf of the tree holds up to four.
-  count = lookout.look_until(10 * (ticks_per_step / 2048), paths).size
-  expect 10 <= count < 14
-  expect count + lookout.look_until(ticks_per_step, paths).size == 1000
+  expect lookout.look_until(10 * (ticks_per_step / 2048), paths).size == 10
+  expect lookout.look_until(ticks_per_step, paths).size == 990
 }
