@@ -47,7 +47,7 @@ pub data Options {
   // How far short of a contact the fraction may be, as a share of the step.
   tolerance: F64 = 1e-6,
   // The most work to do, in tests of two boxes or of one pair. If it's none, the mesh's
-  // `default_budget` is used.
+  // `default_budget` is used, or for an advance its `default_advance_budget`.
   budget: Size? = none,
 }
 
@@ -143,6 +143,9 @@ pub fn Mesh.new(triangles: [Triangle], vertex_count: Size) -> Mesh fails Problem
 
 // Several times what it takes for every part of a mesh to land on another at the same instant.
 pub fn Mesh.default_budget(self) -> Size { 1_000_000 + 1000 * @patches.size }
+
+// An advance takes a pair up again each time that one of its vertices stops.
+pub fn Mesh.default_advance_budget(self) -> Size { 4 * @default_budget() }
 
 // Finds how far the vertices can go from `start` toward `end` with no features coming within `gap`.
 pub fn Mesh.safe_step(
@@ -298,7 +301,7 @@ pub fn Mesh.advance(
   @check_step(start, end, gap, options)
 
   // Until the first contact, it's a step.
-  units = options.budget else @default_budget()
+  units = options.budget else @default_advance_budget()
   resolution = resolution_for(options.tolerance)
   var budget = Budget(units)
   listed = Shortlist(@patches, @triangle_count, start, end, gap, edit budget, @triangles)

@@ -152,6 +152,7 @@ test "the default budget is a million, and a thousand for each triangle or unuse
   expect Mesh([[0, 1, 2], [2, 1, 3]], 7).default_budget() == 1_005_000
 }
 
+expect Mesh([[0, 1, 2], [2, 1, 3]], 7).default_advance_budget() == 4_020_000
 expect Options {}.tolerance == 1e-6
 
 test "a budget that runs out while shortlisting blames no pair" {

@@ -1,7 +1,7 @@
 // Runs large meshes whose answers are known, and prints how long each took. An argument sets the
 // number of squares along a sheet's side.
 
-import meshsweep { CheckOutcome, Mesh, Outcome, Point, Step, Triangle }
+import meshsweep { Advance, CheckOutcome, Mesh, Options, Outcome, Point, Step, Triangle }
 import random
 import vectors { vec3 }
 
@@ -87,6 +87,138 @@ fn unit_sheets(side: Int, height: fn(F64) -> F64) -> Scene {
   scene
 }
 
+fn dome_height(x: F64, y: F64) -> F64 { 0.3 - 0.1 * ((x - 0.5).powi(2) + (y - 0.5).powi(2)) }
+
+// A cloth falls on a dome that lies still. Both are the unit square.
+fn draping(side: Int) -> Scene {
+  var scene = Scene {}
+  scene.add_sheet(side, (column, row) => {
+    (x, y) = (column / F64(side), row / F64(side))
+    (vec3(x, y, dome_height(x, y)), vec3(x, y, dome_height(x, y)))
+  })
+
+  scene.add_sheet(side, (column, row) => {
+    (x, y) = ((column + 0.3) / F64(side), (row + 0.7) / F64(side))
+    (vec3(x, y, 0.32), vec3(x, y, 0.2))
+  })
+
+  scene
+}
+
+// Triangles that fall together onto the first, so each only meets another because that has stopped.
+fn stacking(count: Int) -> Scene {
+  var rng = random.new(1), scene = Scene {}
+  for layer in 0..count {
+    corner = vec3(rng.float(), rng.float(), F64(layer))
+    drop = vec3(0.0, 0.0, if layer == 0 { 0.0 } else { F64(count) })
+    for point in [corner, corner + vec3(9.0, 0.0, 0.0), corner + vec3(0.0, 9.0, 0.0)] {
+      scene.start.push(point)
+      scene.end.push(point - drop)
+    }
+
+    scene.triangles.push([3 * layer, 3 * layer + 1, 3 * layer + 2])
+  }
+
+  scene
+}
+
+// Loose vertices land on a sheet, each at its own time.
+fn raining(side: Int) -> Scene {
+  var rng = random.new(1), scene = Scene {}
+  scene.add_sheet(side, (x, y) => (vec3(x, y, 0.0), vec3(x, y, 0.0)))
+  for _ in 0..side * side {
+    point = vec3(rng.float() * F64(side), rng.float() * F64(side), 0.0)
+    (fall, time) = (vec3(2.0, 1.0, -F64(side)), 0.01 + 0.98 * rng.float())
+    scene.start.push(point - fall * time)
+    scene.end.push(point + fall * (1.0 - time))
+  }
+
+  scene
+}
+
+// Two sheets a little apart, which turn together. Most of their pairs take several slices to clear.
+fn turning(side: Int) -> Scene {
+  var scene = Scene {}
+  for layer in [0.0, 1.0] {
+    scene.add_sheet(side, (x, y) => {
+      from = vec3(x + 0.3 * layer, y + 0.6 * layer, 1.2 * gap * layer)
+      (from, vec3(from.x, 0.8 * from.y - 0.6 * from.z, 0.6 * from.y + 0.8 * from.z))
+    })
+  }
+
+  scene
+}
+
+// Advances the scene, and times that beside a step. What was clean has to stay so.
+fn advance(
+  name: Str,
+  scene: Scene,
+  distance: F64,
+  outcome: Outcome,
+  options: Options = Options {},
+) -> Advance {
+  mesh = Mesh(scene.triangles, scene.start.size)
+  began = Clock.monotonic()
+  moved = mesh.advance(scene.start, scene.end, distance, options)
+  advanced = Clock.monotonic()
+  step = mesh.safe_step(scene.start, scene.end, distance, options)
+  Console.print(
+    "{name}: {scene.triangles.size} triangles, {moved.outcome}, {moved.contacts.size} contacts, {moved.work} work, {(advanced - began).ms()} ms (a step: {step.work} work, {(Clock.monotonic() - advanced).ms()} ms)"
+  )
+  if moved.outcome != outcome { panic("expected {outcome}") }
+  if outcome == :clear and moved.work != step.work { panic("it takes a step's work") }
+  if outcome == :contact and mesh.check_crossings(moved.positions).outcome != :clean {
+    panic("a clean mesh stays clean")
+  }
+
+  moved
+}
+
+// Four times the mesh has four times the contacts, so their product would be sixteen times the
+// work.
+fn check_growth(
+  name: Str,
+  small: Scene,
+  large: Scene,
+  distance: F64,
+  options: Options = Options {},
+) {
+  less = advance(name, small, distance, :contact, options)
+  if advance(name, large, distance, :contact, options).work > 6 * less.work {
+    panic("the work grows with the mesh and the contacts")
+  }
+}
+
+fn check_advances(side: Int) {
+  _ = advance("advance flying", flying(side), gap, :clear)
+  _ = advance("advance turning", turning(side), gap, :clear)
+
+  tangled = advance("advance tangled", tangle(20 * side), gap, :out_of_budget)
+  if tangled.work != 4 * (1_000_000 + 1000 * 20 * side) { panic("it uses just the default budget") }
+
+  landed = advance("advance landing", over_floor(side, 0.0, (_, _) => (1.0, -2.0)), gap, :contact)
+  if landed.contacts.count(contact => contact.pair is :vertex_face(_)) < 2 * side * side {
+    panic("each vertex that's over or under the other sheet meets a face")
+  }
+
+  draped = advance("draping", draping(100), 0.001, :contact)
+  for point in draped.positions {
+    if (point.z - dome_height(point.x, point.y)).abs() > 0.003 { panic("the cloth is on the dome") }
+  }
+
+  // One still vertex catches two sheets that travel far, and stretches a few of their triangles.
+  var snagged = flying(side)
+  snagged.start.push(vec3(0.5 * F64(side), 0.5 * F64(side), 20.0))
+  snagged.end.push(vec3(0.5 * F64(side), 0.5 * F64(side), 20.0))
+  _ = advance("snagged", snagged, gap, :contact)
+
+  check_growth("draping", draping(side / 2), draping(side), 0.1 / F64(side))
+  check_growth("raining", raining(side / 2), raining(side), gap)
+  (low, high) = (stacking(25 * side), stacking(100 * side))
+  check_growth("stacking", low, high, gap)
+  check_growth("stacking with no gap", low, high, 0.0, Options { tolerance: 0.0 })
+}
+
 // Looks for crossings at the scene's start, and times that beside a step in which nothing moves.
 fn count_crossings(name: Str, scene: Scene, outcome: CheckOutcome) -> Int {
   mesh = Mesh(scene.triangles, scene.start.size)
@@ -154,4 +286,6 @@ fn main() {
   if count_crossings("crossed sheets", slanted, :crossed) != 2 * 4 * side {
     panic("each edge that spans the line crosses the faces of its twin")
   }
+
+  check_advances(side)
 }
