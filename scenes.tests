@@ -39,6 +39,26 @@ fn grid_point(edit rng: Rng, reach: Int) -> Vec3<F64> {
   )
 }
 
+// Small triangles and loose vertices that mostly move together, onto a few that lie still. So most
+// of their contacts only happen because something else has stopped.
+pub fn falling_scene(edit rng: Rng, vertex_count: Int, triangle_count: Int) -> Scene {
+  (fall, jitter) = (awkward.point(edit rng) * 4.0, [0.0, 0.1, 1.0][rng.below(3)])
+  var start = List<Vec3<F64>>(), end = List<Vec3<F64>>(), center = Vec3<F64>.zero()
+  for vertex in 0..vertex_count {
+    if vertex % 3 == 0 { center = fall * -(0.7 * rng.float()) }
+    point = awkward.point(edit rng) + if vertex < 3 { Vec3.zero() } else { center }
+    start.push(point)
+    end.push(if vertex < 3 { point } else { point + fall + awkward.point(edit rng) * jitter })
+  }
+
+  triangles: List<Triangle> = List.filled_by(triangle_count, face => {
+    first = if 3 * face + 2 < vertex_count { 3 * face } else { rng.below(vertex_count - 2) }
+    [first, first + 1, first + 2]
+  })
+
+  Scene { triangles, start, end, gap: [0.001, 0.01, 0.03][rng.below(3)] }
+}
+
 // A thin stack of triangles that lie still. None touch, and their sides don't line up.
 pub fn loose_stack(count: Int) -> Scene {
   var rng = random.new(1), points = List<Vec3<F64>>()
@@ -73,4 +93,14 @@ pub fn Scene.all_pairs(self) -> List<Pair> {
   }
 
   found
+}
+
+// The pair with nothing else around it. Its vertices are renumbered from 0.
+pub fn Scene.alone(self, pair: Pair) -> Scene {
+  Scene {
+    triangles: if pair is :vertex_face(_) { [[1, 2, 3]] } else { [[0, 1, 1], [2, 3, 3]] },
+    start: pair.vertices().map(vertex => @start[vertex]),
+    end: pair.vertices().map(vertex => @end[vertex]),
+    gap: @gap,
+  }
 }

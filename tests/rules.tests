@@ -157,16 +157,6 @@ test "a random mesh is safe up to the fraction, and has a contact right after it
   expect step.too_close == finest.too_close
 }
 
-// The pair with nothing else around it. Its vertices are renumbered from 0.
-fn alone(scene: Scene, pair: Pair) -> Scene {
-  Scene {
-    triangles: if pair is :vertex_face(_) { [[1, 2, 3]] } else { [[0, 1, 1], [2, 3, 3]] },
-    start: pair.vertices().map(vertex => scene.start[vertex]),
-    end: pair.vertices().map(vertex => scene.end[vertex]),
-    gap: scene.gap,
-  }
-}
-
 test "with a coarse tolerance, each blamed pair still has a contact within it" (seed: u64) {
   var rng = random.new(seed)
   scene = random_scene(edit rng, rng.between(4, 9), rng.between(1, 6))
@@ -175,7 +165,7 @@ test "with a coarse tolerance, each blamed pair still has a contact within it" (
   for pair in step.limits {
     // Two edges alone still have their ends checked against each other, so this may be early, but
     // only when the edges themselves are that close.
-    time = step_of(alone(scene, pair), Options { tolerance: 0.0 }).fraction
+    time = step_of(scene.alone(pair), Options { tolerance: 0.0 }).fraction
     floor = min(scene.gap, distance_at(scene, pair, 0.0).root())
     expect time <= step.fraction + tolerance
     expect not distance_at(scene, pair, time).is_more_than(scene.gap + rounding(scene))

@@ -1,0 +1,211 @@
+// Tries an advance's promises on generated meshes. It's judged by exact arithmetic, and by steps of
+// one pair at a time, which are proved safe.
+
+import meshsweep { Advance, Contact, Mesh, Options, Pair, Point, Step }
+import random { Rng }
+import ../exact
+import ../scenes { Scene, falling_scene, random_scene }
+
+fn advance_of(scene: Scene, options: Options = Options {}) -> Advance {
+  Mesh(scene.triangles, scene.start.size).advance(scene.start, scene.end, scene.gap, options)
+}
+
+fn step_of(scene: Scene, options: Options = Options {}) -> Step {
+  Mesh(scene.triangles, scene.start.size).safe_step(scene.start, scene.end, scene.gap, options)
+}
+
+fn any_scene(edit rng: Rng) -> Scene {
+  (vertex_count, triangle_count) = (rng.between(4, 10), rng.between(1, 4))
+  if rng.chance(0.5) {
+    random_scene(edit rng, vertex_count, triangle_count)
+  } else {
+    falling_scene(edit rng, vertex_count, triangle_count)
+  }
+}
+
+// The rounding that README.md allows for.
+fn rounding(scene: Scene, pair: Pair) -> F64 {
+  alone = scene.alone(pair)
+  1e-13 * ((alone.start + alone.end).map(point => point.max_abs_component()).max() else 0.0)
+}
+
+fn distance_in(points: [Point], pair: Pair) -> exact.Squared {
+  exact.distance(pair, points, points, 0.0)
+}
+
+// Where each vertex is at a time, if it moves until its fraction and then stays.
+fn positions_at(scene: Scene, fractions: [F64], time: F64) -> List<Point> {
+  List.filled_by(fractions.size, i => scene.start[i].mix(scene.end[i], min(time, fractions[i])))
+}
+
+// Rule 10. A pair's vertices move steadily from one of their stops to the next, so a step covers
+// every instant between. It errs early, and so is given a little less than the least distance.
+fn expect_safe(scene: Scene, advance: Advance) {
+  for pair in scene.all_pairs() {
+    var times = pair.vertices().map(vertex => advance.fractions[vertex]) + [0.0]
+    times.sort_by(time => time)
+    times.dedup()
+    if times == [0.0] { continue }
+
+    least = if advance.too_close.has(pair) {
+      max(distance_in(scene.start, pair).root() - rounding(scene, pair), 0.0)
+    } else {
+      scene.gap
+    }
+
+    expect distance_in(advance.positions, pair).is_more_than(least)
+    for k in 1..times.size {
+      leg = Scene {
+        ..scene,
+        start: positions_at(scene, advance.fractions, times[k - 1]),
+        end: positions_at(scene, advance.fractions, times[k]),
+        gap: max(least - rounding(scene, pair), 0.0),
+      }
+
+      expect distance_in(leg.end, pair).is_more_than(least)
+      step = step_of(leg.alone(pair), Options { tolerance: 0.0 })
+      if leg.gap > 0.0 {
+        expect step.outcome == :clear and step.too_close.is_empty()
+      } else {
+        // It may end within rounding of touching, as one that's stopped with no gap does.
+        expect step.outcome == :clear
+          or step.fraction > 1.0 - 1e-6
+          or times[k] - times[k - 1] < 1e-6
+      }
+    }
+  }
+}
+
+// Whether the pair would have met within the tolerance. Of its vertices that stopped at that very
+// time, some may have been stopped first, by another contact.
+fn would_have_met(scene: Scene, advance: Advance, contact: Contact, tolerance: F64) -> Bool {
+  Contact { pair, time, .. } = contact
+  floor = min(scene.gap, distance_in(scene.start, pair).root()) + rounding(scene, pair)
+  if not distance_in(advance.positions, pair).is_more_than(floor) { return true }
+
+  for stayed in 0..15 {
+    var fractions = advance.fractions
+    for k, vertex in pair.vertices() {
+      if fractions[vertex] == time and (stayed >> k) % 2 == 0 { fractions[vertex] = 1.0 }
+    }
+
+    end = positions_at(scene, fractions, min(time + tolerance, 1.0))
+    leg = Scene { ..scene, start: advance.positions, end, gap: floor }
+    if step_of(leg.alone(pair)).outcome == :contact { return true }
+  }
+
+  false
+}
+
+// Rule 11, and what the answer says of itself.
+fn expect_explained(scene: Scene, advance: Advance, tolerance: F64) {
+  expect (advance.outcome == :clear) == advance.contacts.is_empty()
+  for vertex, fraction in advance.fractions {
+    first = advance.contacts.first_where(contact => contact.pair.vertices().has(vertex))
+    expect fraction == (first?.time else 1.0)
+    (start, end) = (scene.start[vertex], scene.end[vertex])
+    expect advance.positions[vertex] == if fraction == 1.0 { end } else { start.mix(end, fraction) }
+  }
+
+  pairs = scene.all_pairs()
+  for contact in advance.contacts {
+    expect pairs.has(contact.pair) and would_have_met(scene, advance, contact, tolerance)
+    expect (contact.distance - distance_in(advance.positions, contact.pair).root()).abs()
+      <= rounding(scene, contact.pair)
+
+    began = distance_in(scene.start, contact.pair)
+    if began.is_more_than(rounding(scene, contact.pair)) { expect contact.normal is not none }
+    if not began.is_more_than(0.0) { expect contact.normal is none and contact.time == 0.0 }
+  }
+
+  expect Set.of(advance.contacts.map(contact => contact.pair.text())).size == advance.contacts.size
+  for k in 1..advance.contacts.size {
+    expect place_of(advance.contacts[k - 1]) < place_of(advance.contacts[k])
+  }
+}
+
+fn place_of(contact: Contact) -> (F64, Int, List<Int>) {
+  match contact.pair {
+    :vertex_face(pair) => (contact.time, 0, [pair.vertex, pair.face])
+    :edge_edge(_) => (contact.time, 1, copy contact.pair.vertices()[..])
+  }
+}
+
+test "a random mesh is safe at every instant, and no vertex stops for nothing" (seed: u64) {
+  var rng = random.new(seed)
+  scene = any_scene(edit rng)
+  tolerance = [1e-6, 1e-6, 0.0, 1e-12, 0.01, 0.25, 1.0][rng.below(7)]
+  advance = advance_of(scene, Options { tolerance })
+  expect advance.outcome != :out_of_budget
+  expect_safe(scene, advance)
+  expect_explained(scene, advance, tolerance)
+}
+
+test "it begins as a step does" (seed: u64) {
+  var rng = random.new(seed)
+  scene = any_scene(edit rng)
+  (step, advance) = (step_of(scene), advance_of(scene))
+  expect advance.outcome == step.outcome and advance.too_close == step.too_close
+  expect step.fraction <= (advance.contacts.first()?.time else 1.0) <= step.fraction + 1e-6
+  expect step.limits.all(pair => advance.contacts.any(contact => contact.pair == pair))
+  if step.outcome == :clear { expect advance.work == step.work }
+}
+
+test "a short budget is kept to, and gives the full answer up to one safe time" (seed: u64) {
+  var rng = random.new(seed)
+  scene = any_scene(edit rng)
+  full = advance_of(scene)
+  if full.work == 0 { return }
+
+  // A vertex that's far from every face shows when the budget ran out.
+  far = [Point { x: 0.0, y: 0.0, z: 50.0 }]
+  watched = Scene { ..scene, start: scene.start + far, end: scene.end + far }
+  whole = advance_of(watched)
+  budget = rng.below(whole.work)
+  short = advance_of(watched, Options { budget })
+  time = short.fractions[scene.start.size]
+  expect short.outcome == :out_of_budget and short.work <= budget and time < 1.0
+  expect short.fractions == whole.fractions.map(fraction => min(fraction, time))
+  expect short.contacts.filter(contact => contact.time < time)
+    == whole.contacts.filter(contact => contact.time < time)
+  expect short.contacts.all(contact => whole.contacts.has(contact))
+  expect time == 0.0 or short.too_close == whole.too_close
+  expect advance_of(watched, Options { budget: whole.work }) == whole
+  expect_safe(watched, short)
+}
+
+test "a mesh that's clean stays clean, however often it's pushed on" (seed: u64) {
+  var rng = random.new(seed)
+  for _ in 0..5 {
+    var scene = any_scene(edit rng)
+    if rng.chance(0.5) { scene.gap = 0.0 }
+
+    // NOTES.md gives the limit on a triangle that names one vertex three times.
+    scene.triangles.retain(corners => corners != [corners[0]; 3])
+    mesh = Mesh(scene.triangles, scene.start.size)
+    if mesh.check_crossings(scene.start).outcome != :clean { continue }
+
+    for tolerance in [1e-6, 0.0, 0.0] {
+      scene.start = advance_of(scene, Options { tolerance }).positions
+      expect mesh.check_crossings(scene.start).outcome == :clean
+    }
+  }
+}
+
+test "the answer doesn't depend on the units" (seed: u64) {
+  var rng = random.new(seed)
+  scene = falling_scene(edit rng, rng.between(4, 12), rng.between(1, 4))
+  (_, bits) = ((scene.start + scene.end).map(p => p.max_abs_component()).max() else 0.0).frexp()
+  power = [-900, -200, 200, 1022 - bits][rng.below(4)]
+  scaled = Scene {
+    triangles: scene.triangles,
+    start: scene.start.map(point => point.map(x => x.ldexp(power))),
+    end: scene.end.map(point => point.map(x => x.ldexp(power))),
+    gap: scene.gap.ldexp(power),
+  }
+
+  (plain, sized) = (advance_of(scene), advance_of(scaled))
+  expect sized.fractions == plain.fractions
+  expect sized.positions == plain.positions.map(point => point.map(x => x.ldexp(power)))
+  expect sized.contacts.map(contact => contact.pair) == plain.contacts.map(contact => contact.pair)
+}
