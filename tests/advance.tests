@@ -152,3 +152,77 @@ test "it refuses what a step refuses, whatever the budget" {
   expect mesh.advance(start, bad, gap, options) fails :not_finite(5)
   expect mesh.advance(bad, end, gap, options) fails :not_finite(5)
 }
+
+test "a vertex that lands on two faces at one instant has a contact with each" {
+  // The faces' sizes give them different allowances for rounding, so they seem to be met at
+  // different times. The second instant is just past the end of a slice, and those straddle it.
+  (instant, reach) = each((0.5, 1.0), (0.5 + 5e-9, 1e6), (0.3, 1e6))
+  square = [vec3(0.0, 0.0, 0.0), vec3(1.0, 0.0, 0.0), vec3(1.0, 1.0, 0.0), vec3(0.0, reach, 0.0)]
+  falling: List<Point> = [vec3(0.5, 0.5, gap + 2.0 * instant)]
+  advance =
+    Mesh([[0, 1, 2], [0, 2, 3]], 5).advance(square[..] + falling, square[..] + fallen(falling), gap)
+  expect names(advance) == ["vertex 4 and face 0", "vertex 4 and face 1"]
+  expect are_on_time(times(advance), [instant, instant]) and times(advance)[0] == times(advance)[1]
+}
+
+test "a meeting that a stop prevents isn't a contact, though it was only a little later" {
+  start = floor + floor.map(point => point - up * 4e-6) + [up]
+  advance = Mesh([[0, 1, 2], [3, 4, 5]], 7).advance(start, start[..6] + [-up], 1e-7)
+  expect names(advance) == ["vertex 6 and face 0"] and advance.fractions[3..6] == [1.0; 3]
+}
+
+test "a triangle that's stretching can be met" {
+  // Vertex 3 lands at 0.2, and its face's other corners go on up, until it has swung onto vertex 6.
+  start: List<Point> = [up * 0.5, vec3(8.0, -1.0, 5.0), vec3(8.0, 1.0, 5.0), vec3(4.0, 0.0, 4.0)]
+  end: List<Point> = [up * -1.5, start[1] + up * 3.0, start[2] + up * 3.0, start[3]]
+  expect Mesh([[0, 1, 2]], 4).safe_step(start, end, gap).outcome == :clear
+
+  advance = over_floor([[3, 4, 5]], start, end)
+  expect names(advance) == ["vertex 3 and face 0", "vertex 6 and face 1"]
+  expect are_near([advance.contacts[1].distance], [0.1]) and advance.fractions[3] <= 0.2
+}
+
+test "a pair that began too close may come back to that distance after a stop, and no nearer" {
+  // Face 1 falls away from vertex 6 until it lands at 0.2, when they're 0.25 apart.
+  face: List<Point> = [vec3(-0.2, -0.2, 0.5), vec3(0.2, -0.2, 0.5), vec3(0.0, 0.2, 0.5)]
+  advance = over_floor([[3, 4, 5]], face + [up * 0.55], fallen(face) + [up * -0.45])
+  expect advance.too_close.map(pair => pair.text()) == ["vertex 6 and face 1"]
+  expect are_on_time([advance.fractions[6]], [0.4]) and is_lifted(advance.contacts[3], 0.05)
+}
+
+test "stop after stop doesn't wear down a pair that began too close" {
+  // Each layer is too close to the one below it, and all fall together.
+  var start = List<Point>(), faces = List<Triangle>()
+  for layer in 0..40 {
+    start.extend(
+      floor.map(point => point * (0.5 - 0.01 * F64(layer)) + up * (1.0 + 0.06 * F64(layer)))
+    )
+    faces.push([3 * layer + 3, 3 * layer + 4, 3 * layer + 5])
+  }
+
+  advance = over_floor(faces, start, fallen(start), Options { tolerance: each(0.0, 1e-6) })
+  expect are_near(advance.fractions, List.filled(123, 0.45))
+  for vertex in 3..120 {
+    apart = advance.positions[vertex + 3].z - advance.positions[vertex].z
+    expect apart >= start[vertex].z - start[vertex - 3].z - 1e-13 * 3.34
+  }
+}
+
+test "a pair that isn't reported as too close stays outside the gap, even within rounding of it" {
+  // Face 1's far corner gives its pair with vertex 6 a wide allowance, but their boxes begin apart.
+  face: List<Point> = [vec3(-0.2, -0.2, 0.5), vec3(0.2, -0.2, 0.5), vec3(0.0, 1e6, -1.0)]
+  start = face + [vec3(0.0, -0.2, 0.6 + 1e-9)]
+  mesh = Mesh([[0, 1, 2], [3, 4, 5]], 8)
+  still = floor.map(point => point - up * 50.0) + [vec3(0.2, -0.2, 0.0)]
+  points = still[..3] + start + still[3..]
+  advance =
+    mesh.advance(points, still[..3] + fallen(start) + still[3..], gap, Options { tolerance: 0.0 })
+  expect advance.too_close.is_empty() and advance.fractions[6] < 1.0
+  expect advance.positions[6].z - advance.positions[3].z > gap
+}
+
+test "an advance doesn't stop a triangle's corner landing on its far edge, even if it's a face too" {
+  (mesh, flattened) = (Mesh([[0, 1, 2], [2, 2, 2]], 3), floor[..2] + [vec3(0.0, -1.0, 0.0)])
+  advance = mesh.advance(floor, flattened, gap)
+  expect advance.outcome == :clear and mesh.check_crossings(advance.positions).outcome == :crossed
+}
