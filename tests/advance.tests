@@ -226,3 +226,24 @@ test "an advance doesn't stop a triangle's corner landing on its far edge, even 
   advance = mesh.advance(floor, flattened, gap)
   expect advance.outcome == :clear and mesh.check_crossings(advance.positions).outcome == :crossed
 }
+
+test "if the budget runs out while looking for a tie, the first of the two is still stopped" {
+  start: List<Point> = [up * (1.1 - 2e-7), vec3(0.1, 0.0, 1.1 + 2e-7)]
+  for budget in 0..over_floor([], start, fallen(start)).work {
+    advance = over_floor([], start, fallen(start), Options { budget })
+    expect advance.positions[3].z > 0.1 and advance.positions[4].z > 0.1
+  }
+}
+
+test "faces of like size are met together with no tolerance, though they round differently" {
+  (slope, tilt) = (F64(each(1..8)) / 16.0, F64(each(1..8)) / 16.0)
+  square = [(0.0, 0.0), (1.0, 0.0), (1.0, 1.0), (0.0, 1.0)].map(
+    ((x, y)) => vec3(x, y, slope * x + tilt * y)
+  )
+  advance = Mesh([[1, 2, 0], [3, 0, 2]], 5)
+    .advance(square + [vec3(0.375, 0.375, 3.0)], square + [vec3(0.375, 0.375, -4.0)], 0.0, Options {
+      tolerance: 0.0,
+    })
+
+  expect names(advance) == ["vertex 4 and face 0", "vertex 4 and face 1"]
+}
