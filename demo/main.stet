@@ -1,5 +1,5 @@
-// Drops a small cloth onto a tent. Whatever lands is pinned where it is, and the rest keeps
-// falling.
+// Drops a small cloth onto a tent, in one advance. Whatever lands stays where it is, and the rest
+// keeps falling. Then a bead is dropped on the bare tent, and slides off it.
 
 import meshsweep { Mesh, Point, Triangle }
 import vectors { vec3 }
@@ -7,7 +7,7 @@ import vectors { vec3 }
 const gap = 0.01
 const squares = 3
 
-// The tent is vertices 0 to 3, and the cloth is all the others.
+// The tent is vertices 0 to 3, and whatever falls on it is all the others.
 const tent: List<Point> = [
   vec3(-1.0, -0.8, 0.0),
   vec3(1.2, -0.7, 0.0),
@@ -15,8 +15,15 @@ const tent: List<Point> = [
   vec3(0.1, 0.2, 1.0),
 ]
 
+const walls: List<Triangle> = [[0, 1, 3], [1, 2, 3], [2, 0, 3]]
+
 fn main() {
-  var positions = tent, triangles: List<Triangle> = [[0, 1, 3], [1, 2, 3], [2, 0, 3]]
+  drape_cloth()
+  slide_bead()
+}
+
+fn drape_cloth() {
+  var positions = tent, triangles = walls
   for row in 0..=squares {
     for column in 0..=squares {
       vertex = positions.size
@@ -28,32 +35,32 @@ fn main() {
     }
   }
 
-  mesh = Mesh(triangles, positions.size)
-  var is_pinned = List.filled_by(positions.size, vertex => vertex < tent.size)
-  for _ in 0..20 {
-    targets = List.filled_by(positions.size, vertex => {
-      point = positions[vertex]
-      if is_pinned[vertex] { point } else { vec3(point.x, point.y, -1.0) }
-    })
+  targets = tent + positions[tent.size..].map(point => vec3(point.x, point.y, -1.0))
+  advance = Mesh(triangles, positions.size).advance(positions, targets, gap)
+  for pair in advance.too_close { Console.print("too close: {pair}") }
+  for contact in advance.contacts {
+    Console.print("{(100.0 * contact.time).to_fixed(1)}% of the way, {contact.pair} met")
+  }
 
-    step = mesh.safe_step(positions, targets, gap)
-    for vertex, target in targets {
-      positions[vertex] = positions[vertex].mix(target, step.fraction)
-    }
+  if advance.outcome == :out_of_budget { Console.print("ran out of budget") }
+  Console.print("{advance.fractions.count(fraction => fraction == 1.0)} vertices fell all the way")
+}
 
-    for pair in step.too_close { Console.print("too close: {pair}") }
+fn slide_bead() {
+  mesh = Mesh(walls, tent.size + 1)
+  var bead = vec3(0.1, -0.1, 2.0), remaining = vec3(0.0, 0.0, -4.0)
+  for _ in 0..4 {
+    target = bead + remaining
+    advance = mesh.advance(tent[..] + [bead], tent[..] + [target], gap)
+    bead = advance.positions[tent.size]
+    Console.print("the bead got to height {bead.z.to_fixed(3)}")
+    if advance.outcome != :contact { return }
 
-    moved = "moved {(100.0 * step.fraction).to_fixed(1)}% of the way"
-    match step.outcome {
-      :clear => {
-        Console.print("{moved}, and came to rest")
-        return
-      }
-      :out_of_budget => Console.print("{moved}, and ran out of budget")
-      :contact => for pair in step.limits {
-        Console.print("{moved}, until {pair} met")
-        for vertex in pair.vertices() { is_pinned[vertex] = true }
-      }
+    // To slide, take the part that runs into each contact out of the motion that's left.
+    remaining = target - bead
+    for contact in advance.contacts {
+      normal = contact.normal else return
+      remaining = remaining - normal * min(remaining.dot(normal), 0.0)
     }
   }
 }

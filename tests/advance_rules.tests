@@ -3,6 +3,7 @@
 
 import meshsweep { Advance, Contact, Mesh, Options, Pair, Point, Step }
 import random { Rng }
+import ../awkward
 import ../exact
 import ../scenes { Scene, falling_scene, random_scene }
 
@@ -208,4 +209,29 @@ test "the answer doesn't depend on the units" (seed: u64) {
   expect sized.fractions == plain.fractions
   expect sized.positions == plain.positions.map(point => point.map(x => x.ldexp(power)))
   expect sized.contacts.map(contact => contact.pair) == plain.contacts.map(contact => contact.pair)
+}
+
+test "with the normal's part taken out of what's left, a feature slides along its contact" (
+  seed: u64,
+) {
+  var rng = random.new(seed)
+  (moving, gap) = (rng.between(1, 2), [1e-9, 1e-3][rng.below(2)])
+  mesh = Mesh(if moving == 1 { [[1, 2, 3]] } else { [[0, 1, 1], [2, 3, 3]] }, 4)
+  for _ in 0..20 {
+    start = List.filled_by(4, _ => awkward.point(edit rng))
+    way = (start[2].mix(start[3], rng.float()).mix(start[moving], 0.1) - start[0]) * 2.0
+    end = List.filled_by(4, k => if k < moving { start[k] + way } else { start[k] })
+    landed = mesh.advance(start, end, gap)
+
+    // An edge that began too close can't slide its end into the gap, since that's another pair.
+    if moving == 2 and not landed.too_close.is_empty() { continue }
+
+    // If an edge's end meets the other edge too, the edges' own contact is listed after that.
+    normal = landed.contacts.last()?.normal else continue
+
+    left = end[0] - landed.positions[0]
+    along = left - normal * left.dot(normal)
+    slid = List.filled_by(4, k => landed.positions[k] + along * F64(Int(k < moving)))
+    expect mesh.advance(landed.positions, slid, gap).outcome == :clear
+  }
 }
