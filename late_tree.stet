@@ -110,6 +110,8 @@ fn LateTree.refit_under(edit self, index: Size, changed: [Size], at: Tick) {
   if not node.is_leaf() {
     (left, right) = node.children(index)
     count = changed.partition_point(part => part < @shape.nodes.size + @shape.nodes[right].from)
+
+    // allow(deep-input): each node has half of its parent's patches
     @refit_under(left, changed[..count], at)
     @refit_under(right, changed[count..], at)
   }

@@ -54,6 +54,9 @@ pub fn Lookout.next_due(self) -> Tick? { @alarms.peek()?.at }
 // Takes the look that's due next, and returns the pairs that may meet from then on, or none if the
 // budget ran out. As in a step's shortlist, each two parts that are compared cost a unit.
 pub fn Lookout.look(edit self, paths: Paths, edit budget: Budget) -> List<Pair>? {
+  claim tests_made() == old budget.left - budget.left
+  claim if result is none { budget.left == 0 }
+
   Alarm { at, parts } = @alarms.pop(is_sooner) else panic("a look is due")
   var found = List<Pair>(), pending = List<Look>(), pairs = List<Pair>()
   if @waiting.get(parts) is some((due, look)) and due == at { pending.push(look) }
@@ -73,6 +76,9 @@ pub fn Lookout.look(edit self, paths: Paths, edit budget: Budget) -> List<Pair>?
 
   found
 }
+
+// How many times two parts have been compared so far.
+pub spec fn tests_made() -> Int { Lookout.compare.calls.size }
 
 // Takes over the look that was waiting for the same parts, if there was one.
 fn Lookout.joined(edit self, look: Look) -> Look {

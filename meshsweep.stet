@@ -298,6 +298,25 @@ pub fn Mesh.advance(
   gap: F64,
   options: Options = Options {},
 ) -> Advance fails Problem {
+  claim succeeds
+    == (start.size == @vertex_count
+      and end.size == @vertex_count
+      and start.all(point => point.is_finite())
+      and end.all(point => point.is_finite())
+      and gap.is_finite()
+      and gap >= 0.0
+      and 0.0 <= options.tolerance <= 1.0)
+
+  // The work is the number of tests that were made, and it doesn't give up for nothing.
+  claim if succeeds { result.work == stops.tests_made() }
+  claim if succeeds {
+    result.work <= (options.budget else @default_advance_budget())
+  }
+
+  claim if succeeds and result.outcome == :out_of_budget {
+    (options.budget else @default_advance_budget()) - result.work <= result.work
+  }
+
   @check_step(start, end, gap, options)
 
   // Until the first contact, it's a step.
@@ -316,9 +335,9 @@ pub fn Mesh.advance(
   var ran_out_at: Tick? = if first.outcome == :out_of_budget { first.at } else { none }
   if first.outcome == :contact {
     tree = LateTree(@patches, @triangle_count, start, end, gap)
-    var stops = Stops(paths, tree, gap, too_close, resolution)
-    ran_out_at = stops.run(listed.suspects, first.at, edit budget)
-    (paths, met) = (stops.paths, stops.contacts)
+    var rest = Stops(paths, tree, gap, too_close, resolution)
+    ran_out_at = rest.run(listed.suspects, first.at, edit budget)
+    (paths, met) = (rest.paths, rest.contacts)
   }
 
   if ran_out_at is some(at) { paths.stop_the_rest(at) }

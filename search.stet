@@ -110,6 +110,24 @@ pub fn first_slice<T: Plain>(
   edit budget: Budget,
   judge: pure fn(T, Span) -> Verdict,
 ) -> Progress {
+  claim ask.calls.size == old budget.left - budget.left
+  claim if result == :out_of_budget { budget.left == 0 }
+  claim if result is :cleared(until) {
+    span.from < until <= span.to and every tick in span.from..until {
+      any slice: Span {
+        slice.from <= tick < slice.to and judge(suspect, slice) == :apart
+      }
+    }
+  }
+
+  claim if result == :contact {
+    any slice: Span {
+      span.from <= slice.from
+        and slice.to <= span.from + max(grain, 1)
+        and is_contact(judge(suspect, slice), slice)
+    }
+  }
+
   var slice = span
   while slice.to - slice.from > max(grain, 1) {
     if not budget.spend(1) { return :out_of_budget }

@@ -67,6 +67,8 @@ pub fn Stops.new(
 // budget runs out first, it returns a tick that's safe.
 pub fn Stops.run(edit self, suspects: [Suspect], from: Tick, edit budget: Budget) -> Tick? {
   require from < ticks_per_step
+  claim tests_made() == old budget.left - budget.left
+  claim if result is not none { budget.left == 0 }
 
   for suspect in suspects {
     pursuit = Pursuit { suspect, round: 0, span: Span { from, to: ticks_per_step } }
@@ -90,10 +92,14 @@ pub fn Stops.run(edit self, suspects: [Suspect], from: Tick, edit budget: Budget
 
 // This and the two that follow return false if the budget ran out.
 fn Stops.look(edit self, now: Tick, edit budget: Budget) -> Bool {
+  claim tests_made() == old budget.left - budget.left
+  claim result or budget.left == 0
+
   pairs = @lookout.look(@paths, edit budget) else return false
   for pair in pairs {
+    floor = @floor_of(pair, edit budget) else return false
     pursuit = Pursuit {
-      suspect: Suspect { pair, floor: @floor_of(pair) },
+      suspect: Suspect { pair, floor },
       round: @paths.round_of(pair.vertices()),
       span: Span { from: now, to: ticks_per_step },
     }
@@ -105,11 +111,17 @@ fn Stops.look(edit self, now: Tick, edit budget: Budget) -> Bool {
 }
 
 fn Stops.pursue_next(edit self, edit budget: Budget) -> Bool {
+  claim tests_made() == old budget.left - budget.left
+  claim result or budget.left == 0
+
   pursuit = @pursuits.pop(is_behind) else panic("a pair is in doubt")
   @paths.round_of(pursuit.suspect.pair.vertices()) != pursuit.round or @pursue(pursuit, edit budget)
 }
 
 fn Stops.pursue(edit self, pursuit: Pursuit, edit budget: Budget) -> Bool {
+  claim tests_made() == old budget.left - budget.left
+  claim result or budget.left == 0
+
   Suspect { pair, floor } = pursuit.suspect
   motion = @paths.motion_of(pair)
   progress = first_slice(floor, pursuit.span, @grain, edit budget, (least, slice) => {
@@ -128,10 +140,11 @@ fn Stops.pursue(edit self, pursuit: Pursuit, edit budget: Budget) -> Bool {
 }
 
 // It's the floor that the pair began the call with. Only one that's reported as too close may have
-// less than the gap.
-fn Stops.floor_of(self, pair: Pair) -> F64 {
+// less than the gap, and measuring that costs a unit. Returns none if the budget ran out.
+fn Stops.floor_of(self, pair: Pair, edit budget: Budget) -> F64? {
   motion = Motion(pair, @paths.start, @paths.end)
-  if is_among(@too_close, pair) { motion.clearance(@gap).floor } else { motion.gap_floor(@gap) }
+  if not is_among(@too_close, pair) { return motion.gap_floor(@gap) }
+  if budget.spend(1) { motion.clearance(@gap).floor } else { none }
 }
 
 fn Stops.add_meeting(edit self, meeting: Meeting) {
@@ -166,6 +179,11 @@ fn Stops.stop_all(edit self, at: Tick) {
   }
 
   if not stopped.is_empty() { @lookout.note(stopped, at, @round, @paths) }
+}
+
+// How many slices have been judged so far, how many pairs measured, and how many parts compared.
+pub spec fn tests_made() -> Int {
+  search.ask.calls.size + shortlist.tests_made() + lookout.tests_made()
 }
 
 // Returns each meeting once, by time and then as a step orders pairs.
