@@ -23,6 +23,8 @@ type Place { along: F64, across: F64 }
 
 // The positions have to be finite.
 pub fn Contact.new(pair: Pair, time: F64, positions: [Point], began_touching: Bool) -> Contact {
+  claim result.pair == pair and identical(result.time, time)
+
   corners = points_of(pair, positions)
 
   // As in a `Motion`, scaling keeps squares from overflowing or vanishing.

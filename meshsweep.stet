@@ -10,6 +10,7 @@ pub module
 part proofs/meshsweep
 
 import vectors { Vec3 }
+import ./answer { Answer, is_in_time_order }
 import ./budget { Budget }
 import ./contact
 import ./crossings { find_crossings }
@@ -23,7 +24,7 @@ import ./search { Span, Tick, first_stop, fraction_at, is_contact, ticks_per_ste
 import ./shortlist {
   Shortlist, Suspect, clearance_of, has_overlapping_boxes, left_out_is_parted, makes_sense,
 }
-import ./stops { Meeting, Stops, in_time_order }
+import ./stops { Meeting, Stops }
 
 pub type Point = Vec3<F64>
 pub type Triangle = pairs.Triangle
@@ -307,6 +308,19 @@ pub fn Mesh.advance(
       and gap >= 0.0
       and 0.0 <= options.tolerance <= 1.0)
 
+  claim if succeeds { result.answer().is_on_paths(start, end) }
+  claim if succeeds and result.outcome != :out_of_budget {
+    (result.outcome == :clear) == result.contacts.is_empty()
+  }
+
+  // A vertex's fraction is the time of its first contact, or else 1.
+  claim if succeeds { result.answer().stops_by_each_contact() }
+  claim if succeeds and result.outcome != :out_of_budget {
+    result.answer().stops_only_at_contacts()
+  }
+
+  claim if succeeds { is_in_time_order(result.contacts) }
+
   // The work is the number of tests that were made, and it doesn't give up for nothing.
   claim if succeeds { result.work == stops.tests_made() }
   claim if succeeds {
@@ -340,27 +354,21 @@ pub fn Mesh.advance(
     (paths, met) = (rest.paths, rest.contacts)
   }
 
-  if ran_out_at is some(at) { paths.stop_the_rest(at) }
+  Answer { fractions, positions, contacts } = Answer(paths, met, ran_out_at)
   Advance {
-    fractions: paths.stops.map(fraction_at),
-    positions: paths.to,
+    fractions,
+    positions,
     outcome: if ran_out_at is not none {
       :out_of_budget
-    } else if met.is_empty() {
+    } else if contacts.is_empty() {
       :clear
     } else {
       :contact
     },
-    contacts: in_time_order(met).map(meeting => contact_of(meeting, paths)),
+    contacts,
     too_close,
     work: units - budget.left,
   }
-}
-
-fn contact_of(meeting: Meeting, paths: Paths) -> Contact {
-  Meeting { pair, at } = meeting
-  began_touching = at == 0 and Motion(pair, paths.start, paths.end).begins_touching()
-  contact.Contact(pair, fraction_at(at), paths.to, began_touching)
 }
 
 // Lists each edge and face that share no vertex but have a point in common, which a step doesn't
@@ -480,6 +488,10 @@ fn Mesh.check_positions(self, positions: [Point]) fails Problem {
   if positions.find_where(point => not point.is_finite()) is some(vertex) {
     fail :not_finite(vertex)
   }
+}
+
+spec fn Advance.answer(self) -> Answer {
+  Answer { fractions: @fractions, positions: @positions, contacts: @contacts }
 }
 
 // Each tick before `until` is in a slice throughout which the features are over `distance` apart.

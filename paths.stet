@@ -18,12 +18,21 @@ pub type Paths {
   pub readonly from: List<Point>,
   pub readonly to: List<Point>,
   pub readonly stops: List<Tick>,
+  // No vertex has been stopped after this, and none may be stopped before it.
+  pub readonly latest: Tick,
   rounds: List<Round>,
 }
+  claim @end.size == @start.size and @to.size == @start.size and @stops.size == @start.size
+  claim every stop in @stops { stop <= @latest or stop == ticks_per_step }
+  claim every vertex, stop in @stops {
+    identical(@to[vertex], position_at(@start[vertex], @end[vertex], stop))
+  }
 
 // The positions have to be finite.
 pub fn Paths.new(start: [Point], end: [Point]) -> Paths {
   require start.size == end.size
+  claim identical(result.start, start) and identical(result.end, end) and result.latest == 0
+  claim every stop in result.stops { stop == ticks_per_step }
 
   Paths {
     start,
@@ -31,17 +40,23 @@ pub fn Paths.new(start: [Point], end: [Point]) -> Paths {
     from: copy start,
     to: copy end,
     stops: List.filled(start.size, ticks_per_step),
+    latest: 0,
     rounds: List.filled(start.size, 0),
   }
 }
 
 // Only a vertex's first stop counts. Returns whether it was moving.
 pub fn Paths.stop(edit self, vertex: Int, at: Tick, round: Round) -> Bool {
-  require at < ticks_per_step
+  require @latest <= at < ticks_per_step
+  claim identical(@start, old @start) and identical(@end, old @end) and @latest == at
+  claim 0 <= vertex < @stops.size and every other, stop in old @stops {
+    @stops[other] == if other == vertex { min(stop, at) } else { stop }
+  }
 
+  @latest = at
   if @stops[vertex] < ticks_per_step { return false }
   @stops[vertex] = at
-  position = position_at(@start[vertex], @end[vertex], fraction_at(at))
+  position = position_at(@start[vertex], @end[vertex], at)
   (@from[vertex], @to[vertex]) = (position, position)
   if @start[vertex] == @end[vertex] { return false }
 
@@ -51,6 +66,9 @@ pub fn Paths.stop(edit self, vertex: Int, at: Tick, round: Round) -> Bool {
 
 // Nothing is worked out after this, so it needs no round.
 pub fn Paths.stop_the_rest(edit self, at: Tick) {
+  claim identical(@start, old @start) and identical(@end, old @end)
+  claim every vertex, stop in old @stops { @stops[vertex] == min(stop, at) }
+
   for vertex in 0..@stops.size { _ = @stop(vertex, at, 0) }
 }
 
@@ -68,8 +86,10 @@ pub fn Paths.motion_of(self, pair: Pair) -> Motion {
   Motion.resumed(pair, @start, @end, @from, @to)
 }
 
-fn position_at(start: Point, end: Point, time: F64) -> Point {
-  if time == 0.0 or start == end { return start }
+pub fn position_at(start: Point, end: Point, tick: Tick) -> Point {
+  if tick == ticks_per_step { return end }
+  if tick == 0 or start == end { return start }
+  time = fraction_at(tick)
 
   // The way from one to the other may be longer than the largest float, but half of it isn't.
   if (end - start).is_finite() {

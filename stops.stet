@@ -35,11 +35,13 @@ pub type Stops {
   meetings: Heap<Meeting>,
   ties: Map<Int, List<Pair>>,
 }
+  claim explains(@contacts, @paths.stops)
 
 fn is_behind(a: Pursuit, b: Pursuit) -> Bool { a.span.from < b.span.from }
 fn is_earlier(a: Meeting, b: Meeting) -> Bool { a.at < b.at }
 
-// `too_close` has to be in order. A contact is placed to within `resolution` ticks.
+// No vertex may have been stopped yet, and `too_close` has to be in order. A contact is placed to
+// within `resolution` ticks.
 pub fn Stops.new(
   take paths: Paths,
   take tree: LateTree,
@@ -47,6 +49,9 @@ pub fn Stops.new(
   too_close: [Pair],
   resolution: Tick,
 ) -> Stops {
+  proved require every stop in paths.stops { stop == ticks_per_step }
+  claim identical(result.paths, old paths)
+
   // Rounding may put pairs that meet at one instant in neighboring slices, so two have to fit.
   grain = 1 << (max(resolution / 2, least_grain).bit_width() - 1)
   Stops {
@@ -69,6 +74,7 @@ pub fn Stops.run(edit self, suspects: [Suspect], from: Tick, edit budget: Budget
   require from < ticks_per_step
   claim tests_made() == old budget.left - budget.left
   claim if result is not none { budget.left == 0 }
+  claim identical(@paths.start, old @paths.start) and identical(@paths.end, old @paths.end)
 
   for suspect in suspects {
     pursuit = Pursuit { suspect, round: 0, span: Span { from, to: ticks_per_step } }
@@ -160,6 +166,8 @@ fn Stops.add_meeting(edit self, meeting: Meeting) {
 // Stops the pairs that meet at a tick, as one round. One that meets a grain later may really be
 // tied with them, so if this would stop one of its vertices, it's a contact now.
 fn Stops.stop_all(edit self, at: Tick) {
+  claim identical(@paths.start, old @paths.start) and identical(@paths.end, old @paths.end)
+
   var pairs = List<Pair>(), stopped = List<Int>()
   while @meetings.peek()?.at == at {
     pairs.push((@meetings.pop(is_earlier) else panic("it has one")).pair)
@@ -167,12 +175,12 @@ fn Stops.stop_all(edit self, at: Tick) {
 
   @round += 1
   while pairs.pop() is some(pair) {
+    invariant explains(@contacts, @paths.stops)
+
     // A tie is still among the meetings after it has been stopped.
     if pair.vertices().all(vertex => @paths.stops[vertex] < at) { continue }
 
-    @contacts.push(Meeting { pair, at })
-    for vertex in pair.vertices() {
-      if not @paths.stop(vertex, at, @round) { continue }
+    for vertex in add_contact(Meeting { pair, at }, @round, edit @contacts, edit @paths) {
       stopped.push(vertex)
       if @ties.swap_remove(vertex) is some(tied) { pairs.extend(tied) }
     }
@@ -181,15 +189,55 @@ fn Stops.stop_all(edit self, at: Tick) {
   if not stopped.is_empty() { @lookout.note(stopped, at, @round, @paths) }
 }
 
+// Stops the pair's vertices, and returns those that were moving.
+fn add_contact(
+  contact: Meeting,
+  round: Round,
+  edit contacts: List<Meeting>,
+  edit paths: Paths,
+) -> List<Int> {
+  proved require explains(contacts, paths.stops)
+  proved require any vertex in contact.pair.vertices() {
+    0 <= vertex < paths.stops.size and paths.stops[vertex] >= contact.at
+  }
+
+  claim explains(contacts, paths.stops)
+  claim identical(paths.start, old paths.start) and identical(paths.end, old paths.end)
+
+  contacts.push(contact)
+  var moving = List<Int>()
+  vertices = contact.pair.vertices()
+  for k in 0..4 {
+    invariant identical(paths.start, old paths.start) and identical(paths.end, old paths.end)
+    invariant k == 0 or contact.at < ticks_per_step and old paths.latest <= contact.at
+    invariant old paths.latest <= paths.latest
+    invariant every j in 0..k { 0 <= vertices[j] < paths.stops.size }
+    invariant every vertex, stop in old paths.stops {
+      paths.stops[vertex] == if vertices[..k].has(vertex) { min(stop, contact.at) } else { stop }
+    }
+
+    if paths.stop(vertices[k], contact.at, round) { moving.push(vertices[k]) }
+  }
+
+  moving
+}
+
+// Each contact is when the last of its vertices stopped, and each stop has a contact at its time.
+pub spec fn explains(contacts: [Meeting], stops: [Tick]) -> Bool {
+  (every contact in contacts { is_at_last_stop(contact, stops) }) and every vertex, stop in stops {
+    stop == ticks_per_step
+      or any contact in contacts { contact.at == stop and contact.pair.vertices().has(vertex) }
+  }
+}
+
+pub spec fn is_at_last_stop(contact: Meeting, stops: [Tick]) -> Bool {
+  [a, b, c, d] = contact.pair.vertices()
+  contact.pair.is_within(stops.size)
+    and contact.at < ticks_per_step
+    and contact.at == max(max(stops[a], stops[b]), max(stops[c], stops[d]))
+}
+
 // How many slices have been judged so far, how many pairs measured, and how many parts compared.
 pub spec fn tests_made() -> Int {
   search.ask.calls.size + shortlist.tests_made() + lookout.tests_made()
-}
-
-// Returns each meeting once, by time and then as a step orders pairs.
-pub fn in_time_order(take meetings: List<Meeting>) -> List<Meeting> {
-  var ordered = meetings
-  ordered.sort_with((a, b) => (a.at, rank(a.pair)) < (b.at, rank(b.pair)))
-  ordered.dedup()
-  ordered
 }
