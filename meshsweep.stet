@@ -321,6 +321,35 @@ pub fn Mesh.advance(
 
   claim if succeeds { is_in_time_order(result.contacts) }
 
+  // Until the first contact it's as safe as a step, and nothing stops before then.
+  claim if succeeds and gap <= 1e20 {
+    any at: Tick {
+      (every fraction in result.fractions { fraction >= fraction_at(at) })
+        and @is_safe_until(start, end, gap, result.too_close, at)
+        and (at == ticks_per_step
+          or result.outcome == :out_of_budget
+          or @has_contact_after(start, end, gap, at, resolution_for(options.tolerance)))
+    }
+  }
+
+  // The pairs that are called too close are just those that a step would list.
+  claim if succeeds {
+    has_no_repeats(result.too_close) and every pair in result.too_close {
+      pair.is_in(@triangles, @vertex_count)
+        and clearance_of(pair, start, end, gap)?.is_too_close == true
+    }
+  }
+
+  claim if succeeds and result.outcome != :out_of_budget {
+    every pair: Pair {
+      if pair.is_in(@triangles, @vertex_count)
+          and has_overlapping_boxes(pair, start, end, gap)
+          and clearance_of(pair, start, end, gap)?.is_too_close == true {
+        result.too_close.has(pair)
+      }
+    }
+  }
+
   // The work is the number of tests that were made, and it doesn't give up for nothing.
   claim if succeeds { result.work == stops.tests_made() }
   claim if succeeds {
@@ -344,8 +373,21 @@ pub fn Mesh.advance(
     Ending { at: 0, outcome: :out_of_budget, limits: [] }
   }
 
+  spec whole = listed
   too_close = in_order(listed.too_close)
-  var paths = Paths(start, end), met = List<Meeting>()
+  prove if gap <= 1e20 { @is_safe_until(start, end, gap, too_close, first.at) } by {
+    if whole.is_complete {
+      cleared_is_safe(self, start, end, gap, whole, too_close, first.at)
+    }
+  }
+
+  prove if first.outcome == :contact {
+    @has_contact_after(start, end, gap, first.at, resolution)
+  } by {
+    prove has_contact(first.limits[0], start, end, gap, first.at, first.at + max(resolution, 1))
+  }
+
+  var paths = Paths(start, end, first.at), met = List<Meeting>()
   var ran_out_at: Tick? = if first.outcome == :out_of_budget { first.at } else { none }
   if first.outcome == :contact {
     tree = LateTree(@patches, @triangle_count, start, end, gap)
@@ -492,6 +534,36 @@ fn Mesh.check_positions(self, positions: [Point]) fails Problem {
 
 spec fn Advance.answer(self) -> Answer {
   Answer { fractions: @fractions, positions: @positions, contacts: @contacts }
+}
+
+// No pair comes within the gap before this tick, or touches if it's listed as too close.
+spec fn Mesh.is_safe_until(
+  self,
+  start: [Point],
+  end: [Point],
+  gap: F64,
+  too_close: [Pair],
+  until: Int,
+) -> Bool {
+  every pair: Pair {
+    if pair.is_in(@triangles, @vertex_count) and is_in_range(pair, start, end) {
+      is_parted_until(pair, start, end, if too_close.has(pair) { 0.0 } else { gap }, until)
+    }
+  }
+}
+
+spec fn Mesh.has_contact_after(
+  self,
+  start: [Point],
+  end: [Point],
+  gap: F64,
+  at: Int,
+  resolution: Int,
+) -> Bool {
+  any pair: Pair {
+    pair.is_in(@triangles, @vertex_count)
+      and has_contact(pair, start, end, gap, at, at + max(resolution, 1))
+  }
 }
 
 // Each tick before `until` is in a slice throughout which the features are over `distance` apart.

@@ -18,20 +18,24 @@ pub type Paths {
   pub readonly from: List<Point>,
   pub readonly to: List<Point>,
   pub readonly stops: List<Tick>,
-  // No vertex has been stopped after this, and none may be stopped before it.
+  // The stops so far are all from `earliest` to `latest`, and no new one may be before that.
+  pub readonly earliest: Tick,
   pub readonly latest: Tick,
   rounds: List<Round>,
 }
   claim @end.size == @start.size and @to.size == @start.size and @stops.size == @start.size
-  claim every stop in @stops { stop <= @latest or stop == ticks_per_step }
+  claim @earliest <= @latest
+  claim every stop in @stops { @earliest <= stop <= @latest or stop == ticks_per_step }
   claim every vertex, stop in @stops {
     identical(@to[vertex], position_at(@start[vertex], @end[vertex], stop))
   }
 
 // The positions have to be finite.
-pub fn Paths.new(start: [Point], end: [Point]) -> Paths {
+pub fn Paths.new(start: [Point], end: [Point], earliest: Tick = 0) -> Paths {
   require start.size == end.size
-  claim identical(result.start, start) and identical(result.end, end) and result.latest == 0
+  claim identical(result.start, start)
+    and identical(result.end, end)
+    and result.earliest == earliest
   claim every stop in result.stops { stop == ticks_per_step }
 
   Paths {
@@ -40,7 +44,8 @@ pub fn Paths.new(start: [Point], end: [Point]) -> Paths {
     from: copy start,
     to: copy end,
     stops: List.filled(start.size, ticks_per_step),
-    latest: 0,
+    earliest,
+    latest: earliest,
     rounds: List.filled(start.size, 0),
   }
 }
@@ -48,7 +53,7 @@ pub fn Paths.new(start: [Point], end: [Point]) -> Paths {
 // Only a vertex's first stop counts. Returns whether it was moving.
 pub fn Paths.stop(edit self, vertex: Int, at: Tick, round: Round) -> Bool {
   require @latest <= at < ticks_per_step
-  claim identical(@start, old @start) and identical(@end, old @end) and @latest == at
+  claim @continues(old self) and @latest == at
   claim 0 <= vertex < @stops.size and every other, stop in old @stops {
     @stops[other] == if other == vertex { min(stop, at) } else { stop }
   }
@@ -66,7 +71,7 @@ pub fn Paths.stop(edit self, vertex: Int, at: Tick, round: Round) -> Bool {
 
 // Nothing is worked out after this, so it needs no round.
 pub fn Paths.stop_the_rest(edit self, at: Tick) {
-  claim identical(@start, old @start) and identical(@end, old @end)
+  claim @continues(old self)
   claim every vertex, stop in old @stops { @stops[vertex] == min(stop, at) }
 
   for vertex in 0..@stops.size { _ = @stop(vertex, at, 0) }
@@ -97,4 +102,9 @@ pub fn position_at(start: Point, end: Point, tick: Tick) -> Point {
   } else {
     (start * 0.5).mix(end * 0.5, time) * 2.0
   }
+}
+
+// Only stops have come between them.
+pub spec fn Paths.continues(self, before: Paths) -> Bool {
+  identical(@start, before.start) and identical(@end, before.end) and @earliest == before.earliest
 }

@@ -74,7 +74,7 @@ pub fn Stops.run(edit self, suspects: [Suspect], from: Tick, edit budget: Budget
   require from < ticks_per_step
   claim tests_made() == old budget.left - budget.left
   claim if result is not none { budget.left == 0 }
-  claim identical(@paths.start, old @paths.start) and identical(@paths.end, old @paths.end)
+  claim @paths.continues(old @paths)
 
   for suspect in suspects {
     pursuit = Pursuit { suspect, round: 0, span: Span { from, to: ticks_per_step } }
@@ -166,7 +166,7 @@ fn Stops.add_meeting(edit self, meeting: Meeting) {
 // Stops the pairs that meet at a tick, as one round. One that meets a grain later may really be
 // tied with them, so if this would stop one of its vertices, it's a contact now.
 fn Stops.stop_all(edit self, at: Tick) {
-  claim identical(@paths.start, old @paths.start) and identical(@paths.end, old @paths.end)
+  claim @paths.continues(old @paths)
 
   var pairs = List<Pair>(), stopped = List<Int>()
   while @meetings.peek()?.at == at {
@@ -202,13 +202,13 @@ fn add_contact(
   }
 
   claim explains(contacts, paths.stops)
-  claim identical(paths.start, old paths.start) and identical(paths.end, old paths.end)
+  claim paths.continues(old paths)
 
   contacts.push(contact)
   var moving = List<Int>()
   vertices = contact.pair.vertices()
   for k in 0..4 {
-    invariant identical(paths.start, old paths.start) and identical(paths.end, old paths.end)
+    invariant paths.continues(old paths)
     invariant k == 0 or contact.at < ticks_per_step and old paths.latest <= contact.at
     invariant old paths.latest <= paths.latest
     invariant every j in 0..k { 0 <= vertices[j] < paths.stops.size }

@@ -33,6 +33,7 @@ proof fn follows_path(start: Point, end: Point, tick: Tick) {
 proof fn follows_paths(answer: Answer, paths: Paths) {
   require answer.is_of(paths)
   claim answer.is_on_paths(paths.start, paths.end)
+  claim every fraction in answer.fractions { fraction >= fraction_at(paths.earliest) }
 
   prove every vertex, fraction in answer.fractions {
     is_on_path(answer.positions[vertex], paths.start[vertex], paths.end[vertex], fraction)
