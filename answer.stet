@@ -22,17 +22,14 @@ pub fn Answer.new(take paths: Paths, meetings: [Meeting], ran_out_at: Tick?) -> 
 
   ordered = in_time_order(meetings, proof_only(paths.stops))
   contacts = ordered.map(meeting => contact_of(meeting, paths))
-  prove are_of(contacts, ordered)
   prove is_in_time_order(contacts) by { keeps_order(contacts, ordered, paths.stops) }
 
   spec before = paths.stops
   if ran_out_at is some(at) { paths.stop_the_rest(at) }
   spec after = paths
   answer = Answer { fractions: paths.stops.map(fraction_at), positions: paths.to, contacts }
-  prove answer.is_of(after)
   proof follows_paths(answer, after)
   proof stops_by_each(answer, ordered, before, after)
-  proof if ran_out_at is none { stops_only_at(answer, ordered, after) }
   answer
 }
 

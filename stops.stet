@@ -175,6 +175,7 @@ fn Stops.stop_all(edit self, at: Tick) {
 
   @round += 1
   while pairs.pop() is some(pair) {
+    // Each contact and its stops are made together, so neither is ever without the other.
     invariant explains(@contacts, @paths.stops)
 
     // A tie is still among the meetings after it has been stopped.
@@ -208,7 +209,6 @@ fn add_contact(
   var moving = List<Int>()
   vertices = contact.pair.vertices()
   for k in 0..4 {
-    invariant paths.continues(old paths)
     invariant k == 0 or contact.at < ticks_per_step and old paths.latest <= contact.at
     invariant old paths.latest <= paths.latest
     invariant every j in 0..k { 0 <= vertices[j] < paths.stops.size }

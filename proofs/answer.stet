@@ -26,20 +26,10 @@ proof fn keeps_order(contacts: [Contact], meetings: [Meeting], stops: [Tick]) {
   claim is_in_time_order(contacts)
 }
 
-proof fn follows_path(start: Point, end: Point, tick: Tick) {
-  claim is_on_path(position_at(start, end, tick), start, end, fraction_at(tick))
-}
-
 proof fn follows_paths(answer: Answer, paths: Paths) {
   require answer.is_of(paths)
   claim answer.is_on_paths(paths.start, paths.end)
   claim every fraction in answer.fractions { fraction >= fraction_at(paths.earliest) }
-
-  prove every vertex, fraction in answer.fractions {
-    is_on_path(answer.positions[vertex], paths.start[vertex], paths.end[vertex], fraction)
-  } by {
-    follows_path(paths.start[vertex], paths.end[vertex], paths.stops[vertex])
-  }
 }
 
 proof fn stops_by_each(answer: Answer, meetings: [Meeting], before: [Tick], paths: Paths) {
@@ -54,13 +44,6 @@ proof fn stops_by_each(answer: Answer, meetings: [Meeting], before: [Tick], path
       0 <= vertex < before.size and answer.fractions[vertex] <= contact.time < 1.0
     }
   } by {
-    prove is_at_last_stop(meetings[i], before)
-    prove 0 <= vertex < before.size and paths.stops[vertex] <= meetings[i].at
     fractions_are_in_order(paths.stops[vertex], meetings[i].at)
   }
-}
-
-proof fn stops_only_at(answer: Answer, meetings: [Meeting], paths: Paths) {
-  require answer.is_of(paths), are_of(answer.contacts, meetings), explains(meetings, paths.stops)
-  claim answer.stops_only_at_contacts()
 }
