@@ -17,6 +17,10 @@ pub fn Answer.new(take paths: Paths, meetings: [Meeting], ran_out_at: Tick?) -> 
   proved require explains(meetings, paths.stops)
   claim result.is_on_paths(old paths.start, old paths.end)
   claim every fraction in result.fractions { fraction >= fraction_at(old paths.earliest) }
+  claim if (ran_out_at else ticks_per_step) == old paths.earliest {
+    every fraction in result.fractions { fraction == fraction_at(old paths.earliest) }
+  }
+
   claim result.stops_by_each_contact() and is_in_time_order(result.contacts)
   claim ran_out_at is not none or result.stops_only_at_contacts()
 

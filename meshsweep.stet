@@ -321,13 +321,13 @@ pub fn Mesh.advance(
 
   claim if succeeds { is_in_time_order(result.contacts) }
 
-  // Until the first contact it's as safe as a step, and nothing stops before then.
+  // It's as safe as a step until some tick. Nothing stops before that, and nothing goes on after it
+  // unless a pair meets there.
   claim if succeeds and gap <= 1e20 {
     any at: Tick {
       (every fraction in result.fractions { fraction >= fraction_at(at) })
         and @is_safe_until(start, end, gap, result.too_close, at)
-        and (at == ticks_per_step
-          or result.outcome == :out_of_budget
+        and ((every fraction in result.fractions { fraction == fraction_at(at) })
           or @has_contact_after(start, end, gap, at, resolution_for(options.tolerance)))
     }
   }
