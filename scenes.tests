@@ -104,3 +104,13 @@ pub fn Scene.alone(self, pair: Pair) -> Scene {
     gap: @gap,
   }
 }
+
+// Multiplies all of it by a power of two.
+pub fn scaled(scene: Scene, power: Int) -> Scene {
+  Scene {
+    triangles: scene.triangles,
+    start: scene.start.map(point => point.map(x => x.ldexp(power))),
+    end: scene.end.map(point => point.map(x => x.ldexp(power))),
+    gap: scene.gap.ldexp(power),
+  }
+}

@@ -5,7 +5,7 @@ import meshsweep { Advance, Contact, Mesh, Options, Pair, Point, Step }
 import random { Rng }
 import ../awkward
 import ../exact
-import ../scenes { Scene, falling_scene, random_scene }
+import ../scenes { Scene, falling_scene, random_scene, scaled }
 
 fn advance_of(scene: Scene, options: Options = Options {}) -> Advance {
   Mesh(scene.triangles, scene.start.size).advance(scene.start, scene.end, scene.gap, options)
@@ -198,14 +198,7 @@ test "the answer doesn't depend on the units" (seed: u64) {
   scene = falling_scene(edit rng, rng.between(4, 12), rng.between(1, 4))
   (_, bits) = ((scene.start + scene.end).map(p => p.max_abs_component()).max() else 0.0).frexp()
   power = [-900, -200, 200, 1022 - bits][rng.below(4)]
-  scaled = Scene {
-    triangles: scene.triangles,
-    start: scene.start.map(point => point.map(x => x.ldexp(power))),
-    end: scene.end.map(point => point.map(x => x.ldexp(power))),
-    gap: scene.gap.ldexp(power),
-  }
-
-  (plain, sized) = (advance_of(scene), advance_of(scaled))
+  (plain, sized) = (advance_of(scene), advance_of(scaled(scene, power)))
   expect sized.fractions == plain.fractions
   expect sized.positions == plain.positions.map(point => point.map(x => x.ldexp(power)))
   expect sized.contacts.map(contact => contact.pair) == plain.contacts.map(contact => contact.pair)
@@ -233,5 +226,19 @@ test "with the normal's part taken out of what's left, a feature slides along it
     along = left - normal * left.dot(normal)
     slid = List.filled_by(4, k => landed.positions[k] + along * F64(Int(k < moving)))
     expect mesh.advance(landed.positions, slid, gap).outcome == :clear
+  }
+}
+
+test "at the least and the greatest floats, a clean mesh still ends finite and clean" (seed: u64) {
+  var rng = random.new(seed)
+  scene = falling_scene(edit rng, rng.between(4, 12), rng.between(1, 4))
+  (_, bits) = ((scene.start + scene.end).map(p => p.max_abs_component()).max() else 0.0).frexp()
+  sized = scaled(scene, [rng.between(-1074, -1000), 1024 - bits][rng.below(2)])
+  mesh = Mesh(sized.triangles, sized.start.size)
+  advance = advance_of(sized)
+  expect advance.positions.all(point => point.is_finite())
+  expect advance.contacts.all(contact => contact.points.all(point => point.is_finite()))
+  if mesh.check_crossings(sized.start).outcome == :clean {
+    expect mesh.check_crossings(advance.positions).outcome == :clean
   }
 }

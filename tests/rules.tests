@@ -6,7 +6,7 @@ import random { Rng }
 import vectors { vec3 }
 import ../awkward
 import ../exact
-import ../scenes { Scene, loose_stack, random_scene }
+import ../scenes { Scene, loose_stack, random_scene, scaled }
 
 fn step_of(scene: Scene, options: Options = Options {}) -> Step {
   Mesh(scene.triangles, scene.start.size).safe_step(scene.start, scene.end, scene.gap, options)
@@ -102,15 +102,6 @@ test "it stops before a planted collision at sizes that the proofs don't cover" 
       expect step_of(Scene { ..scene, gap: F64.max_value() }).fraction
         < F64(before) / F64(before + after)
     }
-  }
-}
-
-fn scaled(scene: Scene, power: Int) -> Scene {
-  Scene {
-    triangles: scene.triangles,
-    start: scene.start.map(point => point.map(x => x.ldexp(power))),
-    end: scene.end.map(point => point.map(x => x.ldexp(power))),
-    gap: scene.gap.ldexp(power),
   }
 }
 
