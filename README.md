@@ -2,7 +2,7 @@
 Finds how much of a step a deforming triangle mesh can take before it collides with itself. Give it
 triangles, a start and an end for each vertex, and a minimum gap. It checks vertices against faces
 and edges against edges, with every vertex moving in a straight line at a steady speed. It can
-also tell you where a mesh already crosses itself.
+also stop just the vertices that collide, and tell you where a mesh already crosses itself.
 
 Add it to your project with `stet add PATH/TO/THIS/FOLDER local/meshsweep`, and then:
 
@@ -28,8 +28,7 @@ fn main() {
 }
 ```
 
-demo/main.stet drops a cloth onto a tent, one safe step after another. To check several objects
-against each other, put them in one mesh.
+To check several objects against each other, put them in one mesh.
 
 ## The answer
 | Field | What it says |
@@ -52,9 +51,77 @@ A fourth argument, such as `Options { tolerance: 1e-9, budget: 50_000 }`, sets t
   a million, and a thousand more for each triangle or unused vertex. Building the tree isn't
   counted, and takes about as long as sorting the triangles a few times.
 
+## Stopping only what collides
+A step stops the whole mesh at its first contact. `advance` takes and refuses the same things, but
+when a pair meets, only its four vertices stop. They stay there for the rest of the call, while the
+others carry on at their own speed, and may then meet what has stopped or a triangle that's stretching.
+
+To slide along a contact, take the normal's part out of the motion that's left, and call again:
+
+```stet
+import local/meshsweep { Mesh, Point }
+import vectors { vec3 }
+
+fn main() {
+  // A triangle lies still, while vertex 3 comes down on it at a slant and vertex 4 falls past it.
+  floor: List<Point> = [vec3(-1.0, -1.0, 0.0), vec3(1.0, -1.0, 0.0), vec3(0.0, 1.0, 0.0)]
+  start = floor + [vec3(0.0, -0.5, 1.0), vec3(5.0, 0.0, 1.0)]
+  end = floor + [vec3(0.0, 0.5, -1.0), vec3(5.0, 0.0, -1.0)]
+
+  mesh = Mesh([[0, 1, 2]], start.size)
+  landed = mesh.advance(start, end, 0.2)
+  var remaining = List.filled_by(end.size, i => end[i] - landed.positions[i])
+  for contact in landed.contacts {
+    Console.print("{contact.pair} at {contact.time.to_fixed(3)}")  // vertex 3 and face 0 at 0.400
+
+    // The face lies still, so only the vertex has to change course.
+    :vertex_face(pair) = contact.pair else continue
+    normal = contact.normal else continue
+    way = remaining[pair.vertex]
+    remaining[pair.vertex] = way - normal * min(way.dot(normal), 0.0)
+  }
+
+  targets = List.filled_by(end.size, i => landed.positions[i] + remaining[i])
+  slid = mesh.advance(landed.positions, targets, 0.2)
+  Console.print("{slid.outcome}, at y = {slid.positions[3].y.to_fixed(3)}")  // clear, at y = 0.500
+}
+```
+
+If both features move, the motion to mend is the first point's less the second's, and `weights` blends
+each of those from its vertices'. A slide can meet something else, so repeat it a few times.
+demo/main.stet drapes a cloth on a tent in one advance, and slides a bead down it.
+
+**A straight blend from `start` to `positions` isn't the path that was checked,** and may pass through
+something. To draw or sample the time `t` in between, put each vertex at
+`start[i].mix(end[i], min(t, fractions[i]))`.
+
+| Field | What it says |
+|-|-|
+| `fractions` | For each vertex, the time of its first contact, even if it wasn't moving, or else 1. |
+| `positions` | Where each vertex is then. It's exactly the end at 1, and exactly the start at 0 or if the vertex wasn't moving. |
+| `outcome` | `:clear` if there was no contact, `:contact`, or `:out_of_budget`. With that, every vertex that had no contact gets one safe time as its fraction, and the contacts before then are listed. |
+| `contacts` | Each pair that met, once, by time and then as a step orders pairs. |
+| `too_close`, `work` | As in a step. |
+
+A `Contact` has its `pair` and `time`, and these, which are measured at `positions`:
+
+| Field | What it says |
+|-|-|
+| `points` | The nearest point on each feature: the vertex and then the face, or the first edge and then the second. If several are equally near, it's any two of them. |
+| `distance` | How far apart those are. |
+| `weights` | One for each of `pair.vertices()`. A feature's are from 0 to 1, add up to 1, and blend its vertices into its point. |
+| `normal` | A unit vector from the second point toward the first. It's none if the pair began touching, or within rounding of that. |
+
+The options are a step's, and the default budget is four times as large. A vertex stops up to the
+tolerance early, and a pair that was about to meet within that time may be a contact too. Pairs that
+meet at the same instant are all contacts, so long as rounding shifts them by less than a quarter of
+the tolerance. Whether a pair is too close or touching, and its allowance for rounding, go by how it
+began the call, however many stops there are.
+
 ## Finding where a mesh crosses itself
 A step doesn't see an edge that's already through a face, and may call such a mesh `:clear`. So **call
-`check_crossings` when you load a mesh, and whenever it's moved by anything but a safe step.**
+`check_crossings` when you load a mesh, and whenever it's moved by anything but a safe step or an
+advance.**
 
 ```stet
 import local/meshsweep { Mesh, Point }
@@ -91,13 +158,14 @@ is counted as a step's is and has the same default. On a large mesh that doesn't
 takes about as long as a step in which nothing moves.
 
 ## What to know
+These hold for an advance as well, where only the pair's own vertices are stopped.
 - **A pair that began too close may hold its distance or part.** It stops the step if it would close
   in. So keep the gap below the spacing of the mesh's own features, or it won't be able to shrink or
   turn. And start things outside the gap, or they won't be able to slide from one face to the next.
 - **A pair that began touching stops the step at 0,** since nothing says which side it belongs on.
   Use a gap above 0 if you'll step again from where you stop.
-- **Start with a mesh that doesn't cross itself.** Safe steps then keep it that way, with one
-  exception. A triangle such as `[2, 2, 2]` is a point, and a step lets it land on the far edge of one
+- **Start with a mesh that doesn't cross itself.** Safe steps and advances then keep it that way,
+  with one limit. A triangle such as `[2, 2, 2]` is a point, and both let it land on the far edge of one
   of vertex 2's other triangles, by squashing that to a line. The check lists that as a crossing.
 - **Rounding errs early.** A pair may count as meeting when it's outside the gap by up to 1e-13 of its
   largest coordinate (or of 3e-308, if that's more). One that began too close may close in by that
@@ -113,9 +181,15 @@ earliest slice first, for all of them together. A pair drops out of a slice when
 turning, keeps its features more than the gap apart for the whole slice. The check for crossings
 uses the same tree, and lists each edge and face that it can't put a plane between.
 
+An advance is a step until its first contact. From there each pair that's in doubt goes through time
+by itself, with the one that's farthest behind always next. A stop refits the tree above its vertices,
+and only that part is searched again. Boxes that overlap later aren't opened until then.
+
 It uses one core. On a small cloud machine, two close sheets with 90,000 triangles in all take about
 0.4 s if they don't meet, 0.7 s if they meet at one place, and 2 s if they meet everywhere at once. A
-million triangles take about 11 times as long. test/large.stet runs these.
+million triangles take about 11 times as long. An advance in which nothing meets takes as long as a
+step, and one that drapes a cloth on a dome, with 40,000 triangles and 10,000 contacts, takes about
+1.3 s. test/large.stet runs these.
 
 ## What's proved, and what's tested
 ### Proved of a step
@@ -132,6 +206,20 @@ million triangles take about 11 times as long. test/large.stet runs these.
   limits, and a contact has some.
 - Input is refused exactly when it's bad in one of the ways above.
 
+### Proved of an advance
+- **Until its first contact it's as safe as a step,** and no vertex stops before then. So it's safe
+  throughout if nothing meets, whatever the budget. That it's safe after the first contact is only tested.
+- Each position is its vertex's start blended toward its end by its fraction, which is from 0 to 1.
+  It's exactly the end at 1, and exactly the start at 0 or if the vertex wasn't moving.
+- No vertex's fraction is later than a contact that it's in. Unless the budget ran out, each that's
+  below 1 is the time of such a contact, and the outcome is `:clear` exactly when none is listed.
+- The contacts are in order, and no pair has two.
+- Each pair in `too_close` is your mesh's own, is there once, and was called too close by the distance
+  bounds. Unless the budget ran out, it has all those whose boxes overlap, as a step's does.
+- `work` is the number of tests that were made, and is within your budget or the default one.
+  `:out_of_budget` only comes once at least half of that is used.
+- Input is refused exactly when a step would refuse it.
+
 ### Proved of a check for crossings
 - **If it finishes, it lists every crossing,** at any size of coordinates. Each edge and face of your
   mesh that it leaves out, and that share no vertex, have a plane between them.
@@ -143,9 +231,9 @@ million triangles take about 11 times as long. test/large.stet runs these.
 - Positions are refused exactly when there are too many or too few, or one isn't finite.
 
 ### Where the proofs stop
-- A step's first two cover a gap and coordinates of up to 1e20. They leave out a pair if both of its
+- A step's first two, and an advance's first, cover a gap and coordinates of up to 1e20. They leave out a pair if both of its
   features have a vertex whose coordinates are all below 1e-20, at the start and at the end. At any
-  size it's proved that every pair was cleared by its boxes or by the distance bounds. That those
+  size it's proved of a step that every pair was cleared by its boxes or by the distance bounds. That those
   are right at the other sizes is only tested.
 - What's proved of the plane is three inequalities for each slice of time, in floats, with room to
   spare. That they keep features apart at every instant, and that the room covers their own rounding
@@ -154,8 +242,10 @@ million triangles take about 11 times as long. test/large.stet runs these.
   couldn't clear each pair that's blamed for a contact, within the tolerance. That those pairs really
   are that close is only tested.
 - The proof counts the search's tests as calls of one helper. That none goes around it is only tested.
+  Refitting the tree and measuring each contact that's found aren't counted.
+- An advance's positions aren't covered where an end less its start is too large for a float.
 - The proofs are about calls that return. That building the tree lost no box is checked on every
-  call, and so are some indexes and sums, and that the plane's direction isn't too long.
+  call, and so are some indexes and sums, that an advance's stops come in order of time, and that the plane's direction isn't too long.
 
 ### Only tested
 - You aren't stopped for nothing: a blamed pair really meets, a near miss is a miss, rounding costs no
@@ -165,8 +255,13 @@ million triangles take about 11 times as long. test/large.stet runs these.
 - Unused vertices spend none of the budget on each other, and a thin stack of sheets spends little.
 - Each edge and face that a check lists really cross, or are within 1e-13 of it. A check that runs out
   lists all that it had found.
-- A mesh that a check calls clean is still clean after safe steps, but for the exception above.
+- A mesh that a check calls clean is still clean after safe steps and advances, but for the limit above.
+- After an advance's first contact, no pair comes within the gap, or closer than it began.
+- An advance's contacts are your mesh's own pairs, would really have met, and include all that tie.
+  Their points, weights and normals are right.
+- An advance's work grows with the mesh and the contacts, and not with their product.
 
 The tests plant collisions at known times and at every size of float, judge random and degenerate
 meshes by exact arithmetic, put pairs just inside and outside the allowance for rounding, and compare
-the shortlist with a list of all pairs.
+the shortlist with a list of all pairs. An advance is compared with a slow model that looks at every
+pair again after each stop.
