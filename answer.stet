@@ -6,7 +6,7 @@ import ./contact { Contact }
 import ./hull { Point }
 import ./motion { Motion }
 import ./pairs { rank }
-import ./paths { Paths, position_at }
+import ./paths { Paths }
 import ./search { Tick, fraction_at, fractions_are_in_order, ticks_per_step }
 import ./stops { Meeting, explains, is_at_last_stop }
 

@@ -91,7 +91,7 @@ pub fn Paths.motion_of(self, pair: Pair) -> Motion {
   Motion.resumed(pair, @start, @end, @from, @to)
 }
 
-pub fn position_at(start: Point, end: Point, tick: Tick) -> Point {
+fn position_at(start: Point, end: Point, tick: Tick) -> Point {
   if tick == ticks_per_step { return end }
   if tick == 0 or start == end { return start }
   time = fraction_at(tick)

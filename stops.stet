@@ -8,7 +8,7 @@ import ./budget { Budget }
 import ./late_tree { LateTree }
 import ./lookout { Lookout }
 import ./motion { Motion }
-import ./pairs { Pair, is_among, rank }
+import ./pairs { Pair, is_among }
 import ./paths { Paths, Round }
 import ./search { Span, Tick, first_slice, fraction_at, slice_from, ticks_per_step }
 import ./shortlist { Suspect }
