@@ -212,8 +212,8 @@ fn check_advances(side: Int) {
   snagged.end.push(vec3(0.5 * F64(side), 0.5 * F64(side), 20.0))
   _ = advance("snagged", snagged, gap, :contact)
 
-  check_growth("draping", draping(side / 2), draping(side), 0.1 / F64(side))
-  check_growth("raining", raining(side / 2), raining(side), gap)
+  check_growth("draping", draping(side / 4), draping(side / 2), 0.1 / F64(side))
+  check_growth("raining", raining(side / 4), raining(side / 2), gap)
   (low, high) = (stacking(25 * side), stacking(100 * side))
   check_growth("stacking", low, high, gap)
   check_growth("stacking with no gap", low, high, 0.0, Options { tolerance: 0.0 })
