@@ -1,11 +1,10 @@
 # Notes
 
 ## Open questions about the spec
-- **How near in time is "the same instant"?** In an advance, pairs that meet at the same instant are
-  all contacts, but a meeting that a stop prevents isn't one. Rounding blurs the line between those,
-  so I let the tolerance draw it, as it does for a step's `limits`: a pair that was about to meet,
-  within the tolerance after one of its vertices stops, may be a contact too. So a coarse tolerance
-  can stop more vertices, and a tolerance that's finer than rounding can split a tie.
+- **Should near neighbors keep some distance?** The option excuses them from the gap, but rule 9 still
+  needs them never to touch, so I give them a gap of 0. Two that meet are then stopped all but touching.
+  If they're pushed on until they're within rounding of that, they stop every later step at 0, even one
+  that would part them, as any pair with no gap does. A small gap of their own would prevent that.
 
 ## Rules that must always hold
 1. If I move by the safe fraction, no pair comes within the gap on the way, rounding included. A pair
@@ -26,13 +25,24 @@
     how the pair began the call, however many stops there are.
 11. In an advance, no vertex stops for nothing. Unless the budget ran out, it's in a listed contact at
     its fraction, and that pair would really have met within the tolerance.
+12. With `excuse_near_neighbors` on, "the gap" in these rules is 0 for near neighbors, so they still
+    never touch. Every other pair keeps the whole gap. With it off, as it is unless I set it, all do.
 
 ## Other rules
+- Two features are near neighbors if one edge of the mesh joins a vertex of one to a vertex of the other.
+  That goes by index. A path of two edges isn't enough, and a loose vertex is no one's neighbor.
+- Near neighbors that are excused needn't keep the distance that they began at. They're only listed as
+  too close if they began touching, or within rounding of that.
+- Excusing near neighbors takes about as long as not, or less, on a large mesh. It changes no refusal,
+  default budget or check for crossings.
 - It's a known limit that neither a step nor an advance guards a triangle that names one vertex three
   times against that vertex's own triangles. With faces `[0, 1, 2]` and `[2, 2, 2]`, vertex 2 can land
   on edge 0-1, since rule 4 keeps it from being tested against face 0. A check lists that crossing.
 - An advance takes and refuses what a step does. When a pair would stop a step, its four vertices stop
   for the rest of the call, and the others carry on and can meet them.
+- The tolerance decides what counts as the same instant, in an advance as in a step's `limits`. A pair
+  that was about to meet, within the tolerance after one of its vertices stops, may be a contact too. So
+  a coarse tolerance can stop more vertices, and one that's finer than rounding can split a tie.
 - A vertex's fraction is the time of its first contact, even if it wasn't moving, or else 1. Its
   position is exactly the end at 1, and exactly the start at 0 or if it wasn't moving.
 - If an advance runs out of budget, every vertex that has had no contact gets one safe fraction, even
