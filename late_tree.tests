@@ -1,12 +1,12 @@
 import random
-import ./patches { patches_of }
+import ./patches { patches_and_edges }
 import ./scenes { random_scene }
 import ./search { fraction_at, ticks_per_step }
 
 test "after any stops, each node knows just what's under it, and holds that" (seed: u64) {
   var rng = random.new(seed)
   scene = random_scene(edit rng, rng.between(1, 30), rng.below(20))
-  patches = patches_of(scene.triangles, scene.start.size)
+  (patches, _) = patches_and_edges(scene.triangles, scene.start.size)
   var paths = Paths(scene.start, scene.end), at = 0
   var tree = LateTree(patches, scene.triangles.size, scene.start, scene.end, scene.gap)
   for round in 1..8 {

@@ -1,6 +1,6 @@
 import random
 import vectors { vec3 }
-import ./patches { patches_of }
+import ./patches { patches_and_edges }
 import ./scenes { Scene, random_scene }
 import ./search { fraction_at, ticks_per_step }
 
@@ -31,7 +31,8 @@ fn is_near(pair: Pair, paths: Paths, gap: F64, at: Tick) -> Bool {
 test "each pair that a stop changed is found again before it comes near" (seed: u64) {
   var rng = random.new(seed)
   scene = random_scene(edit rng, rng.between(4, 16), rng.between(1, 12))
-  (patches, all_pairs) = (patches_of(scene.triangles, scene.start.size), scene.all_pairs())
+  (patches, _) = patches_and_edges(scene.triangles, scene.start.size)
+  all_pairs = scene.all_pairs()
   var paths = Paths(scene.start, scene.end), lookout = lookout_for(scene, patches, 1 << 40)
   var found = Set<(Text, Round)>(), at = 0
   for round in 1..10 {
@@ -61,7 +62,7 @@ test "a triangle that's stopped is only paired with what follows it as that arri
   start = face[..] + List.filled_by(1000, i => vec3(0.0, 0.0, F64(i + 1)))
   end = start.map(point => point - vec3(0.0, 0.0, 2048.0))
   scene = Scene { triangles: [[0, 1, 2]], start, end, gap: 0.5 }
-  patches = patches_of(scene.triangles, start.size)
+  (patches, _) = patches_and_edges(scene.triangles, start.size)
   var paths = Paths(start, end), lookout = lookout_for(scene, patches, 1)
   lookout.note([0, 1, 2].filter(vertex => paths.stop(vertex, 0, 1)), 0, 1, paths)
 

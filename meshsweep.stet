@@ -16,9 +16,10 @@ import ./contact
 import ./crossings { find_crossings }
 import ./late_tree { LateTree }
 import ./motion { Motion, Verdict, apart_is_parted, clear_is_parted }
+import ./neighbors { Edges, are_edges_of }
 import ./pairs { has_no_repeats, in_edge_order, in_order, is_in_edge_order }
 import ./parting { is_disjoint, is_in_range, is_parted }
-import ./patches { Patch, patches_of, shares_out }
+import ./patches { Patch, patches_and_edges, shares_out }
 import ./paths { Paths }
 import ./search { Span, Tick, first_stop, fraction_at, is_contact, ticks_per_step, whole_step }
 import ./shortlist {
@@ -41,8 +42,10 @@ pub type Mesh {
   pub readonly triangle_count: Size,
   pub readonly triangles: ProofOnly<List<Triangle>>,
   patches: List<Patch>,
+  edges: Edges,
 }
   claim shares_out(@patches, @triangles, @vertex_count) and @triangle_count == @triangles.size
+  claim are_edges_of(@edges, @triangles)
 
 pub data Options {
   // How far short of a contact the fraction may be, as a share of the step.
@@ -134,11 +137,13 @@ pub fn Mesh.new(triangles: [Triangle], vertex_count: Size) -> Mesh fails Problem
     if corners.any(vertex => not 0 <= vertex < vertex_count) { fail :no_such_vertex(index) }
   }
 
+  (patches, edges) = patches_and_edges(triangles, vertex_count)
   Mesh {
     vertex_count,
     triangle_count: triangles.size,
     triangles: proof_only(triangles),
-    patches: patches_of(triangles, vertex_count),
+    patches,
+    edges,
   }
 }
 

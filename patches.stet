@@ -1,6 +1,7 @@
 // Shares out a mesh's features among its triangles. Each vertex and edge belongs to the first
 // triangle that uses it, so visiting each two triangles once visits each two features once.
 
+import ./neighbors { Edges, are_edges_of }
 import ./pairs { Edge, Pair, Triangle, edge_between, edge_edge, has_edge, vertex_face }
 
 // One of a triangle's corners or sides.
@@ -11,8 +12,8 @@ pub type Third = Int where 0 <= it < 3
 pub data Patch { corners: Triangle, has_face: Bool, owns_corner: [Bool; 3], owns_side: [Bool; 3] }
 
 // Patch i is triangle i, and the loose vertices come after them.
-pub fn patches_of(triangles: [Triangle], vertex_count: Size) -> List<Patch> {
-  claim shares_out(result, triangles, vertex_count)
+pub fn patches_and_edges(triangles: [Triangle], vertex_count: Size) -> (List<Patch>, Edges) {
+  claim shares_out(result.0, triangles, vertex_count) and are_edges_of(result.1, triangles)
 
   var patches = List<Patch>()
   var is_owned = List.filled(vertex_count, false)
@@ -28,9 +29,7 @@ pub fn patches_of(triangles: [Triangle], vertex_count: Size) -> List<Patch> {
       if edges.has((edge.low, edge.high)) { has_edge_owner(patches, edge) }
     }
 
-    invariant every edge: Edge {
-      if has_edge(triangles[..face], edge) { edges.has((edge.low, edge.high)) }
-    }
+    invariant are_edges_of(edges, triangles[..face])
 
     var patch = Patch { corners, has_face: true, owns_corner: [false; 3], owns_side: [false; 3] }
     for k in 0..3 {
@@ -55,7 +54,7 @@ pub fn patches_of(triangles: [Triangle], vertex_count: Size) -> List<Patch> {
     if not is_owned[vertex] { patches.push(loose(vertex)) }
   }
 
-  patches
+  (patches, edges)
 }
 
 fn loose(vertex: Int) -> Patch {

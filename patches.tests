@@ -3,7 +3,7 @@ type Vertex = Int where 0 <= it < 6
 
 test "every vertex, edge and face has exactly one owner" (drawn: List<(Vertex, Vertex, Vertex)>) {
   triangles: List<Triangle> = drawn.map(((a, b, c)) => [a, b, c])
-  patches = patches_of(triangles, 6)
+  (patches, _) = patches_and_edges(triangles, 6)
   var vertices = List<Int>(), edges = List<(Int, Int)>()
   for patch in patches {
     for k in 0..3 {

@@ -95,6 +95,14 @@ pub fn Scene.all_pairs(self) -> List<Pair> {
   found
 }
 
+// Whether a side of some triangle goes from a vertex of one feature to a vertex of the other.
+pub fn Scene.are_near(self, pair: Pair) -> Bool {
+  vertices = pair.vertices()
+  split = if pair is :vertex_face(_) { 1 } else { 2 }
+  sides = @triangles.flat_map(([a, b, c]) => [(a, b), (b, c), (c, a), (b, a), (c, b), (a, c)])
+  sides.any(((from, to)) => vertices[..split].has(from) and vertices[split..].has(to))
+}
+
 // The pair with nothing else around it. Its vertices are renumbered from 0.
 pub fn Scene.alone(self, pair: Pair) -> Scene {
   Scene {

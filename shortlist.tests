@@ -1,12 +1,12 @@
 import random
 import vectors { vec3 }
 import ./motion { Clearance }
-import ./patches { patches_of }
+import ./patches { patches_and_edges }
 import ./scenes { Scene, random_scene }
 
 fn shortlist_of(scene: Scene, units: Size) -> Shortlist {
   var budget = Budget(units)
-  patches = patches_of(scene.triangles, scene.start.size)
+  (patches, _) = patches_and_edges(scene.triangles, scene.start.size)
   Shortlist(
     patches,
     scene.triangles.size,
@@ -35,7 +35,7 @@ fn clearance_in(scene: Scene, pair: Pair) -> Clearance {
 test "it lists just the pairs whose boxes overlap, once each" (seed: u64) {
   var rng = random.new(seed)
   scene = random_scene(edit rng, rng.between(1, 20), rng.below(20))
-  patches = patches_of(scene.triangles, scene.start.size)
+  (patches, _) = patches_and_edges(scene.triangles, scene.start.size)
   swept = Swept(patches, scene.start, scene.end, scene.gap)
   var walk = Walk(swept.patch_boxes, scene.triangles.size)
   var pairs = List<Pair>()

@@ -1,0 +1,37 @@
+// Finds near neighbors, which are two features with an edge of the mesh from one to the other.
+
+import ./pairs { Edge, Pair, Triangle, has_edge }
+import ./parting { split }
+
+// Each edge of a mesh, by its lower vertex and then its higher one. Looking one up takes no longer
+// for a vertex that has thousands.
+pub type Edges = Set<(Int, Int)>
+
+pub fn are_near(pair: Pair, edges: Edges) -> Bool {
+  claim every triangles: List<Triangle> {
+    if are_edges_of(edges, triangles) { result == are_near_in(pair, triangles) }
+  }
+
+  [a, b, c, d] = pair.vertices()
+  match pair {
+    :vertex_face(_) => joins(edges, a, b) or joins(edges, a, c) or joins(edges, a, d)
+    :edge_edge(_) =>
+      joins(edges, a, c) or joins(edges, a, d) or joins(edges, b, c) or joins(edges, b, d)
+  }
+}
+
+fn joins(edges: Edges, a: Int, b: Int) -> Bool { edges.has((min(a, b), max(a, b))) }
+
+pub spec fn are_edges_of(edges: Edges, triangles: [Triangle]) -> Bool {
+  every edge: Edge {
+    edges.has((edge.low, edge.high)) == has_edge(triangles, edge)
+  }
+}
+
+// Some triangle has a vertex of each feature, and so has a side from one to the other.
+pub spec fn are_near_in(pair: Pair, triangles: [Triangle]) -> Bool {
+  vertices = pair.vertices()
+  any i in 0..split(pair), j in split(pair)..4 {
+    any corners in triangles { corners.has(vertices[i]) and corners.has(vertices[j]) }
+  }
+}
