@@ -16,7 +16,7 @@ import ./contact
 import ./crossings { find_crossings }
 import ./late_tree { LateTree }
 import ./motion { Motion, Verdict, apart_is_parted, clear_is_parted }
-import ./neighbors { Edges, are_edges_of }
+import ./neighbors { Edges, Gaps, are_edges_of, are_near_in }
 import ./pairs { has_no_repeats, in_edge_order, in_order, is_in_edge_order }
 import ./parting { is_disjoint, is_in_range, is_parted }
 import ./patches { Patch, patches_and_edges, shares_out }
@@ -53,6 +53,9 @@ pub data Options {
   // The most work to do, in tests of two boxes or of one pair. If it's none, the mesh's
   // `default_budget` is used, or for an advance its `default_advance_budget`.
   budget: Size? = none,
+  // Lets two features come within the gap, though never touch, if one edge of the mesh joins a
+  // vertex of one to a vertex of the other.
+  excuse_near_neighbors: Bool = false,
 }
 
 pub type Outcome =
@@ -67,8 +70,9 @@ pub data Step {
   // The pairs that meet. If the budget ran out, it's those that were still in doubt, and it is
   // empty if it ran out before all the pairs were shortlisted.
   limits: List<Pair>,
-  // The pairs that began at the gap or within it. They only limit the step if they touch or close
-  // in. If the budget ran out at a fraction of 0, there may be others.
+  // The pairs that began at the gap or within it, but of near neighbors that are excused, only
+  // those that began touching. They only limit the step if they touch or close in. If the budget
+  // ran out at a fraction of 0, there may be others.
   too_close: List<Pair>,
   // How much of the budget was used.
   work: Size,
@@ -205,29 +209,28 @@ pub fn Mesh.safe_step(
   claim if succeeds {
     any at: Tick {
       result.fraction == fraction_at(at) and every pair: Pair {
-        if pair.is_in(@triangles, @vertex_count) { is_cleared(pair, start, end, gap, at) }
-      }
-    }
-  }
-
-  // So until then no pair comes within the gap, or touches if it's reported as too close.
-  claim if succeeds and gap <= 1e20 {
-    any at: Tick {
-      result.fraction == fraction_at(at) and every pair: Pair {
-        if pair.is_in(@triangles, @vertex_count) and is_in_range(pair, start, end) {
-          is_parted_until(pair, start, end, if result.too_close.has(pair) { 0.0 } else { gap }, at)
+        if pair.is_in(@triangles, @vertex_count) {
+          is_cleared(pair, start, end, gap, @gap_for(pair, gap, options), at)
         }
       }
     }
   }
 
-  // A pair that isn't reported as too close began outside the gap.
+  // So until then no pair comes within its gap, or touches if it's reported as too close.
+  claim if succeeds and gap <= 1e20 {
+    any at: Tick {
+      result.fraction == fraction_at(at)
+        and @is_safe_until(start, end, gap, options, result.too_close, at)
+    }
+  }
+
+  // A pair that isn't reported as too close began outside its gap.
   claim if succeeds
       and gap <= 1e20
       and (result.outcome != :out_of_budget or result.fraction > 0.0) {
     every pair: Pair {
       if pair.is_in(@triangles, @vertex_count) and is_in_range(pair, start, end) {
-        result.too_close.has(pair) or begins_parted(pair, start, end, gap)
+        result.too_close.has(pair) or begins_parted(pair, start, end, @gap_for(pair, gap, options))
       }
     }
   }
@@ -236,21 +239,30 @@ pub fn Mesh.safe_step(
   claim if succeeds and result.outcome == :contact {
     any at: Tick {
       result.fraction == fraction_at(at) and every pair in result.limits {
-        has_contact(pair, start, end, gap, at, at + max(resolution_for(options.tolerance), 1))
+        has_contact(
+          pair,
+          start,
+          end,
+          @gap_for(pair, gap, options),
+          at,
+          at + max(resolution_for(options.tolerance), 1),
+        )
       }
     }
   }
 
   // The pairs that are called too close are just those that measure so.
   claim if succeeds {
-    every pair in result.too_close { clearance_of(pair, start, end, gap)?.is_too_close == true }
+    every pair in result.too_close {
+      clearance_of(pair, start, end, @gap_for(pair, gap, options))?.is_too_close == true
+    }
   }
 
   claim if succeeds and (result.outcome != :out_of_budget or result.fraction > 0.0) {
     every pair: Pair {
       if pair.is_in(@triangles, @vertex_count)
           and has_overlapping_boxes(pair, start, end, gap)
-          and clearance_of(pair, start, end, gap)?.is_too_close == true {
+          and clearance_of(pair, start, end, @gap_for(pair, gap, options))?.is_too_close == true {
         result.too_close.has(pair)
       }
     }
@@ -260,7 +272,8 @@ pub fn Mesh.safe_step(
 
   units = options.budget else @default_budget()
   var budget = Budget(units)
-  listed = Shortlist(@patches, @triangle_count, start, end, gap, edit budget, @triangles)
+  gaps = @gaps_for(gap, options)
+  listed = Shortlist(@patches, @triangle_count, start, end, gaps, edit budget, @triangles)
 
   // A pair that wasn't reached might meet at any time.
   ending = if listed.is_complete {
@@ -278,12 +291,12 @@ pub fn Mesh.safe_step(
         pair,
         start,
         end,
-        if listed.too_close.has(pair) { 0.0 } else { gap },
+        if listed.too_close.has(pair) { 0.0 } else { gaps.of(pair) },
         ending.at,
-      ) and (listed.too_close.has(pair) or begins_parted(pair, start, end, gap))
+      ) and (listed.too_close.has(pair) or begins_parted(pair, start, end, gaps.of(pair)))
     }
   } by {
-    cleared_is_parted(pair, start, end, gap, listed.too_close.has(pair), ending.at)
+    cleared_is_parted(pair, start, end, gap, gaps.of(pair), listed.too_close.has(pair), ending.at)
   }
 
   Step {
@@ -331,9 +344,9 @@ pub fn Mesh.advance(
   claim if succeeds and gap <= 1e20 {
     any at: Tick {
       (every fraction in result.fractions { fraction >= fraction_at(at) })
-        and @is_safe_until(start, end, gap, result.too_close, at)
+        and @is_safe_until(start, end, gap, options, result.too_close, at)
         and ((every fraction in result.fractions { fraction == fraction_at(at) })
-          or @has_contact_after(start, end, gap, at, resolution_for(options.tolerance)))
+          or @has_contact_after(start, end, gap, options, at, resolution_for(options.tolerance)))
     }
   }
 
@@ -341,7 +354,7 @@ pub fn Mesh.advance(
   claim if succeeds {
     has_no_repeats(result.too_close) and every pair in result.too_close {
       pair.is_in(@triangles, @vertex_count)
-        and clearance_of(pair, start, end, gap)?.is_too_close == true
+        and clearance_of(pair, start, end, @gap_for(pair, gap, options))?.is_too_close == true
     }
   }
 
@@ -349,7 +362,7 @@ pub fn Mesh.advance(
     every pair: Pair {
       if pair.is_in(@triangles, @vertex_count)
           and has_overlapping_boxes(pair, start, end, gap)
-          and clearance_of(pair, start, end, gap)?.is_too_close == true {
+          and clearance_of(pair, start, end, @gap_for(pair, gap, options))?.is_too_close == true {
         result.too_close.has(pair)
       }
     }
@@ -371,7 +384,8 @@ pub fn Mesh.advance(
   units = options.budget else @default_advance_budget()
   resolution = resolution_for(options.tolerance)
   var budget = Budget(units)
-  listed = Shortlist(@patches, @triangle_count, start, end, gap, edit budget, @triangles)
+  gaps = @gaps_for(gap, options)
+  listed = Shortlist(@patches, @triangle_count, start, end, gaps, edit budget, @triangles)
   first = if listed.is_complete {
     search_step(listed.suspects, start, end, resolution, edit budget)
   } else {
@@ -380,23 +394,32 @@ pub fn Mesh.advance(
 
   spec whole = listed
   too_close = in_order(listed.too_close)
-  prove if gap <= 1e20 { @is_safe_until(start, end, gap, too_close, first.at) } by {
+  prove if gap <= 1e20 {
+    @is_safe_until(start, end, gap, options, too_close, first.at)
+  } by {
     if whole.is_complete {
-      cleared_is_safe(self, start, end, gap, whole, too_close, first.at)
+      cleared_is_safe(self, start, end, gap, options, whole, too_close, first.at)
     }
   }
 
   prove if first.outcome == :contact {
-    @has_contact_after(start, end, gap, first.at, resolution)
+    @has_contact_after(start, end, gap, options, first.at, resolution)
   } by {
-    prove has_contact(first.limits[0], start, end, gap, first.at, first.at + max(resolution, 1))
+    prove has_contact(
+      first.limits[0],
+      start,
+      end,
+      gaps.of(first.limits[0]),
+      first.at,
+      first.at + max(resolution, 1),
+    )
   }
 
   var paths = Paths(start, end, first.at), met = List<Meeting>()
   var ran_out_at: Tick? = if first.outcome == :out_of_budget { first.at } else { none }
   if first.outcome == :contact {
     tree = LateTree(@patches, @triangle_count, start, end, gap)
-    var rest = Stops(paths, tree, gap, too_close, resolution)
+    var rest = Stops(paths, tree, gaps, too_close, resolution)
     ran_out_at = rest.run(listed.suspects, first.at, edit budget)
     (paths, met) = (rest.paths, rest.contacts)
   }
@@ -523,6 +546,14 @@ fn resolution_for(tolerance: F64) -> Tick {
     else panic("the tolerance was checked")
 }
 
+fn Mesh.gaps_for(self, gap: F64, options: Options) -> Gaps {
+  from self
+  claim identical(result.whole, gap)
+  claim every pair: Pair { identical(result.of(pair), @gap_for(pair, gap, options)) }
+
+  Gaps { whole: gap, excusing: if options.excuse_near_neighbors { @edges } else { none } }
+}
+
 fn Mesh.check_step(self, start: [Point], end: [Point], gap: F64, options: Options) fails Problem {
   @check_positions(start)
   @check_positions(end)
@@ -541,18 +572,30 @@ spec fn Advance.answer(self) -> Answer {
   Answer { fractions: @fractions, positions: @positions, contacts: @contacts }
 }
 
-// No pair comes within the gap before this tick, or touches if it's listed as too close.
+// The gap that a pair has to keep. Even with a gap of 0, it mustn't touch.
+spec fn Mesh.gap_for(self, pair: Pair, gap: F64, options: Options) -> F64 {
+  if options.excuse_near_neighbors and are_near_in(pair, @triangles) { 0.0 } else { gap }
+}
+
+// No pair comes within its gap before this tick, or touches if it's listed as too close.
 spec fn Mesh.is_safe_until(
   self,
   start: [Point],
   end: [Point],
   gap: F64,
+  options: Options,
   too_close: [Pair],
   until: Int,
 ) -> Bool {
   every pair: Pair {
     if pair.is_in(@triangles, @vertex_count) and is_in_range(pair, start, end) {
-      is_parted_until(pair, start, end, if too_close.has(pair) { 0.0 } else { gap }, until)
+      is_parted_until(
+        pair,
+        start,
+        end,
+        if too_close.has(pair) { 0.0 } else { @gap_for(pair, gap, options) },
+        until,
+      )
     }
   }
 }
@@ -562,12 +605,13 @@ spec fn Mesh.has_contact_after(
   start: [Point],
   end: [Point],
   gap: F64,
+  options: Options,
   at: Int,
   resolution: Int,
 ) -> Bool {
   any pair: Pair {
     pair.is_in(@triangles, @vertex_count)
-      and has_contact(pair, start, end, gap, at, at + max(resolution, 1))
+      and has_contact(pair, start, end, @gap_for(pair, gap, options), at, at + max(resolution, 1))
   }
 }
 
@@ -591,9 +635,17 @@ spec fn begins_parted(pair: Pair, start: [Point], end: [Point], gap: F64) -> Boo
   is_parted(pair, start, end, gap, 0.0, 0.0) or is_parted(pair, start, end, gap, 0.0, 1.0)
 }
 
-// One of the three bounds keeps the pair apart, at every tick before `until`.
-spec fn is_cleared(pair: Pair, start: [Point], end: [Point], gap: F64, until: Int) -> Bool {
-  clearance = clearance_of(pair, start, end, gap) else return false
+// One of the three bounds keeps the pair apart, at every tick before `until`. Its boxes go by the
+// whole gap, and the other two by its own.
+spec fn is_cleared(
+  pair: Pair,
+  start: [Point],
+  end: [Point],
+  gap: F64,
+  own_gap: F64,
+  until: Int,
+) -> Bool {
+  clearance = clearance_of(pair, start, end, own_gap) else return false
   not has_overlapping_boxes(pair, start, end, gap)
     or clearance.is_plainly_clear
     or is_apart_until(pair, start, end, clearance.floor, until)

@@ -1,4 +1,5 @@
-// Finds near neighbors, which are two features with an edge of the mesh from one to the other.
+// Finds near neighbors, which are two features with an edge of the mesh from one to the other,
+// and says which gap each pair has to keep.
 
 import ./pairs { Edge, Pair, Triangle, has_edge }
 import ./parting { split }
@@ -7,7 +8,15 @@ import ./parting { split }
 // for a vertex that has thousands.
 pub type Edges = Set<(Int, Int)>
 
-pub fn are_near(pair: Pair, edges: Edges) -> Bool {
+// With `excusing`, the near neighbors that those edges make needn't keep the gap.
+pub data Gaps { whole: F64, excusing: read Edges? = none }
+
+// A pair that's excused still mustn't touch, or the mesh could pass through itself.
+pub fn Gaps.of(self, pair: Pair) -> F64 {
+  if @excusing is some(edges) and are_near(pair, edges) { 0.0 } else { @whole }
+}
+
+fn are_near(pair: Pair, edges: Edges) -> Bool {
   claim every triangles: List<Triangle> {
     if are_edges_of(edges, triangles) { result == are_near_in(pair, triangles) }
   }

@@ -9,6 +9,7 @@ import ./boxes {
 import ./budget { Budget }
 import ./hull { Point }
 import ./motion { Clearance, Motion }
+import ./neighbors { Gaps }
 import ./pairs { Edge, EdgeEdge, Pair, Triangle, VertexFace, edge_edge, vertex_face }
 import ./parting { is_in_range, is_parted }
 import ./patches { Patch, has_edge_owner, has_owner, is_patch_of, shares_out }
@@ -29,44 +30,44 @@ pub type Swept {
   claim @patch_boxes.size == @patches.size
   claim every i, patch in @patches { is_box_of(@patch_boxes[i], patch.corners, @vertex_boxes) }
 
-// Measures each pair that may come within the gap, once. Each pair costs a unit. So do each two
-// patches that overlap, and each two nodes that the tree compares, since either may be very many
-// and yield no pairs. Two loose vertices never have a pair, so only the `face_count` patches with a
-// face are solid.
+// Measures each pair that may come within the whole gap, once, against its own. Each pair costs a
+// unit. So do each two patches that overlap, and each two nodes that the tree compares, since
+// either may be very many and yield no pairs. Two loose vertices never have a pair, so only the
+// `face_count` patches with a face are solid.
 pub fn Shortlist.new(
   patches: [Patch],
   face_count: Size,
   start: [Point],
   end: [Point],
-  gap: F64,
+  gaps: Gaps,
   edit budget: Budget,
   triangles: ProofOnly<List<Triangle>>,
 ) -> Shortlist {
-  proved require shares_out(patches, triangles, start.size) and makes_sense(start, end, gap)
+  proved require shares_out(patches, triangles, start.size) and makes_sense(start, end, gaps.whole)
   proved require face_count == triangles.size
   claim tests_made() == old budget.left - budget.left
   claim result.is_complete or budget.left == 0
   claim result.suspects.size <= old budget.left - budget.left
-  claim result.is_true_of(triangles, start, end, gap)
+  claim result.is_true_of(triangles, start, end, gaps)
   claim if result.is_complete {
     every pair: Pair {
-      if pair.is_in(triangles, start.size) and has_overlapping_boxes(pair, start, end, gap) {
-        result.accounts_for(pair, start, end, gap)
+      if pair.is_in(triangles, start.size) and has_overlapping_boxes(pair, start, end, gaps.whole) {
+        result.accounts_for(pair, start, end, gaps)
       }
     }
   }
 
-  swept = Swept(patches, start, end, gap)
+  swept = Swept(patches, start, end, gaps.whole)
   var listed = Shortlist { suspects: [], too_close: [], is_complete: false }
   var walk = Walk(swept.patch_boxes, face_count), pairs = List<Pair>()
   while not walk.is_done() {
     invariant tests_made() == old budget.left - budget.left
     invariant identical(walk.given, swept.patch_boxes) and walk.solid_count == face_count
     invariant not listed.is_complete
-    invariant listed.is_true_of(triangles, start, end, gap)
+    invariant listed.is_true_of(triangles, start, end, gaps)
     invariant every both in walk.returned {
       every pair: Pair {
-        if swept.yields(pair, both.0, both.1) { listed.accounts_for(pair, start, end, gap) }
+        if swept.yields(pair, both.0, both.1) { listed.accounts_for(pair, start, end, gaps) }
       }
     }
 
@@ -81,26 +82,26 @@ pub fn Shortlist.new(
     spec before = listed
     for done, pair in pairs {
       invariant tests_made() == old budget.left - budget.left
-      invariant listed.is_true_of(triangles, start, end, gap) and not listed.is_complete
+      invariant listed.is_true_of(triangles, start, end, gaps) and not listed.is_complete
       invariant every other: Pair {
-        if before.accounts_for(other, start, end, gap) {
-          listed.accounts_for(other, start, end, gap)
+        if before.accounts_for(other, start, end, gaps) {
+          listed.accounts_for(other, start, end, gaps)
         }
       }
 
-      invariant every i in 0..done { listed.accounts_for(pairs[i], start, end, gap) }
+      invariant every i in 0..done { listed.accounts_for(pairs[i], start, end, gaps) }
 
       if not budget.spend(1) { return listed }
-      listed.measure(pair, start, end, gap)
+      listed.measure(pair, start, end, gaps)
     }
   }
 
   prove every pair: Pair {
-    if pair.is_in(triangles, start.size) and has_overlapping_boxes(pair, start, end, gap) {
-      listed.accounts_for(pair, start, end, gap)
+    if pair.is_in(triangles, start.size) and has_overlapping_boxes(pair, start, end, gaps.whole) {
+      listed.accounts_for(pair, start, end, gaps)
     }
   } by {
-    has_the_same_boxes(swept, pair, start, end, gap)
+    has_the_same_boxes(swept, pair, start, end, gaps.whole)
     (a, b) = swept.owners_of(pair, triangles)
     patches_overlap(swept, pair, a, b)
     prove any both in walk.returned { swept.yields(pair, both.0, both.1) }
@@ -110,21 +111,21 @@ pub fn Shortlist.new(
   listed
 }
 
-fn Shortlist.measure(edit self, pair: Pair, start: [Point], end: [Point], gap: F64) {
+fn Shortlist.measure(edit self, pair: Pair, start: [Point], end: [Point], gaps: Gaps) {
   proved require pair.is_within(start.size) and pair.is_within(end.size)
   claim Motion.clearance.calls.size == 1 and @suspects.size <= old @suspects.size + 1
-  claim @accounts_for(pair, start, end, gap) and @is_complete == old @is_complete
+  claim @accounts_for(pair, start, end, gaps) and @is_complete == old @is_complete
   claim every other: Pair {
-    if (old self).accounts_for(other, start, end, gap) { @accounts_for(other, start, end, gap) }
+    if (old self).accounts_for(other, start, end, gaps) { @accounts_for(other, start, end, gaps) }
   }
 
   claim every triangles: List<Triangle> {
-    if (old self).is_true_of(triangles, start, end, gap) and pair.is_in(triangles, start.size) {
-      @is_true_of(triangles, start, end, gap)
+    if (old self).is_true_of(triangles, start, end, gaps) and pair.is_in(triangles, start.size) {
+      @is_true_of(triangles, start, end, gaps)
     }
   }
 
-  clearance = Motion(pair, start, end).clearance(gap)
+  clearance = Motion(pair, start, end).clearance(gaps.of(pair))
   if clearance.is_too_close { @too_close.push(pair) }
   if not clearance.is_plainly_clear { @suspects.push(Suspect { pair, floor: clearance.floor }) }
 }
@@ -270,16 +271,16 @@ pub spec fn Shortlist.is_true_of(
   triangles: [Triangle],
   start: [Point],
   end: [Point],
-  gap: F64,
+  gaps: Gaps,
 ) -> Bool {
   (every pair in @too_close {
     pair.is_in(triangles, start.size)
-      and clearance_of(pair, start, end, gap) is some(clearance)
+      and clearance_of(pair, start, end, gaps.of(pair)) is some(clearance)
       and clearance.is_too_close
   })
     and every suspect in @suspects {
       suspect.pair.is_in(triangles, start.size)
-        and clearance_of(suspect.pair, start, end, gap) is some(clearance)
+        and clearance_of(suspect.pair, start, end, gaps.of(suspect.pair)) is some(clearance)
         and identical(suspect.floor, clearance.floor)
     }
 }
@@ -290,9 +291,9 @@ pub spec fn Shortlist.accounts_for(
   pair: Pair,
   start: [Point],
   end: [Point],
-  gap: F64,
+  gaps: Gaps,
 ) -> Bool {
-  clearance_of(pair, start, end, gap) is some(clearance)
+  clearance_of(pair, start, end, gaps.of(pair)) is some(clearance)
     and (not clearance.is_too_close or @too_close.has(pair))
     and (clearance.is_plainly_clear or any suspect in @suspects { suspect.pair == pair })
 }

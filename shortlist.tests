@@ -12,7 +12,7 @@ fn shortlist_of(scene: Scene, units: Size) -> Shortlist {
     scene.triangles.size,
     scene.start,
     scene.end,
-    scene.gap,
+    Gaps { whole: scene.gap },
     edit budget,
     proof_only(scene.triangles),
   )

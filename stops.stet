@@ -8,6 +8,7 @@ import ./budget { Budget }
 import ./late_tree { LateTree }
 import ./lookout { Lookout }
 import ./motion { Motion }
+import ./neighbors { Gaps }
 import ./pairs { Pair, is_among }
 import ./paths { Paths, Round }
 import ./search { Span, Tick, first_slice, fraction_at, slice_from, ticks_per_step }
@@ -26,7 +27,7 @@ type Pursuit { suspect: Suspect, round: Round, span: Span }
 pub type Stops {
   pub readonly paths: Paths,
   pub readonly contacts: List<Meeting>,
-  gap: F64,
+  gaps: Gaps,
   too_close: [Pair],
   grain: Tick,
   round: Round,
@@ -45,7 +46,7 @@ fn is_earlier(a: Meeting, b: Meeting) -> Bool { a.at < b.at }
 pub fn Stops.new(
   take paths: Paths,
   take tree: LateTree,
-  gap: F64,
+  gaps: Gaps,
   too_close: [Pair],
   resolution: Tick,
 ) -> Stops {
@@ -57,7 +58,7 @@ pub fn Stops.new(
   Stops {
     paths,
     contacts: [],
-    gap,
+    gaps,
     too_close,
     grain,
     round: 0,
@@ -146,11 +147,11 @@ fn Stops.pursue(edit self, pursuit: Pursuit, edit budget: Budget) -> Bool {
 }
 
 // It's the floor that the pair began the call with. Only one that's reported as too close may have
-// less than the gap, and measuring that costs a unit. Returns none if the budget ran out.
+// less than its gap, and measuring that costs a unit. Returns none if the budget ran out.
 fn Stops.floor_of(self, pair: Pair, edit budget: Budget) -> F64? {
-  motion = Motion(pair, @paths.start, @paths.end)
-  if not is_among(@too_close, pair) { return motion.gap_floor(@gap) }
-  if budget.spend(1) { motion.clearance(@gap).floor } else { none }
+  (motion, gap) = (Motion(pair, @paths.start, @paths.end), @gaps.of(pair))
+  if not is_among(@too_close, pair) { return motion.gap_floor(gap) }
+  if budget.spend(1) { motion.clearance(gap).floor } else { none }
 }
 
 fn Stops.add_meeting(edit self, meeting: Meeting) {

@@ -1,0 +1,145 @@
+// Excuses near neighbors in scenes whose answers are known, as a user would.
+
+import meshsweep { Advance, Mesh, Options, Pair, Point, Step, Triangle }
+import vectors { vec3 }
+import ../scenes { Scene }
+
+const excusing = Options { excuse_near_neighbors: true }
+const floor: List<Point> = [vec3(-1.0, -1.0, 0.0), vec3(1.0, -1.0, 0.0), vec3(0.0, 1.0, 0.0)]
+
+fn step_of(scene: Scene, options: Options = excusing) -> Step {
+  Mesh(scene.triangles, scene.start.size).safe_step(scene.start, scene.end, scene.gap, options)
+}
+
+fn advance_of(scene: Scene, options: Options = excusing) -> Advance {
+  Mesh(scene.triangles, scene.start.size).advance(scene.start, scene.end, scene.gap, options)
+}
+
+fn names(pairs: [Pair]) -> List<Text> { pairs.map(pair => pair.text()) }
+fn met(advance: Advance) -> List<Text> { advance.contacts.map(contact => contact.pair.text()) }
+
+// It isn't late, and 0 and 1 are exact.
+fn is_on_time(found: F64, truth: F64) -> Bool {
+  max(truth - 1e-5, 0.0) <= found <= truth and (found == 1.0) == (truth == 1.0)
+}
+
+fn are_on_time(found: [F64], truth: [F64]) -> Bool {
+  found.size == truth.size and every k in 0..found.size { is_on_time(found[k], truth[k]) }
+}
+
+fn Step.is_free(self) -> Bool { @outcome == :clear and @too_close.is_empty() }
+fn Step.stops_at(self, time: F64) -> Bool { @outcome == :contact and is_on_time(@fraction, time) }
+
+// Two triangles that are narrower than the gap, and get narrower still.
+fn strip() -> Scene {
+  base: List<Point> = [vec3(0.0, 0.0, 0.0), vec3(1.0, 0.0, 0.0)]
+  Scene {
+    triangles: [[0, 1, 2], [0, 2, 3]],
+    start: base + [vec3(1.0, 0.05, 0.0), vec3(0.0, 0.05, 0.0)],
+    end: base + [vec3(1.0, 0.02, 0.0), vec3(0.0, 0.02, 0.0)],
+    gap: 0.1,
+  }
+}
+
+// Vertex 3 goes from one height to another, over the floor. Vertex 4 lies still, off to one side.
+fn lowering(faces: List<Triangle>, from: F64, to: F64) -> Scene {
+  aside = vec3(0.0, 1.0, 1.0)
+  Scene {
+    triangles: [[0, 1, 2]] + faces,
+    start: floor + [vec3(0.0, 0.0, from), aside],
+    end: floor + [vec3(0.0, 0.0, to), aside],
+    gap: 0.1,
+  }
+}
+
+// Edge 2-3 falls from a height of 1, across edge 0-1.
+fn crossing_edges(faces: List<Triangle>, to: F64) -> Scene {
+  still: List<Point> = [vec3(-1.0, 0.0, 0.0), vec3(1.0, 0.0, 0.0)]
+  Scene {
+    triangles: [[0, 1, 1], [2, 3, 3]] + faces,
+    start: still + [vec3(0.0, -1.0, 1.0), vec3(0.0, 1.0, 1.0)],
+    end: still + [vec3(0.0, -1.0, to), vec3(0.0, 1.0, to)],
+    gap: 0.1,
+  }
+}
+
+expect not Options {}.excuse_near_neighbors
+
+test "a strip that's narrower than the gap can shrink, but only with the option on" {
+  advance = advance_of(strip())
+  expect step_of(strip()).is_free()
+  expect advance.outcome == :clear and advance.too_close.is_empty()
+  expect advance.positions == strip().end
+
+  step = step_of(strip(), Options {})
+  expect step.stops_at(0.0) and step.too_close == step.limits
+  expect names(step.limits) == ["vertex 1 and face 1", "vertex 3 and face 0", "edges 0-1 and 2-3"]
+}
+
+test "a loose vertex keeps the gap, and the neighbors of what it stops are still excused" {
+  var scene = strip()
+  scene.start.push(vec3(0.75, 0.01, 1.0))
+  scene.end.push(vec3(0.75, 0.01, -1.0))
+  (step, advance) = (step_of(scene), advance_of(scene))
+  expect step.stops_at(0.45) and step.too_close.is_empty()
+  expect names(step.limits) == ["vertex 4 and face 0"] and met(advance) == names(step.limits)
+  expect are_on_time(advance.fractions, [0.45, 0.45, 0.45, 1.0, 0.45])
+}
+
+test "a vertex that's one edge from a face may come within the gap of it" {
+  scene = Scene {
+    triangles: [[0, 1, 2], [2, 3, 3]],
+    start: floor + [vec3(0.0, 0.0, 1.0)],
+    end: floor + [vec3(0.0, 0.0, 0.05)],
+    gap: 0.1,
+  }
+
+  expect step_of(scene).is_free() and step_of(scene, Options {}).stops_at(0.9 / 0.95)
+}
+
+test "one that's two edges away may not" {
+  step = step_of(lowering([[2, 4, 4], [3, 4, 4]], 1.0, 0.05))
+  expect step.stops_at(0.9 / 0.95) and names(step.limits) == ["vertex 3 and face 0"]
+}
+
+test "two edges may come within the gap if a third joins them" {
+  expect step_of(crossing_edges([[1, 2, 2]], 0.05)).is_free()
+
+  step = step_of(crossing_edges([], 0.05))
+  expect step.stops_at(0.9 / 0.95) and names(step.limits) == ["edges 0-1 and 2-3"]
+}
+
+test "near neighbors are still stopped before they touch" {
+  (scene, pair, time, normal_z) = each(
+    (lowering([[2, 3, 3]], 1.0, -1.0), "vertex 3 and face 0", 0.5, 1.0),
+    (lowering([[2, 3, 3]], 0.05, -0.15), "vertex 3 and face 0", 0.25, 1.0),
+    (crossing_edges([[1, 2, 2]], -1.0), "edges 0-1 and 2-3", 0.5, -1.0),
+  )
+  (step, advance) = (step_of(scene), advance_of(scene))
+  expect step.stops_at(time) and names(step.limits) == [pair] and step.too_close.is_empty()
+  expect met(advance) == [pair] and is_on_time(advance.fractions[3], time)
+  expect advance.contacts[0].distance <= 1e-5
+    and advance.contacts[0].normal == vec3(0.0, 0.0, normal_z)
+  expect Mesh(scene.triangles, scene.start.size).check_crossings(advance.positions).outcome
+    == :clean
+}
+
+test "near neighbors that began touching are too close, and stop at 0" {
+  scene = lowering([[2, 3, 3]], 0.0, 1.0)
+  (step, advance) = (step_of(scene), advance_of(scene))
+  expect step.stops_at(0.0) and names(step.too_close) == ["vertex 3 and face 0"]
+  expect advance.too_close == step.too_close and met(advance) == names(step.limits)
+  expect advance.fractions[3] == 0.0 and advance.contacts[0].normal is none
+}
+
+test "a pair that isn't near neighbors is still listed, and may not close in" {
+  step = step_of(lowering([[2, 4, 4], [3, 4, 4]], 0.05, 0.04))
+  expect step.stops_at(0.0) and names(step.too_close) == ["vertex 3 and face 0"]
+}
+
+test "the option changes no refusal" {
+  bad = each(-1e-9, F64.nan(), F64.infinity())
+  expect step_of(Scene { ..strip(), gap: bad }) fails :bad_gap
+  expect advance_of(Scene { ..strip(), gap: bad }) fails :bad_gap
+  expect step_of(strip(), Options { ..excusing, tolerance: bad }) fails :bad_tolerance
+}
