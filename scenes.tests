@@ -5,7 +5,14 @@ import vectors { Vec3, vec3 }
 import ./awkward
 import ./pairs { Edge, Pair, Triangle, edge_between, edge_edge, vertex_face }
 
-pub data Scene { triangles: List<Triangle>, start: List<Vec3<F64>>, end: List<Vec3<F64>>, gap: F64 }
+pub data Scene {
+  triangles: List<Triangle>,
+  start: List<Vec3<F64>>,
+  end: List<Vec3<F64>>,
+  gap: F64,
+  // Whether near neighbors are excused from the gap.
+  is_excusing: Bool = false,
+}
 
 // Triangles may repeat each other or a corner, and vertices may be unused. Some scenes are on a
 // coarse grid, where features often line up exactly and contacts often tie.
@@ -59,6 +66,33 @@ pub fn falling_scene(edit rng: Rng, vertex_count: Int, triangle_count: Int) -> S
   Scene { triangles, start, end, gap: [0.001, 0.01, 0.03][rng.below(3)] }
 }
 
+// A strip that's a little bent and is then crumpled, with a gap about as wide as its triangles.
+pub fn thick_scene(edit rng: Rng, vertex_count: Int) -> Scene {
+  start = List.filled_by(
+    vertex_count,
+    i => vec3(F64(i / 2), F64(i % 2), 0.0) * 0.1 + awkward.point(edit rng) * 0.2,
+  )
+  speed = 2.0 * rng.float()
+  Scene {
+    triangles: List.filled_by(vertex_count - 2, i => [i, i + 1, i + 2]),
+    start,
+    end: start.map(p => p + awkward.point(edit rng) * speed),
+    gap: 0.15 * rng.float(),
+  }
+}
+
+// A scene of any of those kinds, in which near neighbors are excused.
+pub fn excusing_scene(edit rng: Rng) -> Scene {
+  (vertex_count, triangle_count) = (rng.between(4, 8), rng.between(2, 4))
+  scene = match rng.below(3) {
+    0 => random_scene(edit rng, vertex_count, triangle_count)
+    1 => falling_scene(edit rng, vertex_count, triangle_count)
+    else => thick_scene(edit rng, vertex_count)
+  }
+
+  Scene { ..scene, is_excusing: true }
+}
+
 // A thin stack of triangles that lie still. None touch, and their sides don't line up.
 pub fn loose_stack(count: Int) -> Scene {
   var rng = random.new(1), points = List<Vec3<F64>>()
@@ -103,6 +137,10 @@ pub fn Scene.are_near(self, pair: Pair) -> Bool {
   sides.any(((from, to)) => vertices[..split].has(from) and vertices[split..].has(to))
 }
 
+pub fn Scene.gap_of(self, pair: Pair) -> F64 {
+  if @is_excusing and @are_near(pair) { 0.0 } else { @gap }
+}
+
 // The pair with nothing else around it. Its vertices are renumbered from 0.
 pub fn Scene.alone(self, pair: Pair) -> Scene {
   Scene {
@@ -120,5 +158,6 @@ pub fn scaled(scene: Scene, power: Int) -> Scene {
     start: scene.start.map(point => point.map(x => x.ldexp(power))),
     end: scene.end.map(point => point.map(x => x.ldexp(power))),
     gap: scene.gap.ldexp(power),
+    is_excusing: scene.is_excusing,
   }
 }

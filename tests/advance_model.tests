@@ -4,7 +4,7 @@
 import meshsweep { Mesh, Options, Pair }
 import random
 import ../exact
-import ../scenes { Scene, falling_scene }
+import ../scenes { Scene, falling_scene, thick_scene }
 
 // Rounding in the model may make a meeting this much earlier than in the advance.
 const blur = 1e-9
@@ -19,13 +19,13 @@ fn next_meeting(scene: Scene, pair: Pair, fractions: [F64], now: F64) -> F64? {
     end: List.filled_by(4, k => alone.start[k].mix(alone.end[k], stops[k])),
   }
 
-  mesh = Mesh(rest.triangles, 4)
-  if mesh.safe_step(rest.start, rest.end, scene.gap).outcome == :clear
-      and mesh.safe_step(alone.start, alone.start, scene.gap).too_close.is_empty() {
+  (mesh, gap) = (Mesh(rest.triangles, 4), scene.gap_of(pair))
+  if mesh.safe_step(rest.start, rest.end, gap).outcome == :clear
+      and mesh.safe_step(alone.start, alone.start, gap).too_close.is_empty() {
     return none
   }
 
-  floor = min(scene.gap, exact.distance(pair, scene.start, scene.start, 0.0).root() - 2e-13)
+  floor = min(gap, exact.distance(pair, scene.start, scene.start, 0.0).root() - 2e-13)
   step = mesh.safe_step(rest.start, rest.end, floor, Options { tolerance: 0.0 })
   if step.outcome == :clear { none } else { now + step.fraction * (1.0 - now) }
 }
@@ -34,14 +34,16 @@ fn next_meeting(scene: Scene, pair: Pair, fractions: [F64], now: F64) -> F64? {
 fn is_within_rounding(scene: Scene, pair: Pair, fractions: [F64], time: F64) -> Bool {
   points =
     List.filled_by(fractions.size, i => scene.start[i].mix(scene.end[i], min(time, fractions[i])))
-  floor = min(scene.gap, exact.distance(pair, scene.start, scene.start, 0.0).root())
+  floor = min(scene.gap_of(pair), exact.distance(pair, scene.start, scene.start, 0.0).root())
   not exact.distance(pair, points, points, 0.0).is_more_than(floor + 1e-13)
 }
 
 // How early a vertex stops changes when later pairs meet, and which of them tie. So the model stops
 // each at the time that the advance chose, once it has checked that time.
 fn expect_as_modeled(scene: Scene) {
-  advance = Mesh(scene.triangles, scene.start.size).advance(scene.start, scene.end, scene.gap)
+  options = Options { excuse_near_neighbors: scene.is_excusing }
+  advance =
+    Mesh(scene.triangles, scene.start.size).advance(scene.start, scene.end, scene.gap, options)
   var fractions = List.filled(scene.start.size, 1.0), now = 0.0
   var pairs = scene.all_pairs(), left = advance.contacts
   loop {
@@ -79,6 +81,17 @@ fn expect_as_modeled(scene: Scene) {
 test "an advance has the model's contacts and no others, each within the tolerance" (seed: u64) {
   var rng = random.new(seed)
   expect_as_modeled(falling_scene(edit rng, rng.between(6, 14), rng.between(2, 5)))
+}
+
+test "so has one whose near neighbors are excused" (seed: u64) {
+  var rng = random.new(seed)
+  scene = if rng.chance(0.5) {
+    falling_scene(edit rng, rng.between(6, 10), rng.between(3, 5))
+  } else {
+    thick_scene(edit rng, rng.between(4, 9))
+  }
+
+  expect_as_modeled(Scene { ..scene, is_excusing: true })
 }
 
 // In the first a triangle settles a corner at a time, and ends all but flat. In the second a pair

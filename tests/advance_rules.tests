@@ -5,17 +5,21 @@ import meshsweep { Advance, Contact, Mesh, Options, Pair, Point, Step }
 import random { Rng }
 import ../awkward
 import ../exact
-import ../scenes { Scene, falling_scene, random_scene, scaled }
+import ../scenes { Scene, excusing_scene, falling_scene, random_scene, scaled }
 
 fn advance_of(scene: Scene, options: Options = Options {}) -> Advance {
-  Mesh(scene.triangles, scene.start.size).advance(scene.start, scene.end, scene.gap, options)
+  chosen = Options { ..options, excuse_near_neighbors: scene.is_excusing }
+  Mesh(scene.triangles, scene.start.size).advance(scene.start, scene.end, scene.gap, chosen)
 }
 
 fn step_of(scene: Scene, options: Options = Options {}) -> Step {
-  Mesh(scene.triangles, scene.start.size).safe_step(scene.start, scene.end, scene.gap, options)
+  chosen = Options { ..options, excuse_near_neighbors: scene.is_excusing }
+  Mesh(scene.triangles, scene.start.size).safe_step(scene.start, scene.end, scene.gap, chosen)
 }
 
-fn any_scene(edit rng: Rng) -> Scene {
+fn any_scene(edit rng: Rng, is_excusing: Bool) -> Scene {
+  if is_excusing { return excusing_scene(edit rng) }
+
   (vertex_count, triangle_count) = (rng.between(4, 10), rng.between(1, 4))
   if rng.chance(0.5) {
     random_scene(edit rng, vertex_count, triangle_count)
@@ -51,7 +55,7 @@ fn expect_safe(scene: Scene, advance: Advance) {
     least = if advance.too_close.has(pair) {
       max(distance_in(scene.start, pair).root() - rounding(scene, pair), 0.0)
     } else {
-      scene.gap
+      scene.gap_of(pair)
     }
 
     expect distance_in(advance.positions, pair).is_more_than(least)
@@ -81,7 +85,7 @@ fn expect_safe(scene: Scene, advance: Advance) {
 // time, some may have been stopped first, by another contact.
 fn would_have_met(scene: Scene, advance: Advance, contact: Contact, tolerance: F64) -> Bool {
   Contact { pair, time, .. } = contact
-  floor = min(scene.gap, distance_in(scene.start, pair).root()) + rounding(scene, pair)
+  floor = min(scene.gap_of(pair), distance_in(scene.start, pair).root()) + rounding(scene, pair)
   if not distance_in(advance.positions, pair).is_more_than(floor) { return true }
 
   for stayed in 0..15 {
@@ -134,7 +138,7 @@ fn place_of(contact: Contact) -> (F64, Int, List<Int>) {
 
 test "a random mesh is safe at every instant, and no vertex stops for nothing" (seed: u64) {
   var rng = random.new(seed)
-  scene = any_scene(edit rng)
+  scene = any_scene(edit rng, is_excusing: each(false, true))
   tolerance = [1e-6, 1e-6, 0.0, 1e-12, 0.01, 0.25, 1.0][rng.below(7)]
   advance = advance_of(scene, Options { tolerance })
   expect advance.outcome != :out_of_budget
@@ -144,7 +148,7 @@ test "a random mesh is safe at every instant, and no vertex stops for nothing" (
 
 test "it begins as a step does" (seed: u64) {
   var rng = random.new(seed)
-  scene = any_scene(edit rng)
+  scene = any_scene(edit rng, is_excusing: each(false, true))
   (step, advance) = (step_of(scene), advance_of(scene))
   expect advance.outcome == step.outcome and advance.too_close == step.too_close
   expect step.fraction <= (advance.contacts.first()?.time else 1.0) <= step.fraction + 1e-6
@@ -154,7 +158,7 @@ test "it begins as a step does" (seed: u64) {
 
 test "a short budget is kept to, and gives the full answer up to one safe time" (seed: u64) {
   var rng = random.new(seed)
-  scene = any_scene(edit rng)
+  scene = any_scene(edit rng, is_excusing: each(false, true))
   full = advance_of(scene)
   if full.work == 0 { return }
 
@@ -177,8 +181,9 @@ test "a short budget is kept to, and gives the full answer up to one safe time" 
 
 test "a mesh that's clean stays clean, however often it's pushed on" (seed: u64) {
   var rng = random.new(seed)
+  is_excusing = each(false, true)
   for _ in 0..5 {
-    var scene = any_scene(edit rng)
+    var scene = any_scene(edit rng, is_excusing)
     if rng.chance(0.5) { scene.gap = 0.0 }
 
     // NOTES.md gives the limit on a triangle that names one vertex three times.

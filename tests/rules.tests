@@ -6,10 +6,11 @@ import random { Rng }
 import vectors { vec3 }
 import ../awkward
 import ../exact
-import ../scenes { Scene, loose_stack, random_scene, scaled }
+import ../scenes { Scene, excusing_scene, loose_stack, random_scene, scaled }
 
 fn step_of(scene: Scene, options: Options = Options {}) -> Step {
-  Mesh(scene.triangles, scene.start.size).safe_step(scene.start, scene.end, scene.gap, options)
+  chosen = Options { ..options, excuse_near_neighbors: scene.is_excusing }
+  Mesh(scene.triangles, scene.start.size).safe_step(scene.start, scene.end, scene.gap, chosen)
 }
 
 fn distance_at(scene: Scene, pair: Pair, time: F64) -> exact.Squared {
@@ -111,12 +112,13 @@ fn expect_safe(scene: Scene, step: Step, edit rng: Rng) {
   landed = List.filled_by(scene.start.size, i => scene.start[i].mix(scene.end[i], step.fraction))
   for pair in scene.all_pairs() {
     began = distance_at(scene, pair, 0.0)
-    var least = scene.gap
+    gap = scene.gap_of(pair)
+    var least = gap
     if step.too_close.has(pair) {
-      expect not began.is_more_than(scene.gap + rounding(scene))
+      expect not began.is_more_than(gap + rounding(scene))
       least = max(began.root() - rounding(scene), 0.0)
     } else if step.outcome != :out_of_budget or step.fraction > 0.0 {
-      expect began.is_more_than(scene.gap)
+      expect began.is_more_than(gap)
     }
 
     if step.fraction > 0.0 {
@@ -133,7 +135,7 @@ fn expect_tight(scene: Scene, step: Step, finest: Step) {
   expect (step.outcome == :contact) == not step.limits.is_empty()
   expect finest.limits.all(pair => step.limits.has(pair))
   for pair in finest.limits {
-    floor = min(scene.gap, distance_at(scene, pair, 0.0).root())
+    floor = min(scene.gap_of(pair), distance_at(scene, pair, 0.0).root())
     expect not distance_at(scene, pair, finest.fraction).is_more_than(floor + rounding(scene))
   }
 }
@@ -146,6 +148,30 @@ test "a random mesh is safe up to the fraction, and has a contact right after it
   expect_safe(scene, finest, edit rng)
   expect_tight(scene, step, finest)
   expect step.too_close == finest.too_close
+}
+
+test "so is one whose near neighbors are excused, if their gap is taken as 0" (seed: u64) {
+  var rng = random.new(seed)
+  scene = excusing_scene(edit rng)
+  step = step_of(scene)
+  finest = step_of(scene, Options { tolerance: 0.0 })
+  expect_safe(scene, finest, edit rng)
+  expect_tight(scene, step, finest)
+  expect step.too_close == finest.too_close
+}
+
+test "excusing near neighbors lists the others as before, and never stops a step sooner" (
+  seed: u64,
+) {
+  var rng = random.new(seed)
+  scene = excusing_scene(edit rng)
+  (on, off) = (step_of(scene), step_of(Scene { ..scene, is_excusing: false }))
+  expect on.fraction >= off.fraction
+  expect on.too_close.filter(pair => not scene.are_near(pair))
+    == off.too_close.filter(pair => not scene.are_near(pair))
+  if scene.gap == 0.0 or not scene.all_pairs().any(pair => scene.are_near(pair)) {
+    expect on == off
+  }
 }
 
 test "with a coarse tolerance, each blamed pair still has a contact within it" (seed: u64) {
@@ -180,7 +206,11 @@ test "slivers, parallel edges and near misses are safe too" (seed: u64) {
 
 test "a short budget is kept to, and the answer is early and says so" (seed: u64) {
   var rng = random.new(seed)
-  scene = random_scene(edit rng, rng.between(4, 12), rng.between(1, 10))
+  scene = Scene {
+    ..random_scene(edit rng, rng.between(4, 12), rng.between(1, 10)),
+    is_excusing: each(false, true),
+  }
+
   full = step_of(scene)
   if full.work == 0 { return }
 
