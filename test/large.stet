@@ -6,6 +6,7 @@ import random
 import vectors { vec3 }
 
 const gap = 0.01
+const excusing = Options { excuse_near_neighbors: true }
 
 data Scene { triangles: List<Triangle> = [], start: List<Point> = [], end: List<Point> = [] }
 
@@ -149,6 +150,24 @@ fn turning(side: Int) -> Scene {
   scene
 }
 
+// Adds a level sheet of squares of side 0.02, which shrinks by a tenth as it goes from one height
+// to another.
+fn Scene.add_shrinking(edit self, side: Int, from: F64, to: F64) {
+  @add_sheet(side, (x, y) => (vec3(0.02 * x, 0.02 * y, from), vec3(0.018 * x, 0.018 * y, to)))
+}
+
+// Thin triangles around vertex 0, which shrink by a tenth. It's a near neighbor of them all.
+fn fan(count: Int) -> Scene {
+  var scene = Scene { start: [vec3(0.0, 0.0, 0.0)] }
+  for k in 0..=count {
+    scene.start.push(vec3(1.0, F64(k) / F64(count), 0.0))
+    if k < count { scene.triangles.push([0, k + 1, k + 2]) }
+  }
+
+  scene.end = scene.start.map(point => point * 0.9)
+  scene
+}
+
 // Advances the scene, and times that beside a step. What was clean has to stay so.
 fn advance(
   name: Str,
@@ -217,6 +236,48 @@ fn check_advances(side: Int) {
   (low, high) = (stacking(25 * side), stacking(100 * side))
   check_growth("stacking", low, high, gap)
   check_growth("stacking with no gap", low, high, 0.0, Options { tolerance: 0.0 })
+}
+
+// Steps the scene with near neighbors excused and then without, and times both.
+fn step_both_ways(name: Str, scene: Scene, distance: F64) -> (Step, Step) {
+  mesh = Mesh(scene.triangles, scene.start.size)
+  began = Clock.monotonic()
+  on = mesh.safe_step(scene.start, scene.end, distance, excusing)
+  between = Clock.monotonic()
+  off = mesh.safe_step(scene.start, scene.end, distance)
+  Console.print(
+    "{name}: {scene.triangles.size} triangles, {on.outcome}, {on.work} work, {(between - began).ms()} ms (not excusing: {off.outcome}, {off.work} work, {(Clock.monotonic() - between).ms()} ms)"
+  )
+  if on.work > off.work { panic("excusing near neighbors takes no more work") }
+
+  (on, off)
+}
+
+fn check_near_neighbors(side: Int) {
+  var thick = Scene {}
+  thick.add_shrinking(50, 0.0, 0.0)
+  (on, off) = step_both_ways("thick sheet", thick, 0.024)
+  if on.outcome != :clear or not on.too_close.is_empty() { panic("it can shrink") }
+  if off.outcome != :contact or off.fraction != 0.0 or off.too_close.size != 122_104 {
+    panic("it can't unless near neighbors are excused")
+  }
+
+  _ = step_both_ways("thin sheets", flying(side), gap)
+  (fanned, _) = step_both_ways("fan", fan(20 * side), 1e-9)
+  if fanned.work > 1_000_000 + 1000 * 20 * side { panic("it keeps to the default budget") }
+
+  var falling = Scene {}
+  falling.add_sheet(50, (x, y) => (vec3(x, y, 0.0) * 0.02, vec3(x, y, 0.0) * 0.02))
+  first = falling.start.size
+  falling.add_shrinking(50, 1.0, -1.0)
+  landed = advance("thick sheets", falling, 0.024, :contact, excusing)
+  if not landed.too_close.is_empty() { panic("no pair is too close") }
+  for vertex in first..falling.start.size {
+    if not 0.488 - 1e-5 <= landed.fractions[vertex] <= 0.488
+        or (landed.positions[vertex].z - 0.024).abs() > 1e-5 {
+      panic("all of the sheet lands a gap above the other")
+    }
+  }
 }
 
 // Looks for crossings at the scene's start, and times that beside a step in which nothing moves.
@@ -288,4 +349,5 @@ fn main() {
   }
 
   check_advances(side)
+  check_near_neighbors(side)
 }

@@ -63,6 +63,23 @@ fn crossing_edges(faces: List<Triangle>, to: F64) -> Scene {
   }
 }
 
+// A level grid of squares of side 0.02, which shrinks by a tenth.
+fn sheet(squares: Int, gap: F64) -> Scene {
+  var start = List<Point>(), triangles = List<Triangle>()
+  for y in 0..=squares {
+    for x in 0..=squares {
+      vertex = start.size
+      start.push(vec3(F64(x), F64(y), 0.0) * 0.02)
+      if x < squares and y < squares {
+        triangles.push([vertex, vertex + 1, vertex + squares + 2])
+        triangles.push([vertex, vertex + squares + 2, vertex + squares + 1])
+      }
+    }
+  }
+
+  Scene { triangles, start, end: start.map(point => point * 0.9), gap }
+}
+
 expect not Options {}.excuse_near_neighbors
 
 test "a strip that's narrower than the gap can shrink, but only with the option on" {
@@ -107,6 +124,21 @@ test "two edges may come within the gap if a third joins them" {
 
   step = step_of(crossing_edges([], 0.05))
   expect step.stops_at(0.9 / 0.95) and names(step.limits) == ["edges 0-1 and 2-3"]
+}
+
+test "a sheet shrinks until features that are two edges apart come to the gap" {
+  step = step_of(sheet(10, 0.026))
+  expect step.stops_at(0.807612) and step.too_close.is_empty()
+
+  unpaid = step_of(sheet(10, 0.026), Options { ..excusing, budget: 0 })
+  expect unpaid.outcome == :out_of_budget and unpaid.fraction == 0.0 and unpaid.work == 0
+}
+
+test "a grid allows any gap below its squares' diagonal, or half of that with the option off" {
+  diagonal = 0.02 * (2.0).sqrt()
+  (options, limit) = each((excusing, diagonal), (Options {}, diagonal / 2.0))
+  expect step_of(sheet(4, limit - 1e-9), options).too_close.is_empty()
+  expect not step_of(sheet(4, limit), options).too_close.is_empty()
 }
 
 test "near neighbors are still stopped before they touch" {
