@@ -1,7 +1,7 @@
 // Finds near neighbors, which are two features with an edge of the mesh from one to the other,
 // and says which gap each pair has to keep.
 
-import ./pairs { Edge, Pair, Triangle, has_edge }
+import ./pairs { Edge, Pair, Triangle, edge_between, has_edge }
 import ./parting { split }
 
 // Each edge of a mesh, by its lower vertex and then its higher one. Looking one up takes no longer
@@ -29,7 +29,13 @@ fn are_near(pair: Pair, edges: Edges) -> Bool {
   }
 }
 
-fn joins(edges: Edges, a: Int, b: Int) -> Bool { edges.has((min(a, b), max(a, b))) }
+fn joins(edges: Edges, a: Int, b: Int) -> Bool {
+  claim every triangles: List<Triangle> {
+    if a != b and are_edges_of(edges, triangles) { result == has_side(triangles, a, b) }
+  }
+
+  edge_between(a, b) is some(edge) and edges.has((edge.low, edge.high))
+}
 
 pub spec fn are_edges_of(edges: Edges, triangles: [Triangle]) -> Bool {
   every edge: Edge {
@@ -37,10 +43,14 @@ pub spec fn are_edges_of(edges: Edges, triangles: [Triangle]) -> Bool {
   }
 }
 
-// Some triangle has a vertex of each feature, and so has a side from one to the other.
+// A side of some triangle goes from a vertex of one feature to a vertex of the other.
 pub spec fn are_near_in(pair: Pair, triangles: [Triangle]) -> Bool {
+  opaque
   vertices = pair.vertices()
-  any i in 0..split(pair), j in split(pair)..4 {
-    any corners in triangles { corners.has(vertices[i]) and corners.has(vertices[j]) }
-  }
+  any i in 0..split(pair), j in split(pair)..4 { has_side(triangles, vertices[i], vertices[j]) }
+}
+
+spec fn has_side(triangles: [Triangle], a: Int, b: Int) -> Bool {
+  opaque
+  any corners in triangles { corners.has(a) and corners.has(b) }
 }

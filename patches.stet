@@ -29,7 +29,13 @@ pub fn patches_and_edges(triangles: [Triangle], vertex_count: Size) -> (List<Pat
       if edges.has((edge.low, edge.high)) { has_edge_owner(patches, edge) }
     }
 
-    invariant are_edges_of(edges, triangles[..face])
+    invariant every edge: Edge {
+      if has_edge(triangles[..face], edge) { edges.has((edge.low, edge.high)) }
+    }
+
+    invariant every edge: Edge {
+      if edges.has((edge.low, edge.high)) { has_edge(triangles, edge) }
+    }
 
     var patch = Patch { corners, has_face: true, owns_corner: [false; 3], owns_side: [false; 3] }
     for k in 0..3 {
