@@ -394,6 +394,19 @@ pub fn Mesh.advance(
 
   spec whole = listed
   too_close = in_order(listed.too_close)
+  var paths = Paths(start, end, first.at), met = List<Meeting>()
+  var ran_out_at: Tick? = if first.outcome == :out_of_budget { first.at } else { none }
+  if first.outcome == :contact {
+    tree = LateTree(@patches, @triangle_count, start, end, gap)
+    var rest = Stops(paths, tree, gaps, too_close, resolution)
+    ran_out_at = rest.run(listed.suspects, first.at, edit budget)
+    (paths, met) = (rest.paths, rest.contacts)
+  }
+
+  Answer { fractions, positions, contacts } = Answer(paths, met, ran_out_at)
+
+  // These steps have to come last. A project that imports this proves each `proved require` again,
+  // along with all the steps before it, and these rest on long proofs that it has no copy of.
   prove if gap <= 1e20 {
     @is_safe_until(start, end, gap, options, too_close, first.at)
   } by {
@@ -415,16 +428,6 @@ pub fn Mesh.advance(
     )
   }
 
-  var paths = Paths(start, end, first.at), met = List<Meeting>()
-  var ran_out_at: Tick? = if first.outcome == :out_of_budget { first.at } else { none }
-  if first.outcome == :contact {
-    tree = LateTree(@patches, @triangle_count, start, end, gap)
-    var rest = Stops(paths, tree, gaps, too_close, resolution)
-    ran_out_at = rest.run(listed.suspects, first.at, edit budget)
-    (paths, met) = (rest.paths, rest.contacts)
-  }
-
-  Answer { fractions, positions, contacts } = Answer(paths, met, ran_out_at)
   Advance {
     fractions,
     positions,
