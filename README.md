@@ -50,6 +50,7 @@ A fourth argument, such as `Options { tolerance: 1e-9, budget: 50_000 }`, sets t
   overlap (or a triangle and an unused vertex), or of one pair over one slice of time. The default is
   a million, and a thousand more for each triangle or unused vertex. Building the tree isn't
   counted, and takes about as long as sorting the triangles a few times.
+- `excuse_near_neighbors` is for [thick cloth](#thick-cloth). It's off unless you set it.
 
 ## Stopping only what collides
 A step stops the whole mesh at its first contact. `advance` takes and refuses the same things, but
@@ -118,6 +119,50 @@ meet at the same instant are all contacts, so long as rounding shifts them by le
 the tolerance. Whether a pair is too close or touching, and its allowance for rounding, go by how it
 began the call, however many stops there are.
 
+## Thick cloth
+If the gap is about as wide as your triangles, each vertex is too close to the faces just beyond its own.
+**Turn on `excuse_near_neighbors` when a mesh lists its own features as too close just by lying there,
+or when they stop it from shrinking or bending.** It works for steps and advances:
+
+```stet
+import local/meshsweep { Mesh, Options, Point }
+import vectors { vec3 }
+
+fn main() {
+  // A strip is half as wide as the gap, and gets narrower.
+  base: List<Point> = [vec3(0.0, 0.0, 0.0), vec3(1.0, 0.0, 0.0)]
+  start = base + [vec3(1.0, 0.05, 0.0), vec3(0.0, 0.05, 0.0)]
+  end = base + [vec3(1.0, 0.02, 0.0), vec3(0.0, 0.02, 0.0)]
+
+  mesh = Mesh([[0, 1, 2], [0, 2, 3]], start.size)
+  stuck = mesh.safe_step(start, end, 0.1)
+  Console.print("{stuck.outcome}, with {stuck.too_close.size} too close")  // contact, with 3 too close
+
+  options = Options { excuse_near_neighbors: true }
+  step = mesh.safe_step(start, end, 0.1, options)
+  Console.print("{step.outcome}, with {step.too_close.size} too close")  // clear, with 0 too close
+  Console.print("{mesh.advance(start, end, 0.1, options).positions == end}")  // true
+}
+```
+
+Two features are near neighbors if one edge of the mesh joins a vertex of one to a vertex of the other.
+That goes by index, never by position. A path of two edges isn't enough, and a loose vertex is no one's
+neighbor. **Near neighbors then have a gap of 0,** and every other pair keeps the whole gap. So they may
+come as close as they like, but they're still stopped before they touch, and the mesh can't pass through
+itself. They're only listed as too close if they began touching, or within rounding of that.
+
+**On a grid of squares that are each cut in two, the gap can then be anything below a square's diagonal,**
+which is 1.41 times its side. With the option off, it has to be below half of that. Those are for a flat
+sheet, so leave room for it to shrink and bend. With squares of side 0.02, the limit is 0.0283, or 0.0254
+if the sheet is to shrink by a tenth. For a larger gap than that, use a coarser mesh.
+
+- Don't keep pushing on near neighbors that have met. Like any pair with no gap, they can get to within
+  rounding of touching, and they then stop every step at 0, or in an advance their own four vertices.
+- The default budgets stay the same, though a wide gap makes more pairs. A step in which one thick sheet
+  lands on another all at once can need a larger one.
+- Where near neighbors were in the way, a call is often much quicker. Where they weren't, looking them up
+  adds about a fifth to its time.
+
 ## Finding where a mesh crosses itself
 A step doesn't see an edge that's already through a face, and may call such a mesh `:clear`. So **call
 `check_crossings` when you load a mesh, and whenever it's moved by anything but a safe step or an
@@ -161,9 +206,11 @@ takes about as long as a step in which nothing moves.
 These hold for an advance as well, where only the pair's own vertices are stopped.
 - **A pair that began too close may hold its distance or part.** It stops the step if it would close
   in. So keep the gap below the spacing of the mesh's own features, or it won't be able to shrink or
-  turn. And start things outside the gap, or they won't be able to slide from one face to the next.
+  turn. [Excusing near neighbors](#thick-cloth) doubles that limit on a grid. And start things outside
+  the gap, or they won't be able to slide from one face to the next.
 - **A pair that began touching stops the step at 0,** since nothing says which side it belongs on.
-  Use a gap above 0 if you'll step again from where you stop.
+  Use a gap above 0 if you'll step again from where you stop. That doesn't protect near neighbors that
+  you've excused.
 - **Start with a mesh that doesn't cross itself.** Safe steps and advances then keep it that way,
   with one limit. A triangle such as `[2, 2, 2]` is a point, and both let it land on the far edge of one
   of vertex 2's other triangles, by squashing that to a line. The check lists that as a crossing.
@@ -192,6 +239,9 @@ step, and one that drapes a cloth on a dome, with 40,000 triangles and 10,000 co
 1.3 s. test/large.stet runs these.
 
 ## What's proved, and what's tested
+Here "the gap" is each pair's own. It's 0 for near neighbors if you excuse them, and otherwise the one that
+you gave. The proofs say who's a near neighbor by your triangles, so they cover finding those too.
+
 ### Proved of a step
 - **The fraction is never later than a real collision,** whatever the outcome. Up to the fraction, a
   plane keeps each pair of your mesh more than the gap apart, or if the pair is in `too_close`, keeps
@@ -256,7 +306,9 @@ step, and one that drapes a cloth on a dome, with 40,000 triangles and 10,000 co
 - Each edge and face that a check lists really cross, or are within 1e-13 of it. A check that runs out
   lists all that it had found.
 - A mesh that a check calls clean is still clean after safe steps and advances, but for the limit above.
-- After an advance's first contact, no pair comes within the gap, or closer than it began.
+- After an advance's first contact, no pair comes within the gap, or closer than it began, and near
+  neighbors are still excused.
+- How large a gap a grid allows.
 - An advance's contacts are your mesh's own pairs, would really have met, and include all that tie.
   Their points, weights and normals are right.
 - An advance's work grows with the mesh and the contacts, and not with their product.
@@ -264,4 +316,5 @@ step, and one that drapes a cloth on a dome, with 40,000 triangles and 10,000 co
 The tests plant collisions at known times and at every size of float, judge random and degenerate
 meshes by exact arithmetic, put pairs just inside and outside the allowance for rounding, and compare
 the shortlist with a list of all pairs. An advance is compared with a slow model that looks at every
-pair again after each stop.
+pair again after each stop. Steps and advances are judged with near neighbors excused, and without.
+slow/examples.sh proves and runs each example on this page in a new project.
