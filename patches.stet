@@ -33,6 +33,7 @@ pub fn patches_and_edges(triangles: [Triangle], vertex_count: Size) -> (List<Pat
       if has_edge(triangles[..face], edge) { edges.has((edge.low, edge.high)) }
     }
 
+    // An edge that the mesh doesn't have would excuse a pair that ought to keep the gap.
     invariant every edge: Edge {
       if edges.has((edge.low, edge.high)) { has_edge(triangles, edge) }
     }
