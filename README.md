@@ -239,13 +239,12 @@ step, and one that drapes a cloth on a dome, with 40,000 triangles and 10,000 co
 1.3 s. test/large.stet runs these.
 
 ## What's proved, and what's tested
-Here "the gap" is each pair's own. It's 0 for near neighbors if you excuse them, and otherwise the one that
-you gave. The proofs say who's a near neighbor by your triangles, so they cover finding those too.
+Here a pair is a vertex and a face, or two edges, that share no vertex. Its gap is the one that you gave,
+or 0 if they're near neighbors and you excuse those. Finding near neighbors from your triangles is proved too.
 
 ### Proved of a step
-- **The fraction is never later than a real collision,** whatever the outcome. Up to the fraction, a
-  plane keeps each pair of your mesh more than the gap apart, or if the pair is in `too_close`, keeps
-  it from touching. That covers the shortlist, the search, the distance bounds and their rounding.
+- **The fraction is never later than a real collision,** whatever the outcome. Up to the fraction, each
+  pair stays more than its gap apart, or if it's in `too_close`, doesn't touch. That includes rounding.
 - A pair that isn't in `too_close` began outside the gap, unless the budget ran out at a fraction of 0.
 - Each pair that's reported is your mesh's own, and its `corners` are those of the triangle that
   `face` names. No pair can be made from features that share a vertex, so none is tested or reported.
@@ -257,15 +256,16 @@ you gave. The proofs say who's a near neighbor by your triangles, so they cover 
 - Input is refused exactly when it's bad in one of the ways above.
 
 ### Proved of an advance
-- **Until its first contact it's as safe as a step,** and no vertex stops before then. So it's safe
-  throughout if nothing meets, whatever the budget. That it's safe after the first contact is only tested.
+- **It's as safe as a step until some pair is about to meet,** and no vertex stops before then. So it's safe
+  throughout if nothing is on course to meet, whatever the budget. **That it stops and lists the pairs that
+  do meet, even the first, is only tested.** So a step's `:clear` is proved safe, but an advance's isn't.
 - Each position is its vertex's start blended toward its end by its fraction, which is from 0 to 1.
   It's exactly the end at 1, and exactly the start at 0 or if the vertex wasn't moving.
 - No vertex's fraction is later than a contact that it's in. Unless the budget ran out, each that's
   below 1 is the time of such a contact, and the outcome is `:clear` exactly when none is listed.
 - The contacts are in order, and no pair has two.
-- Each pair in `too_close` is your mesh's own, is there once, and was called too close by the distance
-  bounds. Unless the budget ran out, it has all those whose boxes overlap, as a step's does.
+- Each pair in `too_close` is your mesh's own, and is there once. Unless the budget ran out, a pair that
+  isn't listed began outside the gap.
 - `work` is the number of tests that were made, and is within your budget or the default one.
   `:out_of_budget` only comes once at least half of that is used.
 - Input is refused exactly when a step would refuse it.
@@ -281,18 +281,16 @@ you gave. The proofs say who's a near neighbor by your triangles, so they cover 
 - Positions are refused exactly when there are too many or too few, or one isn't finite.
 
 ### Where the proofs stop
-- A step's first two, and an advance's first, cover a gap and coordinates of up to 1e20. They leave out a pair if both of its
-  features have a vertex whose coordinates are all below 1e-20, at the start and at the end. At any
-  size it's proved of a step that every pair was cleared by its boxes or by the distance bounds. That those
-  are right at the other sizes is only tested.
-- What's proved of the plane is three inequalities for each slice of time, in floats, with room to
-  spare. That they keep features apart at every instant, and that the room covers their own rounding
-  and yours, is a short argument by hand in parting.stet. So is the rounding of a check's plane.
-- It's proved that the distance bounds called each pair in `too_close` too close, and that they
-  couldn't clear each pair that's blamed for a contact, within the tolerance. That those pairs really
-  are that close is only tested.
+- The rules about the gap are proved for a gap and coordinates of up to 1e20. They leave out a pair if each
+  of its features has a vertex that stays within 1e-20 of the origin. Those other sizes are only tested.
+- "Apart" is proved as three inequalities in floats, for each slice of time, which put a plane between the
+  features with room to spare. That those cover every instant, their own rounding and yours is a short
+  argument by hand, in parting.stet. So is the rounding in a check for crossings.
+- It's proved that each pair in `too_close`, and each that a step blames for a contact, is that close by
+  the package's own cautious estimate. That it really is that close is only tested.
 - The proof counts the search's tests as calls of one helper. That none goes around it is only tested.
-  Refitting the tree and measuring each contact that's found aren't counted.
+  Refitting the tree and measuring each contact that's found aren't counted. Nothing is proved about
+  time or memory.
 - An advance's positions aren't covered where an end less its start is too large for a float.
 - The proofs are about calls that return. That building the tree lost no box is checked on every
   call, and so are some indexes and sums, that an advance's stops come in order of time, and that the plane's direction isn't too long.
@@ -306,8 +304,8 @@ you gave. The proofs say who's a near neighbor by your triangles, so they cover 
 - Each edge and face that a check lists really cross, or are within 1e-13 of it. A check that runs out
   lists all that it had found.
 - A mesh that a check calls clean is still clean after safe steps and advances, but for the limit above.
-- After an advance's first contact, no pair comes within the gap, or closer than it began, and near
-  neighbors are still excused.
+- Once any pair meets in an advance, it's stopped and listed, and near neighbors are still excused. No
+  pair comes within its gap, or if it began too close, gets closer.
 - How large a gap a grid allows.
 - An advance's contacts are your mesh's own pairs, would really have met, and include all that tie.
   Their points, weights and normals are right.
@@ -318,3 +316,6 @@ meshes by exact arithmetic, put pairs just inside and outside the allowance for 
 the shortlist with a list of all pairs. An advance is compared with a slow model that looks at every
 pair again after each stop. Steps and advances are judged with near neighbors excused, and without.
 slow/examples.sh proves and runs each example on this page in a new project.
+
+The tests of how work grows have stacks and falls that are lined up with an axis, or nearly. At a slant
+they can take far more time and memory, as REVIEWS.md shows.
