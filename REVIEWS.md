@@ -62,3 +62,55 @@ at 0, after 13 s and 4.3 GB. Two smaller scenes go the same way, and give a step
 5. **Limits that NOTES.md already accepts are as it says.** A still cone of 3,000 triangles runs out of
    budget at 0, where 2,000 don't. With `[2, 2, 2]`, a clear step can end in a crossing. With the option
    off, a thick sheet can't turn by even one degree.
+
+## 2027-01-09, a second review, at 3dbc4ab
+The code hasn't changed since the first review, so its bug and its questions still stand. I found one more
+bug in time and memory. I found no late or unsafe answer, and no panic.
+
+### What I tried
+All of it went through separate projects that import the package.
+- 240 advances on meshes of 500 to 3,150 triangles, with 365,000 contacts: balls, hair, layered and thick
+  cloth, and sheets driven edge-on into a wall. I replayed each from one stop to the next as proved steps,
+  and checked its contacts' distances and that it stayed clean. 20 ran out of budget, and were safe too.
+  Listing the triangles in reverse changed no fraction of one that finished.
+- 320,000 scenes of up to three triangles, on a lattice or just off it. A step and an advance that both
+  finished agreed on whether it was clear, and on how many pairs were too close.
+- How work grows in about 25 kinds of scene, such as rain, pins, confetti, hair, tubes and deep stacks.
+- A caller that makes all three calls from several tasks passes `stet release` and `stet prove deps`.
+  Built for JavaScript and for Wasm, 2,500 scenes get the same outcomes, counts and work as natively.
+- A mesh that's empty, or has only loose vertices.
+
+### Bug: pressing a stack flat takes quadratic time and memory, though it's lined up with an axis
+**Input:** a stack of level unit squares, each of two triangles. Square `i` starts at a height of
+`0.01 * i`, and all of them end at a height of 0, as when an editor scales z by 0. The gap is 0.001, with
+default options.
+
+**Right answer:** each square meets the next at 0.9, with 33 contacts between them, in well under a second.
+NOTES.md says that an advance's time grows with the mesh and with the contacts, and not with their product.
+README.md says that a thin stack spends little, and only warns of scenes at a slant.
+
+**What it did:** with 250 squares, a step is `:out_of_budget` at 0. With 500, so is an advance. Given a
+budget of 10 billion, an advance gets the right answer, but twice the squares take four times the work.
+The last column is the same stack with each square ending at `0.0005 * i`, which has as many contacts.
+
+| Squares | Contacts | Advance, default budget | Advance, large budget | Not quite flat, default budget |
+|-|-|-|-|-|
+| 250 | 8,217 | `:out_of_budget` at 0.75 | 12 million work, 1.5 s, 150 MB | 0.5 million work, 0.1 s, 6 MB |
+| 500 | 16,467 | `:out_of_budget` at 0 | 47 million, 6.5 s, 590 MB | 1.0 million, 0.2 s, 10 MB |
+| 1,000 | 32,967 | `:out_of_budget` at 0 | 187 million, 26 s, 2.2 GB | 1.9 million, 0.4 s, 20 MB |
+
+It needn't take hundreds of layers:
+- Press 40 unit sheets of 10 by 10 squares the same way. A step is `:out_of_budget` at 0, and an advance
+  runs out at 0.898 with no contact listed. The right answer is a contact at 0.9.
+- Scale a unit sphere of 1,728 triangles to a point, with the same gap. A step and an advance are both
+  `:out_of_budget` at 0. With a large budget a step gives a contact at 0.983, after 11 s.
+
+### For the owner to decide
+1. **The first review's bug may not be avoidable by lining a scene up with an axis.** A sphere grows from a
+   radius of 1 to 3, inside a still ellipsoid with half-axes of 2, 1.5 and 1.8, with a gap of 0.001. With
+   15,000 triangles in all, an advance takes 27 million work and 5 s. With 60,000, a step is `:out_of_budget`
+   at 0, and an advance runs out at 0.249 with no contact listed, after 39 s and 4.2 GB. It needs 327 million,
+   for 17,336 contacts. The motion is at a slant, so I count it as that bug, and its fix should be tried on this.
+2. **One pair can use up the default budget,** if it's about 1e-12 from touching while it turns. That
+   happened in 23 of the small scenes, all with corners 1e-12 off the lattice, and never with 1e-7.
+   The answer says that it ran out, so I don't count it as a bug.
