@@ -175,3 +175,40 @@ test "the option changes no refusal" {
   expect advance_of(Scene { ..strip(), gap: bad }) fails :bad_gap
   expect step_of(strip(), Options { ..excusing, tolerance: bad }) fails :bad_tolerance
 }
+
+test "a flap that was stopped as it closed on the floor can open again" {
+  raised = floor.map(point => point + vec3(0.0, 0.0, 1000.0))
+  closing = Scene {
+    triangles: [[0, 1, 2], [0, 1, 3]],
+    start: raised + [vec3(0.0, 0.0, 1000.00001)],
+    end: raised + [vec3(0.0, 0.0, 999.99999)],
+    gap: 0.1,
+  }
+
+  options = Options { ..excusing, tolerance: 1e-9 }
+  closed = advance_of(closing, options)
+  opening = Scene { ..closing, start: closed.positions, end: raised + [vec3(0.0, 0.0, 1001.0)] }
+  expect step_of(opening, options).outcome == :clear
+  expect names(closed.too_close) == ["vertex 3 and face 0"]
+    and met(closed) == names(closed.too_close)
+
+  // It closes in so slowly that it takes a moment to use up its allowance for rounding.
+  expect closed.contacts[0].time <= 1e-5 and closed.positions[3].z >= closing.start[3].z - 1e-10
+}
+
+test "near neighbors stop a hundredth of the gap apart, and can part from there" {
+  falling = Scene {
+    triangles: [[0, 1, 2], [2, 3, 3]],
+    start: floor + [vec3(0.0, 0.0, 1.0)],
+    end: floor + [vec3(0.0, 0.0, -1.0)],
+    gap: 0.1,
+  }
+
+  options = Options { ..excusing, tolerance: 0.0 }
+  (step, landed) = (step_of(falling, options), advance_of(falling, options).positions)
+  rising = Scene { ..falling, start: landed, end: floor + [vec3(0.0, 0.0, 2.0)] }
+  expect step_of(rising, options).outcome == :clear
+  expect step.stops_at(0.4995) and step.too_close.is_empty()
+  expect names(step.limits) == ["vertex 3 and face 0"] and 0.001 < landed[3].z <= 0.001 + 1e-5
+  expect step_of(Scene { ..falling, gap: 0.0 }, options).stops_at(0.5)
+}
