@@ -577,7 +577,7 @@ spec fn Advance.answer(self) -> Answer {
 
 // The gap that a pair has to keep. Even with a gap of 0, it mustn't touch.
 spec fn Mesh.gap_for(self, pair: Pair, gap: F64, options: Options) -> F64 {
-  if options.excuse_near_neighbors and are_near_in(pair, @triangles) { 0.0 } else { gap }
+  if options.excuse_near_neighbors and are_near_in(pair, @triangles) { gap / 100.0 } else { gap }
 }
 
 // No pair comes within its gap before this tick, or touches if it's listed as too close.

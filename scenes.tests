@@ -138,7 +138,7 @@ pub fn Scene.are_near(self, pair: Pair) -> Bool {
 }
 
 pub fn Scene.gap_of(self, pair: Pair) -> F64 {
-  if @is_excusing and @are_near(pair) { 0.0 } else { @gap }
+  if @is_excusing and @are_near(pair) { @gap / 100.0 } else { @gap }
 }
 
 // The pair with nothing else around it. Its vertices are renumbered from 0.

@@ -247,3 +247,23 @@ test "at the least and the greatest floats, a clean mesh still ends finite and c
     expect mesh.check_crossings(advance.positions).outcome == :clean
   }
 }
+
+// Doubling a scene's size doubles every distance in it, so nothing should stop that.
+test "pairs that were stopped can part again, however hard they were pushed together" (seed: u64) {
+  var rng = random.new(seed)
+  var scene = any_scene(edit rng, is_excusing: each(false, true))
+  scene.gap = max(scene.gap, 1e-6)
+  if scene.all_pairs().any(pair => not distance_in(scene.start, pair).is_more_than(1e-9)) { return }
+
+  for tolerance in [1e-6, 1e-9, 0.0, 0.0] {
+    scene.start = if rng.chance(0.5) {
+      advance_of(scene, Options { tolerance }).positions
+    } else {
+      fraction = step_of(scene, Options { tolerance }).fraction
+      positions_at(scene, List.filled(scene.start.size, 1.0), fraction)
+    }
+
+    parting = Scene { ..scene, end: scene.start.map(point => point * 2.0) }
+    expect step_of(parting).outcome == :clear and advance_of(parting).outcome == :clear
+  }
+}

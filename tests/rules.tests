@@ -150,7 +150,9 @@ test "a random mesh is safe up to the fraction, and has a contact right after it
   expect step.too_close == finest.too_close
 }
 
-test "so is one whose near neighbors are excused, if their gap is taken as 0" (seed: u64) {
+test "so is one whose near neighbors are excused, going by the hundredth that they keep" (
+  seed: u64,
+) {
   var rng = random.new(seed)
   scene = excusing_scene(edit rng)
   step = step_of(scene)
