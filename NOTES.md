@@ -1,10 +1,7 @@
 # Notes
 
 ## Open questions about the spec
-- **Should near neighbors keep some distance?** The option excuses them from the gap, but rule 9 still
-  needs them never to touch, so I give them a gap of 0. Two that meet are then stopped all but touching.
-  If they're pushed on until they're within rounding of that, they stop every later step at 0, even one
-  that would part them, as any pair with no gap does. A small gap of their own would prevent that.
+None.
 
 ## Rules that must always hold
 1. If I move by the safe fraction, no pair comes within the gap on the way, rounding included. A pair
@@ -25,14 +22,16 @@
     how the pair began the call, however many stops there are.
 11. In an advance, no vertex stops for nothing. Unless the budget ran out, it's in a listed contact at
     its fraction, and that pair would really have met within the tolerance.
-12. With `excuse_near_neighbors` on, "the gap" in these rules is 0 for near neighbors, so they still
-    never touch. Every other pair keeps the whole gap. With it off, as it is unless I set it, all do.
+12. With `excuse_near_neighbors` on, "the gap" in these rules is a hundredth of mine for near neighbors.
+    Every other pair keeps the whole gap. With it off, as it is unless I set it, all do.
+13. A pair that was stopped can part again, unless it began touching, or its gap is 0 or worn down to
+    rounding.
 
 ## Other rules
 - Two features are near neighbors if one edge of the mesh joins a vertex of one to a vertex of the other.
   That goes by index. A path of two edges isn't enough, and a loose vertex is no one's neighbor.
-- Near neighbors that are excused needn't keep the distance that they began at. They're only listed as
-  too close if they began touching, or within rounding of that.
+- Near neighbors that are excused follow all the usual rules with their own gap, including those on
+  being too close and on rounding.
 - Excusing near neighbors takes about as long as not, or less, on a large mesh. It changes no refusal,
   default budget or check for crossings.
 - It's a known limit that neither a step nor an advance guards a triangle that names one vertex three

@@ -147,17 +147,19 @@ fn main() {
 
 Two features are near neighbors if one edge of the mesh joins a vertex of one to a vertex of the other.
 That goes by index, never by position. A path of two edges isn't enough, and a loose vertex is no one's
-neighbor. **Near neighbors then have a gap of 0,** and every other pair keeps the whole gap. So they may
-come as close as they like, but they're still stopped before they touch, and the mesh can't pass through
-itself. They're only listed as too close if they began touching, or within rounding of that.
+neighbor. **Near neighbors then keep a hundredth of the gap,** and every other pair keeps all of it. All the
+usual rules hold for them with that as their gap. So they're stopped at it and can part again, and if they
+began within it, they're listed as too close and may not close in.
 
 **On a grid of squares that are each cut in two, the gap can then be anything below a square's diagonal,**
 which is 1.41 times its side. With the option off, it has to be below half of that. Those are for a flat
 sheet, so leave room for it to shrink and bend. With squares of side 0.02, the limit is 0.0283, or 0.0254
 if the sheet is to shrink by a tenth. For a larger gap than that, use a coarser mesh.
 
-- Don't keep pushing on near neighbors that have met. Like any pair with no gap, they can get to within
-  rounding of touching, and they then stop every step at 0, or in an advance their own four vertices.
+- Rounding can wear that hundredth down as it does any gap, by up to 1e-13 of the pair's largest coordinate
+  on each call that pushes on it. With a gap of 0.1 at coordinates of 1000, it lasts at least ten million
+  such calls. Once a pair is within that 1e-13 of touching, it may stop every step at 0, or in an advance
+  its own four vertices. So keep the gap far above 1e-11 of your coordinates.
 - The default budgets stay the same, though a wide gap makes more pairs. A step in which one thick sheet
   lands on another all at once can need a larger one.
 - Where near neighbors were in the way, a call is often much quicker. Where they weren't, looking them up
@@ -209,8 +211,7 @@ These hold for an advance as well, where only the pair's own vertices are stoppe
   turn. [Excusing near neighbors](#thick-cloth) doubles that limit on a grid. And start things outside
   the gap, or they won't be able to slide from one face to the next.
 - **A pair that began touching stops the step at 0,** since nothing says which side it belongs on.
-  Use a gap above 0 if you'll step again from where you stop. That doesn't protect near neighbors that
-  you've excused.
+  Use a gap above 0 if you'll step again from where you stop.
 - **Start with a mesh that doesn't cross itself.** Safe steps and advances then keep it that way,
   with one limit. A triangle such as `[2, 2, 2]` is a point, and both let it land on the far edge of one
   of vertex 2's other triangles, by squashing that to a line. The check lists that as a crossing.
@@ -240,7 +241,8 @@ step, and one that drapes a cloth on a dome, with 40,000 triangles and 10,000 co
 
 ## What's proved, and what's tested
 Here a pair is a vertex and a face, or two edges, that share no vertex. Its gap is the one that you gave,
-or 0 if they're near neighbors and you excuse those. Finding near neighbors from your triangles is proved too.
+or a hundredth of that if they're near neighbors and you excuse those. Finding near neighbors from your
+triangles is proved too.
 
 ### Proved of a step
 - **The fraction is never later than a real collision,** whatever the outcome. Up to the fraction, each
@@ -299,6 +301,7 @@ or 0 if they're near neighbors and you excuse those. Finding near neighbors from
 - You aren't stopped for nothing: a blamed pair really meets, a near miss is a miss, rounding costs no
   more than 1e-13, and `:out_of_budget` only comes when the budget was too small.
 - A pair that began too close gets no closer, beyond rounding.
+- A pair that was stopped can part again, unless it began touching, or its gap is 0 or worn down.
 - `limits` has every pair that meets first.
 - Unused vertices spend none of the budget on each other, and a thin stack of sheets spends little.
 - Each edge and face that a check lists really cross, or are within 1e-13 of it. A check that runs out

@@ -53,8 +53,8 @@ pub data Options {
   // The most work to do, in tests of two boxes or of one pair. If it's none, the mesh's
   // `default_budget` is used, or for an advance its `default_advance_budget`.
   budget: Size? = none,
-  // Lets two features come within the gap, though never touch, if one edge of the mesh joins a
-  // vertex of one to a vertex of the other.
+  // Gives two features only a hundredth of the gap, if one edge of the mesh joins a vertex of one
+  // to a vertex of the other.
   excuse_near_neighbors: Bool = false,
 }
 
@@ -70,9 +70,8 @@ pub data Step {
   // The pairs that meet. If the budget ran out, it's those that were still in doubt, and it is
   // empty if it ran out before all the pairs were shortlisted.
   limits: List<Pair>,
-  // The pairs that began at the gap or within it, but of near neighbors that are excused, only
-  // those that began touching. They only limit the step if they touch or close in. If the budget
-  // ran out at a fraction of 0, there may be others.
+  // The pairs that began at their gap or within it. They only limit the step if they touch or close
+  // in. If the budget ran out at a fraction of 0, there may be others.
   too_close: List<Pair>,
   // How much of the budget was used.
   work: Size,
@@ -577,6 +576,8 @@ spec fn Advance.answer(self) -> Answer {
 
 // The gap that a pair has to keep. Even with a gap of 0, it mustn't touch.
 spec fn Mesh.gap_for(self, pair: Pair, gap: F64, options: Options) -> F64 {
+  claim if 0.0 <= gap <= 1e20 { 0.0 <= result <= gap }
+
   if options.excuse_near_neighbors and are_near_in(pair, @triangles) { gap / 100.0 } else { gap }
 }
 

@@ -8,12 +8,13 @@ import ./parting { split }
 // for a vertex that has thousands.
 pub type Edges = Set<(Int, Int)>
 
-// With `excusing`, the near neighbors that those edges make needn't keep the gap.
+// With `excusing`, the near neighbors that those edges make keep only a hundredth of the gap.
 pub data Gaps { whole: F64, excusing: read Edges? = none }
 
-// A pair that's excused still mustn't touch, or the mesh could pass through itself.
+// With no gap at all, a pair that's excused could be stopped so near touching that it couldn't
+// part.
 pub fn Gaps.of(self, pair: Pair) -> F64 {
-  if @excusing is some(edges) and are_near(pair, edges) { 0.0 } else { @whole }
+  if @excusing is some(edges) and are_near(pair, edges) { @whole / 100.0 } else { @whole }
 }
 
 fn are_near(pair: Pair, edges: Edges) -> Bool {

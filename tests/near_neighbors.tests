@@ -143,14 +143,14 @@ test "a grid allows any gap below its squares' diagonal, or half of that with th
 
 test "near neighbors are still stopped before they touch" {
   (scene, pair, time, normal_z) = each(
-    (lowering([[2, 3, 3]], 1.0, -1.0), "vertex 3 and face 0", 0.5, 1.0),
-    (lowering([[2, 3, 3]], 0.05, -0.15), "vertex 3 and face 0", 0.25, 1.0),
-    (crossing_edges([[1, 2, 2]], -1.0), "edges 0-1 and 2-3", 0.5, -1.0),
+    (lowering([[2, 3, 3]], 1.0, -1.0), "vertex 3 and face 0", 0.4995, 1.0),
+    (lowering([[2, 3, 3]], 0.05, -0.15), "vertex 3 and face 0", 0.245, 1.0),
+    (crossing_edges([[1, 2, 2]], -1.0), "edges 0-1 and 2-3", 0.4995, -1.0),
   )
   (step, advance) = (step_of(scene), advance_of(scene))
   expect step.stops_at(time) and names(step.limits) == [pair] and step.too_close.is_empty()
   expect met(advance) == [pair] and is_on_time(advance.fractions[3], time)
-  expect advance.contacts[0].distance <= 1e-5
+  expect 0.001 < advance.contacts[0].distance <= 0.001 + 1e-5
     and advance.contacts[0].normal == vec3(0.0, 0.0, normal_z)
   expect Mesh(scene.triangles, scene.start.size).check_crossings(advance.positions).outcome
     == :clean
