@@ -1,30 +1,13 @@
 // Runs large meshes whose answers are known, and prints how long each took. An argument sets the
 // number of squares along a sheet's side.
 
-import meshsweep { Advance, CheckOutcome, Mesh, Options, Outcome, Point, Step, Triangle }
+import meshsweep { Advance, CheckOutcome, Mesh, Options, Outcome, Step }
 import random
 import vectors { vec3 }
+import ./sheets { Scene, dome_height, draping }
 
 const gap = 0.01
 const excusing = Options { excuse_near_neighbors: true }
-
-data Scene { triangles: List<Triangle> = [], start: List<Point> = [], end: List<Point> = [] }
-
-// Adds a square sheet, whose vertex at (x, y) goes between the two points that `path` returns.
-fn Scene.add_sheet(edit self, side: Int, path: fn(F64, F64) -> (Point, Point)) {
-  for y in 0..=side {
-    for x in 0..=side {
-      vertex = @start.size
-      (from, to) = path(F64(x), F64(y))
-      @start.push(from)
-      @end.push(to)
-      if x < side and y < side {
-        @triangles.push([vertex, vertex + 1, vertex + side + 2])
-        @triangles.push([vertex, vertex + side + 2, vertex + side + 1])
-      }
-    }
-  }
-}
 
 // A sheet that moves from one height to another, and by `slide` along x, over one that lies still.
 fn over_floor(side: Int, slide: F64, heights: fn(F64, F64) -> (F64, F64)) -> Scene {
@@ -88,24 +71,6 @@ fn unit_sheets(side: Int, height: fn(F64) -> F64) -> Scene {
   scene
 }
 
-fn dome_height(x: F64, y: F64) -> F64 { 0.3 - 0.1 * ((x - 0.5).powi(2) + (y - 0.5).powi(2)) }
-
-// A cloth falls on a dome that lies still. Both are the unit square.
-fn draping(side: Int) -> Scene {
-  var scene = Scene {}
-  scene.add_sheet(side, (column, row) => {
-    (x, y) = (column / F64(side), row / F64(side))
-    (vec3(x, y, dome_height(x, y)), vec3(x, y, dome_height(x, y)))
-  })
-
-  scene.add_sheet(side, (column, row) => {
-    (x, y) = ((column + 0.3) / F64(side), (row + 0.7) / F64(side))
-    (vec3(x, y, 0.32), vec3(x, y, 0.2))
-  })
-
-  scene
-}
-
 // Triangles that fall together onto the first, so each only meets another because that has stopped.
 fn stacking(count: Int) -> Scene {
   var rng = random.new(1), scene = Scene {}
@@ -148,12 +113,6 @@ fn turning(side: Int) -> Scene {
   }
 
   scene
-}
-
-// Adds a level sheet of squares of side 0.02, which shrinks by a tenth as it goes from one height
-// to another.
-fn Scene.add_shrinking(edit self, side: Int, from: F64, to: F64) {
-  @add_sheet(side, (x, y) => (vec3(0.02 * x, 0.02 * y, from), vec3(0.018 * x, 0.018 * y, to)))
 }
 
 // Thin triangles around vertex 0, which shrink by a tenth. It's a near neighbor of them all.
