@@ -44,3 +44,50 @@ pub fn draping(side: Int) -> Scene {
 
   scene
 }
+
+// Turns the scene by 45 degrees about the axis (1, -1, 0).
+pub fn Scene.rotated(self) -> Scene {
+  Scene { triangles: @triangles, start: @start.map(turned), end: @end.map(turned) }
+}
+
+fn turned(point: Point) -> Point {
+  half = (0.5).sqrt()
+  axis = vec3(half, -half, 0.0)
+  point * half + axis.cross(point) * half + axis * (axis.dot(point) * (1.0 - half))
+}
+
+// A sheet falls through one that lies still, while it drifts along both x and y.
+pub fn drifting(drift: F64) -> Scene {
+  var scene = Scene {}
+  scene.add_sheet(50, (x, y) => (vec3(x, y, 0.0), vec3(x, y, 0.0)))
+  scene.add_sheet(50, (x, y) => {
+    (vec3(x + 0.3, y + 0.6, 1.0), vec3(x + 0.3 + drift, y + 0.6 + drift, -1.0))
+  })
+
+  scene
+}
+
+// Adds a cube of `side` by `side` squares on each face, welded and pushed out to the unit sphere.
+// Its vertices are multiplied by `from` at the start, and by `to` at the end.
+pub fn Scene.add_ball(edit self, side: Int, from: Point, to: Point) {
+  var indexes = Map<[Int; 3], Int>()
+  for face in 0..6 {
+    for square in 0..side * side {
+      var corners = [0; 4]
+      for k, (right, up) in [(0, 0), (1, 0), (1, 1), (0, 1)] {
+        var place = [side * (face / 3); 3]
+        place[(face + 1) % 3] = square % side + right
+        place[(face + 2) % 3] = square / side + up
+        corners[k] = indexes.get_or_insert(place, @start.size)
+        if corners[k] < @start.size { continue }
+
+        point = vec3(F64(place[0]), F64(place[1]), F64(place[2])).map(x => x - 0.5 * F64(side))
+        @start.push(point.normalize_or_zero().times(from))
+        @end.push(point.normalize_or_zero().times(to))
+      }
+
+      [a, b, c, d] = corners
+      @triangles.extend([[a, b, c], [a, c, d]])
+    }
+  }
+}

@@ -1,0 +1,72 @@
+// Checks that a call's work grows with the mesh and with the contacts, whichever way things move.
+// It prints how long each call took.
+
+import meshsweep { Advance, Mesh, Options, Step }
+import vectors { vec3 }
+import ./sheets { Scene, draping, drifting }
+
+fn is_on_time(found: F64, truth: F64) -> Bool { truth - 1e-5 <= found <= truth }
+
+// Steps the scene, which has a contact at `time` and no pair that's too close.
+fn step(name: Str, scene: Scene, gap: F64, time: F64, options: Options = Options {}) -> Step {
+  began = Clock.monotonic()
+  found = Mesh(scene.triangles, scene.start.size).safe_step(scene.start, scene.end, gap, options)
+  Console.print(
+    "step {name}: {scene.triangles.size} triangles, {found.outcome} at {found.fraction}, {found.limits.size} limits, {found.work} work, {(Clock.monotonic() - began).ms()} ms"
+  )
+  if found.outcome != :contact or not is_on_time(found.fraction, time) {
+    panic("expected a contact at {time}")
+  }
+
+  if not found.too_close.is_empty() { panic("no pair is too close") }
+  found
+}
+
+// Advances the scene, which has to finish and stay clean.
+fn advance(name: Str, scene: Scene, gap: F64) -> Advance {
+  began = Clock.monotonic()
+  mesh = Mesh(scene.triangles, scene.start.size)
+  moved = mesh.advance(scene.start, scene.end, gap)
+  Console.print(
+    "advance {name}: {scene.triangles.size} triangles, {moved.outcome}, {moved.contacts.size} contacts, {moved.work} work, {(Clock.monotonic() - began).ms()} ms"
+  )
+  if moved.outcome != :contact { panic("expected contacts") }
+  if mesh.check_crossings(moved.positions).outcome != :clean { panic("a clean mesh stays clean") }
+  moved
+}
+
+fn check_work(more: Size, less: Size) {
+  if more > 3 * less { panic("it takes at most three times the work") }
+}
+
+fn check_draping() {
+  (level, time) = (draping(150), 0.019 / 0.12)
+  slanted = level.rotated()
+  plain_step = step("draping", level, 0.001, time)
+  check_work(step("draping, rotated", slanted, 0.001, time).work, plain_step.work)
+
+  (plain, rotated) = (advance("draping", level, 0.001), advance("draping, rotated", slanted, 0.001))
+  check_work(rotated.work, plain.work)
+  for vertex, fraction in plain.fractions {
+    if (rotated.fractions[vertex] - fraction).abs() > 1e-5 { panic("it stops at the same time") }
+  }
+}
+
+fn check_drifting() {
+  plain = step("falling", drifting(0.0), 0.01, 0.495)
+  check_work(step("drifting", drifting(10.0), 0.01, 0.495).work, plain.work)
+}
+
+fn check_inflating() {
+  var scene = Scene {}
+  scene.add_ball(36, vec3(1.0, 1.0, 1.0), vec3(3.0, 3.0, 3.0))
+  scene.add_ball(36, vec3(2.0, 1.5, 1.8), vec3(2.0, 1.5, 1.8))
+  _ = step("inflating", scene, 0.001, 0.2495)
+  _ = advance("inflating", scene, 0.001)
+}
+
+fn main() {
+  check_drifting()
+  check_inflating()
+  check_draping()
+}
