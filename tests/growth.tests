@@ -1,0 +1,46 @@
+// Draws scenes at two sizes, to see how the work grows with the mesh.
+
+import meshsweep { Mesh, Point }
+import random { Rng }
+import vectors { vec3 }
+import ../awkward
+import ../test/sheets { Scene }
+
+// The work of a step and of an advance, which both have to find a contact.
+fn work_of(scene: Scene, gap: F64) -> (Size, Size) {
+  mesh = Mesh(scene.triangles, scene.start.size)
+  step = mesh.safe_step(scene.start, scene.end, gap)
+  advance = mesh.advance(scene.start, scene.end, gap)
+  expect step.outcome == :contact and advance.outcome == :contact
+  (step.work, advance.work)
+}
+
+// The large scene has 9 times the mesh and the contacts, so their product would be 81 times.
+fn expect_steady_growth(small: Scene, large: Scene, gap: F64) {
+  (less, more) = (work_of(small, gap), work_of(large, gap))
+  expect more.0 <= 14 * less.0 and more.1 <= 14 * less.1
+}
+
+// A unit sheet passes through another, which lies still, along `way`. The sheets face `normal`.
+fn passing(side: Int, normal: Point, way: Point) -> Scene {
+  across = normal.unit_perpendicular() else panic("it isn't zero")
+  along = normal.cross(across)
+  var scene = Scene {}
+  for (shift, reach) in [(0.0, 0.0), (0.3, 1.0)] {
+    scene.add_sheet(side, (x, y) => {
+      point = (across * (x + shift) + along * (y + 2.0 * shift)) / F64(side)
+      (point - way * (0.4 * reach), point + way * (0.6 * reach))
+    })
+  }
+
+  scene
+}
+
+fn direction(edit rng: Rng) -> Point { awkward.point(edit rng).normalize_or_zero() }
+
+test "the work grows with the mesh and the contacts, whichever way a sheet faces and moves" {
+  var rng = random.new(each(0..6))
+  normal = if rng.chance(0.3) { vec3(0.0, 0.0, 1.0) } else { direction(edit rng) }
+  way = normal * 1.5 + direction(edit rng)
+  expect_steady_growth(passing(6, normal, way), passing(18, normal, way), 1e-4)
+}
