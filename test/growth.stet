@@ -3,7 +3,7 @@
 
 import meshsweep { Advance, Mesh, Options, Step }
 import vectors { vec3 }
-import ./sheets { Scene, draping, drifting }
+import ./sheets { Scene, draping, drifting, thick_landing }
 
 fn is_on_time(found: F64, truth: F64) -> Bool { truth - 1e-5 <= found <= truth }
 
@@ -65,7 +65,16 @@ fn check_inflating() {
   _ = advance("inflating", scene, 0.001)
 }
 
+fn check_thick_sheets() {
+  for side in [50, 100] {
+    _ = step("thick sheets", thick_landing(side), 0.024, 0.488, Options {
+      excuse_near_neighbors: true,
+    })
+  }
+}
+
 fn main() {
+  check_thick_sheets()
   check_drifting()
   check_inflating()
   check_draping()

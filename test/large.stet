@@ -4,7 +4,7 @@
 import meshsweep { Advance, CheckOutcome, Mesh, Options, Outcome, Step }
 import random
 import vectors { vec3 }
-import ./sheets { Scene, dome_height, draping }
+import ./sheets { Scene, dome_height, draping, thick_landing }
 
 const gap = 0.01
 const excusing = Options { excuse_near_neighbors: true }
@@ -225,13 +225,10 @@ fn check_near_neighbors(side: Int) {
   (fanned, _) = step_both_ways("fan", fan(20 * side), 1e-9)
   if fanned.work > 1_000_000 + 1000 * 20 * side { panic("it keeps to the default budget") }
 
-  var falling = Scene {}
-  falling.add_sheet(50, (x, y) => (vec3(x, y, 0.0) * 0.02, vec3(x, y, 0.0) * 0.02))
-  first = falling.start.size
-  falling.add_shrinking(50, 1.0, -1.0)
+  falling = thick_landing(50)
   landed = advance("thick sheets", falling, 0.024, :contact, excusing)
   if not landed.too_close.is_empty() { panic("no pair is too close") }
-  for vertex in first..falling.start.size {
+  for vertex in falling.start.size / 2..falling.start.size {
     if not 0.488 - 1e-5 <= landed.fractions[vertex] <= 0.488
         or (landed.positions[vertex].z - 0.024).abs() > 1e-5 {
       panic("all of the sheet lands a gap above the other")

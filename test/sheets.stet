@@ -27,6 +27,14 @@ pub fn Scene.add_shrinking(edit self, side: Int, from: F64, to: F64) {
   @add_sheet(side, (x, y) => (vec3(0.02 * x, 0.02 * y, from), vec3(0.018 * x, 0.018 * y, to)))
 }
 
+// A shrinking sheet falls through one of the same size, whose vertices are the first half.
+pub fn thick_landing(side: Int) -> Scene {
+  var scene = Scene {}
+  scene.add_sheet(side, (x, y) => (vec3(x, y, 0.0) * 0.02, vec3(x, y, 0.0) * 0.02))
+  scene.add_shrinking(side, 1.0, -1.0)
+  scene
+}
+
 pub fn dome_height(x: F64, y: F64) -> F64 { 0.3 - 0.1 * ((x - 0.5).powi(2) + (y - 0.5).powi(2)) }
 
 // A cloth falls on a dome that lies still. Both are the unit square.
