@@ -1,6 +1,6 @@
 // Draws scenes at two sizes, to see how the work grows with the mesh.
 
-import meshsweep { Mesh, Point }
+import meshsweep { Mesh, Options, Point }
 import random { Rng }
 import vectors { vec3 }
 import ../awkward
@@ -43,4 +43,21 @@ test "the work grows with the mesh and the contacts, whichever way a sheet faces
   normal = if rng.chance(0.3) { vec3(0.0, 0.0, 1.0) } else { direction(edit rng) }
   way = normal * 1.5 + direction(edit rng)
   expect_steady_growth(passing(6, normal, way), passing(18, normal, way), 1e-4)
+}
+
+// The default budget has a thousand for each triangle, so that's all that a large mesh can count
+// on.
+test "a thick sheet lands on another for a thousand tests a triangle, however it slides or stretches" {
+  var rng = random.new(each(0..4)), scene = Scene {}
+  (gap, stretch) = (1.0 + 0.25 * rng.float(), 0.9 + 0.3 * rng.float())
+  drift = awkward.point(edit rng) * 80.0
+  scene.add_sheet(14, (x, y) => (vec3(x, y, 0.0), vec3(x, y, 0.0)))
+  scene.add_sheet(
+    14,
+    (x, y) => (vec3(x, y, 50.0) - drift, vec3(x * stretch, y * stretch, -50.0) + drift),
+  )
+
+  options = Options { excuse_near_neighbors: true, budget: 1000 * scene.triangles.size }
+  step = Mesh(scene.triangles, scene.start.size).safe_step(scene.start, scene.end, gap, options)
+  expect step.outcome == :contact and step.too_close.is_empty()
 }
