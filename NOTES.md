@@ -50,8 +50,8 @@ None.
   the same time as that stop.
 - A contact's points, weights, distance and normal are measured at the returned positions. It has no
   normal if it began touching, which as in a step includes being within rounding of that.
-- An advance's time grows with the mesh and with the contacts, and not with their product. When nothing
-  meets, it takes about as long as a step.
+- A step's or an advance's work grows with the mesh and with the contacts, and not with their product,
+  whichever way things move. When nothing meets, an advance takes about as long as a step.
 - A crossing is an edge and a face that share no vertex and have a point in common. Touching counts,
   and so does overlap in one plane. There's no gap.
 - A check may list an edge and a face that are apart by up to 1e-13 of their largest coordinate, and

@@ -160,8 +160,7 @@ if the sheet is to shrink by a tenth. For a larger gap than that, use a coarser 
   on each call that pushes on it. With a gap of 0.1 at coordinates of 1000, it lasts at least ten million
   such calls. Once a pair is within that 1e-13 of touching, it may stop every step at 0, or in an advance
   its own four vertices. So keep the gap far above 1e-11 of your coordinates.
-- The default budgets stay the same, though a wide gap makes more pairs. A step in which one thick sheet
-  lands on another all at once can need a larger one.
+- The default budgets stay the same, and cover one thick sheet landing on another all at once.
 - Where near neighbors were in the way, a call is often much quicker. Where they weren't, looking them up
   adds about a fifth to its time.
 

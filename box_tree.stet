@@ -5,6 +5,7 @@
 
 import sorted
 import ./boxes { SweptBox }
+import ./search { ticks_per_step }
 
 const leaf_size = 4
 const sample_size = 8
@@ -36,7 +37,7 @@ pub type Walk {
   // No overlap with a solid box is lost on the way.
   claim every j in 0..@tree.boxes.size {
     every i in 0..min(j, @solid_count) {
-      if @tree.boxes[i].may_overlap(@tree.boxes[j]) {
+      if not @tree.boxes[i].is_apart_until(@tree.boxes[j], ticks_per_step) {
         @returned.has((@tree.indexes[i], @tree.indexes[j]))
           or @tree.is_ahead(i, j, @pending, @found)
       }
@@ -216,7 +217,9 @@ pub fn Walk.is_done(self) -> Bool {
   claim if result {
     every a, first in @given {
       every b, second in @given {
-        if a != b and min(a, b) < @solid_count and first.may_overlap(second) {
+        if a != b
+            and min(a, b) < @solid_count
+            and not first.is_apart_until(second, ticks_per_step) {
           @returned.has((a, b)) or @returned.has((b, a))
         }
       }
@@ -257,7 +260,7 @@ inline fn BoxTree.open(
   proved require every at in 0..@nodes.size { @is_sound_at(at) }
   claim every j in 0..@boxes.size {
     every i in 0..j {
-      if @boxes[i].may_overlap(@boxes[j])
+      if not @boxes[i].is_apart_until(@boxes[j], ticks_per_step)
           and (@is_under(i, a) and @is_under(j, b) or @is_ahead(i, j, old pending, old found)) {
         @is_ahead(i, j, pending, found)
       }
@@ -266,7 +269,7 @@ inline fn BoxTree.open(
 
   first = @nodes[a]
   second = @nodes[b]
-  if not first.box.may_overlap(second.box) { return }
+  if not first.box.may_meet(second.box) { return }
   if first.is_leaf() and second.is_leaf() {
     @compare_leaves(first, second, edit found)
   } else if a == b {
@@ -287,7 +290,9 @@ fn BoxTree.compare_leaves(self, first: Node, second: Node, edit found: List<(Siz
   claim every both in old found { found.has(both) }
   claim every i in first.from..min(first.to, @boxes.size) {
     every j in second.from..min(second.to, @boxes.size) {
-      if i < j and @boxes[i].may_overlap(@boxes[j]) and second.box.encloses(@boxes[j]) {
+      if i < j
+          and not @boxes[i].is_apart_until(@boxes[j], ticks_per_step)
+          and second.box.encloses(@boxes[j]) {
         found.has((i, j))
       }
     }
@@ -296,7 +301,7 @@ fn BoxTree.compare_leaves(self, first: Node, second: Node, edit found: List<(Siz
   for i in first.from..first.to {
     if not @boxes[i].may_overlap(second.box) { continue }
     for j in max(second.from, i + 1)..second.to {
-      if @boxes[i].may_overlap(@boxes[j]) { found.push((i, j)) }
+      if @boxes[i].may_meet(@boxes[j]) { found.push((i, j)) }
     }
   }
 }

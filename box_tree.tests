@@ -16,7 +16,7 @@ fn overlaps_by_loop(boxes: [SweptBox], solid_count: Size) -> List<(Int, Int)> {
   var found = List<(Int, Int)>()
   for a in 0..solid_count {
     for b in a + 1..boxes.size {
-      if boxes[a].may_overlap(boxes[b]) { found.push((a, b)) }
+      if boxes[a].may_meet(boxes[b]) { found.push((a, b)) }
     }
   }
 

@@ -10,6 +10,12 @@ import ./parting {
   Plane, Track, is_direction, is_in_range, is_parted, parted_by, split, tracks_of, is_within,
   offset, offset_is_within, size_is_a_limit, spare,
 }
+import ./search { Tick, fraction_at, ticks_per_step }
+
+// A pair's allowance for rounding goes by its largest coordinate, and a wall's padding only by its
+// own vertex's. So boxes count as overlapping a little early, by this share of their largest
+// coordinate, and no pair is found later than it would be judged to meet.
+const leeway = 1e-13
 
 // A box at the start of the step (x, y and z) and at its end (x, y and z again), with walls that
 // move steadily in between. One fixed box around the whole path would overlap everything that a
@@ -67,9 +73,93 @@ pub inline fn SweptBox.join(self, other: SweptBox) -> SweptBox {
   box
 }
 
-// False only if the boxes are apart for the whole step.
+// False only if one axis keeps the boxes apart for the whole step.
 pub inline fn SweptBox.may_overlap(self, other: SweptBox) -> Bool {
   not (@stays_below(other) | other.stays_below(self))
+}
+
+// The boxes don't overlap before this tick, which is the step's end if they never do. Boxes that
+// move at a slant may overlap along each axis in turn, and yet never along all three at once.
+pub inline fn SweptBox.apart_until(self, other: SweptBox) -> Tick {
+  claim @is_apart_until(other, result)
+
+  if not @may_overlap(other) { return ticks_per_step }
+  if @begins_apart(other) { @approach(other) } else { 0 }
+}
+
+// False only if the boxes are apart for the whole step.
+pub inline fn SweptBox.may_meet(self, other: SweptBox) -> Bool {
+  claim result or @is_apart_until(other, ticks_per_step)
+
+  @apart_until(other) < ticks_per_step
+}
+
+// Estimates when the last axis stops parting the boxes, and then checks the walls at that time.
+fn SweptBox.approach(self, other: SweptBox) -> Tick {
+  claim @is_apart_until(other, result)
+
+  wide = @widened(leeway * max(@size(), other.size()))
+  var share = 0.0
+  for axis in 0..3 {
+    share = max(share, max(wide.share_below(other, axis), other.share_below(wide, axis)))
+  }
+
+  turn = (share * F64(ticks_per_step)).to_int(0, ticks_per_step) else panic("it's from 0 to 1")
+  if not @is_apart_between(other, 0, turn) { return 0 }
+  if wide.is_apart_between(other, 3, turn) { ticks_per_step } else { turn }
+}
+
+inline fn SweptBox.begins_apart(self, other: SweptBox) -> Bool {
+  var is_apart = false
+  for k in 0..3 {
+    is_apart |= (@high[k] < other.low[k]) | (other.high[k] < @low[k])
+  }
+
+  is_apart
+}
+
+// For how much of the step this box is below the other, if it isn't for all of it.
+inline fn SweptBox.share_below(self, other: SweptBox, axis: Int) -> F64 {
+  before = other.low[axis] - @high[axis]
+  after = other.low[axis + 3] - @high[axis + 3]
+  if 0.0 < before <= F64.max_value() { before / (before - after) } else { 0.0 }
+}
+
+// One axis parts the boxes from the start of the step to a tick inside it, if `first` is 0, or from
+// that tick to the end, if it's 3.
+inline fn SweptBox.is_apart_between(self, other: SweptBox, first: Int, turn: Tick) -> Bool {
+  time = fraction_at(turn)
+  var is_apart = false
+  for axis in 0..3 {
+    is_apart |= (@high[first + axis] < other.low[first + axis]) & @is_below_at(other, axis, time)
+    is_apart |= (other.high[first + axis] < @low[first + axis])
+      & other.is_below_at(self, axis, time)
+  }
+
+  is_apart and 0.0 < time < 1.0
+}
+
+inline fn SweptBox.is_below_at(self, other: SweptBox, axis: Int, time: F64) -> Bool {
+  blend(@high[axis], @high[axis + 3], time) < blend(other.low[axis], other.low[axis + 3], time)
+}
+
+// Unlike `mix`, this never gives less for a wall that's farther out, whatever the rounding.
+inline fn blend(first: F64, last: F64, time: F64) -> F64 { first * (1.0 - time) + last * time }
+
+inline fn SweptBox.size(self) -> F64 {
+  var size = F64.smallest_normal()
+  for k in 0..6 { size = -lower(-size, lower(@low[k], -@high[k])) }
+  size
+}
+
+inline fn SweptBox.widened(self, room: F64) -> SweptBox {
+  var box = self
+  for k in 0..6 {
+    box.low[k] -= room
+    box.high[k] += room
+  }
+
+  box
 }
 
 pub inline fn SweptBox.is_apart_along(self, other: SweptBox, axis: Int) -> Bool {
@@ -89,12 +179,32 @@ inline fn SweptBox.stays_below_along(self, other: SweptBox, axis: Int) -> Bool {
   (@high[axis] < other.low[axis]) & (@high[axis + 3] < other.low[axis + 3])
 }
 
+// One axis parts the boxes until then, or else one does until some tick and another from there on.
+pub spec fn SweptBox.is_apart_until(self, other: SweptBox, until: Int) -> Bool {
+  opaque
+  until <= 0 or not @may_overlap(other) or any turn: Tick {
+    @is_apart_between(other, 0, turn) and (until <= turn or @is_apart_between(other, 3, turn))
+  }
+}
+
 pub spec fn SweptBox.has_no_nan(self) -> Bool {
   every k in 0..6 { not @low[k].is_nan() and not @high[k].is_nan() }
 }
 
 pub spec fn SweptBox.encloses(self, inner: SweptBox) -> Bool {
   every k in 0..6 { @low[k] <= inner.low[k] and inner.high[k] <= @high[k] }
+}
+
+// Boxes are apart for as long as any that are around them.
+pub proof fn inner_boxes_are_apart(
+  a: SweptBox,
+  b: SweptBox,
+  outer_a: SweptBox,
+  outer_b: SweptBox,
+  until: Int,
+) {
+  require outer_a.is_apart_until(outer_b, until), outer_a.encloses(a), outer_b.encloses(b)
+  claim a.is_apart_until(b, until) and b.is_apart_until(a, until)
 }
 
 pub proof fn outer_boxes_overlap(a: SweptBox, b: SweptBox, outer_a: SweptBox, outer_b: SweptBox) {

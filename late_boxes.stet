@@ -2,7 +2,7 @@
 // that hasn't is far tighter if it needn't also cover where their lines were at the start.
 
 import ./boxes { SweptBox }
-import ./search { Tick, ticks_per_step }
+import ./search { Tick, fraction_at, ticks_per_step }
 
 // Covers the rounding in one blend or one share, which is at most 5 parts in 2^53.
 const slack = 1e-15
@@ -44,20 +44,9 @@ pub fn LateBox.stopped_at(self, tick: Tick) -> LateBox {
 // The boxes both go from `since` to the step's end. They don't overlap before the tick that's
 // returned, or at all if it's none.
 pub fn first_overlap(a: SweptBox, b: SweptBox, since: Tick) -> Tick? {
-  if not a.may_overlap(b) { return none }
+  turn = a.apart_until(b)
+  if turn == ticks_per_step { return none }
 
-  var share = 0.0
-  for axis in 0..3 {
-    share = max(share, max(share_below(a, b, axis), share_below(b, a, axis)))
-  }
-
-  ticks = (share * (1.0 - slack) * F64(ticks_per_step - since)).floor()
+  ticks = (fraction_at(turn) * (1.0 - slack) * F64(ticks_per_step - since)).floor()
   since + (ticks.to_int(0, ticks_per_step - since) else panic("a share is from 0 to 1"))
-}
-
-// For how much of the time the first box is below the second, if it isn't for all of it.
-inline fn share_below(first: SweptBox, second: SweptBox, axis: Int) -> F64 {
-  before = second.low[axis] - first.high[axis]
-  after = second.low[axis + 3] - first.high[axis + 3]
-  if 0.0 < before <= F64.max_value() { before / (before - after) } else { 0.0 }
 }

@@ -91,6 +91,7 @@ pub fn Shortlist.new(
 
       invariant every i in 0..done { listed.accounts_for(pairs[i], start, end, gaps) }
 
+      if not swept.may_meet(pair) { continue }
       if not budget.spend(1) { return listed }
       listed.measure(pair, start, end, gaps)
     }
@@ -216,6 +217,14 @@ fn Swept.add_edge_against_sides(self, edge: Edge, owner: Size, edit pairs: List<
     side = @patches[owner].edge(k) else continue
     pair = edge_edge(edge, side) else continue
     if box.may_overlap(@edge_box(side)) { pairs.push(pair) }
+  }
+}
+
+fn Swept.may_meet(self, pair: Pair) -> Bool {
+  match pair {
+    :vertex_face(VertexFace { vertex, face, .. }) =>
+      @vertex_boxes[vertex].may_meet(@patch_boxes[face])
+    :edge_edge(EdgeEdge { first, second }) => @edge_box(first).may_meet(@edge_box(second))
   }
 }
 

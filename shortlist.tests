@@ -23,8 +23,8 @@ fn names(found: [Pair]) -> List<Text> { found.map(pair => pair.text()).sorted() 
 fn boxes_overlap(scene: Scene, pair: Pair) -> Bool {
   boxes = pair.vertices().map(v => around_vertex(scene.start[v], scene.end[v], scene.gap))
   match pair {
-    :vertex_face(_) => boxes[0].may_overlap(boxes[1].join(boxes[2]).join(boxes[3]))
-    :edge_edge(_) => boxes[0].join(boxes[1]).may_overlap(boxes[2].join(boxes[3]))
+    :vertex_face(_) => boxes[0].may_meet(boxes[1].join(boxes[2]).join(boxes[3]))
+    :edge_edge(_) => boxes[0].join(boxes[1]).may_meet(boxes[2].join(boxes[3]))
   }
 }
 
@@ -45,7 +45,7 @@ test "it lists just the pairs whose boxes overlap, once each" (seed: u64) {
     advances += 1
     (a, b) = walk.advance() else continue
     swept.pairs_between(a, b, edit pairs)
-    found.extend(pairs)
+    found.extend(pairs.filter(pair => swept.may_meet(pair)))
   }
 
   expected = scene.all_pairs().filter(pair => boxes_overlap(scene, pair))
