@@ -3,7 +3,7 @@
 
 import meshsweep { Advance, Mesh, Options, Step }
 import vectors { vec3 }
-import ./sheets { Scene, draping, drifting, thick_landing }
+import ./sheets { Scene, draping, drifting, pressed_flat, thick_landing }
 
 fn is_on_time(found: F64, truth: F64) -> Bool { truth - 1e-5 <= found <= truth }
 
@@ -73,7 +73,35 @@ fn check_thick_sheets() {
   }
 }
 
+// Advances a stack that's pressed flat, all of which stops at once.
+fn press(count: Int, side: Int) -> Advance {
+  moved = advance("pressing", pressed_flat(count, side), 0.001)
+  if not moved.fractions.all(fraction => is_on_time(fraction, 0.9)) { panic("all stop at 0.9") }
+  moved
+}
+
+fn check_pressing() {
+  stopped = step("pressing", pressed_flat(500, 1), 0.001, 0.9)
+  (low, high) = (press(500, 1), press(1000, 1))
+  if (stopped.limits.size, low.contacts.size, high.contacts.size) != (16_467, 16_467, 32_967) {
+    panic("each square has 33 contacts with the next")
+  }
+
+  check_work(high.work, low.work)
+  _ = step("pressing", pressed_flat(40, 10), 0.001, 0.9)
+  _ = press(40, 10)
+}
+
+fn check_shrinking() {
+  var scene = Scene {}
+  scene.add_ball(12, vec3(1.0, 1.0, 1.0), vec3(0.0, 0.0, 0.0))
+  _ = step("shrinking", scene, 0.001, 0.975959)
+  _ = advance("shrinking", scene, 0.001)
+}
+
 fn main() {
+  check_pressing()
+  check_shrinking()
   check_thick_sheets()
   check_drifting()
   check_inflating()

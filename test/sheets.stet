@@ -75,6 +75,19 @@ pub fn drifting(drift: F64) -> Scene {
   scene
 }
 
+// Unit sheets that begin 0.01 above one another, and all end at a height of 0.
+pub fn pressed_flat(count: Int, side: Int) -> Scene {
+  var scene = Scene {}
+  for layer in 0..count {
+    scene.add_sheet(side, (x, y) => {
+      end = vec3(x, y, 0.0) / F64(side)
+      (end + vec3(0.0, 0.0, 0.01 * F64(layer)), end)
+    })
+  }
+
+  scene
+}
+
 // Adds a cube of `side` by `side` squares on each face, welded and pushed out to the unit sphere.
 // Its vertices are multiplied by `from` at the start, and by `to` at the end.
 pub fn Scene.add_ball(edit self, side: Int, from: Point, to: Point) {
