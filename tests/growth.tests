@@ -61,3 +61,37 @@ test "a thick sheet lands on another for a thousand tests a triangle, however it
   step = Mesh(scene.triangles, scene.start.size).safe_step(scene.start, scene.end, gap, options)
   expect step.outcome == :contact and step.too_close.is_empty()
 }
+
+// Scales each of the scene's starts about a point, by the same factors, to give its end.
+fn squashed(scene: Scene, center: Point, factors: Point) -> Scene {
+  Scene { ..scene, end: scene.start.map(point => center + (point - center).times(factors)) }
+}
+
+// Level squares, whose sides are out of line by up to `scatter`.
+fn stack(count: Int, scatter: F64) -> Scene {
+  var rng = random.new(1), scene = Scene {}
+  for layer in 0..count {
+    corner = vec3(rng.float() * scatter, rng.float() * scatter, 0.01 * F64(layer))
+    scene.add_sheet(1, (x, y) => (corner + vec3(x, y, 0.0), corner + vec3(x, y, 0.0)))
+  }
+
+  scene
+}
+
+fn ball(side: Int) -> Scene {
+  var scene = Scene {}
+  scene.add_ball(side, vec3(1.0, 1.0, 1.0), vec3(1.0, 1.0, 1.0))
+  scene
+}
+
+test "no work goes on what would have met later, had a mesh been squashed flat or inside out" {
+  var rng = random.new(each(0..2))
+  (center, factor) = (awkward.point(edit rng), each(0.0, -rng.float()))
+  scatter = 0.9 * rng.float()
+  (small, large, factors) = match each(0..2) {
+    0 => (stack(12, scatter), stack(108, scatter), vec3(1.0, 1.0, factor))
+    else => (ball(2), ball(6), vec3(factor, factor, factor))
+  }
+
+  expect_steady_growth(squashed(small, center, factors), squashed(large, center, factors), 0.001)
+}
