@@ -223,8 +223,9 @@ These hold for an advance as well, where only the pair's own vertices are stoppe
   shorter step, or set a larger budget. Thousands of triangles around one vertex need a larger one.
 
 ## How it works
-A tree of boxes that sweep along with the triangles shortlists the pairs. Then time is halved,
-earliest slice first, for all of them together. A pair drops out of a slice when a plane, fixed or
+A tree of boxes that sweep along with the triangles shortlists the pairs, in the order that their
+boxes come to overlap. Every so often the time that has been listed is searched, so a step lists little
+beyond its first contact. That time is halved, earliest slice first, for all the pairs together. A pair drops out of a slice when a plane, fixed or
 turning, keeps its features more than the gap apart for the whole slice. The check for crossings
 uses the same tree, and lists each edge and face that it can't put a plane between.
 

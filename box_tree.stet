@@ -4,8 +4,9 @@
 // collide, so those have a subtree of their own, which is never compared with itself.
 
 import sorted
-import ./boxes { SweptBox }
-import ./search { ticks_per_step }
+import ./agenda { Agenda, Both, Visit }
+import ./boxes { SweptBox, inner_boxes_are_apart }
+import ./search { Tick, ticks_per_step }
 
 const leaf_size = 4
 const sample_size = 8
@@ -23,24 +24,20 @@ pub type BoxTree {
   pub readonly loose_root: Size,
 }
 
-// A search of the tree for overlaps. `pending` has pairs of nodes that are still to be compared,
-// where a node may be paired with itself. `found` has overlaps that are still to be returned.
+// A search of the tree for overlaps, in order of time. `agenda` has the nodes that are still to be
+// compared, and the overlaps that are still to be returned.
 pub type Walk {
-  tree: BoxTree,
-  pending: List<(Size, Size)>,
-  found: List<(Size, Size)>,
+  pub readonly tree: BoxTree,
+  pub readonly agenda: Agenda,
   pub readonly solid_count: Size,
   pub readonly given: ProofOnly<List<SweptBox>>,
   pub readonly returned: ProofOnly<List<(Size, Size)>>,
 }
   claim @tree.is_tree_of(@given, @solid_count)
-  // No overlap with a solid box is lost on the way.
+  // No overlap with a solid box is lost on the way, or left until after its time.
   claim every j in 0..@tree.boxes.size {
     every i in 0..min(j, @solid_count) {
-      if not @tree.boxes[i].is_apart_until(@tree.boxes[j], ticks_per_step) {
-        @returned.has((@tree.indexes[i], @tree.indexes[j]))
-          or @tree.is_ahead(i, j, @pending, @found)
-      }
+      @returned.has((@tree.indexes[i], @tree.indexes[j])) or @tree.is_ahead(i, j, @agenda)
     }
   }
 
@@ -199,101 +196,128 @@ fn parted_in_sample(entries: [Entry], boxes: [SweptBox]) -> [Int; 3] {
   parted
 }
 
-pub fn Walk.new(boxes: [SweptBox], solid_count: Size) -> Walk {
+// It tells times apart to within `grain` ticks.
+pub fn Walk.new(boxes: [SweptBox], solid_count: Size, grain: Tick) -> Walk {
+  require grain > 0
   proved require every box in boxes { box.has_no_nan() }
   proved require solid_count <= boxes.size
   claim identical(result.given, boxes) and result.solid_count == solid_count
   claim result.returned.is_empty()
 
   tree = BoxTree(boxes, solid_count)
-  var pending = List<(Size, Size)>()
-  if 0 < solid_count < boxes.size { pending.push((0, tree.loose_root)) }
-  if 0 < solid_count { pending.push((0, 0)) }
-  Walk { tree, pending, found: [], solid_count, given: proof_only(boxes), returned: proof_only([]) }
+  var agenda = Agenda(grain)
+  if 0 < solid_count < boxes.size { agenda.add(:nodes(0, tree.loose_root)) }
+  if 0 < solid_count { agenda.add(:nodes(0, 0)) }
+  Walk { tree, agenda, solid_count, given: proof_only(boxes), returned: proof_only([]) }
 }
 
-// It's only done once it has returned every overlap.
-pub fn Walk.is_done(self) -> Bool {
-  claim if result {
-    every a, first in @given {
-      every b, second in @given {
-        if a != b
-            and min(a, b) < @solid_count
-            and not first.is_apart_until(second, ticks_per_step) {
-          @returned.has((a, b)) or @returned.has((b, a))
-        }
+pub fn Walk.is_done(self) -> Bool { @agenda.is_empty() }
+
+// It has returned every overlap that comes before this tick.
+pub fn Walk.reached(self) -> Tick {
+  claim if @is_done() { result == ticks_per_step }
+  claim every a, first in @given {
+    every b, second in @given {
+      if a != b and min(a, b) < @solid_count {
+        first.is_apart_until(second, result) or @returned.has((a, b)) or @returned.has((b, a))
       }
     }
   }
 
-  @found.is_empty() and @pending.is_empty()
+  if @is_done() { ticks_per_step } else { @agenda.now }
 }
 
-// Either returns two boxes that may overlap, by their positions in the caller's list, or compares
-// two nodes and returns none. That's all, so the caller can put a limit on the whole walk. No two
-// boxes are returned twice, or if both are loose.
+// Either returns two boxes that overlap by now, by their positions in the caller's list, or makes
+// one comparison and returns none. That's all, so the caller can put a limit on the whole walk's
+// time and memory. No two boxes are returned twice, or if both are loose.
 pub fn Walk.advance(edit self) -> (Size, Size)? {
   require not @is_done()
   claim identical(@given, old @given) and @solid_count == old @solid_count
   claim @returned == if result is some(both) { old @returned + [both] } else { old @returned }
-  claim BoxTree.open.calls.size == if result is none { 1 } else { 0 }
+  claim tests_made() == if result is none { 1 } else { 0 }
 
-  if @found.pop() is some((i, j)) {
-    both = (@tree.indexes[i], @tree.indexes[j])
-    @returned = proof_only(@returned + [both])
-    return both
+  both = @agenda.next()
+  overlap = @tree.overlap_of(both)
+  if not @agenda.is_due(overlap) {
+    @agenda.put_off(both, overlap)
+    return none
   }
 
-  (a, b) = @pending.pop() else panic("the walk isn't done")
-  @tree.open(a, b, edit @pending, edit @found)
-  none
+  match both {
+    :boxes(i, j) => {
+      indexes = (@tree.indexes[i], @tree.indexes[j])
+      @returned = proof_only(@returned + [indexes])
+      indexes
+    }
+    :nodes(a, b) => {
+      @tree.open(a, b, edit @agenda)
+      none
+    }
+  }
 }
 
-// Compares the boxes under two nodes if both are leaves, and otherwise splits the larger node.
-inline fn BoxTree.open(
-  self,
-  a: Size,
-  b: Size,
-  edit pending: List<(Size, Size)>,
-  edit found: List<(Size, Size)>,
-) {
+// How many comparisons have come to no boxes so far.
+pub spec fn tests_made() -> Int { Agenda.put_off.calls.size + BoxTree.open.calls.size }
+
+// None of the boxes that this leads to overlap before the tick that's returned.
+inline fn BoxTree.overlap_of(self, both: Both) -> Tick {
   proved require every at in 0..@nodes.size { @is_sound_at(at) }
   claim every j in 0..@boxes.size {
     every i in 0..j {
-      if not @boxes[i].is_apart_until(@boxes[j], ticks_per_step)
-          and (@is_under(i, a) and @is_under(j, b) or @is_ahead(i, j, old pending, old found)) {
-        @is_ahead(i, j, pending, found)
+      if @leads_to(both, i, j) { @is_apart_until(i, j, result) }
+    }
+  }
+
+  match both {
+    :nodes(a, b) => @nodes[a].box.apart_until(@nodes[b].box)
+    :boxes(i, j) => @boxes[i].apart_until(@boxes[j])
+  }
+}
+
+// Compares the boxes under two nodes if both are leaves, and otherwise splits the larger node.
+inline fn BoxTree.open(self, a: Size, b: Size, edit agenda: Agenda) {
+  proved require every at in 0..@nodes.size { @is_sound_at(at) }
+  claim every visit: Visit {
+    if (old agenda).has(visit) { agenda.has(visit) }
+  }
+
+  claim every j in 0..@boxes.size {
+    every i in 0..j {
+      if @covers(Visit { both: :nodes(a, b), due: old agenda.now }, i, j) {
+        @is_ahead(i, j, agenda)
       }
     }
   }
 
   first = @nodes[a]
   second = @nodes[b]
-  if not first.box.may_meet(second.box) { return }
   if first.is_leaf() and second.is_leaf() {
-    @compare_leaves(first, second, edit found)
+    @compare_leaves(first, second, edit agenda)
   } else if a == b {
     (left, right) = first.children(a)
-    pending.extend([(right, right), (left, left), (left, right)])
+    agenda.add(:nodes(right, right))
+    agenda.add(:nodes(left, left))
+    agenda.add(:nodes(left, right))
   } else if first.size() >= second.size() {
     (left, right) = first.children(a)
-    pending.push((right, b))
-    pending.push((left, b))
+    agenda.add(:nodes(right, b))
+    agenda.add(:nodes(left, b))
   } else {
     (left, right) = second.children(b)
-    pending.push((a, right))
-    pending.push((a, left))
+    agenda.add(:nodes(a, right))
+    agenda.add(:nodes(a, left))
   }
 }
 
-fn BoxTree.compare_leaves(self, first: Node, second: Node, edit found: List<(Size, Size)>) {
-  claim every both in old found { found.has(both) }
+fn BoxTree.compare_leaves(self, first: Node, second: Node, edit agenda: Agenda) {
+  claim every visit: Visit {
+    if (old agenda).has(visit) { agenda.has(visit) }
+  }
+
   claim every i in first.from..min(first.to, @boxes.size) {
     every j in second.from..min(second.to, @boxes.size) {
-      if i < j
-          and not @boxes[i].is_apart_until(@boxes[j], ticks_per_step)
-          and second.box.encloses(@boxes[j]) {
-        found.has((i, j))
+      if i < j and @is_apart_until(i, j, old agenda.now) and second.box.encloses(@boxes[j]) {
+        @is_ahead(i, j, agenda)
       }
     }
   }
@@ -301,7 +325,7 @@ fn BoxTree.compare_leaves(self, first: Node, second: Node, edit found: List<(Siz
   for i in first.from..first.to {
     if not @boxes[i].may_overlap(second.box) { continue }
     for j in max(second.from, i + 1)..second.to {
-      if @boxes[i].may_meet(@boxes[j]) { found.push((i, j)) }
+      if @boxes[i].may_meet(@boxes[j]) { agenda.add(:boxes(i, j)) }
     }
   }
 }
@@ -342,16 +366,26 @@ spec fn BoxTree.is_under(self, i: Int, at: Int) -> Bool {
   0 <= at < @nodes.size and @nodes[at].from <= i < @nodes[at].to
 }
 
-// A walk will still come to these two boxes.
-spec fn BoxTree.is_ahead(
-  self,
-  i: Int,
-  j: Int,
-  pending: [(Size, Size)],
-  found: [(Size, Size)],
-) -> Bool {
-  (any both in found { both.0 == i and both.1 == j })
-    or any nodes in pending { @is_under(i, nodes.0) and @is_under(j, nodes.1) }
+spec fn BoxTree.is_apart_until(self, i: Int, j: Int, until: Int) -> Bool {
+  0 <= i < @boxes.size and 0 <= j < @boxes.size and @boxes[i].is_apart_until(@boxes[j], until)
+}
+
+spec fn BoxTree.leads_to(self, both: Both, i: Int, j: Int) -> Bool {
+  match both {
+    :nodes(a, b) => @is_under(i, a) and @is_under(j, b)
+    :boxes(first, second) => first == i and second == j
+  }
+}
+
+// The visit leads to these two boxes, and is due by the time that they overlap.
+spec fn BoxTree.covers(self, visit: Visit, i: Int, j: Int) -> Bool {
+  @leads_to(visit.both, i, j) and @is_apart_until(i, j, visit.due)
+}
+
+// A walk will come to these two boxes in time, unless they never overlap.
+spec fn BoxTree.is_ahead(self, i: Int, j: Int, agenda: Agenda) -> Bool {
+  @is_apart_until(i, j, ticks_per_step)
+    or any visit: Visit { agenda.has(visit) and @covers(visit, i, j) }
 }
 
 // A node stays sound if more is added to the tree, or if an earlier node changes.

@@ -4,7 +4,7 @@ import ./awkward
 import ./boxes { around_vertex }
 
 fn overlaps_by_tree(boxes: [SweptBox], solid_count: Size) -> List<(Int, Int)> {
-  var found = List<(Int, Int)>(), walk = Walk(boxes, solid_count)
+  var found = List<(Int, Int)>(), walk = Walk(boxes, solid_count, 1)
   while not walk.is_done() {
     if walk.advance() is some((a, b)) { found.push((min(a, b), max(a, b))) }
   }
@@ -36,6 +36,22 @@ test "the tree finds the same overlaps as a plain loop, once each" (seed: u64, c
   }
 }
 
+test "each overlap is returned in the grain that it begins in" (seed: u64, count: u8) {
+  var rng = random.new(seed)
+  grain = 1 << rng.below(53)
+  boxes = List.filled_by(count / 4, _ => {
+    around_vertex(awkward.point(edit rng), awkward.point(edit rng), rng.float() * 0.1)
+  })
+
+  var walk = Walk(boxes, rng.below(boxes.size + 1), grain)
+  while not walk.is_done() {
+    before = walk.reached()
+    (a, b) = walk.advance() else continue
+    overlap = boxes[a].apart_until(boxes[b])
+    expect before <= walk.agenda.now == overlap - overlap % grain
+  }
+}
+
 // Along one axis the boxes stay in a row, with room between them. Along each of the others they're
 // any size, and are scattered any distance, at the start and again at the end.
 fn in_a_row(edit rng: Rng, count: Int) -> List<SweptBox> {
@@ -57,7 +73,7 @@ fn in_a_row(edit rng: Rng, count: Int) -> List<SweptBox> {
 test "boxes that one axis parts take a few comparisons each, whatever the others do" (seed: u64) {
   var rng = random.new(seed)
   count = 2000
-  var walk = Walk(in_a_row(edit rng, count), count), comparisons = 0
+  var walk = Walk(in_a_row(edit rng, count), count, 1), comparisons = 0
   while not walk.is_done() {
     expect walk.advance() is none
     comparisons += 1

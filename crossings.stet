@@ -10,6 +10,7 @@ import ./pairs { Edge, EdgeFace, Triangle, edge_face, has_edge }
 import ./parting { is_disjoint, is_parted_along }
 import ./patches { Patch, has_edge_owner }
 import ./prism { may_cross }
+import ./search { ticks_per_step }
 import ./shortlist { Swept, encloses_corners, encloses_side }
 
 // It's complete unless the budget ran out.
@@ -35,7 +36,7 @@ pub fn find_crossings(
 
   swept = Swept(patches, positions, positions, 0.0)
   var crossings = List<EdgeFace>()
-  var walk = Walk(swept.patch_boxes, patches.size), pairs = List<EdgeFace>()
+  var walk = Walk(swept.patch_boxes, patches.size, ticks_per_step), pairs = List<EdgeFace>()
   while not walk.is_done() {
     invariant every pair in crossings { pair.is_in(triangles) }
     invariant every both in walk.returned {
@@ -114,7 +115,7 @@ fn is_crossing(pair: EdgeFace, positions: [Point]) -> Bool {
 
 // How many pairs of the tree's nodes, of patches and of features have been tested so far.
 pub spec fn tests_made() -> Int {
-  box_tree.BoxTree.open.calls.size + pairs_between.calls.size + may_cross.calls.size
+  box_tree.tests_made() + pairs_between.calls.size + may_cross.calls.size
 }
 
 // Patch i is triangle i, and between them they own every edge.

@@ -8,7 +8,7 @@ import ./late_boxes { LateBox }
 import ./patches { Patch }
 import ./paths { Paths, Round }
 import ./search { Tick }
-import ./shortlist { Swept, makes_sense }
+import ./shortlist { Swept }
 
 // What's known of a patch, or of all those under a node. `round` is the latest that changed any.
 pub data Extent { bounds: LateBox, round: Round, is_moving: Bool }
@@ -18,7 +18,7 @@ pub data Extent { bounds: LateBox, round: Round, is_moving: Bool }
 pub type LateTree {
   pub readonly patches: [Patch],
   pub readonly parts: List<Extent>,
-  shape: BoxTree,
+  shape: read BoxTree,
   vertices: List<LateBox>,
   parts_of: List<List<Size>>,
 }
@@ -28,18 +28,9 @@ pub data Children { first: Size, stride: Size, count: Size }
 
 pub fn Children.at(self, k: Int) -> Size { @first + k * @stride }
 
-// The tree as it is before any stop. The first `face_count` patches are those with a face.
-pub fn LateTree.new(
-  patches: [Patch],
-  face_count: Size,
-  start: [Point],
-  end: [Point],
-  gap: F64,
-) -> LateTree {
-  proved require makes_sense(start, end, gap) and face_count <= patches.size
-
-  swept = Swept(patches, start, end, gap)
-  shape = BoxTree(swept.patch_boxes, face_count)
+// The tree as it is before any stop, from a step's boxes and its tree of those.
+pub fn LateTree.new(swept: Swept, shape: BoxTree, start: [Point], end: [Point]) -> LateTree {
+  patches = swept.patches
   moves = shape.indexes.map(i => patches[i].corners.any(vertex => start[vertex] != end[vertex]))
   var parts = shape.nodes.map(node => Extent(node.box, moves[node.from..node.to].has(true)))
   var parts_of = List.filled(start.size, List<Size>())
@@ -57,6 +48,9 @@ pub fn LateTree.loose_root(self) -> Size? {
   if @shape.loose_root < @shape.nodes.size { @shape.loose_root } else { none }
 }
 
+// The part that's the patch at this place in the order of `shape`.
+pub fn LateTree.part_at(self, place: Size) -> Size { @shape.nodes.size + place }
+
 // Returns the patch's index, unless the part is a node.
 pub fn LateTree.patch_at(self, part: Size) -> Size? {
   if part < @shape.nodes.size { none } else { @shape.indexes[part - @shape.nodes.size] }
@@ -65,7 +59,7 @@ pub fn LateTree.patch_at(self, part: Size) -> Size? {
 pub fn LateTree.children(self, part: Size) -> Children {
   node = @shape.nodes[part]
   if node.is_leaf() {
-    return Children { first: @shape.nodes.size + node.from, stride: 1, count: node.to - node.from }
+    return Children { first: @part_at(node.from), stride: 1, count: node.to - node.from }
   }
 
   (left, right) = node.children(part)
@@ -109,7 +103,7 @@ fn LateTree.refit_under(edit self, index: Size, changed: [Size], at: Tick) {
   node = @shape.nodes[index]
   if not node.is_leaf() {
     (left, right) = node.children(index)
-    count = changed.partition_point(part => part < @shape.nodes.size + @shape.nodes[right].from)
+    count = changed.partition_point(part => part < @part_at(@shape.nodes[right].from))
 
     // allow(deep-input): each node has half of its parent's patches
     @refit_under(left, changed[..count], at)

@@ -8,7 +8,9 @@ test "after any stops, each node knows just what's under it, and holds that" (se
   scene = random_scene(edit rng, rng.between(1, 30), rng.below(20))
   (patches, _) = patches_and_edges(scene.triangles, scene.start.size)
   var paths = Paths(scene.start, scene.end), at = 0
-  var tree = LateTree(patches, scene.triangles.size, scene.start, scene.end, scene.gap)
+  swept = Swept(patches, scene.start, scene.end, scene.gap)
+  shape = BoxTree(swept.patch_boxes, scene.triangles.size)
+  var tree = LateTree(swept, shape, scene.start, scene.end)
   for round in 1..8 {
     at += rng.below(ticks_per_step - at) >> rng.below(4)
     var stopped = List<Int>()

@@ -1,9 +1,10 @@
-// Finds the pairs that a stop may have put on course to meet.
+// Finds the pairs that a stop may have put on course to meet, and those that a step hadn't come to.
 //
 // After each round of stops, the tree is compared with itself wherever that round changed it. Two
 // parts that only overlap later are put off until then, by when more may have stopped. Otherwise
 // each layer that landed on a pile would be paired with all those that were still falling.
 
+import ./agenda { Agenda }
 import ./boxes { SweptBox }
 import ./budget { Budget }
 import ./late_boxes { first_overlap }
@@ -18,7 +19,8 @@ import ./search { Tick }
 type Look { parts: (Size, Size), first: Round, last: Round }
 
 // There's one look waiting for any two parts, with the tick that it's due. `alarms` has those ticks
-// in order, along with some that no longer apply. Each is a multiple of `grain`, or a stop's own.
+// in order, along with some that no longer apply. Each is a multiple of `grain`, or a stop's or a
+// walk's own.
 pub type Lookout {
   tree: LateTree,
   grain: Tick,
@@ -36,6 +38,19 @@ pub fn Lookout.new(take tree: LateTree, grain: Tick) -> Lookout {
   Lookout { tree, grain, waiting: Map(), alarms: Heap() }
 }
 
+// Takes over what's left of a step's walk of the same tree. That's for the pairs that no round has
+// changed, which are round 0.
+pub fn Lookout.take_over(edit self, agenda: Agenda) {
+  for visit in agenda.visits() {
+    parts = match visit.both {
+      :nodes(a, b) => (a, b)
+      :boxes(i, j) => (@tree.part_at(i), @tree.part_at(j))
+    }
+
+    @put_off(Look { parts, first: 0, last: 0 }, visit.due)
+  }
+}
+
 // Takes in that a round has just stopped these vertices, which were moving. No look may be due
 // before `at`.
 pub fn Lookout.note(edit self, stopped: [Int], at: Tick, round: Round, paths: Paths) {
@@ -48,7 +63,7 @@ pub fn Lookout.note(edit self, stopped: [Int], at: Tick, round: Round, paths: Pa
   }
 }
 
-// Of the pairs that stops have changed, none that's still to be found can meet before this tick.
+// No pair that's still to be found can meet before this tick.
 pub fn Lookout.next_due(self) -> Tick? { @alarms.peek()?.at }
 
 // Takes the look that's due next, and returns the pairs that may meet from then on, or none if the

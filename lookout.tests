@@ -1,11 +1,26 @@
 import random
 import vectors { vec3 }
+import ./neighbors { Gaps }
 import ./patches { patches_and_edges }
 import ./scenes { Scene, random_scene }
 import ./search { fraction_at, ticks_per_step }
+import ./shortlist { Scan }
 
-fn lookout_for(scene: Scene, patches: [patches.Patch], grain: Tick) -> Lookout {
-  Lookout(LateTree(patches, scene.triangles.size, scene.start, scene.end, scene.gap), grain)
+fn scan_of(scene: Scene, patches: [patches.Patch], grain: Tick) -> Scan {
+  gaps = Gaps { whole: scene.gap }
+  Scan(
+    patches,
+    scene.triangles.size,
+    scene.start,
+    scene.end,
+    gaps,
+    grain,
+    proof_only(scene.triangles),
+  )
+}
+
+fn lookout_for(scan: Scan, grain: Tick) -> Lookout {
+  Lookout(LateTree(scan.swept, scan.walk.tree, scan.start, scan.end), grain)
 }
 
 // Takes all the looks that are due by a tick.
@@ -33,7 +48,8 @@ test "each pair that a stop changed is found again before it comes near" (seed: 
   scene = random_scene(edit rng, rng.between(4, 16), rng.between(1, 12))
   (patches, _) = patches_and_edges(scene.triangles, scene.start.size)
   all_pairs = scene.all_pairs()
-  var paths = Paths(scene.start, scene.end), lookout = lookout_for(scene, patches, 1 << 40)
+  scan = scan_of(scene, patches, 1 << 40)
+  var paths = Paths(scene.start, scene.end), lookout = lookout_for(scan, 1 << 40)
   var found = Set<(Text, Round)>(), at = 0
   for round in 1..10 {
     vertex = rng.below(scene.start.size)
@@ -57,13 +73,41 @@ test "each pair that a stop changed is found again before it comes near" (seed: 
   }
 }
 
+test "wherever a step's walk is left, each pair that it hadn't come to is found in time" (
+  seed: u64,
+) {
+  var rng = random.new(seed)
+  scene = random_scene(edit rng, rng.between(4, 24), rng.between(1, 12))
+  (patches, _) = patches_and_edges(scene.triangles, scene.start.size)
+  scan = scan_of(scene, patches, 1 << 40)
+  var walk = copy scan.walk, pairs = List<Pair>(), found = List<Pair>()
+  for _ in 0..rng.below(60) {
+    if walk.is_done() { break }
+    (a, b) = walk.advance() else continue
+    list_pairs(patches, a, b, edit pairs)
+    found.extend(pairs)
+  }
+
+  (paths, until) = (Paths(scene.start, scene.end), rng.below(ticks_per_step))
+  var lookout = lookout_for(scan, 1 << 40)
+  lookout.take_over(walk.agenda)
+  found.extend(lookout.look_until(until, paths))
+  expect Set.of(found.map(pair => pair.text())).size == found.size
+  for pair in scene.all_pairs() {
+    if pair.vertices().any(v => paths.is_moving(v)) and is_near(pair, paths, scene.gap, until) {
+      expect found.has(pair)
+    }
+  }
+}
+
 test "a triangle that's stopped is only paired with what follows it as that arrives" {
   face = [vec3(-1.0, -1.0, 0.0), vec3(1.0, -1.0, 0.0), vec3(0.0, 1.0, 0.0)]
   start = face[..] + List.filled_by(1000, i => vec3(0.0, 0.0, F64(i + 1)))
   end = start.map(point => point - vec3(0.0, 0.0, 2048.0))
   scene = Scene { triangles: [[0, 1, 2]], start, end, gap: 0.5 }
   (patches, _) = patches_and_edges(scene.triangles, start.size)
-  var paths = Paths(start, end), lookout = lookout_for(scene, patches, 1)
+  scan = scan_of(scene, patches, 1)
+  var paths = Paths(start, end), lookout = lookout_for(scan, 1)
   lookout.note([0, 1, 2].filter(vertex => paths.stop(vertex, 0, 1)), 0, 1, paths)
 
   expect lookout.look_until(10 * (ticks_per_step / 2048), paths).size == 10

@@ -14,16 +14,17 @@ import ./answer { Answer, is_in_time_order }
 import ./budget { Budget }
 import ./contact
 import ./crossings { find_crossings }
-import ./late_tree { LateTree }
 import ./motion { Motion, Verdict, apart_is_parted, clear_is_parted }
 import ./neighbors { Edges, Gaps, are_edges_of, are_near_in }
 import ./pairs { has_no_repeats, in_edge_order, in_order, is_in_edge_order }
 import ./parting { is_disjoint, is_in_range, is_parted }
 import ./patches { Patch, patches_and_edges, shares_out }
 import ./paths { Paths }
-import ./search { Span, Tick, first_stop, fraction_at, is_contact, ticks_per_step, whole_step }
+import ./search {
+  Span, Tick, first_stop, fraction_at, grain_for, is_contact, ticks_per_step, whole_step,
+}
 import ./shortlist {
-  Shortlist, Suspect, clearance_of, has_overlapping_boxes, left_out_is_parted, makes_sense,
+  Scan, Shortlist, Suspect, clearance_of, has_overlapping_boxes, left_out_is_parted, makes_sense,
 }
 import ./stops { Meeting, Stops }
 
@@ -270,39 +271,14 @@ pub fn Mesh.safe_step(
   @check_step(start, end, gap, options)
 
   units = options.budget else @default_budget()
-  var budget = Budget(units)
-  gaps = @gaps_for(gap, options)
-  listed = Shortlist(@patches, @triangle_count, start, end, gaps, edit budget, @triangles)
-
-  // A pair that wasn't reached might meet at any time.
-  ending = if listed.is_complete {
-    search_step(listed.suspects, start, end, resolution_for(options.tolerance), edit budget)
-  } else {
-    Ending { at: 0, outcome: :out_of_budget, limits: [] }
-  }
-
-  prove every pair: Pair {
-    if listed.is_complete
-        and gap <= 1e20
-        and pair.is_in(@triangles, @vertex_count)
-        and is_in_range(pair, start, end) {
-      is_parted_until(
-        pair,
-        start,
-        end,
-        if listed.too_close.has(pair) { 0.0 } else { gaps.of(pair) },
-        ending.at,
-      ) and (listed.too_close.has(pair) or begins_parted(pair, start, end, gaps.of(pair)))
-    }
-  } by {
-    cleared_is_parted(pair, start, end, gap, gaps.of(pair), listed.too_close.has(pair), ending.at)
-  }
-
+  resolution = resolution_for(options.tolerance)
+  var budget = Budget(units), scan = @scan(start, end, gap, options, resolution)
+  ending = search_step(edit scan, resolution, edit budget)
   Step {
     fraction: fraction_at(ending.at),
     outcome: ending.outcome,
     limits: in_order(ending.limits),
-    too_close: in_order(listed.too_close),
+    too_close: in_order(scan.listed.too_close),
     work: units - budget.left,
   }
 }
@@ -382,50 +358,18 @@ pub fn Mesh.advance(
   // Until the first contact, it's a step.
   units = options.budget else @default_advance_budget()
   resolution = resolution_for(options.tolerance)
-  var budget = Budget(units)
-  gaps = @gaps_for(gap, options)
-  listed = Shortlist(@patches, @triangle_count, start, end, gaps, edit budget, @triangles)
-  first = if listed.is_complete {
-    search_step(listed.suspects, start, end, resolution, edit budget)
-  } else {
-    Ending { at: 0, outcome: :out_of_budget, limits: [] }
-  }
-
-  spec whole = listed
-  too_close = in_order(listed.too_close)
+  var budget = Budget(units), scan = @scan(start, end, gap, options, resolution)
+  first = search_step(edit scan, resolution, edit budget)
+  too_close = in_order(scan.listed.too_close)
   var paths = Paths(start, end, first.at), met = List<Meeting>()
   var ran_out_at: Tick? = if first.outcome == :out_of_budget { first.at } else { none }
   if first.outcome == :contact {
-    tree = LateTree(@patches, @triangle_count, start, end, gap)
-    var rest = Stops(paths, tree, gaps, too_close, resolution)
-    ran_out_at = rest.run(listed.suspects, first.at, edit budget)
+    var rest = Stops(paths, scan, too_close, resolution)
+    ran_out_at = rest.run(scan.listed.suspects, first.at, edit budget)
     (paths, met) = (rest.paths, rest.contacts)
   }
 
   Answer { fractions, positions, contacts } = Answer(paths, met, ran_out_at)
-
-  // These steps have to come last. A project that imports this proves each `proved require` again,
-  // along with all the steps before it, and these rest on long proofs that it has no copy of.
-  prove if gap <= 1e20 {
-    @is_safe_until(start, end, gap, options, too_close, first.at)
-  } by {
-    if whole.is_complete {
-      cleared_is_safe(self, start, end, gap, options, whole, too_close, first.at)
-    }
-  }
-
-  prove if first.outcome == :contact {
-    @has_contact_after(start, end, gap, options, first.at, resolution)
-  } by {
-    prove has_contact(
-      first.limits[0],
-      start,
-      end,
-      gaps.of(first.limits[0]),
-      first.at,
-      first.at + max(resolution, 1),
-    )
-  }
 
   Advance {
     fractions,
@@ -487,10 +431,41 @@ pub fn Mesh.check_crossings(self, positions: [Point], budget: Size? = none) -> C
   }
 }
 
-fn search_step(
+fn Mesh.scan(
+  self,
+  start: [Point],
+  end: [Point],
+  gap: F64,
+  options: Options,
+  resolution: Tick,
+) -> Scan {
+  gaps = @gaps_for(gap, options)
+  Scan(@patches, @triangle_count, start, end, gaps, grain_for(resolution), @triangles)
+}
+
+// Shortlists and searches by turns, so that little is spent on what lies past the first contact.
+fn search_step(edit scan: Scan, resolution: Tick, edit budget: Budget) -> Ending {
+  var at: Tick = 0
+  while at < ticks_per_step {
+    scan.extend(edit budget)
+
+    // A pair that wasn't reached might meet at any time from here.
+    if scan.has_run_out { return Ending { at, outcome: :out_of_budget, limits: [] } }
+
+    span = Span { from: at, to: scan.until }
+    ending = search_span(scan.listed.suspects, scan.start, scan.end, span, resolution, edit budget)
+    if ending.outcome != :clear { return ending }
+    at = span.to
+  }
+
+  Ending { at, outcome: :clear, limits: [] }
+}
+
+fn search_span(
   suspects: [Suspect],
   start: [Point],
   end: [Point],
+  span: Span,
   resolution: Tick,
   edit budget: Budget,
 ) -> Ending {
@@ -498,7 +473,7 @@ fn search_step(
     suspect.pair.is_within(start.size) and suspect.pair.is_within(end.size)
   }
 
-  claim (result.at == ticks_per_step) == (result.outcome == :clear)
+  claim span.from <= result.at <= span.to and (result.at == span.to) == (result.outcome == :clear)
   claim search.ask.calls.size == old budget.left - budget.left
   claim if result.outcome == :out_of_budget { budget.left < suspects.size }
   claim result.limits.is_empty() == (result.outcome == :clear)
@@ -518,17 +493,19 @@ fn search_step(
   }
 
   claim every suspect in suspects {
-    is_apart_until(suspect.pair, start, end, suspect.floor, result.at)
+    every tick in span.from..result.at {
+      is_apart_at(suspect.pair, start, end, suspect.floor, tick)
+    }
   }
 
   // The search keeps a list for each level, so it's given indexes, which are smaller than suspects.
   indexes = List.filled_by(suspects.size, index => index)
-  found = first_stop(indexes, whole_step, resolution, edit budget, (index, span) => {
+  found = first_stop(indexes, span, resolution, edit budget, (index, slice) => {
     Suspect { pair, floor } = suspects[index]
-    verdict_on(pair, start, end, floor, span)
+    verdict_on(pair, start, end, floor, slice)
   })
 
-  stop = found else return Ending { at: ticks_per_step, outcome: :clear, limits: [] }
+  stop = found else return Ending { at: span.to, outcome: :clear, limits: [] }
   Ending {
     at: stop.at,
     outcome: if stop.is_out_of_budget { :out_of_budget } else { :contact },
@@ -653,6 +630,12 @@ spec fn is_cleared(
   not has_overlapping_boxes(pair, start, end, gap)
     or clearance.is_plainly_clear
     or is_apart_until(pair, start, end, clearance.floor, until)
+}
+
+spec fn is_apart_at(pair: Pair, start: [Point], end: [Point], floor: F64, tick: Int) -> Bool {
+  pair.is_within(start.size) and pair.is_within(end.size) and any slice: Span {
+    slice.from <= tick < slice.to and verdict_on(pair, start, end, floor, slice) == :apart
+  }
 }
 
 spec fn is_apart_until(pair: Pair, start: [Point], end: [Point], floor: F64, until: Int) -> Bool {

@@ -32,16 +32,21 @@ pub proof fn fractions_are_in_order(early: Tick, late: Tick) {
   claim if early <= late { fraction_at(early) <= fraction_at(late) }
 }
 
-fn Span.middle(self) -> Tick { @from + (@to - @from) / 2 }
-fn Span.first_half(self) -> Span { Span { from: @from, to: @middle() } }
-fn Span.second_half(self) -> Span { Span { from: @middle(), to: @to } }
-
 // Ends at the tick inside the span that's a multiple of the greatest power of two. So wherever
 // suspects set off from, they come to the same slices as halving the whole step does.
 fn Span.first_part(self) -> Span {
   last = @to - 1
   size = 1 << ((@from ^ last).bit_width() - 1)
   Span { from: @from, to: last - last % size }
+}
+
+fn Span.second_part(self) -> Span { Span { from: @first_part().to, to: @to } }
+
+// The longest slice that halving comes to that's no longer than the resolution, or else one tick.
+pub fn grain_for(resolution: Tick) -> Tick {
+  claim result > 0
+
+  1 << (max(resolution, 1).bit_width() - 1)
 }
 
 // The longest slice that halving the whole step would begin at this tick.
@@ -97,8 +102,8 @@ pub fn first_stop<T: Plain + Equal>(
   }
 
   remaining = suspects.filter(suspect => ask(judge, suspect, span) != :apart)
-  first_stop(remaining, span.first_half(), resolution, edit budget, judge)
-    else first_stop(remaining, span.second_half(), resolution, edit budget, judge)
+  first_stop(remaining, span.first_part(), resolution, edit budget, judge)
+    else first_stop(remaining, span.second_part(), resolution, edit budget, judge)
 }
 
 // Takes one suspect through the longest first part of the span that it can clear. A contact is
@@ -217,8 +222,8 @@ fn examine<T: Plain>(
   if verdict == :apart { return :clear }
   if verdict == :meets or span.to - span.from == 1 { return :contact }
 
-  early = examine(suspect, span.first_half(), edit budget, judge)
-  if early == :clear { examine(suspect, span.second_half(), edit budget, judge) } else { early }
+  early = examine(suspect, span.first_part(), edit budget, judge)
+  if early == :clear { examine(suspect, span.second_part(), edit budget, judge) } else { early }
 }
 
 // Every call of `judge` goes through here, so that claims can count them.

@@ -1,4 +1,7 @@
 // Lists the pairs of features whose swept boxes overlap, and that one bound can't clear.
+//
+// It goes in order of time, and only as far as it's asked to. Past its first contact, a step that
+// presses a stack flat would have every sheet overlap every other.
 
 part proofs/shortlist
 
@@ -13,12 +16,12 @@ import ./neighbors { Gaps }
 import ./pairs { Edge, EdgeEdge, Pair, Triangle, VertexFace, edge_edge, vertex_face }
 import ./parting { is_in_range, is_parted }
 import ./patches { Patch, has_edge_owner, has_owner, is_patch_of, shares_out }
+import ./search { Tick, ticks_per_step }
 
 // A pair that one bound couldn't clear for the whole step.
 pub data Suspect { pair: Pair, floor: F64 }
 
-// It's complete unless the budget ran out.
-pub data Shortlist { suspects: List<Suspect>, too_close: List<Pair>, is_complete: Bool }
+pub data Shortlist { suspects: List<Suspect>, too_close: List<Pair> }
 
 // The boxes of a mesh's vertices, and of its patches.
 pub type Swept {
@@ -30,92 +33,87 @@ pub type Swept {
   claim @patch_boxes.size == @patches.size
   claim every i, patch in @patches { is_box_of(@patch_boxes[i], patch.corners, @vertex_boxes) }
 
-// Measures each pair that may come within the whole gap, once, against its own. Each pair costs a
-// unit. So do each two patches that overlap, and each two nodes that the tree compares, since
-// either may be very many and yield no pairs. Two loose vertices never have a pair, so only the
-// `face_count` patches with a face are solid.
-pub fn Shortlist.new(
+// A shortlist in the making, which is complete for the time before `until`. It can't go on once the
+// budget has run out.
+pub type Scan {
+  pub readonly listed: Shortlist,
+  pub readonly until: Tick,
+  pub readonly has_run_out: Bool,
+  pub readonly swept: Swept,
+  pub readonly walk: Walk,
+  pub readonly start: [Point],
+  pub readonly end: [Point],
+  pub readonly gaps: Gaps,
+  pub readonly triangles: ProofOnly<List<Triangle>>,
+}
+
+// Two loose vertices never have a pair, so only the `face_count` patches with a face are solid.
+// Wherever it pauses is a multiple of `grain`.
+pub fn Scan.new(
   patches: [Patch],
   face_count: Size,
   start: [Point],
   end: [Point],
   gaps: Gaps,
-  edit budget: Budget,
+  grain: Tick,
   triangles: ProofOnly<List<Triangle>>,
-) -> Shortlist {
+) -> Scan {
   proved require shares_out(patches, triangles, start.size) and makes_sense(start, end, gaps.whole)
   proved require face_count == triangles.size
-  claim tests_made() == old budget.left - budget.left
-  claim result.is_complete or budget.left == 0
-  claim result.suspects.size <= old budget.left - budget.left
-  claim result.is_true_of(triangles, start, end, gaps)
-  claim if result.is_complete {
-    every pair: Pair {
-      if pair.is_in(triangles, start.size) and has_overlapping_boxes(pair, start, end, gaps.whole) {
-        result.accounts_for(pair, start, end, gaps)
-      }
-    }
-  }
 
   swept = Swept(patches, start, end, gaps.whole)
-  var listed = Shortlist { suspects: [], too_close: [], is_complete: false }
-  var walk = Walk(swept.patch_boxes, face_count), pairs = List<Pair>()
-  while not walk.is_done() {
-    invariant tests_made() == old budget.left - budget.left
-    invariant identical(walk.given, swept.patch_boxes) and walk.solid_count == face_count
-    invariant not listed.is_complete
-    invariant listed.is_true_of(triangles, start, end, gaps)
-    invariant every both in walk.returned {
-      every pair: Pair {
-        if swept.yields(pair, both.0, both.1) { listed.accounts_for(pair, start, end, gaps) }
-      }
+  walk = Walk(swept.patch_boxes, face_count, grain)
+  Scan {
+    listed: Shortlist { suspects: [], too_close: [] },
+    until: 0,
+    has_run_out: false,
+    swept,
+    walk,
+    start,
+    end,
+    gaps,
+    triangles,
+  }
+}
+
+// Goes on to some later tick. All the suspects will be judged again up to there, so it first spends
+// a unit for each that it has, and the judging can't outgrow the listing.
+//
+// It measures each pair that may come within the whole gap, once, against its own. Each pair costs
+// a unit. So do each two patches that overlap, and each two nodes that the tree compares, since
+// either may be very many and yield no pairs.
+pub fn Scan.extend(edit self, edit budget: Budget) {
+  require not @has_run_out
+  claim tests_made() == old budget.left - budget.left
+
+  pause_at = budget.left - @listed.suspects.size
+  var pairs = List<Pair>()
+  while not @walk.is_done() and (@walk.reached() <= @until or budget.left > pause_at) {
+    if not budget.spend(1) {
+      @has_run_out = true
+      return
     }
 
-    if not budget.spend(1) { return listed }
-    (a, b) = walk.advance() else continue
-
-    swept.pairs_between(a, b, edit pairs)
-    prove every pair in pairs { pair.is_in(triangles, start.size) } by {
-      yields_only_the_mesh(swept, triangles, pair, a, b)
-    }
-
-    spec before = listed
-    for done, pair in pairs {
-      invariant tests_made() == old budget.left - budget.left
-      invariant listed.is_true_of(triangles, start, end, gaps) and not listed.is_complete
-      invariant every other: Pair {
-        if before.accounts_for(other, start, end, gaps) {
-          listed.accounts_for(other, start, end, gaps)
-        }
+    (a, b) = @walk.advance() else continue
+    @swept.pairs_between(a, b, edit pairs)
+    for pair in pairs {
+      if not @swept.may_meet(pair) { continue }
+      if not budget.spend(1) {
+        @has_run_out = true
+        return
       }
 
-      invariant every i in 0..done { listed.accounts_for(pairs[i], start, end, gaps) }
-
-      if not swept.may_meet(pair) { continue }
-      if not budget.spend(1) { return listed }
-      listed.measure(pair, start, end, gaps)
+      @listed.measure(pair, @start, @end, @gaps)
     }
   }
 
-  prove every pair: Pair {
-    if pair.is_in(triangles, start.size) and has_overlapping_boxes(pair, start, end, gaps.whole) {
-      listed.accounts_for(pair, start, end, gaps)
-    }
-  } by {
-    has_the_same_boxes(swept, pair, start, end, gaps.whole)
-    (a, b) = swept.owners_of(pair, triangles)
-    patches_overlap(swept, pair, a, b)
-    prove any both in walk.returned { swept.yields(pair, both.0, both.1) }
-  }
-
-  listed.is_complete = true
-  listed
+  @until = @walk.reached()
 }
 
 fn Shortlist.measure(edit self, pair: Pair, start: [Point], end: [Point], gaps: Gaps) {
   proved require pair.is_within(start.size) and pair.is_within(end.size)
   claim Motion.clearance.calls.size == 1 and @suspects.size <= old @suspects.size + 1
-  claim @accounts_for(pair, start, end, gaps) and @is_complete == old @is_complete
+  claim @accounts_for(pair, start, end, gaps)
   claim every other: Pair {
     if (old self).accounts_for(other, start, end, gaps) { @accounts_for(other, start, end, gaps) }
   }
@@ -234,7 +232,7 @@ pub fn Swept.edge_box(self, edge: Edge) -> SweptBox {
 
 // How many pairs of the tree's nodes, of patches and of features have been tested so far.
 pub spec fn tests_made() -> Int {
-  box_tree.BoxTree.open.calls.size + Swept.pairs_between.calls.size + Motion.clearance.calls.size
+  box_tree.tests_made() + Swept.pairs_between.calls.size + Motion.clearance.calls.size
 }
 
 pub spec fn makes_sense(start: [Point], end: [Point], gap: F64) -> Bool {

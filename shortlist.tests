@@ -4,18 +4,22 @@ import ./motion { Clearance }
 import ./patches { patches_and_edges }
 import ./scenes { Scene, random_scene }
 
-fn shortlist_of(scene: Scene, units: Size) -> Shortlist {
-  var budget = Budget(units)
+// Scans the whole step, with no times told apart. Returns none if the budget runs out.
+fn shortlist_of(scene: Scene, units: Size) -> Shortlist? {
   (patches, _) = patches_and_edges(scene.triangles, scene.start.size)
-  Shortlist(
+  gaps = Gaps { whole: scene.gap }
+  var budget = Budget(units)
+  var scan = Scan(
     patches,
     scene.triangles.size,
     scene.start,
     scene.end,
-    Gaps { whole: scene.gap },
-    edit budget,
+    gaps,
+    ticks_per_step,
     proof_only(scene.triangles),
   )
+  scan.extend(edit budget)
+  if scan.has_run_out { none } else { scan.listed }
 }
 
 fn names(found: [Pair]) -> List<Text> { found.map(pair => pair.text()).sorted() }
@@ -37,7 +41,7 @@ test "it lists just the pairs whose boxes overlap, once each" (seed: u64) {
   scene = random_scene(edit rng, rng.between(1, 20), rng.below(20))
   (patches, _) = patches_and_edges(scene.triangles, scene.start.size)
   swept = Swept(patches, scene.start, scene.end, scene.gap)
-  var walk = Walk(swept.patch_boxes, scene.triangles.size)
+  var walk = Walk(swept.patch_boxes, scene.triangles.size, ticks_per_step)
   var pairs = List<Pair>()
   var found = List<Pair>()
   var advances = 0
@@ -53,8 +57,8 @@ test "it lists just the pairs whose boxes overlap, once each" (seed: u64) {
 
   // Each of those is measured once, for one unit.
   units = advances + expected.size
-  listed = shortlist_of(scene, units)
-  expect listed.is_complete and (units == 0 or not shortlist_of(scene, units - 1).is_complete)
+  listed = shortlist_of(scene, units) else panic("the budget is enough")
+  expect units == 0 or shortlist_of(scene, units - 1) is none
   expect names(listed.too_close)
     == names(expected.filter(pair => clearance_in(scene, pair).is_too_close))
   expect names(listed.suspects.map(suspect => suspect.pair))
@@ -66,6 +70,6 @@ test "overlapping triangles cost work even if they have no pairs" {
   scene = Scene { triangles: List.filled(10, [0, 1, 2]), start, end: start, gap: 0.0 }
 
   // That's 45 pairs of triangles, which the tree takes 16 comparisons to find.
-  expect shortlist_of(scene, 61) == Shortlist { suspects: [], too_close: [], is_complete: true }
-  expect not shortlist_of(scene, 60).is_complete
+  expect shortlist_of(scene, 61) == Shortlist { suspects: [], too_close: [] }
+  expect shortlist_of(scene, 60) is none
 }

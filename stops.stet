@@ -11,8 +11,8 @@ import ./motion { Motion }
 import ./neighbors { Gaps }
 import ./pairs { Pair, is_among }
 import ./paths { Paths, Round }
-import ./search { Span, Tick, first_slice, fraction_at, slice_from, ticks_per_step }
-import ./shortlist { Suspect }
+import ./search { Span, Tick, first_slice, fraction_at, grain_for, slice_from, ticks_per_step }
+import ./shortlist { Scan, Suspect }
 
 // Two grains of this many ticks move a pair by less than is left of its allowance for rounding.
 const least_grain = 16
@@ -41,28 +41,24 @@ pub type Stops {
 fn is_behind(a: Pursuit, b: Pursuit) -> Bool { a.span.from < b.span.from }
 fn is_earlier(a: Meeting, b: Meeting) -> Bool { a.at < b.at }
 
-// No vertex may have been stopped yet, and `too_close` has to be in order. A contact is placed to
-// within `resolution` ticks.
-pub fn Stops.new(
-  take paths: Paths,
-  take tree: LateTree,
-  gaps: Gaps,
-  too_close: [Pair],
-  resolution: Tick,
-) -> Stops {
+// It carries on from where a step's scan has got to. No vertex may have been stopped yet, and
+// `too_close` has to be in order. A contact is placed to within `resolution` ticks.
+pub fn Stops.new(take paths: Paths, scan: Scan, too_close: [Pair], resolution: Tick) -> Stops {
   proved require every stop in paths.stops { stop == ticks_per_step }
   claim identical(result.paths, old paths)
 
   // Rounding may put pairs that meet at one instant in neighboring slices, so two have to fit.
-  grain = 1 << (max(resolution / 2, least_grain).bit_width() - 1)
+  grain = grain_for(max(resolution / 2, least_grain))
+  var lookout = Lookout(LateTree(scan.swept, scan.walk.tree, scan.start, scan.end), grain)
+  lookout.take_over(scan.walk.agenda)
   Stops {
     paths,
     contacts: [],
-    gaps,
+    gaps: scan.gaps,
     too_close,
     grain,
     round: 0,
-    lookout: Lookout(tree, grain),
+    lookout,
     pursuits: Heap(),
     meetings: Heap(),
     ties: Map(),

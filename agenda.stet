@@ -1,0 +1,74 @@
+// What a walk of a tree of boxes has still to look at, in order of time.
+
+import ./search { Tick, ticks_per_step }
+
+// Two of the tree's nodes, which may be the same one, or two of its boxes, by their places in it.
+pub type Both = nodes(Size, Size) | boxes(Size, Size)
+
+// It can wait until `due`.
+pub data Visit { both: Both, due: Tick }
+
+// Most visits are due at once, and a stack is far quicker for those than a heap. Each time is a
+// multiple of `grain`.
+pub type Agenda { pub readonly now: Tick, grain: Tick, at_hand: List<Visit>, later: Heap<Visit> }
+  where grain > 0
+  claim is_heap(@later.items(), is_sooner)
+  claim every visit in @at_hand { visit.due == @now }
+  claim every visit in @later.items() { visit.due >= @now }
+
+fn is_sooner(a: Visit, b: Visit) -> Bool { a.due < b.due }
+
+pub fn Agenda.new(grain: Tick) -> Agenda {
+  require grain > 0
+  claim result.now == 0
+
+  Agenda { now: 0, grain, at_hand: [], later: Heap() }
+}
+
+pub inline fn Agenda.is_empty(self) -> Bool { @at_hand.is_empty() and @later.is_empty() }
+
+pub inline fn Agenda.is_due(self, tick: Tick) -> Bool { tick < @now + @grain }
+
+// Adds a visit that's due now.
+pub inline fn Agenda.add(edit self, both: Both) {
+  claim @now == old @now and @has(Visit { both, due: @now })
+  claim every visit: Visit {
+    if (old self).has(visit) { @has(visit) }
+  }
+
+  @at_hand.push(Visit { both, due: @now })
+}
+
+// Adds one that can wait until this tick, unless that's the step's end.
+pub inline fn Agenda.put_off(edit self, both: Both, until: Tick) {
+  require not @is_due(until)
+  claim until == ticks_per_step or any due: Tick { due <= until and @has(Visit { both, due }) }
+  claim every visit: Visit {
+    if (old self).has(visit) { @has(visit) }
+  }
+
+  if until < ticks_per_step {
+    @later.push(Visit { both, due: until - until % @grain }, is_sooner)
+  }
+}
+
+// Removes a visit that's due next, and moves on to its time.
+pub inline fn Agenda.next(edit self) -> Both {
+  require not @is_empty()
+  claim every visit: Visit {
+    if (old self).has(visit) { @has(visit) or visit == Visit { both: result, due: @now } }
+  }
+
+  visit = @at_hand.pop() else @later.pop(is_sooner) else panic("it isn't empty")
+  @now = visit.due
+  visit.both
+}
+
+// They're in no order.
+pub fn Agenda.visits(self) -> List<Visit> { @at_hand + @later.unordered() }
+
+pub spec fn Agenda.has(self, visit: Visit) -> Bool {
+  claim if result { visit.due >= @now and not @is_empty() }
+
+  @at_hand.has(visit) or @later.items().has(visit)
+}
