@@ -162,9 +162,9 @@ fn BoxTree.add_subtree(edit self, edit entries: [Entry], boxes: [SweptBox]) {
   prove @is_sound_at(at)
 }
 
-// Takes the axis that parts the most boxes, and of those that tie, the one along which the centers
-// are most spread. Spread alone would split a thin stack along its sheets, and leave each half
-// overlapping all of the other.
+// Takes the axis that parts the most boxes, at the end of the step where it does, and of those that
+// tie, the one along which the centers are most spread. Spread alone would split a thin stack along
+// its sheets, and leave each half overlapping all of the other.
 fn axis_to_split(entries: [Entry], boxes: [SweptBox]) -> Int {
   claim 0 <= result < 6
 
@@ -176,23 +176,30 @@ fn axis_to_split(entries: [Entry], boxes: [SweptBox]) -> Int {
   parted = parted_in_sample(entries, boxes)
   var best = 0
   for k in 1..6 {
-    if (parted[k % 3], bounds.width(k)) > (parted[best % 3], bounds.width(best)) { best = k }
+    if (parted[k], bounds.width(k)) > (parted[best], bounds.width(best)) { best = k }
   }
 
   best
 }
 
-// How many pairs of a few of the boxes stay apart along x, along y and along z.
-fn parted_in_sample(entries: [Entry], boxes: [SweptBox]) -> [Int; 3] {
+// How many pairs of a few of the boxes stay apart along each axis, and then how many are apart
+// along it at that end of the step. The second is all there is to go by in a stack that's pressed
+// flat.
+fn parted_in_sample(entries: [Entry], boxes: [SweptBox]) -> [(Int, Int); 6] {
   stride = entries.size.ceil_div(sample_size)
-  var parted = [0; 3]
+  var throughout = [0; 3], at_an_end = [0; 6]
   for j in 0..entries.size by stride {
     for i in 0..j by stride {
       (a, b) = (boxes[entries[i].index], boxes[entries[j].index])
-      for axis in 0..3 { parted[axis] += Int(a.is_apart_along(b, axis)) }
+      for axis in 0..3 { throughout[axis] += Int(a.is_apart_along(b, axis)) }
+      for k in 0..6 {
+        at_an_end[k] += Int((a.high[k] < b.low[k]) | (b.high[k] < a.low[k]))
+      }
     }
   }
 
+  var parted = [(0, 0); 6]
+  for k in 0..6 { parted[k] = (throughout[k % 3], at_an_end[k]) }
   parted
 }
 

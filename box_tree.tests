@@ -82,6 +82,21 @@ test "boxes that one axis parts take a few comparisons each, whatever the others
   expect comparisons <= 20 * count
 }
 
+test "so do boxes that one axis parts until they all end flat, up to when they first overlap" {
+  var rng = random.new(1)
+  count = 2000
+  boxes = List.filled_by(count, layer => {
+    corner = vec3(rng.float(), rng.float(), 0.0)
+    start = corner + vec3(0.0, 0.0, 1e-6 * F64(layer))
+    around_vertex(start, corner, 1e-7)
+      .join(around_vertex(start + vec3(2.0, 2.0, 0.0), corner + vec3(2.0, 2.0, 0.0), 1e-7))
+  })
+
+  var walk = Walk(boxes, count, 1 << 32), comparisons = 0
+  while walk.advance() is none { comparisons += 1 }
+  expect comparisons <= 20 * count
+}
+
 test "boxes may be identical, or have walls at infinity" {
   (x, gap) = each((1.0, 0.0), (F64.max_value(), F64.max_value()))
   boxes = List.filled(20, around_vertex(vec3(x, -x, 0.0), vec3(-x, x, 0.0), gap))
