@@ -24,20 +24,28 @@ pub type BoxTree {
   pub readonly loose_root: Size,
 }
 
+// Boxes that cover the time from a tick on.
+pub data Fitting { boxes: List<SweptBox>, since: Tick }
+
 // A search of the tree for overlaps, in order of time. `agenda` has the nodes that are still to be
-// compared, and the overlaps that are still to be returned.
+// compared, and the overlaps that are still to be returned. The tree's boxes are the last of those
+// that it has been `given`, and cover the time from `since`.
 pub type Walk {
   pub readonly tree: BoxTree,
+  pub readonly since: Tick,
   pub readonly agenda: Agenda,
   pub readonly solid_count: Size,
-  pub readonly given: ProofOnly<List<SweptBox>>,
+  pub readonly given: ProofOnly<List<Fitting>>,
   pub readonly returned: ProofOnly<List<(Size, Size)>>,
 }
-  claim @tree.is_tree_of(@given, @solid_count)
+  claim @since <= @agenda.now
+  claim @given.last() is some(last)
+    and last.since == @since
+    and @tree.is_tree_of(last.boxes, @solid_count)
   // No overlap with a solid box is lost on the way, or left until after its time.
   claim every j in 0..@tree.boxes.size {
     every i in 0..min(j, @solid_count) {
-      @returned.has((@tree.indexes[i], @tree.indexes[j])) or @tree.is_ahead(i, j, @agenda)
+      @returned.has((@tree.indexes[i], @tree.indexes[j])) or @tree.is_ahead(i, j, @agenda, @given)
     }
   }
 
@@ -162,6 +170,23 @@ fn BoxTree.add_subtree(edit self, edit entries: [Entry], boxes: [SweptBox]) {
   prove @is_sound_at(at)
 }
 
+// Keeps the tree's shape, but with other boxes in the places of those that it was built from.
+fn BoxTree.refit(edit self, boxes: [SweptBox]) {
+  for place, index in @indexes { @boxes[place] = boxes[index] }
+  for at in reverse 0..@nodes.size {
+    node = @nodes[at]
+    var box = @boxes[node.from]
+    if node.is_leaf() {
+      for place in node.from + 1..node.to { box = box.join(@boxes[place]) }
+    } else {
+      (left, right) = node.children(at)
+      box = @nodes[left].box.join(@nodes[right].box)
+    }
+
+    @nodes[at].box = box
+  }
+}
+
 // Takes the axis that parts the most boxes, at the end of the step where it does, and of those that
 // tie, the one along which the centers are most spread. Spread alone would split a thin stack along
 // its sheets, and leave each half overlapping all of the other.
@@ -208,14 +233,21 @@ pub fn Walk.new(boxes: [SweptBox], solid_count: Size, grain: Tick) -> Walk {
   require grain > 0
   proved require every box in boxes { box.has_no_nan() }
   proved require solid_count <= boxes.size
-  claim identical(result.given, boxes) and result.solid_count == solid_count
+  claim identical(result.given, [Fitting { boxes, since: 0 }]) and result.solid_count == solid_count
   claim result.returned.is_empty()
 
   tree = BoxTree(boxes, solid_count)
   var agenda = Agenda(grain)
   if 0 < solid_count < boxes.size { agenda.add(:nodes(0, tree.loose_root)) }
   if 0 < solid_count { agenda.add(:nodes(0, 0)) }
-  Walk { tree, agenda, solid_count, given: proof_only(boxes), returned: proof_only([]) }
+  Walk {
+    tree,
+    since: 0,
+    agenda,
+    solid_count,
+    given: proof_only([Fitting { boxes, since: 0 }]),
+    returned: proof_only([]),
+  }
 }
 
 pub fn Walk.is_done(self) -> Bool { @agenda.is_empty() }
@@ -223,15 +255,22 @@ pub fn Walk.is_done(self) -> Bool { @agenda.is_empty() }
 // It has returned every overlap that comes before this tick.
 pub fn Walk.reached(self) -> Tick {
   claim if @is_done() { result == ticks_per_step }
-  claim every a, first in @given {
-    every b, second in @given {
-      if a != b and min(a, b) < @solid_count {
-        first.is_apart_until(second, result) or @returned.has((a, b)) or @returned.has((b, a))
-      }
-    }
+  claim every a in 0..@tree.boxes.size, b in 0..@tree.boxes.size {
+    if a != b and min(a, b) < @solid_count { @is_past(a, b, result) or @is_past(b, a, result) }
   }
 
   if @is_done() { ticks_per_step } else { @agenda.now }
+}
+
+// Carries on with new boxes for the same things, which need only cover the time from now.
+pub fn Walk.refit(edit self, boxes: [SweptBox]) {
+  proved require every box in boxes { box.has_no_nan() }
+  claim identical(@given, old @given + [Fitting { boxes, since: old @agenda.now }])
+  claim @returned == old @returned and @solid_count == old @solid_count
+
+  @tree.refit(boxes)
+  @since = @agenda.now
+  @given = proof_only(@given + [Fitting { boxes, since: @since }])
 }
 
 // Either returns two boxes that overlap by now, by their positions in the caller's list, or makes
@@ -244,7 +283,7 @@ pub fn Walk.advance(edit self) -> (Size, Size)? {
   claim tests_made() == if result is none { 1 } else { 0 }
 
   both = @agenda.next()
-  overlap = @tree.overlap_of(both)
+  overlap = @tree.overlap_of(both, @since)
   if not @agenda.is_due(overlap) {
     @agenda.put_off(both, overlap)
     return none
@@ -257,7 +296,7 @@ pub fn Walk.advance(edit self) -> (Size, Size)? {
       indexes
     }
     :nodes(a, b) => {
-      @tree.open(a, b, edit @agenda)
+      @tree.open(a, b, @since, edit @agenda)
       none
     }
   }
@@ -267,39 +306,38 @@ pub fn Walk.advance(edit self) -> (Size, Size)? {
 pub spec fn tests_made() -> Int { Agenda.put_off.calls.size + BoxTree.open.calls.size }
 
 // None of the boxes that this leads to overlap before the tick that's returned.
-inline fn BoxTree.overlap_of(self, both: Both) -> Tick {
+inline fn BoxTree.overlap_of(self, both: Both, since: Tick) -> Tick {
   proved require every at in 0..@nodes.size { @is_sound_at(at) }
   claim every j in 0..@boxes.size {
     every i in 0..j {
-      if @leads_to(both, i, j) { @is_apart_until(i, j, result) }
+      if @leads_to(both, i, j) { @is_apart_until(i, j, since, result) }
     }
   }
 
   match both {
-    :nodes(a, b) => @nodes[a].box.apart_until(@nodes[b].box)
-    :boxes(i, j) => @boxes[i].apart_until(@boxes[j])
+    :nodes(a, b) => @nodes[a].box.apart_until(@nodes[b].box, since)
+    :boxes(i, j) => @boxes[i].apart_until(@boxes[j], since)
   }
 }
 
 // Compares the boxes under two nodes if both are leaves, and otherwise splits the larger node.
-inline fn BoxTree.open(self, a: Size, b: Size, edit agenda: Agenda) {
+inline fn BoxTree.open(self, a: Size, b: Size, since: Tick, edit agenda: Agenda) {
   proved require every at in 0..@nodes.size { @is_sound_at(at) }
+  claim agenda.now == old agenda.now
   claim every visit: Visit {
     if (old agenda).has(visit) { agenda.has(visit) }
   }
 
   claim every j in 0..@boxes.size {
     every i in 0..j {
-      if @covers(Visit { both: :nodes(a, b), due: old agenda.now }, i, j) {
-        @is_ahead(i, j, agenda)
-      }
+      if @is_under(i, a) and @is_under(j, b) { @is_at_hand(i, j, since, agenda) }
     }
   }
 
   first = @nodes[a]
   second = @nodes[b]
   if first.is_leaf() and second.is_leaf() {
-    @compare_leaves(first, second, edit agenda)
+    @compare_leaves(first, second, since, edit agenda)
   } else if a == b {
     (left, right) = first.children(a)
     agenda.add(:nodes(right, right))
@@ -316,15 +354,17 @@ inline fn BoxTree.open(self, a: Size, b: Size, edit agenda: Agenda) {
   }
 }
 
-fn BoxTree.compare_leaves(self, first: Node, second: Node, edit agenda: Agenda) {
+fn BoxTree.compare_leaves(self, first: Node, second: Node, since: Tick, edit agenda: Agenda) {
+  claim agenda.now == old agenda.now
   claim every visit: Visit {
     if (old agenda).has(visit) { agenda.has(visit) }
   }
 
   claim every i in first.from..min(first.to, @boxes.size) {
     every j in second.from..min(second.to, @boxes.size) {
-      if i < j and @is_apart_until(i, j, old agenda.now) and second.box.encloses(@boxes[j]) {
-        @is_ahead(i, j, agenda)
+      if i < j and second.box.encloses(@boxes[j]) {
+        @is_apart_until(i, j, since, ticks_per_step)
+          or agenda.has(Visit { both: :boxes(i, j), due: agenda.now })
       }
     }
   }
@@ -332,7 +372,7 @@ fn BoxTree.compare_leaves(self, first: Node, second: Node, edit agenda: Agenda) 
   for i in first.from..first.to {
     if not @boxes[i].may_overlap(second.box) { continue }
     for j in max(second.from, i + 1)..second.to {
-      if @boxes[i].may_meet(@boxes[j]) { agenda.add(:boxes(i, j)) }
+      if @boxes[i].may_meet(@boxes[j], since) { agenda.add(:boxes(i, j)) }
     }
   }
 }
@@ -373,8 +413,10 @@ spec fn BoxTree.is_under(self, i: Int, at: Int) -> Bool {
   0 <= at < @nodes.size and @nodes[at].from <= i < @nodes[at].to
 }
 
-spec fn BoxTree.is_apart_until(self, i: Int, j: Int, until: Int) -> Bool {
-  0 <= i < @boxes.size and 0 <= j < @boxes.size and @boxes[i].is_apart_until(@boxes[j], until)
+spec fn BoxTree.is_apart_until(self, i: Int, j: Int, since: Tick, until: Int) -> Bool {
+  0 <= i < @boxes.size
+    and 0 <= j < @boxes.size
+    and every tick in since..until { @boxes[i].is_apart_at(@boxes[j], since, tick) }
 }
 
 spec fn BoxTree.leads_to(self, both: Both, i: Int, j: Int) -> Bool {
@@ -384,15 +426,37 @@ spec fn BoxTree.leads_to(self, both: Both, i: Int, j: Int) -> Bool {
   }
 }
 
-// The visit leads to these two boxes, and is due by the time that they overlap.
-spec fn BoxTree.covers(self, visit: Visit, i: Int, j: Int) -> Bool {
-  @leads_to(visit.both, i, j) and @is_apart_until(i, j, visit.due)
+// A walk will come to these two boxes before its time moves on, unless they never overlap.
+spec fn BoxTree.is_at_hand(self, i: Int, j: Int, since: Tick, agenda: Agenda) -> Bool {
+  @is_apart_until(i, j, since, ticks_per_step) or any both: Both {
+    agenda.has(Visit { both, due: agenda.now }) and @leads_to(both, i, j)
+  }
 }
 
-// A walk will come to these two boxes in time, unless they never overlap.
-spec fn BoxTree.is_ahead(self, i: Int, j: Int, agenda: Agenda) -> Bool {
-  @is_apart_until(i, j, ticks_per_step)
-    or any visit: Visit { agenda.has(visit) and @covers(visit, i, j) }
+// A walk will come to these two boxes by the time that they overlap, if they ever do.
+spec fn BoxTree.is_ahead(self, i: Int, j: Int, agenda: Agenda, given: [Fitting]) -> Bool {
+  if not (0 <= i < @indexes.size and 0 <= j < @indexes.size) { return false }
+  (a, b) = (@indexes[i], @indexes[j])
+  are_apart_in(given, a, b, ticks_per_step) or any visit: Visit {
+    agenda.has(visit) and @leads_to(visit.both, i, j) and are_apart_in(given, a, b, visit.due)
+  }
+}
+
+// At each tick before `until`, some fitting keeps these two apart.
+pub spec fn are_apart_in(given: [Fitting], a: Int, b: Int, until: Int) -> Bool {
+  opaque
+  every tick in 0..until {
+    any fitting in given { fitting.parts(a, b, tick) }
+  }
+}
+
+pub spec fn Fitting.parts(self, a: Int, b: Int, tick: Int) -> Bool {
+  0 <= a < @boxes.size and 0 <= b < @boxes.size and @boxes[a].is_apart_at(@boxes[b], @since, tick)
+}
+
+// The walk has returned these two, or else they don't overlap before this tick.
+pub spec fn Walk.is_past(self, a: Size, b: Size, until: Int) -> Bool {
+  @returned.has((a, b)) or are_apart_in(@given, a, b, until)
 }
 
 // A node stays sound if more is added to the tree, or if an earlier node changes.

@@ -52,6 +52,26 @@ test "each overlap is returned in the grain that it begins in" (seed: u64, count
   }
 }
 
+test "a walk that's refitted on the way still returns each overlap, once" (seed: u64, count: u8) {
+  var rng = random.new(seed)
+  boxes = List.filled_by(count / 4, _ => {
+    around_vertex(awkward.point(edit rng), awkward.point(edit rng), rng.float() * 0.1)
+  })
+
+  solid_count = rng.below(boxes.size + 1)
+  var walk = Walk(boxes, solid_count, 1 << 32), found = List<(Int, Int)>()
+  while not walk.is_done() {
+    if rng.chance(0.05) { walk.refit(boxes.map(box => box.rest(walk.agenda.now))) }
+    if walk.advance() is some((a, b)) { found.push((min(a, b), max(a, b))) }
+  }
+
+  expect Set.of(found).size == found.size
+  expect found.all(((a, b)) => a < solid_count and boxes[a].may_overlap(boxes[b]))
+  for (a, b) in overlaps_by_loop(boxes, solid_count) {
+    expect found.has((a, b)) or not boxes[a].may_meet(boxes[b])
+  }
+}
+
 // Along one axis the boxes stay in a row, with room between them. Along each of the others they're
 // any size, and are scattered any distance, at the start and again at the end.
 fn in_a_row(edit rng: Rng, count: Int) -> List<SweptBox> {

@@ -54,6 +54,20 @@ inline fn padding_for(start: Point, end: Point, gap: F64) -> F64 {
   gap * (0.5 + margin) + size * margin
 }
 
+// The part of a vertex's box that's from this tick on. Its padding covers the rounding.
+pub inline fn SweptBox.rest(self, since: Tick) -> SweptBox {
+  require since < ticks_per_step
+
+  if since == 0 { return self }
+  var box = self
+  for axis in 0..3 {
+    box.low[axis] = blend(@low[axis], @low[axis + 3], fraction_at(since))
+    box.high[axis] = blend(@high[axis], @high[axis + 3], fraction_at(since))
+  }
+
+  box
+}
+
 pub inline fn SweptBox.join(self, other: SweptBox) -> SweptBox {
   claim if @has_no_nan() and other.has_no_nan() {
     result.has_no_nan() and result.encloses(self) and result.encloses(other)
@@ -80,23 +94,25 @@ pub inline fn SweptBox.may_overlap(self, other: SweptBox) -> Bool {
 
 // The boxes don't overlap before this tick, which is the step's end if they never do. Boxes that
 // move at a slant may overlap along each axis in turn, and yet never along all three at once.
-pub inline fn SweptBox.apart_until(self, other: SweptBox) -> Tick {
-  claim @is_apart_until(other, result)
+//
+// Here and below, the boxes are in their first places at `since`, and say nothing of before then.
+pub inline fn SweptBox.apart_until(self, other: SweptBox, since: Tick = 0) -> Tick {
+  claim every tick in since..result { @is_apart_at(other, since, tick) }
 
   if not @may_overlap(other) { return ticks_per_step }
-  if @begins_apart(other) { @approach(other) } else { 0 }
+  if @begins_apart(other) { @approach(other, since) } else { since }
 }
 
-// False only if the boxes are apart for the whole step.
-pub inline fn SweptBox.may_meet(self, other: SweptBox) -> Bool {
-  claim result or @is_apart_until(other, ticks_per_step)
+// False only if the boxes are apart to the step's end.
+pub inline fn SweptBox.may_meet(self, other: SweptBox, since: Tick = 0) -> Bool {
+  claim result or every tick in since..ticks_per_step { @is_apart_at(other, since, tick) }
 
-  @apart_until(other) < ticks_per_step
+  @apart_until(other, since) < ticks_per_step
 }
 
 // Estimates when the last axis stops parting the boxes, and then checks the walls at that time.
-fn SweptBox.approach(self, other: SweptBox) -> Tick {
-  claim @is_apart_until(other, result)
+fn SweptBox.approach(self, other: SweptBox, since: Tick) -> Tick {
+  claim every tick in since..result { @is_apart_at(other, since, tick) }
 
   wide = @widened(leeway * max(@size(), other.size()))
   var share = 0.0
@@ -104,10 +120,15 @@ fn SweptBox.approach(self, other: SweptBox) -> Tick {
     share = max(share, max(wide.share_below(other, axis), other.share_below(wide, axis)))
   }
 
-  turn = (share * F64(ticks_per_step)).to_int(0, ticks_per_step) else panic("it's from 0 to 1")
-  if not @is_apart_between(other, 0, turn) { return 0 }
-  if wide.is_apart_between(other, 3, turn) { ticks_per_step } else { turn }
+  left = ticks_per_step - since
+  turn = since + ((share * F64(left)).to_int(0, left) else panic("a share is from 0 to 1"))
+  time = share_at(turn, since)
+  if not @is_apart_between(other, 0, time) { return since }
+  if wide.is_apart_between(other, 3, time) { ticks_per_step } else { turn }
 }
+
+// How far a tick is from `since` toward the step's end.
+fn share_at(tick: Tick, since: Tick) -> F64 { F64(tick - since) / F64(ticks_per_step - since) }
 
 inline fn SweptBox.begins_apart(self, other: SweptBox) -> Bool {
   var is_apart = false
@@ -118,17 +139,16 @@ inline fn SweptBox.begins_apart(self, other: SweptBox) -> Bool {
   is_apart
 }
 
-// For how much of the step this box is below the other, if it isn't for all of it.
+// For how much of the time this box is below the other, if it isn't for all of it.
 inline fn SweptBox.share_below(self, other: SweptBox, axis: Int) -> F64 {
   before = other.low[axis] - @high[axis]
   after = other.low[axis + 3] - @high[axis + 3]
   if 0.0 < before <= F64.max_value() { before / (before - after) } else { 0.0 }
 }
 
-// One axis parts the boxes from the start of the step to a tick inside it, if `first` is 0, or from
-// that tick to the end, if it's 3.
-inline fn SweptBox.is_apart_between(self, other: SweptBox, first: Int, turn: Tick) -> Bool {
-  time = fraction_at(turn)
+// One axis parts the boxes from their first places until some share of their way, if `first` is 0,
+// or from there to the end, if it's 3.
+inline fn SweptBox.is_apart_between(self, other: SweptBox, first: Int, time: F64) -> Bool {
   var is_apart = false
   for axis in 0..3 {
     is_apart |= (@high[first + axis] < other.low[first + axis]) & @is_below_at(other, axis, time)
@@ -179,12 +199,14 @@ inline fn SweptBox.stays_below_along(self, other: SweptBox, axis: Int) -> Bool {
   (@high[axis] < other.low[axis]) & (@high[axis + 3] < other.low[axis + 3])
 }
 
-// One axis parts the boxes until then, or else one does until some tick and another from there on.
-pub spec fn SweptBox.is_apart_until(self, other: SweptBox, until: Int) -> Bool {
+// One axis parts the boxes throughout, or from their first places to past this tick, or from it to
+// the end.
+pub spec fn SweptBox.is_apart_at(self, other: SweptBox, since: Tick, tick: Int) -> Bool {
   opaque
-  until <= 0 or not @may_overlap(other) or any turn: Tick {
-    @is_apart_between(other, 0, turn) and (until <= turn or @is_apart_between(other, 3, turn))
-  }
+  since <= tick
+    and (not @may_overlap(other) or any turn: Tick {
+      @is_apart_between(other, if tick < turn { 0 } else { 3 }, share_at(turn, since))
+    })
 }
 
 pub spec fn SweptBox.has_no_nan(self) -> Bool {
@@ -201,10 +223,11 @@ pub proof fn inner_boxes_are_apart(
   b: SweptBox,
   outer_a: SweptBox,
   outer_b: SweptBox,
-  until: Int,
+  since: Tick,
+  tick: Int,
 ) {
-  require outer_a.is_apart_until(outer_b, until), outer_a.encloses(a), outer_b.encloses(b)
-  claim a.is_apart_until(b, until) and b.is_apart_until(a, until)
+  require outer_a.is_apart_at(outer_b, since, tick), outer_a.encloses(a), outer_b.encloses(b)
+  claim a.is_apart_at(b, since, tick) and b.is_apart_at(a, since, tick)
 }
 
 pub proof fn outer_boxes_overlap(a: SweptBox, b: SweptBox, outer_a: SweptBox, outer_b: SweptBox) {

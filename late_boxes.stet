@@ -2,9 +2,9 @@
 // that hasn't is far tighter if it needn't also cover where their lines were at the start.
 
 import ./boxes { SweptBox }
-import ./search { Tick, fraction_at, ticks_per_step }
+import ./search { Tick, ticks_per_step }
 
-// Covers the rounding in one blend or one share, which is at most 5 parts in 2^53.
+// Covers the rounding in one blend, which is at most 5 parts in 2^53.
 const slack = 1e-15
 
 // The walls go from the box's first place at the tick `since`, to its second at the step's end.
@@ -39,14 +39,4 @@ pub fn LateBox.stopped_at(self, tick: Tick) -> LateBox {
   }
 
   LateBox { box, since: tick }
-}
-
-// The boxes both go from `since` to the step's end. They don't overlap before the tick that's
-// returned, or at all if it's none.
-pub fn first_overlap(a: SweptBox, b: SweptBox, since: Tick) -> Tick? {
-  turn = a.apart_until(b)
-  if turn == ticks_per_step { return none }
-
-  ticks = (fraction_at(turn) * (1.0 - slack) * F64(ticks_per_step - since)).floor()
-  since + (ticks.to_int(0, ticks_per_step - since) else panic("a share is from 0 to 1"))
 }

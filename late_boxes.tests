@@ -9,6 +9,10 @@ fn along_x(from: F64, to: F64, gap: F64) -> LateBox {
   LateBox { box: around_vertex(vec3(from, 0.0, 0.0), vec3(to, 0.0, 0.0), gap), since: 0 }
 }
 
+fn first_overlap(a: SweptBox, b: SweptBox, since: Tick) -> Tick? {
+  if a.may_meet(b, since) { a.apart_until(b, since) } else { none }
+}
+
 fn overlap_from(a: LateBox, b: LateBox, tick: Tick) -> Tick? {
   first_overlap(a.from(tick), b.from(tick), tick)
 }

@@ -1,7 +1,7 @@
 // A tree of boxes that follows the vertices as they're stopped. Its shape stays as a step builds
 // it, and a stop changes only the boxes above the vertex's own patches.
 
-import ./box_tree { BoxTree }
+import ./box_tree { BoxTree, Walk }
 import ./boxes { SweptBox }
 import ./hull { Point }
 import ./late_boxes { LateBox }
@@ -28,15 +28,17 @@ pub data Children { first: Size, stride: Size, count: Size }
 
 pub fn Children.at(self, k: Int) -> Size { @first + k * @stride }
 
-// The tree as it is before any stop, from a step's boxes and its tree of those.
-pub fn LateTree.new(swept: Swept, shape: BoxTree, start: [Point], end: [Point]) -> LateTree {
+// The tree as it is before any stop, from a step's boxes and its walk of those.
+pub fn LateTree.new(swept: Swept, walk: Walk, start: [Point], end: [Point]) -> LateTree {
   patches = swept.patches
+  shape = walk.tree
   moves = shape.indexes.map(i => patches[i].corners.any(vertex => start[vertex] != end[vertex]))
-  var parts = shape.nodes.map(node => Extent(node.box, moves[node.from..node.to].has(true)))
+  var parts =
+    shape.nodes.map(node => Extent(node.box, walk.since, moves[node.from..node.to].has(true)))
   var parts_of = List.filled(start.size, List<Size>())
   for place, index in shape.indexes {
     for vertex in patches[index].corners { parts_of[vertex].push(parts.size) }
-    parts.push(Extent(shape.boxes[place], moves[place]))
+    parts.push(Extent(shape.boxes[place], walk.since, moves[place]))
   }
 
   vertices = swept.vertex_boxes.map(box => LateBox { box, since: 0 })
@@ -77,6 +79,16 @@ pub fn LateTree.refit(edit self, stopped: [Int], at: Tick, paths: Paths) {
 
   changed.sort()
   changed.dedup()
+  @refit_parts(changed, at, paths)
+}
+
+// Fits every box afresh, to cover only the time from `at`.
+pub fn LateTree.refit_all(edit self, at: Tick, paths: Paths) {
+  @refit_parts(List.filled_by(@patches.size, place => @part_at(place)), at, paths)
+}
+
+// `changed` has parts that are patches, in order.
+fn LateTree.refit_parts(edit self, changed: [Size], at: Tick, paths: Paths) {
   var solid_count = 0
   for part in changed {
     patch = @patches[@patch_at(part) else panic("it's a patch")]
@@ -116,8 +128,8 @@ fn LateTree.refit_under(edit self, index: Size, changed: [Size], at: Tick) {
   @parts[index] = extent
 }
 
-fn Extent.new(box: SweptBox, is_moving: Bool) -> Extent {
-  Extent { bounds: LateBox { box, since: 0 }, round: 0, is_moving }
+fn Extent.new(box: SweptBox, since: Tick, is_moving: Bool) -> Extent {
+  Extent { bounds: LateBox { box, since }, round: 0, is_moving }
 }
 
 fn Extent.join(self, other: Extent, at: Tick) -> Extent {

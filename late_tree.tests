@@ -9,8 +9,8 @@ test "after any stops, each node knows just what's under it, and holds that" (se
   (patches, _) = patches_and_edges(scene.triangles, scene.start.size)
   var paths = Paths(scene.start, scene.end), at = 0
   swept = Swept(patches, scene.start, scene.end, scene.gap)
-  shape = BoxTree(swept.patch_boxes, scene.triangles.size)
-  var tree = LateTree(swept, shape, scene.start, scene.end)
+  walk = Walk(swept.patch_boxes, scene.triangles.size, 1)
+  var tree = LateTree(swept, walk, scene.start, scene.end)
   for round in 1..8 {
     at += rng.below(ticks_per_step - at) >> rng.below(4)
     var stopped = List<Int>()
@@ -20,6 +20,7 @@ test "after any stops, each node knows just what's under it, and holds that" (se
     }
 
     tree.refit(stopped, at, paths)
+    if rng.chance(0.3) { tree.refit_all(at, paths) }
     for index, node in tree.shape.nodes {
       vertices = tree.shape.indexes[node.from..node.to].flat_map(i => copy patches[i].corners[..])
       extent = tree.parts[index]

@@ -7,12 +7,12 @@
 import ./agenda { Agenda }
 import ./boxes { SweptBox }
 import ./budget { Budget }
-import ./late_boxes { first_overlap }
 import ./late_tree { Extent, LateTree }
 import ./pairs { Pair }
 import ./patches { list_pairs }
 import ./paths { Paths, Round }
-import ./search { Tick }
+import ./search { Tick, ticks_per_step }
+import ./shortlist { work_between_refits }
 
 // Two parts of the tree to compare, for the pairs that were last changed by a round from `first` to
 // `last`.
@@ -26,6 +26,7 @@ pub type Lookout {
   grain: Tick,
   waiting: Map<(Size, Size), (Tick, Look)>,
   alarms: Heap<Alarm>,
+  work_since_refit: Size,
 }
 
 type Alarm { at: Tick, parts: (Size, Size) }
@@ -35,7 +36,7 @@ fn is_sooner(a: Alarm, b: Alarm) -> Bool { a.at < b.at }
 pub fn Lookout.new(take tree: LateTree, grain: Tick) -> Lookout {
   require grain > 0
 
-  Lookout { tree, grain, waiting: Map(), alarms: Heap() }
+  Lookout { tree, grain, waiting: Map(), alarms: Heap(), work_since_refit: 0 }
 }
 
 // Takes over what's left of a step's walk of the same tree. That's for the pairs that no round has
@@ -73,11 +74,18 @@ pub fn Lookout.look(edit self, paths: Paths, edit budget: Budget) -> List<Pair>?
   claim if result is none { budget.left == 0 }
 
   Alarm { at, parts } = @alarms.pop(is_sooner) else panic("a look is due")
+  if @work_since_refit > work_between_refits * @tree.patches.size {
+    // A meeting that's a grain before this look may still have to be stopped.
+    @tree.refit_all(max(at - @grain, paths.latest), paths)
+    @work_since_refit = 0
+  }
+
   var found = List<Pair>(), pending = List<Look>(), pairs = List<Pair>()
   if @waiting.get(parts) is some((due, look)) and due == at { pending.push(look) }
 
   while pending.pop() is some(next) {
     if not budget.spend(1) { return none }
+    @work_since_refit += 1
     look = @joined(next)
     (a, b) = @compare(look, at, edit pending) else continue
     list_pairs(@tree.patches, a, b, edit pairs)
@@ -112,7 +120,9 @@ fn Lookout.put_off(edit self, look: Look, until: Tick) {
 fn Lookout.compare(edit self, look: Look, at: Tick, edit pending: List<Look>) -> (Size, Size)? {
   (a, b) = look.parts
   (box_a, box_b) = (@tree.parts[a].bounds.from(at), @tree.parts[b].bounds.from(at))
-  overlap = try first_overlap(box_a, box_b, at)
+  overlap = box_a.apart_until(box_b, at)
+  if overlap == ticks_per_step { return none }
+
   due = overlap - overlap % @grain
   if due > at {
     @put_off(look, due)

@@ -18,6 +18,11 @@ import ./parting { is_in_range, is_parted }
 import ./patches { Patch, has_edge_owner, has_owner, is_patch_of, shares_out }
 import ./search { Tick, ticks_per_step }
 
+// A box's walls go straight from their first places to their last, so it's far too large around a
+// triangle that turns inside out on the way. Boxes are therefore fitted afresh from where a call
+// has got to, each time that it has done this much work for each patch.
+pub const work_between_refits = 16
+
 // A pair that one bound couldn't clear for the whole step.
 pub data Suspect { pair: Pair, floor: F64 }
 
@@ -45,6 +50,7 @@ pub type Scan {
   pub readonly end: [Point],
   pub readonly gaps: Gaps,
   pub readonly triangles: ProofOnly<List<Triangle>>,
+  work_since_refit: Size,
 }
 
 // Two loose vertices never have a pair, so only the `face_count` patches with a face are solid.
@@ -73,6 +79,7 @@ pub fn Scan.new(
     end,
     gaps,
     triangles,
+    work_since_refit: 0,
   }
 }
 
@@ -86,7 +93,13 @@ pub fn Scan.extend(edit self, edit budget: Budget) {
   require not @has_run_out
   claim tests_made() == old budget.left - budget.left
 
-  pause_at = budget.left - @listed.suspects.size
+  if @work_since_refit > work_between_refits * @swept.patches.size {
+    @walk.refit(@swept.patch_boxes_from(@walk.agenda.now))
+    @work_since_refit = 0
+  }
+
+  units = budget.left
+  pause_at = units - @listed.suspects.size
   var pairs = List<Pair>()
   while not @walk.is_done() and (@walk.reached() <= @until or budget.left > pause_at) {
     if not budget.spend(1) {
@@ -108,6 +121,7 @@ pub fn Scan.extend(edit self, edit budget: Budget) {
   }
 
   @until = @walk.reached()
+  @work_since_refit += units - budget.left
 }
 
 fn Shortlist.measure(edit self, pair: Pair, start: [Point], end: [Point], gaps: Gaps) {
@@ -146,6 +160,16 @@ pub fn Swept.new(patches: [Patch], start: [Point], end: [Point], gap: F64) -> Sw
   })
 
   Swept { patches, vertex_boxes, patch_boxes }
+}
+
+// The patches' boxes for only the time from this tick on.
+fn Swept.patch_boxes_from(self, since: Tick) -> List<SweptBox> {
+  @patches.map(patch => {
+    [a, b, c] = patch.corners
+    @vertex_boxes[a].rest(since)
+      .join(@vertex_boxes[b].rest(since))
+      .join(@vertex_boxes[c].rest(since))
+  })
 }
 
 // Replaces `pairs` with those that have a feature from each patch, and whose boxes overlap.

@@ -49,7 +49,7 @@ pub fn Stops.new(take paths: Paths, scan: Scan, too_close: [Pair], resolution: T
 
   // Rounding may put pairs that meet at one instant in neighboring slices, so two have to fit.
   grain = grain_for(max(resolution / 2, least_grain))
-  var lookout = Lookout(LateTree(scan.swept, scan.walk.tree, scan.start, scan.end), grain)
+  var lookout = Lookout(LateTree(scan.swept, scan.walk, scan.start, scan.end), grain)
   lookout.take_over(scan.walk.agenda)
   Stops {
     paths,

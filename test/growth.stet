@@ -92,11 +92,14 @@ fn check_pressing() {
   _ = press(40, 10)
 }
 
+// A ball is scaled to a point, and then through it. Its nearest features begin 0.0416 apart.
 fn check_shrinking() {
-  var scene = Scene {}
-  scene.add_ball(12, vec3(1.0, 1.0, 1.0), vec3(0.0, 0.0, 0.0))
-  _ = step("shrinking", scene, 0.001, 0.975959)
-  _ = advance("shrinking", scene, 0.001)
+  for factor in [0.0, -0.7] {
+    var scene = Scene {}
+    scene.add_ball(12, vec3(1.0, 1.0, 1.0), vec3(factor, factor, factor))
+    _ = step("shrinking", scene, 0.001, 0.975959 / (1.0 - factor))
+    _ = advance("shrinking", scene, 0.001)
+  }
 }
 
 fn main() {
