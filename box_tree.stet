@@ -273,9 +273,9 @@ pub fn Walk.refit(edit self, boxes: [SweptBox]) {
   @given = proof_only(@given + [Fitting { boxes, since: @since }])
 }
 
-// Either returns two boxes that overlap by now, by their positions in the caller's list, or makes
-// one comparison and returns none. That's all, so the caller can put a limit on the whole walk's
-// time and memory. No two boxes are returned twice, or if both are loose.
+// Either returns two boxes that can't wait any longer, by their positions in the caller's list, or
+// makes one comparison and returns none. That's all, so the caller can put a limit on the whole
+// walk's time and memory. No two boxes are returned twice, or if both are loose.
 pub fn Walk.advance(edit self) -> (Size, Size)? {
   require not @is_done()
   claim identical(@given, old @given) and @solid_count == old @solid_count
@@ -315,8 +315,8 @@ inline fn BoxTree.overlap_of(self, both: Both, since: Tick) -> Tick {
   }
 
   match both {
-    :nodes(a, b) => @nodes[a].box.apart_until(@nodes[b].box, since)
-    :boxes(i, j) => @boxes[i].apart_until(@boxes[j], since)
+    :nodes(a, b) => @nodes[a].box.can_wait_until(@nodes[b].box, since)
+    :boxes(i, j) => @boxes[i].can_wait_until(@boxes[j], since)
   }
 }
 
@@ -372,7 +372,7 @@ fn BoxTree.compare_leaves(self, first: Node, second: Node, since: Tick, edit age
   for i in first.from..first.to {
     if not @boxes[i].may_overlap(second.box) { continue }
     for j in max(second.from, i + 1)..second.to {
-      if @boxes[i].may_meet(@boxes[j], since) { agenda.add(:boxes(i, j)) }
+      if @boxes[i].can_wait_until(@boxes[j], since) < ticks_per_step { agenda.add(:boxes(i, j)) }
     }
   }
 }

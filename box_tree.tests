@@ -16,7 +16,7 @@ fn overlaps_by_loop(boxes: [SweptBox], solid_count: Size) -> List<(Int, Int)> {
   var found = List<(Int, Int)>()
   for a in 0..solid_count {
     for b in a + 1..boxes.size {
-      if boxes[a].may_meet(boxes[b]) { found.push((a, b)) }
+      if boxes[a].can_wait_until(boxes[b]) < ticks_per_step { found.push((a, b)) }
     }
   }
 
@@ -36,7 +36,7 @@ test "the tree finds the same overlaps as a plain loop, once each" (seed: u64, c
   }
 }
 
-test "each overlap is returned in the grain that it begins in" (seed: u64, count: u8) {
+test "each overlap is returned in the grain that it can wait until" (seed: u64, count: u8) {
   var rng = random.new(seed)
   grain = 1 << rng.below(53)
   boxes = List.filled_by(count / 4, _ => {
@@ -47,7 +47,7 @@ test "each overlap is returned in the grain that it begins in" (seed: u64, count
   while not walk.is_done() {
     before = walk.reached()
     (a, b) = walk.advance() else continue
-    overlap = boxes[a].apart_until(boxes[b])
+    overlap = boxes[a].can_wait_until(boxes[b])
     expect before <= walk.agenda.now == overlap - overlap % grain
   }
 }

@@ -110,6 +110,26 @@ pub inline fn SweptBox.may_meet(self, other: SweptBox, since: Tick = 0) -> Bool 
   @apart_until(other, since) < ticks_per_step
 }
 
+// Like `apart_until`, but boxes that begin near each other are taken to overlap at once. Each has
+// few of those, and dealing with them now is much quicker than timing them and coming back.
+pub inline fn SweptBox.can_wait_until(self, other: SweptBox, since: Tick = 0) -> Tick {
+  claim every tick in since..result { @is_apart_at(other, since, tick) }
+
+  if not @may_overlap(other) { return ticks_per_step }
+  if @begins_near(other) { since } else { @approach(other, since) }
+}
+
+// Along each axis, their first places are within a quarter of their two widths.
+pub inline fn SweptBox.begins_near(self, other: SweptBox) -> Bool {
+  var is_far = false
+  for k in 0..3 {
+    room = 0.25 * (@width(k) + other.width(k))
+    is_far |= (@high[k] + room < other.low[k]) | (other.high[k] + room < @low[k])
+  }
+
+  not is_far
+}
+
 // Estimates when the last axis stops parting the boxes, and then checks the walls at that time.
 fn SweptBox.approach(self, other: SweptBox, since: Tick) -> Tick {
   claim every tick in since..result { @is_apart_at(other, since, tick) }

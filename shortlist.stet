@@ -109,8 +109,9 @@ pub fn Scan.extend(edit self, edit budget: Budget) {
 
     (a, b) = @walk.advance() else continue
     @swept.pairs_between(a, b, edit pairs)
+    is_near = @swept.patch_boxes[a].begins_near(@swept.patch_boxes[b])
     for pair in pairs {
-      if not @swept.may_meet(pair) { continue }
+      if not (is_near or @swept.may_meet(pair)) { continue }
       if not budget.spend(1) {
         @has_run_out = true
         return

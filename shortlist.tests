@@ -24,12 +24,26 @@ fn shortlist_of(scene: Scene, units: Size) -> Shortlist? {
 
 fn names(found: [Pair]) -> List<Text> { found.map(pair => pair.text()).sorted() }
 
-fn boxes_overlap(scene: Scene, pair: Pair) -> Bool {
+// Its boxes meet, or else their triangles begin near each other and no one axis parts them.
+fn is_listed(scene: Scene, swept: Swept, pair: Pair) -> Bool {
   boxes = pair.vertices().map(v => around_vertex(scene.start[v], scene.end[v], scene.gap))
-  match pair {
-    :vertex_face(_) => boxes[0].may_meet(boxes[1].join(boxes[2]).join(boxes[3]))
-    :edge_edge(_) => boxes[0].join(boxes[1]).may_meet(boxes[2].join(boxes[3]))
+  (first, second) = match pair {
+    :vertex_face(_) => (boxes[0], boxes[1].join(boxes[2]).join(boxes[3]))
+    :edge_edge(_) => (boxes[0].join(boxes[1]), boxes[2].join(boxes[3]))
   }
+
+  (a, b) = match pair {
+    :vertex_face(VertexFace { vertex, face, .. }) => (owner_of(swept, [vertex]), face)
+    :edge_edge(_) => (owner_of(swept, pair.vertices()[..2]), owner_of(swept, pair.vertices()[2..]))
+  }
+
+  is_near = swept.patch_boxes[a].begins_near(swept.patch_boxes[b])
+  first.may_meet(second) or (is_near and first.may_overlap(second))
+}
+
+fn owner_of(swept: Swept, vertices: [Int]) -> Int {
+  swept.patches.find_where(patch => vertices.all(vertex => patch.corners.has(vertex)))
+    else panic("each feature has one")
 }
 
 fn clearance_in(scene: Scene, pair: Pair) -> Clearance {
@@ -49,10 +63,11 @@ test "it lists just the pairs whose boxes overlap, once each" (seed: u64) {
     advances += 1
     (a, b) = walk.advance() else continue
     swept.pairs_between(a, b, edit pairs)
-    found.extend(pairs.filter(pair => swept.may_meet(pair)))
+    is_near = swept.patch_boxes[a].begins_near(swept.patch_boxes[b])
+    found.extend(pairs.filter(pair => is_near or swept.may_meet(pair)))
   }
 
-  expected = scene.all_pairs().filter(pair => boxes_overlap(scene, pair))
+  expected = scene.all_pairs().filter(pair => is_listed(scene, swept, pair))
   expect names(found) == names(expected)
 
   // Each of those is measured once, for one unit.

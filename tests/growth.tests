@@ -84,14 +84,22 @@ fn ball(side: Int) -> Scene {
   scene
 }
 
-test "no work goes on what would have met later, had a mesh been squashed flat or inside out" {
+test "no work goes on what would have met later, had a stack been squashed flat or inside out" {
   var rng = random.new(each(0..2))
-  (center, factor) = (awkward.point(edit rng), each(0.0, -rng.float()))
+  (center, factors) = (awkward.point(edit rng), vec3(1.0, 1.0, each(0.0, -rng.float())))
   scatter = 0.9 * rng.float()
-  (small, large, factors) = match each(0..2) {
-    0 => (stack(12, scatter), stack(108, scatter), vec3(1.0, 1.0, factor))
-    else => (ball(2), ball(6), vec3(factor, factor, factor))
-  }
-
+  (small, large) = (stack(12, scatter), stack(108, scatter))
   expect_steady_growth(squashed(small, center, factors), squashed(large, center, factors), 0.001)
+}
+
+// A ball with fewer triangles than the small one hasn't enough to give each its usual neighbors.
+test "nor had a ball" {
+  set_time_limit(120s)
+  var rng = random.new(each(0..2))
+  (center, factors) = (awkward.point(edit rng), vec3(1.0, 1.0, 1.0) * each(0.0, -rng.float()))
+  expect_steady_growth(
+    squashed(ball(4), center, factors),
+    squashed(ball(12), center, factors),
+    0.001,
+  )
 }
