@@ -14,7 +14,8 @@ pub type Agenda { pub readonly now: Tick, grain: Tick, at_hand: List<Visit>, lat
   where grain > 0
   claim is_heap(@later.items(), is_sooner)
   claim every visit in @at_hand { visit.due == @now }
-  claim every visit in @later.items() { visit.due >= @now }
+  claim @now < ticks_per_step
+    and every visit in @later.items() { @now <= visit.due < ticks_per_step }
 
 fn is_sooner(a: Visit, b: Visit) -> Bool { a.due < b.due }
 
@@ -42,6 +43,7 @@ pub inline fn Agenda.add(edit self, both: Both) {
 // Adds one that can wait until this tick, unless that's the step's end.
 pub inline fn Agenda.put_off(edit self, both: Both, until: Tick) {
   require not @is_due(until)
+  claim @now == old @now
   claim until == ticks_per_step or any due: Tick { due <= until and @has(Visit { both, due }) }
   claim every visit: Visit {
     if (old self).has(visit) { @has(visit) }
@@ -55,6 +57,7 @@ pub inline fn Agenda.put_off(edit self, both: Both, until: Tick) {
 // Removes a visit that's due next, and moves on to its time.
 pub inline fn Agenda.next(edit self) -> Both {
   require not @is_empty()
+  claim @now >= old @now and (old self).has(Visit { both: result, due: @now })
   claim every visit: Visit {
     if (old self).has(visit) { @has(visit) or visit == Visit { both: result, due: @now } }
   }

@@ -3,9 +3,11 @@
 // The first boxes in the caller's list are solid, and the rest are loose. Two loose boxes can't
 // collide, so those have a subtree of their own, which is never compared with itself.
 
+part proofs/box_tree
+
 import sorted
 import ./agenda { Agenda, Both, Visit }
-import ./boxes { SweptBox, inner_boxes_are_apart }
+import ./boxes { SweptBox, inner_boxes_are_apart, unless_overlapping }
 import ./search { Tick, ticks_per_step }
 
 const leaf_size = 4
@@ -172,19 +174,47 @@ fn BoxTree.add_subtree(edit self, edit entries: [Entry], boxes: [SweptBox]) {
 
 // Keeps the tree's shape, but with other boxes in the places of those that it was built from.
 fn BoxTree.refit(edit self, boxes: [SweptBox]) {
-  for place, index in @indexes { @boxes[place] = boxes[index] }
-  for at in reverse 0..@nodes.size {
-    node = @nodes[at]
-    var box = @boxes[node.from]
-    if node.is_leaf() {
-      for place in node.from + 1..node.to { box = box.join(@boxes[place]) }
-    } else {
-      (left, right) = node.children(at)
-      box = @nodes[left].box.join(@nodes[right].box)
-    }
+  proved require every box in boxes { box.has_no_nan() }
+  proved require every at in 0..@nodes.size { @is_sound_at(at) }
+  require @indexes.size == @boxes.size
+  claim @has_shape_of(old self) and @has_boxes_of(boxes)
+  claim every at in 0..@nodes.size { @is_sound_at(at) }
 
-    @nodes[at].box = box
+  @boxes = @indexes.map(index => boxes[index])
+  for at in reverse 0..@nodes.size {
+    invariant @has_shape_of(old self) and @has_boxes_of(boxes)
+    invariant every i in at..@nodes.size { @is_sound_at(i) }
+
+    prove (old self).is_sound_at(at)
+    spec before = self
+    @nodes[at].box = @box_around(at)
+    prove every i in at + 1..@nodes.size { @is_sound_at(i) } by { stays_sound(before, self, i) }
+    prove @is_sound_at(at)
   }
+}
+
+fn BoxTree.box_around(self, at: Size) -> SweptBox {
+  proved require every box in @boxes { box.has_no_nan() }
+  proved require @is_shaped_at(at) and every i in at + 1..@nodes.size { @is_sound_at(i) }
+  claim every i in @nodes[at].from..@nodes[at].to { result.encloses(@boxes[i]) }
+
+  node = @nodes[at]
+  if not node.is_leaf() {
+    (left, right) = node.children(at)
+    prove @is_sound_at(left) and @is_sound_at(right)
+    prove @nodes[left].box.encloses(@boxes[node.from])
+      and @nodes[right].box.encloses(@boxes[node.to - 1])
+    return @nodes[left].box.join(@nodes[right].box)
+  }
+
+  var box = @boxes[node.from]
+  for place in node.from..node.to {
+    invariant box.has_no_nan() and every i in node.from..place { box.encloses(@boxes[i]) }
+
+    box = box.join(@boxes[place])
+  }
+
+  box
 }
 
 // Takes the axis that parts the most boxes, at the end of the step where it does, and of those that
@@ -234,12 +264,20 @@ pub fn Walk.new(boxes: [SweptBox], solid_count: Size, grain: Tick) -> Walk {
   proved require every box in boxes { box.has_no_nan() }
   proved require solid_count <= boxes.size
   claim identical(result.given, [Fitting { boxes, since: 0 }]) and result.solid_count == solid_count
-  claim result.returned.is_empty()
+  claim result.returned.is_empty() and result.tree.boxes.size == boxes.size
 
   tree = BoxTree(boxes, solid_count)
   var agenda = Agenda(grain)
   if 0 < solid_count < boxes.size { agenda.add(:nodes(0, tree.loose_root)) }
   if 0 < solid_count { agenda.add(:nodes(0, 0)) }
+  prove every j in 0..tree.boxes.size, i in 0..min(j, solid_count) {
+    tree.is_ahead(i, j, agenda, [Fitting { boxes, since: 0 }])
+  } by {
+    both = Both.nodes(0, if j < solid_count { 0 } else { tree.loose_root })
+    prove agenda.has(Visit { both, due: 0 }) and tree.leads_to(both, i, j)
+    prove are_apart_in([Fitting { boxes, since: 0 }], tree.indexes[i], tree.indexes[j], 0)
+  }
+
   Walk {
     tree,
     since: 0,
@@ -259,18 +297,36 @@ pub fn Walk.reached(self) -> Tick {
     if a != b and min(a, b) < @solid_count { @is_past(a, b, result) or @is_past(b, a, result) }
   }
 
-  if @is_done() { ticks_per_step } else { @agenda.now }
+  reached = if @is_done() { ticks_per_step } else { @agenda.now }
+  prove every j in 0..@tree.boxes.size, i in 0..min(j, @solid_count) {
+    @is_past(@tree.indexes[i], @tree.indexes[j], reached)
+  } by {
+    if @tree.is_ahead(i, j, @agenda, @given) {
+      is_apart_so_far(@tree, i, j, @agenda, @given, reached)
+    }
+  }
+
+  reached
 }
 
 // Carries on with new boxes for the same things, which need only cover the time from now.
 pub fn Walk.refit(edit self, boxes: [SweptBox]) {
+  require boxes.size == @tree.boxes.size
   proved require every box in boxes { box.has_no_nan() }
+  claim @tree.boxes.size == boxes.size
   claim identical(@given, old @given + [Fitting { boxes, since: old @agenda.now }])
   claim @returned == old @returned and @solid_count == old @solid_count
 
+  spec before = self
   @tree.refit(boxes)
   @since = @agenda.now
   @given = proof_only(@given + [Fitting { boxes, since: @since }])
+  prove @tree.is_tree_of(boxes, @solid_count)
+  prove every j in 0..@tree.boxes.size, i in 0..j {
+    if before.tree.is_ahead(i, j, @agenda, before.given) { @tree.is_ahead(i, j, @agenda, @given) }
+  } by {
+    stays_ahead(before.tree, @tree, i, j, @agenda, before.given, Fitting { boxes, since: @since })
+  }
 }
 
 // Either returns two boxes that can't wait any longer, by their positions in the caller's list, or
@@ -279,13 +335,16 @@ pub fn Walk.refit(edit self, boxes: [SweptBox]) {
 pub fn Walk.advance(edit self) -> (Size, Size)? {
   require not @is_done()
   claim identical(@given, old @given) and @solid_count == old @solid_count
+  claim @tree.boxes.size == old @tree.boxes.size
   claim @returned == if result is some(both) { old @returned + [both] } else { old @returned }
   claim tests_made() == if result is none { 1 } else { 0 }
 
   both = @agenda.next()
   overlap = @tree.overlap_of(both, @since)
+  spec visit = Visit { both, due: @agenda.now }
   if not @agenda.is_due(overlap) {
     @agenda.put_off(both, overlap)
+    proof replaces_visit(@tree, old @agenda, @agenda, visit, @given, @since, overlap)
     return none
   }
 
@@ -293,10 +352,12 @@ pub fn Walk.advance(edit self) -> (Size, Size)? {
     :boxes(i, j) => {
       indexes = (@tree.indexes[i], @tree.indexes[j])
       @returned = proof_only(@returned + [indexes])
+      proof replaces_visit(@tree, old @agenda, @agenda, visit, @given, @since, overlap)
       indexes
     }
     :nodes(a, b) => {
       @tree.open(a, b, @since, edit @agenda)
+      proof replaces_visit(@tree, old @agenda, @agenda, visit, @given, @since, overlap)
       none
     }
   }
@@ -315,7 +376,17 @@ inline fn BoxTree.overlap_of(self, both: Both, since: Tick) -> Tick {
   }
 
   match both {
-    :nodes(a, b) => @nodes[a].box.can_wait_until(@nodes[b].box, since)
+    :nodes(a, b) => {
+      until = @nodes[a].box.can_wait_until(@nodes[b].box, since)
+      prove @is_sound_at(a) and @is_sound_at(b)
+      prove every j in 0..@boxes.size, i in 0..j {
+        if @leads_to(both, i, j) { @is_apart_until(i, j, since, until) }
+      } by {
+        stay_apart_inside(self, i, j, @nodes[a].box, @nodes[b].box, since, until)
+      }
+
+      until
+    }
     :boxes(i, j) => @boxes[i].can_wait_until(@boxes[j], since)
   }
 }
@@ -362,7 +433,7 @@ fn BoxTree.compare_leaves(self, first: Node, second: Node, since: Tick, edit age
 
   claim every i in first.from..min(first.to, @boxes.size) {
     every j in second.from..min(second.to, @boxes.size) {
-      if i < j and second.box.encloses(@boxes[j]) {
+      if i < j and first.box.encloses(@boxes[i]) and second.box.encloses(@boxes[j]) {
         @is_apart_until(i, j, since, ticks_per_step)
           or agenda.has(Visit { both: :boxes(i, j), due: agenda.now })
       }
@@ -370,7 +441,19 @@ fn BoxTree.compare_leaves(self, first: Node, second: Node, since: Tick, edit age
   }
 
   for i in first.from..first.to {
-    if not @boxes[i].may_overlap(second.box) { continue }
+    if not @boxes[i].may_overlap(second.box) {
+      prove every j in second.from..min(second.to, @boxes.size) {
+        if first.box.encloses(@boxes[i]) and second.box.encloses(@boxes[j]) {
+          @is_apart_until(i, j, since, ticks_per_step)
+        }
+      } by {
+        unless_overlapping(@boxes[i], second.box, since)
+        stay_apart_inside(self, i, j, @boxes[i], second.box, since, ticks_per_step)
+      }
+
+      continue
+    }
+
     for j in max(second.from, i + 1)..second.to {
       if @boxes[i].can_wait_until(@boxes[j], since) < ticks_per_step { agenda.add(:boxes(i, j)) }
     }
@@ -380,6 +463,7 @@ fn BoxTree.compare_leaves(self, first: Node, second: Node, since: Tick, edit age
 // The tree has all of the given boxes, each under the root for its kind.
 spec fn BoxTree.is_tree_of(self, given: [SweptBox], solid_count: Int) -> Bool {
   @has_boxes_of(given)
+    and @boxes.size == given.size
     and (every index in 0..given.size {
       any i in 0..@indexes.size {
         @indexes[i] == index and (index >= solid_count or i < solid_count)
@@ -396,12 +480,17 @@ spec fn BoxTree.has_boxes_of(self, given: [SweptBox]) -> Bool {
     and every i, index in @indexes { index < given.size and identical(@boxes[i], given[index]) }
 }
 
-// The node's box encloses all of those under it, and its children share those between them.
+// The node's box encloses all of those under it.
 spec fn BoxTree.is_sound_at(self, at: Int) -> Bool {
+  @is_shaped_at(at)
+    and every i in @nodes[at].from..@nodes[at].to { @nodes[at].box.encloses(@boxes[i]) }
+}
+
+// The node has some boxes, and its children share those between them.
+spec fn BoxTree.is_shaped_at(self, at: Int) -> Bool {
   node = @nodes.get(at) else return false
   (left, right) = (at + 1, at + 1 + node.nodes_in_first)
   node.from < node.to <= @boxes.size
-    and (every i in node.from..node.to { node.box.encloses(@boxes[i]) })
     and (node.is_leaf()
       or (left < right < @nodes.size
         and @nodes[left].from == node.from
@@ -409,11 +498,25 @@ spec fn BoxTree.is_sound_at(self, at: Int) -> Bool {
         and @nodes[right].to == node.to))
 }
 
+// They differ only in where their boxes are.
+spec fn BoxTree.has_shape_of(self, other: BoxTree) -> Bool {
+  @indexes == other.indexes
+    and @loose_root == other.loose_root
+    and @boxes.size == other.boxes.size
+    and @nodes.size == other.nodes.size
+    and every at, node in @nodes {
+      node.from == other.nodes[at].from
+        and node.to == other.nodes[at].to
+        and node.nodes_in_first == other.nodes[at].nodes_in_first
+    }
+}
+
 spec fn BoxTree.is_under(self, i: Int, at: Int) -> Bool {
   0 <= at < @nodes.size and @nodes[at].from <= i < @nodes[at].to
 }
 
 spec fn BoxTree.is_apart_until(self, i: Int, j: Int, since: Tick, until: Int) -> Bool {
+  opaque
   0 <= i < @boxes.size
     and 0 <= j < @boxes.size
     and every tick in since..until { @boxes[i].is_apart_at(@boxes[j], since, tick) }
@@ -457,13 +560,4 @@ pub spec fn Fitting.parts(self, a: Int, b: Int, tick: Int) -> Bool {
 // The walk has returned these two, or else they don't overlap before this tick.
 pub spec fn Walk.is_past(self, a: Size, b: Size, until: Int) -> Bool {
   @returned.has((a, b)) or are_apart_in(@given, a, b, until)
-}
-
-// A node stays sound if more is added to the tree, or if an earlier node changes.
-proof fn stays_sound(before: BoxTree, after: BoxTree, at: Int) {
-  require before.is_sound_at(at)
-  require before.nodes.size <= after.nodes.size, before.boxes.size <= after.boxes.size
-  require every i in at..before.nodes.size { identical(after.nodes[i], before.nodes[i]) }
-  require every i in 0..before.boxes.size { identical(after.boxes[i], before.boxes[i]) }
-  claim after.is_sound_at(at)
 }

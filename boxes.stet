@@ -2,15 +2,15 @@
 
 part proofs/boxes
 
-import vectors { vec3 }
+import vectors { Axis, vec3 }
 import ./hull { Point, lower }
 import ./motion { margin }
 import ./pairs { Pair }
 import ./parting {
-  Plane, Track, is_direction, is_in_range, is_parted, parted_by, split, tracks_of, is_within,
-  offset, offset_is_within, size_is_a_limit, spare,
+  Plane, Track, is_direction, is_in_range, is_parted, is_parted_at, parted_by, split, tracks_of,
+  is_within, offset, offset_is_within, size_is_a_limit, spare,
 }
-import ./search { Tick, fraction_at, ticks_per_step }
+import ./search { Span, Tick, fraction_at, ticks_per_step }
 
 // A pair's allowance for rounding goes by its largest coordinate, and a wall's padding only by its
 // own vertex's. So boxes count as overlapping a little early, by this share of their largest
@@ -27,7 +27,7 @@ pub data SweptBox { low: [F64; 6], high: [F64; 6] }
 // larger.
 pub fn around_vertex(start: Point, end: Point, gap: F64) -> SweptBox {
   claim if start.is_finite() and end.is_finite() and gap.is_finite() and gap >= 0.0 {
-    result.has_no_nan()
+    result.has_no_nan() and result.overflows_outward()
   }
 
   spec pad = padding_for(start, end, gap)
@@ -56,7 +56,18 @@ inline fn padding_for(start: Point, end: Point, gap: F64) -> F64 {
 
 // The part of a vertex's box that's from this tick on. Its padding covers the rounding.
 pub inline fn SweptBox.rest(self, since: Tick) -> SweptBox {
-  require since < ticks_per_step
+  claim if @overflows_outward() and since < ticks_per_step { result.has_no_nan() }
+  claim if since == 0 { identical(result, self) }
+  claim every axis in 0..3 {
+    identical(result.low[axis + 3], @low[axis + 3])
+      and identical(result.high[axis + 3], @high[axis + 3])
+      and (since == 0
+        or (identical(result.low[axis], blend(@low[axis], @low[axis + 3], fraction_at(since)))
+          and identical(
+            result.high[axis],
+            blend(@high[axis], @high[axis + 3], fraction_at(since)),
+          )))
+  }
 
   if since == 0 { return self }
   var box = self
@@ -99,6 +110,7 @@ pub inline fn SweptBox.may_overlap(self, other: SweptBox) -> Bool {
 pub inline fn SweptBox.apart_until(self, other: SweptBox, since: Tick = 0) -> Tick {
   claim every tick in since..result { @is_apart_at(other, since, tick) }
 
+  proof unless_overlapping(self, other, since)
   if not @may_overlap(other) { return ticks_per_step }
   if @begins_apart(other) { @approach(other, since) } else { since }
 }
@@ -115,6 +127,7 @@ pub inline fn SweptBox.may_meet(self, other: SweptBox, since: Tick = 0) -> Bool 
 pub inline fn SweptBox.can_wait_until(self, other: SweptBox, since: Tick = 0) -> Tick {
   claim every tick in since..result { @is_apart_at(other, since, tick) }
 
+  proof unless_overlapping(self, other, since)
   if not @may_overlap(other) { return ticks_per_step }
   if @begins_near(other) { since } else { @approach(other, since) }
 }
@@ -134,21 +147,24 @@ pub inline fn SweptBox.begins_near(self, other: SweptBox) -> Bool {
 fn SweptBox.approach(self, other: SweptBox, since: Tick) -> Tick {
   claim every tick in since..result { @is_apart_at(other, since, tick) }
 
-  wide = @widened(leeway * max(@size(), other.size()))
+  room = leeway * max(@size(), other.size())
   var share = 0.0
   for axis in 0..3 {
-    share = max(share, max(wide.share_below(other, axis), other.share_below(wide, axis)))
+    share = max(share, max(@share_below(other, axis, room), other.share_below(self, axis, room)))
   }
 
   left = ticks_per_step - since
   turn = since + ((share * F64(left)).to_int(0, left) else panic("a share is from 0 to 1"))
   time = share_at(turn, since)
-  if not @is_apart_between(other, 0, time) { return since }
-  if wide.is_apart_between(other, 3, time) { ticks_per_step } else { turn }
+  proof checked_walls_part(self, other, since, turn, room)
+  if not @is_apart_between(other, 0, time, 0.0) { return since }
+  if @is_apart_between(other, 3, time, room) { ticks_per_step } else { turn }
 }
 
 // How far a tick is from `since` toward the step's end.
-fn share_at(tick: Tick, since: Tick) -> F64 { F64(tick - since) / F64(ticks_per_step - since) }
+fn share_at(tick: Tick, since: Tick) -> F64 {
+  (fraction_at(tick) - fraction_at(since)) / (1.0 - fraction_at(since))
+}
 
 inline fn SweptBox.begins_apart(self, other: SweptBox) -> Bool {
   var is_apart = false
@@ -159,47 +175,45 @@ inline fn SweptBox.begins_apart(self, other: SweptBox) -> Bool {
   is_apart
 }
 
-// For how much of the time this box is below the other, if it isn't for all of it.
-inline fn SweptBox.share_below(self, other: SweptBox, axis: Int) -> F64 {
-  before = other.low[axis] - @high[axis]
-  after = other.low[axis + 3] - @high[axis + 3]
+// For how much of the time this box is below the other with room to spare, if not for all of it.
+inline fn SweptBox.share_below(self, other: SweptBox, axis: Int, room: F64) -> F64 {
+  before = other.low[axis] - @high[axis] - room
+  after = other.low[axis + 3] - @high[axis + 3] - room
   if 0.0 < before <= F64.max_value() { before / (before - after) } else { 0.0 }
 }
 
 // One axis parts the boxes from their first places until some share of their way, if `first` is 0,
-// or from there to the end, if it's 3.
-inline fn SweptBox.is_apart_between(self, other: SweptBox, first: Int, time: F64) -> Bool {
+// or from there to the end, if it's 3. At that share, it does so with room to spare.
+inline fn SweptBox.is_apart_between(
+  self,
+  other: SweptBox,
+  first: Int,
+  time: F64,
+  room: F64,
+) -> Bool {
   var is_apart = false
   for axis in 0..3 {
-    is_apart |= (@high[first + axis] < other.low[first + axis]) & @is_below_at(other, axis, time)
-    is_apart |= (other.high[first + axis] < @low[first + axis])
-      & other.is_below_at(self, axis, time)
+    k = first + axis
+    is_apart |= (@high[k] < other.low[k]) & @is_below_at(other, axis, time, room)
+    is_apart |= (other.high[k] < @low[k]) & other.is_below_at(self, axis, time, room)
   }
 
   is_apart and 0.0 < time < 1.0
 }
 
-inline fn SweptBox.is_below_at(self, other: SweptBox, axis: Int, time: F64) -> Bool {
-  blend(@high[axis], @high[axis + 3], time) < blend(other.low[axis], other.low[axis + 3], time)
+inline fn SweptBox.is_below_at(self, other: SweptBox, axis: Int, time: F64, room: F64) -> Bool {
+  blend(@high[axis], @high[axis + 3], time) + room
+    < blend(other.low[axis], other.low[axis + 3], time)
 }
 
 // Unlike `mix`, this never gives less for a wall that's farther out, whatever the rounding.
 inline fn blend(first: F64, last: F64, time: F64) -> F64 { first * (1.0 - time) + last * time }
 
+// Its largest coordinate.
 inline fn SweptBox.size(self) -> F64 {
-  var size = F64.smallest_normal()
-  for k in 0..6 { size = -lower(-size, lower(@low[k], -@high[k])) }
-  size
-}
-
-inline fn SweptBox.widened(self, room: F64) -> SweptBox {
-  var box = self
-  for k in 0..6 {
-    box.low[k] -= room
-    box.high[k] += room
-  }
-
-  box
+  var least = -F64.smallest_normal()
+  for k in 0..6 { least = lower(least, lower(@low[k], -@high[k])) }
+  least.abs()
 }
 
 pub inline fn SweptBox.is_apart_along(self, other: SweptBox, axis: Int) -> Bool {
@@ -219,35 +233,51 @@ inline fn SweptBox.stays_below_along(self, other: SweptBox, axis: Int) -> Bool {
   (@high[axis] < other.low[axis]) & (@high[axis + 3] < other.low[axis + 3])
 }
 
-// One axis parts the boxes throughout, or from their first places to past this tick, or from it to
-// the end.
+// The tick is in a slice at both ends of which one box is short of the other, along the same axis.
 pub spec fn SweptBox.is_apart_at(self, other: SweptBox, since: Tick, tick: Int) -> Bool {
   opaque
-  since <= tick
-    and (not @may_overlap(other) or any turn: Tick {
-      @is_apart_between(other, if tick < turn { 0 } else { 3 }, share_at(turn, since))
-    })
+  any slice: Span {
+    slice.from <= tick < slice.to and @is_apart_during(other, since, slice)
+  }
+}
+
+spec fn SweptBox.is_apart_during(self, other: SweptBox, since: Tick, slice: Span) -> Bool {
+  any axis in 0..3 {
+    @is_below_during(other, axis, since, slice) or other.is_below_during(self, axis, since, slice)
+  }
+}
+
+spec fn SweptBox.is_below_during(
+  self,
+  other: SweptBox,
+  axis: Int,
+  since: Tick,
+  slice: Span,
+) -> Bool {
+  @is_below_when(other, axis, since, slice.from) and @is_below_when(other, axis, since, slice.to)
+}
+
+spec fn SweptBox.is_below_when(self, other: SweptBox, axis: Int, since: Tick, tick: Tick) -> Bool {
+  if not (0 <= axis < 3 and since <= tick) { return false }
+  if tick == ticks_per_step { return @high[axis + 3] < other.low[axis + 3] }
+  if tick == since { return @high[axis] < other.low[axis] }
+  time = share_at(tick, since)
+  0.0 < time < 1.0
+    and blend(@high[axis], @high[axis + 3], time)
+      < blend(other.low[axis], other.low[axis + 3], time)
 }
 
 pub spec fn SweptBox.has_no_nan(self) -> Bool {
   every k in 0..6 { not @low[k].is_nan() and not @high[k].is_nan() }
 }
 
-pub spec fn SweptBox.encloses(self, inner: SweptBox) -> Bool {
-  every k in 0..6 { @low[k] <= inner.low[k] and inner.high[k] <= @high[k] }
+// So no wall is at one infinity first and at the other last, which would blend to a NaN.
+pub spec fn SweptBox.overflows_outward(self) -> Bool {
+  every k in 0..6 { @low[k] < F64.infinity() and @high[k] > -F64.infinity() }
 }
 
-// Boxes are apart for as long as any that are around them.
-pub proof fn inner_boxes_are_apart(
-  a: SweptBox,
-  b: SweptBox,
-  outer_a: SweptBox,
-  outer_b: SweptBox,
-  since: Tick,
-  tick: Int,
-) {
-  require outer_a.is_apart_at(outer_b, since, tick), outer_a.encloses(a), outer_b.encloses(b)
-  claim a.is_apart_at(b, since, tick) and b.is_apart_at(a, since, tick)
+pub spec fn SweptBox.encloses(self, inner: SweptBox) -> Bool {
+  every k in 0..6 { @low[k] <= inner.low[k] and inner.high[k] <= @high[k] }
 }
 
 pub proof fn outer_boxes_overlap(a: SweptBox, b: SweptBox, outer_a: SweptBox, outer_b: SweptBox) {

@@ -2,8 +2,8 @@
 
 part proofs/crossings
 
-import ./box_tree { Walk }
-import ./boxes { SweptBox, around_vertex, outer_boxes_overlap }
+import ./box_tree { Fitting, Walk, are_apart_in }
+import ./boxes { SweptBox, around_vertex, inner_boxes_are_apart, unless_overlapping }
 import ./budget { Budget }
 import ./hull { Point }
 import ./pairs { Edge, EdgeFace, Triangle, edge_face, has_edge }
@@ -38,6 +38,8 @@ pub fn find_crossings(
   var crossings = List<EdgeFace>()
   var walk = Walk(swept.patch_boxes, patches.size, ticks_per_step), pairs = List<EdgeFace>()
   while not walk.is_done() {
+    invariant identical(walk.given, [Fitting { boxes: swept.patch_boxes, since: 0 }])
+    invariant walk.solid_count == patches.size and walk.tree.boxes.size == patches.size
     invariant every pair in crossings { pair.is_in(triangles) }
     invariant every both in walk.returned {
       every pair: EdgeFace {
@@ -69,12 +71,16 @@ pub fn find_crossings(
   } by {
     owner = patches.find_where(patch => patch.owns_edge(pair.edge)) else 0
     prove patches[owner].owns_edge(pair.edge)
-    if yields(swept, pair, owner, pair.face) {
-      owners_overlap(swept, pair, owner)
+    prove owner != pair.face and walk.reached() == ticks_per_step
+    prove walk.is_past(owner, pair.face, ticks_per_step)
+      or walk.is_past(pair.face, owner, ticks_per_step)
+    if yields(swept, pair, owner, pair.face)
+        and (walk.returned.has((owner, pair.face)) or walk.returned.has((pair.face, owner))) {
       prove any both in walk.returned {
         yields(swept, pair, both.0, both.1) or yields(swept, pair, both.1, both.0)
       }
     } else {
+      own_boxes_are_apart(swept, pair, owner, walk.given)
       left_out_is_disjoint(swept, pair, owner, positions)
     }
   }

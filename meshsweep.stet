@@ -17,14 +17,15 @@ import ./crossings { find_crossings }
 import ./motion { Motion, Verdict, apart_is_parted, clear_is_parted }
 import ./neighbors { Edges, Gaps, are_edges_of, are_near_in }
 import ./pairs { has_no_repeats, in_edge_order, in_order, is_in_edge_order }
-import ./parting { is_disjoint, is_in_range, is_parted }
+import ./parting { is_disjoint, is_in_range, is_parted, is_parted_at }
 import ./patches { Patch, patches_and_edges, shares_out }
 import ./paths { Paths }
 import ./search {
   Span, Tick, first_stop, fraction_at, grain_for, is_contact, ticks_per_step, whole_step,
 }
 import ./shortlist {
-  Scan, Shortlist, Suspect, clearance_of, has_overlapping_boxes, left_out_is_parted, makes_sense,
+  Scan, Shortlist, Suspect, clearance_of, has_boxes_apart_at, has_boxes_apart_until,
+  left_out_is_parted, makes_sense,
 }
 import ./stops { Meeting, Stops }
 
@@ -261,7 +262,7 @@ pub fn Mesh.safe_step(
   claim if succeeds and (result.outcome != :out_of_budget or result.fraction > 0.0) {
     every pair: Pair {
       if pair.is_in(@triangles, @vertex_count)
-          and has_overlapping_boxes(pair, start, end, gap)
+          and not has_boxes_apart_at(pair, start, end, gap, 0)
           and clearance_of(pair, start, end, @gap_for(pair, gap, options))?.is_too_close == true {
         result.too_close.has(pair)
       }
@@ -274,11 +275,14 @@ pub fn Mesh.safe_step(
   resolution = resolution_for(options.tolerance)
   var budget = Budget(units), scan = @scan(start, end, gap, options, resolution)
   ending = search_step(edit scan, resolution, edit budget)
+  spec scanned = scan
+  too_close = in_order(scan.listed.too_close)
+  proof cleared_is_safe(self, start, end, gap, options, scanned, too_close, ending.at)
   Step {
     fraction: fraction_at(ending.at),
     outcome: ending.outcome,
     limits: in_order(ending.limits),
-    too_close: in_order(scan.listed.too_close),
+    too_close,
     work: units - budget.left,
   }
 }
@@ -336,7 +340,7 @@ pub fn Mesh.advance(
   claim if succeeds and result.outcome != :out_of_budget {
     every pair: Pair {
       if pair.is_in(@triangles, @vertex_count)
-          and has_overlapping_boxes(pair, start, end, gap)
+          and not has_boxes_apart_at(pair, start, end, gap, 0)
           and clearance_of(pair, start, end, @gap_for(pair, gap, options))?.is_too_close == true {
         result.too_close.has(pair)
       }
@@ -370,6 +374,22 @@ pub fn Mesh.advance(
   }
 
   Answer { fractions, positions, contacts } = Answer(paths, met, ran_out_at)
+
+  // These steps have to come last. A project that imports this proves each `proved require` again,
+  // along with all the steps before it, and these rest on long proofs that it has no copy of.
+  proof cleared_is_safe(self, start, end, gap, options, scan, too_close, first.at)
+  prove if first.outcome == :contact {
+    @has_contact_after(start, end, gap, options, first.at, resolution)
+  } by {
+    prove has_contact(
+      first.limits[0],
+      start,
+      end,
+      scan.gaps.of(first.limits[0]),
+      first.at,
+      first.at + max(resolution, 1),
+    )
+  }
 
   Advance {
     fractions,
@@ -439,26 +459,57 @@ fn Mesh.scan(
   options: Options,
   resolution: Tick,
 ) -> Scan {
+  proved require makes_sense(start, end, gap) and start.size == @vertex_count
+  claim @is_scanned_by(result, start, end, gap, options)
+  claim result.listed.suspects.is_empty() and result.until == 0 and not result.has_run_out
+
   gaps = @gaps_for(gap, options)
   Scan(@patches, @triangle_count, start, end, gaps, grain_for(resolution), @triangles)
 }
 
 // Shortlists and searches by turns, so that little is spent on what lies past the first contact.
 fn search_step(edit scan: Scan, resolution: Tick, edit budget: Budget) -> Ending {
-  var at: Tick = 0
-  while at < ticks_per_step {
+  require scan.until == 0 and not scan.has_run_out and scan.listed.suspects.is_empty()
+  claim (result.at == ticks_per_step) == (result.outcome == :clear)
+  claim shortlist.tests_made() + search.ask.calls.size == old budget.left - budget.left
+  claim if result.outcome == :out_of_budget { budget.left <= old budget.left - budget.left }
+  claim result.at <= scan.until and (result.outcome == :out_of_budget or scan.until > 0)
+  claim has_cleared(scan, result.at)
+  claim if result.outcome == :clear { result.limits.is_empty() }
+  claim if result.outcome == :contact { not result.limits.is_empty() }
+  claim every pair in result.limits {
+    pair.is_in(scan.triangles, scan.start.size)
+      and (result.outcome != :contact
+        or has_contact(
+          pair,
+          scan.start,
+          scan.end,
+          scan.gaps.of(pair),
+          result.at,
+          result.at + max(resolution, 1),
+        ))
+  }
+
+  while scan.until < ticks_per_step {
+    invariant not scan.has_run_out and has_cleared(scan, scan.until)
+    invariant shortlist.tests_made() + search.ask.calls.size == old budget.left - budget.left
+    invariant scan.listed.suspects.size <= old budget.left - budget.left
+
+    from = scan.until
     scan.extend(edit budget)
 
     // A pair that wasn't reached might meet at any time from here.
-    if scan.has_run_out { return Ending { at, outcome: :out_of_budget, limits: [] } }
+    if scan.has_run_out {
+      return Ending { at: from, outcome: :out_of_budget, limits: [] }
+    }
 
-    span = Span { from: at, to: scan.until }
+    span = Span { from, to: scan.until }
     ending = search_span(scan.listed.suspects, scan.start, scan.end, span, resolution, edit budget)
+    proof clears_further(scan, from, ending.at)
     if ending.outcome != :clear { return ending }
-    at = span.to
   }
 
-  Ending { at, outcome: :clear, limits: [] }
+  Ending { at: ticks_per_step, outcome: :clear, limits: [] }
 }
 
 fn search_span(
@@ -475,6 +526,7 @@ fn search_span(
 
   claim span.from <= result.at <= span.to and (result.at == span.to) == (result.outcome == :clear)
   claim search.ask.calls.size == old budget.left - budget.left
+  claim budget.left <= old budget.left
   claim if result.outcome == :out_of_budget { budget.left < suspects.size }
   claim result.limits.is_empty() == (result.outcome == :clear)
   claim every pair in result.limits {
@@ -551,6 +603,22 @@ spec fn Advance.answer(self) -> Answer {
   Answer { fractions: @fractions, positions: @positions, contacts: @contacts }
 }
 
+spec fn Mesh.is_scanned_by(
+  self,
+  scan: Scan,
+  start: [Point],
+  end: [Point],
+  gap: F64,
+  options: Options,
+) -> Bool {
+  identical(scan.start, start)
+    and identical(scan.end, end)
+    and scan.triangles == @triangles
+    and start.size == @vertex_count
+    and identical(scan.gaps.whole, gap)
+    and every pair: Pair { identical(scan.gaps.of(pair), @gap_for(pair, gap, options)) }
+}
+
 // The gap that a pair has to keep. Even with a gap of 0, it mustn't touch.
 spec fn Mesh.gap_for(self, pair: Pair, gap: F64, options: Options) -> F64 {
   claim if 0.0 <= gap <= 1e20 { 0.0 <= result <= gap }
@@ -604,16 +672,11 @@ spec fn is_parted_until(
   distance: F64,
   until: Int,
 ) -> Bool {
-  every tick in 0..until {
-    any slice: Span {
-      slice.from <= tick < slice.to
-        and is_parted(pair, start, end, distance, fraction_at(slice.from), fraction_at(slice.to))
-    }
-  }
+  every tick in 0..until { is_parted_at(pair, start, end, distance, tick) }
 }
 
 spec fn begins_parted(pair: Pair, start: [Point], end: [Point], gap: F64) -> Bool {
-  is_parted(pair, start, end, gap, 0.0, 0.0) or is_parted(pair, start, end, gap, 0.0, 1.0)
+  is_parted(pair, start, end, gap, 0.0, 0.0) or is_parted_at(pair, start, end, gap, 0)
 }
 
 // One of the three bounds keeps the pair apart, at every tick before `until`. Its boxes go by the
@@ -626,23 +689,25 @@ spec fn is_cleared(
   own_gap: F64,
   until: Int,
 ) -> Bool {
-  clearance = clearance_of(pair, start, end, own_gap) else return false
-  not has_overlapping_boxes(pair, start, end, gap)
-    or clearance.is_plainly_clear
-    or is_apart_until(pair, start, end, clearance.floor, until)
+  opaque
+  every tick in 0..until {
+    has_boxes_apart_at(pair, start, end, gap, tick)
+      or (clearance_of(pair, start, end, own_gap) is some(clearance)
+        and (clearance.is_plainly_clear or is_apart_at(pair, start, end, clearance.floor, tick)))
+  }
+}
+
+spec fn has_cleared(scan: Scan, until: Int) -> Bool {
+  every pair: Pair {
+    if pair.is_in(scan.triangles, scan.start.size) {
+      is_cleared(pair, scan.start, scan.end, scan.gaps.whole, scan.gaps.of(pair), until)
+    }
+  }
 }
 
 spec fn is_apart_at(pair: Pair, start: [Point], end: [Point], floor: F64, tick: Int) -> Bool {
   pair.is_within(start.size) and pair.is_within(end.size) and any slice: Span {
     slice.from <= tick < slice.to and verdict_on(pair, start, end, floor, slice) == :apart
-  }
-}
-
-spec fn is_apart_until(pair: Pair, start: [Point], end: [Point], floor: F64, until: Int) -> Bool {
-  pair.is_within(start.size) and pair.is_within(end.size) and every tick in 0..until {
-    any slice: Span {
-      slice.from <= tick < slice.to and verdict_on(pair, start, end, floor, slice) == :apart
-    }
   }
 }
 

@@ -7,6 +7,7 @@
 
 import ./hull { Point }
 import ./pairs { EdgeFace, Pair }
+import ./search { Span, fraction_at }
 
 // Room that a height has to spare, as a share of the two vertices' largest coordinate. With
 // u = 2^-53, it's 90u. The floats in this file are out by at most 21u from blending positions, 14u
@@ -32,6 +33,20 @@ pub spec fn is_parted(
   opaque
   any first: Point, last: Point {
     Plane { from, to, first, last }.parts_pair(pair, start, end, distance)
+  }
+}
+
+// They do so throughout a slice that has this tick.
+pub spec fn is_parted_at(
+  pair: Pair,
+  start: [Point],
+  end: [Point],
+  distance: F64,
+  tick: Int,
+) -> Bool {
+  any slice: Span {
+    slice.from <= tick < slice.to
+      and is_parted(pair, start, end, distance, fraction_at(slice.from), fraction_at(slice.to))
   }
 }
 

@@ -66,6 +66,7 @@ pub fn first_stop<T: Plain + Equal>(
   judge: pure fn(T, Span) -> Verdict,
 ) -> Stop<T>? {
   claim ask.calls.size == old budget.left - budget.left
+  claim budget.left <= old budget.left
   claim if result is some(stop) and stop.is_out_of_budget { budget.left < suspects.size }
   claim if result is some(stop) {
     span.from <= stop.at < span.to and not stop.blamed.is_empty()
@@ -102,6 +103,8 @@ pub fn first_stop<T: Plain + Equal>(
   }
 
   remaining = suspects.filter(suspect => ask(judge, suspect, span) != :apart)
+
+  // allow(deep-input): the ticks in each part differ in fewer bits, and there are only 52
   first_stop(remaining, span.first_part(), resolution, edit budget, judge)
     else first_stop(remaining, span.second_part(), resolution, edit budget, judge)
 }
@@ -155,6 +158,7 @@ fn settle<T: Plain + Equal>(
   judge: pure fn(T, Span) -> Verdict,
 ) -> Stop<T>? {
   claim ask.calls.size == old budget.left - budget.left
+  claim budget.left <= old budget.left
   claim if result is some(stop) and stop.is_out_of_budget { budget.left == 0 }
   claim if result is some(stop) { stop.at == span.from and not stop.blamed.is_empty() }
   claim if result is none {
@@ -200,6 +204,7 @@ fn examine<T: Plain>(
   judge: pure fn(T, Span) -> Verdict,
 ) -> Finding {
   claim ask.calls.size == old budget.left - budget.left
+  claim budget.left <= old budget.left
   claim if result == :clear {
     every tick in span.from..span.to {
       any slice: Span {
@@ -222,6 +227,7 @@ fn examine<T: Plain>(
   if verdict == :apart { return :clear }
   if verdict == :meets or span.to - span.from == 1 { return :contact }
 
+  // allow(deep-input): as in `first_stop`
   early = examine(suspect, span.first_part(), edit budget, judge)
   if early == :clear { examine(suspect, span.second_part(), edit budget, judge) } else { early }
 }

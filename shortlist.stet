@@ -5,16 +5,17 @@
 
 part proofs/shortlist
 
-import ./box_tree { Walk }
+import ./box_tree { Fitting, Walk, are_apart_in }
 import ./boxes {
-  SweptBox, around_vertex, boxes_part, encloses_join, joined_three, outer_boxes_overlap,
+  SweptBox, around_vertex, boxes_part, encloses_join, inner_boxes_are_apart, joined_three,
+  outer_boxes_overlap, unless_overlapping,
 }
 import ./budget { Budget }
 import ./hull { Point }
 import ./motion { Clearance, Motion }
 import ./neighbors { Gaps }
 import ./pairs { Edge, EdgeEdge, Pair, Triangle, VertexFace, edge_edge, vertex_face }
-import ./parting { is_in_range, is_parted }
+import ./parting { is_in_range, is_parted_at, split }
 import ./patches { Patch, has_edge_owner, has_owner, is_patch_of, shares_out }
 import ./search { Tick, ticks_per_step }
 
@@ -34,7 +35,7 @@ pub type Swept {
   pub readonly vertex_boxes: List<SweptBox>,
   pub readonly patch_boxes: List<SweptBox>,
 }
-  claim every box in @vertex_boxes { box.has_no_nan() }
+  claim every box in @vertex_boxes { box.has_no_nan() and box.overflows_outward() }
   claim @patch_boxes.size == @patches.size
   claim every i, patch in @patches { is_box_of(@patch_boxes[i], patch.corners, @vertex_boxes) }
 
@@ -52,6 +53,18 @@ pub type Scan {
   pub readonly triangles: ProofOnly<List<Triangle>>,
   work_since_refit: Size,
 }
+  claim @swept.is_of(@triangles, @start, @end, @gaps.whole)
+  claim @walk.solid_count == @triangles.size and @walk.tree.boxes.size == @swept.patches.size
+  claim every fitting in @walk.given { @swept.is_held_by(fitting) }
+  claim @listed.is_true_of(@triangles, @start, @end, @gaps)
+  claim @listed.is_complete_until(@triangles, @start, @end, @gaps, @until)
+  claim @has_run_out or every both in @walk.returned {
+    every pair: Pair {
+      if @swept.yields(pair, both.0, both.1) {
+        @listed.settles(pair, @start, @end, @gaps, ticks_per_step)
+      }
+    }
+  }
 
 // Two loose vertices never have a pair, so only the `face_count` patches with a face are solid.
 // Wherever it pauses is a multiple of `grain`.
@@ -66,9 +79,15 @@ pub fn Scan.new(
 ) -> Scan {
   proved require shares_out(patches, triangles, start.size) and makes_sense(start, end, gaps.whole)
   proved require face_count == triangles.size
+  claim identical(result.start, start)
+    and identical(result.end, end)
+    and identical(result.gaps, gaps)
+  claim result.triangles == triangles and result.listed.suspects.is_empty()
+  claim result.until == 0 and not result.has_run_out
 
   swept = Swept(patches, start, end, gaps.whole)
   walk = Walk(swept.patch_boxes, face_count, grain)
+  proof holds_from_the_start(swept)
   Scan {
     listed: Shortlist { suspects: [], too_close: [] },
     until: 0,
@@ -92,6 +111,12 @@ pub fn Scan.new(
 pub fn Scan.extend(edit self, edit budget: Budget) {
   require not @has_run_out
   claim tests_made() == old budget.left - budget.left
+  claim @listed.suspects.size - old @listed.suspects.size <= old budget.left - budget.left
+  claim if @has_run_out {
+    budget.left == 0 and @until == old @until
+  } else {
+    @until > old @until or @until == ticks_per_step
+  }
 
   if @work_since_refit > work_between_refits * @swept.patches.size {
     @walk.refit(@swept.patch_boxes_from(@walk.agenda.now))
@@ -102,6 +127,25 @@ pub fn Scan.extend(edit self, edit budget: Budget) {
   pause_at = units - @listed.suspects.size
   var pairs = List<Pair>()
   while not @walk.is_done() and (@walk.reached() <= @until or budget.left > pause_at) {
+    invariant tests_made() == units - budget.left and not @has_run_out
+    invariant @listed.suspects.size - old @listed.suspects.size <= units - budget.left
+    invariant @walk.solid_count == @triangles.size and @walk.tree.boxes.size == @swept.patches.size
+    invariant every fitting in @walk.given { @swept.is_held_by(fitting) }
+    invariant @listed.is_true_of(@triangles, @start, @end, @gaps)
+    invariant every pair: Pair {
+      if (old @listed).accounts_for(pair, @start, @end, @gaps) {
+        @listed.accounts_for(pair, @start, @end, @gaps)
+      }
+    }
+
+    invariant every both in @walk.returned {
+      every pair: Pair {
+        if @swept.yields(pair, both.0, both.1) {
+          @listed.settles(pair, @start, @end, @gaps, ticks_per_step)
+        }
+      }
+    }
+
     if not budget.spend(1) {
       @has_run_out = true
       return
@@ -109,9 +153,31 @@ pub fn Scan.extend(edit self, edit budget: Budget) {
 
     (a, b) = @walk.advance() else continue
     @swept.pairs_between(a, b, edit pairs)
+    prove every pair in pairs { pair.is_in(@triangles, @start.size) } by {
+      yields_only_the_mesh(@swept, @triangles, pair, a, b)
+    }
+
     is_near = @swept.patch_boxes[a].begins_near(@swept.patch_boxes[b])
-    for pair in pairs {
-      if not (is_near or @swept.may_meet(pair)) { continue }
+    spec before = @listed
+    for done, pair in pairs {
+      invariant tests_made() == units - budget.left and not @has_run_out
+      invariant @listed.suspects.size - old @listed.suspects.size <= units - budget.left
+      invariant @listed.is_true_of(@triangles, @start, @end, @gaps)
+      invariant every other: Pair {
+        if before.accounts_for(other, @start, @end, @gaps) {
+          @listed.accounts_for(other, @start, @end, @gaps)
+        }
+      }
+
+      invariant every i in 0..done {
+        @listed.settles(pairs[i], @start, @end, @gaps, ticks_per_step)
+      }
+
+      if not (is_near or @swept.may_meet(pair)) {
+        proof never_meet(@swept, @triangles, pair, @start, @end, @gaps.whole)
+        continue
+      }
+
       if not budget.spend(1) {
         @has_run_out = true
         return
@@ -123,6 +189,7 @@ pub fn Scan.extend(edit self, edit budget: Budget) {
 
   @until = @walk.reached()
   @work_since_refit += units - budget.left
+  proof is_complete(@listed, @swept, @walk, @triangles, @start, @end, @gaps, @until)
 }
 
 fn Shortlist.measure(edit self, pair: Pair, start: [Point], end: [Point], gaps: Gaps) {
@@ -155,22 +222,25 @@ pub fn Swept.new(patches: [Patch], start: [Point], end: [Point], gap: F64) -> Sw
 
   vertex_boxes =
     List.filled_by(start.size, vertex => around_vertex(start[vertex], end[vertex], gap))
-  patch_boxes = patches.map(patch => {
-    [a, b, c] = patch.corners
-    vertex_boxes[a].join(vertex_boxes[b]).join(vertex_boxes[c])
-  })
-
+  patch_boxes = patches.map(patch => box_of(patch.corners, vertex_boxes))
   Swept { patches, vertex_boxes, patch_boxes }
 }
 
 // The patches' boxes for only the time from this tick on.
 fn Swept.patch_boxes_from(self, since: Tick) -> List<SweptBox> {
-  @patches.map(patch => {
-    [a, b, c] = patch.corners
-    @vertex_boxes[a].rest(since)
-      .join(@vertex_boxes[b].rest(since))
-      .join(@vertex_boxes[c].rest(since))
-  })
+  proved require since < ticks_per_step
+  claim @is_held_by(Fitting { boxes: result, since })
+  claim every box in result { box.has_no_nan() }
+
+  rest = @vertex_boxes.map(box => box.rest(since))
+  boxes = @patches.map(patch => box_of(patch.corners, rest))
+  proof holds_the_rest(self, rest, boxes, since)
+  boxes
+}
+
+inline fn box_of(corners: Triangle, boxes: [SweptBox]) -> SweptBox {
+  [a, b, c] = corners
+  boxes[a].join(boxes[b]).join(boxes[c])
 }
 
 // Replaces `pairs` with those that have a feature from each patch, and whose boxes overlap.
@@ -268,23 +338,34 @@ pub spec fn makes_sense(start: [Point], end: [Point], gap: F64) -> Bool {
     and gap >= 0.0
 }
 
-pub spec fn has_overlapping_boxes(pair: Pair, start: [Point], end: [Point], gap: F64) -> Bool {
+// Two boxes that hold the pair's features from some tick on, and the gap, are apart at this one.
+pub spec fn has_boxes_apart_at(
+  pair: Pair,
+  start: [Point],
+  end: [Point],
+  gap: F64,
+  tick: Int,
+) -> Bool {
   opaque
-  if not (pair.is_within(start.size) and pair.is_within(end.size)) { return false }
-  [a, b, c, d] = pair.vertices()
-  features_overlap(
-    pair,
-    around_vertex(start[a], end[a], gap),
-    around_vertex(start[b], end[b], gap),
-    around_vertex(start[c], end[c], gap),
-    around_vertex(start[d], end[d], gap),
-  )
+  any first: SweptBox, second: SweptBox, since: Tick {
+    first.is_apart_at(second, since, tick)
+      and are_around(first, second, pair, start, end, gap, since)
+  }
 }
 
-spec fn features_overlap(pair: Pair, a: SweptBox, b: SweptBox, c: SweptBox, d: SweptBox) -> Bool {
-  match pair {
-    :vertex_face(_) => a.may_overlap(b.join(c).join(d))
-    :edge_edge(_) => a.join(b).may_overlap(c.join(d))
+spec fn are_around(
+  first: SweptBox,
+  second: SweptBox,
+  pair: Pair,
+  start: [Point],
+  end: [Point],
+  gap: F64,
+  since: Tick,
+) -> Bool {
+  pair.is_within(start.size) and pair.is_within(end.size) and every k, vertex in pair.vertices() {
+    (if k < split(pair) { first } else { second }).encloses(
+      around_vertex(start[vertex], end[vertex], gap).rest(since)
+    )
   }
 }
 
@@ -315,6 +396,42 @@ pub spec fn Shortlist.is_true_of(
         and clearance_of(suspect.pair, start, end, gaps.of(suspect.pair)) is some(clearance)
         and identical(suspect.floor, clearance.floor)
     }
+}
+
+pub spec fn Shortlist.is_complete_until(
+  self,
+  triangles: [Triangle],
+  start: [Point],
+  end: [Point],
+  gaps: Gaps,
+  until: Int,
+) -> Bool {
+  every pair: Pair {
+    if pair.is_in(triangles, start.size) { @settles(pair, start, end, gaps, until) }
+  }
+}
+
+// The pair has been measured, or else its boxes are apart before this tick.
+pub spec fn Shortlist.settles(
+  self,
+  pair: Pair,
+  start: [Point],
+  end: [Point],
+  gaps: Gaps,
+  until: Int,
+) -> Bool {
+  @accounts_for(pair, start, end, gaps)
+    or has_boxes_apart_until(pair, start, end, gaps.whole, until)
+}
+
+pub spec fn has_boxes_apart_until(
+  pair: Pair,
+  start: [Point],
+  end: [Point],
+  gap: F64,
+  until: Int,
+) -> Bool {
+  every tick in 0..until { has_boxes_apart_at(pair, start, end, gap, tick) }
 }
 
 // The pair is in each list that it belongs in.

@@ -2,17 +2,28 @@
 
 part of crossings
 
-// The walk comes to the two patches of each pair whose own boxes overlap.
-proof fn owners_overlap(swept: Swept, pair: EdgeFace, owner: Int) {
-  require yields(swept, pair, owner, pair.face)
-  claim owner != pair.face and swept.patch_boxes[owner].may_overlap(swept.patch_boxes[pair.face])
+// An edge's box is inside its patch's, so it's apart from the face's if that is.
+proof fn own_boxes_are_apart(swept: Swept, pair: EdgeFace, owner: Int, given: [Fitting]) {
+  require identical(given, [Fitting { boxes: swept.patch_boxes, since: 0 }])
+  require 0 <= owner < swept.patches.size, swept.patches[owner].owns_edge(pair.edge)
+  require 0 <= pair.face < swept.patches.size, pair.corners == swept.patches[pair.face].corners
+  require not yields(swept, pair, owner, pair.face)
+    or are_apart_in(given, owner, pair.face, ticks_per_step)
+    or are_apart_in(given, pair.face, owner, ticks_per_step)
+  claim swept.edge_box(pair.edge).is_apart_at(swept.patch_boxes[pair.face], 0, 0)
 
-  // The edge's box is inside its patch's, and a box around one that overlaps the face's does so
-  // too.
-  face_box = swept.patch_boxes[pair.face]
   encloses_side(swept, owner, pair.edge)
   encloses_corners(swept, pair.face)
-  outer_boxes_overlap(swept.edge_box(pair.edge), face_box, swept.patch_boxes[owner], face_box)
+  (edge_box, patch_box, face_box) =
+    (swept.edge_box(pair.edge), swept.patch_boxes[owner], swept.patch_boxes[pair.face])
+  if not yields(swept, pair, owner, pair.face) {
+    unless_overlapping(edge_box, face_box, 0)
+  } else if given[0].parts(owner, pair.face, 0) {
+    inner_boxes_are_apart(edge_box, face_box, patch_box, face_box, 0, 0)
+  } else {
+    prove given[0].parts(pair.face, owner, 0)
+    inner_boxes_are_apart(face_box, edge_box, face_box, patch_box, 0, 0)
+  }
 }
 
 proof fn left_out_is_disjoint(swept: Swept, pair: EdgeFace, owner: Int, positions: [Point]) {
@@ -23,7 +34,7 @@ proof fn left_out_is_disjoint(swept: Swept, pair: EdgeFace, owner: Int, position
 
   require 0 <= owner < swept.patches.size, swept.patches[owner].owns_edge(pair.edge)
   require 0 <= pair.face < swept.patches.size, pair.corners == swept.patches[pair.face].corners
-  require not yields(swept, pair, owner, pair.face)
+  require swept.edge_box(pair.edge).is_apart_at(swept.patch_boxes[pair.face], 0, 0)
   claim is_disjoint(pair, positions)
 
   encloses_corners(swept, pair.face)
@@ -36,7 +47,7 @@ proof fn left_out_is_disjoint(swept: Swept, pair: EdgeFace, owner: Int, position
 }
 
 proof fn boxes_part_along(points: [Point; 5], edge_box: SweptBox, face_box: SweptBox) {
-  require not edge_box.may_overlap(face_box)
+  require edge_box.is_apart_at(face_box, 0, 0)
   require every k in 0..5 {
     points[k].is_finite()
       and (if k < 2 { edge_box } else { face_box }).encloses(
@@ -45,6 +56,10 @@ proof fn boxes_part_along(points: [Point; 5], edge_box: SweptBox, face_box: Swep
   }
 
   claim any axis in 0..3 { is_parted_along(points, axis) }
+
+  prove any axis in 0..3 {
+    edge_box.high[axis] < face_box.low[axis] or face_box.high[axis] < edge_box.low[axis]
+  }
 
   prove every k in 0..5 {
     holds(if k < 2 { edge_box } else { face_box }, points[k])

@@ -2,6 +2,27 @@
 
 part of meshsweep
 
+// Each pair is either a suspect that the search has cleared, or had no need to be.
+proof fn clears_further(scan: Scan, from: Tick, until: Tick) {
+  require has_cleared(scan, from), until <= scan.until
+  require every suspect in scan.listed.suspects {
+    every tick in from..until {
+      is_apart_at(suspect.pair, scan.start, scan.end, suspect.floor, tick)
+    }
+  }
+
+  claim has_cleared(scan, until)
+
+  prove every pair: Pair {
+    if pair.is_in(scan.triangles, scan.start.size) {
+      is_cleared(pair, scan.start, scan.end, scan.gaps.whole, scan.gaps.of(pair), until)
+    }
+  } by {
+    prove is_cleared(pair, scan.start, scan.end, scan.gaps.whole, scan.gaps.of(pair), from)
+    prove scan.listed.settles(pair, scan.start, scan.end, scan.gaps, scan.until)
+  }
+}
+
 proof fn cleared_is_parted(
   pair: Pair,
   start: [Point],
@@ -11,21 +32,25 @@ proof fn cleared_is_parted(
   is_reported: Bool,
   until: Tick,
 ) {
-  require makes_sense(start, end, gap), 0.0 <= own_gap <= gap <= 1e20, is_in_range(pair, start, end)
+  require 0.0 <= own_gap <= gap <= 1e20, is_in_range(pair, start, end)
   require is_cleared(pair, start, end, gap, own_gap, until)
   require is_reported
-    or not has_overlapping_boxes(pair, start, end, gap)
+    or has_boxes_apart_until(pair, start, end, gap, until)
     or clearance_of(pair, start, end, own_gap)?.is_too_close == false
 
   spec distance = if is_reported { 0.0 } else { own_gap }
   claim is_parted_until(pair, start, end, distance, until)
-  claim is_reported or begins_parted(pair, start, end, own_gap)
 
   prove identical(fraction_at(whole_step.from), 0.0) and identical(fraction_at(whole_step.to), 1.0)
-  if not has_overlapping_boxes(pair, start, end, gap) {
-    left_out_is_parted(pair, start, end, gap, distance)
-    return
+  prove every tick in 0..until {
+    if has_boxes_apart_at(pair, start, end, gap, tick) {
+      is_parted_at(pair, start, end, distance, tick)
+    }
+  } by {
+    left_out_is_parted(pair, start, end, gap, distance, tick)
   }
+
+  if has_boxes_apart_until(pair, start, end, gap, until) { return }
 
   unfold clearance_of(pair, start, end, own_gap)
   clearance = Motion(pair, start, end).clearance(own_gap)
@@ -47,33 +72,49 @@ proof fn cleared_is_parted(
   }
 }
 
+proof fn unlisted_begins_parted(pair: Pair, start: [Point], end: [Point], gap: F64, own_gap: F64) {
+  require 0.0 <= own_gap <= gap <= 1e20, is_in_range(pair, start, end)
+  require has_boxes_apart_at(pair, start, end, gap, 0)
+    or clearance_of(pair, start, end, own_gap)?.is_too_close == false
+  claim begins_parted(pair, start, end, own_gap)
+
+  if has_boxes_apart_at(pair, start, end, gap, 0) {
+    left_out_is_parted(pair, start, end, gap, own_gap, 0)
+  } else {
+    unfold clearance_of(pair, start, end, own_gap)
+    clear_is_parted(pair, start, end, own_gap, own_gap)
+  }
+}
+
 proof fn cleared_is_safe(
   mesh: Mesh,
   start: [Point],
   end: [Point],
   gap: F64,
   options: Options,
-  listed: Shortlist,
+  scan: Scan,
   too_close: [Pair],
   until: Tick,
 ) {
-  require makes_sense(start, end, gap), gap <= 1e20, start.size == mesh.vertex_count
-  require listed.is_true_of(mesh.triangles, start, end, mesh.gaps_for(gap, options))
-  require every pair: Pair {
-    if pair.is_in(mesh.triangles, start.size) and has_overlapping_boxes(pair, start, end, gap) {
-      listed.accounts_for(pair, start, end, mesh.gaps_for(gap, options))
+  require mesh.is_scanned_by(scan, start, end, gap, options), has_cleared(scan, until)
+  require until <= scan.until, every pair in scan.listed.too_close { too_close.has(pair) }
+  claim if gap <= 1e20 {
+    mesh.is_safe_until(start, end, gap, options, too_close, until)
+  }
+
+  claim every pair: Pair {
+    if gap <= 1e20
+        and scan.until > 0
+        and pair.is_in(mesh.triangles, mesh.vertex_count)
+        and is_in_range(pair, start, end) {
+      too_close.has(pair) or begins_parted(pair, start, end, mesh.gap_for(pair, gap, options))
     }
   }
 
-  require every pair in listed.too_close { too_close.has(pair) }
-  require every suspect in listed.suspects {
-    is_apart_until(suspect.pair, start, end, suspect.floor, until)
-  }
-
-  claim mesh.is_safe_until(start, end, gap, options, too_close, until)
-
   prove every pair: Pair {
-    if pair.is_in(mesh.triangles, mesh.vertex_count) and is_in_range(pair, start, end) {
+    if gap <= 1e20
+        and pair.is_in(mesh.triangles, mesh.vertex_count)
+        and is_in_range(pair, start, end) {
       is_parted_until(
         pair,
         start,
@@ -81,16 +122,17 @@ proof fn cleared_is_safe(
         if too_close.has(pair) { 0.0 } else { mesh.gap_for(pair, gap, options) },
         until,
       )
+        and (scan.until == 0
+          or too_close.has(pair)
+          or begins_parted(pair, start, end, mesh.gap_for(pair, gap, options)))
     }
   } by {
-    cleared_is_parted(
-      pair,
-      start,
-      end,
-      gap,
-      mesh.gap_for(pair, gap, options),
-      too_close.has(pair),
-      until,
-    )
+    own_gap = mesh.gap_for(pair, gap, options)
+    prove 0.0 <= own_gap <= gap
+    prove scan.listed.settles(pair, start, end, scan.gaps, scan.until)
+    cleared_is_parted(pair, start, end, gap, own_gap, too_close.has(pair), until)
+    if scan.until > 0 and not too_close.has(pair) {
+      unlisted_begins_parted(pair, start, end, gap, own_gap)
+    }
   }
 }

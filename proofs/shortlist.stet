@@ -1,4 +1,4 @@
-// Why the shortlist drops no pair whose boxes overlap.
+// Why the shortlist drops no pair whose boxes overlap in the time that it covers.
 
 part of shortlist
 
@@ -10,16 +10,37 @@ spec fn is_box_of(box: SweptBox, corners: Triangle, boxes: [SweptBox]) -> Bool {
     and identical(box, boxes[a].join(boxes[b]).join(boxes[c]))
 }
 
+// The boxes are those of this mesh, in this step.
+spec fn Swept.is_of(self, triangles: [Triangle], start: [Point], end: [Point], gap: F64) -> Bool {
+  shares_out(@patches, triangles, start.size)
+    and makes_sense(start, end, gap)
+    and @vertex_boxes.size == start.size
+    and every vertex, box in @vertex_boxes {
+      identical(box, around_vertex(start[vertex], end[vertex], gap))
+    }
+}
+
+// Each of the fitting's boxes holds its patch's corners.
+spec fn Swept.is_held_by(self, fitting: Fitting) -> Bool {
+  opaque
+  fitting.boxes.size == @patches.size
+    and every i, patch in @patches { @holds(fitting.boxes[i], patch.corners, fitting.since) }
+}
+
+spec fn Swept.holds(self, box: SweptBox, corners: Triangle, since: Tick) -> Bool {
+  every vertex in corners {
+    0 <= vertex < @vertex_boxes.size and box.encloses(@vertex_boxes[vertex].rest(since))
+  }
+}
+
 spec fn Swept.may_overlap(self, pair: Pair) -> Bool {
   [a, b, c, d] = pair.vertices()
-  pair.is_within(@vertex_boxes.size)
-    and features_overlap(
-      pair,
-      @vertex_boxes[a],
-      @vertex_boxes[b],
-      @vertex_boxes[c],
-      @vertex_boxes[d],
-    )
+  pair.is_within(@vertex_boxes.size) and match pair {
+    :vertex_face(_) =>
+      @vertex_boxes[a].may_overlap(@vertex_boxes[b].join(@vertex_boxes[c]).join(@vertex_boxes[d]))
+    :edge_edge(_) =>
+      @vertex_boxes[a].join(@vertex_boxes[b]).may_overlap(@vertex_boxes[c].join(@vertex_boxes[d]))
+  }
 }
 
 // The pair's first feature is patch a's, and its second is patch b's.
@@ -47,7 +68,7 @@ spec fn Swept.pairs_edge(self, pair: Pair, edge: Edge, owner: Int) -> Bool {
     and @may_overlap(pair)
 }
 
-// Each pair of the mesh spans two patches, whose boxes overlap if its own do.
+// Each pair of the mesh spans two patches.
 spec fn Swept.owners_of(self, pair: Pair, triangles: [Triangle]) -> (Int, Int) {
   claim if shares_out(@patches, triangles, @vertex_boxes.size)
       and pair.is_in(triangles, @vertex_boxes.size) {
@@ -64,33 +85,149 @@ spec fn Swept.owners_of(self, pair: Pair, triangles: [Triangle]) -> (Int, Int) {
   }
 }
 
-proof fn patches_overlap(swept: Swept, pair: Pair, a: Int, b: Int) {
-  require swept.spans(pair, a, b), swept.may_overlap(pair)
-  claim a != b and swept.patch_boxes[a].may_overlap(swept.patch_boxes[b])
+proof fn holds_from_the_start(swept: Swept) {
+  claim swept.is_held_by(Fitting { boxes: swept.patch_boxes, since: 0 })
 
-  // Each feature's box is inside its patch's, and boxes around two that overlap do so too.
-  if pair is :vertex_face(VertexFace { vertex, .. }) {
-    encloses_corners(swept, a)
-    encloses_corners(swept, b)
-    outer_boxes_overlap(
-      swept.vertex_boxes[vertex],
-      swept.patch_boxes[b],
-      swept.patch_boxes[a],
-      swept.patch_boxes[b],
-    )
+  prove every i, patch in swept.patches { swept.holds(swept.patch_boxes[i], patch.corners, 0) } by {
+    encloses_corners(swept, i)
+  }
+}
+
+proof fn holds_the_rest(swept: Swept, rest: [SweptBox], boxes: List<SweptBox>, since: Tick) {
+  require since < ticks_per_step,
+    rest.size == swept.vertex_boxes.size,
+    boxes.size == swept.patches.size
+  require every vertex, box in rest { identical(box, swept.vertex_boxes[vertex].rest(since)) }
+  require every i, patch in swept.patches { is_box_of(boxes[i], patch.corners, rest) }
+  claim swept.is_held_by(Fitting { boxes, since }) and every box in boxes { box.has_no_nan() }
+
+  prove every box in rest { box.has_no_nan() }
+  prove every i, patch in swept.patches {
+    boxes[i].has_no_nan() and swept.holds(boxes[i], patch.corners, since)
+  } by {
+    [a, b, c] = patch.corners
+    joined_three(rest[a], rest[b], rest[c])
+  }
+}
+
+// Any pair that the walk hasn't come to is in two patches that are apart until where it has
+// reached.
+proof fn is_complete(
+  listed: Shortlist,
+  swept: Swept,
+  walk: Walk,
+  triangles: [Triangle],
+  start: [Point],
+  end: [Point],
+  gaps: Gaps,
+  until: Tick,
+) {
+  require swept.is_of(triangles, start, end, gaps.whole), until == walk.reached()
+  require walk.solid_count == triangles.size, walk.tree.boxes.size == swept.patches.size
+  require every fitting in walk.given { swept.is_held_by(fitting) }
+  require every both in walk.returned {
+    every pair: Pair {
+      if swept.yields(pair, both.0, both.1) {
+        listed.settles(pair, start, end, gaps, ticks_per_step)
+      }
+    }
   }
 
-  // The same goes for two edges.
-  if pair is :edge_edge(EdgeEdge { first, second }) {
-    encloses_side(swept, a, first)
-    encloses_side(swept, b, second)
-    outer_boxes_overlap(
-      swept.edge_box(first),
-      swept.edge_box(second),
-      swept.patch_boxes[a],
-      swept.patch_boxes[b],
-    )
+  claim listed.is_complete_until(triangles, start, end, gaps, until)
+
+  prove every pair: Pair {
+    if pair.is_in(triangles, start.size) { listed.settles(pair, start, end, gaps, until) }
+  } by {
+    (a, b) = swept.owners_of(pair, triangles)
+    are_two_patches(swept, triangles, start.size, pair, a, b)
+    prove walk.is_past(a, b, until) or walk.is_past(b, a, until)
+    if not swept.may_overlap(pair) {
+      never_meet(swept, triangles, pair, start, end, gaps.whole)
+    } else if are_apart_in(walk.given, a, b, until) or are_apart_in(walk.given, b, a, until) {
+      patches_part(swept, triangles, walk.given, pair, a, b, start, end, gaps.whole, until)
+    } else {
+      prove any both in walk.returned { swept.yields(pair, both.0, both.1) }
+    }
   }
+}
+
+// A patch's own features share vertices, and a loose vertex has neither a face nor an edge.
+proof fn are_two_patches(
+  swept: Swept,
+  triangles: [Triangle],
+  vertex_count: Int,
+  pair: Pair,
+  a: Int,
+  b: Int,
+) {
+  require shares_out(swept.patches, triangles, vertex_count), swept.spans(pair, a, b)
+  claim a != b and b < triangles.size
+}
+
+proof fn patches_part(
+  swept: Swept,
+  triangles: [Triangle],
+  given: [Fitting],
+  pair: Pair,
+  a: Int,
+  b: Int,
+  start: [Point],
+  end: [Point],
+  gap: F64,
+  until: Tick,
+) {
+  require swept.is_of(triangles, start, end, gap), swept.spans(pair, a, b)
+  require every fitting in given { swept.is_held_by(fitting) }
+  require are_apart_in(given, a, b, until) or are_apart_in(given, b, a, until)
+  claim has_boxes_apart_until(pair, start, end, gap, until)
+
+  prove every tick in 0..until, fitting in given {
+    if fitting.parts(a, b, tick) or fitting.parts(b, a, tick) {
+      has_boxes_apart_at(pair, start, end, gap, tick)
+    }
+  } by {
+    (first, second) = (fitting.boxes[a], fitting.boxes[b])
+    prove swept.holds(first, swept.patches[a].corners, fitting.since)
+    prove swept.holds(second, swept.patches[b].corners, fitting.since)
+    prove every k, vertex in pair.vertices() {
+      swept.patches[if k < split(pair) { a } else { b }].corners.has(vertex)
+    }
+
+    prove are_around(first, second, pair, start, end, gap, fitting.since)
+    if fitting.parts(b, a, tick) {
+      inner_boxes_are_apart(second, first, second, first, fitting.since, tick)
+    }
+
+    prove first.is_apart_at(second, fitting.since, tick)
+  }
+}
+
+// A pair's own boxes are around its features.
+proof fn never_meet(
+  swept: Swept,
+  triangles: [Triangle],
+  pair: Pair,
+  start: [Point],
+  end: [Point],
+  gap: F64,
+) {
+  require swept.is_of(triangles, start, end, gap), pair.is_in(triangles, start.size)
+  require not swept.may_overlap(pair) or not swept.may_meet(pair)
+  claim has_boxes_apart_until(pair, start, end, gap, ticks_per_step)
+
+  [i, j, k, l] = pair.vertices()
+  (a, b, c, d) =
+    (swept.vertex_boxes[i], swept.vertex_boxes[j], swept.vertex_boxes[k], swept.vertex_boxes[l])
+  (first, second) = if pair is :vertex_face(_) {
+    (a, b.join(c).join(d))
+  } else {
+    (a.join(b), c.join(d))
+  }
+
+  joined_three(b, c, d)
+  unless_overlapping(first, second, 0)
+  prove are_around(first, second, pair, start, end, gap, 0)
+  prove every tick in 0..ticks_per_step { first.is_apart_at(second, 0, tick) }
 }
 
 pub proof fn encloses_corners(swept: Swept, at: Int) {
@@ -122,30 +259,26 @@ proof fn yields_only_the_mesh(swept: Swept, triangles: [Triangle], pair: Pair, a
   claim pair.is_in(triangles, swept.vertex_boxes.size)
 }
 
-proof fn has_the_same_boxes(swept: Swept, pair: Pair, start: [Point], end: [Point], gap: F64) {
-  require swept.vertex_boxes.size == start.size, start.size == end.size
-  require every vertex, box in swept.vertex_boxes {
-    identical(box, around_vertex(start[vertex], end[vertex], gap))
-  }
+// A pair whose boxes are apart at a tick is more than the gap apart, throughout a slice that has
+// it.
+pub proof fn left_out_is_parted(
+  pair: Pair,
+  start: [Point],
+  end: [Point],
+  gap: F64,
+  distance: F64,
+  tick: Int,
+) {
+  require is_in_range(pair, start, end), 0.0 <= distance <= gap <= 1e20
+  require has_boxes_apart_at(pair, start, end, gap, tick)
+  claim is_parted_at(pair, start, end, distance, tick)
 
-  claim swept.may_overlap(pair) == has_overlapping_boxes(pair, start, end, gap)
-}
-
-// A pair that the shortlist leaves out stays more than the gap apart for the whole step.
-pub proof fn left_out_is_parted(pair: Pair, start: [Point], end: [Point], gap: F64, distance: F64) {
-  require makes_sense(start, end, gap),
-    is_in_range(pair, start, end),
-    0.0 <= distance <= gap <= 1e20
-  require not has_overlapping_boxes(pair, start, end, gap)
-  claim is_parted(pair, start, end, distance, 0.0, 1.0)
-
-  [i, j, k, l] = pair.vertices()
-  (a, b) = (around_vertex(start[i], end[i], gap), around_vertex(start[j], end[j], gap))
-  (c, d) = (around_vertex(start[k], end[k], gap), around_vertex(start[l], end[l], gap))
-  prove not features_overlap(pair, a, b, c, d)
-  if pair is :vertex_face(_) {
-    boxes_part(pair, start, end, gap, distance, a, b.join(c).join(d))
-  } else {
-    boxes_part(pair, start, end, gap, distance, a.join(b), c.join(d))
+  prove every first: SweptBox, second: SweptBox, since: Tick {
+    if first.is_apart_at(second, since, tick)
+        and are_around(first, second, pair, start, end, gap, since) {
+      is_parted_at(pair, start, end, distance, tick)
+    }
+  } by {
+    boxes_part(pair, start, end, gap, distance, first, second, since, tick)
   }
 }
