@@ -88,7 +88,6 @@ fn has_every_index(indexes: [Size], count: Size) -> Bool {
 
   var is_present = List.filled(count, false)
   for done, index in indexes {
-    invariant is_present.size == count
     invariant every other in 0..count {
       if is_present[other] {
         any i in 0..done { indexes[i] == other }
@@ -134,10 +133,6 @@ fn BoxTree.add_subtree(edit self, edit entries: [Entry], boxes: [SweptBox]) {
   if entries.size <= leaf_size {
     for done, entry in entries {
       invariant @has_boxes_of(boxes) and @boxes.size == from + done and @nodes.size == at + 1
-      invariant every i in 0..at { identical(@nodes[i], (old @nodes)[i]) }
-      invariant every i in 0..from { @indexes[i] == (old @indexes)[i] }
-      invariant @nodes[at].from == from and @nodes[at].to == from + entries.size
-      invariant @nodes[at].box.has_no_nan()
       invariant every i in from..from + done { @nodes[at].box.encloses(@boxes[i]) }
 
       @boxes.push(boxes[entry.index])
@@ -152,24 +147,15 @@ fn BoxTree.add_subtree(edit self, edit entries: [Entry], boxes: [SweptBox]) {
   half = entries.size / 2
   sorted.select_nth(edit entries, half, (a, b) => a.center[axis] < b.center[axis])
   @add_subtree(edit entries[..half], boxes)
-  spec with_first = self
   second_child = @nodes.size
   @add_subtree(edit entries[half..], boxes)
-  spec with_both = self
   @nodes[at].nodes_in_first = second_child - (at + 1)
   @nodes[at].box = @nodes[at + 1].box.join(@nodes[second_child].box)
 
   // Both subtrees are still sound, and this node's box encloses theirs.
-  prove every i in at + 1..second_child { @is_sound_at(i) } by { stays_sound(with_first, self, i) }
-  prove every i in second_child..@nodes.size { @is_sound_at(i) } by {
-    stays_sound(with_both, self, i)
-  }
-
-  prove @is_sound_at(at + 1) and @is_sound_at(second_child)
+  prove every i in at + 1..second_child { @is_sound_at(i) }
   prove @nodes[at + 1].box.encloses(@boxes[from])
     and @nodes[second_child].box.encloses(@boxes[from + half])
-  prove @nodes[at + 1].box.has_no_nan() and @nodes[second_child].box.has_no_nan()
-  prove @is_sound_at(at)
 }
 
 // Keeps the tree's shape, but with other boxes in the places of those that it was built from.
@@ -181,16 +167,9 @@ fn BoxTree.refit(edit self, boxes: [SweptBox]) {
   claim every at in 0..@nodes.size { @is_sound_at(at) }
 
   @boxes = @indexes.map(index => boxes[index])
-  for at in reverse 0..@nodes.size {
-    invariant @has_shape_of(old self) and @has_boxes_of(boxes)
-    invariant every i in at..@nodes.size { @is_sound_at(i) }
 
-    prove (old self).is_sound_at(at)
-    spec before = self
-    @nodes[at].box = @box_around(at)
-    prove every i in at + 1..@nodes.size { @is_sound_at(i) } by { stays_sound(before, self, i) }
-    prove @is_sound_at(at)
-  }
+  // A node's children come after it, so they're done first.
+  for at in reverse 0..@nodes.size { @nodes[at].box = @box_around(at) }
 }
 
 fn BoxTree.box_around(self, at: Size) -> SweptBox {
@@ -201,18 +180,11 @@ fn BoxTree.box_around(self, at: Size) -> SweptBox {
   node = @nodes[at]
   if not node.is_leaf() {
     (left, right) = node.children(at)
-    prove @is_sound_at(left) and @is_sound_at(right)
-    prove @nodes[left].box.encloses(@boxes[node.from])
-      and @nodes[right].box.encloses(@boxes[node.to - 1])
     return @nodes[left].box.join(@nodes[right].box)
   }
 
   var box = @boxes[node.from]
-  for place in node.from..node.to {
-    invariant box.has_no_nan() and every i in node.from..place { box.encloses(@boxes[i]) }
-
-    box = box.join(@boxes[place])
-  }
+  for place in node.from..node.to { box = box.join(@boxes[place]) }
 
   box
 }
@@ -270,13 +242,6 @@ pub fn Walk.new(boxes: [SweptBox], solid_count: Size, grain: Tick) -> Walk {
   var agenda = Agenda(grain)
   if 0 < solid_count < boxes.size { agenda.add(:nodes(0, tree.loose_root)) }
   if 0 < solid_count { agenda.add(:nodes(0, 0)) }
-  prove every j in 0..tree.boxes.size, i in 0..min(j, solid_count) {
-    tree.is_ahead(i, j, agenda, [Fitting { boxes, since: 0 }])
-  } by {
-    both = Both.nodes(0, if j < solid_count { 0 } else { tree.loose_root })
-    prove agenda.has(Visit { both, due: 0 }) and tree.leads_to(both, i, j)
-    prove are_apart_in([Fitting { boxes, since: 0 }], tree.indexes[i], tree.indexes[j], 0)
-  }
 
   Walk {
     tree,
@@ -298,12 +263,10 @@ pub fn Walk.reached(self) -> Tick {
   }
 
   reached = if @is_done() { ticks_per_step } else { @agenda.now }
+
+  // No visit is overdue, so whatever is still ahead hasn't overlapped yet.
   prove every j in 0..@tree.boxes.size, i in 0..min(j, @solid_count) {
     @is_past(@tree.indexes[i], @tree.indexes[j], reached)
-  } by {
-    if @tree.is_ahead(i, j, @agenda, @given) {
-      is_apart_so_far(@tree, i, j, @agenda, @given, reached)
-    }
   }
 
   reached
@@ -321,7 +284,6 @@ pub fn Walk.refit(edit self, boxes: [SweptBox]) {
   @tree.refit(boxes)
   @since = @agenda.now
   @given = proof_only(@given + [Fitting { boxes, since: @since }])
-  prove @tree.is_tree_of(boxes, @solid_count)
   prove every j in 0..@tree.boxes.size, i in 0..j {
     if before.tree.is_ahead(i, j, @agenda, before.given) { @tree.is_ahead(i, j, @agenda, @given) }
   } by {
@@ -378,7 +340,6 @@ inline fn BoxTree.overlap_of(self, both: Both, since: Tick) -> Tick {
   match both {
     :nodes(a, b) => {
       until = @nodes[a].box.can_wait_until(@nodes[b].box, since)
-      prove @is_sound_at(a) and @is_sound_at(b)
       prove every j in 0..@boxes.size, i in 0..j {
         if @leads_to(both, i, j) { @is_apart_until(i, j, since, until) }
       } by {

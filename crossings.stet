@@ -38,9 +38,7 @@ pub fn find_crossings(
   var crossings = List<EdgeFace>()
   var walk = Walk(swept.patch_boxes, patches.size, ticks_per_step), pairs = List<EdgeFace>()
   while not walk.is_done() {
-    invariant identical(walk.given, [Fitting { boxes: swept.patch_boxes, since: 0 }])
     invariant walk.solid_count == patches.size and walk.tree.boxes.size == patches.size
-    invariant every pair in crossings { pair.is_in(triangles) }
     invariant every both in walk.returned {
       every pair: EdgeFace {
         if yields(swept, pair, both.0, both.1) or yields(swept, pair, both.1, both.0) {

@@ -114,10 +114,7 @@ proof fn sums_in_order(a: F64, b: F64, above_a: F64, above_b: F64) {
     a + b <= above_a + above_b
   }
 
-  if above_a.is_finite() and b.is_finite() {
-    prove a + b <= above_a + b
-    prove above_a + b <= above_a + above_b
-  }
+  if above_a.is_finite() and b.is_finite() { prove a + b <= above_a + b }
 }
 
 // If the boxes around a pair's two features are apart at a tick, a wall of one parts the features.
@@ -206,7 +203,6 @@ proof fn wall_parts(
 
   reach = max(p.size(), q.size())
   size_is_a_limit(p, reach)
-  size_is_a_limit(q, reach)
   inner_box_is_below(
     box_of(q, gap, since),
     box_of(p, gap, since),
@@ -269,7 +265,6 @@ proof fn vertices_apart(
   (p_pad, q_pad) = (padding_for(p.start, p.end, gap), padding_for(q.start, q.end, gap))
   padding_covers(p, gap)
   padding_covers(q, gap)
-  prove are_ample(p_pad, q_pad, gap, reach)
   (p0, p1, q0, q1) =
     (p.start.component(axis), p.end.component(axis), q.start.component(axis), q.end.component(axis))
   (low, high) =

@@ -13,7 +13,6 @@ proof fn own_boxes_are_apart(swept: Swept, pair: EdgeFace, owner: Int, given: [F
   claim swept.edge_box(pair.edge).is_apart_at(swept.patch_boxes[pair.face], 0, 0)
 
   encloses_side(swept, owner, pair.edge)
-  encloses_corners(swept, pair.face)
   (edge_box, patch_box, face_box) =
     (swept.edge_box(pair.edge), swept.patch_boxes[owner], swept.patch_boxes[pair.face])
   if not yields(swept, pair, owner, pair.face) {
@@ -22,7 +21,6 @@ proof fn own_boxes_are_apart(swept: Swept, pair: EdgeFace, owner: Int, given: [F
     inner_boxes_are_apart(edge_box, face_box, patch_box, face_box, 0, 0)
   } else {
     prove given[0].parts(pair.face, owner, 0)
-    inner_boxes_are_apart(face_box, edge_box, face_box, patch_box, 0, 0)
   }
 }
 

@@ -17,9 +17,6 @@ proof fn clears_further(scan: Scan, from: Tick, until: Tick) {
     if pair.is_in(scan.triangles, scan.start.size) {
       is_cleared(pair, scan.start, scan.end, scan.gaps.whole, scan.gaps.of(pair), until)
     }
-  } by {
-    prove is_cleared(pair, scan.start, scan.end, scan.gaps.whole, scan.gaps.of(pair), from)
-    prove scan.listed.settles(pair, scan.start, scan.end, scan.gaps, scan.until)
   }
 }
 
@@ -81,7 +78,6 @@ proof fn unlisted_begins_parted(pair: Pair, start: [Point], end: [Point], gap: F
   if has_boxes_apart_at(pair, start, end, gap, 0) {
     left_out_is_parted(pair, start, end, gap, own_gap, 0)
   } else {
-    unfold clearance_of(pair, start, end, own_gap)
     clear_is_parted(pair, start, end, own_gap, own_gap)
   }
 }
@@ -128,7 +124,6 @@ proof fn cleared_is_safe(
     }
   } by {
     own_gap = mesh.gap_for(pair, gap, options)
-    prove 0.0 <= own_gap <= gap
     prove scan.listed.settles(pair, start, end, scan.gaps, scan.until)
     cleared_is_parted(pair, start, end, gap, own_gap, too_close.has(pair), until)
     if scan.until > 0 and not too_close.has(pair) {

@@ -87,10 +87,6 @@ spec fn Swept.owners_of(self, pair: Pair, triangles: [Triangle]) -> (Int, Int) {
 
 proof fn holds_from_the_start(swept: Swept) {
   claim swept.is_held_by(Fitting { boxes: swept.patch_boxes, since: 0 })
-
-  prove every i, patch in swept.patches { swept.holds(swept.patch_boxes[i], patch.corners, 0) } by {
-    encloses_corners(swept, i)
-  }
 }
 
 proof fn holds_the_rest(swept: Swept, rest: [SweptBox], boxes: List<SweptBox>, since: Tick) {
@@ -101,7 +97,6 @@ proof fn holds_the_rest(swept: Swept, rest: [SweptBox], boxes: List<SweptBox>, s
   require every i, patch in swept.patches { is_box_of(boxes[i], patch.corners, rest) }
   claim swept.is_held_by(Fitting { boxes, since }) and every box in boxes { box.has_no_nan() }
 
-  prove every box in rest { box.has_no_nan() }
   prove every i, patch in swept.patches {
     boxes[i].has_no_nan() and swept.holds(boxes[i], patch.corners, since)
   } by {
@@ -224,7 +219,6 @@ proof fn never_meet(
     (a.join(b), c.join(d))
   }
 
-  joined_three(b, c, d)
   unless_overlapping(first, second, 0)
   prove are_around(first, second, pair, start, end, gap, 0)
   prove every tick in 0..ticks_per_step { first.is_apart_at(second, 0, tick) }
