@@ -1,7 +1,13 @@
 # Notes
 
 ## Open questions about the spec
-None.
+- **Does the limit on thin stacks at a slant cover those that move?** The ticket allows it for one that
+  lies still. The same boxes make a slanted stack run out when it's pressed flat, or when one layer slides
+  far along another, so I've counted those in the limit, and README.md gives them. Mending all three needs
+  boxes that turn with the surface.
+- **Must an advance give the same answer as before, even within rounding?** I've taken it that it needn't.
+  If one of a pair's vertices is some 100,000 times as far out as the rest, its allowance for rounding is
+  wide, and after a stop it may now meet earlier within that. What it stops can then change later contacts.
 
 ## Rules that must always hold
 1. If I move by the safe fraction, no pair comes within the gap on the way, rounding included. A pair
@@ -51,7 +57,8 @@ None.
 - A contact's points, weights, distance and normal are measured at the returned positions. It has no
   normal if it began touching, which as in a step includes being within rounding of that.
 - A step's or an advance's work grows with the mesh and with the contacts, and not with their product,
-  whichever way things move. When nothing meets, an advance takes about as long as a step.
+  whichever way things move, but for README.md's limit on thin stacks at a slant. When nothing meets, an
+  advance takes about as long as a step.
 - A crossing is an edge and a face that share no vertex and have a point in common. Touching counts,
   and so does overlap in one plane. There's no gap.
 - A check may list an edge and a face that are apart by up to 1e-13 of their largest coordinate, and
@@ -63,6 +70,7 @@ None.
 - A step doesn't look for crossings, so it can be `:clear` for a mesh that has some.
 - A pair that began too close may hold its distance or part, even out of the gap and back. It stops
   the step if it would be closer than it began, and stops it at 0 if it began touching.
+- One that closes in slowly is stopped once it has used its allowance for rounding, which may be just after 0.
 - Exactly one gap apart is too close.
 - The rule on being too close is for each pair. A pair that began outside the gap never comes within
   it, even where that stops something from sliding or turning.

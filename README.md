@@ -49,7 +49,8 @@ A fourth argument, such as `Options { tolerance: 1e-9, budget: 50_000 }`, sets t
 - `budget` is the most tests to make: of two nodes in the tree of boxes, of two triangles whose boxes
   overlap (or a triangle and an unused vertex), or of one pair over one slice of time. The default is
   a million, and a thousand more for each triangle or unused vertex. Building the tree isn't
-  counted, and takes about as long as sorting the triangles a few times.
+  counted, and takes about as long as sorting the triangles a few times. Nor is refitting it, which adds
+  a small share to a long call. [Thin stacks at a slant](#thin-stacks-at-a-slant) can need a larger budget.
 - `excuse_near_neighbors` is for [thick cloth](#thick-cloth). It's off unless you set it.
 
 ## Stopping only what collides
@@ -222,11 +223,30 @@ These hold for an advance as well, where only the pair's own vertices are stoppe
 - **If the budget runs out at a fraction of 0, the same call will never get further.** Ask for a
   shorter step, or set a larger budget. Thousands of triangles around one vertex need a larger one.
 
+## Thin stacks at a slant
+A call's work grows with the mesh and with the contacts, and not with their product, whichever way things
+move. There's one limit. Boxes are lined up with the axes, so the box of a triangle at a slant is about as
+thick as the triangle is wide, and **it's tested against every layer within that width.** A stack that faces
+along x, y or z spends little, however thin it is. At 45 degrees, these run out of the default budget:
+
+| What runs out | Roughly when |
+|-|-|
+| A stack of large squares, in a step or a check for crossings | It has over 400 squares within the width of one. 100 are fine, and 1,000 aren't. |
+| A stack of finer sheets, likewise | It has over 100 layers within the width of one triangle. |
+| A stack that's pressed flat, in a step | It has about ten fine sheets, or 100 large squares, which all come within that width before any meet. |
+| A sheet that slides along another, in a step | It's within a triangle's width of the other, and slides over 20 such widths in one call. |
+
+An advance has four times the budget. The answer says that it ran out, and is still safe. **Turn the scene so
+that the stack faces along an axis,** and turn the answer back. If you can't, set a larger budget, in which
+twice the layers need four times as much. Shorter steps help a slide, and triangles that are narrower than
+the stack is thick help one that lies still.
+
 ## How it works
-A tree of boxes that sweep along with the triangles shortlists the pairs, in the order that their
-boxes come to overlap. Every so often the time that has been listed is searched, so a step lists little
-beyond its first contact. That time is halved, earliest slice first, for all the pairs together. A pair drops out of a slice when a plane, fixed or
-turning, keeps its features more than the gap apart for the whole slice. The check for crossings
+A tree of boxes that sweep along with the triangles shortlists the pairs, in the order that their boxes
+come to overlap along all three axes at once. Every so often the time that has been listed is searched,
+so a step lists little beyond its first contact. That time is halved, earliest slice first, for all the
+pairs together. A pair drops out of a slice when a plane, fixed or turning, keeps its features more than
+the gap apart for the whole slice. A long call fits the boxes afresh as it goes. The check for crossings
 uses the same tree, and lists each edge and face that it can't put a plane between.
 
 An advance is a step until its first contact. From there each pair that's in doubt goes through time
@@ -234,10 +254,10 @@ by itself, with the one that's farthest behind always next. A stop refits the tr
 and only that part is searched again. Boxes that overlap later aren't opened until then.
 
 It uses one core. On a small cloud machine, two close sheets with 90,000 triangles in all take about
-0.4 s if they don't meet, 0.7 s if they meet at one place, and 2 s if they meet everywhere at once. A
-million triangles take about 11 times as long. An advance in which nothing meets takes as long as a
-step, and one that drapes a cloth on a dome, with 40,000 triangles and 10,000 contacts, takes about
-1.3 s. test/large.stet runs these.
+0.3 s if they don't meet or meet at one place, and 1 s if they meet everywhere at once. A million
+triangles take about 12 times as long. An advance in which nothing meets takes as long as a step. One that
+drapes a cloth on a dome, with 90,000 triangles and 24,000 contacts, takes about 5 s, or 11 s at a slant.
+test/large.stet and test/growth.stet run these.
 
 ## What's proved, and what's tested
 Here a pair is a vertex and a face, or two edges, that share no vertex. Its gap is the one that you gave,
@@ -303,7 +323,8 @@ triangles is proved too.
 - A pair that began too close gets no closer, beyond rounding.
 - A pair that was stopped can part again, unless it began touching, or its gap is 0 or worn down.
 - `limits` has every pair that meets first.
-- Unused vertices spend none of the budget on each other, and a thin stack of sheets spends little.
+- Unused vertices spend none of the budget on each other, and a thin stack that faces along an axis
+  spends little.
 - Each edge and face that a check lists really cross, or are within 1e-13 of it. A check that runs out
   lists all that it had found.
 - A mesh that a check calls clean is still clean after safe steps and advances, but for the limit above.
@@ -312,13 +333,11 @@ triangles is proved too.
 - How large a gap a grid allows.
 - An advance's contacts are your mesh's own pairs, would really have met, and include all that tie.
   Their points, weights and normals are right.
-- An advance's work grows with the mesh and the contacts, and not with their product.
+- A call's work grows with the mesh and the contacts, and not with their product, but for the limit on
+  thin stacks at a slant.
 
 The tests plant collisions at known times and at every size of float, judge random and degenerate
 meshes by exact arithmetic, put pairs just inside and outside the allowance for rounding, and compare
 the shortlist with a list of all pairs. An advance is compared with a slow model that looks at every
 pair again after each stop. Steps and advances are judged with near neighbors excused, and without.
 slow/examples.sh proves and runs each example on this page in a new project.
-
-The tests of how work grows have stacks and falls that are lined up with an axis, or nearly. At a slant
-they can take far more time and memory, as REVIEWS.md shows.

@@ -1,4 +1,5 @@
-// Finds which of many swept boxes may overlap, without comparing each with every other.
+// Finds which of many swept boxes may overlap, in order of time, without comparing each with every
+// other.
 //
 // The first boxes in the caller's list are solid, and the rest are loose. Two loose boxes can't
 // collide, so those have a subtree of their own, which is never compared with itself.

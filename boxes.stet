@@ -17,9 +17,10 @@ import ./search { Span, Tick, fraction_at, ticks_per_step }
 // coordinate, and no pair is found later than it would be judged to meet.
 const leeway = 1e-13
 
-// A box at the start of the step (x, y and z) and at its end (x, y and z again), with walls that
-// move steadily in between. One fixed box around the whole path would overlap everything that a
-// falling sheet's own path crosses, but these only overlap things that are there at the time.
+// A box at the start of the step or a later tick (x, y and z) and at its end (x, y and z again),
+// with walls that move steadily in between. One fixed box around the whole path would overlap
+// everything that a falling sheet's own path crosses, but these only overlap things that are there
+// at the time.
 pub data SweptBox { low: [F64; 6], high: [F64; 6] }
 
 // Pads the vertex by half of the gap, so that features within the gap have boxes that overlap, and

@@ -34,6 +34,7 @@ pub fn find_crossings(
     }
   }
 
+  // Nothing moves, so there are no times to tell apart.
   swept = Swept(patches, positions, positions, 0.0)
   var crossings = List<EdgeFace>()
   var walk = Walk(swept.patch_boxes, patches.size, ticks_per_step), pairs = List<EdgeFace>()

@@ -70,7 +70,7 @@ pub data Step {
   fraction: F64,
   outcome: Outcome,
   // The pairs that meet. If the budget ran out, it's those that were still in doubt, and it is
-  // empty if it ran out before all the pairs were shortlisted.
+  // empty if it ran out while shortlisting.
   limits: List<Pair>,
   // The pairs that began at their gap or within it. They only limit the step if they touch or close
   // in. If the budget ran out at a fraction of 0, there may be others.

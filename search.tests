@@ -37,6 +37,16 @@ test "it stops in the first slice with a contact, and blames just those in it" (
   expect stop_for(events, width, 1_000_000) == expected
 }
 
+test "searching a step in two parts finds the same stop, wherever between slices it's cut" (
+  events: List<Event>,
+) {
+  cut = 4 * each(1..16)
+  var budget = Budget(1_000_000)
+  found = first_stop(events, Span { from: 0, to: cut }, 4, edit budget, judge_event)
+    else first_stop(events, Span { from: cut, to: 64 }, 4, edit budget, judge_event)
+  expect found == stop_for(events, 4, 1_000_000)
+}
+
 test "less budget gives the same answer, or an earlier one that says so" (
   events: List<Event>,
   units: u8,

@@ -102,7 +102,27 @@ fn check_shrinking() {
   }
 }
 
+// README.md gives the limit on thin stacks at a slant, so the last of these may run out.
+fn check_still_stacks() {
+  for (count, is_rotated) in [(100, false), (100, true), (1000, false), (1000, true)] {
+    var scene = Scene {}
+    for layer in 0..count {
+      scene.add_sheet(1, (x, y) => (vec3(x, y, 1e-4 * F64(layer)), vec3(x, y, 1e-4 * F64(layer))))
+    }
+
+    points = if is_rotated { scene.rotated().start } else { scene.start }
+    mesh = Mesh(scene.triangles, points.size)
+    (still, check) = (mesh.safe_step(points, points, 1e-5), mesh.check_crossings(points))
+    may_run_out = is_rotated and count == 1000
+    if not (still.outcome == :clear or (may_run_out and still.outcome == :out_of_budget))
+        or not (check.outcome == :clean or (may_run_out and check.outcome == :out_of_budget)) {
+      panic("a stack that lies still is clear and clean")
+    }
+  }
+}
+
 fn main() {
+  check_still_stacks()
   check_pressing()
   check_shrinking()
   check_thick_sheets()
