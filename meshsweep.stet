@@ -24,8 +24,8 @@ import ./search {
   Span, Tick, first_stop, fraction_at, grain_for, is_contact, ticks_per_step, whole_step,
 }
 import ./shortlist {
-  Scan, Shortlist, Suspect, clearance_of, has_boxes_apart_at, has_boxes_apart_until,
-  left_out_is_parted, makes_sense,
+  Scan, Suspect, clearance_of, has_boxes_apart_at, has_boxes_apart_until, left_out_is_parted,
+  makes_sense,
 }
 import ./stops { Meeting, Stops }
 
