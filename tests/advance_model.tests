@@ -1,5 +1,5 @@
-// Compares an advance with a slow model, which follows the ticket's words: find the next pair that
-// would stop a step, stop its vertices, and look at every pair again.
+// Compares an advance with a slow model, which finds the next pair that would stop a step, stops
+// its vertices, and looks at every pair again.
 
 import meshsweep { Mesh, Options, Pair }
 import random

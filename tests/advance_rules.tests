@@ -43,7 +43,7 @@ fn positions_at(scene: Scene, fractions: [F64], time: F64) -> List<Point> {
   List.filled_by(fractions.size, i => scene.start[i].mix(scene.end[i], min(time, fractions[i])))
 }
 
-// Rule 10. A pair's vertices move steadily from one of their stops to the next, so a step covers
+// Rule 1. A pair's vertices move steadily from one of their stops to the next, so a step covers
 // every instant between. It errs early, and so is given a little less than the least distance.
 fn expect_safe(scene: Scene, advance: Advance) {
   for pair in scene.all_pairs() {
@@ -102,7 +102,7 @@ fn would_have_met(scene: Scene, advance: Advance, contact: Contact, tolerance: F
   false
 }
 
-// Rule 11, and what the answer says of itself.
+// Rule 2, and what the answer says of itself.
 fn expect_explained(scene: Scene, advance: Advance, tolerance: F64) {
   expect (advance.outcome == :clear) == advance.contacts.is_empty()
   for vertex, fraction in advance.fractions {
@@ -186,7 +186,7 @@ test "a mesh that's clean stays clean, however often it's pushed on" (seed: u64)
     var scene = any_scene(edit rng, is_excusing)
     if rng.chance(0.5) { scene.gap = 0.0 }
 
-    // NOTES.md gives the limit on a triangle that names one vertex three times.
+    // README.md gives the limit on a triangle that names one vertex three times.
     scene.triangles.retain(corners => corners != [corners[0]; 3])
     mesh = Mesh(scene.triangles, scene.start.size)
     if mesh.check_crossings(scene.start).outcome != :clean { continue }

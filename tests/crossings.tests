@@ -179,7 +179,7 @@ fn expect_stays_clean(scene: Scene) {
   }
 }
 
-// The open question in NOTES.md: the face is one vertex, which the edge's own triangles all have.
+// The exception to rule 9: the face is one vertex, which the edge's own triangles all have.
 fn is_hidden_from_steps(pair: EdgeFace, triangles: [Triangle]) -> Bool {
   vertex = pair.corners[0]
   pair.corners == [vertex; 3]
