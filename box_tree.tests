@@ -1,6 +1,6 @@
 import random { Rng }
 import vectors { vec3 }
-import ./awkward
+import ./support/awkward
 import ./boxes { around_vertex }
 
 fn overlaps_by_tree(boxes: [SweptBox], solid_count: Size) -> List<(Int, Int)> {

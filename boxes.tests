@@ -1,6 +1,6 @@
 import random
 import vectors { vec3 }
-import ./awkward
+import ./support/awkward
 
 fn along_x(from: F64, to: F64, gap: F64) -> SweptBox {
   around_vertex(vec3(from, 0.0, 0.0), vec3(to, 0.0, 0.0), gap)

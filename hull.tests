@@ -1,6 +1,6 @@
 import random
-import ./awkward
-import ./exact
+import ./support/awkward
+import ./support/exact
 
 fn seen_from(x: F64, y: F64, z: F64) -> Separation {
   p = vec3(x, y, z)

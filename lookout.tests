@@ -2,7 +2,9 @@ import random
 import vectors { vec3 }
 import ./neighbors { Gaps }
 import ./patches { patches_and_edges }
-import ./scenes { Scene, random_scene }
+import ./support/random_scenes { random_scene }
+import ./support/all_pairs { all_pairs_of }
+import ./support/scene { Scene }
 import ./search { fraction_at, ticks_per_step }
 import ./shortlist { Scan }
 
@@ -47,7 +49,7 @@ test "each pair that a stop changed is found again before it comes near" (seed: 
   var rng = random.new(seed)
   scene = random_scene(edit rng, rng.between(4, 16), rng.between(1, 12))
   (patches, _) = patches_and_edges(scene.triangles, scene.start.size)
-  all_pairs = scene.all_pairs()
+  all_pairs = all_pairs_of(scene)
   scan = scan_of(scene, patches, 1 << 40)
   var paths = Paths(scene.start, scene.end), lookout = lookout_for(scan, 1 << 40)
   var found = Set<(Text, Round)>(), at = 0
@@ -93,7 +95,7 @@ test "wherever a step's walk is left, each pair that it hadn't come to is found 
   lookout.take_over(walk.agenda)
   found.extend(lookout.look_until(until, paths))
   expect Set.of(found.map(pair => pair.text())).size == found.size
-  for pair in scene.all_pairs() {
+  for pair in all_pairs_of(scene) {
     if pair.vertices().any(v => paths.is_moving(v)) and is_near(pair, paths, scene.gap, until) {
       expect found.has(pair)
     }

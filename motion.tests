@@ -1,7 +1,7 @@
 import random
 import vectors { vec3 }
-import ./awkward
-import ./exact
+import ./support/awkward
+import ./support/exact
 
 const face: List<Point> = [vec3(-1.0, -1.0, 0.0), vec3(1.0, -1.0, 0.0), vec3(0.0, 1.0, 0.0)]
 

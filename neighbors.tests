@@ -1,13 +1,15 @@
 import random
 import vectors { vec3 }
 import ./patches { patches_and_edges }
-import ./scenes { Scene, random_scene }
+import ./support/random_scenes { random_scene }
+import ./support/all_pairs { all_pairs_of }
+import ./support/scene { Scene }
 
 // All the vertices are at one place, which makes none of them neighbors.
 fn near_pairs(triangles: List<Triangle>, vertex_count: Size) -> List<Text> {
   points = List.filled(vertex_count, vec3(0.0, 0.0, 0.0))
   (_, edges) = patches_and_edges(triangles, vertex_count)
-  near = Scene { triangles, start: points, end: points, gap: 0.0 }.all_pairs()
+  near = all_pairs_of(Scene { triangles, start: points, end: points })
     .filter(pair => are_near(pair, edges))
   near.map(pair => pair.text()).sorted()
 }
@@ -30,5 +32,5 @@ test "the near neighbors are those that a search of the triangles finds" (seed: 
   var rng = random.new(seed)
   scene = random_scene(edit rng, rng.between(1, 14), rng.below(8))
   expect near_pairs(scene.triangles, scene.start.size)
-    == scene.all_pairs().filter(pair => scene.are_near(pair)).map(pair => pair.text()).sorted()
+    == all_pairs_of(scene).filter(pair => scene.are_near(pair)).map(pair => pair.text()).sorted()
 }

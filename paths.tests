@@ -1,5 +1,5 @@
 import vectors { vec3 }
-import ./awkward
+import ./support/awkward
 
 const half = ticks_per_step / 2
 const face: List<Point> = [vec3(-1.0, -1.0, 0.0), vec3(1.0, -1.0, 0.0), vec3(0.0, 1.0, 0.0)]

@@ -1,7 +1,7 @@
 import random { Rng }
 import vectors { vec3 }
-import ./awkward
-import ./exact
+import ./support/awkward
+import ./support/exact
 
 fn meets_floor(from: Point, to: Point) -> Bool {
   may_cross([from, to, vec3(-1.0, -1.0, 0.0), vec3(1.0, -1.0, 0.0), vec3(0.0, 1.0, 0.0)])

@@ -2,7 +2,9 @@ import random
 import vectors { vec3 }
 import ./motion { Clearance }
 import ./patches { patches_and_edges }
-import ./scenes { Scene, random_scene }
+import ./support/random_scenes { random_scene }
+import ./support/all_pairs { all_pairs_of }
+import ./support/scene { Scene }
 
 // Scans the whole step, with no times told apart. Returns none if the budget runs out.
 fn shortlist_of(scene: Scene, units: Size) -> Shortlist? {
@@ -67,7 +69,7 @@ test "it lists just the pairs whose boxes overlap, once each" (seed: u64) {
     found.extend(pairs.filter(pair => is_near or swept.may_meet(pair)))
   }
 
-  expected = scene.all_pairs().filter(pair => is_listed(scene, swept, pair))
+  expected = all_pairs_of(scene).filter(pair => is_listed(scene, swept, pair))
   expect names(found) == names(expected)
 
   // Each of those is measured once, for one unit.

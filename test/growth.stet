@@ -3,7 +3,8 @@
 
 import meshsweep { Advance, Mesh, Options, Step }
 import vectors { vec3 }
-import ./sheets { Scene, draping, drifting, pressed_flat, thick_landing }
+import ../support/scene { Scene }
+import ../support/sheets { draping, drifting, pressed_flat, thick_landing }
 
 fn is_on_time(found: F64, truth: F64) -> Bool { truth - 1e-5 <= found <= truth }
 

@@ -4,7 +4,8 @@
 import meshsweep { Advance, CheckOutcome, Mesh, Options, Outcome, Step }
 import random
 import vectors { vec3 }
-import ./sheets { Scene, dome_height, draping, thick_landing }
+import ../support/scene { Scene }
+import ../support/sheets { dome_height, draping, thick_landing }
 
 const gap = 0.01
 const excusing = Options { excuse_near_neighbors: true }

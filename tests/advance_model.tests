@@ -3,8 +3,10 @@
 
 import meshsweep { Mesh, Options, Pair }
 import random
-import ../exact
-import ../scenes { Scene, falling_scene, thick_scene }
+import ../support/exact
+import ../support/random_scenes { falling_scene, thick_scene }
+import ../support/all_pairs { all_pairs_of }
+import ../support/scene { Scene }
 
 // Rounding in the model may make a meeting this much earlier than in the advance.
 const blur = 1e-9
@@ -32,8 +34,7 @@ fn next_meeting(scene: Scene, pair: Pair, fractions: [F64], now: F64) -> F64? {
 
 // A pair that closes in very slowly may count as meeting long before it does.
 fn is_within_rounding(scene: Scene, pair: Pair, fractions: [F64], time: F64) -> Bool {
-  points =
-    List.filled_by(fractions.size, i => scene.start[i].mix(scene.end[i], min(time, fractions[i])))
+  points = scene.positions_at(fractions, time)
   floor = min(scene.gap_of(pair), exact.distance(pair, scene.start, scene.start, 0.0).root())
   not exact.distance(pair, points, points, 0.0).is_more_than(floor + 1e-13)
 }
@@ -41,11 +42,9 @@ fn is_within_rounding(scene: Scene, pair: Pair, fractions: [F64], time: F64) -> 
 // How early a vertex stops changes when later pairs meet, and which of them tie. So the model stops
 // each at the time that the advance chose, once it has checked that time.
 fn expect_as_modeled(scene: Scene) {
-  options = Options { excuse_near_neighbors: scene.is_excusing }
-  advance =
-    Mesh(scene.triangles, scene.start.size).advance(scene.start, scene.end, scene.gap, options)
+  advance = scene.advance()
   var fractions = List.filled(scene.start.size, 1.0), now = 0.0
-  var pairs = scene.all_pairs(), left = advance.contacts
+  var pairs = all_pairs_of(scene), left = advance.contacts
   loop {
     meetings =
       pairs.filter_map(pair => next_meeting(scene, pair, fractions, now).map(time => (time, pair)))

@@ -1,21 +1,13 @@
 // Tries an advance's promises on generated meshes. It's judged by exact arithmetic, and by steps of
 // one pair at a time, which are proved safe.
 
-import meshsweep { Advance, Contact, Mesh, Options, Pair, Point, Step }
+import meshsweep { Advance, Contact, Mesh, Pair, Point }
 import random { Rng }
-import ../awkward
-import ../exact
-import ../scenes { Scene, excusing_scene, falling_scene, random_scene, scaled }
-
-fn advance_of(scene: Scene, options: Options = Options {}) -> Advance {
-  chosen = Options { ..options, excuse_near_neighbors: scene.is_excusing }
-  Mesh(scene.triangles, scene.start.size).advance(scene.start, scene.end, scene.gap, chosen)
-}
-
-fn step_of(scene: Scene, options: Options = Options {}) -> Step {
-  chosen = Options { ..options, excuse_near_neighbors: scene.is_excusing }
-  Mesh(scene.triangles, scene.start.size).safe_step(scene.start, scene.end, scene.gap, chosen)
-}
+import ../support/awkward
+import ../support/exact
+import ../support/random_scenes { excusing_scene, falling_scene, random_scene }
+import ../support/all_pairs { all_pairs_of }
+import ../support/scene { Scene }
 
 fn any_scene(edit rng: Rng, is_excusing: Bool) -> Scene {
   if is_excusing { return excusing_scene(edit rng) }
@@ -28,32 +20,21 @@ fn any_scene(edit rng: Rng, is_excusing: Bool) -> Scene {
   }
 }
 
-// The rounding that README.md allows for.
-fn rounding(scene: Scene, pair: Pair) -> F64 {
-  alone = scene.alone(pair)
-  1e-13 * ((alone.start + alone.end).map(point => point.max_abs_component()).max() else 0.0)
-}
-
 fn distance_in(points: [Point], pair: Pair) -> exact.Squared {
   exact.distance(pair, points, points, 0.0)
-}
-
-// Where each vertex is at a time, if it moves until its fraction and then stays.
-fn positions_at(scene: Scene, fractions: [F64], time: F64) -> List<Point> {
-  List.filled_by(fractions.size, i => scene.start[i].mix(scene.end[i], min(time, fractions[i])))
 }
 
 // Rule 1. A pair's vertices move steadily from one of their stops to the next, so a step covers
 // every instant between. It errs early, and so is given a little less than the least distance.
 fn expect_safe(scene: Scene, advance: Advance) {
-  for pair in scene.all_pairs() {
+  for pair in all_pairs_of(scene) {
     var times = pair.vertices().map(vertex => advance.fractions[vertex]) + [0.0]
     times.sort_by(time => time)
     times.dedup()
     if times == [0.0] { continue }
 
     least = if advance.too_close.has(pair) {
-      max(distance_in(scene.start, pair).root() - rounding(scene, pair), 0.0)
+      max(distance_in(scene.start, pair).root() - scene.alone(pair).rounding(), 0.0)
     } else {
       scene.gap_of(pair)
     }
@@ -62,13 +43,13 @@ fn expect_safe(scene: Scene, advance: Advance) {
     for k in 1..times.size {
       leg = Scene {
         ..scene,
-        start: positions_at(scene, advance.fractions, times[k - 1]),
-        end: positions_at(scene, advance.fractions, times[k]),
-        gap: max(least - rounding(scene, pair), 0.0),
+        start: scene.positions_at(advance.fractions, times[k - 1]),
+        end: scene.positions_at(advance.fractions, times[k]),
+        gap: max(least - scene.alone(pair).rounding(), 0.0),
       }
 
       expect distance_in(leg.end, pair).is_more_than(least)
-      step = step_of(leg.alone(pair), Options { tolerance: 0.0 })
+      step = leg.alone(pair).step(tolerance: 0.0)
       if leg.gap > 0.0 {
         expect step.outcome == :clear and step.too_close.is_empty()
       } else {
@@ -85,7 +66,8 @@ fn expect_safe(scene: Scene, advance: Advance) {
 // time, some may have been stopped first, by another contact.
 fn would_have_met(scene: Scene, advance: Advance, contact: Contact, tolerance: F64) -> Bool {
   Contact { pair, time, .. } = contact
-  floor = min(scene.gap_of(pair), distance_in(scene.start, pair).root()) + rounding(scene, pair)
+  floor =
+    min(scene.gap_of(pair), distance_in(scene.start, pair).root()) + scene.alone(pair).rounding()
   if not distance_in(advance.positions, pair).is_more_than(floor) { return true }
 
   for stayed in 0..15 {
@@ -94,9 +76,9 @@ fn would_have_met(scene: Scene, advance: Advance, contact: Contact, tolerance: F
       if fractions[vertex] == time and (stayed >> k) % 2 == 0 { fractions[vertex] = 1.0 }
     }
 
-    end = positions_at(scene, fractions, min(time + tolerance, 1.0))
+    end = scene.positions_at(fractions, min(time + tolerance, 1.0))
     leg = Scene { ..scene, start: advance.positions, end, gap: floor }
-    if step_of(leg.alone(pair)).outcome == :contact { return true }
+    if leg.alone(pair).step().outcome == :contact { return true }
   }
 
   false
@@ -112,14 +94,17 @@ fn expect_explained(scene: Scene, advance: Advance, tolerance: F64) {
     expect advance.positions[vertex] == if fraction == 1.0 { end } else { start.mix(end, fraction) }
   }
 
-  pairs = scene.all_pairs()
+  pairs = all_pairs_of(scene)
   for contact in advance.contacts {
     expect pairs.has(contact.pair) and would_have_met(scene, advance, contact, tolerance)
     expect (contact.distance - distance_in(advance.positions, contact.pair).root()).abs()
-      <= rounding(scene, contact.pair)
+      <= scene.alone(contact.pair).rounding()
 
     began = distance_in(scene.start, contact.pair)
-    if began.is_more_than(rounding(scene, contact.pair)) { expect contact.normal is not none }
+    if began.is_more_than(scene.alone(contact.pair).rounding()) {
+      expect contact.normal is not none
+    }
+
     if not began.is_more_than(0.0) { expect contact.normal is none and contact.time == 0.0 }
   }
 
@@ -140,7 +125,7 @@ test "a random mesh is safe at every instant, and no vertex stops for nothing" (
   var rng = random.new(seed)
   scene = any_scene(edit rng, is_excusing: each(false, true))
   tolerance = [1e-6, 1e-6, 0.0, 1e-12, 0.01, 0.25, 1.0][rng.below(7)]
-  advance = advance_of(scene, Options { tolerance })
+  advance = scene.advance(tolerance)
   expect advance.outcome != :out_of_budget
   expect_safe(scene, advance)
   expect_explained(scene, advance, tolerance)
@@ -149,7 +134,7 @@ test "a random mesh is safe at every instant, and no vertex stops for nothing" (
 test "it begins as a step does" (seed: u64) {
   var rng = random.new(seed)
   scene = any_scene(edit rng, is_excusing: each(false, true))
-  (step, advance) = (step_of(scene), advance_of(scene))
+  (step, advance) = (scene.step(), scene.advance())
   expect advance.outcome == step.outcome and advance.too_close == step.too_close
   expect step.fraction <= (advance.contacts.first()?.time else 1.0) <= step.fraction + 1e-6
   expect step.limits.all(pair => advance.contacts.any(contact => contact.pair == pair))
@@ -159,15 +144,15 @@ test "it begins as a step does" (seed: u64) {
 test "a short budget is kept to, and gives the full answer up to one safe time" (seed: u64) {
   var rng = random.new(seed)
   scene = any_scene(edit rng, is_excusing: each(false, true))
-  full = advance_of(scene)
+  full = scene.advance()
   if full.work == 0 { return }
 
   // A vertex that's far from every face shows when the budget ran out.
   far = [Point { x: 0.0, y: 0.0, z: 50.0 }]
   watched = Scene { ..scene, start: scene.start + far, end: scene.end + far }
-  whole = advance_of(watched)
+  whole = watched.advance()
   budget = rng.below(whole.work)
-  short = advance_of(watched, Options { budget })
+  short = watched.advance(budget: budget)
   time = short.fractions[scene.start.size]
   expect short.outcome == :out_of_budget and short.work <= budget and time < 1.0
   expect short.fractions == whole.fractions.map(fraction => min(fraction, time))
@@ -175,7 +160,7 @@ test "a short budget is kept to, and gives the full answer up to one safe time" 
     == whole.contacts.filter(contact => contact.time < time)
   expect short.contacts.all(contact => whole.contacts.has(contact))
   expect time == 0.0 or short.too_close == whole.too_close
-  expect advance_of(watched, Options { budget: whole.work }) == whole
+  expect watched.advance(budget: whole.work) == whole
   expect_safe(watched, short)
 }
 
@@ -188,12 +173,11 @@ test "a mesh that's clean stays clean, however often it's pushed on" (seed: u64)
 
     // README.md gives the limit on a triangle that names one vertex three times.
     scene.triangles.retain(corners => corners != [corners[0]; 3])
-    mesh = Mesh(scene.triangles, scene.start.size)
-    if mesh.check_crossings(scene.start).outcome != :clean { continue }
+    if not scene.is_clean_at(scene.start) { continue }
 
     for tolerance in [1e-6, 0.0, 0.0] {
-      scene.start = advance_of(scene, Options { tolerance }).positions
-      expect mesh.check_crossings(scene.start).outcome == :clean
+      scene.start = scene.advance(tolerance).positions
+      expect scene.is_clean_at(scene.start)
     }
   }
 }
@@ -201,9 +185,9 @@ test "a mesh that's clean stays clean, however often it's pushed on" (seed: u64)
 test "the answer doesn't depend on the units" (seed: u64) {
   var rng = random.new(seed)
   scene = falling_scene(edit rng, rng.between(4, 12), rng.between(1, 4))
-  (_, bits) = ((scene.start + scene.end).map(p => p.max_abs_component()).max() else 0.0).frexp()
+  (_, bits) = scene.largest_coordinate().frexp()
   power = [-900, -200, 200, 1022 - bits][rng.below(4)]
-  (plain, sized) = (advance_of(scene), advance_of(scaled(scene, power)))
+  (plain, sized) = (scene.advance(), scene.scaled(power).advance())
   expect sized.fractions == plain.fractions
   expect sized.positions == plain.positions.map(point => point.map(x => x.ldexp(power)))
   expect sized.contacts.map(contact => contact.pair) == plain.contacts.map(contact => contact.pair)
@@ -237,15 +221,12 @@ test "with the normal's part taken out of what's left, a feature slides along it
 test "at the least and the greatest floats, a clean mesh still ends finite and clean" (seed: u64) {
   var rng = random.new(seed)
   scene = falling_scene(edit rng, rng.between(4, 12), rng.between(1, 4))
-  (_, bits) = ((scene.start + scene.end).map(p => p.max_abs_component()).max() else 0.0).frexp()
-  sized = scaled(scene, [rng.between(-1074, -1000), 1024 - bits][rng.below(2)])
-  mesh = Mesh(sized.triangles, sized.start.size)
-  advance = advance_of(sized)
+  (_, bits) = scene.largest_coordinate().frexp()
+  sized = scene.scaled([rng.between(-1074, -1000), 1024 - bits][rng.below(2)])
+  advance = sized.advance()
   expect advance.positions.all(point => point.is_finite())
   expect advance.contacts.all(contact => contact.points.all(point => point.is_finite()))
-  if mesh.check_crossings(sized.start).outcome == :clean {
-    expect mesh.check_crossings(advance.positions).outcome == :clean
-  }
+  if sized.is_clean_at(sized.start) { expect sized.is_clean_at(advance.positions) }
 }
 
 // Doubling a scene's size doubles every distance in it, so nothing should stop that.
@@ -253,17 +234,19 @@ test "pairs that were stopped can part again, however hard they were pushed toge
   var rng = random.new(seed)
   var scene = any_scene(edit rng, is_excusing: each(false, true))
   scene.gap = max(scene.gap, 1e-6)
-  if scene.all_pairs().any(pair => not distance_in(scene.start, pair).is_more_than(1e-9)) { return }
+  if all_pairs_of(scene).any(pair => not distance_in(scene.start, pair).is_more_than(1e-9)) {
+    return
+  }
 
   for tolerance in [1e-6, 1e-9, 0.0, 0.0] {
     scene.start = if rng.chance(0.5) {
-      advance_of(scene, Options { tolerance }).positions
+      scene.advance(tolerance).positions
     } else {
-      fraction = step_of(scene, Options { tolerance }).fraction
-      positions_at(scene, List.filled(scene.start.size, 1.0), fraction)
+      fraction = scene.step(tolerance).fraction
+      scene.positions_at(List.filled(scene.start.size, 1.0), fraction)
     }
 
     parting = Scene { ..scene, end: scene.start.map(point => point * 2.0) }
-    expect step_of(parting).outcome == :clear and advance_of(parting).outcome == :clear
+    expect parting.step().outcome == :clear and parting.advance().outcome == :clear
   }
 }

@@ -3,9 +3,10 @@
 import meshsweep { Check, EdgeFace, Mesh, Options, Point, Triangle }
 import random
 import vectors { vec3 }
-import ../awkward
-import ../exact
-import ../scenes { Scene, loose_stack, random_scene }
+import ../support/awkward
+import ../support/exact
+import ../support/random_scenes { loose_stack, random_scene }
+import ../support/scene { Scene }
 
 const floor: List<Point> = [vec3(-1.0, -1.0, 0.0), vec3(1.0, -1.0, 0.0), vec3(0.0, 1.0, 0.0)]
 const two_faces: List<Triangle> = [[0, 1, 2], [3, 4, 5]]
@@ -140,10 +141,10 @@ test "an edge that's farther from a face than README.md allows for isn't listed"
 test "a short budget is kept to, and the check lists what it found and says so" (seed: u64) {
   var rng = random.new(seed)
   scene = random_scene(edit rng, rng.between(4, 12), rng.between(1, 8))
-  full = check_of(scene.triangles, scene.start)
+  full = scene.check()
   var count = 0
   for budget in 0..full.work {
-    check = check_of(scene.triangles, scene.start, budget)
+    check = scene.check(budget)
     expect check.outcome == :out_of_budget and check.work == budget
     expect check.crossings == full.crossings.filter(pair => check.crossings.has(pair))
 
@@ -153,20 +154,19 @@ test "a short budget is kept to, and the check lists what it found and says so" 
   }
 
   expect count >= full.crossings.size - 1
-  expect check_of(scene.triangles, scene.start, full.work) == full
+  expect scene.check(full.work) == full
 }
 
 test "a clean mesh isn't called clean if the budget runs out" {
   stack = loose_stack(1000)
-  expect check_of(stack.triangles, stack.start).outcome == :clean
-  expect check_of(stack.triangles, stack.start, 10)
-    == Check { outcome: :out_of_budget, crossings: [], work: 10 }
+  expect stack.check().outcome == :clean
+  expect stack.check(10) == Check { outcome: :out_of_budget, crossings: [], work: 10 }
 }
 
 // Rule 9. It pushes toward the same place several times, so that features end up as close as steps
 // will ever let them. The check still mustn't list them.
 fn expect_stays_clean(scene: Scene) {
-  mesh = Mesh(scene.triangles, scene.start.size)
+  mesh = scene.mesh()
   var points = scene.start
   if mesh.check_crossings(points).outcome != :clean { return }
 

@@ -1,16 +1,15 @@
 // Draws scenes at two sizes, to see how the work grows with the mesh.
 
-import meshsweep { Mesh, Options, Point }
+import meshsweep { Point }
 import random { Rng }
 import vectors { vec3 }
-import ../awkward
-import ../test/sheets { Scene }
+import ../support/awkward
+import ../support/scene { Scene }
 
 // The work of a step and of an advance, which both have to find a contact.
 fn work_of(scene: Scene, gap: F64) -> (Size, Size) {
-  mesh = Mesh(scene.triangles, scene.start.size)
-  step = mesh.safe_step(scene.start, scene.end, gap)
-  advance = mesh.advance(scene.start, scene.end, gap)
+  spaced = Scene { ..scene, gap }
+  (step, advance) = (spaced.step(), spaced.advance())
   expect step.outcome == :contact and advance.outcome == :contact
   (step.work, advance.work)
 }
@@ -48,8 +47,9 @@ test "the work grows with the mesh and the contacts, whichever way a sheet faces
 // The default budget has a thousand for each triangle, so that's all that a large mesh can count
 // on.
 test "a thick sheet lands on another for a thousand tests a triangle, however it slides or stretches" {
-  var rng = random.new(each(0..4)), scene = Scene {}
-  (gap, stretch) = (1.0 + 0.25 * rng.float(), 0.9 + 0.3 * rng.float())
+  var rng = random.new(each(0..4))
+  var scene = Scene { gap: 1.0 + 0.25 * rng.float(), is_excusing: true }
+  stretch = 0.9 + 0.3 * rng.float()
   drift = awkward.point(edit rng) * 80.0
   scene.add_sheet(14, (x, y) => (vec3(x, y, 0.0), vec3(x, y, 0.0)))
   scene.add_sheet(
@@ -57,8 +57,7 @@ test "a thick sheet lands on another for a thousand tests a triangle, however it
     (x, y) => (vec3(x, y, 50.0) - drift, vec3(x * stretch, y * stretch, -50.0) + drift),
   )
 
-  options = Options { excuse_near_neighbors: true, budget: 1000 * scene.triangles.size }
-  step = Mesh(scene.triangles, scene.start.size).safe_step(scene.start, scene.end, gap, options)
+  step = scene.step(budget: 1000 * scene.triangles.size)
   expect step.outcome == :contact and step.too_close.is_empty()
 }
 

@@ -1,19 +1,10 @@
 // Excuses near neighbors in scenes whose answers are known, as a user would.
 
-import meshsweep { Advance, Mesh, Options, Pair, Point, Step, Triangle }
+import meshsweep { Advance, Options, Pair, Point, Step, Triangle }
 import vectors { vec3 }
-import ../scenes { Scene }
+import ../support/scene { Scene }
 
-const excusing = Options { excuse_near_neighbors: true }
 const floor: List<Point> = [vec3(-1.0, -1.0, 0.0), vec3(1.0, -1.0, 0.0), vec3(0.0, 1.0, 0.0)]
-
-fn step_of(scene: Scene, options: Options = excusing) -> Step {
-  Mesh(scene.triangles, scene.start.size).safe_step(scene.start, scene.end, scene.gap, options)
-}
-
-fn advance_of(scene: Scene, options: Options = excusing) -> Advance {
-  Mesh(scene.triangles, scene.start.size).advance(scene.start, scene.end, scene.gap, options)
-}
 
 fn names(pairs: [Pair]) -> List<Text> { pairs.map(pair => pair.text()) }
 fn met(advance: Advance) -> List<Text> { advance.contacts.map(contact => contact.pair.text()) }
@@ -38,6 +29,7 @@ fn strip() -> Scene {
     start: base + [vec3(1.0, 0.05, 0.0), vec3(0.0, 0.05, 0.0)],
     end: base + [vec3(1.0, 0.02, 0.0), vec3(0.0, 0.02, 0.0)],
     gap: 0.1,
+    is_excusing: true,
   }
 }
 
@@ -49,6 +41,7 @@ fn lowering(faces: List<Triangle>, from: F64, to: F64) -> Scene {
     start: floor + [vec3(0.0, 0.0, from), aside],
     end: floor + [vec3(0.0, 0.0, to), aside],
     gap: 0.1,
+    is_excusing: true,
   }
 }
 
@@ -60,35 +53,28 @@ fn crossing_edges(faces: List<Triangle>, to: F64) -> Scene {
     start: still + [vec3(0.0, -1.0, 1.0), vec3(0.0, 1.0, 1.0)],
     end: still + [vec3(0.0, -1.0, to), vec3(0.0, 1.0, to)],
     gap: 0.1,
+    is_excusing: true,
   }
 }
 
 // A level grid of squares of side 0.02, which shrinks by a tenth.
 fn sheet(squares: Int, gap: F64) -> Scene {
-  var start = List<Point>(), triangles = List<Triangle>()
-  for y in 0..=squares {
-    for x in 0..=squares {
-      vertex = start.size
-      start.push(vec3(F64(x), F64(y), 0.0) * 0.02)
-      if x < squares and y < squares {
-        triangles.push([vertex, vertex + 1, vertex + squares + 2])
-        triangles.push([vertex, vertex + squares + 2, vertex + squares + 1])
-      }
-    }
-  }
-
-  Scene { triangles, start, end: start.map(point => point * 0.9), gap }
+  var scene = Scene { gap, is_excusing: true }
+  scene.add_shrinking(squares, 0.0, 0.0)
+  scene
 }
+
+fn not_excusing(scene: Scene) -> Scene { Scene { ..scene, is_excusing: false } }
 
 expect not Options {}.excuse_near_neighbors
 
 test "a strip that's narrower than the gap can shrink, but only with the option on" {
-  advance = advance_of(strip())
-  expect step_of(strip()).is_free()
+  advance = strip().advance()
+  expect strip().step().is_free()
   expect advance.outcome == :clear and advance.too_close.is_empty()
   expect advance.positions == strip().end
 
-  step = step_of(strip(), Options {})
+  step = not_excusing(strip()).step()
   expect step.stops_at(0.0) and step.too_close == step.limits
   expect names(step.limits) == ["vertex 1 and face 1", "vertex 3 and face 0", "edges 0-1 and 2-3"]
 }
@@ -97,7 +83,7 @@ test "a loose vertex keeps the gap, and the neighbors of what it stops are still
   var scene = strip()
   scene.start.push(vec3(0.75, 0.01, 1.0))
   scene.end.push(vec3(0.75, 0.01, -1.0))
-  (step, advance) = (step_of(scene), advance_of(scene))
+  (step, advance) = (scene.step(), scene.advance())
   expect step.stops_at(0.45) and step.too_close.is_empty()
   expect names(step.limits) == ["vertex 4 and face 0"] and met(advance) == names(step.limits)
   expect are_on_time(advance.fractions, [0.45, 0.45, 0.45, 1.0, 0.45])
@@ -109,36 +95,37 @@ test "a vertex that's one edge from a face may come within the gap of it" {
     start: floor + [vec3(0.0, 0.0, 1.0)],
     end: floor + [vec3(0.0, 0.0, 0.05)],
     gap: 0.1,
+    is_excusing: true,
   }
 
-  expect step_of(scene).is_free() and step_of(scene, Options {}).stops_at(0.9 / 0.95)
+  expect scene.step().is_free() and not_excusing(scene).step().stops_at(0.9 / 0.95)
 }
 
 test "one that's two edges away may not" {
-  step = step_of(lowering([[2, 4, 4], [3, 4, 4]], 1.0, 0.05))
+  step = lowering([[2, 4, 4], [3, 4, 4]], 1.0, 0.05).step()
   expect step.stops_at(0.9 / 0.95) and names(step.limits) == ["vertex 3 and face 0"]
 }
 
 test "two edges may come within the gap if a third joins them" {
-  expect step_of(crossing_edges([[1, 2, 2]], 0.05)).is_free()
+  expect crossing_edges([[1, 2, 2]], 0.05).step().is_free()
 
-  step = step_of(crossing_edges([], 0.05))
+  step = crossing_edges([], 0.05).step()
   expect step.stops_at(0.9 / 0.95) and names(step.limits) == ["edges 0-1 and 2-3"]
 }
 
 test "a sheet shrinks until features that are two edges apart come to the gap" {
-  step = step_of(sheet(10, 0.026))
+  step = sheet(10, 0.026).step()
   expect step.stops_at(0.807612) and step.too_close.is_empty()
 
-  unpaid = step_of(sheet(10, 0.026), Options { ..excusing, budget: 0 })
+  unpaid = sheet(10, 0.026).step(budget: 0)
   expect unpaid.outcome == :out_of_budget and unpaid.fraction == 0.0 and unpaid.work == 0
 }
 
 test "a grid allows any gap below its squares' diagonal, or half of that with the option off" {
   diagonal = 0.02 * (2.0).sqrt()
-  (options, limit) = each((excusing, diagonal), (Options {}, diagonal / 2.0))
-  expect step_of(sheet(4, limit - 1e-9), options).too_close.is_empty()
-  expect not step_of(sheet(4, limit), options).too_close.is_empty()
+  (is_excusing, limit) = each((true, diagonal), (false, diagonal / 2.0))
+  expect Scene { ..sheet(4, limit - 1e-9), is_excusing }.step().too_close.is_empty()
+  expect not Scene { ..sheet(4, limit), is_excusing }.step().too_close.is_empty()
 }
 
 test "near neighbors are still stopped before they touch" {
@@ -147,33 +134,32 @@ test "near neighbors are still stopped before they touch" {
     (lowering([[2, 3, 3]], 0.05, -0.15), "vertex 3 and face 0", 0.245, 1.0),
     (crossing_edges([[1, 2, 2]], -1.0), "edges 0-1 and 2-3", 0.4995, -1.0),
   )
-  (step, advance) = (step_of(scene), advance_of(scene))
+  (step, advance) = (scene.step(), scene.advance())
   expect step.stops_at(time) and names(step.limits) == [pair] and step.too_close.is_empty()
   expect met(advance) == [pair] and is_on_time(advance.fractions[3], time)
   expect 0.001 < advance.contacts[0].distance <= 0.001 + 1e-5
     and advance.contacts[0].normal == vec3(0.0, 0.0, normal_z)
-  expect Mesh(scene.triangles, scene.start.size).check_crossings(advance.positions).outcome
-    == :clean
+  expect scene.is_clean_at(advance.positions)
 }
 
 test "near neighbors that began touching are too close, and stop at 0" {
   scene = lowering([[2, 3, 3]], 0.0, 1.0)
-  (step, advance) = (step_of(scene), advance_of(scene))
+  (step, advance) = (scene.step(), scene.advance())
   expect step.stops_at(0.0) and names(step.too_close) == ["vertex 3 and face 0"]
   expect advance.too_close == step.too_close and met(advance) == names(step.limits)
   expect advance.fractions[3] == 0.0 and advance.contacts[0].normal is none
 }
 
 test "a pair that isn't near neighbors is still listed, and may not close in" {
-  step = step_of(lowering([[2, 4, 4], [3, 4, 4]], 0.05, 0.04))
+  step = lowering([[2, 4, 4], [3, 4, 4]], 0.05, 0.04).step()
   expect step.stops_at(0.0) and names(step.too_close) == ["vertex 3 and face 0"]
 }
 
 test "the option changes no refusal" {
   bad = each(-1e-9, F64.nan(), F64.infinity())
-  expect step_of(Scene { ..strip(), gap: bad }) fails :bad_gap
-  expect advance_of(Scene { ..strip(), gap: bad }) fails :bad_gap
-  expect step_of(strip(), Options { ..excusing, tolerance: bad }) fails :bad_tolerance
+  expect Scene { ..strip(), gap: bad }.step() fails :bad_gap
+  expect Scene { ..strip(), gap: bad }.advance() fails :bad_gap
+  expect strip().step(tolerance: bad) fails :bad_tolerance
 }
 
 test "a flap that was stopped as it closed on the floor can open again" {
@@ -183,12 +169,13 @@ test "a flap that was stopped as it closed on the floor can open again" {
     start: raised + [vec3(0.0, 0.0, 1000.00001)],
     end: raised + [vec3(0.0, 0.0, 999.99999)],
     gap: 0.1,
+    is_excusing: true,
   }
 
-  options = Options { ..excusing, tolerance: 1e-9 }
-  closed = advance_of(closing, options)
+  tolerance = 1e-9
+  closed = closing.advance(tolerance)
   opening = Scene { ..closing, start: closed.positions, end: raised + [vec3(0.0, 0.0, 1001.0)] }
-  expect step_of(opening, options).outcome == :clear
+  expect opening.step(tolerance).outcome == :clear
   expect names(closed.too_close) == ["vertex 3 and face 0"]
     and met(closed) == names(closed.too_close)
 
@@ -202,13 +189,14 @@ test "near neighbors stop a hundredth of the gap apart, and can part from there"
     start: floor + [vec3(0.0, 0.0, 1.0)],
     end: floor + [vec3(0.0, 0.0, -1.0)],
     gap: 0.1,
+    is_excusing: true,
   }
 
-  options = Options { ..excusing, tolerance: 0.0 }
-  (step, landed) = (step_of(falling, options), advance_of(falling, options).positions)
+  tolerance = 0.0
+  (step, landed) = (falling.step(tolerance), falling.advance(tolerance).positions)
   rising = Scene { ..falling, start: landed, end: floor + [vec3(0.0, 0.0, 2.0)] }
-  expect step_of(rising, options).outcome == :clear
+  expect rising.step(tolerance).outcome == :clear
   expect step.stops_at(0.4995) and step.too_close.is_empty()
   expect names(step.limits) == ["vertex 3 and face 0"] and 0.001 < landed[3].z <= 0.001 + 1e-5
-  expect step_of(Scene { ..falling, gap: 0.0 }, options).stops_at(0.5)
+  expect Scene { ..falling, gap: 0.0 }.step(tolerance).stops_at(0.5)
 }

@@ -2,8 +2,9 @@
 // whichever vertex has that, along whichever axis, and at whichever end of the step.
 
 import meshsweep { Mesh, Point, Step, Triangle }
-import random { Rng }
+import random
 import vectors { vec3 }
+import ../support/random_scenes { whole_point }
 
 // Rounding may add up to 68 parts in 2^53, by the sum in motion.stet. README.md gives the most.
 const least_allowance = (68.0).ldexp(-53)
@@ -89,22 +90,14 @@ test "a small pair that flies far away is stopped before its vertex lands on its
   expect Mesh([[1, 2, 3]], 4).safe_step(start, end, 0.0).outcome == :contact
 }
 
-fn whole_point(edit rng: Rng, bits: Int) -> Point {
-  vec3(
-    F64(rng.between(-(1 << bits), 1 << bits)),
-    F64(rng.between(-(1 << bits), 1 << bits)),
-    F64(rng.between(-(1 << bits), 1 << bits)),
-  )
-}
-
 // The coordinates are whole numbers, so the features touch exactly.
 test "features that end touching are stopped, however much they grow or shrink" (seed: u64) {
   var rng = random.new(seed)
   for _ in 0..50 {
-    (start_bits, end_bits) = (rng.below(50), rng.below(50))
-    start = List.filled_by(4, _ => whole_point(edit rng, start_bits))
-    hit = whole_point(edit rng, end_bits)
-    (u, v) = (whole_point(edit rng, end_bits), whole_point(edit rng, end_bits))
+    (start_reach, end_reach) = (1 << rng.below(50), 1 << rng.below(50))
+    start = List.filled_by(4, _ => whole_point(edit rng, start_reach))
+    hit = whole_point(edit rng, end_reach)
+    (u, v) = (whole_point(edit rng, end_reach), whole_point(edit rng, end_reach))
     on_face = Mesh([[1, 2, 3]], 4).safe_step(start, [hit, hit + u, hit + v, hit - u - v], 0.0)
     crossed =
       Mesh([[0, 1, 1], [2, 3, 3]], 4).safe_step(start, [hit + u, hit - u, hit + v, hit - v], 0.0)

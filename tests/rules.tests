@@ -1,35 +1,17 @@
 // Tries the package's promises on generated meshes, as a user would call it, and judges the answers
 // by exact arithmetic.
 
-import meshsweep { Mesh, Options, Pair, Point, Step, Triangle }
+import meshsweep { Mesh, Pair, Point, Step, Triangle }
 import random { Rng }
 import vectors { vec3 }
-import ../awkward
-import ../exact
-import ../scenes { Scene, excusing_scene, loose_stack, random_scene, scaled }
-
-fn step_of(scene: Scene, options: Options = Options {}) -> Step {
-  chosen = Options { ..options, excuse_near_neighbors: scene.is_excusing }
-  Mesh(scene.triangles, scene.start.size).safe_step(scene.start, scene.end, scene.gap, chosen)
-}
+import ../support/awkward
+import ../support/exact
+import ../support/random_scenes { excusing_scene, loose_stack, random_scene, whole_point }
+import ../support/all_pairs { all_pairs_of }
+import ../support/scene { Scene }
 
 fn distance_at(scene: Scene, pair: Pair, time: F64) -> exact.Squared {
   exact.distance(pair, scene.start, scene.end, time)
-}
-
-fn largest_coordinate(scene: Scene) -> F64 {
-  (scene.start + scene.end).map(point => point.max_abs_component()).max() else 0.0
-}
-
-// The rounding that README.md allows for.
-fn rounding(scene: Scene) -> F64 { 1e-13 * largest_coordinate(scene) }
-
-fn whole_point(edit rng: Rng, reach: Int) -> Point {
-  vec3(
-    F64(rng.between(-reach, reach)),
-    F64(rng.between(-reach, reach)),
-    F64(rng.between(-reach, reach)),
-  )
 }
 
 // Two features that are certainly within the gap at `before / (before + after)` of the step. It's
@@ -63,9 +45,7 @@ test "it stops before a planted collision, whatever the budget" (seed: u64, budg
   for _ in 0..20 {
     (before, after) = (rng.between(1, 9), rng.between(0, 9))
     scene = planted(edit rng, before, after)
-    for options in [Options {}, Options { tolerance: 0.0 }, Options { budget: Int(budget) }] {
-      step = step_of(scene, options)
-
+    for step in [scene.step(), scene.step(tolerance: 0.0), scene.step(budget: Int(budget))] {
       // A pair that began within the gap may stay there.
       if scene.gap > 0.0 and not step.too_close.is_empty() { continue }
       expect step.outcome != :clear and step.fraction < F64(before) / F64(before + after)
@@ -79,7 +59,7 @@ test "features never touch, even if they began within the gap" (seed: u64) {
     (before, after) = (rng.between(1, 9), rng.between(0, 9))
     scene = planted(edit rng, before, after)
     if scene.gap == 0.0 {
-      expect step_of(Scene { ..scene, gap: 1e12 }).fraction < F64(before) / F64(before + after)
+      expect Scene { ..scene, gap: 1e12 }.step().fraction < F64(before) / F64(before + after)
     }
   }
 }
@@ -91,16 +71,16 @@ test "it stops before a planted collision at sizes that the proofs don't cover" 
   for _ in 0..20 {
     (before, after) = (rng.between(1, 9), rng.between(0, 9))
     scene = planted(edit rng, before, after)
-    (_, bits) = max(largest_coordinate(scene), 7.0).frexp()
+    (_, bits) = max(scene.largest_coordinate(), 7.0).frexp()
     powers = [-1074, rng.between(-1074, -110), rng.between(70, 1024 - bits), 1024 - bits]
     for power in powers {
-      step = step_of(scaled(scene, power))
+      step = scene.scaled(power).step()
       if scene.gap > 0.0 and not step.too_close.is_empty() { continue }
       expect step.outcome != :clear and step.fraction < F64(before) / F64(before + after)
     }
 
     if scene.gap == 0.0 {
-      expect step_of(Scene { ..scene, gap: F64.max_value() }).fraction
+      expect Scene { ..scene, gap: F64.max_value() }.step().fraction
         < F64(before) / F64(before + after)
     }
   }
@@ -110,13 +90,13 @@ test "it stops before a planted collision at sizes that the proofs don't cover" 
 fn expect_safe(scene: Scene, step: Step, edit rng: Rng) {
   between = (step.fraction * rng.float()).ldexp(52).floor().ldexp(-52)
   landed = List.filled_by(scene.start.size, i => scene.start[i].mix(scene.end[i], step.fraction))
-  for pair in scene.all_pairs() {
+  for pair in all_pairs_of(scene) {
     began = distance_at(scene, pair, 0.0)
     gap = scene.gap_of(pair)
     var least = gap
     if step.too_close.has(pair) {
-      expect not began.is_more_than(gap + rounding(scene))
-      least = max(began.root() - rounding(scene), 0.0)
+      expect not began.is_more_than(gap + scene.rounding())
+      least = max(began.root() - scene.rounding(), 0.0)
     } else if step.outcome != :out_of_budget or step.fraction > 0.0 {
       expect began.is_more_than(gap)
     }
@@ -136,15 +116,15 @@ fn expect_tight(scene: Scene, step: Step, finest: Step) {
   expect finest.limits.all(pair => step.limits.has(pair))
   for pair in finest.limits {
     floor = min(scene.gap_of(pair), distance_at(scene, pair, 0.0).root())
-    expect not distance_at(scene, pair, finest.fraction).is_more_than(floor + rounding(scene))
+    expect not distance_at(scene, pair, finest.fraction).is_more_than(floor + scene.rounding())
   }
 }
 
 test "a random mesh is safe up to the fraction, and has a contact right after it" (seed: u64) {
   var rng = random.new(seed)
   scene = random_scene(edit rng, rng.between(4, 7), rng.between(1, 4))
-  step = step_of(scene)
-  finest = step_of(scene, Options { tolerance: 0.0 })
+  step = scene.step()
+  finest = scene.step(tolerance: 0.0)
   expect_safe(scene, finest, edit rng)
   expect_tight(scene, step, finest)
   expect step.too_close == finest.too_close
@@ -155,8 +135,8 @@ test "so is one whose near neighbors are excused, going by the hundredth that th
 ) {
   var rng = random.new(seed)
   scene = excusing_scene(edit rng)
-  step = step_of(scene)
-  finest = step_of(scene, Options { tolerance: 0.0 })
+  step = scene.step()
+  finest = scene.step(tolerance: 0.0)
   expect_safe(scene, finest, edit rng)
   expect_tight(scene, step, finest)
   expect step.too_close == finest.too_close
@@ -167,11 +147,11 @@ test "excusing near neighbors lists the others as before, and never stops a step
 ) {
   var rng = random.new(seed)
   scene = excusing_scene(edit rng)
-  (on, off) = (step_of(scene), step_of(Scene { ..scene, is_excusing: false }))
+  (on, off) = (scene.step(), Scene { ..scene, is_excusing: false }.step())
   expect on.fraction >= off.fraction
   expect on.too_close.filter(pair => not scene.are_near(pair))
     == off.too_close.filter(pair => not scene.are_near(pair))
-  if scene.gap == 0.0 or not scene.all_pairs().any(pair => scene.are_near(pair)) {
+  if scene.gap == 0.0 or not all_pairs_of(scene).any(pair => scene.are_near(pair)) {
     expect on == off
   }
 }
@@ -180,16 +160,16 @@ test "with a coarse tolerance, each blamed pair still has a contact within it" (
   var rng = random.new(seed)
   scene = random_scene(edit rng, rng.between(4, 9), rng.between(1, 6))
   tolerance = [1.0, 0.3, 0.01][rng.below(3)]
-  step = step_of(scene, Options { tolerance })
+  step = scene.step(tolerance)
   for pair in step.limits {
     // Two edges alone still have their ends checked against each other, so this may be early, but
     // only when the edges themselves are that close.
-    time = step_of(scene.alone(pair), Options { tolerance: 0.0 }).fraction
+    time = scene.alone(pair).step(tolerance: 0.0).fraction
     floor = min(scene.gap, distance_at(scene, pair, 0.0).root())
     expect time <= step.fraction + tolerance
-    expect not distance_at(scene, pair, time).is_more_than(scene.gap + rounding(scene))
+    expect not distance_at(scene, pair, time).is_more_than(scene.gap + scene.rounding())
     if pair is :vertex_face(_) {
-      expect not distance_at(scene, pair, time).is_more_than(floor + rounding(scene))
+      expect not distance_at(scene, pair, time).is_more_than(floor + scene.rounding())
     }
   }
 }
@@ -200,8 +180,8 @@ test "slivers, parallel edges and near misses are safe too" (seed: u64) {
   awkward.Moving { start, end } = awkward.moving_features(edit rng, is_vertex_face)
   triangles: List<Triangle> = if is_vertex_face { [[1, 2, 3]] } else { [[0, 1, 1], [2, 3, 3]] }
   scene = Scene { triangles, start, end, gap: awkward.size(edit rng) * 0.01 }
-  step = step_of(scene)
-  finest = step_of(scene, Options { tolerance: 0.0 })
+  step = scene.step()
+  finest = scene.step(tolerance: 0.0)
   expect_safe(scene, finest, edit rng)
   expect_tight(scene, step, finest)
 }
@@ -213,24 +193,24 @@ test "a short budget is kept to, and the answer is early and says so" (seed: u64
     is_excusing: each(false, true),
   }
 
-  full = step_of(scene)
+  full = scene.step()
   if full.work == 0 { return }
 
   budget = rng.below(full.work)
-  step = step_of(scene, Options { budget })
+  step = scene.step(budget: budget)
   expect step.outcome == :out_of_budget and step.work <= budget
   expect step.fraction <= full.fraction and step.fraction < 1.0
   expect step.fraction == 0.0 or step.too_close == full.too_close
-  expect step_of(scene, Options { budget: full.work }) == full
+  expect scene.step(budget: full.work) == full
 }
 
 test "a short budget ends the hunt for overlapping boxes, even if there are none to find" {
-  step = step_of(loose_stack(1000), Options { budget: 10 })
+  step = loose_stack(1000).step(budget: 10)
   expect step.outcome == :out_of_budget and step.fraction == 0.0 and step.work == 10
 }
 
 test "a stack of triangles whose sides don't line up is cleared in a few tests for each" {
-  step = step_of(loose_stack(4000))
+  step = loose_stack(4000).step()
   expect step.outcome == :clear and step.work <= 10 * 4000
 }
 
@@ -251,11 +231,11 @@ test "unused vertices that come near no face change nothing, and cost next to no
   var rng = random.new(seed)
   scene = random_scene(edit rng, rng.between(4, 9), rng.between(0, 6))
   far = vec3(0.0, 0.0, 50.0)
-  with_one = step_of(with_cloud(scene, edit rng, far, 1))
-  expect with_one == Step { ..step_of(scene), work: with_one.work }
+  with_one = with_cloud(scene, edit rng, far, 1).step()
+  expect with_one == Step { ..scene.step(), work: with_one.work }
 
   crowded = with_cloud(scene, edit rng, far, 1 + Int(more))
-  with_many = step_of(crowded)
+  with_many = crowded.step()
   expect with_many == Step { ..with_one, work: with_many.work }
 
   // The tree has to tell the scene's own unused vertices from the cloud's. It has at most three
@@ -272,7 +252,7 @@ test "the work grows with the unused vertices, and not with their square" (seed:
   floor = [vec3(-1.0, -1.0, 0.0), vec3(1.0, -1.0, 0.0), vec3(0.0, 1.0, 0.0)]
   scene = Scene { triangles: [[0, 1, 2]], start: floor, end: floor, gap: 0.01 }
   count = rng.between(1, 400)
-  step = step_of(with_cloud(scene, edit rng, awkward.point(edit rng) * 0.5, count))
+  step = with_cloud(scene, edit rng, awkward.point(edit rng) * 0.5, count).step()
 
   // Halving down to the default tolerance takes 20 levels, with at most two slices on each.
   expect step.outcome != :out_of_budget and step.work <= 45 * count
@@ -281,9 +261,9 @@ test "the work grows with the unused vertices, and not with their square" (seed:
 test "only pairs that share no vertex are reported, and each only once" (seed: u64) {
   var rng = random.new(seed)
   scene = Scene { ..random_scene(edit rng, rng.between(4, 12), rng.between(1, 12)), gap: 100.0 }
-  step = step_of(scene)
+  step = scene.step()
   expect step.too_close.map(pair => pair.text()).sorted()
-    == scene.all_pairs().map(pair => pair.text()).sorted()
+    == all_pairs_of(scene).map(pair => pair.text()).sorted()
   expect Set.of(step.limits.map(pair => pair.text())).size == step.limits.size
   for pair in step.too_close + step.limits {
     vertices = pair.vertices()

@@ -1,18 +1,10 @@
-// Small random meshes, and a plain listing of their pairs.
+// Small random meshes.
 
 import random { Rng }
 import vectors { Vec3, vec3 }
+import ../pairs { Triangle }
 import ./awkward
-import ./pairs { Edge, Pair, Triangle, edge_between, edge_edge, vertex_face }
-
-pub data Scene {
-  triangles: List<Triangle>,
-  start: List<Vec3<F64>>,
-  end: List<Vec3<F64>>,
-  gap: F64,
-  // Whether near neighbors are excused from the gap.
-  is_excusing: Bool = false,
-}
+import ./scene { Scene }
 
 // Triangles may repeat each other or a corner, and vertices may be unused. Some scenes are on a
 // coarse grid, where features often line up exactly and contacts often tie.
@@ -23,11 +15,11 @@ pub fn random_scene(edit rng: Rng, vertex_count: Int, triangle_count: Int) -> Sc
     rng.below(vertex_count),
   ])
   if rng.chance(0.4) {
-    start = List.filled_by(vertex_count, _ => grid_point(edit rng, 4))
+    start = List.filled_by(vertex_count, _ => whole_point(edit rng, 4))
     return Scene {
       triangles,
       start,
-      end: start.map(p => p + grid_point(edit rng, 2)),
+      end: start.map(p => p + whole_point(edit rng, 2)),
       gap: F64(rng.below(3)) / 8.0,
     }
   }
@@ -38,7 +30,7 @@ pub fn random_scene(edit rng: Rng, vertex_count: Int, triangle_count: Int) -> Sc
   Scene { triangles, start, end, gap: awkward.size(edit rng) * 0.01 }
 }
 
-fn grid_point(edit rng: Rng, reach: Int) -> Vec3<F64> {
+pub fn whole_point(edit rng: Rng, reach: Int) -> Vec3<F64> {
   vec3(
     F64(rng.between(-reach, reach)),
     F64(rng.between(-reach, reach)),
@@ -103,61 +95,4 @@ pub fn loose_stack(count: Int) -> Scene {
 
   triangles: List<Triangle> = List.filled_by(count, i => [3 * i, 3 * i + 1, 3 * i + 2])
   Scene { triangles, start: points, end: points, gap: 0.0 }
-}
-
-// Every vertex with every face and every edge with every other, unless they share a vertex.
-pub fn Scene.all_pairs(self) -> List<Pair> {
-  var found = List<Pair>(), edges = List<Edge>()
-  for vertex in 0..@start.size {
-    for face, corners in @triangles {
-      if vertex_face(vertex, face, corners) is some(pair) { found.push(pair) }
-    }
-
-    for other in 0..vertex {
-      if @triangles.any(corners => corners.has(vertex) and corners.has(other)) {
-        edges.push(edge_between(vertex, other) else panic("they differ"))
-      }
-    }
-  }
-
-  for i, edge in edges {
-    for earlier in edges[..i] {
-      if edge_edge(edge, earlier) is some(pair) { found.push(pair) }
-    }
-  }
-
-  found
-}
-
-// Whether a side of some triangle goes from a vertex of one feature to a vertex of the other.
-pub fn Scene.are_near(self, pair: Pair) -> Bool {
-  vertices = pair.vertices()
-  split = if pair is :vertex_face(_) { 1 } else { 2 }
-  sides = @triangles.flat_map(([a, b, c]) => [(a, b), (b, c), (c, a), (b, a), (c, b), (a, c)])
-  sides.any(((from, to)) => vertices[..split].has(from) and vertices[split..].has(to))
-}
-
-pub fn Scene.gap_of(self, pair: Pair) -> F64 {
-  if @is_excusing and @are_near(pair) { @gap / 100.0 } else { @gap }
-}
-
-// The pair with nothing else around it. Its vertices are renumbered from 0.
-pub fn Scene.alone(self, pair: Pair) -> Scene {
-  Scene {
-    triangles: if pair is :vertex_face(_) { [[1, 2, 3]] } else { [[0, 1, 1], [2, 3, 3]] },
-    start: pair.vertices().map(vertex => @start[vertex]),
-    end: pair.vertices().map(vertex => @end[vertex]),
-    gap: @gap,
-  }
-}
-
-// Multiplies all of it by a power of two.
-pub fn scaled(scene: Scene, power: Int) -> Scene {
-  Scene {
-    triangles: scene.triangles,
-    start: scene.start.map(point => point.map(x => x.ldexp(power))),
-    end: scene.end.map(point => point.map(x => x.ldexp(power))),
-    gap: scene.gap.ldexp(power),
-    is_excusing: scene.is_excusing,
-  }
 }

@@ -3,7 +3,7 @@
 
 import random { Rng }
 import vectors { Vec3, vec3 }
-import ./pairs { Pair, edge_between, edge_edge, vertex_face }
+import ../pairs { Pair, edge_between, edge_edge, vertex_face }
 
 pub fn point(edit rng: Rng) -> Vec3<F64> {
   vec3(rng.float() - 0.5, rng.float() - 0.5, rng.float() - 0.5) * 0.25

@@ -3,7 +3,7 @@
 
 import big { Integer }
 import vectors { Vec3 }
-import ./pairs { Pair }
+import ../pairs { Pair }
 
 // Floats are multiplied by 2^position_bits, and times by 2^time_bits, to make whole numbers of
 // them.
