@@ -2,12 +2,10 @@ import random
 import vectors { vec3 }
 import ./support/awkward
 import ./support/exact
+import ./support/scene { floor }
+import ./support/answers { is_at }
 
-const face: List<Point> = [vec3(-1.0, -1.0, 0.0), vec3(1.0, -1.0, 0.0), vec3(0.0, 1.0, 0.0)]
-
-fn near_face(vertex: Point) -> Contact { Contact(awkward.pair(true), 0.0, [vertex] + face, false) }
-
-fn is_near(a: Point, b: Point, within: F64) -> Bool { (a - b).max_abs_component() <= within }
+fn near_face(vertex: Point) -> Contact { Contact(awkward.pair(true), 0.0, [vertex] + floor, false) }
 
 test "a vertex is nearest a face's inside, a side or a corner" {
   over = near_face(vec3(0.0, -0.5, -0.25))
@@ -22,7 +20,7 @@ test "a vertex is nearest a face's inside, a side or a corner" {
 }
 
 test "a pair that began touching has no normal, and nor has one that touches now" {
-  expect Contact(awkward.pair(true), 0.0, [vec3(0.0, 0.0, 1e-15)] + face, true).normal is none
+  expect Contact(awkward.pair(true), 0.0, [vec3(0.0, 0.0, 1e-15)] + floor, true).normal is none
   expect near_face(vec3(0.0, 0.0, 0.0)).normal is none
 }
 
@@ -35,10 +33,10 @@ test "parallel edges get two points that are their distance apart" {
 
 test "the answer doesn't depend on the units" {
   size = each(1e-310, 1e-200, 1e200, F64.max_value())
-  points = ([vec3(0.0, -0.5, 0.25)] + face).map(point => point * size)
+  points = ([vec3(0.0, -0.5, 0.25)] + floor).map(point => point * size)
   contact = Contact(awkward.pair(true), 0.0, points, false)
   expect (contact.distance / size - 0.25).abs() <= 1e-12 and contact.normal == vec3(0.0, 0.0, 1.0)
-  expect is_near(contact.points[1], vec3(0.0, -0.5, 0.0) * size, 1e-12 * size)
+  expect is_at(contact.points[1], vec3(0.0, -0.5, 0.0) * size, 1e-12 * size)
 }
 
 test "the points are as near as exact arithmetic says, however awkward the shape" (seed: u64) {
@@ -54,7 +52,7 @@ test "the points are as near as exact arithmetic says, however awkward the shape
     for feature, (from, to) in [(0, split), (split, 4)] {
       var blended = vec3(0.0, 0.0, 0.0)
       for k in from..to { blended = blended + corners[k] * weights[k] }
-      expect is_near(blended, points[feature], 1e-15)
+      expect is_at(blended, points[feature], 1e-15)
       expect (weights[from..to].sum() - 1.0).abs() <= 1e-15
     }
 
@@ -66,6 +64,6 @@ test "the points are as near as exact arithmetic says, however awkward the shape
 
     expect (direction.length() - 1.0).abs() <= 1e-15
     expect (direction.dot(points[0] - points[1]) - truth).abs() <= 2e-15
-    expect is_near(direction * distance, points[0] - points[1], 1e-15 + 1e-7 * distance.sqrt())
+    expect is_at(direction * distance, points[0] - points[1], 1e-15 + 1e-7 * distance.sqrt())
   }
 }

@@ -4,7 +4,7 @@ import ./neighbors { Gaps }
 import ./patches { patches_and_edges }
 import ./support/random_scenes { random_scene }
 import ./support/all_pairs { all_pairs_of }
-import ./support/scene { Scene }
+import ./support/scene { Scene, floor }
 import ./search { fraction_at, ticks_per_step }
 import ./shortlist { Scan }
 
@@ -103,8 +103,7 @@ test "wherever a step's walk is left, each pair that it hadn't come to is found 
 }
 
 test "a triangle that's stopped is only paired with what follows it as that arrives" {
-  face = [vec3(-1.0, -1.0, 0.0), vec3(1.0, -1.0, 0.0), vec3(0.0, 1.0, 0.0)]
-  start = face[..] + List.filled_by(1000, i => vec3(0.0, 0.0, F64(i + 1)))
+  start = floor + List.filled_by(1000, i => vec3(0.0, 0.0, F64(i + 1)))
   end = start.map(point => point - vec3(0.0, 0.0, 2048.0))
   scene = Scene { triangles: [[0, 1, 2]], start, end, gap: 0.5 }
   (patches, _) = patches_and_edges(scene.triangles, start.size)

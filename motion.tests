@@ -2,24 +2,23 @@ import random
 import vectors { vec3 }
 import ./support/awkward
 import ./support/exact
-
-const face: List<Point> = [vec3(-1.0, -1.0, 0.0), vec3(1.0, -1.0, 0.0), vec3(0.0, 1.0, 0.0)]
+import ./support/scene { floor }
 
 fn over_face(from_height: F64, to_height: F64) -> Motion {
   Motion(
     awkward.pair(true),
-    [vec3(0.0, 0.0, from_height)] + face,
-    [vec3(0.0, 0.0, to_height)] + face,
+    [vec3(0.0, 0.0, from_height)] + floor,
+    [vec3(0.0, 0.0, to_height)] + floor,
   )
 }
 
 test "a vertex that passes through a face is never called apart from it" {
   motion = over_face(1.0, -1.0)
-  floor = motion.clearance(0.0).floor
-  expect motion.judge(floor, 0.0, 1.0) == :unsure
-  expect motion.judge(floor, 0.0, 0.5) == :meets
-  expect motion.judge(floor, 0.5, 1.0) == :meets
-  expect motion.judge(floor, 0.0, 0.4375) == :apart
+  least = motion.clearance(0.0).floor
+  expect motion.judge(least, 0.0, 1.0) == :unsure
+  expect motion.judge(least, 0.0, 0.5) == :meets
+  expect motion.judge(least, 0.5, 1.0) == :meets
+  expect motion.judge(least, 0.0, 0.4375) == :apart
 }
 
 test "a pair is too close if it begins at the gap or within it" {
@@ -37,7 +36,7 @@ test "a pair that's too close may hold its distance or part, but not close in" {
 
 test "a face that tilts beneath a nearby vertex is cleared in one slice" {
   (cos, sin) = ((0.01).cos(), (0.01).sin())
-  start = [vec3(0.0, 0.0, 0.001)] + face
+  start = [vec3(0.0, 0.0, 0.001)] + floor
   motion = Motion(
     awkward.pair(true),
     start,

@@ -2,9 +2,10 @@ import random { Rng }
 import vectors { vec3 }
 import ./support/awkward
 import ./support/exact
+import ./support/scene { floor }
 
 fn meets_floor(from: Point, to: Point) -> Bool {
-  may_cross([from, to, vec3(-1.0, -1.0, 0.0), vec3(1.0, -1.0, 0.0), vec3(0.0, 1.0, 0.0)])
+  may_cross([from, to, floor[0], floor[1], floor[2]])
 }
 
 test "an edge crosses a face that it goes through, touches or lies in" {

@@ -5,6 +5,7 @@ import ./patches { patches_and_edges }
 import ./support/random_scenes { random_scene }
 import ./support/all_pairs { all_pairs_of }
 import ./support/scene { Scene }
+import ./support/answers { names }
 
 // Scans the whole step, with no times told apart. Returns none if the budget runs out.
 fn shortlist_of(scene: Scene, units: Size) -> Shortlist? {
@@ -24,7 +25,7 @@ fn shortlist_of(scene: Scene, units: Size) -> Shortlist? {
   if scan.has_run_out { none } else { scan.listed }
 }
 
-fn names(found: [Pair]) -> List<Text> { found.map(pair => pair.text()).sorted() }
+fn sorted_names(found: [Pair]) -> List<Text> { names(found).sorted() }
 
 // Its boxes meet, or else their triangles begin near each other and no one axis parts them.
 fn is_listed(scene: Scene, swept: Swept, pair: Pair) -> Bool {
@@ -70,16 +71,16 @@ test "it lists just the pairs whose boxes overlap, once each" (seed: u64) {
   }
 
   expected = all_pairs_of(scene).filter(pair => is_listed(scene, swept, pair))
-  expect names(found) == names(expected)
+  expect sorted_names(found) == sorted_names(expected)
 
   // Each of those is measured once, for one unit.
   units = advances + expected.size
   listed = shortlist_of(scene, units) else panic("the budget is enough")
   expect units == 0 or shortlist_of(scene, units - 1) is none
-  expect names(listed.too_close)
-    == names(expected.filter(pair => clearance_in(scene, pair).is_too_close))
-  expect names(listed.suspects.map(suspect => suspect.pair))
-    == names(expected.filter(pair => not clearance_in(scene, pair).is_plainly_clear))
+  expect sorted_names(listed.too_close)
+    == sorted_names(expected.filter(pair => clearance_in(scene, pair).is_too_close))
+  expect sorted_names(listed.suspects.map(suspect => suspect.pair))
+    == sorted_names(expected.filter(pair => not clearance_in(scene, pair).is_plainly_clear))
 }
 
 test "overlapping triangles cost work even if they have no pairs" {

@@ -5,6 +5,16 @@ import vectors { vec3 }
 
 const default_tolerance = Options {}.tolerance
 
+// The corners of a level triangle around the origin, and of a level unit square.
+pub const floor: List<Point> = [vec3(-1.0, -1.0, 0.0), vec3(1.0, -1.0, 0.0), vec3(0.0, 1.0, 0.0)]
+
+pub const square: List<Point> = [
+  vec3(0.0, 0.0, 0.0),
+  vec3(1.0, 0.0, 0.0),
+  vec3(1.0, 1.0, 0.0),
+  vec3(0.0, 1.0, 0.0),
+]
+
 pub data Scene {
   triangles: List<Triangle> = [],
   start: List<Point> = [],
@@ -12,6 +22,11 @@ pub data Scene {
   gap: F64 = 0.0,
   // Whether near neighbors are excused from the gap.
   is_excusing: Bool = false,
+}
+
+// The floor is face 0 and lies still. The positions are those of the vertices from 3 on.
+pub fn over_floor(faces: List<Triangle>, start: [Point], end: [Point], gap: F64 = 0.1) -> Scene {
+  Scene { triangles: [[0, 1, 2]] + faces, start: floor + start, end: floor + end, gap }
 }
 
 pub fn Scene.mesh(self) -> Mesh { Mesh(@triangles, @start.size) }
@@ -74,12 +89,12 @@ pub fn Scene.add_shrinking(edit self, side: Int, from: F64, to: F64) {
 pub fn Scene.add_ball(edit self, side: Int, from: Point, to: Point) {
   var indexes = Map<[Int; 3], Int>()
   for face in 0..6 {
-    for square in 0..side * side {
+    for cell in 0..side * side {
       var corners = [0; 4]
       for k, (right, up) in [(0, 0), (1, 0), (1, 1), (0, 1)] {
         var place = [side * (face / 3); 3]
-        place[(face + 1) % 3] = square % side + right
-        place[(face + 2) % 3] = square / side + up
+        place[(face + 1) % 3] = cell % side + right
+        place[(face + 2) % 3] = cell / side + up
         corners[k] = indexes.get_or_insert(place, @start.size)
         if corners[k] < @start.size { continue }
 

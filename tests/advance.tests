@@ -2,69 +2,48 @@
 
 import meshsweep { Advance, Contact, Mesh, Options, Point, Triangle }
 import vectors { vec3 }
+import ../support/answers {
+  are_close, are_on_time, contact_names, contact_times, is_at, names, stops_at,
+}
+import ../support/scene { floor, over_floor, square }
 
 const gap = 0.1
-const floor: List<Point> = [vec3(-1.0, -1.0, 0.0), vec3(1.0, -1.0, 0.0), vec3(0.0, 1.0, 0.0)]
 const up = vec3(0.0, 0.0, 1.0)
 
-// The floor is face 0 and lies still. The positions are those of the vertices from 3 on.
-fn over_floor(
-  faces: List<Triangle>,
-  start: List<Point>,
-  end: List<Point>,
-  options: Options = Options {},
-) -> Advance {
-  Mesh([[0, 1, 2]] + faces, 3 + start.size).advance(floor + start, floor + end, gap, options)
-}
-
 fn fallen(points: [Point]) -> List<Point> { points.map(point => point - up * 2.0) }
-fn names(advance: Advance) -> List<Text> { advance.contacts.map(contact => contact.pair.text()) }
-fn times(advance: Advance) -> List<F64> { advance.contacts.map(contact => contact.time) }
-fn is_at(a: Point, b: Point) -> Bool { (a - b).max_abs_component() <= 1e-5 }
-
-fn are_near(found: [F64], truth: [F64]) -> Bool {
-  found.size == truth.size and every k in 0..found.size { (found[k] - truth[k]).abs() <= 1e-5 }
-}
-
-// No time is late, and 0 and 1 are exact.
-fn are_on_time(found: [F64], truth: [F64]) -> Bool {
-  are_near(found, truth) and every k in 0..found.size {
-    0.0 <= found[k] <= truth[k] and (found[k] == 1.0) == (truth[k] == 1.0)
-  }
-}
 
 fn is_lifted(contact: Contact, distance: F64) -> Bool {
-  are_near([contact.distance], [distance]) and contact.normal is some(normal) and is_at(normal, up)
+  are_close([contact.distance], [distance]) and contact.normal is some(normal) and is_at(normal, up)
 }
 
 const rain: List<Point> = [vec3(0.0, 0.0, 1.0), vec3(0.0, -0.5, 0.5), vec3(5.0, 0.0, 1.0)]
 
 test "each vertex falls until its own contact" {
-  advance = over_floor([], rain, fallen(rain))
+  advance = over_floor([], rain, fallen(rain)).advance()
   expect advance.outcome == :contact and advance.too_close.is_empty()
   expect are_on_time(advance.fractions, [0.2, 0.2, 0.2, 0.45, 0.2, 1.0])
   expect advance.positions[..3] == floor and advance.positions[5] == vec3(5.0, 0.0, -1.0)
-  expect are_near([advance.positions[3].z, advance.positions[4].z], [0.1, 0.1])
+  expect are_close([advance.positions[3].z, advance.positions[4].z], [0.1, 0.1])
 
-  expect names(advance) == ["vertex 4 and face 0", "vertex 3 and face 0"]
-  expect are_on_time(times(advance), [0.2, 0.45])
+  expect contact_names(advance) == ["vertex 4 and face 0", "vertex 3 and face 0"]
+  expect are_on_time(contact_times(advance), [0.2, 0.45])
   (first, second) = (advance.contacts[0], advance.contacts[1])
   expect is_at(first.points[0], vec3(0.0, -0.5, 0.1))
     and is_at(first.points[1], vec3(0.0, -0.5, 0.0))
-  expect are_near(first.weights, [1.0, 0.375, 0.375, 0.25])
-  expect are_near(second.weights, [1.0, 0.25, 0.25, 0.5])
+  expect are_close(first.weights, [1.0, 0.375, 0.375, 0.25])
+  expect are_close(second.weights, [1.0, 0.25, 0.25, 0.5])
   expect is_lifted(first, 0.1) and is_lifted(second, 0.1)
 
-  step = Mesh([[0, 1, 2]], 6).safe_step(floor + rain, floor + fallen(rain), gap)
-  expect are_on_time([step.fraction], [0.2])
+  step = over_floor([], rain, fallen(rain)).step()
+  expect stops_at(step, 0.2)
 }
 
 test "what has stopped can be met, and no longer meets what it would have" {
   falling: List<Point> = [vec3(-0.2, -0.2, 0.5), vec3(0.2, -0.2, 0.5), vec3(0.0, 0.2, 0.5), up]
-  advance = over_floor([[3, 4, 5]], falling + [up * -0.5], fallen(falling) + [up * -0.6])
-  expect names(advance)
+  advance = over_floor([[3, 4, 5]], falling + [up * -0.5], fallen(falling) + [up * -0.6]).advance()
+  expect contact_names(advance)
     == ["vertex 3 and face 0", "vertex 4 and face 0", "vertex 5 and face 0", "vertex 6 and face 1"]
-  expect are_on_time(times(advance), [0.2, 0.2, 0.2, 0.4])
+  expect are_on_time(contact_times(advance), [0.2, 0.2, 0.2, 0.4])
   expect is_at(advance.positions[6], up * 0.2)
   expect advance.fractions[7] == 1.0 and advance.positions[7] == up * -0.6
 }
@@ -73,51 +52,51 @@ test "the normal of two edges points from the second toward the first" {
   start = [vec3(-1.0, 0.0, 0.0), vec3(3.0, 0.0, 0.0), vec3(0.0, -1.0, 1.0), vec3(0.0, 1.0, 1.0)]
   end = [start[0] + up, start[1] + up, start[2] - up, start[3] - up]
   advance = Mesh([[0, 1, 1], [2, 3, 3]], 4).advance(start, end, gap)
-  expect names(advance) == ["edges 0-1 and 2-3"] and are_on_time(times(advance), [0.45])
+  expect contact_names(advance) == ["edges 0-1 and 2-3"]
+    and are_on_time(contact_times(advance), [0.45])
 
   contact = advance.contacts[0]
   expect is_at(contact.points[0], up * 0.45) and is_at(contact.points[1], up * 0.55)
-  expect are_near(contact.weights, [0.75, 0.25, 0.5, 0.5])
+  expect are_close(contact.weights, [0.75, 0.25, 0.5, 0.5])
   expect contact.normal is some(normal) and is_at(normal, -up)
 }
 
 test "a pair that began too close may part but not close in, and one that touched has no normal" {
   start: List<Point> = [up * 0.05, vec3(0.0, -0.5, 0.05), vec3(0.2, -0.5, 0.0), vec3(0.0, 0.5, 1.0)]
   end: List<Point> = [up, vec3(0.0, -0.5, -1.0), vec3(0.2, -0.5, 1.0), vec3(0.0, 0.5, -1.0)]
-  advance = over_floor([], start, end)
+  advance = over_floor([], start, end).advance()
   expect are_on_time(advance.fractions[3..], [1.0, 0.0, 0.0, 0.45])
   expect advance.positions[3..6] == [end[0], start[1], start[2]]
-  expect advance.too_close.map(pair => pair.text())
+  expect names(advance.too_close)
     == ["vertex 3 and face 0", "vertex 4 and face 0", "vertex 5 and face 0"]
-  expect names(advance) == ["vertex 4 and face 0", "vertex 5 and face 0", "vertex 6 and face 0"]
+  expect contact_names(advance)
+    == ["vertex 4 and face 0", "vertex 5 and face 0", "vertex 6 and face 0"]
   expect is_lifted(advance.contacts[0], 0.05) and advance.contacts[1].normal is none
 }
 
 test "pushing on a contact doesn't wear the gap down, or stop a slide to the next face" {
   mesh = Mesh([[0, 1, 2], [0, 2, 3]], 5)
-  square = [vec3(0.0, 0.0, 0.0), vec3(1.0, 0.0, 0.0), vec3(1.0, 1.0, 0.0), vec3(0.0, 1.0, 0.0)]
-  landed =
-    mesh.advance(square[..] + [vec3(0.75, 0.25, 1.0)], square[..] + [vec3(0.75, 0.25, -1.0)], gap)
+  landed = mesh.advance(square + [vec3(0.75, 0.25, 1.0)], square + [vec3(0.75, 0.25, -1.0)], gap)
   expect are_on_time([landed.fractions[4]], [0.45])
 
   var points = landed.positions
   for _ in 0..1000 {
-    points = mesh.advance(points, square[..] + [points[4] - up * 0.01], gap).positions
+    points = mesh.advance(points, square + [points[4] - up * 0.01], gap).positions
     expect points[4].z > 0.1
   }
 
-  expect mesh.advance(points, square[..] + [vec3(0.25, 0.75, points[4].z)], gap).outcome == :clear
+  expect mesh.advance(points, square + [vec3(0.25, 0.75, points[4].z)], gap).outcome == :clear
 }
 
 test "with nothing in the way, everything gets exactly to its end" {
-  advance = over_floor([], [up], [vec3(0.1, 0.3, 0.7)])
+  advance = over_floor([], [up], [vec3(0.1, 0.3, 0.7)]).advance()
   expect advance.outcome == :clear and advance.contacts.is_empty()
   expect advance.fractions == [1.0; 4] and advance.positions == floor + [vec3(0.1, 0.3, 0.7)]
   expect Mesh([], 0).advance([], [], 0.0).outcome == :clear
 }
 
 test "with no budget nothing moves, and with any it's safe, and more of it gets further" {
-  expect over_floor([], rain, fallen(rain), Options { budget: 0 }) == Advance {
+  expect over_floor([], rain, fallen(rain)).advance(budget: 0) == Advance {
     fractions: List.filled(6, 0.0),
     positions: floor + rain,
     outcome: :out_of_budget,
@@ -126,10 +105,10 @@ test "with no budget nothing moves, and with any it's safe, and more of it gets 
     work: 0,
   }
 
-  full = over_floor([], rain, fallen(rain))
+  full = over_floor([], rain, fallen(rain)).advance()
   var reached = 0.0
   for budget in 0..full.work {
-    advance = over_floor([], rain, fallen(rain), Options { budget })
+    advance = over_floor([], rain, fallen(rain)).advance(budget: budget)
     expect advance.outcome == :out_of_budget and advance.work <= budget
     expect advance.positions[3].z > 0.1 and advance.positions[4].z > 0.1
     expect reached <= advance.fractions[5] < 1.0
@@ -137,7 +116,7 @@ test "with no budget nothing moves, and with any it's safe, and more of it gets 
   }
 
   expect reached == full.fractions[3]
-  expect over_floor([], rain, fallen(rain), Options { budget: full.work }) == full
+  expect over_floor([], rain, fallen(rain)).advance(budget: full.work) == full
 }
 
 test "it refuses what a step refuses, whatever the budget" {
@@ -157,18 +136,19 @@ test "a vertex that lands on two faces at one instant has a contact with each" {
   // The faces' sizes give them different allowances for rounding, so they seem to be met at
   // different times. The second instant is just past the end of a slice, and those straddle it.
   (instant, reach) = each((0.5, 1.0), (0.5 + 5e-9, 1e6), (0.3, 1e6))
-  square = [vec3(0.0, 0.0, 0.0), vec3(1.0, 0.0, 0.0), vec3(1.0, 1.0, 0.0), vec3(0.0, reach, 0.0)]
+  corners = square[..3] + [vec3(0.0, reach, 0.0)]
   falling: List<Point> = [vec3(0.5, 0.5, gap + 2.0 * instant)]
   advance =
-    Mesh([[0, 1, 2], [0, 2, 3]], 5).advance(square[..] + falling, square[..] + fallen(falling), gap)
-  expect names(advance) == ["vertex 4 and face 0", "vertex 4 and face 1"]
-  expect are_on_time(times(advance), [instant, instant]) and times(advance)[0] == times(advance)[1]
+    Mesh([[0, 1, 2], [0, 2, 3]], 5).advance(corners + falling, corners + fallen(falling), gap)
+  expect contact_names(advance) == ["vertex 4 and face 0", "vertex 4 and face 1"]
+  expect are_on_time(contact_times(advance), [instant, instant])
+    and contact_times(advance)[0] == contact_times(advance)[1]
 }
 
 test "a meeting that a stop prevents isn't a contact, though it was only a little later" {
   start = floor + floor.map(point => point - up * 4e-6) + [up]
   advance = Mesh([[0, 1, 2], [3, 4, 5]], 7).advance(start, start[..6] + [-up], 1e-7)
-  expect names(advance) == ["vertex 6 and face 0"] and advance.fractions[3..6] == [1.0; 3]
+  expect contact_names(advance) == ["vertex 6 and face 0"] and advance.fractions[3..6] == [1.0; 3]
 }
 
 test "a triangle that's stretching can be met" {
@@ -177,16 +157,16 @@ test "a triangle that's stretching can be met" {
   end: List<Point> = [up * -1.5, start[1] + up * 3.0, start[2] + up * 3.0, start[3]]
   expect Mesh([[0, 1, 2]], 4).safe_step(start, end, gap).outcome == :clear
 
-  advance = over_floor([[3, 4, 5]], start, end)
-  expect names(advance) == ["vertex 3 and face 0", "vertex 6 and face 1"]
-  expect are_near([advance.contacts[1].distance], [0.1]) and advance.fractions[3] <= 0.2
+  advance = over_floor([[3, 4, 5]], start, end).advance()
+  expect contact_names(advance) == ["vertex 3 and face 0", "vertex 6 and face 1"]
+  expect are_close([advance.contacts[1].distance], [0.1]) and advance.fractions[3] <= 0.2
 }
 
 test "a pair that began too close may come back to that distance after a stop, and no nearer" {
   // Face 1 falls away from vertex 6 until it lands at 0.2, when they're 0.25 apart.
   face: List<Point> = [vec3(-0.2, -0.2, 0.5), vec3(0.2, -0.2, 0.5), vec3(0.0, 0.2, 0.5)]
-  advance = over_floor([[3, 4, 5]], face + [up * 0.55], fallen(face) + [up * -0.45])
-  expect advance.too_close.map(pair => pair.text()) == ["vertex 6 and face 1"]
+  advance = over_floor([[3, 4, 5]], face + [up * 0.55], fallen(face) + [up * -0.45]).advance()
+  expect names(advance.too_close) == ["vertex 6 and face 1"]
   expect are_on_time([advance.fractions[6]], [0.4]) and is_lifted(advance.contacts[3], 0.05)
 }
 
@@ -200,8 +180,8 @@ test "stop after stop doesn't wear down a pair that began too close" {
     faces.push([3 * layer + 3, 3 * layer + 4, 3 * layer + 5])
   }
 
-  advance = over_floor(faces, start, fallen(start), Options { tolerance: each(0.0, 1e-6) })
-  expect are_near(advance.fractions, List.filled(123, 0.45))
+  advance = over_floor(faces, start, fallen(start)).advance(tolerance: each(0.0, 1e-6))
+  expect are_close(advance.fractions, List.filled(123, 0.45))
   for vertex in 3..120 {
     apart = advance.positions[vertex + 3].z - advance.positions[vertex].z
     expect apart >= start[vertex].z - start[vertex - 3].z - 1e-13 * 3.34
@@ -229,21 +209,19 @@ test "an advance doesn't stop a triangle's corner landing on its far edge, even 
 
 test "if the budget runs out while looking for a tie, the first of the two is still stopped" {
   start: List<Point> = [up * (1.1 - 2e-7), vec3(0.1, 0.0, 1.1 + 2e-7)]
-  for budget in 0..over_floor([], start, fallen(start)).work {
-    advance = over_floor([], start, fallen(start), Options { budget })
+  for budget in 0..over_floor([], start, fallen(start)).advance().work {
+    advance = over_floor([], start, fallen(start)).advance(budget: budget)
     expect advance.positions[3].z > 0.1 and advance.positions[4].z > 0.1
   }
 }
 
 test "faces of like size are met together with no tolerance, though they round differently" {
   (slope, tilt) = (F64(each(1..8)) / 16.0, F64(each(1..8)) / 16.0)
-  square = [(0.0, 0.0), (1.0, 0.0), (1.0, 1.0), (0.0, 1.0)].map(
-    ((x, y)) => vec3(x, y, slope * x + tilt * y)
-  )
+  tilted = square.map(point => vec3(point.x, point.y, slope * point.x + tilt * point.y))
   advance = Mesh([[1, 2, 0], [3, 0, 2]], 5)
-    .advance(square + [vec3(0.375, 0.375, 3.0)], square + [vec3(0.375, 0.375, -4.0)], 0.0, Options {
+    .advance(tilted + [vec3(0.375, 0.375, 3.0)], tilted + [vec3(0.375, 0.375, -4.0)], 0.0, Options {
       tolerance: 0.0,
     })
 
-  expect names(advance) == ["vertex 4 and face 0", "vertex 4 and face 1"]
+  expect contact_names(advance) == ["vertex 4 and face 0", "vertex 4 and face 1"]
 }

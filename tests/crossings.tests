@@ -6,9 +6,8 @@ import vectors { vec3 }
 import ../support/awkward
 import ../support/exact
 import ../support/random_scenes { loose_stack, random_scene }
-import ../support/scene { Scene }
+import ../support/scene { Scene, floor, square }
 
-const floor: List<Point> = [vec3(-1.0, -1.0, 0.0), vec3(1.0, -1.0, 0.0), vec3(0.0, 1.0, 0.0)]
 const two_faces: List<Triangle> = [[0, 1, 2], [3, 4, 5]]
 
 fn check_of(triangles: [Triangle], points: [Point], budget: Size? = none) -> Check {
@@ -58,8 +57,7 @@ test "overlap in one plane is a crossing, and lying side by side isn't" {
 }
 
 test "a shared edge is listed once, and a triangle with no area is what it covers" {
-  square = [vec3(0.0, 0.0, 0.0), vec3(1.0, 0.0, 0.0), vec3(1.0, 1.0, 0.0), vec3(0.0, 1.0, 0.0)]
-  points = square[..] + [vec3(0.5, 0.5, -1.0), vec3(0.5, 0.5, 1.0)]
+  points = square + [vec3(0.5, 0.5, -1.0), vec3(0.5, 0.5, 1.0)]
   expect listed([[0, 1, 2], [0, 2, 3], [4, 5, 5]], points)
     == ["edge 0-2 and face 2", "edge 4-5 and face 0", "edge 4-5 and face 1"]
 }

@@ -1,25 +1,11 @@
 // Excuses near neighbors in scenes whose answers are known, as a user would.
 
-import meshsweep { Advance, Options, Pair, Point, Step, Triangle }
+import meshsweep { Options, Point, Step, Triangle }
 import vectors { vec3 }
-import ../support/scene { Scene }
-
-const floor: List<Point> = [vec3(-1.0, -1.0, 0.0), vec3(1.0, -1.0, 0.0), vec3(0.0, 1.0, 0.0)]
-
-fn names(pairs: [Pair]) -> List<Text> { pairs.map(pair => pair.text()) }
-fn met(advance: Advance) -> List<Text> { advance.contacts.map(contact => contact.pair.text()) }
-
-// It isn't late, and 0 and 1 are exact.
-fn is_on_time(found: F64, truth: F64) -> Bool {
-  max(truth - 1e-5, 0.0) <= found <= truth and (found == 1.0) == (truth == 1.0)
-}
-
-fn are_on_time(found: [F64], truth: [F64]) -> Bool {
-  found.size == truth.size and every k in 0..found.size { is_on_time(found[k], truth[k]) }
-}
+import ../support/scene { Scene, floor, over_floor }
+import ../support/answers { are_on_time, contact_names, is_on_time, names, stops_at }
 
 fn Step.is_free(self) -> Bool { @outcome == :clear and @too_close.is_empty() }
-fn Step.stops_at(self, time: F64) -> Bool { @outcome == :contact and is_on_time(@fraction, time) }
 
 // Two triangles that are narrower than the gap, and get narrower still.
 fn strip() -> Scene {
@@ -36,13 +22,7 @@ fn strip() -> Scene {
 // Vertex 3 goes from one height to another, over the floor. Vertex 4 lies still, off to one side.
 fn lowering(faces: List<Triangle>, from: F64, to: F64) -> Scene {
   aside = vec3(0.0, 1.0, 1.0)
-  Scene {
-    triangles: [[0, 1, 2]] + faces,
-    start: floor + [vec3(0.0, 0.0, from), aside],
-    end: floor + [vec3(0.0, 0.0, to), aside],
-    gap: 0.1,
-    is_excusing: true,
-  }
+  excusing(over_floor(faces, [vec3(0.0, 0.0, from), aside], [vec3(0.0, 0.0, to), aside]))
 }
 
 // Edge 2-3 falls from a height of 1, across edge 0-1.
@@ -64,6 +44,7 @@ fn sheet(squares: Int, gap: F64) -> Scene {
   scene
 }
 
+fn excusing(scene: Scene) -> Scene { Scene { ..scene, is_excusing: true } }
 fn not_excusing(scene: Scene) -> Scene { Scene { ..scene, is_excusing: false } }
 
 expect not Options {}.excuse_near_neighbors
@@ -75,7 +56,7 @@ test "a strip that's narrower than the gap can shrink, but only with the option 
   expect advance.positions == strip().end
 
   step = not_excusing(strip()).step()
-  expect step.stops_at(0.0) and step.too_close == step.limits
+  expect stops_at(step, 0.0) and step.too_close == step.limits
   expect names(step.limits) == ["vertex 1 and face 1", "vertex 3 and face 0", "edges 0-1 and 2-3"]
 }
 
@@ -84,38 +65,32 @@ test "a loose vertex keeps the gap, and the neighbors of what it stops are still
   scene.start.push(vec3(0.75, 0.01, 1.0))
   scene.end.push(vec3(0.75, 0.01, -1.0))
   (step, advance) = (scene.step(), scene.advance())
-  expect step.stops_at(0.45) and step.too_close.is_empty()
-  expect names(step.limits) == ["vertex 4 and face 0"] and met(advance) == names(step.limits)
+  expect stops_at(step, 0.45) and step.too_close.is_empty()
+  expect names(step.limits) == ["vertex 4 and face 0"]
+    and contact_names(advance) == names(step.limits)
   expect are_on_time(advance.fractions, [0.45, 0.45, 0.45, 1.0, 0.45])
 }
 
 test "a vertex that's one edge from a face may come within the gap of it" {
-  scene = Scene {
-    triangles: [[0, 1, 2], [2, 3, 3]],
-    start: floor + [vec3(0.0, 0.0, 1.0)],
-    end: floor + [vec3(0.0, 0.0, 0.05)],
-    gap: 0.1,
-    is_excusing: true,
-  }
-
-  expect scene.step().is_free() and not_excusing(scene).step().stops_at(0.9 / 0.95)
+  scene = excusing(over_floor([[2, 3, 3]], [vec3(0.0, 0.0, 1.0)], [vec3(0.0, 0.0, 0.05)]))
+  expect scene.step().is_free() and stops_at(not_excusing(scene).step(), 0.9 / 0.95)
 }
 
 test "one that's two edges away may not" {
   step = lowering([[2, 4, 4], [3, 4, 4]], 1.0, 0.05).step()
-  expect step.stops_at(0.9 / 0.95) and names(step.limits) == ["vertex 3 and face 0"]
+  expect stops_at(step, 0.9 / 0.95) and names(step.limits) == ["vertex 3 and face 0"]
 }
 
 test "two edges may come within the gap if a third joins them" {
   expect crossing_edges([[1, 2, 2]], 0.05).step().is_free()
 
   step = crossing_edges([], 0.05).step()
-  expect step.stops_at(0.9 / 0.95) and names(step.limits) == ["edges 0-1 and 2-3"]
+  expect stops_at(step, 0.9 / 0.95) and names(step.limits) == ["edges 0-1 and 2-3"]
 }
 
 test "a sheet shrinks until features that are two edges apart come to the gap" {
   step = sheet(10, 0.026).step()
-  expect step.stops_at(0.807612) and step.too_close.is_empty()
+  expect stops_at(step, 0.807612, early: 1e-5) and step.too_close.is_empty()
 
   unpaid = sheet(10, 0.026).step(budget: 0)
   expect unpaid.outcome == :out_of_budget and unpaid.fraction == 0.0 and unpaid.work == 0
@@ -135,8 +110,8 @@ test "near neighbors are still stopped before they touch" {
     (crossing_edges([[1, 2, 2]], -1.0), "edges 0-1 and 2-3", 0.4995, -1.0),
   )
   (step, advance) = (scene.step(), scene.advance())
-  expect step.stops_at(time) and names(step.limits) == [pair] and step.too_close.is_empty()
-  expect met(advance) == [pair] and is_on_time(advance.fractions[3], time)
+  expect stops_at(step, time) and names(step.limits) == [pair] and step.too_close.is_empty()
+  expect contact_names(advance) == [pair] and is_on_time(advance.fractions[3], time)
   expect 0.001 < advance.contacts[0].distance <= 0.001 + 1e-5
     and advance.contacts[0].normal == vec3(0.0, 0.0, normal_z)
   expect scene.is_clean_at(advance.positions)
@@ -145,14 +120,14 @@ test "near neighbors are still stopped before they touch" {
 test "near neighbors that began touching are too close, and stop at 0" {
   scene = lowering([[2, 3, 3]], 0.0, 1.0)
   (step, advance) = (scene.step(), scene.advance())
-  expect step.stops_at(0.0) and names(step.too_close) == ["vertex 3 and face 0"]
-  expect advance.too_close == step.too_close and met(advance) == names(step.limits)
+  expect stops_at(step, 0.0) and names(step.too_close) == ["vertex 3 and face 0"]
+  expect advance.too_close == step.too_close and contact_names(advance) == names(step.limits)
   expect advance.fractions[3] == 0.0 and advance.contacts[0].normal is none
 }
 
 test "a pair that isn't near neighbors is still listed, and may not close in" {
   step = lowering([[2, 4, 4], [3, 4, 4]], 0.05, 0.04).step()
-  expect step.stops_at(0.0) and names(step.too_close) == ["vertex 3 and face 0"]
+  expect stops_at(step, 0.0) and names(step.too_close) == ["vertex 3 and face 0"]
 }
 
 test "the option changes no refusal" {
@@ -177,26 +152,19 @@ test "a flap that was stopped as it closed on the floor can open again" {
   opening = Scene { ..closing, start: closed.positions, end: raised + [vec3(0.0, 0.0, 1001.0)] }
   expect opening.step(tolerance).outcome == :clear
   expect names(closed.too_close) == ["vertex 3 and face 0"]
-    and met(closed) == names(closed.too_close)
+    and contact_names(closed) == names(closed.too_close)
 
   // It closes in so slowly that it takes a moment to use up its allowance for rounding.
   expect closed.contacts[0].time <= 1e-5 and closed.positions[3].z >= closing.start[3].z - 1e-10
 }
 
 test "near neighbors stop a hundredth of the gap apart, and can part from there" {
-  falling = Scene {
-    triangles: [[0, 1, 2], [2, 3, 3]],
-    start: floor + [vec3(0.0, 0.0, 1.0)],
-    end: floor + [vec3(0.0, 0.0, -1.0)],
-    gap: 0.1,
-    is_excusing: true,
-  }
-
+  falling = excusing(over_floor([[2, 3, 3]], [vec3(0.0, 0.0, 1.0)], [vec3(0.0, 0.0, -1.0)]))
   tolerance = 0.0
   (step, landed) = (falling.step(tolerance), falling.advance(tolerance).positions)
   rising = Scene { ..falling, start: landed, end: floor + [vec3(0.0, 0.0, 2.0)] }
   expect rising.step(tolerance).outcome == :clear
-  expect step.stops_at(0.4995) and step.too_close.is_empty()
+  expect stops_at(step, 0.4995) and step.too_close.is_empty()
   expect names(step.limits) == ["vertex 3 and face 0"] and 0.001 < landed[3].z <= 0.001 + 1e-5
-  expect Scene { ..falling, gap: 0.0 }.step(tolerance).stops_at(0.5)
+  expect stops_at(Scene { ..falling, gap: 0.0 }.step(tolerance), 0.5)
 }

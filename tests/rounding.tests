@@ -5,6 +5,7 @@ import meshsweep { Mesh, Point, Step, Triangle }
 import random
 import vectors { vec3 }
 import ../support/random_scenes { whole_point }
+import ../support/scene { floor }
 
 // Rounding may add up to 68 parts in 2^53, by the sum in motion.stet. README.md gives the most.
 const least_allowance = (68.0).ldexp(-53)
@@ -21,13 +22,13 @@ fn each_poses(share: F64) -> Poses {
   (is_vertex_face, gap) = (each(true, false), each(0.0, 0.25))
   (stray, stray_axis, turns) = (each(0..4), each(0..3), each(0..3))
   lifted = if is_vertex_face { 1 } else { 2 }
-  flat = if is_vertex_face {
-    [vec3(0.0, 0.0, 0.0), vec3(-1.0, -1.0, 0.0), vec3(1.0, -1.0, 0.0), vec3(0.0, 1.0, 0.0)]
+  flat: List<Point> = if is_vertex_face {
+    [vec3(0.0, 0.0, 0.0)] + floor
   } else {
     [vec3(-1.0, 0.0, 0.0), vec3(1.0, 0.0, 0.0), vec3(0.0, -1.0, 0.0), vec3(0.0, 1.0, 0.0)]
   }
 
-  var near = copy flat[..], far = copy flat[..]
+  var near = copy flat, far = copy flat
   for k in 0..lifted { (near[k].z, far[k].z) = (gap + share * largest, 2.0) }
   match stray_axis {
     0 => far[stray].x = largest
@@ -64,10 +65,9 @@ test "a pair that's farther out than README.md allows for is left alone" {
 }
 
 test "a pair that began too close can't close in by more than README.md allows for" {
-  face: List<Point> = [vec3(-1.0, -1.0, 0.0), vec3(1.0, -1.0, 0.0), vec3(0.0, 1.0, 0.0)]
   height = each(0.25, 1e-9, 1e-12)
-  start = [vec3(0.0, 0.0, height)] + face
-  end = [vec3(0.0, 0.0, height - most_allowance)] + face
+  start = [vec3(0.0, 0.0, height)] + floor
+  end = [vec3(0.0, 0.0, height - most_allowance)] + floor
   step = Mesh([[1, 2, 3]], 4).safe_step(start, end, 0.5)
   expect step.outcome == :contact and step.too_close == step.limits
 }

@@ -8,7 +8,8 @@ import ../support/awkward
 import ../support/exact
 import ../support/random_scenes { excusing_scene, loose_stack, random_scene, whole_point }
 import ../support/all_pairs { all_pairs_of }
-import ../support/scene { Scene }
+import ../support/scene { Scene, over_floor }
+import ../support/answers { names }
 
 fn distance_at(scene: Scene, pair: Pair, time: F64) -> exact.Squared {
   exact.distance(pair, scene.start, scene.end, time)
@@ -249,8 +250,7 @@ test "unused vertices that come near no face change nothing, and cost next to no
 
 test "the work grows with the unused vertices, and not with their square" (seed: u64) {
   var rng = random.new(seed)
-  floor = [vec3(-1.0, -1.0, 0.0), vec3(1.0, -1.0, 0.0), vec3(0.0, 1.0, 0.0)]
-  scene = Scene { triangles: [[0, 1, 2]], start: floor, end: floor, gap: 0.01 }
+  scene = over_floor([], [], [], gap: 0.01)
   count = rng.between(1, 400)
   step = with_cloud(scene, edit rng, awkward.point(edit rng) * 0.5, count).step()
 
@@ -262,9 +262,8 @@ test "only pairs that share no vertex are reported, and each only once" (seed: u
   var rng = random.new(seed)
   scene = Scene { ..random_scene(edit rng, rng.between(4, 12), rng.between(1, 12)), gap: 100.0 }
   step = scene.step()
-  expect step.too_close.map(pair => pair.text()).sorted()
-    == all_pairs_of(scene).map(pair => pair.text()).sorted()
-  expect Set.of(step.limits.map(pair => pair.text())).size == step.limits.size
+  expect names(step.too_close).sorted() == names(all_pairs_of(scene)).sorted()
+  expect Set.of(names(step.limits)).size == step.limits.size
   for pair in step.too_close + step.limits {
     vertices = pair.vertices()
     split = if pair is :vertex_face(_) { 1 } else { 2 }
