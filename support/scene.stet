@@ -3,7 +3,7 @@
 import meshsweep { Advance, Check, Mesh, Options, Pair, Point, Step, Triangle }
 import vectors { vec3 }
 
-const default_tolerance = Options {}.tolerance
+pub const default_tolerance = Options {}.tolerance
 
 // The corners of a level triangle around the origin, and of a level unit square.
 pub const floor: List<Point> = [vec3(-1.0, -1.0, 0.0), vec3(1.0, -1.0, 0.0), vec3(0.0, 1.0, 0.0)]
