@@ -102,7 +102,7 @@ test "boxes that one axis parts take a few comparisons each, whatever the others
   expect comparisons <= 20 * count
 }
 
-test "so do boxes that one axis parts until they all end flat, up to when they first overlap" {
+test "boxes that are being pressed flat take a few comparisons each, until they first overlap" {
   var rng = random.new(1)
   count = 2000
   boxes = List.filled_by(count, layer => {

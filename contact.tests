@@ -31,7 +31,7 @@ test "parallel edges get two points that are their distance apart" {
   expect 2.0 <= contact.points[0].x <= 4.0 and contact.points[1].x == contact.points[0].x
 }
 
-test "the answer doesn't depend on the units" {
+test "a contact's measurements don't depend on the units" {
   size = each(1e-310, 1e-200, 1e200, F64.max_value())
   points = ([vec3(0.0, -0.5, 0.25)] + floor).map(point => point * size)
   contact = Contact(awkward.pair(true), 0.0, points, false)
@@ -39,7 +39,7 @@ test "the answer doesn't depend on the units" {
   expect is_at(contact.points[1], vec3(0.0, -0.5, 0.0) * size, 1e-12 * size)
 }
 
-test "the points are as near as exact arithmetic says, however awkward the shape" (seed: u64) {
+test "a contact's points are as near as exact arithmetic says, for any shape" (seed: u64) {
   var rng = random.new(seed)
   for trial in 0..10 {
     (pair, split) = (awkward.pair(trial % 2 == 0), 1 + trial % 2)

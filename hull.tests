@@ -8,7 +8,7 @@ fn seen_from(x: F64, y: F64, z: F64) -> Separation {
   separation(Hull(p, p - vec3(8.0, 0.0, 0.0), corner, corner))
 }
 
-test "it finds the distance to a face, a side or a corner" {
+test "a separation is the distance to a face, a side or a corner" {
   expect seen_from(1.0, 1.0, 2.0) == Separation { direction: vec3(0.0, 0.0, 1.0), distance: 2.0 }
   expect seen_from(1.0, 1.0, -2.0) == Separation { direction: vec3(0.0, 0.0, -1.0), distance: 2.0 }
   expect seen_from(2.0, -3.0, 4.0).distance.is_near(5.0, 1e-15)

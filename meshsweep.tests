@@ -61,7 +61,7 @@ test "a triangle with no area still blocks what it covers" {
   expect stops_at(step, 1.0 / 3.0) and names(step.limits) == ["vertex 3 and face 0"]
 }
 
-test "neighbors are never too close to each other" {
+test "features that share a vertex are never too close to each other" {
   step = Mesh([[0, 1, 2], [2, 1, 0]], 3).safe_step(wide_floor, wide_floor.map(p => -p), 100.0)
   expect step.outcome == :clear and step.too_close.is_empty()
 }
@@ -106,7 +106,7 @@ test "a short budget errs early and says so, and more of it gets further" {
   expect drop(1.0, -2.0, 0.0, Options { budget: full.work }) == full
 }
 
-test "the answer doesn't depend on the units" {
+test "a step doesn't depend on the units" {
   unit = each(1e-310, 1e-200, 1e-9, 1e9, 1e200, 4e307)
   start = (wide_floor + [vec3(0.0, 0.0, 4.0)]).map(p => p * unit)
   step = Mesh([[0, 1, 2]], 4).safe_step(start, start[..3] + [-start[3]], 0.8 * unit)

@@ -30,7 +30,7 @@ fn expect_right(points: [Point; 5], answer: Bool) {
   expect not answer or not distance.is_more_than(1e-13 * largest)
 }
 
-test "it agrees with exact arithmetic, however awkward the shapes" (seed: u64) {
+test "may_cross agrees with exact arithmetic, however awkward the shapes" (seed: u64) {
   var rng = random.new(seed)
   for _ in 0..10 {
     points = awkward.edge_and_face(edit rng)
@@ -43,7 +43,7 @@ fn grid_point(edit rng: Rng, reach: Point) -> Point {
 }
 
 // Small whole numbers often touch or line up exactly, and powers of two scale them exactly.
-test "it agrees with exact arithmetic on a grid, at every size of float" (seed: u64) {
+test "may_cross agrees with exact arithmetic on a grid, at every size of float" (seed: u64) {
   var rng = random.new(seed)
   reach = vec3(1.0, F64(rng.below(2)), F64(rng.below(2)))
   (u, v) = (grid_point(edit rng, vec3(1.0, 1.0, 1.0)), grid_point(edit rng, vec3(1.0, 1.0, 1.0)))

@@ -21,7 +21,7 @@ fn stop_for(events: [Event], resolution: Tick, units: Size) -> Stop<Event>? {
   first_stop(events, short_step, resolution, edit budget, judge_event)
 }
 
-test "it stops in the first slice with a contact, and blames just those in it" (
+test "a search ends in the first slice with a contact, and blames just those in it" (
   events: List<Event>,
 ) {
   width = each(1, 4, 64)
@@ -47,7 +47,7 @@ test "searching a step in two parts finds the same stop, wherever between slices
   expect found == stop_for(events, 4, 1_000_000)
 }
 
-test "less budget gives the same answer, or an earlier one that says so" (
+test "with less budget a search gives the same answer, or an earlier one that says so" (
   events: List<Event>,
   units: u8,
 ) {
@@ -59,7 +59,7 @@ test "less budget gives the same answer, or an earlier one that says so" (
   expect stop.at <= (full?.at else 64)
 }
 
-test "each judgment costs one unit" {
+test "each judgment in a search of many suspects costs one unit" {
   var budget = Budget(100)
   event = Event { at: 40, is_contact: true, blur: 0 }
 

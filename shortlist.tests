@@ -53,7 +53,7 @@ fn clearance_in(scene: Scene, pair: Pair) -> Clearance {
   Motion(pair, scene.start, scene.end).clearance(scene.gap)
 }
 
-test "it lists just the pairs whose boxes overlap, once each" (seed: u64) {
+test "a scan measures a pair once if its boxes meet, or may and aren't worth timing" (seed: u64) {
   var rng = random.new(seed)
   scene = random_scene(edit rng, rng.between(1, 20), rng.below(20))
   (patches, _) = patches_and_edges(scene.triangles, scene.start.size)

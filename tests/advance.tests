@@ -95,7 +95,7 @@ test "with nothing in the way, everything gets exactly to its end" {
   expect Mesh([], 0).advance([], [], 0.0).outcome == :clear
 }
 
-test "with no budget nothing moves, and with any it's safe, and more of it gets further" {
+test "an advance with no budget moves nothing, with any it's safe, and with more it gets further" {
   expect over_floor([], rain, fallen(rain)).advance(budget: 0) == Advance {
     fractions: List.filled(6, 0.0),
     positions: floor + rain,
@@ -119,7 +119,7 @@ test "with no budget nothing moves, and with any it's safe, and more of it gets 
   expect over_floor([], rain, fallen(rain)).advance(budget: full.work) == full
 }
 
-test "it refuses what a step refuses, whatever the budget" {
+test "an advance refuses what a step refuses, whatever the budget" {
   (mesh, options) = (Mesh([[0, 1, 2]], 6), Options { budget: each(0, 1000) })
   (start, end) = (floor + rain, floor + fallen(rain))
   expect mesh.advance(start[..5], end, gap, options) fails :wrong_count(6, 5)

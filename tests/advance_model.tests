@@ -82,7 +82,7 @@ test "an advance has the model's contacts and no others, each within the toleran
   expect_as_modeled(falling_scene(edit rng, rng.between(6, 14), rng.between(2, 5)))
 }
 
-test "so has one whose near neighbors are excused" (seed: u64) {
+test "an advance that excuses near neighbors has the model's contacts and no others" (seed: u64) {
   var rng = random.new(seed)
   scene = if rng.chance(0.5) {
     falling_scene(edit rng, rng.between(6, 10), rng.between(3, 5))
@@ -96,7 +96,7 @@ test "so has one whose near neighbors are excused" (seed: u64) {
 // In the first a triangle settles a corner at a time, and ends all but flat. In the second a pair
 // that began too close comes back to that distance at a graze. In the third such pairs hold their
 // distance until a stop.
-test "so have three scenes that are sensitive to rounding" {
+test "an advance has the model's contacts in three scenes that are sensitive to rounding" {
   var rng = random.new(each(12279315664893371118, 64706979773202137, 5819886386210924119))
   expect_as_modeled(falling_scene(edit rng, rng.between(6, 14), rng.between(2, 5)))
 }

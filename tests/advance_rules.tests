@@ -121,7 +121,7 @@ fn place_of(contact: Contact) -> (F64, Int, List<Int>) {
   }
 }
 
-test "a random mesh is safe at every instant, and no vertex stops for nothing" (seed: u64) {
+test "a random advance is safe at every instant, and no vertex stops for nothing" (seed: u64) {
   var rng = random.new(seed)
   scene = any_scene(edit rng, is_excusing: each(false, true))
   tolerance = [1e-6, 1e-6, 0.0, 1e-12, 0.01, 0.25, 1.0][rng.below(7)]
@@ -131,7 +131,7 @@ test "a random mesh is safe at every instant, and no vertex stops for nothing" (
   expect_explained(scene, advance, tolerance)
 }
 
-test "it begins as a step does" (seed: u64) {
+test "an advance begins as a step does" (seed: u64) {
   var rng = random.new(seed)
   scene = any_scene(edit rng, is_excusing: each(false, true))
   (step, advance) = (scene.step(), scene.advance())
@@ -141,7 +141,9 @@ test "it begins as a step does" (seed: u64) {
   if step.outcome == :clear { expect advance.work == step.work }
 }
 
-test "a short budget is kept to, and gives the full answer up to one safe time" (seed: u64) {
+test "an advance keeps to a short budget, and gives the full answer up to one safe time" (
+  seed: u64,
+) {
   var rng = random.new(seed)
   scene = any_scene(edit rng, is_excusing: each(false, true))
   full = scene.advance()
@@ -182,7 +184,7 @@ test "a mesh that's clean stays clean, however often it's pushed on" (seed: u64)
   }
 }
 
-test "the answer doesn't depend on the units" (seed: u64) {
+test "an advance doesn't depend on the units" (seed: u64) {
   var rng = random.new(seed)
   scene = falling_scene(edit rng, rng.between(4, 12), rng.between(1, 4))
   (_, bits) = scene.largest_coordinate().frexp()

@@ -67,7 +67,7 @@ test "a check with no budget says that it didn't finish" {
     == Check { outcome: :out_of_budget, crossings: [], work: 0 }
 }
 
-test "positions are refused as a step refuses them, whatever the budget" {
+test "a check refuses positions as a step does, whatever the budget" {
   (mesh, budget) = (Mesh(two_faces, 6), each(0, 1000))
   var points = spike(-0.5)
   expect mesh.check_crossings(points[..5], budget) fails :wrong_count(6, 5)
@@ -121,7 +121,9 @@ test "a random mesh's crossings are all listed, once each and in order, with no 
   expect_right(scene.triangles, scene.start)
 }
 
-test "so are those of slivers, and of triangles that all but touch" (seed: u64) {
+test "a check lists just the crossings of slivers, and of triangles that all but touch" (
+  seed: u64,
+) {
   var rng = random.new(seed)
   for _ in 0..5 {
     expect_right([[0, 1, 1], [2, 3, 4]], awkward.edge_and_face(edit rng))
@@ -202,7 +204,7 @@ test "a random mesh that's clean is still clean after safe steps" (seed: u64) {
   }
 }
 
-test "so are an edge and a face that are pushed together, even if one vertex is far off" (
+test "an edge and a face stay clean as steps push them together, even with one vertex far off" (
   seed: u64,
 ) {
   var rng = random.new(seed)

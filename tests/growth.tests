@@ -83,7 +83,7 @@ fn ball(side: Int) -> Scene {
   scene
 }
 
-test "no work goes on what would have met later, had a stack been squashed flat or inside out" {
+test "the work grows with the mesh and the contacts when a stack is squashed flat or inside out" {
   var rng = random.new(each(0..2))
   (center, factors) = (awkward.point(edit rng), vec3(1.0, 1.0, each(0.0, -rng.float())))
   scatter = 0.9 * rng.float()
@@ -92,7 +92,7 @@ test "no work goes on what would have met later, had a stack been squashed flat 
 }
 
 // A ball with fewer triangles than the small one hasn't enough to give each its usual neighbors.
-test "nor had a ball" {
+test "the work grows with the mesh and the contacts when a ball is shrunk to a point or past it" {
   set_time_limit(120s)
   var rng = random.new(each(0..2))
   (center, factors) = (awkward.point(edit rng), vec3(1.0, 1.0, 1.0) * each(0.0, -rng.float()))

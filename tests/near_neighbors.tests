@@ -49,7 +49,7 @@ fn not_excusing(scene: Scene) -> Scene { Scene { ..scene, is_excusing: false } }
 
 expect not Options {}.excuse_near_neighbors
 
-test "a strip that's narrower than the gap can shrink, but only with the option on" {
+test "a strip that's narrower than the gap can shrink, but only if near neighbors are excused" {
   advance = strip().advance()
   expect strip().step().is_free()
   expect advance.outcome == :clear and advance.too_close.is_empty()
@@ -76,7 +76,7 @@ test "a vertex that's one edge from a face may come within the gap of it" {
   expect scene.step().is_free() and stops_at(not_excusing(scene).step(), 0.9 / 0.95)
 }
 
-test "one that's two edges away may not" {
+test "a vertex that's two edges from a face may not come within the gap of it" {
   step = lowering([[2, 4, 4], [3, 4, 4]], 1.0, 0.05).step()
   expect stops_at(step, 0.9 / 0.95) and names(step.limits) == ["vertex 3 and face 0"]
 }
@@ -96,7 +96,7 @@ test "a sheet shrinks until features that are two edges apart come to the gap" {
   expect unpaid.outcome == :out_of_budget and unpaid.fraction == 0.0 and unpaid.work == 0
 }
 
-test "a grid allows any gap below its squares' diagonal, or half of that with the option off" {
+test "a grid allows any gap below its squares' diagonal, or half of that if none are excused" {
   diagonal = 0.02 * (2.0).sqrt()
   (is_excusing, limit) = each((true, diagonal), (false, diagonal / 2.0))
   expect Scene { ..sheet(4, limit - 1e-9), is_excusing }.step().too_close.is_empty()
@@ -130,7 +130,7 @@ test "a pair that isn't near neighbors is still listed, and may not close in" {
   expect stops_at(step, 0.0) and names(step.too_close) == ["vertex 3 and face 0"]
 }
 
-test "the option changes no refusal" {
+test "excusing near neighbors changes no refusal" {
   bad = each(-1e-9, F64.nan(), F64.infinity())
   expect Scene { ..strip(), gap: bad }.step() fails :bad_gap
   expect Scene { ..strip(), gap: bad }.advance() fails :bad_gap

@@ -41,7 +41,7 @@ fn planted(edit rng: Rng, before: Int, after: Int) -> Scene {
   }
 }
 
-test "it stops before a planted collision, whatever the budget" (seed: u64, budget: u8) {
+test "a step stops before a planted collision, whatever the budget" (seed: u64, budget: u8) {
   var rng = random.new(seed)
   for _ in 0..20 {
     (before, after) = (rng.between(1, 9), rng.between(0, 9))
@@ -67,7 +67,7 @@ test "features never touch, even if they began within the gap" (seed: u64) {
 
 // The proofs stop at coordinates of 1e-20 and 1e20. Scaling whole numbers by a power of two rounds
 // nothing, all the way from the least float to the greatest.
-test "it stops before a planted collision at sizes that the proofs don't cover" (seed: u64) {
+test "a step stops before a planted collision at sizes that the proofs don't cover" (seed: u64) {
   var rng = random.new(seed)
   for _ in 0..20 {
     (before, after) = (rng.between(1, 9), rng.between(0, 9))
@@ -131,7 +131,7 @@ test "a random mesh is safe up to the fraction, and has a contact right after it
   expect step.too_close == finest.too_close
 }
 
-test "so is one whose near neighbors are excused, going by the hundredth that they keep" (
+test "a random step is safe and tight, going by the hundredth that excused near neighbors keep" (
   seed: u64,
 ) {
   var rng = random.new(seed)
@@ -175,7 +175,7 @@ test "with a coarse tolerance, each blamed pair still has a contact within it" (
   }
 }
 
-test "slivers, parallel edges and near misses are safe too" (seed: u64) {
+test "a step is safe and tight for slivers, parallel edges and near misses" (seed: u64) {
   var rng = random.new(seed)
   is_vertex_face = rng.chance(0.5)
   awkward.Moving { start, end } = awkward.moving_features(edit rng, is_vertex_face)
@@ -187,7 +187,7 @@ test "slivers, parallel edges and near misses are safe too" (seed: u64) {
   expect_tight(scene, step, finest)
 }
 
-test "a short budget is kept to, and the answer is early and says so" (seed: u64) {
+test "a step keeps to a short budget, and is then early and says so" (seed: u64) {
   var rng = random.new(seed)
   scene = Scene {
     ..random_scene(edit rng, rng.between(4, 12), rng.between(1, 10)),
