@@ -3,7 +3,7 @@
 
 import meshsweep { Advance }
 import vectors { vec3 }
-import ../support/answers { are_close, is_on_time }
+import ../support/answers { are_close, is_on_time, stops_at }
 import ../support/scene { Scene }
 import ../support/sheets { draping, drifting, pressed_flat, thick_landing }
 import ../support/timed { insist }
@@ -62,6 +62,33 @@ fn check_pressing() {
   _ = press(40, 10)
 }
 
+// README.md's limit on thin stacks at a slant. A larger budget gets the level stack's answer.
+fn check_pressing_at_a_slant() {
+  scene = pressed_flat(100, 1).rotated()
+  short = timed.any_step("pressing, rotated", scene)
+  insist(short.outcome == :out_of_budget, "the default budget runs out")
+  insist(0.0 < short.fraction < 0.9, "it gets part of the way")
+
+  full = timed.any_step("pressing, rotated", scene, budget: 100_000_000)
+  insist(stops_at(full, 0.9) and full.limits.size == 3267, "3,267 pairs meet at 0.9")
+
+  moved = timed.advance("pressing, rotated", scene, :contact)
+  insist(moved.contacts.size == 3267, "an advance has as many contacts")
+  insist(moved.fractions.all(fraction => is_on_time(fraction, 0.9)), "all stop at 0.9")
+}
+
+// A sheet that's given half a turn in one call shrinks through its middle on the way.
+fn check_half_turn() {
+  var scene = Scene { gap: 0.001 }
+  scene.add_sheet(20, (x, y) => (vec3(x, y, 0.0) / 20.0, vec3(20.0 - x, 20.0 - y, 0.0) / 20.0))
+  _ = timed.step("half a turn", scene, :contact, 0.485858, early: 1e-5)
+  moved = timed.advance("half a turn", scene, :contact)
+  insist(
+    moved.fractions.all(fraction => is_on_time(fraction, 0.485858, early: 1e-5)),
+    "all stop at 0.485858",
+  )
+}
+
 // A ball is scaled to a point, and then through it. Its nearest features begin 0.0416 apart.
 fn check_shrinking() {
   for factor in [0.0, -0.7] {
@@ -96,6 +123,8 @@ fn check_still_stacks() {
 fn main() {
   check_still_stacks()
   check_pressing()
+  check_pressing_at_a_slant()
+  check_half_turn()
   check_shrinking()
   check_thick_sheets()
   check_drifting()

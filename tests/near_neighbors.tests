@@ -3,7 +3,9 @@
 import meshsweep { Options, Point, Step, Triangle }
 import vectors { vec3 }
 import ../support/scene { Scene, floor, over_floor }
-import ../support/answers { are_on_time, contact_names, is_on_time, names, stops_at }
+import ../support/answers {
+  are_on_time, contact_names, contact_times, is_at, is_on_time, names, stops_at,
+}
 
 fn Step.is_free(self) -> Bool { @outcome == :clear and @too_close.is_empty() }
 
@@ -167,4 +169,35 @@ test "near neighbors stop a hundredth of the gap apart, and can part from there"
   expect stops_at(step, 0.4995) and step.too_close.is_empty()
   expect names(step.limits) == ["vertex 3 and face 0"] and 0.001 < landed[3].z <= 0.001 + 1e-5
   expect stops_at(Scene { ..falling, gap: 0.0 }.step(tolerance), 0.5)
+}
+
+test "near neighbors that began within their hundredth may slide, but not close in" {
+  start = vec3(0.0, 0.0, 0.0005)
+  sliding = excusing(over_floor([[2, 3, 3]], [start], [vec3(0.2, 0.0, 0.0005)]))
+  sinking = excusing(over_floor([[2, 3, 3]], [start], [vec3(0.0, 0.0, 0.0004)]))
+  pair: List<Text> = ["vertex 3 and face 0"]
+  for scene in [sliding, sinking] {
+    expect names(scene.step().too_close) == pair and names(scene.advance().too_close) == pair
+  }
+
+  expect sliding.step().outcome == :clear and sliding.advance().outcome == :clear
+  (step, advance) = (sinking.step(), sinking.advance())
+  expect stops_at(step, 0.0) and names(step.limits) == pair
+  expect contact_names(advance) == pair and contact_times(advance) == [0.0]
+}
+
+test "a vertex that falls on a face that has stopped keeps the hundredth if it's excused" {
+  (is_excusing, time, height) = each((true, 0.6995, -0.399), (false, 0.65, -0.3))
+  (falling, still) = (floor + [vec3(0.0, 0.0, 1.0)], vec3(0.0, 0.5, -0.5))
+  advance = Scene {
+    triangles: [[0, 1, 2], [2, 3, 3]],
+    start: falling + [still],
+    end: falling.map(point => point - vec3(0.0, 0.0, 2.0)) + [still],
+    gap: 0.1,
+    is_excusing,
+  }.advance()
+
+  expect contact_names(advance) == ["vertex 4 and face 0", "vertex 3 and face 0"]
+  expect are_on_time(contact_times(advance), [0.2, time])
+  expect is_at(advance.positions[3], vec3(0.0, 0.0, height))
 }
