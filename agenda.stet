@@ -1,6 +1,6 @@
 // What a walk of a tree of boxes has still to look at, in order of time.
 
-import ./search { Tick, ticks_per_step }
+import ./ticks { Tick, ticks_per_step }
 
 // Two of the tree's nodes, which may be the same one, or two of its boxes, by their places in it.
 pub type Both = nodes(Size, Size) | boxes(Size, Size)

@@ -7,8 +7,8 @@ import ./hull { Point }
 import ./motion { Motion }
 import ./pairs { rank }
 import ./paths { Paths }
-import ./search { Tick, fraction_at, fractions_are_in_order, ticks_per_step }
 import ./stops { Meeting, explains, is_at_last_stop }
+import ./ticks { Tick, fraction_at, fractions_are_in_order, ticks_per_step }
 
 pub data Answer { fractions: List<F64>, positions: List<Point>, contacts: List<Contact> }
 

@@ -9,7 +9,7 @@ part proofs/box_tree
 import sorted
 import ./agenda { Agenda, Both, Visit }
 import ./boxes { SweptBox, inner_boxes_are_apart, unless_overlapping }
-import ./search { Tick, ticks_per_step }
+import ./ticks { Tick, ticks_per_step }
 
 const leaf_size = 4
 const sample_size = 8

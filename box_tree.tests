@@ -1,7 +1,7 @@
 import random { Rng }
 import vectors { vec3 }
-import ./support/awkward
 import ./boxes { around_vertex }
+import ./support/awkward
 
 fn overlaps_by_tree(boxes: [SweptBox], solid_count: Size) -> List<(Int, Int)> {
   var found = List<(Int, Int)>(), walk = Walk(boxes, solid_count, 1)

@@ -7,10 +7,10 @@ import ./hull { Point, lower }
 import ./motion { margin }
 import ./pairs { Pair }
 import ./parting {
-  Plane, Track, is_direction, is_in_range, is_parted, is_parted_at, parted_by, split, tracks_of,
-  is_within, offset, offset_is_within, size_is_a_limit, spare,
+  Plane, Track, is_in_range, is_parted, is_parted_at, parted_by, split, tracks_of, is_within,
+  offset, offset_is_within, size_is_a_limit, spare,
 }
-import ./search { Span, Tick, fraction_at, ticks_per_step }
+import ./ticks { Span, Tick, fraction_at, ticks_per_step }
 
 // A pair's allowance for rounding goes by its largest coordinate, and a wall's padding only by its
 // own vertex's. So boxes count as overlapping a little early, by this share of their largest

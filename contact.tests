@@ -1,9 +1,9 @@
 import random
 import vectors { vec3 }
+import ./support/answers { is_at }
 import ./support/awkward
 import ./support/exact
 import ./support/scene { floor }
-import ./support/answers { is_at }
 
 fn near_face(vertex: Point) -> Contact { Contact(awkward.pair(true), 0.0, [vertex] + floor, false) }
 

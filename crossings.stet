@@ -10,8 +10,8 @@ import ./pairs { Edge, EdgeFace, Triangle, edge_face, has_edge }
 import ./parting { is_disjoint, is_parted_along }
 import ./patches { Patch, has_edge_owner }
 import ./prism { may_cross }
-import ./search { ticks_per_step }
 import ./shortlist { Swept, encloses_corners, encloses_side }
+import ./ticks { ticks_per_step }
 
 // It's complete unless the budget ran out.
 pub data Found { crossings: List<EdgeFace>, is_complete: Bool }

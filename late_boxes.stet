@@ -2,7 +2,7 @@
 // that hasn't is far tighter if it needn't also cover where their lines were at the start.
 
 import ./boxes { SweptBox }
-import ./search { Tick, ticks_per_step }
+import ./ticks { Tick, ticks_per_step }
 
 // Covers the rounding in one blend, which is at most 5 parts in 2^53.
 const slack = 1e-15

@@ -7,8 +7,8 @@ import ./hull { Point }
 import ./late_boxes { LateBox }
 import ./patches { Patch }
 import ./paths { Paths, Round }
-import ./search { Tick }
 import ./shortlist { Swept }
+import ./ticks { Tick }
 
 // What's known of a patch, or of all those under a node. `round` is the latest that changed any.
 pub data Extent { bounds: LateBox, round: Round, is_moving: Bool }

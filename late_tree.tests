@@ -1,7 +1,7 @@
 import random
 import ./patches { patches_and_edges }
 import ./support/random_scenes { random_scene }
-import ./search { fraction_at, ticks_per_step }
+import ./ticks { fraction_at, ticks_per_step }
 
 test "after any stops, each node knows just what's under it, and holds that" (seed: u64) {
   var rng = random.new(seed)

@@ -7,12 +7,12 @@
 import ./agenda { Agenda }
 import ./boxes { SweptBox }
 import ./budget { Budget }
-import ./late_tree { Extent, LateTree }
+import ./late_tree { LateTree }
 import ./pairs { Pair }
 import ./patches { list_pairs }
 import ./paths { Paths, Round }
-import ./search { Tick, ticks_per_step }
 import ./shortlist { work_between_refits }
+import ./ticks { Tick, ticks_per_step }
 
 // Two parts of the tree to compare, for the pairs that were last changed by a round from `first` to
 // `last`.

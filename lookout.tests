@@ -2,11 +2,11 @@ import random
 import vectors { vec3 }
 import ./neighbors { Gaps }
 import ./patches { patches_and_edges }
-import ./support/random_scenes { random_scene }
-import ./support/all_pairs { all_pairs_of }
-import ./support/scene { Scene, floor }
-import ./search { fraction_at, ticks_per_step }
 import ./shortlist { Scan }
+import ./support/all_pairs { all_pairs_of }
+import ./support/random_scenes { random_scene }
+import ./support/scene { Scene, floor }
+import ./ticks { fraction_at, ticks_per_step }
 
 fn scan_of(scene: Scene, patches: [patches.Patch], grain: Tick) -> Scan {
   gaps = Gaps { whole: scene.gap }

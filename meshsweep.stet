@@ -20,14 +20,13 @@ import ./pairs { has_no_repeats, in_edge_order, in_order, is_in_edge_order }
 import ./parting { is_disjoint, is_in_range, is_parted, is_parted_at }
 import ./patches { Patch, patches_and_edges, shares_out }
 import ./paths { Paths }
-import ./search {
-  Span, Tick, first_stop, fraction_at, grain_for, is_contact, ticks_per_step, whole_step,
-}
+import ./search { first_stop, is_contact }
 import ./shortlist {
   Scan, Suspect, clearance_of, has_boxes_apart_at, has_boxes_apart_until, left_out_is_parted,
   makes_sense,
 }
 import ./stops { Meeting, Stops }
+import ./ticks { Span, Tick, fraction_at, grain_for, ticks_per_step, whole_step }
 
 pub type Point = Vec3<F64>
 pub type Triangle = pairs.Triangle

@@ -10,8 +10,7 @@ part proofs/motion
 import ./hull { Hull, Point, height, is_at_most_unit, lower, separation }
 import ./pairs { Pair }
 import ./parting {
-  Plane, Track, is_in_range, is_parted, is_within, offset, offset_is_within, parted_by,
-  size_is_a_limit, spare, split, tracks_of,
+  Plane, Track, is_in_range, is_parted, is_within, offset, size_is_a_limit, spare, split, tracks_of,
 }
 
 // Covers all rounding, as a share of the pair's largest coordinate. With u = 2^-53, a bound is out

@@ -1,8 +1,8 @@
 import random
 import vectors { vec3 }
 import ./patches { patches_and_edges }
-import ./support/random_scenes { random_scene }
 import ./support/all_pairs { all_pairs_of }
+import ./support/random_scenes { random_scene }
 import ./support/scene { Scene }
 
 // All the vertices are at one place, which makes none of them neighbors.

@@ -7,7 +7,7 @@
 
 import ./hull { Point }
 import ./pairs { EdgeFace, Pair }
-import ./search { Span, fraction_at }
+import ./ticks { Span, fraction_at }
 
 // Room that a height has to spare, as a share of the two vertices' largest coordinate. With
 // u = 2^-53, it's 90u. The floats in this file are out by at most 21u from blending positions, 14u

@@ -3,7 +3,7 @@
 import ./hull { Point }
 import ./motion { Motion }
 import ./pairs { Pair }
-import ./search { Tick, fraction_at, ticks_per_step }
+import ./ticks { Tick, fraction_at, ticks_per_step }
 
 // Vertices are stopped in batches, which are numbered from 1. What was worked out about a pair
 // holds until a later round stops one of its moving vertices.

@@ -4,16 +4,7 @@
 
 import ./budget { Budget }
 import ./motion { Verdict }
-
-// Time is counted in whole ticks. With this many in a step, each tick's fraction is an exact float.
-pub const ticks_per_step = 1 << 52
-
-pub type Tick = Int where 0 <= it <= ticks_per_step
-
-// A slice of the step, which includes both of its ends.
-pub data Span { from: Tick, to: Tick } where from < to
-
-pub const whole_step = Span { from: 0, to: ticks_per_step }
+import ./ticks { Span, Tick }
 
 // Every suspect is clear until `at`. `blamed` has those that meet in the slice that begins there,
 // or if the budget ran out, those that were still to be judged in it.
@@ -23,38 +14,6 @@ type Finding = clear | contact | out_of_budget
 
 // How far one suspect got: it's clear until a later tick, or else it didn't get past its first.
 pub type Progress = cleared(Tick) | contact | out_of_budget
-
-pub fn fraction_at(tick: Tick) -> F64 { F64(tick) / F64(ticks_per_step) }
-
-// So slices that cover the ticks before some tick cover all the time before its fraction.
-pub proof fn fractions_are_in_order(early: Tick, late: Tick) {
-  claim fraction_at(0) == 0.0 and fraction_at(ticks_per_step) == 1.0
-  claim if early <= late { fraction_at(early) <= fraction_at(late) }
-}
-
-// Ends at the tick inside the span that's a multiple of the greatest power of two. So wherever
-// suspects set off from, they come to the same slices as halving the whole step does.
-fn Span.first_part(self) -> Span {
-  last = @to - 1
-  size = 1 << ((@from ^ last).bit_width() - 1)
-  Span { from: @from, to: last - last % size }
-}
-
-fn Span.second_part(self) -> Span { Span { from: @first_part().to, to: @to } }
-
-// The longest slice that halving comes to that's no longer than the resolution, or else one tick.
-pub fn grain_for(resolution: Tick) -> Tick {
-  claim result > 0
-
-  1 << (max(resolution, 1).bit_width() - 1)
-}
-
-// The longest slice that halving the whole step would begin at this tick.
-pub fn slice_from(tick: Tick) -> Span {
-  require 0 < tick < ticks_per_step
-
-  Span { from: tick, to: tick + (1 << u64(tick).trailing_zeros()) }
-}
 
 // Returns none if every suspect is clear for the whole span. A contact is placed to within
 // `resolution` ticks. Each call of `judge` costs one unit of the budget.

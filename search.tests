@@ -1,3 +1,5 @@
+import ./ticks { slice_from, whole_step }
+
 type Instant = Int where 0 <= it <= 64
 type Blur = Int where 0 <= it <= 8
 
@@ -106,5 +108,3 @@ test "each judgment of one suspect costs one unit" {
   expect first_slice(event, span, 1, edit enough, judge_event) == :cleared(16) and enough.left == 0
   expect first_slice(event, span, 1, edit short, judge_event) == :out_of_budget
 }
-
-expect fraction_at(ticks_per_step) == 1.0 and fraction_at(ticks_per_step - 1) < 1.0

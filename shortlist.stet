@@ -16,8 +16,8 @@ import ./motion { Clearance, Motion }
 import ./neighbors { Gaps }
 import ./pairs { Edge, EdgeEdge, Pair, Triangle, VertexFace, edge_edge, vertex_face }
 import ./parting { is_in_range, is_parted_at, split }
-import ./patches { Patch, has_edge_owner, has_owner, is_patch_of, shares_out }
-import ./search { Tick, ticks_per_step }
+import ./patches { Patch, shares_out }
+import ./ticks { Tick, ticks_per_step }
 
 // A box's walls go straight from their first places to their last, so it's far too large around a
 // triangle that turns inside out on the way. Boxes are therefore fitted afresh from where a call

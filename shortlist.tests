@@ -2,10 +2,10 @@ import random
 import vectors { vec3 }
 import ./motion { Clearance }
 import ./patches { patches_and_edges }
-import ./support/random_scenes { random_scene }
 import ./support/all_pairs { all_pairs_of }
-import ./support/scene { Scene }
 import ./support/answers { names }
+import ./support/random_scenes { random_scene }
+import ./support/scene { Scene }
 
 // Scans the whole step, with no times told apart. Returns none if the budget runs out.
 fn shortlist_of(scene: Scene, units: Size) -> Shortlist? {

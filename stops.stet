@@ -11,8 +11,9 @@ import ./motion { Motion }
 import ./neighbors { Gaps }
 import ./pairs { Pair, is_among }
 import ./paths { Paths, Round }
-import ./search { Span, Tick, first_slice, fraction_at, grain_for, slice_from, ticks_per_step }
+import ./search { first_slice }
 import ./shortlist { Scan, Suspect }
+import ./ticks { Span, Tick, fraction_at, grain_for, slice_from, ticks_per_step }
 
 // Two grains of this many ticks move a pair by less than is left of its allowance for rounding.
 const least_grain = 16

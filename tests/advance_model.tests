@@ -3,9 +3,9 @@
 
 import meshsweep { Mesh, Options, Pair }
 import random
+import ../support/all_pairs { all_pairs_of }
 import ../support/exact
 import ../support/random_scenes { falling_scene, thick_scene }
-import ../support/all_pairs { all_pairs_of }
 import ../support/scene { Scene }
 
 // Rounding in the model may make a meeting this much earlier than in the advance.

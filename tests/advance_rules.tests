@@ -3,10 +3,10 @@
 
 import meshsweep { Advance, Contact, Mesh, Pair, Point }
 import random { Rng }
+import ../support/all_pairs { all_pairs_of }
 import ../support/awkward
 import ../support/exact
 import ../support/random_scenes { excusing_scene, falling_scene, random_scene }
-import ../support/all_pairs { all_pairs_of }
 import ../support/scene { Scene }
 
 fn any_scene(edit rng: Rng, is_excusing: Bool) -> Scene {

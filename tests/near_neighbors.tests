@@ -2,10 +2,10 @@
 
 import meshsweep { Options, Point, Step, Triangle }
 import vectors { vec3 }
-import ../support/scene { Scene, floor, over_floor }
 import ../support/answers {
   are_on_time, contact_names, contact_times, is_at, is_on_time, names, stops_at,
 }
+import ../support/scene { Scene, floor, over_floor }
 
 fn Step.is_free(self) -> Bool { @outcome == :clear and @too_close.is_empty() }
 

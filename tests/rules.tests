@@ -4,12 +4,12 @@
 import meshsweep { Mesh, Pair, Point, Step, Triangle }
 import random { Rng }
 import vectors { vec3 }
+import ../support/all_pairs { all_pairs_of }
+import ../support/answers { names }
 import ../support/awkward
 import ../support/exact
 import ../support/random_scenes { excusing_scene, loose_stack, random_scene, whole_point }
-import ../support/all_pairs { all_pairs_of }
 import ../support/scene { Scene, over_floor }
-import ../support/answers { names }
 
 fn distance_at(scene: Scene, pair: Pair, time: F64) -> exact.Squared {
   exact.distance(pair, scene.start, scene.end, time)
