@@ -295,7 +295,7 @@ pub fn Walk.refit(edit self, boxes: [SweptBox]) {
 // Either returns two boxes that can't wait any longer, by their positions in the caller's list, or
 // makes one comparison and returns none. That's all, so the caller can put a limit on the whole
 // walk's time and memory. No two boxes are returned twice, or if both are loose.
-pub fn Walk.advance(edit self) -> (Size, Size)? {
+pub fn Walk.visit_next(edit self) -> (Size, Size)? {
   require not @is_done()
   claim identical(@given, old @given) and @solid_count == old @solid_count
   claim @tree.boxes.size == old @tree.boxes.size

@@ -6,7 +6,7 @@ import ./support/awkward
 fn overlaps_by_tree(boxes: [SweptBox], solid_count: Size) -> List<(Int, Int)> {
   var found = List<(Int, Int)>(), walk = Walk(boxes, solid_count, 1)
   while not walk.is_done() {
-    if walk.advance() is some((a, b)) { found.push((min(a, b), max(a, b))) }
+    if walk.visit_next() is some((a, b)) { found.push((min(a, b), max(a, b))) }
   }
 
   found.sorted()
@@ -46,7 +46,7 @@ test "each overlap is returned in the grain that it can wait until" (seed: u64, 
   var walk = Walk(boxes, rng.below(boxes.size + 1), grain)
   while not walk.is_done() {
     before = walk.reached()
-    (a, b) = walk.advance() else continue
+    (a, b) = walk.visit_next() else continue
     overlap = boxes[a].can_wait_until(boxes[b])
     expect before <= walk.agenda.now == overlap - overlap % grain
   }
@@ -62,7 +62,7 @@ test "a walk that's refitted on the way still returns each overlap, once" (seed:
   var walk = Walk(boxes, solid_count, 1 << 32), found = List<(Int, Int)>()
   while not walk.is_done() {
     if rng.chance(0.05) { walk.refit(boxes.map(box => box.rest(walk.agenda.now))) }
-    if walk.advance() is some((a, b)) { found.push((min(a, b), max(a, b))) }
+    if walk.visit_next() is some((a, b)) { found.push((min(a, b), max(a, b))) }
   }
 
   expect Set.of(found).size == found.size
@@ -95,7 +95,7 @@ test "boxes that one axis parts take a few comparisons each, whatever the others
   count = 2000
   var walk = Walk(in_a_row(edit rng, count), count, 1), comparisons = 0
   while not walk.is_done() {
-    expect walk.advance() is none
+    expect walk.visit_next() is none
     comparisons += 1
   }
 
@@ -113,7 +113,7 @@ test "boxes that are being pressed flat take a few comparisons each, until they 
   })
 
   var walk = Walk(boxes, count, 1 << 32), comparisons = 0
-  while walk.advance() is none { comparisons += 1 }
+  while walk.visit_next() is none { comparisons += 1 }
   expect comparisons <= 20 * count
 }
 

@@ -49,7 +49,7 @@ pub fn find_crossings(
     }
 
     if not budget.spend(1) { return Found { crossings, is_complete: false } }
-    (a, b) = walk.advance() else continue
+    (a, b) = walk.visit_next() else continue
 
     pairs_between(swept, a, b, edit pairs)
     spec before = crossings

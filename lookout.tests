@@ -85,7 +85,7 @@ test "wherever a step's walk is left, each pair that it hadn't come to is found 
   var walk = copy scan.walk, pairs = List<Pair>(), found = List<Pair>()
   for _ in 0..rng.below(60) {
     if walk.is_done() { break }
-    (a, b) = walk.advance() else continue
+    (a, b) = walk.visit_next() else continue
     list_pairs(patches, a, b, edit pairs)
     found.extend(pairs)
   }

@@ -10,7 +10,8 @@ pub module
 part proofs/meshsweep
 
 import vectors { Vec3 }
-import ./answer { Answer, is_in_time_order }
+import ./advance_answer { AdvanceAnswer, is_in_time_order }
+import ./advancer { Advancer, Meeting }
 import ./budget { Budget }
 import ./contact
 import ./crossings { find_crossings }
@@ -20,12 +21,11 @@ import ./pairs { has_no_repeats, in_edge_order, in_order, is_in_edge_order }
 import ./parting { is_disjoint, is_in_range, is_parted, is_parted_at }
 import ./patches { Patch, patches_and_edges, shares_out }
 import ./paths { Paths }
-import ./search { first_stop, is_contact }
+import ./search { first_limit, is_contact }
 import ./shortlist {
   Scan, Suspect, clearance_of, has_boxes_apart_at, has_boxes_apart_until, left_out_is_parted,
   makes_sense,
 }
-import ./stops { Meeting, Stops }
 import ./ticks { Span, Tick, fraction_at, grain_for, ticks_per_step, whole_step }
 
 pub type Point = Vec3<F64>
@@ -347,7 +347,7 @@ pub fn Mesh.advance(
   }
 
   // The work is the number of tests that were made, and it doesn't give up for nothing.
-  claim if succeeds { result.work == stops.tests_made() }
+  claim if succeeds { result.work == advancer.tests_made() }
   claim if succeeds {
     result.work <= (options.budget else @default_advance_budget())
   }
@@ -367,12 +367,12 @@ pub fn Mesh.advance(
   var paths = Paths(start, end, first.at), met = List<Meeting>()
   var ran_out_at: Tick? = if first.outcome == :out_of_budget { first.at } else { none }
   if first.outcome == :contact {
-    var rest = Stops(paths, scan, too_close, resolution)
+    var rest = Advancer(paths, scan, too_close, resolution)
     ran_out_at = rest.run(scan.listed.suspects, first.at, edit budget)
     (paths, met) = (rest.paths, rest.contacts)
   }
 
-  Answer { fractions, positions, contacts } = Answer(paths, met, ran_out_at)
+  AdvanceAnswer { fractions, positions, contacts } = AdvanceAnswer(paths, met, ran_out_at)
 
   // These steps have to come last. A project that imports this proves each `proved require` again,
   // along with all the steps before it, and these rest on long proofs that it has no copy of.
@@ -551,16 +551,16 @@ fn search_span(
 
   // The search keeps a list for each level, so it's given indexes, which are smaller than suspects.
   indexes = List.filled_by(suspects.size, index => index)
-  found = first_stop(indexes, span, resolution, edit budget, (index, slice) => {
+  found = first_limit(indexes, span, resolution, edit budget, (index, slice) => {
     Suspect { pair, floor } = suspects[index]
     verdict_on(pair, start, end, floor, slice)
   })
 
-  stop = found else return Ending { at: span.to, outcome: :clear, limits: [] }
+  limit = found else return Ending { at: span.to, outcome: :clear, limits: [] }
   Ending {
-    at: stop.at,
-    outcome: if stop.is_out_of_budget { :out_of_budget } else { :contact },
-    limits: stop.blamed.map(index => suspects[index].pair),
+    at: limit.at,
+    outcome: if limit.is_out_of_budget { :out_of_budget } else { :contact },
+    limits: limit.blamed.map(index => suspects[index].pair),
   }
 }
 
@@ -598,8 +598,8 @@ fn Mesh.check_positions(self, positions: [Point]) fails Problem {
   }
 }
 
-spec fn Advance.answer(self) -> Answer {
-  Answer { fractions: @fractions, positions: @positions, contacts: @contacts }
+spec fn Advance.answer(self) -> AdvanceAnswer {
+  AdvanceAnswer { fractions: @fractions, positions: @positions, contacts: @contacts }
 }
 
 spec fn Mesh.is_scanned_by(

@@ -6,9 +6,9 @@ import ./budget { Budget }
 import ./motion { Verdict }
 import ./ticks { Span, Tick }
 
-// Every suspect is clear until `at`. `blamed` has those that meet in the slice that begins there,
-// or if the budget ran out, those that were still to be judged in it.
-pub data Stop<T: Plain> { at: Tick, is_out_of_budget: Bool, blamed: List<T> }
+// What ends a step early. Every suspect is clear until `at`. `blamed` has those that meet in the
+// slice that begins there, or if the budget ran out, those that were still to be judged in it.
+pub data Limit<T: Plain> { at: Tick, is_out_of_budget: Bool, blamed: List<T> }
 
 type Finding = clear | contact | out_of_budget
 
@@ -17,18 +17,18 @@ pub type Progress = cleared(Tick) | contact | out_of_budget
 
 // Returns none if every suspect is clear for the whole span. A contact is placed to within
 // `resolution` ticks. Each call of `judge` costs one unit of the budget.
-pub fn first_stop<T: Plain + Equal>(
+pub fn first_limit<T: Plain + Equal>(
   suspects: [T],
   span: Span,
   resolution: Tick,
   edit budget: Budget,
   judge: pure fn(T, Span) -> Verdict,
-) -> Stop<T>? {
+) -> Limit<T>? {
   claim ask.calls.size == old budget.left - budget.left
   claim budget.left <= old budget.left
-  claim if result is some(stop) and stop.is_out_of_budget { budget.left < suspects.size }
-  claim if result is some(stop) {
-    span.from <= stop.at < span.to and not stop.blamed.is_empty()
+  claim if result is some(limit) and limit.is_out_of_budget { budget.left < suspects.size }
+  claim if result is some(limit) {
+    span.from <= limit.at < span.to and not limit.blamed.is_empty()
   }
 
   claim every suspect in suspects {
@@ -39,15 +39,15 @@ pub fn first_stop<T: Plain + Equal>(
     }
   }
 
-  claim if result is some(stop) {
-    every suspect in stop.blamed { suspects.has(suspect) }
+  claim if result is some(limit) {
+    every suspect in limit.blamed { suspects.has(suspect) }
   }
 
-  claim if result is some(stop) and not stop.is_out_of_budget {
-    every suspect in stop.blamed {
+  claim if result is some(limit) and not limit.is_out_of_budget {
+    every suspect in limit.blamed {
       any slice: Span {
-        stop.at <= slice.from
-          and slice.to <= stop.at + max(resolution, 1)
+        limit.at <= slice.from
+          and slice.to <= limit.at + max(resolution, 1)
           and is_contact(judge(suspect, slice), slice)
       }
     }
@@ -58,14 +58,14 @@ pub fn first_stop<T: Plain + Equal>(
   if suspects.is_empty() { return none }
   if span.to - span.from <= max(resolution, 1) { return settle(suspects, span, edit budget, judge) }
   if not budget.spend(suspects.size) {
-    return Stop { at: span.from, is_out_of_budget: true, blamed: copy suspects }
+    return Limit { at: span.from, is_out_of_budget: true, blamed: copy suspects }
   }
 
   remaining = suspects.filter(suspect => ask(judge, suspect, span) != :apart)
 
   // allow(deep-input): the ticks in each part differ in fewer bits, and there are only 52
-  first_stop(remaining, span.first_part(), resolution, edit budget, judge)
-    else first_stop(remaining, span.second_part(), resolution, edit budget, judge)
+  first_limit(remaining, span.first_part(), resolution, edit budget, judge)
+    else first_limit(remaining, span.second_part(), resolution, edit budget, judge)
 }
 
 // Takes one suspect through the longest first part of the span that it can clear. A contact is
@@ -115,11 +115,11 @@ fn settle<T: Plain + Equal>(
   span: Span,
   edit budget: Budget,
   judge: pure fn(T, Span) -> Verdict,
-) -> Stop<T>? {
+) -> Limit<T>? {
   claim ask.calls.size == old budget.left - budget.left
   claim budget.left <= old budget.left
-  claim if result is some(stop) and stop.is_out_of_budget { budget.left == 0 }
-  claim if result is some(stop) { stop.at == span.from and not stop.blamed.is_empty() }
+  claim if result is some(limit) and limit.is_out_of_budget { budget.left == 0 }
+  claim if result is some(limit) { limit.at == span.from and not limit.blamed.is_empty() }
   claim if result is none {
     every suspect in suspects {
       every tick in span.from..span.to {
@@ -130,12 +130,12 @@ fn settle<T: Plain + Equal>(
     }
   }
 
-  claim if result is some(stop) {
-    every suspect in stop.blamed { suspects.has(suspect) }
+  claim if result is some(limit) {
+    every suspect in limit.blamed { suspects.has(suspect) }
   }
 
-  claim if result is some(stop) and not stop.is_out_of_budget {
-    every suspect in stop.blamed {
+  claim if result is some(limit) and not limit.is_out_of_budget {
+    every suspect in limit.blamed {
       any slice: Span {
         span.from <= slice.from and slice.to <= span.to and is_contact(judge(suspect, slice), slice)
       }
@@ -147,11 +147,15 @@ fn settle<T: Plain + Equal>(
     match examine(suspect, span, edit budget, judge) {
       :clear => {}
       :contact => blamed.push(suspect)
-      :out_of_budget => return Stop { at: span.from, is_out_of_budget: true, blamed: copy suspects }
+      :out_of_budget => return Limit {
+        at: span.from,
+        is_out_of_budget: true,
+        blamed: copy suspects,
+      }
     }
   }
 
-  if blamed.is_empty() { none } else { Stop { at: span.from, is_out_of_budget: false, blamed } }
+  if blamed.is_empty() { none } else { Limit { at: span.from, is_out_of_budget: false, blamed } }
 }
 
 // Keeps halving below the resolution, so that a near miss isn't blamed for a contact. In one tick,
@@ -186,7 +190,7 @@ fn examine<T: Plain>(
   if verdict == :apart { return :clear }
   if verdict == :meets or span.to - span.from == 1 { return :contact }
 
-  // allow(deep-input): as in `first_stop`
+  // allow(deep-input): as in `first_limit`
   early = examine(suspect, span.first_part(), edit budget, judge)
   if early == :clear { examine(suspect, span.second_part(), edit budget, judge) } else { early }
 }

@@ -18,47 +18,47 @@ fn judge_event(event: Event, span: Span) -> Verdict {
   if event.at == span.from or event.at == span.to { :meets } else { :unsure }
 }
 
-fn stop_for(events: [Event], resolution: Tick, units: Size) -> Stop<Event>? {
+fn limit_for(events: [Event], resolution: Tick, units: Size) -> Limit<Event>? {
   var budget = Budget(units)
-  first_stop(events, short_step, resolution, edit budget, judge_event)
+  first_limit(events, short_step, resolution, edit budget, judge_event)
 }
 
 test "a search ends in the first slice with a contact, and blames just those in it" (
   events: List<Event>,
 ) {
   width = each(1, 4, 64)
-  var expected: Stop<Event>? = none
+  var expected: Limit<Event>? = none
   for from in 0..64 by width {
     blamed = events.filter(event => event.is_contact and from <= event.at <= from + width)
     if not blamed.is_empty() {
-      expected = Stop { at: from, is_out_of_budget: false, blamed }
+      expected = Limit { at: from, is_out_of_budget: false, blamed }
       break
     }
   }
 
-  expect stop_for(events, width, 1_000_000) == expected
+  expect limit_for(events, width, 1_000_000) == expected
 }
 
-test "searching a step in two parts finds the same stop, wherever between slices it's cut" (
+test "searching a step in two parts finds the same limit, wherever between slices it's cut" (
   events: List<Event>,
 ) {
   cut = 4 * each(1..16)
   var budget = Budget(1_000_000)
-  found = first_stop(events, Span { from: 0, to: cut }, 4, edit budget, judge_event)
-    else first_stop(events, Span { from: cut, to: 64 }, 4, edit budget, judge_event)
-  expect found == stop_for(events, 4, 1_000_000)
+  found = first_limit(events, Span { from: 0, to: cut }, 4, edit budget, judge_event)
+    else first_limit(events, Span { from: cut, to: 64 }, 4, edit budget, judge_event)
+  expect found == limit_for(events, 4, 1_000_000)
 }
 
 test "with less budget a search gives the same answer, or an earlier one that says so" (
   events: List<Event>,
   units: u8,
 ) {
-  full = stop_for(events, 4, 1_000_000)
-  short = stop_for(events, 4, units)
+  full = limit_for(events, 4, 1_000_000)
+  short = limit_for(events, 4, units)
   if short == full { return }
-  stop = short else panic("it called the step clear without finishing")
-  expect stop.is_out_of_budget and not stop.blamed.is_empty()
-  expect stop.at <= (full?.at else 64)
+  limit = short else panic("it called the step clear without finishing")
+  expect limit.is_out_of_budget and not limit.blamed.is_empty()
+  expect limit.at <= (full?.at else 64)
 }
 
 test "each judgment in a search of many suspects costs one unit" {
@@ -66,16 +66,16 @@ test "each judgment in a search of many suspects costs one unit" {
   event = Event { at: 40, is_contact: true, blur: 0 }
 
   // It judges 0-64, 0-32, 32-64, 32-48 and 32-40.
-  expect first_stop([event], short_step, 8, edit budget, judge_event)?.at == 32
+  expect first_limit([event], short_step, 8, edit budget, judge_event)?.at == 32
   expect budget.left == 95
-  expect stop_for([event], 8, 5)?.is_out_of_budget == false
-  expect stop_for([event], 8, 4) == Stop { at: 32, is_out_of_budget: true, blamed: [event] }
+  expect limit_for([event], 8, 5)?.is_out_of_budget == false
+  expect limit_for([event], 8, 4) == Limit { at: 32, is_out_of_budget: true, blamed: [event] }
 }
 
 test "a tick that can't be cleared counts as a contact" {
   var budget = Budget(100)
-  expect first_stop([7], whole_step, 0, edit budget, (_, _) => :unsure)
-    == Stop { at: 0, is_out_of_budget: false, blamed: [7] }
+  expect first_limit([7], whole_step, 0, edit budget, (_, _) => :unsure)
+    == Limit { at: 0, is_out_of_budget: false, blamed: [7] }
 }
 
 test "one suspect, from any tick, is cleared up to the slice that it meets in" (
@@ -85,18 +85,18 @@ test "one suspect, from any tick, is cleared up to the slice that it meets in" (
   grain = each(1, 4, 32)
   if from == 64 { return }
 
-  var budget = Budget(1000), span = Span { from, to: 64 }, stop: Int? = none
-  while stop is none and span.from < 64 {
+  var budget = Budget(1000), span = Span { from, to: 64 }, limit: Int? = none
+  while limit is none and span.from < 64 {
     match first_slice(event, span, grain, edit budget, judge_event) {
       :cleared(until) => span = slice_from(until)
-      :contact => stop = span.from
+      :contact => limit = span.from
       :out_of_budget => panic("the budget is ample")
     }
   }
 
   // Only the slice that it sets off in may be cut short.
-  expect (stop is not none) == (event.is_contact and from <= event.at)
-  if stop is some(at) {
+  expect (limit is not none) == (event.is_contact and from <= event.at)
+  if limit is some(at) {
     expect at <= event.at <= at + grain and (at == from or (at % grain == 0 and at < event.at))
   }
 }

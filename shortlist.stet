@@ -151,7 +151,7 @@ pub fn Scan.extend(edit self, edit budget: Budget) {
       return
     }
 
-    (a, b) = @walk.advance() else continue
+    (a, b) = @walk.visit_next() else continue
     @swept.pairs_between(a, b, edit pairs)
     prove every pair in pairs { pair.is_in(@triangles, @start.size) } by {
       yields_only_the_mesh(@swept, @triangles, pair, a, b)

@@ -61,10 +61,10 @@ test "a scan measures a pair once if its boxes meet, or may and aren't worth tim
   var walk = Walk(swept.patch_boxes, scene.triangles.size, ticks_per_step)
   var pairs = List<Pair>()
   var found = List<Pair>()
-  var advances = 0
+  var visits = 0
   while not walk.is_done() {
-    advances += 1
-    (a, b) = walk.advance() else continue
+    visits += 1
+    (a, b) = walk.visit_next() else continue
     swept.pairs_between(a, b, edit pairs)
     is_near = swept.patch_boxes[a].begins_near(swept.patch_boxes[b])
     found.extend(pairs.filter(pair => is_near or swept.may_meet(pair)))
@@ -74,7 +74,7 @@ test "a scan measures a pair once if its boxes meet, or may and aren't worth tim
   expect sorted_names(found) == sorted_names(expected)
 
   // Each of those is measured once, for one unit.
-  units = advances + expected.size
+  units = visits + expected.size
   listed = shortlist_of(scene, units) else panic("the budget is enough")
   expect units == 0 or shortlist_of(scene, units - 1) is none
   expect sorted_names(listed.too_close)

@@ -1,6 +1,6 @@
 // Why what's true of ticks and meetings is true of fractions and contacts.
 
-part of answer
+part of advance_answer
 
 spec fn are_of(contacts: [Contact], meetings: [Meeting]) -> Bool {
   contacts.size == meetings.size and every i, contact in contacts {
@@ -8,7 +8,7 @@ spec fn are_of(contacts: [Contact], meetings: [Meeting]) -> Bool {
   }
 }
 
-spec fn Answer.is_of(self, paths: Paths) -> Bool {
+spec fn AdvanceAnswer.is_of(self, paths: Paths) -> Bool {
   identical(@positions, paths.to)
     and @fractions.size == paths.stops.size
     and every vertex, stop in paths.stops { identical(@fractions[vertex], fraction_at(stop)) }
@@ -26,13 +26,13 @@ proof fn keeps_order(contacts: [Contact], meetings: [Meeting], stops: [Tick]) {
   claim is_in_time_order(contacts)
 }
 
-proof fn follows_paths(answer: Answer, paths: Paths) {
+proof fn follows_paths(answer: AdvanceAnswer, paths: Paths) {
   require answer.is_of(paths)
   claim answer.is_on_paths(paths.start, paths.end)
   claim every fraction in answer.fractions { fraction >= fraction_at(paths.earliest) }
 }
 
-proof fn stops_by_each(answer: Answer, meetings: [Meeting], before: [Tick], paths: Paths) {
+proof fn stops_by_each(answer: AdvanceAnswer, meetings: [Meeting], before: [Tick], paths: Paths) {
   require answer.is_of(paths), are_of(answer.contacts, meetings)
   require every meeting in meetings { is_at_last_stop(meeting, before) }
   require before.size == paths.stops.size,

@@ -1,19 +1,23 @@
 // Turns the stops and meetings of an advance into what its caller sees.
 
-part proofs/answer
+part proofs/advance_answer
 
+import ./advancer { Meeting, explains, is_at_last_stop }
 import ./contact { Contact }
 import ./hull { Point }
 import ./motion { Motion }
 import ./pairs { rank }
 import ./paths { Paths }
-import ./stops { Meeting, explains, is_at_last_stop }
 import ./ticks { Tick, fraction_at, fractions_are_in_order, ticks_per_step }
 
-pub data Answer { fractions: List<F64>, positions: List<Point>, contacts: List<Contact> }
+pub data AdvanceAnswer { fractions: List<F64>, positions: List<Point>, contacts: List<Contact> }
 
 // If the budget ran out, all that had no contact stops at that tick.
-pub fn Answer.new(take paths: Paths, meetings: [Meeting], ran_out_at: Tick?) -> Answer {
+pub fn AdvanceAnswer.new(
+  take paths: Paths,
+  meetings: [Meeting],
+  ran_out_at: Tick?,
+) -> AdvanceAnswer {
   proved require explains(meetings, paths.stops)
   claim result.is_on_paths(old paths.start, old paths.end)
   claim every fraction in result.fractions { fraction >= fraction_at(old paths.earliest) }
@@ -31,7 +35,7 @@ pub fn Answer.new(take paths: Paths, meetings: [Meeting], ran_out_at: Tick?) -> 
   spec before = paths.stops
   if ran_out_at is some(at) { paths.stop_the_rest(at) }
   spec after = paths
-  answer = Answer { fractions: paths.stops.map(fraction_at), positions: paths.to, contacts }
+  answer = AdvanceAnswer { fractions: paths.stops.map(fraction_at), positions: paths.to, contacts }
   proof follows_paths(answer, after)
   proof stops_by_each(answer, ordered, before, after)
   answer
@@ -71,7 +75,7 @@ fn comes_before(a: Meeting, b: Meeting) -> Bool {
 }
 
 // Each vertex is where its fraction says, and that's exact at either end or if it lay still.
-pub spec fn Answer.is_on_paths(self, start: [Point], end: [Point]) -> Bool {
+pub spec fn AdvanceAnswer.is_on_paths(self, start: [Point], end: [Point]) -> Bool {
   @fractions.size == start.size
     and @positions.size == start.size
     and end.size == start.size
@@ -88,14 +92,14 @@ spec fn is_on_path(position: Point, start: Point, end: Point, fraction: F64) -> 
 }
 
 // No vertex goes on past a contact that it's in.
-pub spec fn Answer.stops_by_each_contact(self) -> Bool {
+pub spec fn AdvanceAnswer.stops_by_each_contact(self) -> Bool {
   every contact in @contacts, vertex in contact.pair.vertices() {
     0 <= vertex < @fractions.size and @fractions[vertex] <= contact.time < 1.0
   }
 }
 
 // Each vertex that stops is in a contact at that time.
-pub spec fn Answer.stops_only_at_contacts(self) -> Bool {
+pub spec fn AdvanceAnswer.stops_only_at_contacts(self) -> Bool {
   every vertex, fraction in @fractions {
     fraction == 1.0 or any contact in @contacts {
       contact.time == fraction and contact.pair.vertices().has(vertex)

@@ -25,7 +25,7 @@ type Pursuit { suspect: Suspect, round: Round, span: Span }
 
 // `meetings` have been found, but haven't stopped their vertices yet. `ties` has those that are a
 // grain later than another, under each of their moving vertices. `contacts` may have a pair twice.
-pub type Stops {
+pub type Advancer {
   pub readonly paths: Paths,
   pub readonly contacts: List<Meeting>,
   gaps: Gaps,
@@ -44,7 +44,12 @@ fn is_earlier(a: Meeting, b: Meeting) -> Bool { a.at < b.at }
 
 // It carries on from where a step's scan has got to. No vertex may have been stopped yet, and
 // `too_close` has to be in order. A contact is placed to within `resolution` ticks.
-pub fn Stops.new(take paths: Paths, scan: Scan, too_close: [Pair], resolution: Tick) -> Stops {
+pub fn Advancer.new(
+  take paths: Paths,
+  scan: Scan,
+  too_close: [Pair],
+  resolution: Tick,
+) -> Advancer {
   proved require every stop in paths.stops { stop == ticks_per_step }
   claim identical(result.paths, old paths)
 
@@ -52,7 +57,7 @@ pub fn Stops.new(take paths: Paths, scan: Scan, too_close: [Pair], resolution: T
   grain = grain_for(max(resolution / 2, least_grain))
   var lookout = Lookout(LateTree(scan.swept, scan.walk, scan.start, scan.end), grain)
   lookout.take_over(scan.walk.agenda)
-  Stops {
+  Advancer {
     paths,
     contacts: [],
     gaps: scan.gaps,
@@ -68,7 +73,7 @@ pub fn Stops.new(take paths: Paths, scan: Scan, too_close: [Pair], resolution: T
 
 // Goes from a tick that all of a step's suspects are clear until, to the end of the step. If the
 // budget runs out first, it returns a tick that's safe.
-pub fn Stops.run(edit self, suspects: [Suspect], from: Tick, edit budget: Budget) -> Tick? {
+pub fn Advancer.run(edit self, suspects: [Suspect], from: Tick, edit budget: Budget) -> Tick? {
   require from < ticks_per_step
   claim tests_made() == old budget.left - budget.left
   claim if result is not none { budget.left == 0 }
@@ -95,7 +100,7 @@ pub fn Stops.run(edit self, suspects: [Suspect], from: Tick, edit budget: Budget
 }
 
 // This and the two that follow return false if the budget ran out.
-fn Stops.look(edit self, now: Tick, edit budget: Budget) -> Bool {
+fn Advancer.look(edit self, now: Tick, edit budget: Budget) -> Bool {
   claim tests_made() == old budget.left - budget.left
   claim result or budget.left == 0
 
@@ -114,7 +119,7 @@ fn Stops.look(edit self, now: Tick, edit budget: Budget) -> Bool {
   true
 }
 
-fn Stops.pursue_next(edit self, edit budget: Budget) -> Bool {
+fn Advancer.pursue_next(edit self, edit budget: Budget) -> Bool {
   claim tests_made() == old budget.left - budget.left
   claim result or budget.left == 0
 
@@ -122,7 +127,7 @@ fn Stops.pursue_next(edit self, edit budget: Budget) -> Bool {
   @paths.round_of(pursuit.suspect.pair.vertices()) != pursuit.round or @pursue(pursuit, edit budget)
 }
 
-fn Stops.pursue(edit self, pursuit: Pursuit, edit budget: Budget) -> Bool {
+fn Advancer.pursue(edit self, pursuit: Pursuit, edit budget: Budget) -> Bool {
   claim tests_made() == old budget.left - budget.left
   claim result or budget.left == 0
 
@@ -145,13 +150,13 @@ fn Stops.pursue(edit self, pursuit: Pursuit, edit budget: Budget) -> Bool {
 
 // It's the floor that the pair began the call with. Only one that's reported as too close may have
 // less than its gap, and measuring that costs a unit. Returns none if the budget ran out.
-fn Stops.floor_of(self, pair: Pair, edit budget: Budget) -> F64? {
+fn Advancer.floor_of(self, pair: Pair, edit budget: Budget) -> F64? {
   (motion, gap) = (Motion(pair, @paths.start, @paths.end), @gaps.of(pair))
   if not is_among(@too_close, pair) { return motion.gap_floor(gap) }
   if budget.spend(1) { motion.clearance(gap).floor } else { none }
 }
 
-fn Stops.add_meeting(edit self, meeting: Meeting) {
+fn Advancer.add_meeting(edit self, meeting: Meeting) {
   if @meetings.peek() is some(first) and first.at < meeting.at {
     for vertex in meeting.pair.vertices() {
       if @paths.is_moving(vertex) { @ties.get_or_insert(vertex, []).push(meeting.pair) }
@@ -163,7 +168,7 @@ fn Stops.add_meeting(edit self, meeting: Meeting) {
 
 // Stops the pairs that meet at a tick, as one round. One that meets a grain later may really be
 // tied with them, so if this would stop one of its vertices, it's a contact now.
-fn Stops.stop_all(edit self, at: Tick) {
+fn Advancer.stop_all(edit self, at: Tick) {
   claim @paths.continues(old @paths)
 
   var pairs = List<Pair>(), stopped = List<Int>()
