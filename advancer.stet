@@ -190,7 +190,7 @@ fn Advancer.stop_all(edit self, at: Tick) {
     }
   }
 
-  if not stopped.is_empty() { @lookout.note(stopped, at, @round, @paths) }
+  if not stopped.is_empty() { @lookout.note(stopped, at, @round) }
 }
 
 // Stops the pair's vertices, and returns those that were moving.

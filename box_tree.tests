@@ -16,7 +16,7 @@ fn overlaps_by_loop(boxes: [SweptBox], solid_count: Size) -> List<(Int, Int)> {
   var found = List<(Int, Int)>()
   for a in 0..solid_count {
     for b in a + 1..boxes.size {
-      if boxes[a].can_wait_until(boxes[b]) < ticks_per_step { found.push((a, b)) }
+      if boxes[a].can_wait_until(boxes[b], since: 0) < ticks_per_step { found.push((a, b)) }
     }
   }
 
@@ -47,7 +47,7 @@ test "each overlap is returned in the grain that it can wait until" (seed: u64, 
   while not walk.is_done() {
     before = walk.reached()
     (a, b) = walk.visit_next() else continue
-    overlap = boxes[a].can_wait_until(boxes[b])
+    overlap = boxes[a].can_wait_until(boxes[b], since: 0)
     expect before <= walk.agenda.now == overlap - overlap % grain
   }
 }
@@ -61,14 +61,14 @@ test "a walk that's refitted on the way still returns each overlap, once" (seed:
   solid_count = rng.below(boxes.size + 1)
   var walk = Walk(boxes, solid_count, 1 << 32), found = List<(Int, Int)>()
   while not walk.is_done() {
-    if rng.chance(0.05) { walk.refit(boxes.map(box => box.rest(walk.agenda.now))) }
+    if rng.chance(0.05) { walk.refit(boxes.map(box => box.cut_once(walk.agenda.now))) }
     if walk.visit_next() is some((a, b)) { found.push((min(a, b), max(a, b))) }
   }
 
   expect Set.of(found).size == found.size
   expect found.all(((a, b)) => a < solid_count and boxes[a].may_overlap(boxes[b]))
   for (a, b) in overlaps_by_loop(boxes, solid_count) {
-    expect found.has((a, b)) or not boxes[a].may_meet(boxes[b])
+    expect found.has((a, b)) or not boxes[a].may_meet(boxes[b], since: 0)
   }
 }
 

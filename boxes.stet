@@ -17,15 +17,20 @@ import ./ticks { Span, Tick, fraction_at, ticks_per_step }
 // coordinate, and no pair is found later than it would be judged to meet.
 const leeway = 1e-13
 
-// A box at the start of the step or a later tick (x, y and z) and at its end (x, y and z again),
-// with walls that move steadily in between. One fixed box around the whole path would overlap
-// everything that a falling sheet's own path crosses, but these only overlap things that are there
-// at the time.
+// Covers the rounding in one cut, which is at most 5 parts in 2^53.
+const slack = 1e-15
+
+// A box at some tick (x, y and z) and at the step's end (x, y and z again), with walls that move
+// steadily in between. One fixed box around the whole path would overlap everything that a falling
+// sheet's own path crosses, but these only overlap things that are there at the time.
+//
+// That tick is called `since`, and the box says nothing of before then. It's kept by whatever holds
+// the box, because all of a tree's boxes share one, and a copy in each slowed a large step by 3%.
 pub data SweptBox { low: [F64; 6], high: [F64; 6] }
 
-// Pads the vertex by half of the gap, so that features within the gap have boxes that overlap, and
-// by enough more to cover rounding. A wall may overflow to infinity, which only makes the box
-// larger.
+// The vertex's box since tick 0. It's padded by half of the gap, so that features within the gap
+// have boxes that overlap, and by enough more to cover rounding. A wall may overflow to infinity,
+// which only makes the box larger.
 pub fn around_vertex(start: Point, end: Point, gap: F64) -> SweptBox {
   claim if start.is_finite() and end.is_finite() and gap.is_finite() and gap >= 0.0 {
     result.has_no_nan() and result.overflows_outward()
@@ -55,8 +60,10 @@ inline fn padding_for(start: Point, end: Point, gap: F64) -> F64 {
   gap * (0.5 + margin) + size * margin
 }
 
-// The part of a vertex's box that's from this tick on. Its padding covers the rounding.
-pub inline fn SweptBox.rest(self, since: Tick) -> SweptBox {
+// Cuts a box from `around_vertex` down to the time from this tick on. It rounds to the nearest, as
+// proofs/boxes.stet needs in order to show that the padding covers that. It only covers one cut, so
+// any other box has to use `cut_outward`.
+pub inline fn SweptBox.cut_once(self, since: Tick) -> SweptBox {
   claim if @overflows_outward() and since < ticks_per_step { result.has_no_nan() }
   claim if since == 0 { identical(result, self) }
   claim every axis in 0..3 {
@@ -75,6 +82,38 @@ pub inline fn SweptBox.rest(self, since: Tick) -> SweptBox {
   for axis in 0..3 {
     box.low[axis] = blend(@low[axis], @low[axis + 3], fraction_at(since))
     box.high[axis] = blend(@high[axis], @high[axis + 3], fraction_at(since))
+  }
+
+  box
+}
+
+// Cuts any box down to the time from `tick` on. Rounding only moves a wall outward, perhaps to
+// infinity, so an advance can cut the same box again at each stop.
+pub inline fn SweptBox.cut_outward(self, since: Tick, tick: Tick) -> SweptBox {
+  require since <= tick < ticks_per_step
+
+  if tick == since { return self }
+  whole = F64(ticks_per_step - since)
+  (done, left) = (F64(tick - since) / whole, F64(ticks_per_step - tick) / whole)
+  var box = self
+  for axis in 0..3 {
+    box.low[axis] = below_blend(@low[axis], left, @low[axis + 3], done)
+    box.high[axis] = -below_blend(-@high[axis], left, -@high[axis + 3], done)
+  }
+
+  box
+}
+
+inline fn below_blend(a: F64, share_of_a: F64, b: F64, share_of_b: F64) -> F64 {
+  room = (a.abs() * slack + b.abs() * slack) + F64.smallest_normal()
+  (a - room) * share_of_a + (b - room) * share_of_b
+}
+
+// The box stays in its first place.
+pub fn SweptBox.held_still(self) -> SweptBox {
+  var box = self
+  for axis in 0..3 {
+    (box.low[axis + 3], box.high[axis + 3]) = (@low[axis], @high[axis])
   }
 
   box
@@ -106,9 +145,7 @@ pub inline fn SweptBox.may_overlap(self, other: SweptBox) -> Bool {
 
 // The boxes don't overlap before this tick, which is the step's end if they never do. Boxes that
 // move at a slant may overlap along each axis in turn, and yet never along all three at once.
-//
-// Here and below, the boxes are in their first places at `since`, and say nothing of before then.
-pub inline fn SweptBox.apart_until(self, other: SweptBox, since: Tick = 0) -> Tick {
+pub inline fn SweptBox.apart_until(self, other: SweptBox, since: Tick) -> Tick {
   claim every tick in since..result { @is_apart_at(other, since, tick) }
 
   proof unless_overlapping(self, other, since)
@@ -117,7 +154,7 @@ pub inline fn SweptBox.apart_until(self, other: SweptBox, since: Tick = 0) -> Ti
 }
 
 // False only if the boxes are apart to the step's end.
-pub inline fn SweptBox.may_meet(self, other: SweptBox, since: Tick = 0) -> Bool {
+pub inline fn SweptBox.may_meet(self, other: SweptBox, since: Tick) -> Bool {
   claim result or every tick in since..ticks_per_step { @is_apart_at(other, since, tick) }
 
   @apart_until(other, since) < ticks_per_step
@@ -125,7 +162,7 @@ pub inline fn SweptBox.may_meet(self, other: SweptBox, since: Tick = 0) -> Bool 
 
 // Like `apart_until`, but boxes that begin near each other are taken to overlap at once. Each has
 // few of those, and dealing with them now is much quicker than timing them and coming back.
-pub inline fn SweptBox.can_wait_until(self, other: SweptBox, since: Tick = 0) -> Tick {
+pub inline fn SweptBox.can_wait_until(self, other: SweptBox, since: Tick) -> Tick {
   claim every tick in since..result { @is_apart_at(other, since, tick) }
 
   proof unless_overlapping(self, other, since)

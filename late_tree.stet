@@ -4,14 +4,15 @@
 import ./box_tree { BoxTree, Walk }
 import ./boxes { SweptBox }
 import ./hull { Point }
-import ./late_boxes { LateBox }
 import ./patches { Patch }
-import ./paths { Paths, Round }
+import ./paths { Round }
 import ./shortlist { Swept }
 import ./ticks { Tick }
 
-// What's known of a patch, or of all those under a node. `round` is the latest that changed any.
-pub data Extent { bounds: LateBox, round: Round, is_moving: Bool }
+// What's known of a vertex, of a patch, or of all those under a node. `round` is the latest that
+// changed any. Each has its own `since`, because a stop cuts only the boxes above it. One around a
+// vertex that has stopped and one that hasn't is far tighter for not covering the time before that.
+pub data Extent { box: SweptBox, since: Tick, round: Round = 0, is_moving: Bool }
 
 // Its parts are the nodes of `shape`, and then the patches in that tree's order, which are the
 // children of its leaves. `parts_of` has the parts that are the patches around each vertex.
@@ -19,7 +20,7 @@ pub type LateTree {
   pub readonly patches: [Patch],
   pub readonly parts: List<Extent>,
   shape: read BoxTree,
-  vertices: List<LateBox>,
+  vertices: List<Extent>,
   parts_of: List<List<Size>>,
 }
 
@@ -33,15 +34,20 @@ pub fn LateTree.new(swept: Swept, walk: Walk, start: [Point], end: [Point]) -> L
   patches = swept.patches
   shape = walk.tree
   moves = shape.indexes.map(i => patches[i].corners.any(vertex => start[vertex] != end[vertex]))
-  var parts =
-    shape.nodes.map(node => Extent(node.box, walk.since, moves[node.from..node.to].has(true)))
+  var parts = shape.nodes.map(node => {
+    Extent { box: node.box, since: walk.since, is_moving: moves[node.from..node.to].has(true) }
+  })
+
   var parts_of = List.filled(start.size, List<Size>())
   for place, index in shape.indexes {
     for vertex in patches[index].corners { parts_of[vertex].push(parts.size) }
-    parts.push(Extent(shape.boxes[place], walk.since, moves[place]))
+    parts.push(Extent { box: shape.boxes[place], since: walk.since, is_moving: moves[place] })
   }
 
-  vertices = swept.vertex_boxes.map(box => LateBox { box, since: 0 })
+  vertices = List.filled_by(start.size, vertex => {
+    Extent { box: swept.vertex_boxes[vertex], since: 0, is_moving: start[vertex] != end[vertex] }
+  })
+
   LateTree { patches, parts, shape, vertices, parts_of }
 }
 
@@ -68,38 +74,33 @@ pub fn LateTree.children(self, part: Size) -> Children {
   Children { first: left, stride: right - left, count: 2 }
 }
 
-// Takes in that these vertices, which were moving, have just been stopped. From now on the tree
-// only covers the time from `at`.
-pub fn LateTree.refit(edit self, stopped: [Int], at: Tick, paths: Paths) {
+// Takes in that these vertices, which were moving, have just been stopped by a round. From now on
+// the tree only covers the time from `at`.
+pub fn LateTree.refit(edit self, stopped: [Int], at: Tick, round: Round) {
   var changed = List<Size>()
   for vertex in stopped {
-    @vertices[vertex] = @vertices[vertex].stopped_at(at)
+    box = @vertices[vertex].box_from(at).held_still()
+    @vertices[vertex] = Extent { box, since: at, round, is_moving: false }
     changed.extend(@parts_of[vertex])
   }
 
   changed.sort()
   changed.dedup()
-  @refit_parts(changed, at, paths)
+  @refit_parts(changed, at)
 }
 
 // Fits every box afresh, to cover only the time from `at`.
-pub fn LateTree.refit_all(edit self, at: Tick, paths: Paths) {
-  @refit_parts(List.filled_by(@patches.size, place => @part_at(place)), at, paths)
+pub fn LateTree.refit_all(edit self, at: Tick) {
+  @refit_parts(List.filled_by(@patches.size, place => @part_at(place)), at)
 }
 
 // `changed` has parts that are patches, in order.
-fn LateTree.refit_parts(edit self, changed: [Size], at: Tick, paths: Paths) {
+fn LateTree.refit_parts(edit self, changed: [Size], at: Tick) {
   var solid_count = 0
   for part in changed {
     patch = @patches[@patch_at(part) else panic("it's a patch")]
     [a, b, c] = patch.corners
-    box = @vertices[a].from(at).join(@vertices[b].from(at)).join(@vertices[c].from(at))
-    @parts[part] = Extent {
-      bounds: LateBox { box, since: at },
-      round: paths.round_of(patch.corners),
-      is_moving: patch.corners.any(vertex => paths.is_moving(vertex)),
-    }
-
+    @parts[part] = @vertices[a].join(@vertices[b], at).join(@vertices[c], at)
     solid_count += Int(patch.has_face)
   }
 
@@ -128,13 +129,12 @@ fn LateTree.refit_under(edit self, index: Size, changed: [Size], at: Tick) {
   @parts[index] = extent
 }
 
-fn Extent.new(box: SweptBox, since: Tick, is_moving: Bool) -> Extent {
-  Extent { bounds: LateBox { box, since }, round: 0, is_moving }
-}
+pub inline fn Extent.box_from(self, tick: Tick) -> SweptBox { @box.cut_outward(@since, tick) }
 
 fn Extent.join(self, other: Extent, at: Tick) -> Extent {
   Extent {
-    bounds: LateBox { box: @bounds.from(at).join(other.bounds.from(at)), since: at },
+    box: @box_from(at).join(other.box_from(at)),
+    since: at,
     round: max(@round, other.round),
     is_moving: @is_moving or other.is_moving,
   }

@@ -1,5 +1,6 @@
 import random
 import ./patches { patches_and_edges }
+import ./paths { Paths }
 import ./support/random_scenes { random_scene }
 import ./ticks { fraction_at, ticks_per_step }
 
@@ -19,8 +20,8 @@ test "after any stops, each node knows just what's under it, and holds that" (se
       if paths.stop(vertex, at, round) { stopped.push(vertex) }
     }
 
-    tree.refit(stopped, at, paths)
-    if rng.chance(0.3) { tree.refit_all(at, paths) }
+    tree.refit(stopped, at, round)
+    if rng.chance(0.3) { tree.refit_all(at) }
     for index, node in tree.shape.nodes {
       vertices = tree.shape.indexes[node.from..node.to].flat_map(i => copy patches[i].corners[..])
       extent = tree.parts[index]
@@ -28,7 +29,7 @@ test "after any stops, each node knows just what's under it, and holds that" (se
       expect extent.is_moving == vertices.any(vertex => paths.is_moving(vertex))
 
       // Blending a wall loosens it, so it's only sure to be tight at the step's end.
-      box = extent.bounds.from(at)
+      box = extent.box_from(at)
       for (first, time, most) in [(0, fraction_at(at), F64.infinity()), (3, 1.0, 1e-12)] {
         for axis in 0..3 {
           along = vertices.map(v => paths.from[v].mix(paths.to[v], time).component(axis))

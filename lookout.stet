@@ -54,8 +54,8 @@ pub fn Lookout.take_over(edit self, agenda: Agenda) {
 
 // Takes in that a round has just stopped these vertices, which were moving. No look may be due
 // before `at`.
-pub fn Lookout.note(edit self, stopped: [Int], at: Tick, round: Round, paths: Paths) {
-  @tree.refit(stopped, at, paths)
+pub fn Lookout.note(edit self, stopped: [Int], at: Tick, round: Round) {
+  @tree.refit(stopped, at, round)
 
   // As in a step, the loose vertices are never compared with each other.
   @put_off(Look { parts: (0, 0), first: round, last: round }, at)
@@ -76,7 +76,7 @@ pub fn Lookout.look(edit self, paths: Paths, edit budget: Budget) -> List<Pair>?
   Alarm { at, parts } = @alarms.pop(is_sooner) else panic("a look is due")
   if @work_since_refit > work_between_refits * @tree.patches.size {
     // A meeting that's a grain before this look may still have to be stopped.
-    @tree.refit_all(max(at - @grain, paths.latest), paths)
+    @tree.refit_all(max(at - @grain, paths.latest))
     @work_since_refit = 0
   }
 
@@ -119,7 +119,7 @@ fn Lookout.put_off(edit self, look: Look, until: Tick) {
 // returns.
 fn Lookout.compare(edit self, look: Look, at: Tick, edit pending: List<Look>) -> (Size, Size)? {
   (a, b) = look.parts
-  (box_a, box_b) = (@tree.parts[a].bounds.from(at), @tree.parts[b].bounds.from(at))
+  (box_a, box_b) = (@tree.parts[a].box_from(at), @tree.parts[b].box_from(at))
   overlap = box_a.apart_until(box_b, at)
   if overlap == ticks_per_step { return none }
 

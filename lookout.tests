@@ -55,7 +55,7 @@ test "each pair that a stop changed is found again before it comes near" (seed: 
   var found = Set<(Text, Round)>(), at = 0
   for round in 1..10 {
     vertex = rng.below(scene.start.size)
-    if paths.stop(vertex, at, round) { lookout.note([vertex], at, round, paths) }
+    if paths.stop(vertex, at, round) { lookout.note([vertex], at, round) }
 
     at += rng.below(ticks_per_step - at) >> rng.below(5)
     for pair in lookout.look_until(at, paths) {
@@ -109,7 +109,7 @@ test "a triangle that's stopped is only paired with what follows it as that arri
   (patches, _) = patches_and_edges(scene.triangles, start.size)
   scan = scan_of(scene, patches, 1)
   var paths = Paths(start, end), lookout = lookout_for(scan, 1)
-  lookout.note([0, 1, 2].filter(vertex => paths.stop(vertex, 0, 1)), 0, 1, paths)
+  lookout.note([0, 1, 2].filter(vertex => paths.stop(vertex, 0, 1)), 0, 1)
 
   expect lookout.look_until(10 * (ticks_per_step / 2048), paths).size == 10
   expect lookout.look_until(ticks_per_step, paths).size == 990

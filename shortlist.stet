@@ -232,7 +232,7 @@ fn Swept.patch_boxes_from(self, since: Tick) -> List<SweptBox> {
   claim @is_held_by(Fitting { boxes: result, since })
   claim every box in result { box.has_no_nan() }
 
-  rest = @vertex_boxes.map(box => box.rest(since))
+  rest = @vertex_boxes.map(box => box.cut_once(since))
   boxes = @patches.map(patch => box_of(patch.corners, rest))
   proof holds_the_rest(self, rest, boxes, since)
   boxes
@@ -316,8 +316,8 @@ fn Swept.add_edge_against_sides(self, edge: Edge, owner: Size, edit pairs: List<
 fn Swept.may_meet(self, pair: Pair) -> Bool {
   match pair {
     :vertex_face(VertexFace { vertex, face, .. }) =>
-      @vertex_boxes[vertex].may_meet(@patch_boxes[face])
-    :edge_edge(EdgeEdge { first, second }) => @edge_box(first).may_meet(@edge_box(second))
+      @vertex_boxes[vertex].may_meet(@patch_boxes[face], since: 0)
+    :edge_edge(EdgeEdge { first, second }) => @edge_box(first).may_meet(@edge_box(second), since: 0)
   }
 }
 
@@ -364,7 +364,7 @@ spec fn are_around(
 ) -> Bool {
   pair.is_within(start.size) and pair.is_within(end.size) and every k, vertex in pair.vertices() {
     (if k < split(pair) { first } else { second }).encloses(
-      around_vertex(start[vertex], end[vertex], gap).rest(since)
+      around_vertex(start[vertex], end[vertex], gap).cut_once(since)
     )
   }
 }

@@ -41,7 +41,7 @@ fn is_listed(scene: Scene, swept: Swept, pair: Pair) -> Bool {
   }
 
   is_near = swept.patch_boxes[a].begins_near(swept.patch_boxes[b])
-  first.may_meet(second) or (is_near and first.may_overlap(second))
+  first.may_meet(second, since: 0) or (is_near and first.may_overlap(second))
 }
 
 fn owner_of(swept: Swept, vertices: [Int]) -> Int {

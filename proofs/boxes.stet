@@ -162,7 +162,7 @@ pub proof fn boxes_part(
 }
 
 spec fn box_of(track: Track, gap: F64, since: Tick) -> SweptBox {
-  around_vertex(track.start, track.end, gap).rest(since)
+  around_vertex(track.start, track.end, gap).cut_once(since)
 }
 
 // A plane that faces up or down an axis, for a whole slice.
@@ -289,7 +289,8 @@ proof fn vertices_apart(
 }
 
 proof fn rest_is_below(a: SweptBox, b: SweptBox, axis: Axis, since: Tick, tick: Tick) {
-  require since < ticks_per_step, a.rest(since).is_below_when(b.rest(since), axis, since, tick)
+  require since < ticks_per_step,
+    a.cut_once(since).is_below_when(b.cut_once(since), axis, since, tick)
   claim wall_at(a.high[axis], a.high[axis + 3], since, tick)
     < wall_at(b.low[axis], b.low[axis + 3], since, tick)
   claim since <= tick and if since < tick < ticks_per_step { 0.0 < share_at(tick, since) < 1.0 }

@@ -29,7 +29,7 @@ spec fn Swept.is_held_by(self, fitting: Fitting) -> Bool {
 
 spec fn Swept.holds(self, box: SweptBox, corners: Triangle, since: Tick) -> Bool {
   every vertex in corners {
-    0 <= vertex < @vertex_boxes.size and box.encloses(@vertex_boxes[vertex].rest(since))
+    0 <= vertex < @vertex_boxes.size and box.encloses(@vertex_boxes[vertex].cut_once(since))
   }
 }
 
@@ -93,7 +93,7 @@ proof fn holds_the_rest(swept: Swept, rest: [SweptBox], boxes: List<SweptBox>, s
   require since < ticks_per_step,
     rest.size == swept.vertex_boxes.size,
     boxes.size == swept.patches.size
-  require every vertex, box in rest { identical(box, swept.vertex_boxes[vertex].rest(since)) }
+  require every vertex, box in rest { identical(box, swept.vertex_boxes[vertex].cut_once(since)) }
   require every i, patch in swept.patches { is_box_of(boxes[i], patch.corners, rest) }
   claim swept.is_held_by(Fitting { boxes, since }) and every box in boxes { box.has_no_nan() }
 
