@@ -55,7 +55,7 @@ pub fn Advancer.new(
 
   // Rounding may put pairs that meet at one instant in neighboring slices, so two have to fit.
   grain = grain_for(max(resolution / 2, least_grain))
-  var lookout = Lookout(LateTree(scan.swept, scan.walk, scan.start, scan.end), grain)
+  var lookout = Lookout(LateTree(scan.swept, scan.walk.tree, scan.start, scan.end), grain)
   lookout.take_over(scan.walk.agenda)
   Advancer {
     paths,

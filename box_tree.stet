@@ -19,8 +19,9 @@ const sample_size = 8
 pub data Node { box: SweptBox, from: Size, to: Size, nodes_in_first: Size }
 
 // `indexes` has the position that each box had in the caller's list. The solid boxes come first,
-// under node 0, and the loose ones are under `loose_root`.
+// under node 0, and the loose ones are under `loose_root`. All cover the time from `since`.
 pub type BoxTree {
+  pub readonly since: Tick,
   pub readonly nodes: List<Node>,
   pub readonly boxes: List<SweptBox>,
   pub readonly indexes: List<Size>,
@@ -32,18 +33,17 @@ pub data Fitting { boxes: List<SweptBox>, since: Tick }
 
 // A search of the tree for overlaps, in order of time. `agenda` has the nodes that are still to be
 // compared, and the overlaps that are still to be returned. The tree's boxes are the last of those
-// that it has been `given`, and cover the time from `since`.
+// that it has been `given`.
 pub type Walk {
   pub readonly tree: BoxTree,
-  pub readonly since: Tick,
   pub readonly agenda: Agenda,
   pub readonly solid_count: Size,
   pub readonly given: ProofOnly<List<Fitting>>,
   pub readonly returned: ProofOnly<List<(Size, Size)>>,
 }
-  claim @since <= @agenda.now
+  claim @tree.since <= @agenda.now
   claim @given.last() is some(last)
-    and last.since == @since
+    and last.since == @tree.since
     and @tree.is_tree_of(last.boxes, @solid_count)
   // No overlap with a solid box is lost on the way, or left until after its time.
   claim every j in 0..@tree.boxes.size {
@@ -61,11 +61,11 @@ pub fn Node.children(self, at: Size) -> (Size, Size) { (at + 1, at + 1 + @nodes_
 pub fn BoxTree.new(boxes: [SweptBox], solid_count: Size) -> BoxTree {
   proved require every box in boxes { box.has_no_nan() }
   proved require solid_count <= boxes.size
-  claim result.is_tree_of(boxes, solid_count)
+  claim result.is_tree_of(boxes, solid_count) and result.since == 0
 
   var entries =
     List.filled_by(boxes.size, index => Entry { center: center_of(boxes[index]), index })
-  var tree = BoxTree { nodes: [], boxes: [], indexes: [], loose_root: 0 }
+  var tree = BoxTree { since: 0, nodes: [], boxes: [], indexes: [], loose_root: 0 }
   tree.boxes.reserve(boxes.size)
   if solid_count > 0 { tree.add_subtree(edit entries[..solid_count], boxes) }
   tree.loose_root = tree.nodes.size
@@ -160,13 +160,14 @@ fn BoxTree.add_subtree(edit self, edit entries: [Entry], boxes: [SweptBox]) {
 }
 
 // Keeps the tree's shape, but with other boxes in the places of those that it was built from.
-fn BoxTree.refit(edit self, boxes: [SweptBox]) {
+fn BoxTree.refit(edit self, boxes: [SweptBox], since: Tick) {
   proved require every box in boxes { box.has_no_nan() }
   proved require every at in 0..@nodes.size { @is_sound_at(at) }
   require @indexes.size == @boxes.size
-  claim @has_shape_of(old self) and @has_boxes_of(boxes)
+  claim @has_shape_of(old self) and @has_boxes_of(boxes) and @since == since
   claim every at in 0..@nodes.size { @is_sound_at(at) }
 
+  @since = since
   @boxes = @indexes.map(index => boxes[index])
 
   // A node's children come after it, so they're done first.
@@ -246,7 +247,6 @@ pub fn Walk.new(boxes: [SweptBox], solid_count: Size, grain: Tick) -> Walk {
 
   Walk {
     tree,
-    since: 0,
     agenda,
     solid_count,
     given: proof_only([Fitting { boxes, since: 0 }]),
@@ -282,13 +282,15 @@ pub fn Walk.refit(edit self, boxes: [SweptBox]) {
   claim @returned == old @returned and @solid_count == old @solid_count
 
   spec before = self
-  @tree.refit(boxes)
-  @since = @agenda.now
-  @given = proof_only(@given + [Fitting { boxes, since: @since }])
+  @tree.refit(boxes, @agenda.now)
+  @given = proof_only(@given + [Fitting { boxes, since: @tree.since }])
   prove every j in 0..@tree.boxes.size, i in 0..j {
     if before.tree.is_ahead(i, j, @agenda, before.given) { @tree.is_ahead(i, j, @agenda, @given) }
   } by {
-    stays_ahead(before.tree, @tree, i, j, @agenda, before.given, Fitting { boxes, since: @since })
+    stays_ahead(before.tree, @tree, i, j, @agenda, before.given, Fitting {
+      boxes,
+      since: @tree.since,
+    })
   }
 }
 
@@ -303,11 +305,11 @@ pub fn Walk.visit_next(edit self) -> (Size, Size)? {
   claim tests_made() == if result is none { 1 } else { 0 }
 
   both = @agenda.next()
-  overlap = @tree.overlap_of(both, @since)
+  overlap = @tree.overlap_of(both)
   spec visit = Visit { both, due: @agenda.now }
   if not @agenda.is_due(overlap) {
     @agenda.put_off(both, overlap)
-    proof replaces_visit(@tree, old @agenda, @agenda, visit, @given, @since, overlap)
+    proof replaces_visit(@tree, old @agenda, @agenda, visit, @given, overlap)
     return none
   }
 
@@ -315,12 +317,12 @@ pub fn Walk.visit_next(edit self) -> (Size, Size)? {
     :boxes(i, j) => {
       indexes = (@tree.indexes[i], @tree.indexes[j])
       @returned = proof_only(@returned + [indexes])
-      proof replaces_visit(@tree, old @agenda, @agenda, visit, @given, @since, overlap)
+      proof replaces_visit(@tree, old @agenda, @agenda, visit, @given, overlap)
       indexes
     }
     :nodes(a, b) => {
-      @tree.open(a, b, @since, edit @agenda)
-      proof replaces_visit(@tree, old @agenda, @agenda, visit, @given, @since, overlap)
+      @tree.open(a, b, edit @agenda)
+      proof replaces_visit(@tree, old @agenda, @agenda, visit, @given, overlap)
       none
     }
   }
@@ -330,31 +332,31 @@ pub fn Walk.visit_next(edit self) -> (Size, Size)? {
 pub spec fn tests_made() -> Int { Agenda.put_off.calls.size + BoxTree.open.calls.size }
 
 // None of the boxes that this leads to overlap before the tick that's returned.
-inline fn BoxTree.overlap_of(self, both: Both, since: Tick) -> Tick {
+inline fn BoxTree.overlap_of(self, both: Both) -> Tick {
   proved require every at in 0..@nodes.size { @is_sound_at(at) }
   claim every j in 0..@boxes.size {
     every i in 0..j {
-      if @leads_to(both, i, j) { @is_apart_until(i, j, since, result) }
+      if @leads_to(both, i, j) { @is_apart_until(i, j, result) }
     }
   }
 
   match both {
     :nodes(a, b) => {
-      until = @nodes[a].box.can_wait_until(@nodes[b].box, since)
+      until = @nodes[a].box.can_wait_until(@nodes[b].box, @since)
       prove every j in 0..@boxes.size, i in 0..j {
-        if @leads_to(both, i, j) { @is_apart_until(i, j, since, until) }
+        if @leads_to(both, i, j) { @is_apart_until(i, j, until) }
       } by {
-        stay_apart_inside(self, i, j, @nodes[a].box, @nodes[b].box, since, until)
+        stay_apart_inside(self, i, j, @nodes[a].box, @nodes[b].box, until)
       }
 
       until
     }
-    :boxes(i, j) => @boxes[i].can_wait_until(@boxes[j], since)
+    :boxes(i, j) => @boxes[i].can_wait_until(@boxes[j], @since)
   }
 }
 
 // Compares the boxes under two nodes if both are leaves, and otherwise splits the larger node.
-inline fn BoxTree.open(self, a: Size, b: Size, since: Tick, edit agenda: Agenda) {
+inline fn BoxTree.open(self, a: Size, b: Size, edit agenda: Agenda) {
   proved require every at in 0..@nodes.size { @is_sound_at(at) }
   claim agenda.now == old agenda.now
   claim every visit: Visit {
@@ -363,14 +365,14 @@ inline fn BoxTree.open(self, a: Size, b: Size, since: Tick, edit agenda: Agenda)
 
   claim every j in 0..@boxes.size {
     every i in 0..j {
-      if @is_under(i, a) and @is_under(j, b) { @is_at_hand(i, j, since, agenda) }
+      if @is_under(i, a) and @is_under(j, b) { @is_at_hand(i, j, agenda) }
     }
   }
 
   first = @nodes[a]
   second = @nodes[b]
   if first.is_leaf() and second.is_leaf() {
-    @compare_leaves(first, second, since, edit agenda)
+    @compare_leaves(first, second, edit agenda)
   } else if a == b {
     (left, right) = first.children(a)
     agenda.add(:nodes(right, right))
@@ -387,7 +389,7 @@ inline fn BoxTree.open(self, a: Size, b: Size, since: Tick, edit agenda: Agenda)
   }
 }
 
-fn BoxTree.compare_leaves(self, first: Node, second: Node, since: Tick, edit agenda: Agenda) {
+fn BoxTree.compare_leaves(self, first: Node, second: Node, edit agenda: Agenda) {
   claim agenda.now == old agenda.now
   claim every visit: Visit {
     if (old agenda).has(visit) { agenda.has(visit) }
@@ -396,7 +398,7 @@ fn BoxTree.compare_leaves(self, first: Node, second: Node, since: Tick, edit age
   claim every i in first.from..min(first.to, @boxes.size) {
     every j in second.from..min(second.to, @boxes.size) {
       if i < j and first.box.encloses(@boxes[i]) and second.box.encloses(@boxes[j]) {
-        @is_apart_until(i, j, since, ticks_per_step)
+        @is_apart_until(i, j, ticks_per_step)
           or agenda.has(Visit { both: :boxes(i, j), due: agenda.now })
       }
     }
@@ -406,18 +408,18 @@ fn BoxTree.compare_leaves(self, first: Node, second: Node, since: Tick, edit age
     if not @boxes[i].may_overlap(second.box) {
       prove every j in second.from..min(second.to, @boxes.size) {
         if first.box.encloses(@boxes[i]) and second.box.encloses(@boxes[j]) {
-          @is_apart_until(i, j, since, ticks_per_step)
+          @is_apart_until(i, j, ticks_per_step)
         }
       } by {
-        unless_overlapping(@boxes[i], second.box, since)
-        stay_apart_inside(self, i, j, @boxes[i], second.box, since, ticks_per_step)
+        unless_overlapping(@boxes[i], second.box, @since)
+        stay_apart_inside(self, i, j, @boxes[i], second.box, ticks_per_step)
       }
 
       continue
     }
 
     for j in max(second.from, i + 1)..second.to {
-      if @boxes[i].can_wait_until(@boxes[j], since) < ticks_per_step { agenda.add(:boxes(i, j)) }
+      if @boxes[i].can_wait_until(@boxes[j], @since) < ticks_per_step { agenda.add(:boxes(i, j)) }
     }
   }
 }
@@ -477,11 +479,11 @@ spec fn BoxTree.is_under(self, i: Int, at: Int) -> Bool {
   0 <= at < @nodes.size and @nodes[at].from <= i < @nodes[at].to
 }
 
-spec fn BoxTree.is_apart_until(self, i: Int, j: Int, since: Tick, until: Int) -> Bool {
+spec fn BoxTree.is_apart_until(self, i: Int, j: Int, until: Int) -> Bool {
   opaque
   0 <= i < @boxes.size
     and 0 <= j < @boxes.size
-    and every tick in since..until { @boxes[i].is_apart_at(@boxes[j], since, tick) }
+    and every tick in @since..until { @boxes[i].is_apart_at(@boxes[j], @since, tick) }
 }
 
 spec fn BoxTree.leads_to(self, both: Both, i: Int, j: Int) -> Bool {
@@ -492,8 +494,8 @@ spec fn BoxTree.leads_to(self, both: Both, i: Int, j: Int) -> Bool {
 }
 
 // A walk will come to these two boxes before its time moves on, unless they never overlap.
-spec fn BoxTree.is_at_hand(self, i: Int, j: Int, since: Tick, agenda: Agenda) -> Bool {
-  @is_apart_until(i, j, since, ticks_per_step) or any both: Both {
+spec fn BoxTree.is_at_hand(self, i: Int, j: Int, agenda: Agenda) -> Bool {
+  @is_apart_until(i, j, ticks_per_step) or any both: Both {
     agenda.has(Visit { both, due: agenda.now }) and @leads_to(both, i, j)
   }
 }

@@ -1,7 +1,7 @@
 // A tree of boxes that follows the vertices as they're stopped. Its shape stays as a step builds
 // it, and a stop changes only the boxes above the vertex's own patches.
 
-import ./box_tree { BoxTree, Walk }
+import ./box_tree { BoxTree }
 import ./boxes { SweptBox }
 import ./hull { Point }
 import ./patches { Patch }
@@ -29,19 +29,18 @@ pub data Children { first: Size, stride: Size, count: Size }
 
 pub fn Children.at(self, k: Int) -> Size { @first + k * @stride }
 
-// The tree as it is before any stop, from a step's boxes and its walk of those.
-pub fn LateTree.new(swept: Swept, walk: Walk, start: [Point], end: [Point]) -> LateTree {
+// The tree as it is before any stop, from a step's boxes and its tree of those.
+pub fn LateTree.new(swept: Swept, shape: BoxTree, start: [Point], end: [Point]) -> LateTree {
   patches = swept.patches
-  shape = walk.tree
   moves = shape.indexes.map(i => patches[i].corners.any(vertex => start[vertex] != end[vertex]))
   var parts = shape.nodes.map(node => {
-    Extent { box: node.box, since: walk.since, is_moving: moves[node.from..node.to].has(true) }
+    Extent { box: node.box, since: shape.since, is_moving: moves[node.from..node.to].has(true) }
   })
 
   var parts_of = List.filled(start.size, List<Size>())
   for place, index in shape.indexes {
     for vertex in patches[index].corners { parts_of[vertex].push(parts.size) }
-    parts.push(Extent { box: shape.boxes[place], since: walk.since, is_moving: moves[place] })
+    parts.push(Extent { box: shape.boxes[place], since: shape.since, is_moving: moves[place] })
   }
 
   vertices = List.filled_by(start.size, vertex => {

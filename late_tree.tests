@@ -10,8 +10,8 @@ test "after any stops, each node knows just what's under it, and holds that" (se
   (patches, _) = patches_and_edges(scene.triangles, scene.start.size)
   var paths = Paths(scene.start, scene.end), at = 0
   swept = Swept(patches, scene.start, scene.end, scene.gap)
-  walk = Walk(swept.patch_boxes, scene.triangles.size, 1)
-  var tree = LateTree(swept, walk, scene.start, scene.end)
+  shape = BoxTree(swept.patch_boxes, scene.triangles.size)
+  var tree = LateTree(swept, shape, scene.start, scene.end)
   for round in 1..8 {
     at += rng.below(ticks_per_step - at) >> rng.below(4)
     var stopped = List<Int>()

@@ -22,7 +22,7 @@ fn scan_of(scene: Scene, patches: [patches.Patch], grain: Tick) -> Scan {
 }
 
 fn lookout_for(scan: Scan, grain: Tick) -> Lookout {
-  Lookout(LateTree(scan.swept, scan.walk, scan.start, scan.end), grain)
+  Lookout(LateTree(scan.swept, scan.walk.tree, scan.start, scan.end), grain)
 }
 
 // Takes all the looks that are due by a tick.
