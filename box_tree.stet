@@ -342,7 +342,7 @@ inline fn BoxTree.overlap_of(self, both: Both) -> Tick {
 
   match both {
     :nodes(a, b) => {
-      until = @nodes[a].box.can_wait_until(@nodes[b].box, @since)
+      until = @nodes[a].box.rough_first_overlap(@nodes[b].box, @since)
       prove every j in 0..@boxes.size, i in 0..j {
         if @leads_to(both, i, j) { @is_apart_until(i, j, until) }
       } by {
@@ -351,7 +351,7 @@ inline fn BoxTree.overlap_of(self, both: Both) -> Tick {
 
       until
     }
-    :boxes(i, j) => @boxes[i].can_wait_until(@boxes[j], @since)
+    :boxes(i, j) => @boxes[i].rough_first_overlap(@boxes[j], @since)
   }
 }
 
@@ -419,7 +419,9 @@ fn BoxTree.compare_leaves(self, first: Node, second: Node, edit agenda: Agenda) 
     }
 
     for j in max(second.from, i + 1)..second.to {
-      if @boxes[i].can_wait_until(@boxes[j], @since) < ticks_per_step { agenda.add(:boxes(i, j)) }
+      if @boxes[i].rough_first_overlap(@boxes[j], @since) < ticks_per_step {
+        agenda.add(:boxes(i, j))
+      }
     }
   }
 }

@@ -16,7 +16,7 @@ fn overlaps_by_loop(boxes: [SweptBox], solid_count: Size) -> List<(Int, Int)> {
   var found = List<(Int, Int)>()
   for a in 0..solid_count {
     for b in a + 1..boxes.size {
-      if boxes[a].can_wait_until(boxes[b], since: 0) < ticks_per_step { found.push((a, b)) }
+      if boxes[a].rough_first_overlap(boxes[b], since: 0) < ticks_per_step { found.push((a, b)) }
     }
   }
 
@@ -36,7 +36,7 @@ test "the tree finds the same overlaps as a plain loop, once each" (seed: u64, c
   }
 }
 
-test "each overlap is returned in the grain that it can wait until" (seed: u64, count: u8) {
+test "each overlap is returned in the grain of its rough first tick" (seed: u64, count: u8) {
   var rng = random.new(seed)
   grain = 1 << rng.below(53)
   boxes = List.filled_by(count / 4, _ => {
@@ -47,7 +47,7 @@ test "each overlap is returned in the grain that it can wait until" (seed: u64, 
   while not walk.is_done() {
     before = walk.reached()
     (a, b) = walk.visit_next() else continue
-    overlap = boxes[a].can_wait_until(boxes[b], since: 0)
+    overlap = boxes[a].rough_first_overlap(boxes[b], since: 0)
     expect before <= walk.agenda.now == overlap - overlap % grain
   }
 }
@@ -68,7 +68,7 @@ test "a walk that's refitted on the way still returns each overlap, once" (seed:
   expect Set.of(found).size == found.size
   expect found.all(((a, b)) => a < solid_count and boxes[a].may_overlap(boxes[b]))
   for (a, b) in overlaps_by_loop(boxes, solid_count) {
-    expect found.has((a, b)) or not boxes[a].may_meet(boxes[b], since: 0)
+    expect found.has((a, b)) or boxes[a].first_overlap(boxes[b], since: 0) == ticks_per_step
   }
 }
 

@@ -1,4 +1,8 @@
 // Boxes that sweep along with the features inside them.
+//
+// There are three ways to ask whether two overlap, and each errs toward saying that they do.
+// `may_overlap` is the cheapest, and says nothing of when. `first_overlap` gives the tick.
+// `rough_first_overlap` only works that out for boxes that are far enough apart to be worth it.
 
 part proofs/boxes
 
@@ -145,40 +149,40 @@ pub inline fn SweptBox.may_overlap(self, other: SweptBox) -> Bool {
 
 // The boxes don't overlap before this tick, which is the step's end if they never do. Boxes that
 // move at a slant may overlap along each axis in turn, and yet never along all three at once.
-pub inline fn SweptBox.apart_until(self, other: SweptBox, since: Tick) -> Tick {
+pub inline fn SweptBox.first_overlap(self, other: SweptBox, since: Tick) -> Tick {
   claim every tick in since..result { @is_apart_at(other, since, tick) }
 
   proof unless_overlapping(self, other, since)
   if not @may_overlap(other) { return ticks_per_step }
-  if @begins_apart(other) { @approach(other, since) } else { since }
+
+  // Most overlap already, which is much quicker to see than to work out.
+  var is_apart = false
+  for k in 0..3 {
+    is_apart |= (@high[k] < other.low[k]) | (other.high[k] < @low[k])
+  }
+
+  if is_apart { @approach(other, since) } else { since }
 }
 
-// False only if the boxes are apart to the step's end.
-pub inline fn SweptBox.may_meet(self, other: SweptBox, since: Tick) -> Bool {
-  claim result or every tick in since..ticks_per_step { @is_apart_at(other, since, tick) }
-
-  @apart_until(other, since) < ticks_per_step
-}
-
-// Like `apart_until`, but boxes that begin near each other are taken to overlap at once. Each has
-// few of those, and dealing with them now is much quicker than timing them and coming back.
-pub inline fn SweptBox.can_wait_until(self, other: SweptBox, since: Tick) -> Tick {
+// Like `first_overlap`, but boxes that aren't worth timing are taken to overlap at once.
+pub inline fn SweptBox.rough_first_overlap(self, other: SweptBox, since: Tick) -> Tick {
   claim every tick in since..result { @is_apart_at(other, since, tick) }
 
   proof unless_overlapping(self, other, since)
   if not @may_overlap(other) { return ticks_per_step }
-  if @begins_near(other) { since } else { @approach(other, since) }
+  if @is_worth_timing(other) { @approach(other, since) } else { since }
 }
 
-// Along each axis, their first places are within a quarter of their two widths.
-pub inline fn SweptBox.begins_near(self, other: SweptBox) -> Bool {
+// Along some axis, their first places are over a quarter of their two widths apart. A box has few
+// others that are closer, and dealing with those now is much quicker than timing them.
+pub inline fn SweptBox.is_worth_timing(self, other: SweptBox) -> Bool {
   var is_far = false
   for k in 0..3 {
     room = 0.25 * (@width(k) + other.width(k))
     is_far |= (@high[k] + room < other.low[k]) | (other.high[k] + room < @low[k])
   }
 
-  not is_far
+  is_far
 }
 
 // Estimates when the last axis stops parting the boxes, and then checks the walls at that time.
@@ -202,15 +206,6 @@ fn SweptBox.approach(self, other: SweptBox, since: Tick) -> Tick {
 // How far a tick is from `since` toward the step's end.
 fn share_at(tick: Tick, since: Tick) -> F64 {
   (fraction_at(tick) - fraction_at(since)) / (1.0 - fraction_at(since))
-}
-
-inline fn SweptBox.begins_apart(self, other: SweptBox) -> Bool {
-  var is_apart = false
-  for k in 0..3 {
-    is_apart |= (@high[k] < other.low[k]) | (other.high[k] < @low[k])
-  }
-
-  is_apart
 }
 
 // For how much of the time this box is below the other with room to spare, if not for all of it.
@@ -316,11 +311,6 @@ pub spec fn SweptBox.overflows_outward(self) -> Bool {
 
 pub spec fn SweptBox.encloses(self, inner: SweptBox) -> Bool {
   every k in 0..6 { @low[k] <= inner.low[k] and inner.high[k] <= @high[k] }
-}
-
-pub proof fn outer_boxes_overlap(a: SweptBox, b: SweptBox, outer_a: SweptBox, outer_b: SweptBox) {
-  require a.may_overlap(b), outer_a.encloses(a), outer_b.encloses(b)
-  claim outer_a.may_overlap(outer_b) and outer_b.may_overlap(outer_a)
 }
 
 // The box of a triangle encloses those of its corners, and so those of its sides.

@@ -36,7 +36,7 @@ test "a joined box covers what's between its parts" {
 test "boxes that overlap along each axis in turn, but never along all at once, don't meet" {
   still = around_vertex(vec3(0.0, 0.0, 0.0), vec3(0.0, 0.0, 0.0), 1.0)
   passing = around_vertex(vec3(-9.0, 0.0, 2.0), vec3(2.0, 0.0, -9.0), 1.0)
-  expect still.may_overlap(passing) and not still.may_meet(passing, since: 0)
+  expect still.may_overlap(passing) and still.first_overlap(passing, since: 0) == ticks_per_step
 }
 
 // How far apart the boxes are at one time, along the axis that parts them most.
@@ -60,14 +60,15 @@ test "boxes are apart until the tick that's given, and overlap then" (seed: u64)
       around_vertex(awkward.point(edit rng), awkward.point(edit rng), 0.1 * rng.float())
     }) else panic("there are two")
 
-    until = fraction_at(a.apart_until(b, since: 0))
+    until = fraction_at(a.first_overlap(b, since: 0))
     expect until == 1.0 or room_between(a, b, until) <= 1e-13
     expect until == 0.0 or every k in 0..=50 { room_between(a, b, until * F64(k) / 50.0) > 0.0 }
   }
 }
 
 fn overlap_tick(a: SweptBox, b: SweptBox, since: Tick) -> Tick? {
-  if a.may_meet(b, since) { a.apart_until(b, since) } else { none }
+  tick = a.first_overlap(b, since)
+  if tick < ticks_per_step { tick } else { none }
 }
 
 // When two boxes that cover the whole step overlap, once they've been cut at a tick.

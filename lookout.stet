@@ -88,13 +88,8 @@ pub fn Lookout.look(edit self, paths: Paths, edit budget: Budget) -> List<Pair>?
     @work_since_refit += 1
     look = @joined(next)
     (a, b) = @compare(look, at, edit pending) else continue
-    list_pairs(@tree.patches, a, b, edit pairs)
-    for pair in pairs {
-      if look.first <= paths.round_of(pair.vertices()) <= look.last
-          and pair.vertices().any(vertex => paths.is_moving(vertex)) {
-        found.push(pair)
-      }
-    }
+    list_pairs(@tree.patches, a, b, edit pairs, pair => look.is_for(pair, paths))
+    found.extend(pairs)
   }
 
   found
@@ -102,6 +97,12 @@ pub fn Lookout.look(edit self, paths: Paths, edit budget: Budget) -> List<Pair>?
 
 // How many times two parts have been compared so far.
 pub spec fn tests_made() -> Int { Lookout.compare.calls.size }
+
+// One of the look's rounds was the last to change the pair, and it isn't at rest.
+fn Look.is_for(self, pair: Pair, paths: Paths) -> Bool {
+  @first <= paths.round_of(pair.vertices()) <= @last
+    and pair.vertices().any(vertex => paths.is_moving(vertex))
+}
 
 // Takes over the look that was waiting for the same parts, if there was one.
 fn Lookout.joined(edit self, look: Look) -> Look {
@@ -120,7 +121,7 @@ fn Lookout.put_off(edit self, look: Look, until: Tick) {
 fn Lookout.compare(edit self, look: Look, at: Tick, edit pending: List<Look>) -> (Size, Size)? {
   (a, b) = look.parts
   (box_a, box_b) = (@tree.parts[a].box_from(at), @tree.parts[b].box_from(at))
-  overlap = box_a.apart_until(box_b, at)
+  overlap = box_a.first_overlap(box_b, at)
   if overlap == ticks_per_step { return none }
 
   due = overlap - overlap % @grain

@@ -36,7 +36,7 @@ fn Lookout.look_until(edit self, until: Tick, paths: Paths) -> List<Pair> {
 }
 
 // Whether the features are within the gap along every axis, at one tick.
-fn is_near(pair: Pair, paths: Paths, gap: F64, at: Tick) -> Bool {
+fn is_within_gap(pair: Pair, paths: Paths, gap: F64, at: Tick) -> Bool {
   split = if pair is :vertex_face(_) { 1 } else { 2 }
   points = pair.vertices().map(v => paths.from[v].mix(paths.to[v], fraction_at(at)))
   [0, 1, 2].all(axis => {
@@ -68,7 +68,7 @@ test "each pair that a stop changed is found again before it comes near" (seed: 
       latest = paths.round_of(pair.vertices())
       if latest > 0
           and pair.vertices().any(v => paths.is_moving(v))
-          and is_near(pair, paths, scene.gap, at) {
+          and is_within_gap(pair, paths, scene.gap, at) {
         expect found.has((pair.text(), latest))
       }
     }
@@ -86,7 +86,7 @@ test "wherever a step's walk is left, each pair that it hadn't come to is found 
   for _ in 0..rng.below(60) {
     if walk.is_done() { break }
     (a, b) = walk.visit_next() else continue
-    list_pairs(patches, a, b, edit pairs)
+    list_pairs(patches, a, b, edit pairs, _ => true)
     found.extend(pairs)
   }
 
@@ -96,7 +96,8 @@ test "wherever a step's walk is left, each pair that it hadn't come to is found 
   found.extend(lookout.look_until(until, paths))
   expect Set.of(found.map(pair => pair.text())).size == found.size
   for pair in all_pairs_of(scene) {
-    if pair.vertices().any(v => paths.is_moving(v)) and is_near(pair, paths, scene.gap, until) {
+    if pair.vertices().any(v => paths.is_moving(v))
+        and is_within_gap(pair, paths, scene.gap, until) {
       expect found.has(pair)
     }
   }

@@ -2,7 +2,9 @@
 // triangle that uses it, so visiting each two triangles once visits each two features once.
 
 import ./neighbors { Edges, are_edges_of }
-import ./pairs { Edge, Pair, Triangle, edge_between, edge_edge, has_edge, vertex_face }
+import ./pairs {
+  Edge, EdgeEdge, Pair, Triangle, VertexFace, edge_between, edge_edge, has_edge, vertex_face,
+}
 
 // One of a triangle's corners or sides.
 pub type Third = Int where 0 <= it < 3
@@ -85,14 +87,25 @@ pub fn Patch.vertex(self, k: Third) -> Int? {
   if @owns_corner[k] { @corners[k] } else { none }
 }
 
-// Replaces `pairs` with all those that have a feature from each of two patches.
-pub fn list_pairs(patches: [Patch], a: Size, b: Size, edit pairs: List<Pair>) {
+// Replaces `pairs` with those that have a feature from each of two patches, and that are wanted.
+pub inline fn list_pairs(
+  patches: [Patch],
+  a: Size,
+  b: Size,
+  edit pairs: List<Pair>,
+  is_wanted: pure fn(Pair) -> Bool,
+) {
+  claim every pair: Pair {
+    pairs.has(pair) == (is_between(pair, patches, a, b) and is_wanted(pair))
+  }
+
   pairs.clear()
   for (owner, face) in [(a, b), (b, a)] {
     if not patches[face].has_face { continue }
     for k in 0..3 {
       vertex = patches[owner].vertex(k) else continue
-      if vertex_face(vertex, face, patches[face].corners) is some(pair) { pairs.push(pair) }
+      pair = vertex_face(vertex, face, patches[face].corners) else continue
+      if is_wanted(pair) { pairs.push(pair) }
     }
   }
 
@@ -100,8 +113,26 @@ pub fn list_pairs(patches: [Patch], a: Size, b: Size, edit pairs: List<Pair>) {
     edge = patches[a].edge(j) else continue
     for k in 0..3 {
       other = patches[b].edge(k) else continue
-      if edge_edge(edge, other) is some(pair) { pairs.push(pair) }
+      pair = edge_edge(edge, other) else continue
+      if is_wanted(pair) { pairs.push(pair) }
     }
+  }
+}
+
+// The pair has a feature from each patch.
+pub spec fn is_between(pair: Pair, patches: [Patch], a: Int, b: Int) -> Bool {
+  spans(pair, patches, a, b) or spans(pair, patches, b, a)
+}
+
+// The pair's first feature is patch a's, and its second is patch b's.
+pub spec fn spans(pair: Pair, patches: [Patch], a: Int, b: Int) -> Bool {
+  0 <= a < patches.size and 0 <= b < patches.size and match pair {
+    :vertex_face(VertexFace { vertex, face, corners }) => patches[a].owns(vertex)
+      and face == b
+      and patches[b].has_face
+      and patches[b].corners == corners
+    :edge_edge(EdgeEdge { first, second }) =>
+      patches[a].owns_edge(first) and patches[b].owns_edge(second)
   }
 }
 

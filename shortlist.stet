@@ -8,15 +8,15 @@ part proofs/shortlist
 import ./box_tree { Fitting, Walk, are_apart_in }
 import ./boxes {
   SweptBox, around_vertex, boxes_part, encloses_join, inner_boxes_are_apart, joined_three,
-  outer_boxes_overlap, unless_overlapping,
+  unless_overlapping,
 }
 import ./budget { Budget }
 import ./hull { Point }
 import ./motion { Clearance, Motion }
 import ./neighbors { Gaps }
-import ./pairs { Edge, EdgeEdge, Pair, Triangle, VertexFace, edge_edge, vertex_face }
+import ./pairs { Edge, EdgeEdge, Pair, Triangle, VertexFace }
 import ./parting { is_in_range, is_parted_at, split }
-import ./patches { Patch, shares_out }
+import ./patches { Patch, is_between, list_pairs, spans, shares_out }
 import ./ticks { Tick, ticks_per_step }
 
 // A box's walls go straight from their first places to their last, so it's far too large around a
@@ -60,7 +60,7 @@ pub type Scan {
   claim @listed.is_complete_until(@triangles, @start, @end, @gaps, @until)
   claim @has_run_out or every both in @walk.returned {
     every pair: Pair {
-      if @swept.yields(pair, both.0, both.1) {
+      if is_between(pair, @swept.patches, both.0, both.1) {
         @listed.settles(pair, @start, @end, @gaps, ticks_per_step)
       }
     }
@@ -140,7 +140,7 @@ pub fn Scan.extend(edit self, edit budget: Budget) {
 
     invariant every both in @walk.returned {
       every pair: Pair {
-        if @swept.yields(pair, both.0, both.1) {
+        if is_between(pair, @swept.patches, both.0, both.1) {
           @listed.settles(pair, @start, @end, @gaps, ticks_per_step)
         }
       }
@@ -154,10 +154,10 @@ pub fn Scan.extend(edit self, edit budget: Budget) {
     (a, b) = @walk.visit_next() else continue
     @swept.pairs_between(a, b, edit pairs)
     prove every pair in pairs { pair.is_in(@triangles, @start.size) } by {
-      yields_only_the_mesh(@swept, @triangles, pair, a, b)
+      spans_only_the_mesh(@swept.patches, @triangles, @start.size, pair, a, b)
     }
 
-    is_near = @swept.patch_boxes[a].begins_near(@swept.patch_boxes[b])
+    proof the_rest_never_meet(@swept, @triangles, pairs, a, b, @start, @end, @gaps.whole)
     spec before = @listed
     for done, pair in pairs {
       invariant tests_made() == units - budget.left and not @has_run_out
@@ -171,11 +171,6 @@ pub fn Scan.extend(edit self, edit budget: Budget) {
 
       invariant every i in 0..done {
         @listed.settles(pairs[i], @start, @end, @gaps, ticks_per_step)
-      }
-
-      if not (is_near or @swept.may_meet(pair)) {
-        proof never_meet(@swept, @triangles, pair, @start, @end, @gaps.whole)
-        continue
       }
 
       if not budget.spend(1) {
@@ -243,81 +238,35 @@ inline fn box_of(corners: Triangle, boxes: [SweptBox]) -> SweptBox {
   boxes[a].join(boxes[b]).join(boxes[c])
 }
 
-// Replaces `pairs` with those that have a feature from each patch, and whose boxes overlap.
+// Replaces `pairs` with those that have a feature from each patch, and whose boxes may overlap.
 fn Swept.pairs_between(self, a: Size, b: Size, edit pairs: List<Pair>) {
-  claim every pair: Pair { pairs.has(pair) == @yields(pair, a, b) }
-
-  pairs.clear()
-  @add_vertices_against_face(a, b, edit pairs)
-  @add_vertices_against_face(b, a, edit pairs)
-  spec faces = pairs
-  for k in 0..3 {
-    invariant every pair: Pair {
-      pairs.has(pair)
-        == (faces.has(pair) or any j in 0..k {
-          @patches[a].edge(j) is some(edge) and @pairs_edge(pair, edge, b)
-        })
-    }
-
-    if @patches[a].edge(k) is some(edge) { @add_edge_against_sides(edge, b, edit pairs) }
-  }
-}
-
-fn Swept.add_vertices_against_face(self, owner: Size, face: Size, edit pairs: List<Pair>) {
   claim every pair: Pair {
-    pairs.has(pair)
-      == ((old pairs).has(pair)
-        or (pair is :vertex_face(_) and @spans(pair, owner, face) and @may_overlap(pair)))
+    pairs.has(pair) == (is_between(pair, @patches, a, b) and @keeps(pair, a, b))
   }
 
-  if not @patches[face].has_face { return }
-  for k in 0..3 {
-    vertex = @patches[owner].vertex(k) else continue
-    pair = vertex_face(vertex, face, @patches[face].corners) else continue
-    if @vertex_boxes[vertex].may_overlap(@patch_boxes[face]) { pairs.push(pair) }
-  }
-}
+  list_pairs(@patches, a, b, edit pairs, pair => @may_overlap(pair))
 
-fn Swept.add_edge_against_sides(self, edge: Edge, owner: Size, edit pairs: List<Pair>) {
-  claim every pair: Pair {
-    pairs.has(pair) == ((old pairs).has(pair) or @pairs_edge(pair, edge, owner))
-  }
-
-  box = @edge_box(edge)
-  if not box.may_overlap(@patch_boxes[owner]) {
-    prove every side: Edge {
-      if @patches[owner].owns_edge(side) { not box.may_overlap(@edge_box(side)) }
-    } by {
-      encloses_side(self, owner, side)
-      if box.may_overlap(@edge_box(side)) {
-        outer_boxes_overlap(box, @edge_box(side), box, @patch_boxes[owner])
-      }
-    }
-
-    return
-  }
-
-  for k in 0..3 {
-    invariant every pair: Pair {
-      pairs.has(pair)
-        == ((old pairs).has(pair) or any j in 0..k {
-          @patches[owner].edge(j) is some(side)
-            and edge_edge(edge, side) == pair
-            and box.may_overlap(@edge_box(side))
-        })
-    }
-
-    side = @patches[owner].edge(k) else continue
-    pair = edge_edge(edge, side) else continue
-    if box.may_overlap(@edge_box(side)) { pairs.push(pair) }
+  // Timing drops those that never overlap along all three axes at once, which is common for patches
+  // that pass each other at a slant. For two that begin close, measuring their pairs is quicker.
+  if not pairs.is_empty() and @patch_boxes[a].is_worth_timing(@patch_boxes[b]) {
+    pairs.retain(pair => @first_overlap(pair) < ticks_per_step)
   }
 }
 
-fn Swept.may_meet(self, pair: Pair) -> Bool {
+inline fn Swept.may_overlap(self, pair: Pair) -> Bool {
+  (first, second) = @boxes_of(pair)
+  first.may_overlap(second)
+}
+
+fn Swept.first_overlap(self, pair: Pair) -> Tick {
+  (first, second) = @boxes_of(pair)
+  first.first_overlap(second, since: 0)
+}
+
+inline fn Swept.boxes_of(self, pair: Pair) -> (SweptBox, SweptBox) {
   match pair {
-    :vertex_face(VertexFace { vertex, face, .. }) =>
-      @vertex_boxes[vertex].may_meet(@patch_boxes[face], since: 0)
-    :edge_edge(EdgeEdge { first, second }) => @edge_box(first).may_meet(@edge_box(second), since: 0)
+    :vertex_face(VertexFace { vertex, face, .. }) => (@vertex_boxes[vertex], @patch_boxes[face])
+    :edge_edge(EdgeEdge { first, second }) => (@edge_box(first), @edge_box(second))
   }
 }
 

@@ -27,7 +27,7 @@ fn shortlist_of(scene: Scene, units: Size) -> Shortlist? {
 
 fn sorted_names(found: [Pair]) -> List<Text> { names(found).sorted() }
 
-// Its boxes meet, or else their triangles begin near each other and no one axis parts them.
+// Its boxes meet, or else their patches aren't worth timing and no one axis parts them.
 fn is_listed(scene: Scene, swept: Swept, pair: Pair) -> Bool {
   boxes = pair.vertices().map(v => around_vertex(scene.start[v], scene.end[v], scene.gap))
   (first, second) = match pair {
@@ -40,8 +40,9 @@ fn is_listed(scene: Scene, swept: Swept, pair: Pair) -> Bool {
     :edge_edge(_) => (owner_of(swept, pair.vertices()[..2]), owner_of(swept, pair.vertices()[2..]))
   }
 
-  is_near = swept.patch_boxes[a].begins_near(swept.patch_boxes[b])
-  first.may_meet(second, since: 0) or (is_near and first.may_overlap(second))
+  is_timed = swept.patch_boxes[a].is_worth_timing(swept.patch_boxes[b])
+  first.first_overlap(second, since: 0) < ticks_per_step
+    or (not is_timed and first.may_overlap(second))
 }
 
 fn owner_of(swept: Swept, vertices: [Int]) -> Int {
@@ -66,8 +67,7 @@ test "a scan measures a pair once if its boxes meet, or may and aren't worth tim
     visits += 1
     (a, b) = walk.visit_next() else continue
     swept.pairs_between(a, b, edit pairs)
-    is_near = swept.patch_boxes[a].begins_near(swept.patch_boxes[b])
-    found.extend(pairs.filter(pair => is_near or swept.may_meet(pair)))
+    found.extend(pairs)
   }
 
   expected = all_pairs_of(scene).filter(pair => is_listed(scene, swept, pair))

@@ -33,46 +33,20 @@ spec fn Swept.holds(self, box: SweptBox, corners: Triangle, since: Tick) -> Bool
   }
 }
 
-spec fn Swept.may_overlap(self, pair: Pair) -> Bool {
-  [a, b, c, d] = pair.vertices()
-  pair.is_within(@vertex_boxes.size) and match pair {
-    :vertex_face(_) =>
-      @vertex_boxes[a].may_overlap(@vertex_boxes[b].join(@vertex_boxes[c]).join(@vertex_boxes[d]))
-    :edge_edge(_) =>
-      @vertex_boxes[a].join(@vertex_boxes[b]).may_overlap(@vertex_boxes[c].join(@vertex_boxes[d]))
-  }
-}
-
-// The pair's first feature is patch a's, and its second is patch b's.
-spec fn Swept.spans(self, pair: Pair, a: Int, b: Int) -> Bool {
-  0 <= a < @patches.size and 0 <= b < @patches.size and match pair {
-    :vertex_face(VertexFace { vertex, face, corners }) => @patches[a].owns(vertex)
-      and face == b
-      and @patches[b].has_face
-      and @patches[b].corners == corners
-    :edge_edge(EdgeEdge { first, second }) =>
-      @patches[a].owns_edge(first) and @patches[b].owns_edge(second)
-  }
-}
-
-spec fn Swept.yields(self, pair: Pair, a: Int, b: Int) -> Bool {
-  (@spans(pair, a, b) or @spans(pair, b, a)) and @may_overlap(pair)
-}
-
-// The pair is this edge and one that the patch owns, and their boxes overlap.
-spec fn Swept.pairs_edge(self, pair: Pair, edge: Edge, owner: Int) -> Bool {
-  0 <= owner < @patches.size
-    and pair is :edge_edge(EdgeEdge { first, second })
-    and (first == edge and @patches[owner].owns_edge(second)
-      or second == edge and @patches[owner].owns_edge(first))
+// The pair's boxes may overlap, as far as `pairs_between` looks into that for these two patches.
+spec fn Swept.keeps(self, pair: Pair, a: Int, b: Int) -> Bool {
+  0 <= a < @patch_boxes.size
+    and 0 <= b < @patch_boxes.size
     and @may_overlap(pair)
+    and (not @patch_boxes[a].is_worth_timing(@patch_boxes[b])
+      or @first_overlap(pair) < ticks_per_step)
 }
 
 // Each pair of the mesh spans two patches.
 spec fn Swept.owners_of(self, pair: Pair, triangles: [Triangle]) -> (Int, Int) {
   claim if shares_out(@patches, triangles, @vertex_boxes.size)
       and pair.is_in(triangles, @vertex_boxes.size) {
-    @spans(pair, result.0, result.1)
+    spans(pair, @patches, result.0, result.1)
   }
 
   match pair {
@@ -122,7 +96,7 @@ proof fn is_complete(
   require every fitting in walk.given { swept.is_held_by(fitting) }
   require every both in walk.returned {
     every pair: Pair {
-      if swept.yields(pair, both.0, both.1) {
+      if is_between(pair, swept.patches, both.0, both.1) {
         listed.settles(pair, start, end, gaps, ticks_per_step)
       }
     }
@@ -136,12 +110,10 @@ proof fn is_complete(
     (a, b) = swept.owners_of(pair, triangles)
     are_two_patches(swept, triangles, start.size, pair, a, b)
     prove walk.is_past(a, b, until) or walk.is_past(b, a, until)
-    if not swept.may_overlap(pair) {
-      never_meet(swept, triangles, pair, start, end, gaps.whole)
-    } else if are_apart_in(walk.given, a, b, until) or are_apart_in(walk.given, b, a, until) {
+    if are_apart_in(walk.given, a, b, until) or are_apart_in(walk.given, b, a, until) {
       patches_part(swept, triangles, walk.given, pair, a, b, start, end, gaps.whole, until)
     } else {
-      prove any both in walk.returned { swept.yields(pair, both.0, both.1) }
+      prove any both in walk.returned { is_between(pair, swept.patches, both.0, both.1) }
     }
   }
 }
@@ -155,7 +127,7 @@ proof fn are_two_patches(
   a: Int,
   b: Int,
 ) {
-  require shares_out(swept.patches, triangles, vertex_count), swept.spans(pair, a, b)
+  require shares_out(swept.patches, triangles, vertex_count), spans(pair, swept.patches, a, b)
   claim a != b and b < triangles.size
 }
 
@@ -171,7 +143,7 @@ proof fn patches_part(
   gap: F64,
   until: Tick,
 ) {
-  require swept.is_of(triangles, start, end, gap), swept.spans(pair, a, b)
+  require swept.is_of(triangles, start, end, gap), spans(pair, swept.patches, a, b)
   require every fitting in given { swept.is_held_by(fitting) }
   require are_apart_in(given, a, b, until) or are_apart_in(given, b, a, until)
   claim has_boxes_apart_until(pair, start, end, gap, until)
@@ -197,6 +169,32 @@ proof fn patches_part(
   }
 }
 
+// Any pair of two patches that `pairs_between` leaves out has boxes that are apart throughout.
+proof fn the_rest_never_meet(
+  swept: Swept,
+  triangles: [Triangle],
+  pairs: [Pair],
+  a: Int,
+  b: Int,
+  start: [Point],
+  end: [Point],
+  gap: F64,
+) {
+  require swept.is_of(triangles, start, end, gap)
+  require every pair: Pair {
+    pairs.has(pair) == (is_between(pair, swept.patches, a, b) and swept.keeps(pair, a, b))
+  }
+
+  claim every pair: Pair {
+    if is_between(pair, swept.patches, a, b) and not pairs.has(pair) {
+      has_boxes_apart_until(pair, start, end, gap, ticks_per_step)
+    }
+  } by {
+    spans_only_the_mesh(swept.patches, triangles, start.size, pair, a, b)
+    never_meet(swept, triangles, pair, start, end, gap)
+  }
+}
+
 // A pair's own boxes are around its features.
 proof fn never_meet(
   swept: Swept,
@@ -207,7 +205,7 @@ proof fn never_meet(
   gap: F64,
 ) {
   require swept.is_of(triangles, start, end, gap), pair.is_in(triangles, start.size)
-  require not swept.may_overlap(pair) or not swept.may_meet(pair)
+  require not swept.may_overlap(pair) or swept.first_overlap(pair) == ticks_per_step
   claim has_boxes_apart_until(pair, start, end, gap, ticks_per_step)
 
   [i, j, k, l] = pair.vertices()
@@ -248,9 +246,16 @@ pub proof fn encloses_side(swept: Swept, at: Int, side: Edge) {
   encloses_join(swept.patch_boxes[at], swept.vertex_boxes[side.low], swept.vertex_boxes[side.high])
 }
 
-proof fn yields_only_the_mesh(swept: Swept, triangles: [Triangle], pair: Pair, a: Int, b: Int) {
-  require shares_out(swept.patches, triangles, swept.vertex_boxes.size), swept.yields(pair, a, b)
-  claim pair.is_in(triangles, swept.vertex_boxes.size)
+proof fn spans_only_the_mesh(
+  patches: [Patch],
+  triangles: [Triangle],
+  vertex_count: Int,
+  pair: Pair,
+  a: Int,
+  b: Int,
+) {
+  require shares_out(patches, triangles, vertex_count), is_between(pair, patches, a, b)
+  claim pair.is_in(triangles, vertex_count)
 }
 
 // A pair whose boxes are apart at a tick is more than the gap apart, throughout a slice that has
