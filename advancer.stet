@@ -13,7 +13,7 @@ import ./pairs { Pair, is_among }
 import ./paths { Paths, Round }
 import ./search { first_slice }
 import ./shortlist { Scan, Suspect }
-import ./ticks { Span, Tick, fraction_at, grain_for, slice_from, ticks_per_step }
+import ./ticks { Grain, Span, Tick, fraction_at, grain_for, slice_from, ticks_per_step }
 
 // Two grains of this many ticks move a pair by less than is left of its allowance for rounding.
 const least_grain = 16
@@ -30,7 +30,7 @@ pub type Advancer {
   pub readonly contacts: List<Meeting>,
   gaps: Gaps,
   too_close: [Pair],
-  grain: Tick,
+  grain: Grain,
   round: Round,
   lookout: Lookout,
   pursuits: Heap<Pursuit>,

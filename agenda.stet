@@ -1,6 +1,9 @@
 // What a walk of a tree of boxes has still to look at, in order of time.
+//
+// Its time never goes back and its visits never change, which the proof of a step rests on. Neither
+// is true after a stop, so an advance's `Lookout` has a queue of its own.
 
-import ./ticks { Tick, ticks_per_step }
+import ./ticks { Grain, Tick, start_of_grain, ticks_per_step }
 
 // Two of the tree's nodes, which may be the same one, or two of its boxes, by their places in it.
 pub type Both = nodes(Size, Size) | boxes(Size, Size)
@@ -10,8 +13,7 @@ pub data Visit { both: Both, due: Tick }
 
 // Most visits are due at once, and a stack is far quicker for those than a heap. Each time is a
 // multiple of `grain`.
-pub type Agenda { pub readonly now: Tick, grain: Tick, at_hand: List<Visit>, later: Heap<Visit> }
-  where grain > 0
+pub type Agenda { pub readonly now: Tick, grain: Grain, at_hand: List<Visit>, later: Heap<Visit> }
   claim is_heap(@later.items(), is_sooner)
   claim every visit in @at_hand { visit.due == @now }
   claim @now < ticks_per_step
@@ -19,8 +21,7 @@ pub type Agenda { pub readonly now: Tick, grain: Tick, at_hand: List<Visit>, lat
 
 fn is_sooner(a: Visit, b: Visit) -> Bool { a.due < b.due }
 
-pub fn Agenda.new(grain: Tick) -> Agenda {
-  require grain > 0
+pub fn Agenda.new(grain: Grain) -> Agenda {
   claim result.now == 0
 
   Agenda { now: 0, grain, at_hand: [], later: Heap() }
@@ -28,6 +29,7 @@ pub fn Agenda.new(grain: Tick) -> Agenda {
 
 pub inline fn Agenda.is_empty(self) -> Bool { @at_hand.is_empty() and @later.is_empty() }
 
+// Whether the tick's grain has begun.
 pub inline fn Agenda.is_due(self, tick: Tick) -> Bool { tick < @now + @grain }
 
 // Adds a visit that's due now.
@@ -50,7 +52,7 @@ pub inline fn Agenda.put_off(edit self, both: Both, until: Tick) {
   }
 
   if until < ticks_per_step {
-    @later.push(Visit { both, due: until - until % @grain }, is_sooner)
+    @later.push(Visit { both, due: start_of_grain(until, @grain) }, is_sooner)
   }
 }
 

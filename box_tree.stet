@@ -9,7 +9,7 @@ part proofs/box_tree
 import sorted
 import ./agenda { Agenda, Both, Visit }
 import ./boxes { SweptBox, inner_boxes_are_apart, unless_overlapping }
-import ./ticks { Tick, ticks_per_step }
+import ./ticks { Grain, Tick, ticks_per_step }
 
 const leaf_size = 4
 const sample_size = 8
@@ -233,8 +233,7 @@ fn parted_in_sample(entries: [Entry], boxes: [SweptBox]) -> [(Int, Int); 6] {
 }
 
 // It tells times apart to within `grain` ticks.
-pub fn Walk.new(boxes: [SweptBox], solid_count: Size, grain: Tick) -> Walk {
-  require grain > 0
+pub fn Walk.new(boxes: [SweptBox], solid_count: Size, grain: Grain) -> Walk {
   proved require every box in boxes { box.has_no_nan() }
   proved require solid_count <= boxes.size
   claim identical(result.given, [Fitting { boxes, since: 0 }]) and result.solid_count == solid_count

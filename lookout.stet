@@ -11,8 +11,8 @@ import ./late_tree { LateTree }
 import ./pairs { Pair }
 import ./patches { list_pairs }
 import ./paths { Paths, Round }
-import ./shortlist { work_between_refits }
-import ./ticks { Tick, ticks_per_step }
+import ./refits { RefitMeter }
+import ./ticks { Grain, Tick, start_of_grain, ticks_per_step }
 
 // Two parts of the tree to compare, for the pairs that were last changed by a round from `first` to
 // `last`.
@@ -21,22 +21,25 @@ type Look { parts: (Size, Size), first: Round, last: Round }
 // There's one look waiting for any two parts, with the tick that it's due. `alarms` has those ticks
 // in order, along with some that no longer apply. Each is a multiple of `grain`, or a stop's or a
 // walk's own.
+//
+// It puts looks off by grain as an `Agenda` does, but can't be one. A stop may call for a look
+// that's before the last one taken, and two looks at the same parts have to be joined, or each
+// round would add its own.
 pub type Lookout {
   tree: LateTree,
-  grain: Tick,
+  grain: Grain,
   waiting: Map<(Size, Size), (Tick, Look)>,
   alarms: Heap<Alarm>,
-  work_since_refit: Size,
+  refits: RefitMeter,
 }
 
 type Alarm { at: Tick, parts: (Size, Size) }
 
 fn is_sooner(a: Alarm, b: Alarm) -> Bool { a.at < b.at }
 
-pub fn Lookout.new(take tree: LateTree, grain: Tick) -> Lookout {
-  require grain > 0
-
-  Lookout { tree, grain, waiting: Map(), alarms: Heap(), work_since_refit: 0 }
+pub fn Lookout.new(take tree: LateTree, grain: Grain) -> Lookout {
+  refits = RefitMeter(tree.patches.size)
+  Lookout { tree, grain, waiting: Map(), alarms: Heap(), refits }
 }
 
 // Takes over what's left of a step's walk of the same tree. That's for the pairs that no round has
@@ -74,10 +77,9 @@ pub fn Lookout.look(edit self, paths: Paths, edit budget: Budget) -> List<Pair>?
   claim if result is none { budget.left == 0 }
 
   Alarm { at, parts } = @alarms.pop(is_sooner) else panic("a look is due")
-  if @work_since_refit > work_between_refits * @tree.patches.size {
+  if @refits.take_due() {
     // A meeting that's a grain before this look may still have to be stopped.
     @tree.refit_all(max(at - @grain, paths.latest))
-    @work_since_refit = 0
   }
 
   var found = List<Pair>(), pending = List<Look>(), pairs = List<Pair>()
@@ -85,7 +87,7 @@ pub fn Lookout.look(edit self, paths: Paths, edit budget: Budget) -> List<Pair>?
 
   while pending.pop() is some(next) {
     if not budget.spend(1) { return none }
-    @work_since_refit += 1
+    @refits.count(1)
     look = @joined(next)
     (a, b) = @compare(look, at, edit pending) else continue
     list_pairs(@tree.patches, a, b, edit pairs, pair => look.is_for(pair, paths))
@@ -121,10 +123,12 @@ fn Lookout.put_off(edit self, look: Look, until: Tick) {
 fn Lookout.compare(edit self, look: Look, at: Tick, edit pending: List<Look>) -> (Size, Size)? {
   (a, b) = look.parts
   (box_a, box_b) = (@tree.parts[a].box_from(at), @tree.parts[b].box_from(at))
+
+  // A walk's rough time won't do, since a pair that's found early is found again after each stop.
   overlap = box_a.first_overlap(box_b, at)
   if overlap == ticks_per_step { return none }
 
-  due = overlap - overlap % @grain
+  due = start_of_grain(overlap, @grain)
   if due > at {
     @put_off(look, due)
     return none

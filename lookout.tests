@@ -8,7 +8,7 @@ import ./support/random_scenes { random_scene }
 import ./support/scene { Scene, floor }
 import ./ticks { fraction_at, ticks_per_step }
 
-fn scan_of(scene: Scene, patches: [patches.Patch], grain: Tick) -> Scan {
+fn scan_of(scene: Scene, patches: [patches.Patch], grain: Grain) -> Scan {
   gaps = Gaps { whole: scene.gap }
   Scan(
     patches,
@@ -21,7 +21,7 @@ fn scan_of(scene: Scene, patches: [patches.Patch], grain: Tick) -> Scan {
   )
 }
 
-fn lookout_for(scan: Scan, grain: Tick) -> Lookout {
+fn lookout_for(scan: Scan, grain: Grain) -> Lookout {
   Lookout(LateTree(scan.swept, scan.walk.tree, scan.start, scan.end), grain)
 }
 

@@ -17,12 +17,8 @@ import ./neighbors { Gaps }
 import ./pairs { Edge, EdgeEdge, Pair, Triangle, VertexFace }
 import ./parting { is_in_range, is_parted_at, split }
 import ./patches { Patch, is_between, list_pairs, spans, shares_out }
-import ./ticks { Tick, ticks_per_step }
-
-// A box's walls go straight from their first places to their last, so it's far too large around a
-// triangle that turns inside out on the way. Boxes are therefore fitted afresh from where a call
-// has got to, each time that it has done this much work for each patch.
-pub const work_between_refits = 16
+import ./refits { RefitMeter }
+import ./ticks { Grain, Tick, ticks_per_step }
 
 // A pair that one bound couldn't clear for the whole step.
 pub data Suspect { pair: Pair, floor: F64 }
@@ -51,7 +47,7 @@ pub type Scan {
   pub readonly end: [Point],
   pub readonly gaps: Gaps,
   pub readonly triangles: ProofOnly<List<Triangle>>,
-  work_since_refit: Size,
+  refits: RefitMeter,
 }
   claim @swept.is_of(@triangles, @start, @end, @gaps.whole)
   claim @walk.solid_count == @triangles.size and @walk.tree.boxes.size == @swept.patches.size
@@ -74,7 +70,7 @@ pub fn Scan.new(
   start: [Point],
   end: [Point],
   gaps: Gaps,
-  grain: Tick,
+  grain: Grain,
   triangles: ProofOnly<List<Triangle>>,
 ) -> Scan {
   proved require shares_out(patches, triangles, start.size) and makes_sense(start, end, gaps.whole)
@@ -98,7 +94,7 @@ pub fn Scan.new(
     end,
     gaps,
     triangles,
-    work_since_refit: 0,
+    refits: RefitMeter(patches.size),
   }
 }
 
@@ -118,10 +114,7 @@ pub fn Scan.extend(edit self, edit budget: Budget) {
     @until > old @until or @until == ticks_per_step
   }
 
-  if @work_since_refit > work_between_refits * @swept.patches.size {
-    @walk.refit(@swept.patch_boxes_from(@walk.agenda.now))
-    @work_since_refit = 0
-  }
+  if @refits.take_due() { @walk.refit(@swept.patch_boxes_from(@walk.agenda.now)) }
 
   units = budget.left
   pause_at = units - @listed.suspects.size
@@ -183,7 +176,7 @@ pub fn Scan.extend(edit self, edit budget: Budget) {
   }
 
   @until = @walk.reached()
-  @work_since_refit += units - budget.left
+  @refits.count(units - budget.left)
   proof is_complete(@listed, @swept, @walk, @triangles, @start, @end, @gaps, @until)
 }
 

@@ -7,6 +7,9 @@ pub const ticks_per_step = 1 << 52
 
 pub type Tick = Int where 0 <= it <= ticks_per_step
 
+// How finely times are told apart. Whatever is put off waits for the start of its grain.
+pub type Grain = Int where 0 < it <= ticks_per_step
+
 // A slice of the step, which includes both of its ends.
 pub data Span { from: Tick, to: Tick } where from < to
 
@@ -31,11 +34,9 @@ pub fn Span.first_part(self) -> Span {
 pub fn Span.second_part(self) -> Span { Span { from: @first_part().to, to: @to } }
 
 // The longest slice that halving comes to that's no longer than the resolution, or else one tick.
-pub fn grain_for(resolution: Tick) -> Tick {
-  claim result > 0
+pub fn grain_for(resolution: Tick) -> Grain { 1 << (max(resolution, 1).bit_width() - 1) }
 
-  1 << (max(resolution, 1).bit_width() - 1)
-}
+pub inline fn start_of_grain(tick: Tick, grain: Grain) -> Tick { tick - tick % grain }
 
 // The longest slice that halving the whole step would begin at this tick.
 pub fn slice_from(tick: Tick) -> Span {
