@@ -100,23 +100,73 @@ pub inline fn list_pairs(
   }
 
   pairs.clear()
-  for (owner, face) in [(a, b), (b, a)] {
-    if not patches[face].has_face { continue }
-    for k in 0..3 {
-      vertex = patches[owner].vertex(k) else continue
-      pair = vertex_face(vertex, face, patches[face].corners) else continue
-      if is_wanted(pair) { pairs.push(pair) }
+  add_vertices_against_face(patches, a, b, edit pairs, is_wanted)
+  add_vertices_against_face(patches, b, a, edit pairs, is_wanted)
+  spec faces = pairs
+  for k in 0..3 {
+    invariant every pair: Pair {
+      pairs.has(pair)
+        == (faces.has(pair)
+          or (is_wanted(pair) and any j in 0..k {
+            patches[a].edge(j) is some(edge) and patches[b].is_against(edge, pair)
+          }))
     }
+
+    edge = patches[a].edge(k) else continue
+    add_edge_against_sides(edge, patches[b], edit pairs, is_wanted)
+  }
+}
+
+inline fn add_vertices_against_face(
+  patches: [Patch],
+  owner: Size,
+  face: Size,
+  edit pairs: List<Pair>,
+  is_wanted: pure fn(Pair) -> Bool,
+) {
+  claim every pair: Pair {
+    pairs.has(pair)
+      == ((old pairs).has(pair)
+        or (pair is :vertex_face(_) and spans(pair, patches, owner, face) and is_wanted(pair)))
   }
 
-  for j in 0..3 {
-    edge = patches[a].edge(j) else continue
-    for k in 0..3 {
-      other = patches[b].edge(k) else continue
-      pair = edge_edge(edge, other) else continue
-      if is_wanted(pair) { pairs.push(pair) }
-    }
+  if not patches[face].has_face { return }
+  for k in 0..3 {
+    vertex = patches[owner].vertex(k) else continue
+    pair = vertex_face(vertex, face, patches[face].corners) else continue
+    if is_wanted(pair) { pairs.push(pair) }
   }
+}
+
+inline fn add_edge_against_sides(
+  edge: Edge,
+  patch: Patch,
+  edit pairs: List<Pair>,
+  is_wanted: pure fn(Pair) -> Bool,
+) {
+  claim every pair: Pair {
+    pairs.has(pair) == ((old pairs).has(pair) or (patch.is_against(edge, pair) and is_wanted(pair)))
+  }
+
+  for k in 0..3 {
+    invariant every pair: Pair {
+      pairs.has(pair)
+        == ((old pairs).has(pair)
+          or (is_wanted(pair) and any j in 0..k {
+            patch.edge(j) is some(side) and edge_edge(edge, side) == pair
+          }))
+    }
+
+    side = patch.edge(k) else continue
+    pair = edge_edge(edge, side) else continue
+    if is_wanted(pair) { pairs.push(pair) }
+  }
+}
+
+// The pair is this edge and one that the patch owns.
+spec fn Patch.is_against(self, edge: Edge, pair: Pair) -> Bool {
+  pair is :edge_edge(EdgeEdge { first, second })
+    and (first == edge and @owns_edge(second) or second == edge and @owns_edge(first))
 }
 
 // The pair has a feature from each patch.

@@ -98,12 +98,10 @@ pub fn Scan.new(
   }
 }
 
-// Goes on to some later tick. All the suspects will be judged again up to there, so it first spends
-// a unit for each that it has, and the judging can't outgrow the listing.
+// Lists more pairs, until it's complete up to some later tick or the budget runs out.
 //
-// It measures each pair that may come within the whole gap, once, against its own. Each pair costs
-// a unit. So do each two patches that overlap, and each two nodes that the tree compares, since
-// either may be very many and yield no pairs.
+// The caller then judges all the suspects again, up to that tick. So that the judging can't outgrow
+// the listing, this doesn't pause until it has spent a unit for each suspect that it began with.
 pub fn Scan.extend(edit self, edit budget: Budget) {
   require not @has_run_out
   claim tests_made() == old budget.left - budget.left
@@ -114,70 +112,93 @@ pub fn Scan.extend(edit self, edit budget: Budget) {
     @until > old @until or @until == ticks_per_step
   }
 
-  if @refits.take_due() { @walk.refit(@swept.patch_boxes_from(@walk.agenda.now)) }
-
-  units = budget.left
-  pause_at = units - @listed.suspects.size
+  @refit_if_due()
+  (units, least_work) = (budget.left, @listed.suspects.size)
   var pairs = List<Pair>()
-  while not @walk.is_done() and (@walk.reached() <= @until or budget.left > pause_at) {
+  while not @can_pause(units - budget.left, least_work) {
     invariant tests_made() == units - budget.left and not @has_run_out
-    invariant @listed.suspects.size - old @listed.suspects.size <= units - budget.left
-    invariant @walk.solid_count == @triangles.size and @walk.tree.boxes.size == @swept.patches.size
-    invariant every fitting in @walk.given { @swept.is_held_by(fitting) }
-    invariant @listed.is_true_of(@triangles, @start, @end, @gaps)
-    invariant every pair: Pair {
-      if (old @listed).accounts_for(pair, @start, @end, @gaps) {
-        @listed.accounts_for(pair, @start, @end, @gaps)
-      }
-    }
+    invariant @listed.suspects.size - least_work <= units - budget.left
 
-    invariant every both in @walk.returned {
-      every pair: Pair {
-        if is_between(pair, @swept.patches, both.0, both.1) {
-          @listed.settles(pair, @start, @end, @gaps, ticks_per_step)
-        }
-      }
-    }
-
-    if not budget.spend(1) {
-      @has_run_out = true
-      return
-    }
-
-    (a, b) = @walk.visit_next() else continue
-    @swept.pairs_between(a, b, edit pairs)
-    prove every pair in pairs { pair.is_in(@triangles, @start.size) } by {
-      spans_only_the_mesh(@swept.patches, @triangles, @start.size, pair, a, b)
-    }
-
-    proof the_rest_never_meet(@swept, @triangles, pairs, a, b, @start, @end, @gaps.whole)
-    spec before = @listed
-    for done, pair in pairs {
-      invariant tests_made() == units - budget.left and not @has_run_out
-      invariant @listed.suspects.size - old @listed.suspects.size <= units - budget.left
-      invariant @listed.is_true_of(@triangles, @start, @end, @gaps)
-      invariant every other: Pair {
-        if before.accounts_for(other, @start, @end, @gaps) {
-          @listed.accounts_for(other, @start, @end, @gaps)
-        }
-      }
-
-      invariant every i in 0..done {
-        @listed.settles(pairs[i], @start, @end, @gaps, ticks_per_step)
-      }
-
-      if not budget.spend(1) {
-        @has_run_out = true
-        return
-      }
-
-      @listed.measure(pair, @start, @end, @gaps)
-    }
+    @visit_next(edit pairs, edit budget)
+    if @has_run_out { return }
   }
 
-  @until = @walk.reached()
   @refits.count(units - budget.left)
+  @until = @walk.reached()
   proof is_complete(@listed, @swept, @walk, @triangles, @start, @end, @gaps, @until)
+}
+
+fn Scan.refit_if_due(edit self) {
+  if @refits.take_due() { @walk.refit(@swept.patch_boxes_from(@walk.agenda.now)) }
+}
+
+inline fn Scan.can_pause(self, work: Int, least_work: Size) -> Bool {
+  @walk.is_done() or (@walk.reached() > @until and work >= least_work)
+}
+
+// Makes the walk's next visit, and if that finds two patches, measures their pairs. A visit costs a
+// unit, since there may be very many that yield no pairs. `pairs` is only room to work in.
+inline fn Scan.visit_next(edit self, edit pairs: List<Pair>, edit budget: Budget) {
+  require not @has_run_out and not @walk.is_done()
+  claim tests_made() == old budget.left - budget.left
+  claim @listed.suspects.size - old @listed.suspects.size <= old budget.left - budget.left
+  claim budget.left <= old budget.left and if @has_run_out { budget.left == 0 }
+
+  if not budget.spend(1) {
+    @has_run_out = true
+    return
+  }
+
+  (a, b) = @walk.visit_next() else return
+  @swept.pairs_between(a, b, edit pairs)
+  prove every pair in pairs { pair.is_in(@triangles, @start.size) } by {
+    spans_only_the_mesh(@swept.patches, @triangles, @start.size, pair, a, b)
+  }
+
+  proof the_rest_never_meet(@swept, @triangles, pairs, a, b, @start, @end, @gaps.whole)
+  @has_run_out = not @listed.measure_all(pairs, @start, @end, @gaps, edit budget, @triangles)
+}
+
+// Measures each pair against its own gap, for a unit. Returns false if the budget ran out.
+inline fn Shortlist.measure_all(
+  edit self,
+  pairs: [Pair],
+  start: [Point],
+  end: [Point],
+  gaps: Gaps,
+  edit budget: Budget,
+  triangles: ProofOnly<List<Triangle>>,
+) -> Bool {
+  proved require start.size == end.size and @is_true_of(triangles, start, end, gaps)
+  proved require every pair in pairs { pair.is_in(triangles, start.size) }
+  claim Motion.clearance.calls.size == old budget.left - budget.left
+  claim @suspects.size - old @suspects.size <= old budget.left - budget.left
+  claim @is_true_of(triangles, start, end, gaps)
+  claim every pair: Pair {
+    if (old self).accounts_for(pair, start, end, gaps) { @accounts_for(pair, start, end, gaps) }
+  }
+
+  claim if result {
+    every pair in pairs { @accounts_for(pair, start, end, gaps) }
+  } else {
+    budget.left == 0
+  }
+
+  for done, pair in pairs {
+    invariant Motion.clearance.calls.size == old budget.left - budget.left
+    invariant @suspects.size - old @suspects.size <= old budget.left - budget.left
+    invariant @is_true_of(triangles, start, end, gaps)
+    invariant every other: Pair {
+      if (old self).accounts_for(other, start, end, gaps) { @accounts_for(other, start, end, gaps) }
+    }
+
+    invariant every i in 0..done { @accounts_for(pairs[i], start, end, gaps) }
+
+    if not budget.spend(1) { return false }
+    @measure(pair, start, end, gaps)
+  }
+
+  true
 }
 
 fn Shortlist.measure(edit self, pair: Pair, start: [Point], end: [Point], gaps: Gaps) {
@@ -237,16 +258,20 @@ fn Swept.pairs_between(self, a: Size, b: Size, edit pairs: List<Pair>) {
     pairs.has(pair) == (is_between(pair, @patches, a, b) and @keeps(pair, a, b))
   }
 
-  list_pairs(@patches, a, b, edit pairs, pair => @may_overlap(pair))
-
   // Timing drops those that never overlap along all three axes at once, which is common for patches
   // that pass each other at a slant. For two that begin close, measuring their pairs is quicker.
-  if not pairs.is_empty() and @patch_boxes[a].is_worth_timing(@patch_boxes[b]) {
-    pairs.retain(pair => @first_overlap(pair) < ticks_per_step)
+  if @patch_boxes[a].is_worth_timing(@patch_boxes[b]) {
+    list_pairs(@patches, a, b, edit pairs, pair => @first_overlap(pair) < ticks_per_step)
+  } else {
+    list_pairs(@patches, a, b, edit pairs, pair => @may_overlap(pair))
   }
 }
 
 inline fn Swept.may_overlap(self, pair: Pair) -> Bool {
+  claim every a: Size, b: Size {
+    if spans(pair, @patches, a, b) { result == @has_overlap(pair) }
+  }
+
   (first, second) = @boxes_of(pair)
   first.may_overlap(second)
 }

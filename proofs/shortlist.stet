@@ -33,13 +33,27 @@ spec fn Swept.holds(self, box: SweptBox, corners: Triangle, since: Tick) -> Bool
   }
 }
 
+// The boxes around the pair's own vertices may overlap.
+spec fn Swept.has_overlap(self, pair: Pair) -> Bool {
+  opaque
+  [a, b, c, d] = pair.vertices()
+  pair.is_within(@vertex_boxes.size) and match pair {
+    :vertex_face(_) =>
+      @vertex_boxes[a].may_overlap(@vertex_boxes[b].join(@vertex_boxes[c]).join(@vertex_boxes[d]))
+    :edge_edge(_) =>
+      @vertex_boxes[a].join(@vertex_boxes[b]).may_overlap(@vertex_boxes[c].join(@vertex_boxes[d]))
+  }
+}
+
 // The pair's boxes may overlap, as far as `pairs_between` looks into that for these two patches.
 spec fn Swept.keeps(self, pair: Pair, a: Int, b: Int) -> Bool {
   0 <= a < @patch_boxes.size
     and 0 <= b < @patch_boxes.size
-    and @may_overlap(pair)
-    and (not @patch_boxes[a].is_worth_timing(@patch_boxes[b])
-      or @first_overlap(pair) < ticks_per_step)
+    and if @patch_boxes[a].is_worth_timing(@patch_boxes[b]) {
+      @first_overlap(pair) < ticks_per_step
+    } else {
+      @has_overlap(pair)
+    }
 }
 
 // Each pair of the mesh spans two patches.
@@ -205,7 +219,7 @@ proof fn never_meet(
   gap: F64,
 ) {
   require swept.is_of(triangles, start, end, gap), pair.is_in(triangles, start.size)
-  require not swept.may_overlap(pair) or swept.first_overlap(pair) == ticks_per_step
+  require not swept.has_overlap(pair) or swept.first_overlap(pair) == ticks_per_step
   claim has_boxes_apart_until(pair, start, end, gap, ticks_per_step)
 
   [i, j, k, l] = pair.vertices()
