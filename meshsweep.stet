@@ -15,18 +15,19 @@ import ./advancer { Advancer, Meeting }
 import ./budget { Budget }
 import ./contact
 import ./crossings { find_crossings }
-import ./motion { Motion, Verdict, apart_is_parted, clear_is_parted }
+import ./motion
 import ./neighbors { Edges, Gaps, are_edges_of, are_near_in }
 import ./pairs { has_no_repeats, in_edge_order, in_order, is_in_edge_order }
-import ./parting { is_disjoint, is_in_range, is_parted, is_parted_at }
+import ./parting { is_disjoint, is_in_range }
 import ./patches { Patch, patches_and_edges, shares_out }
 import ./paths { Paths }
-import ./search { first_limit, is_contact }
-import ./shortlist {
-  Scan, Suspect, clearance_of, has_boxes_apart_at, has_boxes_apart_until, left_out_is_parted,
-  makes_sense,
+import ./search { Limit }
+import ./shortlist { Scan, clearance_of, has_boxes_apart_at, makes_sense }
+import ./step_search {
+  begins_parted, cleared_is_parted, has_cleared, has_contact, is_cleared, is_parted_until,
+  search_step, unlisted_begins_parted,
 }
-import ./ticks { Span, Tick, fraction_at, grain_for, ticks_per_step, whole_step }
+import ./ticks { Tick, fraction_at, grain_for, ticks_per_step }
 
 pub type Point = Vec3<F64>
 pub type Triangle = pairs.Triangle
@@ -126,8 +127,6 @@ pub Problem is Shown {
   }
 }
 
-type Ending { at: Tick, outcome: Outcome, limits: List<Pair> }
-
 pub fn Mesh.new(triangles: [Triangle], vertex_count: Size) -> Mesh fails Problem {
   claim succeeds == every corners in triangles {
     every vertex in corners { 0 <= vertex < vertex_count }
@@ -193,7 +192,7 @@ pub fn Mesh.safe_step(
   }
 
   tested claim if succeeds {
-    result.work == shortlist.tests_made() + Motion.judge.calls.size
+    result.work == shortlist.tests_made() + motion.Motion.judge.calls.size
   }
 
   claim if succeeds {
@@ -273,14 +272,15 @@ pub fn Mesh.safe_step(
   units = options.budget else @default_budget()
   resolution = resolution_for(options.tolerance)
   var budget = Budget(units), scan = @scan(start, end, gap, options, resolution)
-  ending = search_step(edit scan, resolution, edit budget)
+  limit = search_step(edit scan, resolution, edit budget)
+  until = limit?.at else ticks_per_step
   spec scanned = scan
   too_close = in_order(scan.listed.too_close)
-  proof cleared_is_safe(self, start, end, gap, options, scanned, too_close, ending.at)
+  proof cleared_is_safe(self, start, end, gap, options, scanned, too_close, until)
   Step {
-    fraction: fraction_at(ending.at),
-    outcome: ending.outcome,
-    limits: in_order(ending.limits),
+    fraction: fraction_at(until),
+    outcome: outcome_of(limit),
+    limits: in_order(limit?.blamed else []),
     too_close,
     work: units - budget.left,
   }
@@ -362,13 +362,14 @@ pub fn Mesh.advance(
   units = options.budget else @default_advance_budget()
   resolution = resolution_for(options.tolerance)
   var budget = Budget(units), scan = @scan(start, end, gap, options, resolution)
-  first = search_step(edit scan, resolution, edit budget)
+  limit = search_step(edit scan, resolution, edit budget)
+  until = limit?.at else ticks_per_step
   too_close = in_order(scan.listed.too_close)
-  var paths = Paths(start, end, first.at), met = List<Meeting>()
-  var ran_out_at: Tick? = if first.outcome == :out_of_budget { first.at } else { none }
-  if first.outcome == :contact {
+  var paths = Paths(start, end, until), met = List<Meeting>()
+  var ran_out_at: Tick? = if outcome_of(limit) == :out_of_budget { until } else { none }
+  if outcome_of(limit) == :contact {
     var rest = Advancer(paths, scan, too_close, resolution)
-    ran_out_at = rest.run(scan.listed.suspects, first.at, edit budget)
+    ran_out_at = rest.run(scan.listed.suspects, until, edit budget)
     (paths, met) = (rest.paths, rest.contacts)
   }
 
@@ -376,17 +377,17 @@ pub fn Mesh.advance(
 
   // These steps have to come last. A project that imports this proves each `proved require` again,
   // along with all the steps before it, and these rest on long proofs that it has no copy of.
-  proof cleared_is_safe(self, start, end, gap, options, scan, too_close, first.at)
-  prove if first.outcome == :contact {
-    @has_contact_after(start, end, gap, options, first.at, resolution)
+  proof cleared_is_safe(self, start, end, gap, options, scan, too_close, until)
+  prove if outcome_of(limit) == :contact {
+    @has_contact_after(start, end, gap, options, until, resolution)
   } by {
     prove has_contact(
-      first.limits[0],
+      (limit?.blamed else [])[0],
       start,
       end,
-      scan.gaps.of(first.limits[0]),
-      first.at,
-      first.at + max(resolution, 1),
+      scan.gaps.of((limit?.blamed else [])[0]),
+      until,
+      until + max(resolution, 1),
     )
   }
 
@@ -466,106 +467,9 @@ fn Mesh.scan(
   Scan(@patches, @triangle_count, start, end, gaps, grain_for(resolution), @triangles)
 }
 
-// Shortlists and searches by turns, so that little is spent on what lies past the first contact.
-fn search_step(edit scan: Scan, resolution: Tick, edit budget: Budget) -> Ending {
-  require scan.until == 0 and not scan.has_run_out and scan.listed.suspects.is_empty()
-  claim (result.at == ticks_per_step) == (result.outcome == :clear)
-  claim shortlist.tests_made() + search.ask.calls.size == old budget.left - budget.left
-  claim if result.outcome == :out_of_budget { budget.left <= old budget.left - budget.left }
-  claim result.at <= scan.until and (result.outcome == :out_of_budget or scan.until > 0)
-  claim has_cleared(scan, result.at)
-  claim if result.outcome == :clear { result.limits.is_empty() }
-  claim if result.outcome == :contact { not result.limits.is_empty() }
-  claim every pair in result.limits {
-    pair.is_in(scan.triangles, scan.start.size)
-      and (result.outcome != :contact
-        or has_contact(
-          pair,
-          scan.start,
-          scan.end,
-          scan.gaps.of(pair),
-          result.at,
-          result.at + max(resolution, 1),
-        ))
-  }
-
-  while scan.until < ticks_per_step {
-    invariant not scan.has_run_out and has_cleared(scan, scan.until)
-    invariant shortlist.tests_made() + search.ask.calls.size == old budget.left - budget.left
-    invariant scan.listed.suspects.size <= old budget.left - budget.left
-
-    from = scan.until
-    scan.extend(edit budget)
-
-    // A pair that wasn't reached might meet at any time from here.
-    if scan.has_run_out {
-      return Ending { at: from, outcome: :out_of_budget, limits: [] }
-    }
-
-    span = Span { from, to: scan.until }
-    ending = search_span(scan.listed.suspects, scan.start, scan.end, span, resolution, edit budget)
-    proof clears_further(scan, from, ending.at)
-    if ending.outcome != :clear { return ending }
-  }
-
-  Ending { at: ticks_per_step, outcome: :clear, limits: [] }
-}
-
-fn search_span(
-  suspects: [Suspect],
-  start: [Point],
-  end: [Point],
-  span: Span,
-  resolution: Tick,
-  edit budget: Budget,
-) -> Ending {
-  proved require every suspect in suspects {
-    suspect.pair.is_within(start.size) and suspect.pair.is_within(end.size)
-  }
-
-  claim span.from <= result.at <= span.to and (result.at == span.to) == (result.outcome == :clear)
-  claim search.ask.calls.size == old budget.left - budget.left
-  claim budget.left <= old budget.left
-  claim if result.outcome == :out_of_budget { budget.left < suspects.size }
-  claim result.limits.is_empty() == (result.outcome == :clear)
-  claim every pair in result.limits {
-    any suspect in suspects {
-      suspect.pair == pair
-        and (result.outcome != :contact
-          or meets_between(
-            pair,
-            start,
-            end,
-            suspect.floor,
-            result.at,
-            result.at + max(resolution, 1),
-          ))
-    }
-  }
-
-  claim every suspect in suspects {
-    every tick in span.from..result.at {
-      is_apart_at(suspect.pair, start, end, suspect.floor, tick)
-    }
-  }
-
-  // The search keeps a list for each level, so it's given indexes, which are smaller than suspects.
-  indexes = List.filled_by(suspects.size, index => index)
-  found = first_limit(indexes, span, resolution, edit budget, (index, slice) => {
-    Suspect { pair, floor } = suspects[index]
-    verdict_on(pair, start, end, floor, slice)
-  })
-
-  limit = found else return Ending { at: span.to, outcome: :clear, limits: [] }
-  Ending {
-    at: limit.at,
-    outcome: if limit.is_out_of_budget { :out_of_budget } else { :contact },
-    limits: limit.blamed.map(index => suspects[index].pair),
-  }
-}
-
-fn verdict_on(pair: Pair, start: [Point], end: [Point], floor: F64, slice: Span) -> Verdict {
-  Motion(pair, start, end).judge(floor, fraction_at(slice.from), fraction_at(slice.to))
+fn outcome_of(limit: Limit<Pair>?) -> Outcome {
+  found = limit else return :clear
+  if found.is_out_of_budget { :out_of_budget } else { :contact }
 }
 
 fn resolution_for(tolerance: F64) -> Tick {
@@ -660,79 +564,5 @@ spec fn Mesh.has_contact_after(
   any pair: Pair {
     pair.is_in(@triangles, @vertex_count)
       and has_contact(pair, start, end, @gap_for(pair, gap, options), at, at + max(resolution, 1))
-  }
-}
-
-// Each tick before `until` is in a slice throughout which the features are over `distance` apart.
-spec fn is_parted_until(
-  pair: Pair,
-  start: [Point],
-  end: [Point],
-  distance: F64,
-  until: Int,
-) -> Bool {
-  every tick in 0..until { is_parted_at(pair, start, end, distance, tick) }
-}
-
-spec fn begins_parted(pair: Pair, start: [Point], end: [Point], gap: F64) -> Bool {
-  is_parted(pair, start, end, gap, 0.0, 0.0) or is_parted_at(pair, start, end, gap, 0)
-}
-
-// One of the three bounds keeps the pair apart, at every tick before `until`. Its boxes go by the
-// whole gap, and the other two by its own.
-spec fn is_cleared(
-  pair: Pair,
-  start: [Point],
-  end: [Point],
-  gap: F64,
-  own_gap: F64,
-  until: Int,
-) -> Bool {
-  opaque
-  every tick in 0..until {
-    has_boxes_apart_at(pair, start, end, gap, tick)
-      or (clearance_of(pair, start, end, own_gap) is some(clearance)
-        and (clearance.is_plainly_clear or is_apart_at(pair, start, end, clearance.floor, tick)))
-  }
-}
-
-spec fn has_cleared(scan: Scan, until: Int) -> Bool {
-  every pair: Pair {
-    if pair.is_in(scan.triangles, scan.start.size) {
-      is_cleared(pair, scan.start, scan.end, scan.gaps.whole, scan.gaps.of(pair), until)
-    }
-  }
-}
-
-spec fn is_apart_at(pair: Pair, start: [Point], end: [Point], floor: F64, tick: Int) -> Bool {
-  pair.is_within(start.size) and pair.is_within(end.size) and any slice: Span {
-    slice.from <= tick < slice.to and verdict_on(pair, start, end, floor, slice) == :apart
-  }
-}
-
-spec fn has_contact(
-  pair: Pair,
-  start: [Point],
-  end: [Point],
-  gap: F64,
-  from: Int,
-  to: Int,
-) -> Bool {
-  clearance_of(pair, start, end, gap) is some(clearance)
-    and meets_between(pair, start, end, clearance.floor, from, to)
-}
-
-spec fn meets_between(
-  pair: Pair,
-  start: [Point],
-  end: [Point],
-  floor: F64,
-  from: Int,
-  to: Int,
-) -> Bool {
-  pair.is_within(start.size) and pair.is_within(end.size) and any slice: Span {
-    from <= slice.from
-      and slice.to <= to
-      and is_contact(verdict_on(pair, start, end, floor, slice), slice)
   }
 }
