@@ -4,10 +4,12 @@
 // checked against faces and edges against edges, unless they share a vertex. A step stops the whole
 // mesh at its first contact, and an advance stops only what meets. A separate check finds where a
 // mesh already crosses itself.
+//
+// The terms that the claims use are defined in promises.stet.
 
 pub module
 
-part proofs/meshsweep
+part promises, proofs/meshsweep
 
 import vectors { Vec3 }
 import ./advance_answer { AdvanceAnswer, is_in_time_order }
@@ -15,14 +17,14 @@ import ./advancer { Advancer, Meeting }
 import ./budget { Budget }
 import ./contact
 import ./crossings { find_crossings }
-import ./motion
+import ./motion { Motion }
 import ./neighbors { Edges, Gaps, are_edges_of, are_near_in }
 import ./pairs { has_no_repeats, in_edge_order, in_order, is_in_edge_order }
 import ./parting { is_disjoint, is_in_range }
 import ./patches { Patch, patches_and_edges, shares_out }
 import ./paths { Paths }
-import ./search { Limit }
-import ./shortlist { Scan, clearance_of, has_boxes_apart_at, makes_sense }
+import ./search
+import ./shortlist { Scan, clearance_of, has_boxes_apart_at }
 import ./step_search {
   begins_parted, cleared_is_parted, has_cleared, has_contact, is_cleared, is_parted_until,
   search_step, unlisted_begins_parted,
@@ -164,14 +166,7 @@ pub fn Mesh.safe_step(
   gap: F64,
   options: Options = Options {},
 ) -> Step fails Problem {
-  claim succeeds
-    == (start.size == @vertex_count
-      and end.size == @vertex_count
-      and start.all(point => point.is_finite())
-      and end.all(point => point.is_finite())
-      and gap.is_finite()
-      and gap >= 0.0
-      and 0.0 <= options.tolerance <= 1.0)
+  claim succeeds == @accepts(start, end, gap, options)
 
   claim if succeeds { 0.0 <= result.fraction <= 1.0 }
   claim if succeeds { (result.fraction == 1.0) == (result.outcome == :clear) }
@@ -192,7 +187,7 @@ pub fn Mesh.safe_step(
   }
 
   tested claim if succeeds {
-    result.work == shortlist.tests_made() + motion.Motion.judge.calls.size
+    result.work == shortlist.tests_made() + Motion.judge.calls.size
   }
 
   claim if succeeds {
@@ -223,15 +218,11 @@ pub fn Mesh.safe_step(
     }
   }
 
-  // A pair that isn't reported as too close began outside its gap.
-  claim if succeeds
-      and gap <= 1e20
-      and (result.outcome != :out_of_budget or result.fraction > 0.0) {
-    every pair: Pair {
-      if pair.is_in(@triangles, @vertex_count) and is_in_range(pair, start, end) {
-        result.too_close.has(pair) or begins_parted(pair, start, end, @gap_for(pair, gap, options))
-      }
-    }
+  // It lists just the pairs that are too close, unless the budget ran out at a fraction of 0.
+  claim if succeeds { @are_too_close(result.too_close, start, end, gap, options) }
+  claim if succeeds and (result.outcome != :out_of_budget or result.fraction > 0.0) {
+    @has_all_too_close(result.too_close, start, end, gap, options)
+      and @others_begin_outside_gap(result.too_close, start, end, gap, options)
   }
 
   // Each pair that's blamed for a contact was judged to have one, within the tolerance.
@@ -250,37 +241,16 @@ pub fn Mesh.safe_step(
     }
   }
 
-  // The pairs that are called too close are just those that measure so.
-  claim if succeeds {
-    every pair in result.too_close {
-      clearance_of(pair, start, end, @gap_for(pair, gap, options))?.is_too_close == true
-    }
-  }
-
-  claim if succeeds and (result.outcome != :out_of_budget or result.fraction > 0.0) {
-    every pair: Pair {
-      if pair.is_in(@triangles, @vertex_count)
-          and not has_boxes_apart_at(pair, start, end, gap, 0)
-          and clearance_of(pair, start, end, @gap_for(pair, gap, options))?.is_too_close == true {
-        result.too_close.has(pair)
-      }
-    }
-  }
-
-  @check_step(start, end, gap, options)
-
   units = options.budget else @default_budget()
-  resolution = resolution_for(options.tolerance)
-  var budget = Budget(units), scan = @scan(start, end, gap, options, resolution)
-  limit = search_step(edit scan, resolution, edit budget)
-  until = limit?.at else ticks_per_step
+  var budget = Budget(units)
+  Sweep { scan, until, outcome, limits, .. } = @sweep(start, end, gap, options, edit budget)
   spec scanned = scan
   too_close = in_order(scan.listed.too_close)
   proof cleared_is_safe(self, start, end, gap, options, scanned, too_close, until)
   Step {
     fraction: fraction_at(until),
-    outcome: outcome_of(limit),
-    limits: in_order(limit?.blamed else []),
+    outcome,
+    limits: in_order(limits),
     too_close,
     work: units - budget.left,
   }
@@ -295,14 +265,7 @@ pub fn Mesh.advance(
   gap: F64,
   options: Options = Options {},
 ) -> Advance fails Problem {
-  claim succeeds
-    == (start.size == @vertex_count
-      and end.size == @vertex_count
-      and start.all(point => point.is_finite())
-      and end.all(point => point.is_finite())
-      and gap.is_finite()
-      and gap >= 0.0
-      and 0.0 <= options.tolerance <= 1.0)
+  claim succeeds == @accepts(start, end, gap, options)
 
   claim if succeeds { result.answer().is_on_paths(start, end) }
   claim if succeeds and result.outcome != :out_of_budget {
@@ -328,22 +291,13 @@ pub fn Mesh.advance(
     }
   }
 
-  // The pairs that are called too close are just those that a step would list.
+  // It lists the same pairs as too close that a step would.
   claim if succeeds {
-    has_no_repeats(result.too_close) and every pair in result.too_close {
-      pair.is_in(@triangles, @vertex_count)
-        and clearance_of(pair, start, end, @gap_for(pair, gap, options))?.is_too_close == true
-    }
+    has_no_repeats(result.too_close) and @are_too_close(result.too_close, start, end, gap, options)
   }
 
   claim if succeeds and result.outcome != :out_of_budget {
-    every pair: Pair {
-      if pair.is_in(@triangles, @vertex_count)
-          and not has_boxes_apart_at(pair, start, end, gap, 0)
-          and clearance_of(pair, start, end, @gap_for(pair, gap, options))?.is_too_close == true {
-        result.too_close.has(pair)
-      }
-    }
+    @has_all_too_close(result.too_close, start, end, gap, options)
   }
 
   // The work is the number of tests that were made, and it doesn't give up for nothing.
@@ -356,18 +310,14 @@ pub fn Mesh.advance(
     (options.budget else @default_advance_budget()) - result.work <= result.work
   }
 
-  @check_step(start, end, gap, options)
-
   // Until the first contact, it's a step.
   units = options.budget else @default_advance_budget()
-  resolution = resolution_for(options.tolerance)
-  var budget = Budget(units), scan = @scan(start, end, gap, options, resolution)
-  limit = search_step(edit scan, resolution, edit budget)
-  until = limit?.at else ticks_per_step
+  var budget = Budget(units)
+  Sweep { scan, resolution, until, outcome, limits } = @sweep(start, end, gap, options, edit budget)
   too_close = in_order(scan.listed.too_close)
   var paths = Paths(start, end, until), met = List<Meeting>()
-  var ran_out_at: Tick? = if outcome_of(limit) == :out_of_budget { until } else { none }
-  if outcome_of(limit) == :contact {
+  var ran_out_at: Tick? = if outcome == :out_of_budget { until } else { none }
+  if outcome == :contact {
     var rest = Advancer(paths, scan, too_close, resolution)
     ran_out_at = rest.run(scan.listed.suspects, until, edit budget)
     (paths, met) = (rest.paths, rest.contacts)
@@ -378,14 +328,14 @@ pub fn Mesh.advance(
   // These steps have to come last. A project that imports this proves each `proved require` again,
   // along with all the steps before it, and these rest on long proofs that it has no copy of.
   proof cleared_is_safe(self, start, end, gap, options, scan, too_close, until)
-  prove if outcome_of(limit) == :contact {
+  prove if outcome == :contact {
     @has_contact_after(start, end, gap, options, until, resolution)
   } by {
     prove has_contact(
-      (limit?.blamed else [])[0],
+      limits[0],
       start,
       end,
-      scan.gaps.of((limit?.blamed else [])[0]),
+      scan.gaps.of(limits[0]),
       until,
       until + max(resolution, 1),
     )
@@ -451,25 +401,29 @@ pub fn Mesh.check_crossings(self, positions: [Point], budget: Size? = none) -> C
   }
 }
 
-fn Mesh.scan(
+// What a step finds, which is also how an advance begins. The whole mesh is clear before `until`.
+type Sweep { scan: Scan, resolution: Tick, until: Tick, outcome: Outcome, limits: List<Pair> }
+
+fn Mesh.sweep(
   self,
   start: [Point],
   end: [Point],
   gap: F64,
   options: Options,
-  resolution: Tick,
-) -> Scan {
-  proved require makes_sense(start, end, gap) and start.size == @vertex_count
-  claim @is_scanned_by(result, start, end, gap, options)
-  claim result.listed.suspects.is_empty() and result.until == 0 and not result.has_run_out
+  edit budget: Budget,
+) -> Sweep fails Problem {
+  @check_step(start, end, gap, options)
 
+  resolution = resolution_for(options.tolerance)
   gaps = @gaps_for(gap, options)
-  Scan(@patches, @triangle_count, start, end, gaps, grain_for(resolution), @triangles)
-}
+  var scan = Scan(@patches, @triangle_count, start, end, gaps, grain_for(resolution), @triangles)
+  (until, outcome, limits) = match search_step(edit scan, resolution, edit budget) {
+    none => (ticks_per_step, Outcome.clear, List<Pair>())
+    some(limit) if limit.is_out_of_budget => (limit.at, Outcome.out_of_budget, limit.blamed)
+    some(limit) => (limit.at, Outcome.contact, limit.blamed)
+  }
 
-fn outcome_of(limit: Limit<Pair>?) -> Outcome {
-  found = limit else return :clear
-  if found.is_out_of_budget { :out_of_budget } else { :contact }
+  Sweep { scan, resolution, until, outcome, limits }
 }
 
 fn resolution_for(tolerance: F64) -> Tick {
@@ -499,70 +453,5 @@ fn Mesh.check_positions(self, positions: [Point]) fails Problem {
   if positions.size != @vertex_count { fail :wrong_count(@vertex_count, positions.size) }
   if positions.find_where(point => not point.is_finite()) is some(vertex) {
     fail :not_finite(vertex)
-  }
-}
-
-spec fn Advance.answer(self) -> AdvanceAnswer {
-  AdvanceAnswer { fractions: @fractions, positions: @positions, contacts: @contacts }
-}
-
-spec fn Mesh.is_scanned_by(
-  self,
-  scan: Scan,
-  start: [Point],
-  end: [Point],
-  gap: F64,
-  options: Options,
-) -> Bool {
-  identical(scan.start, start)
-    and identical(scan.end, end)
-    and scan.triangles == @triangles
-    and start.size == @vertex_count
-    and identical(scan.gaps.whole, gap)
-    and every pair: Pair { identical(scan.gaps.of(pair), @gap_for(pair, gap, options)) }
-}
-
-// The gap that a pair has to keep. Even with a gap of 0, it mustn't touch.
-spec fn Mesh.gap_for(self, pair: Pair, gap: F64, options: Options) -> F64 {
-  claim if 0.0 <= gap <= 1e20 { 0.0 <= result <= gap }
-
-  if options.excuse_near_neighbors and are_near_in(pair, @triangles) { gap / 100.0 } else { gap }
-}
-
-// No pair comes within its gap before this tick, or touches if it's listed as too close.
-spec fn Mesh.is_safe_until(
-  self,
-  start: [Point],
-  end: [Point],
-  gap: F64,
-  options: Options,
-  too_close: [Pair],
-  until: Int,
-) -> Bool {
-  every pair: Pair {
-    if pair.is_in(@triangles, @vertex_count) and is_in_range(pair, start, end) {
-      is_parted_until(
-        pair,
-        start,
-        end,
-        if too_close.has(pair) { 0.0 } else { @gap_for(pair, gap, options) },
-        until,
-      )
-    }
-  }
-}
-
-spec fn Mesh.has_contact_after(
-  self,
-  start: [Point],
-  end: [Point],
-  gap: F64,
-  options: Options,
-  at: Int,
-  resolution: Int,
-) -> Bool {
-  any pair: Pair {
-    pair.is_in(@triangles, @vertex_count)
-      and has_contact(pair, start, end, @gap_for(pair, gap, options), at, at + max(resolution, 1))
   }
 }

@@ -2,6 +2,22 @@
 
 part of meshsweep
 
+spec fn Mesh.is_scanned_by(
+  self,
+  scan: Scan,
+  start: [Point],
+  end: [Point],
+  gap: F64,
+  options: Options,
+) -> Bool {
+  identical(scan.start, start)
+    and identical(scan.end, end)
+    and scan.triangles == @triangles
+    and start.size == @vertex_count
+    and identical(scan.gaps.whole, gap)
+    and every pair: Pair { identical(scan.gaps.of(pair), @gap_for(pair, gap, options)) }
+}
+
 proof fn cleared_is_safe(
   mesh: Mesh,
   start: [Point],
@@ -18,13 +34,9 @@ proof fn cleared_is_safe(
     mesh.is_safe_until(start, end, gap, options, too_close, until)
   }
 
-  claim every pair: Pair {
-    if gap <= 1e20
-        and scan.until > 0
-        and pair.is_in(mesh.triangles, mesh.vertex_count)
-        and is_in_range(pair, start, end) {
-      too_close.has(pair) or begins_parted(pair, start, end, mesh.gap_for(pair, gap, options))
-    }
+  claim if scan.until > 0 { mesh.has_all_too_close(too_close, start, end, gap, options) }
+  claim if scan.until > 0 {
+    mesh.others_begin_outside_gap(too_close, start, end, gap, options)
   }
 
   prove every pair: Pair {
