@@ -291,13 +291,16 @@ pub fn Mesh.advance(
     }
   }
 
-  // It lists the same pairs as too close that a step would.
+  // As a step does, it lists just the pairs that are too close, unless the budget ran out at 0.
   claim if succeeds {
     has_no_repeats(result.too_close) and @are_too_close(result.too_close, start, end, gap, options)
   }
 
-  claim if succeeds and result.outcome != :out_of_budget {
+  claim if succeeds
+      and (result.outcome != :out_of_budget
+        or any fraction in result.fractions { fraction > 0.0 }) {
     @has_all_too_close(result.too_close, start, end, gap, options)
+      and @others_begin_outside_gap(result.too_close, start, end, gap, options)
   }
 
   // The work is the number of tests that were made, and it doesn't give up for nothing.
@@ -328,6 +331,7 @@ pub fn Mesh.advance(
   // These steps have to come last. A project that imports this proves each `proved require` again,
   // along with all the steps before it, and these rest on long proofs that it has no copy of.
   proof cleared_is_safe(self, start, end, gap, options, scan, too_close, until)
+  proof nothing_moved(fractions, until)
   prove if outcome == :contact {
     @has_contact_after(start, end, gap, options, until, resolution)
   } by {

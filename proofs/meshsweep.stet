@@ -63,3 +63,10 @@ proof fn cleared_is_safe(
     }
   }
 }
+
+// If every vertex stopped at one tick and some moved, that tick is after 0.
+proof fn nothing_moved(fractions: [F64], until: Tick) {
+  claim if every fraction in fractions { fraction == fraction_at(until) } {
+    until > 0 or not any fraction in fractions { fraction > 0.0 }
+  }
+}
