@@ -253,7 +253,7 @@ inline fn box_of(corners: Triangle, boxes: [SweptBox]) -> SweptBox {
 }
 
 // Replaces `pairs` with those that have a feature from each patch, and whose boxes may overlap.
-fn Swept.pairs_between(self, a: Size, b: Size, edit pairs: List<Pair>) {
+inline fn Swept.pairs_between(self, a: Size, b: Size, edit pairs: List<Pair>) {
   claim every pair: Pair {
     pairs.has(pair) == (is_between(pair, @patches, a, b) and @keeps(pair, a, b))
   }
