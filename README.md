@@ -8,7 +8,7 @@ each other, put them in one mesh.
 | Call | When to use it |
 |-|-|
 | [`safe_step`](#taking-a-step) | Use it to stop the whole mesh at its first contact, as a solver's line search or an editor's drag does. Its answer is proved safe. |
-| [`advance`](#stopping-only-what-collides) | Use it to stop only the vertices that collide while the rest carry on, as draping or sliding needs. Past the first contact, it's only tested. |
+| [`advance`](#stopping-only-what-collides) | Use it to stop only the vertices that collide while the rest carry on, as draping or sliding needs. It's proved safe until a pair is about to meet, and tested from there. |
 | [`check_crossings`](#finding-where-a-mesh-crosses-itself) | Use it when you load a mesh, and whenever anything else has moved it. The other two don't see an edge that's already through a face. |
 
 Read the [limits](#limits) before you choose a gap.
@@ -119,6 +119,7 @@ A `Contact` has its `pair` and `time`, and these, which are measured at `positio
 | `normal` | This unit vector points from the second point toward the first. It's none if the pair began touching, or within rounding of that. |
 
 A vertex stops up to the tolerance early, and a pair that was about to meet within that time may be a contact too.
+Whether a pair is too close or touching, and its allowance for rounding, go by how it began the call.
 
 ## Finding where a mesh crosses itself
 A crossing is an edge and a face that share no vertex and have a point in common. There's no gap. Touching
@@ -195,8 +196,8 @@ What stops a step here stops only the pair's own vertices in an advance.
   above 0 if you'll step again from where you stop.
 
 ### Sliding
-**Sliding sticks on a curved body** if you only take out the normal's part, because what slides along one face
-soon meets the next. In one trial of a cloth on a dome, after 15 frames half of the vertices moved under 40% of
+**Sliding sticks on a curved body** if you only take out the normal's part, because what's left right at the gap
+meets the next face or edge almost at once. In one trial of a cloth on a dome, after 15 frames half of the vertices moved under 40% of
 their way. When each contact also pushed off by a tenth of the gap, nine in ten moved 96% or more.
 
 ### Crossings
