@@ -21,7 +21,7 @@ import ./ticks { Span, Tick, fraction_at, ticks_per_step }
 // coordinate, and no pair is found later than it would be judged to meet.
 const leeway = 1e-13
 
-// Covers the rounding in one cut, which is at most 5 parts in 2^53.
+// Covers the rounding in `cut_outward`, which is at most 5 parts in 2^53.
 const slack = 1e-15
 
 // A box at some tick (x, y and z) and at the step's end (x, y and z again), with walls that move

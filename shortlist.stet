@@ -116,9 +116,6 @@ pub fn Scan.extend(edit self, edit budget: Budget) {
   (units, least_work) = (budget.left, @listed.suspects.size)
   var pairs = List<Pair>()
   while not @can_pause(units - budget.left, least_work) {
-    invariant tests_made() == units - budget.left and not @has_run_out
-    invariant @listed.suspects.size - least_work <= units - budget.left
-
     @visit_next(edit pairs, edit budget)
     if @has_run_out { return }
   }
@@ -184,15 +181,11 @@ inline fn Shortlist.measure_all(
     budget.left == 0
   }
 
-  for done, pair in pairs {
-    invariant Motion.clearance.calls.size == old budget.left - budget.left
-    invariant @suspects.size - old @suspects.size <= old budget.left - budget.left
+  for pair in pairs {
     invariant @is_true_of(triangles, start, end, gaps)
     invariant every other: Pair {
       if (old self).accounts_for(other, start, end, gaps) { @accounts_for(other, start, end, gaps) }
     }
-
-    invariant every i in 0..done { @accounts_for(pairs[i], start, end, gaps) }
 
     if not budget.spend(1) { return false }
     @measure(pair, start, end, gaps)
